@@ -2,7 +2,9 @@
 
 pub module
 
+import ./coverage { Grid }
 import ./geometry
+import ./runs { Runs }
 
 pub type Term = geometry.Term
 
@@ -13,3 +15,52 @@ pub type Coordinate = geometry.Coordinate
 pub type Scale = geometry.Scale
 pub type ScaleError = geometry.ScaleError
 pub type Viewport = geometry.Viewport
+pub type RowError = runs.RowError
+
+// Takes a page's rows, from the top down.
+pub type PageBuilder { runs: Runs }
+
+pub fn PageBuilder.new(width: Side) -> PageBuilder { PageBuilder { runs: Runs.new(width) } }
+
+// Adds a row from the lengths of its paper, ink, paper and so on, which have to add up to the
+// page's width. A row that starts with ink begins with a 0. A row that's refused changes nothing.
+pub fn PageBuilder.add_row(edit self, lengths: [u32]) fails RowError {
+  claim fails == (lengths.sum() != @runs.width or (old @runs).height() == max_side)
+  claim if fails { identical(self, old self) }
+
+  @runs.add_row(lengths)
+}
+
+pub fn PageBuilder.finish(take self) -> Page { Page { runs: take @runs } }
+
+// A scanned page. It never changes, so any number of views can be drawn from it at once.
+pub type Page { runs: Runs }
+
+pub fn Page.width(self) -> Side { @runs.width }
+
+pub fn Page.height(self) -> Side { @runs.height() }
+
+// Returns about how many bytes of memory the page takes.
+pub fn Page.stored_bytes(self) -> Int { @runs.stored_bytes() }
+
+// Returns the smallest viewport that shows the whole page at a scale.
+pub fn Page.bounds(self, scale: Scale) -> Viewport {
+  Viewport { width: scale.reduce(@width()), height: scale.reduce(@height()) }
+}
+
+// The ink under each pixel of a view, row by row. A pixel's share of ink is exactly its area
+// divided by `full_area`, which is the square of the scale's `source`.
+pub data InkAreas { width: Side, height: Side, full_area: Int, areas: List<Int> }
+
+// Measures a view, with no smoothing or change of tone.
+pub fn Page.ink_areas(self, scale: Scale, viewport: Viewport) -> InkAreas {
+  Viewport { width, height, .. } = viewport
+  grid = Grid.new(@runs, scale, viewport)
+  var accumulators = grid.accumulators(), areas = List.filled(width * height, 0)
+  for y in 0..height {
+    edit row = areas.chunk(y, width)
+    grid.measure_row(@runs, viewport.y + y, edit accumulators, edit row, area => area)
+  }
+
+  InkAreas { width, height, full_area: grid.full_area(), areas }
+}
