@@ -3,6 +3,7 @@
 pub module
 
 import ./coverage { Grid }
+import ./drawing
 import ./geometry
 import ./runs { Runs }
 
@@ -63,4 +64,13 @@ pub fn Page.ink_areas(self, scale: Scale, viewport: Viewport) -> InkAreas {
   }
 
   InkAreas { width, height, full_area: grid.full_area(), areas }
+}
+
+// A view's pixels, row by row, where 255 is paper and 0 is solid ink.
+pub data Picture { width: Side, height: Side, pixels: List<u8> }
+
+// Draws a view, with a contrast lift for text.
+pub fn Page.draw(self, scale: Scale, viewport: Viewport) -> Picture {
+  pixels = drawing.draw(@runs, scale, viewport)
+  Picture { width: viewport.width, height: viewport.height, pixels }
 }
