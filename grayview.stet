@@ -5,7 +5,9 @@ pub module
 import ./coverage { Grid }
 import ./drawing
 import ./geometry
+import ./photos
 import ./runs { Runs }
+import ./screens { tile_side }
 
 pub type Term = geometry.Term
 
@@ -32,17 +34,30 @@ pub fn PageBuilder.add_row(edit self, lengths: [u32]) fails RowError {
   @runs.add_row(lengths)
 }
 
-pub fn PageBuilder.finish(take self) -> Page { Page { runs: take @runs } }
+// Finds the page's photographs, which takes longer than drawing a view does.
+pub fn PageBuilder.finish(take self) -> Page {
+  layers = photos.find(@runs)
+  Page { runs: take @runs, layers }
+}
 
 // A scanned page. It never changes, so any number of views can be drawn from it at once.
-pub type Page { runs: Runs }
+pub type Page { runs: Runs, layers: List<photos.Layer> }
 
 pub fn Page.width(self) -> Side { @runs.width }
 
 pub fn Page.height(self) -> Side { @runs.height() }
 
 // Returns about how many bytes of memory the page takes.
-pub fn Page.stored_bytes(self) -> Int { @runs.stored_bytes() }
+pub fn Page.stored_bytes(self) -> Int {
+  @runs.stored_bytes() + @layers.sum(layer => layer.tiles.stored_bytes())
+}
+
+// Says whether a pixel of the scan is in an area that counts as a photograph. That was settled when
+// the page was finished, so it's the same for every viewport and scale.
+pub fn Page.is_photo(self, x: Int, y: Int) -> Bool {
+  if not (0 <= x < @width() and 0 <= y < @height()) { return false }
+  @layers.any(layer => layer.tiles.is_ink(x / tile_side, y / tile_side))
+}
 
 // Returns the smallest viewport that shows the whole page at a scale.
 pub fn Page.bounds(self, scale: Scale) -> Viewport {

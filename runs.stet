@@ -88,7 +88,10 @@ inline fn Runs.add_run(edit self, start: Int, paper_length: Int, ink_length: Int
   }
 }
 
-pub fn Runs.row(self, y: Int) -> [Pair] { @pairs[@row_starts[y]..@row_starts[y + 1]] }
+// Returns a column that all of a row's ink is to the left of, without reading the row.
+pub fn Runs.reach(self, y: Int) -> Int {
+  min((@row_starts[y + 1] - @row_starts[y]) * 2 * longest_run, @width)
+}
 
 // Returns the rest of a row from a column on. The first pair is the one that ends after that
 // column, so it may start before it. The search reads the index, and then at most one mark's pairs.

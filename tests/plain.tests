@@ -39,6 +39,10 @@ pub fn Bitmap.page(self) -> Page {
   builder.finish()
 }
 
+pub fn page_of(width: Size, height: Size, is_ink: fn(Int, Int) -> Bool) -> Page {
+  Bitmap.of(width, height, is_ink).page()
+}
+
 // Returns the page's rows or columns that share some length with one of the view's, and how much.
 fn overlaps(scale: Scale, pixel: Int, count: Int) -> List<(Int, Int)> {
   var found = List<(Int, Int)>()

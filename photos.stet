@@ -1,0 +1,170 @@
+// Finds a page's photographs. This happens once, before there's any viewport.
+//
+// Searching for a screen is slow and checking a known one is quick. So only one patch in four is
+// searched, and each screen that's found is followed outward to its photograph's edges.
+
+import parallel
+import ./patch { Patch, patch_side }
+import ./runs { Runs }
+import ./screens { Pitch, Screen, Texture, Tiles, tile_side, tiles_per_patch }
+
+// The photographs that have one pitch, as a picture with a pixel for each tile, and ink where they
+// are.
+pub data Layer { pitch: Pitch, tiles: Runs }
+
+// A patch's position, counted in patches.
+data Spot { x: Int, y: Int }
+
+// The patches that are inside a photograph, and the textures of those and the ones around them.
+data Region { inside: List<Spot>, judged: List<(Spot, Tiles)> }
+
+// The stems of a few large letters can pass for a screen, but not over this many patches.
+const fewest_patches = 4
+
+// Each row only reaches as far as it has to, so a page without photographs needs no room.
+type Textures { rows: List<List<Texture>> }
+
+// Returns layers that don't overlap.
+pub fn find(runs: Runs) -> List<Layer> {
+  searched_rows = runs.height().ceil_div(2 * patch_side)
+  seeds = parallel.filled_by(searched_rows, i => search_row(runs, 2 * i)).flatten()
+  var textures = Textures { rows: [] }, claimed = Set<Spot>()
+  for (spot, pitch) in seeds {
+    if claimed.has(spot) { continue }
+    region = follow(runs, Screen.of(patch_at(runs, spot), pitch), spot, claimed)
+    if region.inside.size < fewest_patches { continue }
+    claimed.extend(region.inside)
+    for (judged, tiles) in region.judged { textures.record(judged, tiles) }
+  }
+
+  textures.layers(runs.width.ceil_div(tile_side), runs.height().ceil_div(tile_side))
+}
+
+fn patch_at(runs: Runs, spot: Spot) -> Patch {
+  Patch.at(runs, spot.x * patch_side, spot.y * patch_side)
+}
+
+fn search_row(runs: Runs, y: Int) -> List<(Spot, Pitch)> {
+  var reach = 0, seeds = List<(Spot, Pitch)>()
+  for row in y * patch_side..min((y + 1) * patch_side, runs.height()) {
+    reach = max(reach, runs.reach(row))
+  }
+
+  for x in 0..reach.ceil_div(patch_side) by 2 {
+    spot = Spot { x, y }
+    if screens.find_pitch(patch_at(runs, spot)) is some(pitch) { seeds.push((spot, pitch)) }
+  }
+
+  seeds
+}
+
+// Spreads out from `start` through the patches that have a screen's dots, and aren't yet claimed.
+fn follow(runs: Runs, screen: Screen, start: Spot, claimed: Set<Spot>) -> Region {
+  var region = Region { inside: [], judged: [] }
+  var waiting: List<Spot> = [start], seen = Set.of([start])
+  while waiting.pop() is some(spot) {
+    tiles = screen.textures(patch_at(runs, spot))
+    region.judged.push((spot, tiles))
+    if not is_inside_photo(tiles) { continue }
+
+    region.inside.push(spot)
+    for y in max(spot.y - 1, 0)..min(spot.y + 2, runs.height().ceil_div(patch_side)) {
+      for x in max(spot.x - 1, 0)..min(spot.x + 2, runs.width.ceil_div(patch_side)) {
+        next = Spot { x, y }
+        if claimed.has(next) or seen.has(next) { continue }
+        seen.add(next)
+        waiting.push(next)
+      }
+    }
+  }
+
+  region
+}
+
+// The limit on other textures keeps one photograph's screen from spreading through the next.
+fn is_inside_photo(tiles: Tiles) -> Bool {
+  tiles.count(tile => tile is :dots(_)) >= 6 and tiles.count(tile => tile is :other) <= 3
+}
+
+fn Textures.record(edit self, spot: Spot, tiles: Tiles) {
+  @rows.grow_to((spot.y + 1) * tiles_per_patch, [])
+  for i, texture in tiles {
+    edit row = @rows[spot.y * tiles_per_patch + i / tiles_per_patch]
+    row.grow_to((spot.x + 1) * tiles_per_patch, :other)
+
+    // Where two photographs meet, neither's screen undoes what the other's found.
+    edit tile = row[spot.x * tiles_per_patch + i % tiles_per_patch]
+    if tile is not :dots(_) and texture is not :other { tile = texture }
+  }
+}
+
+fn Textures.has_dots(self, x: Int, y: Int) -> Bool {
+  @rows.get(y) is some(row) and row.get(x) is some(:dots(_))
+}
+
+// Counts the tiles with dots in the square around a tile, and returns their largest pitch too.
+fn Textures.dots_near(self, x: Int, y: Int, radius: Int) -> (Int, Pitch) {
+  var count = 0, largest: Pitch = 1
+  for row in @rows[max(y - radius, 0)..min(y + radius + 1, @rows.size)] {
+    for column in max(x - radius, 0)..min(x + radius + 1, row.size) {
+      :dots(pitch) = row[column] else continue
+      count += 1
+      largest = max(largest, pitch)
+    }
+  }
+
+  (count, largest)
+}
+
+// Decides whether a tile is part of a photograph. One tile can mislead, so its neighbors have a
+// say.
+fn Textures.photo_pitch(self, x: Int, y: Int) -> Pitch? {
+  (near, near_pitch) = @dots_near(x, y, 1)
+  match @rows[y][x] {
+    :dots(pitch) if near >= 4 => return pitch  // A photograph's corner has this many.
+    :dots(_) | :quiet if near >= 3 => return near_pitch
+    else => if near == 0 { return none }
+  }
+
+  // In a corner, a diagonal step leaves the photograph both ways, so its own dots look like strays.
+  has_dots_beside = @has_dots(x - 1, y) or @has_dots(x + 1, y)
+  if near >= 3 and has_dots_beside and (@has_dots(x, y - 1) or @has_dots(x, y + 1)) {
+    return near_pitch
+  }
+
+  // Fine detail breaks the pattern, but unlike a caption it has dots on most sides.
+  (around, pitch) = @dots_near(x, y, 2)
+  if around >= 14 { pitch } else { none }
+}
+
+fn Textures.layers(self, width: Int, height: Int) -> List<Layer> {
+  var layers = List<Layer>()
+  for y in 0..min(@rows.size, height) {
+    pitches = List.filled_by(min(@rows[y].size, width), x => @photo_pitch(x, y))
+    for found in pitches {
+      if found is some(pitch) and not layers.any(layer => layer.pitch == pitch) {
+        layers.push(Layer { pitch, tiles: Runs.new(width) })
+      }
+    }
+
+    for edit layer in layers { layer.add_row(y, pitches) }
+  }
+
+  layers
+}
+
+// Adds row y, after blank rows for any above it that are missing.
+fn Layer.add_row(edit self, y: Int, pitches: [Pitch?]) {
+  var lengths = List<u32>()
+  for pitch in pitches {
+    lengths.extend(if pitch == @pitch { [u32(0), 1] } else { [u32(1), 0] })
+  }
+
+  lengths.push(u32(@tiles.width - pitches.size))
+  {
+    for _ in @tiles.height()..y { @tiles.add_row([u32(@tiles.width)]) }
+    @tiles.add_row(lengths)
+  } catch e {
+    panic("a row of tiles doesn't fit its layer: {e}")
+  }
+}

@@ -1,0 +1,127 @@
+// Recognizes the screen of dots that a photograph is printed with, by its dense, regular
+// transitions.
+//
+// Regular means that the area looks the same after a shift, and after that shift turned through a
+// right angle, which holds for a screen at any angle. Evenly spaced runs along a row aren't enough:
+// the stems of "minimum" have them, and a screen at 15 degrees doesn't.
+
+import ./patch { Patch, Shift, max_shift, patch_side }
+
+pub const tile_side = 16
+pub const tiles_per_patch = patch_side / tile_side
+
+// The distance between a screen's dots, in whole pixels.
+pub type Pitch = u8 where 1 <= it <= max_shift
+
+// `step` takes the screen onto itself. It's longer than the strokes of small print are thick.
+pub data Screen { pitch: Pitch, step: Shift }
+
+pub type Texture =
+  | other  // It doesn't repeat as the screen does, so it may be text.
+  | quiet  // It has few transitions, and nothing that the screen wouldn't explain.
+  | dots(Pitch)
+
+// A patch's tiles, row by row.
+pub type Tiles = [Texture; tiles_per_patch * tiles_per_patch]
+
+const shortest_step = 10
+
+fn length(shift: Shift) -> Int {
+  ((4 * (shift.x * shift.x + shift.y * shift.y)).isqrt() + 1) / 2
+}
+
+fn turned(shift: Shift) -> Shift { Shift { x: -shift.y, y: shift.x } }
+
+// One quarter of the directions is enough, since each shift is also tried turned.
+const shortest_first: List<(Shift, Int)> = list_shifts()
+
+fn list_shifts() -> List<(Shift, Int)> {
+  var shifts = List<(Shift, Int)>()
+  for x in 1..=max_shift {
+    for y in 0..=max_shift { shifts.push((Shift { x, y }, length(Shift { x, y }))) }
+  }
+
+  shifts.filter(entry => entry.1 <= max_shift).sorted_by(entry => entry.1)
+}
+
+// Returns how many pixels would be ink, with paper a shift away, if the ink were scattered at
+// random. It's the yardstick for the other counts, which makes them fair to both light and dark
+// areas.
+fn chance(ink: Int, side: Int) -> Int { ink * (side * side - ink) / (side * side) }
+
+// Says whether there are enough transitions, across and down, for dots that are `pitch` apart.
+// Round dots score 11 or more on this scale, and shapes that are larger than the pitch score less.
+fn is_dense(transitions: Int, pitch: Int, by_chance: Int) -> Bool {
+  by_chance > 0 and transitions * pitch >= 7 * by_chance
+}
+
+// Returns the pitch of the screen that a patch is printed with, if there is one.
+pub fn find_pitch(patch: Patch) -> Pitch? {
+  // A few specks on clean paper would repeat by luck.
+  by_chance = chance(patch.ink(), patch_side)
+  if by_chance < 2 * patch_side { return none }
+
+  // Unrelated squares differ in twice `by_chance` pixels, so this asks for half of that.
+  transitions = patch.differences(Shift { x: 1, y: 0 }) + patch.differences(Shift { x: 0, y: 1 })
+  for (shift, distance) in shortest_first {
+    if not is_dense(transitions, distance, by_chance) { continue }
+    if patch.differences(shift) < by_chance and patch.differences(turned(shift)) < by_chance {
+      return u8(distance)
+    }
+  }
+
+  none
+}
+
+// Measures a screen whose pitch was found in this patch.
+pub fn Screen.of(patch: Patch, pitch: Pitch) -> Screen {
+  steps = shortest_first.filter(entry => entry.1 >= max(shortest_step, Int(pitch)))
+  by_chance = chance(patch.ink(), patch_side)
+  best = steps.min_by(((step, _)) => {
+    // A diagonal step can't check a triangle in each corner of a photograph, so it has a handicap.
+    handicap = by_chance * step.x * step.y / (tile_side * tile_side)
+    patch.differences(step) + patch.differences(turned(step)) + handicap
+  })
+
+  Screen { pitch, step: (best else panic("a pitch is never above the longest shift")).0 }
+}
+
+// Returns the pixels that differ from both the one a shift ahead and the one a shift behind. At a
+// photograph's border, or an outline within it, a pixel still agrees with one of them.
+fn strays(patch: Patch, y: Int, shift: Shift) -> u64 {
+  row = patch.row(y)
+  (row ^ patch.row(y, shift)) & (row ^ patch.row(y, Shift { x: -shift.x, y: -shift.y }))
+}
+
+// Judges each of a patch's tiles by this screen.
+pub simd fn Screen.textures(self, patch: Patch) -> Tiles {
+  var tiles = [Texture.other; tiles_per_patch * tiles_per_patch]
+  for down in 0..tiles_per_patch {
+    var ink = [0; tiles_per_patch], transitions = copy ink, along = copy ink, across = copy ink
+    for y in down * tile_side..(down + 1) * tile_side {
+      row = patch.row(y)
+      count_by_tile(row, edit ink)
+      count_by_tile(row ^ patch.row(y, Shift { x: 1, y: 0 }), edit transitions)
+      count_by_tile(row ^ patch.row(y, Shift { x: 0, y: 1 }), edit transitions)
+      count_by_tile(strays(patch, y, @step), edit along)
+      count_by_tile(strays(patch, y, turned(@step)), edit across)
+    }
+
+    for i in 0..tiles_per_patch {
+      tiles[down * tiles_per_patch + i] = @texture(ink[i], transitions[i], max(along[i], across[i]))
+    }
+  }
+
+  tiles
+}
+
+fn Screen.texture(self, ink: Int, transitions: Int, stray: Int) -> Texture {
+  // Text has about `by_chance` strays, in at least one direction.
+  by_chance = chance(ink, tile_side)
+  if 2 * stray > by_chance { return :other }
+  if is_dense(transitions, @pitch, by_chance) { :dots(@pitch) } else { :quiet }
+}
+
+inline fn count_by_tile(bits: u64, edit counts: [Int; tiles_per_patch]) {
+  for i in 0..tiles_per_patch { counts[i] += u16.wrap(bits >> (i * tile_side)).count_ones() }
+}
