@@ -3,7 +3,7 @@
 // Lengths here are in a unit that measures both kinds of pixel exactly. At a ratio of 7 to 3, a
 // pixel of the page is 3 units on a side, and a pixel of the view is 7. So nothing is ever rounded.
 
-import ./geometry { Scale, Term, Viewport }
+import ./geometry { Scale, Term }
 import ./runs { Runs }
 
 // Where the left edge of one of the page's columns falls: in which pixel, and how far into it.
@@ -28,11 +28,13 @@ pub type Grid {
 // The scratch space for one row of pixels.
 pub type Accumulators { items: List<Accumulator> }
 
-pub fn Grid.new(runs: Runs, scale: Scale, viewport: Viewport) -> Grid {
+// Lays out `width` pixels, from column x of the reduced page. Each pixel of `runs` stands for a
+// square of `tile_side` pixels of the page.
+pub fn Grid.new(runs: Runs, scale: Scale, x: Int, width: Size, tile_side: Int = 1) -> Grid {
   pixel_side = scale.source
-  source_side = scale.output
-  start = viewport.x * pixel_side
-  length = viewport.width * pixel_side
+  source_side = scale.output * tile_side
+  start = x * pixel_side
+  length = width * pixel_side
   left = start.floor_div(source_side).clamp(0, runs.width)
   right = (start + length).ceil_div(source_side).clamp(0, runs.width)
 
@@ -42,7 +44,7 @@ pub fn Grid.new(runs: Runs, scale: Scale, viewport: Viewport) -> Grid {
     Place { pixel: u32(position / pixel_side), offset: u32(position % pixel_side) }
   })
 
-  Grid { pixel_side, source_side, width: viewport.width, left, places }
+  Grid { pixel_side, source_side, width, left, places }
 }
 
 // Returns the area of a whole pixel.
@@ -51,6 +53,29 @@ pub fn Grid.full_area(self) -> Int { @pixel_side * @pixel_side }
 pub fn Grid.accumulators(self) -> Accumulators {
   // The extra one takes the ends of the runs that leave the view.
   Accumulators { items: List.filled(@width + 1, Accumulator {}) }
+}
+
+// Returns the range of the page's rows that lie under a range of the reduced page's.
+fn Grid.rows_under(self, runs: Runs, top: Int, bottom: Int) -> (Int, Int) {
+  first = (top * @pixel_side).floor_div(@source_side)
+  end = (bottom * @pixel_side).ceil_div(@source_side)
+  (max(first, 0), min(end, runs.height()))
+}
+
+// Says whether there's any ink under a range of the view's rows.
+pub fn Grid.has_ink(self, runs: Runs, top: Int, bottom: Int) -> Bool {
+  (first_row, end_row) = @rows_under(runs, top, bottom)
+  for row in first_row..end_row {
+    rest = runs.row_from(row, @left)
+    var column = rest.column - @left
+    for pair in rest.pairs {
+      column += pair.paper
+      if column >= @places.size - 1 { break }
+      if pair.ink > 0 { return true }
+    }
+  }
+
+  false
 }
 
 // Fills `out` with `convert` of the ink area under each pixel in row y of the reduced page.
@@ -77,8 +102,8 @@ fn Grid.add_rows(self, runs: Runs, y: Int, edit items: [Accumulator]) {
   items.fill(Accumulator {})
   top = y * @pixel_side
   bottom = top + @pixel_side
-  first_row = max(top.floor_div(@source_side), 0)
-  for row in first_row..min(bottom.ceil_div(@source_side), runs.height()) {
+  (first_row, end_row) = @rows_under(runs, y, y + 1)
+  for row in first_row..end_row {
     height = min((row + 1) * @source_side, bottom) - max(row * @source_side, top)
     @add_row(runs, row, height, edit items)
   }

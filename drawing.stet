@@ -1,33 +1,131 @@
 // Draws a view in bands of rows, which are shared out among the cores.
+//
+// Smoothing reads the page beyond the band and the viewport, as far as it reaches, so it makes no
+// difference to a pixel where their edges fall.
 
 import ./coverage { Grid }
 import ./geometry { Scale, Viewport }
+import ./photos { Layer }
 import ./runs { Runs }
-import ./tone { Level, Leveler }
+import ./screens { tile_side }
+import ./smoothing { Radius, Smoother }
+import ./tone { Level, Leveler, solid }
 
-const band_height = 32
+// What all the bands of a view share.
+type View {
+  runs: read Runs,
+  width: Size,
+  margin: Size,  // `grid` has this many more pixels than the view on each side.
+  grid: Grid,
+  leveler: Leveler,
+  photos: List<PhotoView>,
+}
+
+// A layer of photographs. Measuring its tiles as if they were ink gives their share of each pixel.
+type PhotoView { tiles: read Runs, grid: Grid, radius: Radius }
 
 // Returns a view's grays, row by row.
-pub fn draw(runs: Runs, scale: Scale, viewport: Viewport) -> List<u8> {
+pub fn draw(runs: Runs, layers: [Layer], scale: Scale, viewport: Viewport) -> List<u8> {
   var pixels = List.filled(viewport.width * viewport.height, u8(255))
-  if pixels.is_empty() { return pixels }
+  (left, top) = (max(viewport.x, 0), max(viewport.y, 0))
+  right = min(viewport.x + viewport.width, scale.reduce(runs.width))
+  bottom = min(viewport.y + viewport.height, scale.reduce(runs.height()))
+  if left >= right or top >= bottom { return pixels }
 
-  grid = Grid.new(runs, scale, viewport)
-  leveler = Leveler.new(grid.full_area())
-  pixels.parallel_chunks(band_height * viewport.width, (start, edit band) => {
-    top = viewport.y + start / viewport.width
-    var accumulators = grid.accumulators(), levels = List<Level>.filled(viewport.width, 0)
-    for y in 0..band.size / viewport.width {
-      grid.measure_row(runs, top + y, edit accumulators, edit levels, area => leveler.level(area))
-      shade_text(levels, edit band.chunk(y, viewport.width))
-    }
+  view = View.new(runs, layers, scale, left, right - left)
+  stride = viewport.width
+  band_height = max(32, 4 * view.margin)
+  edit on_page = pixels[(top - viewport.y) * stride..(bottom - viewport.y) * stride]
+  on_page.parallel_chunks(band_height * stride, (start, edit band) => {
+    view.draw_band(top + start / stride, stride, left - viewport.x, edit band)
   })
 
   pixels
 }
 
-simd fn shade_text(levels: [Level], edit out: [u8]) {
-  require levels.size == out.size
+fn View.new(runs: Runs, layers: [Layer], scale: Scale, left: Int, width: Size) -> View {
+  var photos = List<PhotoView>(), margin = 0
+  for layer in layers {
+    radius = smoothing.radius_for(layer.pitch, scale)
+    grid = Grid.new(layer.tiles, scale, left, width, tile_side)
+    photos.push(PhotoView { tiles: layer.tiles, grid, radius })
+    margin = max(margin, radius)
+  }
 
-  for x in 0..out.size { out[x] = tone.gray(tone.lift(levels[x])) }
+  grid = Grid.new(runs, scale, left - margin, width + 2 * margin)
+  View { runs, width, margin, grid, leveler: Leveler.new(grid.full_area()), photos }
+}
+
+// Returns the levels of ink in a range of rows, with the margins.
+fn View.measure(self, top: Int, bottom: Int) -> List<Level> {
+  stride = @width + 2 * @margin
+  var levels = List<Level>.filled((bottom - top) * stride, 0), accumulators = @grid.accumulators()
+  for y in top..bottom {
+    edit row = levels.chunk(y - top, stride)
+    @grid.measure_row(@runs, y, edit accumulators, edit row, area => @leveler.level(area))
+  }
+
+  levels
+}
+
+// Draws rows from `top` down. In each row of `out`, the view's pixels start at `indent`.
+fn View.draw_band(self, top: Int, out_stride: Size, indent: Size, edit out: [u8]) {
+  height = out.size / out_stride
+  is_in_band = @photos.map(photo => photo.grid.has_ink(photo.tiles, top, top + height))
+  extra_rows = if is_in_band.has(true) { @margin } else { 0 }
+  levels = @measure(top - extra_rows, top + height + extra_rows)
+
+  stride = @width + 2 * @margin
+  var accumulators = @grid.accumulators(), smoother = Smoother.new(stride)
+  var shares = List<Level>.filled(@width, 0), smoothed = copy shares
+  var changes = List.filled(@width, i32(0))
+  for y in 0..height {
+    start = (y + extra_rows) * stride + @margin
+    row = levels[start..start + @width]
+    changes.fill(0)
+    for i, photo in @photos {
+      if not is_in_band[i] { continue }
+      photo.grid.measure_row(photo.tiles, top + y, edit accumulators, edit shares, area => {
+        @leveler.level(area)
+      })
+
+      each_span(shares, (from, to) => {
+        smoother.smooth(levels, stride, start + from, photo.radius, edit smoothed[from..to])
+        add_changes(row[from..to], smoothed[from..to], shares[from..to], edit changes[from..to])
+      })
+    }
+
+    shade(row, changes, edit out[y * out_stride + indent..][..@width])
+  }
+}
+
+// Calls `visit` with the start and end of each span of shares that aren't 0.
+fn each_span(shares: [Level], visit: fn(Int, Int)) {
+  var end = 0
+  while shares[end..].find_where(share => share > 0) is some(gap) {
+    decreases shares.size - end
+
+    start = end + gap
+    end = start + (shares[start..].find_where(share => share == 0) else { shares.size - start })
+    visit(start, end)
+  }
+}
+
+// Records how a photograph's share of each pixel changes it from what it would be as text.
+simd fn add_changes(levels: [Level], smoothed: [Level], shares: [Level], edit changes: [i32]) {
+  require levels.size == changes.size, smoothed.size == changes.size, shares.size == changes.size
+
+  for x in 0..changes.size {
+    changes[x] += i32(shares[x]) * (i32(smoothed[x]) - i32(tone.lift(levels[x])))
+  }
+}
+
+simd fn shade(levels: [Level], changes: [i32], edit out: [u8]) {
+  require levels.size == out.size, changes.size == out.size
+
+  for x in 0..out.size {
+    // The shares of several layers are rounded separately, and can add up to a little over a pixel.
+    level = (i32(tone.lift(levels[x])) + changes[x] / solid).clamp(0, solid)
+    out[x] = tone.gray(u16(level))
+  }
 }

@@ -71,7 +71,7 @@ pub data InkAreas { width: Side, height: Side, full_area: Int, areas: List<Int> 
 // Measures a view, with no smoothing or change of tone.
 pub fn Page.ink_areas(self, scale: Scale, viewport: Viewport) -> InkAreas {
   Viewport { width, height, .. } = viewport
-  grid = Grid.new(@runs, scale, viewport)
+  grid = Grid.new(@runs, scale, viewport.x, width)
   var accumulators = grid.accumulators(), areas = List.filled(width * height, 0)
   for y in 0..height {
     edit row = areas.chunk(y, width)
@@ -84,8 +84,9 @@ pub fn Page.ink_areas(self, scale: Scale, viewport: Viewport) -> InkAreas {
 // A view's pixels, row by row, where 255 is paper and 0 is solid ink.
 pub data Picture { width: Side, height: Side, pixels: List<u8> }
 
-// Draws a view, with a contrast lift for text.
+// Draws a view, with photographs smoothed and a contrast lift for everything else. A pixel's gray
+// depends only on the page, the scale and where it is on the reduced page.
 pub fn Page.draw(self, scale: Scale, viewport: Viewport) -> Picture {
-  pixels = drawing.draw(@runs, scale, viewport)
+  pixels = drawing.draw(@runs, @layers, scale, viewport)
   Picture { width: viewport.width, height: viewport.height, pixels }
 }

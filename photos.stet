@@ -94,12 +94,12 @@ fn Textures.record(edit self, spot: Spot, tiles: Tiles) {
 
     // Where two photographs meet, neither's screen undoes what the other's found.
     edit tile = row[spot.x * tiles_per_patch + i % tiles_per_patch]
-    if tile is not :dots(_) and texture is not :other { tile = texture }
+    if tile is not :dots(_) and texture is :dots(_) | :quiet { tile = texture }
   }
 }
 
-fn Textures.has_dots(self, x: Int, y: Int) -> Bool {
-  @rows.get(y) is some(row) and row.get(x) is some(:dots(_))
+fn Textures.fits_screen(self, x: Int, y: Int) -> Bool {
+  @rows.get(y) is some(row) and row.get(x) is some(:dots(_) | :quiet)
 }
 
 // Counts the tiles with dots in the square around a tile, and returns their largest pitch too.
@@ -122,13 +122,14 @@ fn Textures.photo_pitch(self, x: Int, y: Int) -> Pitch? {
   (near, near_pitch) = @dots_near(x, y, 1)
   match @rows[y][x] {
     :dots(pitch) if near >= 4 => return pitch  // A photograph's corner has this many.
-    :dots(_) | :quiet if near >= 3 => return near_pitch
+    :dots(_) if near >= 3 => return near_pitch
+    :quiet if near >= 2 => return near_pitch
     else => if near == 0 { return none }
   }
 
   // In a corner, a diagonal step leaves the photograph both ways, so its own dots look like strays.
-  has_dots_beside = @has_dots(x - 1, y) or @has_dots(x + 1, y)
-  if near >= 3 and has_dots_beside and (@has_dots(x, y - 1) or @has_dots(x, y + 1)) {
+  fits_beside = @fits_screen(x - 1, y) or @fits_screen(x + 1, y)
+  if near >= 2 and fits_beside and (@fits_screen(x, y - 1) or @fits_screen(x, y + 1)) {
     return near_pitch
   }
 

@@ -18,6 +18,7 @@ pub data Screen { pitch: Pitch, step: Shift }
 
 pub type Texture =
   | other  // It doesn't repeat as the screen does, so it may be text.
+  | blank
   | quiet  // It has few transitions, and nothing that the screen wouldn't explain.
   | dots(Pitch)
 
@@ -119,6 +120,7 @@ fn Screen.texture(self, ink: Int, transitions: Int, stray: Int) -> Texture {
   // Text has about `by_chance` strays, in at least one direction.
   by_chance = chance(ink, tile_side)
   if 2 * stray > by_chance { return :other }
+  if ink == 0 { return :blank }
   if is_dense(transitions, @pitch, by_chance) { :dots(@pitch) } else { :quiet }
 }
 
