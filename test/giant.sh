@@ -1,0 +1,14 @@
+#!/bin/sh
+# Runs the benchmark, which checks the views of a full-size page, and then the demo.
+set -e
+work=$(mktemp -d)
+trap 'rm -r "$work"' EXIT
+
+stet build bench/main.stet -o "$work/bench"
+"$work/bench"
+
+stet build demo/main.stet -o "$work/demo"
+test "$("$work/demo" "$work/page.pgm")" = "drew 960 x 576 from 2400 x 1440"
+"$work/demo" "$work/story.pgm" --scan demo/column.pbm
+"$work/demo" "$work/corner.pgm" --width 320 --height 192
+cmp "$work/story.pgm" "$work/corner.pgm"
