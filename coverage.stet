@@ -2,6 +2,9 @@
 //
 // Lengths here are in a unit that measures both kinds of pixel exactly. At a ratio of 7 to 3, a
 // pixel of the page is 3 units on a side, and a pixel of the view is 7. So nothing is ever rounded.
+//
+// A side is at most 2^24 units, so no sum here passes 2^49. The % on the operators in the inner
+// loops only drops their guards.
 
 import ./geometry { Scale, Term }
 import ./runs { Runs }
@@ -25,7 +28,7 @@ pub type Grid {
   places: List<Place>,  // For each column that's in view, and the one after them.
 }
 
-// The scratch space for one row of pixels.
+// The scratch space for one row of pixels. It's all zeros between rows.
 pub type Accumulators { items: List<Accumulator> }
 
 // Lays out `width` pixels, from column x of the reduced page. Each pixel of `runs` stands for a
@@ -62,6 +65,13 @@ fn Grid.rows_under(self, runs: Runs, top: Int, bottom: Int) -> (Int, Int) {
   (max(first, 0), min(end, runs.height()))
 }
 
+// Says whether row y is sure to measure the same as the one above it, as both are on one row of
+// `runs`.
+pub fn Grid.repeats_row_above(self, y: Int) -> Bool {
+  ((y - 1) * @pixel_side).floor_div(@source_side)
+    == ((y + 1) * @pixel_side - 1).floor_div(@source_side)
+}
+
 // Says whether there's any ink under a range of the view's rows.
 pub fn Grid.has_ink(self, runs: Runs, top: Int, bottom: Int) -> Bool {
   (first_row, end_row) = @rows_under(runs, top, bottom)
@@ -93,13 +103,15 @@ pub inline fn Grid.measure_row<T: Plain>(
   edit items = accumulators.items[..out.size]
   var height = 0
   for x in 0..out.size {
-    height += items[x].height
-    out[x] = convert(height * @pixel_side - items[x].missed)
+    item = replace(edit items[x], Accumulator {})
+    height +%= item.height
+    out[x] = convert(height *% @pixel_side -% item.missed)
   }
+
+  accumulators.items[out.size] = Accumulator {}
 }
 
 fn Grid.add_rows(self, runs: Runs, y: Int, edit items: [Accumulator]) {
-  items.fill(Accumulator {})
   top = y * @pixel_side
   bottom = top + @pixel_side
   (first_row, end_row) = @rows_under(runs, y, y + 1)
@@ -115,9 +127,9 @@ fn Grid.add_row(self, runs: Runs, row: Int, height: Term, edit items: [Accumulat
   rest = runs.row_from(row, @left)
   var column = rest.column - @left
   for pair in rest.pairs {
-    start = column + pair.paper
+    start = column +% Int(pair.paper)
     if start >= last { break }
-    column = start + pair.ink
+    column = start +% Int(pair.ink)
     add_edge(@places[max(start, 0)], height, edit items)
     add_edge(@places[min(column, last)], -height, edit items)
   }
@@ -125,6 +137,6 @@ fn Grid.add_row(self, runs: Runs, row: Int, height: Term, edit items: [Accumulat
 
 inline fn add_edge(place: Place, height: Int, edit items: [Accumulator]) {
   edit item = items[place.pixel]
-  item.height += height
-  item.missed += height * place.offset
+  item.height +%= height
+  item.missed +%= height *% Int(place.offset)
 }

@@ -3,7 +3,7 @@
 // Smoothing reads the page beyond the band and the viewport, as far as it reaches, so it makes no
 // difference to a pixel where their edges fall.
 
-import ./coverage { Grid }
+import ./coverage { Accumulators, Grid }
 import ./geometry { Scale, Viewport }
 import ./photos { Layer }
 import ./runs { Runs }
@@ -23,6 +23,9 @@ type View {
 
 // A layer of photographs. Measuring its tiles as if they were ink gives their share of each pixel.
 type PhotoView { tiles: read Runs, grid: Grid, radius: Radius }
+
+// A layer's share of each pixel in a row, and the start and end of each span where that isn't 0.
+type PhotoRow { photo: read PhotoView, shares: List<Level>, spans: List<(Int, Int)> }
 
 // Returns a view's grays, row by row.
 pub fn draw(runs: Runs, layers: [Layer], scale: Scale, viewport: Viewport) -> List<u8> {
@@ -71,43 +74,61 @@ fn View.measure(self, top: Int, bottom: Int) -> List<Level> {
 // Draws rows from `top` down. In each row of `out`, the view's pixels start at `indent`.
 fn View.draw_band(self, top: Int, out_stride: Size, indent: Size, edit out: [u8]) {
   height = out.size / out_stride
-  is_in_band = @photos.map(photo => photo.grid.has_ink(photo.tiles, top, top + height))
-  extra_rows = if is_in_band.has(true) { @margin } else { 0 }
+  var photo_rows = List<PhotoRow>()
+  for photo in @photos {
+    if photo.grid.has_ink(photo.tiles, top, top + height) {
+      photo_rows.push(PhotoRow { photo, shares: List.filled(@width, 0), spans: [] })
+    }
+  }
+
+  extra_rows = if photo_rows.is_empty() { 0 } else { @margin }
   levels = @measure(top - extra_rows, top + height + extra_rows)
 
   stride = @width + 2 * @margin
   var accumulators = @grid.accumulators(), smoother = Smoother.new(stride)
-  var shares = List<Level>.filled(@width, 0), smoothed = copy shares
-  var changes = List.filled(@width, i32(0))
+  var smoothed = List<Level>.filled(@width, 0), changes = List.filled(@width, i32(0))
   for y in 0..height {
     start = (y + extra_rows) * stride + @margin
     row = levels[start..start + @width]
     changes.fill(0)
-    for i, photo in @photos {
-      if not is_in_band[i] { continue }
-      photo.grid.measure_row(photo.tiles, top + y, edit accumulators, edit shares, area => {
-        @leveler.level(area)
-      })
+    for edit photo_row in photo_rows {
+      if y == 0 or not photo_row.photo.grid.repeats_row_above(top + y) {
+        photo_row.measure(top + y, @leveler, edit accumulators)
+      }
 
-      each_span(shares, (from, to) => {
-        smoother.smooth(levels, stride, start + from, photo.radius, edit smoothed[from..to])
-        add_changes(row[from..to], smoothed[from..to], shares[from..to], edit changes[from..to])
-      })
+      for (from, to) in photo_row.spans {
+        smoother.smooth(
+          levels,
+          stride,
+          start + from,
+          photo_row.photo.radius,
+          edit smoothed[from..to],
+        )
+        shares = photo_row.shares[from..to]
+        add_changes(row[from..to], smoothed[from..to], shares, edit changes[from..to])
+      }
     }
 
     shade(row, changes, edit out[y * out_stride + indent..][..@width])
   }
 }
 
-// Calls `visit` with the start and end of each span of shares that aren't 0.
-fn each_span(shares: [Level], visit: fn(Int, Int)) {
+fn PhotoRow.measure(edit self, y: Int, leveler: Leveler, edit accumulators: Accumulators) {
+  @photo.grid.measure_row(
+    @photo.tiles,
+    y,
+    edit accumulators,
+    edit @shares,
+    area => leveler.level(area),
+  )
+  @spans.clear()
   var end = 0
-  while shares[end..].find_where(share => share > 0) is some(gap) {
-    decreases shares.size - end
+  while @shares[end..].find_where(share => share > 0) is some(gap) {
+    decreases @shares.size - end
 
     start = end + gap
-    end = start + (shares[start..].find_where(share => share == 0) else { shares.size - start })
-    visit(start, end)
+    end = start + (@shares[start..].find_where(share => share == 0) else { @shares.size - start })
+    @spans.push((start, end))
   }
 }
 

@@ -61,21 +61,25 @@ fn search_row(runs: Runs, y: Int) -> List<(Spot, Pitch)> {
 // Spreads out from `start` through the patches that have a screen's dots, and aren't yet claimed.
 fn follow(runs: Runs, screen: Screen, start: Spot, claimed: Set<Spot>) -> Region {
   var region = Region { inside: [], judged: [] }
-  var waiting: List<Spot> = [start], seen = Set.of([start])
-  while waiting.pop() is some(spot) {
-    tiles = screen.textures(patch_at(runs, spot))
-    region.judged.push((spot, tiles))
-    if not is_inside_photo(tiles) { continue }
-
-    region.inside.push(spot)
-    for y in max(spot.y - 1, 0)..min(spot.y + 2, runs.height().ceil_div(patch_side)) {
-      for x in max(spot.x - 1, 0)..min(spot.x + 2, runs.width.ceil_div(patch_side)) {
-        next = Spot { x, y }
-        if claimed.has(next) or seen.has(next) { continue }
-        seen.add(next)
-        waiting.push(next)
+  var front: List<Spot> = [start], seen = Set.of([start])
+  (columns, rows) = (runs.width.ceil_div(patch_side), runs.height().ceil_div(patch_side))
+  while not front.is_empty() {
+    judged = parallel.map(front, spot => (spot, screen.textures(patch_at(runs, spot))))
+    front.clear()
+    for (spot, tiles) in judged {
+      if not is_inside_photo(tiles) { continue }
+      region.inside.push(spot)
+      for y in max(spot.y - 1, 0)..min(spot.y + 2, rows) {
+        for x in max(spot.x - 1, 0)..min(spot.x + 2, columns) {
+          next = Spot { x, y }
+          if seen.has(next) or claimed.has(next) { continue }
+          seen.add(next)
+          front.push(next)
+        }
       }
     }
+
+    region.judged.append(judged)
   }
 
   region
@@ -139,9 +143,12 @@ fn Textures.photo_pitch(self, x: Int, y: Int) -> Pitch? {
 }
 
 fn Textures.layers(self, width: Int, height: Int) -> List<Layer> {
+  rows = parallel.filled_by(min(@rows.size, height), y => {
+    List.filled_by(min(@rows[y].size, width), x => @photo_pitch(x, y))
+  })
+
   var layers = List<Layer>()
-  for y in 0..min(@rows.size, height) {
-    pitches = List.filled_by(min(@rows[y].size, width), x => @photo_pitch(x, y))
+  for y, pitches in rows {
     for found in pitches {
       if found is some(pitch) and not layers.any(layer => layer.pitch == pitch) {
         layers.push(Layer { pitch, tiles: Runs.new(width) })

@@ -14,7 +14,8 @@ pub fn Leveler.new(full_area: Int) -> Leveler {
   Leveler { reciprocal: (1 << 62).ceil_div(full_area) }
 }
 
-pub fn Leveler.level(self, area: Int) -> Level { u16((area * @reciprocal) >> 50) }
+// An area is at most the full one, so the product is under 2^63. The % only drops its guard.
+pub fn Leveler.level(self, area: Int) -> Level { u16((area *% @reciprocal) >> 50) }
 
 // The contrast lift for text. A stroke that's thinner than a pixel would fade to a pale gray, so
 // faint ink is made up to twice as dark. The curve levels off toward solid ink and doesn't clip,
