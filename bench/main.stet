@@ -1,6 +1,7 @@
 // Times a broadsheet page of 14,400 by 21,600 pixels, and checks its views at that size.
 
-import grayview { Page, PageBuilder, Scale, Viewport }
+import grayview { Page, PageBuilder, Scale, Viewport, max_side }
+import ../demo/netpbm
 import ../demo/sample { block_height, block_width }
 
 const blocks_across = 6
@@ -48,6 +49,35 @@ fn check_window(page: Page, scale: Scale, window: Viewport) {
   }
 }
 
+// The largest page that's allowed would take 32 terabytes as bits, so it can't have been unpacked.
+fn check_largest_page() {
+  start = Clock.monotonic()
+  var builder = PageBuilder.new(max_side)
+  for _ in 0..max_side - 256 { builder.add_row([max_side]) }
+  for y in 0..256 {
+    var lengths = netpbm.run_lengths(256, x => sample.is_in_dot(x, y, 0.5, 6.2, 45.0))
+    lengths[0] += max_side - 256
+    builder.add_row(lengths)
+  }
+
+  page = builder.finish()
+  Console.print("making the largest page: {Clock.monotonic() - start}")
+
+  scale = Scale.new(4)
+  middle = max_side / 4 - 32
+  spot = Viewport { x: middle, y: middle, width: 1, height: 1 }
+  if not 120 < page.draw(scale, spot).pixels[0] < 136 { panic("the last photograph isn't gray") }
+
+  time_view("its corner", page, scale, Viewport {
+    x: middle - 999,
+    y: middle - 999,
+    width: 1920,
+    height: 1080,
+  })
+
+  time_view("all of it in one pixel", page, Scale.new(max_side), Viewport { width: 1, height: 1 })
+}
+
 fn main() {
   (page, ink) = build_page()
   for ratio in [1.0, 2.5, 7.3] {
@@ -67,4 +97,6 @@ fn main() {
   if page.ink_areas(scale, page.bounds(scale)).areas.sum() != ink * scale.output * scale.output {
     panic("the view's ink differs from the page's")
   }
+
+  check_largest_page()
 }

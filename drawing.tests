@@ -1,0 +1,81 @@
+// Compares drawing with a plain version in floats, on pages whose photographs are put there by
+// hand.
+
+import random
+
+const page_width = 90
+const page_height = 70
+
+// Returns a picture with ink wherever a cell has the value.
+fn runs_of(cells: [Int], width: Int, value: Int) -> Runs {
+  var picture = Runs.new(width)
+  for row in cells.chunks(width) {
+    var lengths = List<u32>()
+    for cell in row {
+      lengths.extend([u32(Int(cell != value)), u32(Int(cell == value))])
+    }
+
+    picture.add_row(lengths)
+  }
+
+  picture
+}
+
+// Returns the share of the pixel at (x, y) that's over cells of a value, for cells of a given side.
+fn share(cells: [Int], width: Int, value: Int, side: F64, x: Int, y: Int) -> F64 {
+  var total = 0.0
+  for row in cells_under(y, side, cells.size / width) {
+    for column in cells_under(x, side, width) {
+      if cells[row.0 * width + column.0] == value { total += row.1 * column.1 }
+    }
+  }
+
+  total
+}
+
+fn cells_under(pixel: Int, side: F64, count: Int) -> List<(Int, F64)> {
+  var found = List<(Int, F64)>()
+  for i in 0..count {
+    overlap = min(F64(i + 1) * side, F64(pixel + 1)) - max(F64(i) * side, F64(pixel))
+    if overlap > 0.0 { found.push((i, overlap)) }
+  }
+
+  found
+}
+
+test "each pixel mixes lifted text and smoothed photographs, by their shares of it" (seed: u16) {
+  var rng = random.new(seed)
+  ink = List.filled_by(page_width * page_height, _ => rng.below(2))
+  tiles = List.filled_by(6 * 5, _ => rng.below(3))
+  layers = [
+    Layer { pitch: 3, tiles: runs_of(tiles, 6, 0) },
+    Layer { pitch: 7, tiles: runs_of(tiles, 6, 1) },
+  ]
+
+  scale = Scale.new(rng.between(7, 1 << rng.between(3, 8)), 7)
+  side = F64(scale.output) / F64(scale.source)
+  (width, height) = (scale.reduce(page_width), scale.reduce(page_height))
+  pixels = draw(runs_of(ink, page_width, 1), layers, scale, Viewport { width, height })
+
+  for _ in 0..20 {
+    (x, y) = (rng.below(width), rng.below(height))
+    as_text = 1.0 - (1.0 - share(ink, page_width, 1, side, x, y)).powi(2)
+    var darkness = 0.0, text_share = 1.0
+    for value, layer in layers {
+      span = smoothing.radius_for(layer.pitch, scale) + 1
+      photo_share = share(tiles, 6, value, 16.0 * side, x, y)
+      text_share -= photo_share
+      if photo_share == 0.0 { continue }
+      for down in 1 - span..span {
+        for across in 1 - span..span {
+          weight = F64((span - down.abs()) * (span - across.abs())) / F64(span.pow(4))
+          darkness += photo_share * weight * share(ink, page_width, 1, side, x + across, y + down)
+        }
+      }
+    }
+
+    // Rounding to a gray costs half a step, and rounding to levels on the way a little more.
+    expected = 255.0 * (1.0 - darkness - text_share * as_text)
+    expect (F64(pixels[y * width + x]) - expected).abs() < 0.8
+  }
+}
