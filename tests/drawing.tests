@@ -142,3 +142,15 @@ test "an even tint loses its dots and keeps its gray, at any ratio" {
     expect spread < max(5.0, plain_spread / 9.0)
   }
 }
+
+test "panning agrees on any repeating pattern, whatever is made of it" (seed: u32) {
+  var rng = random.new(seed)
+  side = rng.between(2, 26)
+  cell = List.filled_by(side * side, _ => rng.chance(0.4))
+  (left, top) = (rng.below(70), rng.below(70))
+  page = page_of(rng.between(130, 260), rng.between(130, 260), (x, y) => {
+    x >= left and y >= top and cell[y % side * side + x % side]
+  })
+
+  expect_panning_to_agree(page, Scale.new(rng.between(10, 90), 10), seed)
+}

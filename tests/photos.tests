@@ -96,3 +96,11 @@ test "nothing off the page is a photograph" {
     expect not page.is_photo(x, y)
   }
 }
+
+test "a photograph of 200 pixels a side is found, wherever it is" (left: u8, top: u8) {
+  page = page_of(460, 460, (x, y) => {
+    0 <= x - left < 200 and 0 <= y - top < 200 and is_in_dot(x, y, 0.4, 6.2, 45.0)
+  })
+
+  expect photo_share(page, Int(left) + 16, Int(top) + 16, Int(left) + 184, Int(top) + 184) == 1.0
+}
