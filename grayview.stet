@@ -9,11 +9,10 @@ import ./photos
 import ./runs { Runs }
 import ./screens { tile_side }
 
-pub type Term = geometry.Term
-
 pub const max_side = geometry.max_side
 
 pub type Side = geometry.Side
+pub type Term = geometry.Term
 pub type Coordinate = geometry.Coordinate
 pub type Scale = geometry.Scale
 pub type ScaleError = geometry.ScaleError
