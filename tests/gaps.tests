@@ -1,6 +1,7 @@
 // A gap of bare paper ends a photograph.
 
 import grayview { Page, Scale }
+import random { Rng }
 import ../demo/sample { is_in_dot }
 import ./plain { Bitmap }
 
@@ -70,4 +71,108 @@ test "photographs on both sides of a gap are found" {
 
   expect_found(page, upper)
   expect_found(page, lower)
+}
+
+// A halftone screen, with an even tone.
+data Tint { darkness: F64, spacing: F64, degrees: F64 }
+
+fn Tint.random(edit rng: Rng) -> Tint {
+  Tint {
+    darkness: 0.25 + 0.5 * rng.float(),
+    spacing: if rng.chance(0.5) { 6.0 + 6.0 * rng.float() } else { 3.0 + 19.0 * rng.float() },
+    degrees: [0.0, 15.0, 45.0, 90.0 * rng.float()][rng.below(4)],
+  }
+}
+
+fn Tint.is_ink(self, x: Int, y: Int) -> Bool { is_in_dot(x, y, @darkness, @spacing, @degrees) }
+
+// The narrowest bare paper that has to end a photograph.
+fn Tint.gap(self) -> Int {
+  max(16, (2.0 * @spacing).ceil().to_int() else panic("a finite spacing"))
+}
+
+// Returns the story, repeated to fill a page, at some size and position.
+fn random_print(side: Size, edit rng: Rng) -> Bitmap {
+  story = sample.story()
+  (left, top) = (rng.below(story.width), rng.below(story.height))
+  size = [6, 8, 8, 12, 16][rng.below(5)]
+  Bitmap.of(side, side, (x, y) => {
+    story.is_ink((left + x * 8 / size) % story.width, (top + y * 8 / size) % story.height)
+  })
+}
+
+// Expects print to be text beside other ink wherever it's text without it, and returns the page.
+fn expect_print_as_alone(print: Bitmap, is_other_ink: fn(Int, Int) -> Bool) -> Page {
+  alone = print.page()
+  page =
+    plain.page_of(print.width, print.height, (x, y) => print.is_ink(x, y) or is_other_ink(x, y))
+  var blotted = 0
+  for y in 0..print.height {
+    for x in 0..print.width {
+      blotted += Int(print.is_ink(x, y) and page.is_photo(x, y) and not alone.is_photo(x, y))
+    }
+  }
+
+  expect blotted == 0
+  page
+}
+
+// The ways for a photograph to lie. It may also have a window cut in it, for the print.
+type Shape = upright | slanted | round | window
+
+// Returns how far a pixel is outside a shape that's centered on the origin, or less.
+fn Shape.distance(self, x: F64, y: F64, slant: F64) -> F64 {
+  (along, across) = (x * slant.cos() + y * slant.sin(), y * slant.cos() - x * slant.sin())
+  match self {
+    :upright => max(x.abs(), y.abs()) - 128.0
+    :slanted => max(along.abs(), across.abs()) - 128.0
+    :round => (x * x + y * y).sqrt() - 160.0
+    :window => min(120.0 - x.abs(), 64.0 - y.abs())
+  }
+}
+
+test "print beyond a gap is text on every side, and the photograph is found" (seed: u32) {
+  set_time_limit(120s)
+  var rng = random.new(seed)
+  (side, tint, shape) = (480, Tint.random(edit rng), Shape.all[rng.below(Shape.all.size)])
+  (middle_x, middle_y) = (rng.between(208, 272), rng.between(208, 272))
+  slant = rng.float() * if rng.chance(0.5) { 0.03 } else { 1.5 }
+  gap = F64(tint.gap() + if rng.chance(0.7) { 0 } else { rng.below(24) })
+  distances = List.filled_by(side * side, i => {
+    shape.distance(F64(i % side - middle_x), F64(i / side - middle_y), slant)
+  })
+
+  // The centers of the pixels on either side of a gap are one more than its width apart.
+  story = random_print(side, edit rng)
+  print =
+    Bitmap.of(side, side, (x, y) => distances[y * side + x] >= gap + 1.0 and story.is_ink(x, y))
+  page =
+    expect_print_as_alone(print, (x, y) => distances[y * side + x] <= 0.0 and tint.is_ink(x, y))
+  for y in 32..side - 32 by 4 {
+    for x in 32..side - 32 by 4 {
+      if distances[y * side + x] <= -32.0 { expect page.is_photo(x, y) }
+    }
+  }
+}
+
+test "print between two photographs is text, and both are found" (seed: u32) {
+  set_time_limit(120s)
+  var rng = random.new(seed)
+  first = Tint.random(edit rng)
+  second = if rng.chance(0.5) { first } else { Tint.random(edit rng) }
+  upper = Area { x: 0, y: 0, width: 320, height: rng.between(200, 264) }
+  text = Area { ..upper, y: upper.height + first.gap(), height: rng.between(0, 48) }
+  lower = Area { ..upper, y: text.y + text.height + second.gap(), height: 200 }
+  story = random_print(320, edit rng)
+  print =
+    Bitmap.of(320, lower.y + lower.height, (x, y) => text.has(x, y) and story.is_ink(x, y - text.y))
+  page = expect_print_as_alone(print, (x, y) => {
+    (upper.has(x, y) and first.is_ink(x, y)) or (lower.has(x, y) and second.is_ink(x, y))
+  })
+
+  // A diagonal screen can leave a tile in a corner with its dots, even on a page of its own.
+  for photo in [upper, lower] {
+    expect_found(page, Area { ..photo, x: 16, width: photo.width - 32 })
+    expect_found(page, Area { ..photo, y: photo.y + 16, height: photo.height - 32 })
+  }
 }
