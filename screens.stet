@@ -74,6 +74,33 @@ pub fn find_pitch(patch: Patch) -> Pitch? {
   none
 }
 
+fn mismatch(patch: Patch, shift: Shift) -> Int {
+  patch.differences(shift) + patch.differences(turned(shift))
+}
+
+// Returns twice the spacing of a patch's dots, erring on the low side. The pitch won't do for this:
+// it's short for large dots, and can skip a dot if they're tiny or an outline crosses the patch.
+pub fn twice_spacing(patch: Patch) -> Int? {
+  // A shift that takes dots onto dots matches better than half of it does, whatever the tones are.
+  (_, rough) = try shortest_first.first_where(((shift, _)) => {
+    4 * mismatch(patch, shift) < 3 * mismatch(patch, Shift { x: shift.x / 2, y: shift.y / 2 })
+  })
+
+  // That one only just reaches the nearest dot. The next dot is over a third further away.
+  shifts = shortest_first.filter(entry => rough <= entry.1 <= 4 * rough / 3)
+  (best, _) = try shifts.min_by(entry => mismatch(patch, entry.0))
+
+  // A shift is in whole pixels, so it may be most of one too long.
+  (4 * (best.x * best.x + best.y * best.y)).isqrt() - 2
+}
+
+// Says whether a patch has about as many transitions across as down. Dots do, and stems don't.
+pub fn has_round_dots(patch: Patch) -> Bool {
+  (across, down) =
+    (patch.differences(Shift { x: 1, y: 0 }), patch.differences(Shift { x: 0, y: 1 }))
+  4 * min(across, down) >= 3 * max(across, down)
+}
+
 // Measures a screen whose pitch was found in this patch.
 pub fn Screen.of(patch: Patch, pitch: Pitch) -> Screen {
   steps = shortest_first.filter(entry => entry.1 >= max(shortest_step, Int(pitch)))
@@ -81,7 +108,7 @@ pub fn Screen.of(patch: Patch, pitch: Pitch) -> Screen {
   best = steps.min_by(((step, _)) => {
     // A diagonal step can't check a triangle in each corner of a photograph, so it has a handicap.
     handicap = by_chance * step.x * step.y / (tile_side * tile_side)
-    patch.differences(step) + patch.differences(turned(step)) + handicap
+    mismatch(patch, step) + handicap
   })
 
   Screen { pitch, step: (best else panic("a pitch is never above the longest shift")).0 }
