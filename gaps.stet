@@ -1,0 +1,105 @@
+// Tells ink that's close together from ink that a gap of bare paper parts.
+//
+// Every distance is between two pixels that really are ink. So ink is never taken to be closer than
+// it is, whichever way a gap runs and wherever the tiles fall.
+
+import ./patch { Patch }
+import ./screens { tile_side, tiles_per_patch }
+
+// Narrower paper never ends a photograph, however fine its screen is.
+const narrowest_gap = 16
+
+// A width of bare paper, in pixels.
+pub type Gap = Int where it >= narrowest_gap
+
+// Returns the gap that ends a photograph, from a patch of its dots.
+pub fn ending_photo(patch: Patch) -> Gap {
+  max(narrowest_gap, screens.twice_spacing(patch) else narrowest_gap)
+}
+
+// A pixel of a tile.
+data Point { x: u8, y: u8 }
+
+// A tile's rows, with the leftmost pixel of each lowest.
+type Rows = [u16; tile_side]
+
+// What's kept of a tile's ink.
+pub type Outline {
+  points: [Point; 4],  // Its top, bottom, leftmost and rightmost pixels.
+  split: u16,          // See `squared_split`.
+}
+
+// The outlines of a patch's tiles, row by row, with none for a tile that has no ink.
+pub type Outlines = [Outline?; tiles_per_patch * tiles_per_patch]
+
+pub fn outlines(patch: Patch) -> Outlines {
+  var found: Outlines = [none; tiles_per_patch * tiles_per_patch]
+  for i in 0..found.size {
+    (left, top) = (i % tiles_per_patch * tile_side, i / tiles_per_patch * tile_side)
+    var rows: Rows = [0; tile_side]
+    for y in 0..tile_side { rows[y] = u16.wrap(patch.row(top + y) >> left) }
+    found[i] = Outline.of(rows)
+  }
+
+  found
+}
+
+fn Outline.of(rows: Rows) -> Outline? {
+  top = try rows.find_where(row => row != 0)
+  bottom = try rows.find_last_where(row => row != 0)
+  columns = inked_columns(rows)
+  (left, right) = (leftmost(columns), rightmost(columns))
+  points = [
+    Point { x: u8(leftmost(rows[top])), y: u8(top) },
+    Point { x: u8(leftmost(rows[bottom])), y: u8(bottom) },
+    Point { x: u8(left), y: u8(try rows.find_where(row => (row >> left) % 2 == 1)) },
+    Point { x: u8(right), y: u8(try rows.find_where(row => (row >> right) % 2 == 1)) },
+  ]
+
+  Outline { points, split: u16(squared_split(rows)) }
+}
+
+fn leftmost(row: u16) -> Int { row.trailing_zeros() }
+
+fn rightmost(row: u16) -> Int { tile_side - 1 - row.leading_zeros() }
+
+fn inked_columns(rows: [u16]) -> u16 {
+  var columns = u16(0)
+  for row in rows { columns |= row }
+  columns
+}
+
+// A slanting gap can cross a tile, and leave ink in just two opposite quarters of it. Returns the
+// square of the distance between those, or 0 for any other ink.
+fn squared_split(rows: Rows) -> Int {
+  half = tile_side / 2
+  (upper, lower) = (inked_columns(rows[..half]), inked_columns(rows[half..]))
+  if upper == 0 or lower == 0 { return 0 }
+  if not rightmost(min(upper, lower)) < half <= leftmost(max(upper, lower)) { return 0 }
+
+  var least = 2 * tile_side * tile_side
+  for a in 0..half {
+    for b in half..tile_side {
+      if rows[a] == 0 or rows[b] == 0 { continue }
+      across = leftmost(max(rows[a], rows[b])) - rightmost(min(rows[a], rows[b]))
+      least = min(least, across * across + (b - a) * (b - a))
+    }
+  }
+
+  least
+}
+
+// Pixels with a gap between them are one more than its width apart.
+fn is_within(squared_distance: Int, gap: Gap) -> Bool { squared_distance < (gap + 1) * (gap + 1) }
+
+// Says whether no gap crosses the tile's own ink.
+pub fn Outline.is_whole(self, gap: Gap) -> Bool { is_within(@split, gap) }
+
+// Says whether this ink is known to be less than a gap from that of a tile, which is some tiles
+// across and down from it.
+pub fn Outline.is_near(self, other: Outline, across: Int, down: Int, gap: Gap) -> Bool {
+  @points.any(a => other.points.any(b => {
+    (x, y) = (across * tile_side + b.x - a.x, down * tile_side + b.y - a.y)
+    is_within(x * x + y * y, gap)
+  }))
+}
