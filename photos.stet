@@ -1,9 +1,13 @@
 // Finds a page's photographs. This happens once, before there's any viewport.
 //
 // Searching for a screen is slow and checking a known one is quick. So only one patch in four is
-// searched, and each screen that's found is followed outward to its photograph's edges.
+// searched, and each screen that's found is followed outward to its photograph's edges. What
+// it overshoots, beyond a gap of bare paper, is then parted from it (pieces.stet).
+
+part pieces
 
 import parallel
+import ./gaps { Gap, Outline, Outlines }
 import ./patch { Patch, patch_side }
 import ./runs { Runs }
 import ./screens { Pitch, Screen, Texture, Tiles, tile_side, tiles_per_patch }
@@ -15,28 +19,55 @@ pub data Layer { pitch: Pitch, tiles: Runs }
 // A patch's position, counted in patches.
 data Spot { x: Int, y: Int }
 
-// The patches that are inside a photograph, and the textures of those and the ones around them.
-data Region { inside: List<Spot>, judged: List<(Spot, Tiles)> }
+// A tile's position, counted in tiles.
+data Place { x: Int, y: Int }
+
+// Returns where a patch's tiles are, row by row.
+fn Spot.places(self) -> List<Place> {
+  List.filled_by(tiles_per_patch * tiles_per_patch, i => Place {
+    x: @x * tiles_per_patch + i % tiles_per_patch,
+    y: @y * tiles_per_patch + i / tiles_per_patch,
+  })
+}
+
+// The patches that are inside a photograph, and the tiles of those and the ones around them.
+data Region { inside: List<Spot>, judged: List<(Spot, Tiles, Outlines)> }
 
 // The stems of a few large letters can pass for a screen, but not over this many patches.
 const fewest_patches = 4
 
+// A patch that's inside a photograph has at least this many tiles of dots.
+const fewest_dots = 6
+
+data Tile {
+  texture: Texture = :other,
+  outline: Outline? = none,
+  is_parted: Bool = true,  // It may have ink that isn't a photograph's, so it's drawn as text.
+}
+
+fn Tile.is_joined(self) -> Bool { @outline is not none and not @is_parted }
+
 // Each row only reaches as far as it has to, so a page without photographs needs no room.
-type Textures { rows: List<List<Texture>> }
+type Textures { rows: List<List<Tile>> }
 
 // Returns layers that don't overlap.
 pub fn find(runs: Runs) -> List<Layer> {
   searched_rows = runs.height().ceil_div(2 * patch_side)
   seeds = parallel.filled_by(searched_rows, i => search_row(runs, 2 * i)).flatten()
-  var textures = Textures { rows: [] }, claimed = Set<Spot>()
+  var textures = Textures { rows: [] }, claimed = Set<Spot>(), judged = List<Spot>()
   for (spot, pitch) in seeds {
     if claimed.has(spot) { continue }
-    region = follow(runs, Screen.of(patch_at(runs, spot), pitch), spot, claimed)
+    region =
+      follow(runs, Screen.of(patch_at(runs, spot), pitch), spot, next => not claimed.has(next))
     if region.inside.size < fewest_patches { continue }
     claimed.extend(region.inside)
-    for (judged, tiles) in region.judged { textures.record(judged, tiles) }
+    for (at, tiles, outlines) in region.judged {
+      textures.record(at, tiles, outlines)
+      judged.push(at)
+    }
   }
 
+  textures.part_at_gaps(runs, seeds, judged)
   textures.layers(runs.width.ceil_div(tile_side), runs.height().ceil_div(tile_side))
 }
 
@@ -58,21 +89,25 @@ fn search_row(runs: Runs, y: Int) -> List<(Spot, Pitch)> {
   seeds
 }
 
-// Spreads out from `start` through the patches that have a screen's dots, and aren't yet claimed.
-fn follow(runs: Runs, screen: Screen, start: Spot, claimed: Set<Spot>) -> Region {
+// Spreads out from `start` through the patches that have a screen's dots, and that it may enter.
+fn follow(runs: Runs, screen: Screen, start: Spot, may_enter: fn(Spot) -> Bool) -> Region {
   var region = Region { inside: [], judged: [] }
   var front: List<Spot> = [start], seen = Set.of([start])
   (columns, rows) = (runs.width.ceil_div(patch_side), runs.height().ceil_div(patch_side))
   while not front.is_empty() {
-    judged = parallel.map(front, spot => (spot, screen.textures(patch_at(runs, spot))))
+    judged = parallel.map(front, spot => {
+      patch = patch_at(runs, spot)
+      (spot, screen.textures(patch), gaps.outlines(patch))
+    })
+
     front.clear()
-    for (spot, tiles) in judged {
+    for (spot, tiles, _) in judged {
       if not is_inside_photo(tiles) { continue }
       region.inside.push(spot)
       for y in max(spot.y - 1, 0)..min(spot.y + 2, rows) {
         for x in max(spot.x - 1, 0)..min(spot.x + 2, columns) {
           next = Spot { x, y }
-          if seen.has(next) or claimed.has(next) { continue }
+          if seen.has(next) or not may_enter(next) { continue }
           seen.add(next)
           front.push(next)
         }
@@ -87,23 +122,29 @@ fn follow(runs: Runs, screen: Screen, start: Spot, claimed: Set<Spot>) -> Region
 
 // The limit on other textures keeps one photograph's screen from spreading through the next.
 fn is_inside_photo(tiles: Tiles) -> Bool {
-  tiles.count(tile => tile is :dots(_)) >= 6 and tiles.count(tile => tile is :other) <= 3
+  tiles.count(tile => tile is :dots(_)) >= fewest_dots and tiles.count(tile => tile is :other) <= 3
 }
 
-fn Textures.record(edit self, spot: Spot, tiles: Tiles) {
+fn Textures.record(edit self, spot: Spot, tiles: Tiles, outlines: Outlines) {
   @rows.grow_to((spot.y + 1) * tiles_per_patch, [])
   for i, texture in tiles {
     edit row = @rows[spot.y * tiles_per_patch + i / tiles_per_patch]
-    row.grow_to((spot.x + 1) * tiles_per_patch, :other)
+    row.grow_to((spot.x + 1) * tiles_per_patch, Tile {})
 
     // Where two photographs meet, neither's screen undoes what the other's found.
     edit tile = row[spot.x * tiles_per_patch + i % tiles_per_patch]
-    if tile is not :dots(_) and texture is :dots(_) | :quiet { tile = texture }
+    if tile.texture is not :dots(_) and texture is :dots(_) | :quiet { tile.texture = texture }
+    tile.outline = outlines[i]
+    tile.is_parted = outlines[i] is not none
   }
 }
 
+fn Textures.tile(self, place: Place) -> Tile {
+  if @rows.get(place.y) is some(row) and row.get(place.x) is some(tile) { tile } else { Tile {} }
+}
+
 fn Textures.fits_screen(self, x: Int, y: Int) -> Bool {
-  @rows.get(y) is some(row) and row.get(x) is some(:dots(_) | :quiet)
+  @tile(Place { x, y }).texture is :dots(_) | :quiet
 }
 
 // Counts the tiles with dots in the square around a tile, and returns their largest pitch too.
@@ -111,7 +152,7 @@ fn Textures.dots_near(self, x: Int, y: Int, radius: Int) -> (Int, Pitch) {
   var count = 0, largest: Pitch = 1
   for row in @rows[max(y - radius, 0)..min(y + radius + 1, @rows.size)] {
     for column in max(x - radius, 0)..min(x + radius + 1, row.size) {
-      :dots(pitch) = row[column] else continue
+      :dots(pitch) = row[column].texture else continue
       count += 1
       largest = max(largest, pitch)
     }
@@ -123,8 +164,9 @@ fn Textures.dots_near(self, x: Int, y: Int, radius: Int) -> (Int, Pitch) {
 // Decides whether a tile is part of a photograph. One tile can mislead, so its neighbors have a
 // say.
 fn Textures.photo_pitch(self, x: Int, y: Int) -> Pitch? {
+  if @rows[y][x].is_parted { return none }
   (near, near_pitch) = @dots_near(x, y, 1)
-  match @rows[y][x] {
+  match @rows[y][x].texture {
     :dots(pitch) if near >= 4 => return pitch  // A photograph's corner has this many.
     :dots(_) if near >= 3 => return near_pitch
     :quiet if near >= 2 => return near_pitch

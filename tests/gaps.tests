@@ -176,3 +176,48 @@ test "print between two photographs is text, and both are found" (seed: u32) {
     expect_found(page, Area { ..photo, y: photo.y + 16, height: photo.height - 32 })
   }
 }
+
+test "a narrow photograph beyond a gap is found, even between the patches that are searched" {
+  wide = Area { x: 0, y: 0, width: 400, height: 160 }
+  narrow = Area { ..wide, y: 192, height: 64 }
+  page = plain.page_of(400, 300, (x, y) => {
+    (wide.has(x, y) or narrow.has(x, y)) and is_in_dot(x, y, 0.4, 7.3, 45.0)
+  })
+
+  expect_found(page, narrow)
+}
+
+test "shading with lines is found on both sides of a gap" {
+  upper = Area { x: 0, y: 0, width: 256, height: 200 }
+  lower = Area { ..upper, y: 216 }
+  page = plain.page_of(256, 416, (x, y) => (upper.has(x, y) or lower.has(x, y)) and x % 6 < 3)
+  expect_found(page, upper)
+  expect_found(page, lower)
+}
+
+// Returns a row of stems that fit an upright screen of spacing 8, as a run of l's might.
+fn stems(area: Area) -> Bitmap { Bitmap.of(640, 320, (x, y) => area.has(x, y) and x % 8 < 3) }
+
+test "a long row of stems that fits the screen is text beyond a gap" {
+  print = stems(Area { x: 0, y: each(208, 224, 240), width: 640, height: 32 })
+  _ = expect_print_as_alone(print, (x, y) => y < 192 and is_in_dot(x, y, 0.4, 8.0, 0.0))
+}
+
+test "a fine screen's own gap ends it, even beside a coarse one" {
+  print = stems(Area { x: 400, y: 208, width: 120, height: 32 })
+  _ = expect_print_as_alone(print, (x, y) => {
+    y < 192 and is_in_dot(x, y, 0.4, if x < 256 { 16.0 } else { 8.0 }, 0.0)
+  })
+}
+
+test "a rule that runs past both a photograph and its caption doesn't join them" {
+  print = stems(Area { x: 16, y: 224, width: 120, height: 32 })
+  _ = expect_print_as_alone(print, (x, y) => {
+    10 <= x < 13 or (x >= 16 and y < 192 and is_in_dot(x, y, 0.4, 8.0, 0.0))
+  })
+}
+
+test "the paper between the small dots of a coarse screen isn't a gap" {
+  page = plain.page_of(384, 384, (x, y) => is_in_dot(x, y, 0.3 - F64(y) / 1600.0, 22.0, 45.0))
+  expect_found(page, Area { x: 16, y: 16, width: 352, height: 352 })
+}
