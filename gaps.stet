@@ -9,7 +9,7 @@ import ./screens { tile_side, tiles_per_patch }
 // Narrower paper never ends a photograph, however fine its screen is.
 const narrowest_gap = 16
 
-// A width of bare paper, in pixels.
+// A width of bare paper. The pixels on either side of it are at least one more than that apart.
 pub type Gap = Int where it >= narrowest_gap
 
 // Returns the gap that ends a photograph, from a patch of its dots.
@@ -17,8 +17,14 @@ pub fn ending_photo(patch: Patch) -> Gap {
   max(narrowest_gap, screens.twice_spacing(patch) else narrowest_gap)
 }
 
-// A pixel of a tile.
-data Point { x: u8, y: u8 }
+// A pixel of a tile, by its number in reading order. Every tile of a photograph keeps four.
+data Point { number: u8 }
+
+fn Point.new(x: Int, y: Int) -> Point { Point { number: u8(y * tile_side + x) } }
+
+fn Point.x(self) -> Int { Int(@number) % tile_side }
+
+fn Point.y(self) -> Int { Int(@number) / tile_side }
 
 // A tile's rows, with the leftmost pixel of each lowest.
 type Rows = [u16; tile_side]
@@ -26,7 +32,7 @@ type Rows = [u16; tile_side]
 // What's kept of a tile's ink.
 pub type Outline {
   points: [Point; 4],  // Its top, bottom, leftmost and rightmost pixels.
-  split: u16,          // See `squared_split`.
+  split: u8,           // See `split_in`.
 }
 
 // The outlines of a patch's tiles, row by row, with none for a tile that has no ink.
@@ -50,13 +56,13 @@ fn Outline.of(rows: Rows) -> Outline? {
   columns = inked_columns(rows)
   (left, right) = (leftmost(columns), rightmost(columns))
   points = [
-    Point { x: u8(leftmost(rows[top])), y: u8(top) },
-    Point { x: u8(leftmost(rows[bottom])), y: u8(bottom) },
-    Point { x: u8(left), y: u8(try rows.find_where(row => (row >> left) % 2 == 1)) },
-    Point { x: u8(right), y: u8(try rows.find_where(row => (row >> right) % 2 == 1)) },
+    Point.new(leftmost(rows[top]), top),
+    Point.new(leftmost(rows[bottom]), bottom),
+    Point.new(left, try rows.find_where(row => (row >> left) % 2 == 1)),
+    Point.new(right, try rows.find_where(row => (row >> right) % 2 == 1)),
   ]
 
-  Outline { points, split: u16(squared_split(rows)) }
+  Outline { points, split: u8(split_in(rows)) }
 }
 
 fn leftmost(row: u16) -> Int { row.trailing_zeros() }
@@ -70,8 +76,8 @@ fn inked_columns(rows: [u16]) -> u16 {
 }
 
 // A slanting gap can cross a tile, and leave ink in just two opposite quarters of it. Returns the
-// square of the distance between those, or 0 for any other ink.
-fn squared_split(rows: Rows) -> Int {
+// distance between those, rounded down, or 0 for any other ink.
+fn split_in(rows: Rows) -> Int {
   half = tile_side / 2
   (upper, lower) = (inked_columns(rows[..half]), inked_columns(rows[half..]))
   if upper == 0 or lower == 0 { return 0 }
@@ -86,20 +92,17 @@ fn squared_split(rows: Rows) -> Int {
     }
   }
 
-  least
+  least.isqrt()
 }
 
-// Pixels with a gap between them are one more than its width apart.
-fn is_within(squared_distance: Int, gap: Gap) -> Bool { squared_distance < (gap + 1) * (gap + 1) }
-
 // Says whether no gap crosses the tile's own ink.
-pub fn Outline.is_whole(self, gap: Gap) -> Bool { is_within(@split, gap) }
+pub fn Outline.is_whole(self, gap: Gap) -> Bool { @split <= gap }
 
 // Says whether this ink is known to be less than a gap from that of a tile, which is some tiles
 // across and down from it.
 pub fn Outline.is_near(self, other: Outline, across: Int, down: Int, gap: Gap) -> Bool {
   @points.any(a => other.points.any(b => {
-    (x, y) = (across * tile_side + b.x - a.x, down * tile_side + b.y - a.y)
-    is_within(x * x + y * y, gap)
+    (x, y) = (across * tile_side + b.x() - a.x(), down * tile_side + b.y() - a.y())
+    x * x + y * y < (gap + 1) * (gap + 1)
   }))
 }

@@ -24,8 +24,10 @@ fn Textures.part_at_gaps(edit self, runs: Runs, seeds: [(Spot, Pitch)], judged: 
   }
 }
 
+fn Textures.has_dots(self, place: Place) -> Bool { @tile(place).texture is :dots(_) }
+
 fn Textures.dots_in(self, spot: Spot) -> List<Place> {
-  spot.places().filter(place => @tile(place).texture is :dots(_))
+  spot.places().filter(place => @has_dots(place))
 }
 
 // Joins the piece that has a patch's dots, if it's a photograph.
@@ -46,20 +48,20 @@ fn Textures.try_piece(edit self, runs: Runs, spot: Spot, is_seed: Bool) {
   // Letters don't make whole patches of round dots. A row of stems can pass for shading, though,
   // so anything else has to be found as it would be on a page of its own.
   piece = @join_from(start, gap)
-  own_dots = piece.filter(place => @tile(place).texture is :dots(_))
-  if is_dotted and own_dots.size >= fewest_patches * tiles_per_patch.pow(2) { return }
-  if is_seed and is_found_alone(runs, Screen.of(patch, pitch), spot, own_dots) { return }
+  own_dots = piece.count(place => @has_dots(place))
+  if is_dotted and own_dots >= fewest_patches * tiles_per_patch.pow(2) { return }
+  if is_seed and @is_found_alone(runs, Screen.of(patch, pitch), spot, piece) { return }
   for place in piece { @rows[place.y][place.x].is_parted = true }
 }
 
 // Says whether a seed's screen can be followed through enough patches of a piece's own dots.
-fn is_found_alone(runs: Runs, screen: Screen, seed: Spot, own_dots: [Place]) -> Bool {
+fn Textures.is_found_alone(self, runs: Runs, screen: Screen, seed: Spot, piece: [Place]) -> Bool {
   // The nearest patches are enough to tell.
   var counts = Map<Spot, Int>()
-  for place in own_dots {
+  for place in piece {
     spot = Spot { x: place.x / tiles_per_patch, y: place.y / tiles_per_patch }
     distance = max((spot.x - seed.x).abs(), (spot.y - seed.y).abs())
-    if distance < fewest_patches { counts.increment(spot) }
+    if distance < fewest_patches and @has_dots(place) { counts.increment(spot) }
   }
 
   region = follow(runs, screen, seed, spot => counts.get(spot) is some(n) and n >= fewest_dots)
