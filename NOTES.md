@@ -1,9 +1,7 @@
 # Notes
 
 ## Open questions about the spec
-- **Which color does a row start with?** The spec says "alternating ink and paper", and names no file format. Rows start with paper here, as in fax, TIFF and DjVu, and a row that starts with ink begins with a 0. The package takes the lengths as numbers, and reads no files.
-- **Does "any reduction ratio" include irrational ones?** An exact area needs a fraction, so a ratio is a fraction of two whole numbers, and is at least 1.
-- **What is "dense" and "regular" enough?** The spec gives no measure, and there were no real scans to tune on. The rules under "Photographs" below were tuned on rendered type and synthetic screens, so try them on the archive's own pages.
+- **Is a thin strip of dots beyond a gap print, or a photograph?** Print there has to count as it would on a page of its own, but photographs there have to be found too, and a narrow one may be missed on a page of its own. Round dots that cover about 128 by 128 pixels, in any shape, may count as a photograph. Anything smaller, and shading with lines, counts only if it would be found by itself.
 
 ## Rules that must always hold
 1. Before tone adjustment, each pixel holds exactly the ink area beneath it, at any ratio.
@@ -13,8 +11,10 @@
 5. The dots of a printed photograph are calmed, and its grays are kept.
 6. The page is never unpacked, and a view doesn't pay for the parts that it can't see.
 7. A row whose lengths don't add up to the page's width is refused, and changes nothing.
+8. Print that a gap parts from a photograph is never taken for part of it. A gap is bare paper that's at least 16 pixels wide, and at least twice the spacing of the photograph's dots.
 
 ## Views
+- A ratio is a fraction of two whole numbers, and is at least 1.
 - Everything beyond the page is paper. A viewport may hang over the edges, and a last pixel that's only partly on the page is lighter for it.
 - A page or a viewport may have no pixels.
 - Text with a share c of ink is drawn with darkness 1 - (1 - c)², so a page without photographs is unchanged at 1 to 1.
@@ -24,6 +24,8 @@
 ## Photographs
 - An area is a photograph if its transitions are dense, and it repeats in two directions at a right angle, at most 24 pixels apart. That takes in screens of 50 lines an inch or finer at 1,200 dots an inch, at any angle, and even shading with lines. Random grain isn't regular, so it's treated as text.
 - A photograph of less than 200 pixels on a side may be missed.
-- The choice is made for tiles of 16 by 16 pixels. A border tile that's mostly something else, such as a frame, may keep its dots, and now and then a tile of print right beside a photograph is smoothed.
+- The choice is made for tiles of 16 by 16 pixels. A border tile that's mostly something else, such as a frame, may keep its dots.
+- A gap may run in any direction. It also cuts off a few stray dots in a bare highlight, which are then treated as text.
+- Ink in a gap, such as a rule or a speck, means that the paper isn't bare. Letters that it links to the photograph may go either way, and so may their neighbors in the line.
+- Print that's regular enough to pass for shading on a page of its own, such as a long row of l's, may be smoothed over a different extent beside a photograph.
 - Solid shadows and bare highlights that are wider than two tiles have no dots, and are treated as text.
-- Small print on top of a photograph or a tint may be smoothed with it.

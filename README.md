@@ -35,7 +35,10 @@ fn main() {
 | `page.is_photo(x, y)` | Says whether a pixel of the scan counts as part of a photograph. |
 | `page.width()`, `height()`, `stored_bytes()` | Return its size, in pixels and in memory. |
 
-A page's sides and a ratio's terms can be up to 2^24, so that exact areas fit in an Int. A side or a coordinate that's out of range panics, so check one from outside with `Side.of(n)` or `Coordinate.of(n)`. NOTES.md says what counts as a photograph.
+A page's sides and a ratio's terms can be up to 2^24, so that exact areas fit in an Int. A side or a coordinate that's out of range panics, so check one from outside with `Side.of(n)` or `Coordinate.of(n)`.
+
+## Print near a photograph
+Bare paper ends a photograph when it's **at least 16 pixels wide, and at least twice the spacing of the photograph's dots**. Print beyond such a gap, on any side, counts as text if it would on a page of its own. Print that's nearer than that, or on top of the dots, may be smoothed with the photograph. NOTES.md says what counts as a photograph.
 
 ## The demo
 It draws a made-up newspaper, or a binary PBM scan of your own, as a PGM picture.
@@ -47,7 +50,7 @@ It draws a made-up newspaper, or a binary PBM scan of your own, as a PGM picture
 ## How it works
 - **Runs** take a byte each, and an index of a sixteenth of their size finds a column without reading the row up to it (runs.stet).
 - **Areas** are whole numbers. Each run adds its two ends to a row of accumulators, and one pass along the row totals them (coverage.stet).
-- **Photographs** are found once for each page, by looking at small patches for dense transitions that repeat in two directions (screens.stet, photos.stet).
+- **Photographs** are found once for each page, by looking at small patches for dense transitions that repeat in two directions (screens.stet, photos.stet). Then only the ink that hangs together with a photograph's dots is kept in it (gaps.stet, pieces.stet).
 - **Drawing** mixes lifted text with photographs that are smoothed to suit their dots, in bands on all cores (drawing.stet).
 
 ## Speed
@@ -69,7 +72,8 @@ bench/main.stet makes a page of 14,400 by 21,600 pixels that's crammed with fine
 ## What's only tested
 - Each pixel holds exactly the ink area beneath it. It's compared with a plain version that unpacks the page.
 - Panning reveals the same pixels as drawing the whole page, including across photographs and their borders.
-- Photographs are found at many angles and spacings, lose their dots and keep their grays. Sample print and captions aren't taken for them, though NOTES.md lists the cases that can go wrong. The test pages are all synthetic: no real scan has been tried.
+- Photographs are found at many angles and spacings, lose their dots and keep their grays. Sample print isn't taken for them, though NOTES.md lists the cases that can go wrong. The test pages are all synthetic: no real scan has been tried.
+- Print beyond a gap stays text, around photographs that are upright, slanted or round, and between two of them. Photographs are found on both sides of a gap.
 - A view skips what it can't see, and the largest page is drawn without being unpacked.
 
 Whether an area is a photograph can't depend on the viewport, because `finish` decides it before there is one. Most indexes and sums are checked as the program runs. The sums in the innermost loops aren't, and the tests try them at the limits.
