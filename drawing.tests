@@ -1,7 +1,8 @@
-// Compares drawing with a plain version in floats, on pages whose photographs are put there by
-// hand.
+// Compares drawing with plain versions, on pages whose photographs are put there by hand.
 
-import random
+import random { Rng }
+import ./tests/plain { Bitmap }
+import ./tests/plain_drawing
 
 const page_width = 90
 const page_height = 70
@@ -77,5 +78,44 @@ test "each pixel mixes lifted text and smoothed photographs, by their shares of 
     // Rounding to a gray costs half a step, and rounding to levels on the way a little more.
     expected = 255.0 * (1.0 - darkness - text_share * as_text)
     expect (F64(pixels[y * width + x]) - expected).abs() < 0.8
+  }
+}
+
+// Returns a whole ratio, a short fraction or a long one.
+fn random_scale(edit rng: Rng) -> Scale {
+  largest = [2, 5, 22, 22, 140][rng.below(5)]
+  output = [1, 1, 2, 10, 200, geometry.max_side / largest][rng.below(6)]
+  Scale.new(rng.between(output, largest * output), output)
+}
+
+test "any view has exactly the grays of the plain version" (seed: u32) {
+  set_time_limit(120s)
+  var rng = random.new(seed)
+  ink = Bitmap.random(rng.between(1, 420), rng.between(1, 280), seed)
+  (across, down) = (ink.width.ceil_div(16), ink.height.ceil_div(16))
+
+  // Tiles come in rectangles, and the fourth kind isn't a photograph.
+  (wide, tall) = (rng.between(1, 9), rng.between(1, 9))
+  kinds = List.filled_by(across * down, _ => rng.below(4))
+  tiles = List.filled_by(across * down, i => kinds[i / across / tall * across + i % across / wide])
+  pitches = [rng.between(1, 5), rng.between(6, 9), rng.between(10, 24)]
+  runs = runs_of(ink.ink.map(is_ink => Int(is_ink)), ink.width, 1)
+  layers = List.filled_by(3, i => Layer { pitch: u8(pitches[i]), tiles: runs_of(tiles, across, i) })
+  plain_layers = List.filled_by(3, i => plain_drawing.Layer {
+    pitch: pitches[i],
+    tiles: Bitmap.of(across, down, (x, y) => tiles[y * across + x] == i),
+  })
+
+  for _ in 0..4 {
+    scale = random_scale(edit rng)
+    (right, bottom) = (scale.reduce(ink.width), scale.reduce(ink.height))
+    (left, top) = (rng.below(right), rng.below(bottom))
+    (width, height) = (right - left, bottom - top)
+    pixels = draw(runs, layers, scale, Viewport { x: left, y: top, width, height })
+    for _ in 0..12 {
+      (x, y) = (rng.below(width), rng.below(height))
+      expect pixels[y * width + x]
+        == plain_drawing.gray(ink, plain_layers, scale, left + x, top + y)
+    }
   }
 }
