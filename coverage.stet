@@ -31,11 +31,10 @@ pub type Grid {
 // The scratch space for one row of pixels. It's all zeros between rows.
 pub type Accumulators { items: List<Accumulator> }
 
-// Lays out `width` pixels, from column x of the reduced page. Each pixel of `runs` stands for a
-// square of `tile_side` pixels of the page.
-pub fn Grid.new(runs: Runs, scale: Scale, x: Int, width: Size, tile_side: Int = 1) -> Grid {
+// Lays out `width` pixels, from column x of the reduced page.
+pub fn Grid.new(runs: Runs, scale: Scale, x: Int, width: Size) -> Grid {
   pixel_side = scale.source
-  source_side = scale.output * tile_side
+  source_side = scale.output
   start = x * pixel_side
   length = width * pixel_side
   left = start.floor_div(source_side).clamp(0, runs.width)
@@ -63,29 +62,6 @@ fn Grid.rows_under(self, runs: Runs, top: Int, bottom: Int) -> (Int, Int) {
   first = (top * @pixel_side).floor_div(@source_side)
   end = (bottom * @pixel_side).ceil_div(@source_side)
   (max(first, 0), min(end, runs.height()))
-}
-
-// Says whether row y is sure to measure the same as the one above it, as both are on one row of
-// `runs`.
-pub fn Grid.repeats_row_above(self, y: Int) -> Bool {
-  ((y - 1) * @pixel_side).floor_div(@source_side)
-    == ((y + 1) * @pixel_side - 1).floor_div(@source_side)
-}
-
-// Says whether there's any ink under a range of the view's rows.
-pub fn Grid.has_ink(self, runs: Runs, top: Int, bottom: Int) -> Bool {
-  (first_row, end_row) = @rows_under(runs, top, bottom)
-  for row in first_row..end_row {
-    rest = runs.row_from(row, @left)
-    var column = rest.column - @left
-    for pair in rest.pairs {
-      column += pair.paper
-      if column >= @places.size - 1 { break }
-      if pair.ink > 0 { return true }
-    }
-  }
-
-  false
 }
 
 // Fills `out` with `convert` of the ink area under each pixel in row y of the reduced page.

@@ -3,41 +3,39 @@
 // Smoothing reads the page beyond the band and the viewport, as far as it reaches, so it makes no
 // difference to a pixel where their edges fall.
 
-import ./coverage { Accumulators, Grid }
+import cpu/simd512
+import ./coverage { Grid }
 import ./geometry { Scale, Viewport }
-import ./photos { Layer }
+import ./photo_map { PhotoMap }
 import ./runs { Runs }
-import ./screens { tile_side }
-import ./smoothing { Radius, Smoother }
+import ./shares { Portion, Shares }
+import ./smoothing { Smoother, Window }
 import ./tone { Level, Leveler, solid }
 
 // What all the bands of a view share.
 type View {
   runs: read Runs,
+  photos: read PhotoMap,
+  scale: Scale,
+  left: Int,
   width: Size,
   margin: Size,  // `grid` has this many more pixels than the view on each side.
   grid: Grid,
-  leveler: Leveler,
-  photos: List<PhotoView>,
 }
 
-// A layer of photographs. Measuring its tiles as if they were ink gives their share of each pixel.
-type PhotoView { tiles: read Runs, grid: Grid, radius: Radius }
-
-// A layer's share of each pixel in a row, and the start and end of each span where that isn't 0.
-type PhotoRow { photo: read PhotoView, shares: List<Level>, spans: List<(Int, Int)> }
-
 // Returns a view's grays, row by row.
-pub fn draw(runs: Runs, layers: [Layer], scale: Scale, viewport: Viewport) -> List<u8> {
+pub fn draw(runs: Runs, photos: PhotoMap, scale: Scale, viewport: Viewport) -> List<u8> {
   var pixels = List.filled(viewport.width * viewport.height, u8(255))
   (left, top) = (max(viewport.x, 0), max(viewport.y, 0))
   right = min(viewport.x + viewport.width, scale.reduce(runs.width))
   bottom = min(viewport.y + viewport.height, scale.reduce(runs.height()))
   if left >= right or top >= bottom { return pixels }
 
-  view = View.new(runs, layers, scale, left, right - left)
+  margin = smoothing.radius_for(photos.largest_pitch, scale)
+  grid = Grid.new(runs, scale, left - margin, right - left + 2 * margin)
+  view = View { runs, photos, scale, left, width: right - left, margin, grid }
   stride = viewport.width
-  band_height = max(32, 4 * view.margin)
+  band_height = max(32, 4 * margin)
   edit on_page = pixels[(top - viewport.y) * stride..(bottom - viewport.y) * stride]
   on_page.parallel_chunks(band_height * stride, (start, edit band) => {
     view.draw_band(top + start / stride, stride, left - viewport.x, edit band)
@@ -46,106 +44,112 @@ pub fn draw(runs: Runs, layers: [Layer], scale: Scale, viewport: Viewport) -> Li
   pixels
 }
 
-fn View.new(runs: Runs, layers: [Layer], scale: Scale, left: Int, width: Size) -> View {
-  var photos = List<PhotoView>(), margin = 0
-  for layer in layers {
-    radius = smoothing.radius_for(layer.pitch, scale)
-    grid = Grid.new(layer.tiles, scale, left, width, tile_side)
-    photos.push(PhotoView { tiles: layer.tiles, grid, radius })
-    margin = max(margin, radius)
-  }
-
-  grid = Grid.new(runs, scale, left - margin, width + 2 * margin)
-  View { runs, width, margin, grid, leveler: Leveler.new(grid.full_area()), photos }
-}
-
-// Returns the levels of ink in a range of rows, with the margins.
-fn View.measure(self, top: Int, bottom: Int) -> List<Level> {
-  stride = @width + 2 * @margin
-  var levels = List<Level>.filled((bottom - top) * stride, 0), accumulators = @grid.accumulators()
-  for y in top..bottom {
-    edit row = levels.chunk(y - top, stride)
-    @grid.measure_row(@runs, y, edit accumulators, edit row, area => @leveler.level(area))
-  }
-
-  levels
-}
-
 // Draws rows from `top` down. In each row of `out`, the view's pixels start at `indent`.
 fn View.draw_band(self, top: Int, out_stride: Size, indent: Size, edit out: [u8]) {
-  height = out.size / out_stride
-  var photo_rows = List<PhotoRow>()
-  for photo in @photos {
-    if photo.grid.has_ink(photo.tiles, top, top + height) {
-      photo_rows.push(PhotoRow { photo, shares: List.filled(@width, 0), spans: [] })
-    }
-  }
+  bottom = top + out.size / out_stride
+  var shares = Shares.new(@photos, @scale, @left, @width)
+  reach = shares.largest_pitch(top, bottom).map(pitch => smoothing.radius_for(pitch, @scale)) else 0
 
-  extra_rows = if photo_rows.is_empty() { 0 } else { @margin }
-  levels = @measure(top - extra_rows, top + height + extra_rows)
+  leveler = Leveler.new(@grid.full_area())
+  var accumulators = @grid.accumulators()
+  var window = Window.new(@width + 2 * @margin, reach), mixer = Mixer.new(@width, @margin)
+  for y in top - 2 * reach..bottom {
+    edit measured = window.row(y + reach)[..@width + 2 * @margin]
+    @grid.measure_row(
+      @runs,
+      y + reach,
+      edit accumulators,
+      edit measured,
+      area => leveler.level(area),
+    )
+    if y < top { continue }
 
-  stride = @width + 2 * @margin
-  var accumulators = @grid.accumulators(), smoother = Smoother.new(stride)
-  var smoothed = List<Level>.filled(@width, 0), changes = List.filled(@width, i32(0))
-  for y in 0..height {
-    start = (y + extra_rows) * stride + @margin
-    row = levels[start..start + @width]
-    changes.fill(0)
-    for edit photo_row in photo_rows {
-      if y == 0 or not photo_row.photo.grid.repeats_row_above(top + y) {
-        photo_row.measure(top + y, @leveler, edit accumulators)
-      }
-
-      for (from, to) in photo_row.spans {
-        smoother.smooth(
-          levels,
-          stride,
-          start + from,
-          photo_row.photo.radius,
-          edit smoothed[from..to],
-        )
-        shares = photo_row.shares[from..to]
-        add_changes(row[from..to], smoothed[from..to], shares, edit changes[from..to])
-      }
-    }
-
-    shade(row, changes, edit out[y * out_stride + indent..][..@width])
+    if reach > 0 and (y == top or not shares.repeats_row_above(y)) { shares.measure(y) }
+    edit grays = out[(y - top) * out_stride + indent..][..@width]
+    shade(window.row(y)[@margin..][..@width], edit grays, tone.lift)
+    mixer.add_photos(window, y, @scale, shares.portions, edit grays)
   }
 }
 
-fn PhotoRow.measure(edit self, y: Int, leveler: Leveler, edit accumulators: Accumulators) {
-  @photo.grid.measure_row(
-    @photo.tiles,
-    y,
-    edit accumulators,
-    edit @shares,
-    area => leveler.level(area),
-  )
-  @spans.clear()
-  var end = 0
-  while @shares[end..].find_where(share => share > 0) is some(gap) {
-    decreases @shares.size - end
+// The scratch space for putting the photographs in a row.
+type Mixer {
+  margin: Size,
+  smoother: Smoother,
+  changes: List<i32>,  // How photographs change each pixel from text. It's all zeros between rows.
+}
 
-    start = end + gap
-    end = start + (@shares[start..].find_where(share => share == 0) else { @shares.size - start })
-    @spans.push((start, end))
+fn Mixer.new(width: Size, margin: Size) -> Mixer {
+  Mixer { margin, smoother: Smoother.new(width + 2 * margin), changes: List.filled(width, i32(0)) }
+}
+
+// Redraws the pixels of row y that are over photographs.
+fn Mixer.add_photos(
+  edit self,
+  window: Window,
+  y: Int,
+  scale: Scale,
+  portions: [Portion],
+  edit grays: [u8],
+) {
+  levels = window.row(y)[@margin..]
+  var rest = portions
+  while rest is [first, ..] {
+    var count = 1
+    while count < rest.size
+        and rest[count].pitch == first.pitch
+        and rest[count].from == rest[count - 1].to {
+      count += 1
+    }
+
+    radius = smoothing.radius_for(first.pitch, scale)
+    smoothed =
+      @smoother.smooth(window, @margin + first.from, y, rest[count - 1].to - first.from, radius)
+    for Portion { from, to, share, .. } in rest[..count] {
+      own = smoothed[from - first.from..to - first.from]
+      if share == solid {
+        shade(own, edit grays[from..to], level => level)
+      } else {
+        add_changes(levels[from..to], own, share, edit @changes[from..to])
+      }
+    }
+
+    rest = rest[count..]
   }
+
+  for Portion { from, to, share, .. } in portions {
+    if share < solid {
+      mix(levels[from..to], @changes[from..to], edit grays[from..to])
+    }
+  }
+
+  for Portion { from, to, share, .. } in portions {
+    if share < solid { @changes[from..to].fill(0) }
+  }
+}
+
+// Turns levels into grays, by way of a curve.
+simd fn shade(levels: [Level], edit out: [u8], curve: fn(Level) -> Level) {
+  require levels.size == out.size
+
+  simd512.enable()
+  for x in 0..out.size { out[x] = tone.gray(curve(levels[x])) }
 }
 
 // Records how a photograph's share of each pixel changes it from what it would be as text.
-simd fn add_changes(levels: [Level], smoothed: [Level], shares: [Level], edit changes: [i32]) {
-  require levels.size == changes.size, smoothed.size == changes.size, shares.size == changes.size
+simd fn add_changes(levels: [Level], smoothed: [Level], share: Level, edit changes: [i32]) {
+  require levels.size == changes.size, smoothed.size == changes.size
 
   for x in 0..changes.size {
-    changes[x] += i32(shares[x]) * (i32(smoothed[x]) - i32(tone.lift(levels[x])))
+    changes[x] += i32(share) * (i32(smoothed[x]) - i32(tone.lift(levels[x])))
   }
 }
 
-simd fn shade(levels: [Level], changes: [i32], edit out: [u8]) {
+simd fn mix(levels: [Level], changes: [i32], edit out: [u8]) {
   require levels.size == out.size, changes.size == out.size
 
   for x in 0..out.size {
-    // The shares of several layers are rounded separately, and can add up to a little over a pixel.
+    // The shares of several pitches are rounded separately, and can add up to a little over a
+    // pixel.
     level = (i32(tone.lift(levels[x])) + changes[x] / solid).clamp(0, solid)
     out[x] = tone.gray(u16(level))
   }

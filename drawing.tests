@@ -1,6 +1,7 @@
 // Compares drawing with plain versions, on pages whose photographs are put there by hand.
 
 import random { Rng }
+import ./screens { Pitch }
 import ./tests/plain { Bitmap }
 import ./tests/plain_drawing
 
@@ -20,6 +21,16 @@ fn runs_of(cells: [Int], width: Int, value: Int) -> Runs {
   }
 
   picture
+}
+
+// Returns photographs wherever a tile's value is the index of a pitch.
+fn photos_of(tiles: [Int], width: Int, pitches: [Pitch]) -> PhotoMap {
+  var photos = PhotoMap.new()
+  for y, row in tiles.chunks(width) {
+    photos.add_row(y, photo_map.spans_in(0, width, x => pitches.get(row[x])))
+  }
+
+  photos
 }
 
 // Returns the share of the pixel at (x, y) that's over cells of a value, for cells of a given side.
@@ -48,22 +59,21 @@ test "each pixel mixes lifted text and smoothed photographs, by their shares of 
   var rng = random.new(seed)
   ink = List.filled_by(page_width * page_height, _ => rng.below(2))
   tiles = List.filled_by(6 * 5, _ => rng.below(3))
-  layers = [
-    Layer { pitch: 3, tiles: runs_of(tiles, 6, 0) },
-    Layer { pitch: 7, tiles: runs_of(tiles, 6, 1) },
-  ]
-
+  pitches: List<Pitch> = [3, 7]
   scale = Scale.new(rng.between(7, 1 << rng.between(3, 8)), 7)
   side = F64(scale.output) / F64(scale.source)
   (width, height) = (scale.reduce(page_width), scale.reduce(page_height))
-  pixels = draw(runs_of(ink, page_width, 1), layers, scale, Viewport { width, height })
+  pixels = draw(runs_of(ink, page_width, 1), photos_of(tiles, 6, pitches), scale, Viewport {
+    width,
+    height,
+  })
 
   for _ in 0..20 {
     (x, y) = (rng.below(width), rng.below(height))
     as_text = 1.0 - (1.0 - share(ink, page_width, 1, side, x, y)).powi(2)
     var darkness = 0.0, text_share = 1.0
-    for value, layer in layers {
-      span = smoothing.radius_for(layer.pitch, scale) + 1
+    for value, pitch in pitches {
+      span = smoothing.radius_for(pitch, scale) + 1
       photo_share = share(tiles, 6, value, 16.0 * side, x, y)
       text_share -= photo_share
       if photo_share == 0.0 { continue }
@@ -100,8 +110,8 @@ test "any view has exactly the grays of the plain version" (seed: u32) {
   tiles = List.filled_by(across * down, i => kinds[i / across / tall * across + i % across / wide])
   pitches = [rng.between(1, 5), rng.between(6, 9), rng.between(10, 24)]
   runs = runs_of(ink.ink.map(is_ink => Int(is_ink)), ink.width, 1)
-  layers = List.filled_by(3, i => Layer { pitch: u8(pitches[i]), tiles: runs_of(tiles, across, i) })
-  plain_layers = List.filled_by(3, i => plain_drawing.Layer {
+  photos = photos_of(tiles, across, pitches.map(pitch => u8(pitch)))
+  layers = List.filled_by(3, i => plain_drawing.Layer {
     pitch: pitches[i],
     tiles: Bitmap.of(across, down, (x, y) => tiles[y * across + x] == i),
   })
@@ -111,11 +121,10 @@ test "any view has exactly the grays of the plain version" (seed: u32) {
     (right, bottom) = (scale.reduce(ink.width), scale.reduce(ink.height))
     (left, top) = (rng.below(right), rng.below(bottom))
     (width, height) = (right - left, bottom - top)
-    pixels = draw(runs, layers, scale, Viewport { x: left, y: top, width, height })
+    pixels = draw(runs, photos, scale, Viewport { x: left, y: top, width, height })
     for _ in 0..12 {
       (x, y) = (rng.below(width), rng.below(height))
-      expect pixels[y * width + x]
-        == plain_drawing.gray(ink, plain_layers, scale, left + x, top + y)
+      expect pixels[y * width + x] == plain_drawing.gray(ink, layers, scale, left + x, top + y)
     }
   }
 }

@@ -5,6 +5,7 @@ pub module
 import ./coverage { Grid }
 import ./drawing
 import ./geometry
+import ./photo_map { PhotoMap }
 import ./photos
 import ./runs { Runs }
 import ./screens { tile_side }
@@ -35,27 +36,25 @@ pub fn PageBuilder.add_row(edit self, lengths: [u32]) fails RowError {
 
 // Finds the page's photographs, which takes longer than drawing a view does.
 pub fn PageBuilder.finish(take self) -> Page {
-  layers = photos.find(@runs)
-  Page { runs: take @runs, layers }
+  found = photos.find(@runs)
+  Page { runs: take @runs, photos: found }
 }
 
 // A scanned page. It never changes, so any number of views can be drawn from it at once.
-pub type Page { runs: Runs, layers: List<photos.Layer> }
+pub type Page { runs: Runs, photos: PhotoMap }
 
 pub fn Page.width(self) -> Side { @runs.width }
 
 pub fn Page.height(self) -> Side { @runs.height() }
 
 // Returns about how many bytes of memory the page takes.
-pub fn Page.stored_bytes(self) -> Int {
-  @runs.stored_bytes() + @layers.sum(layer => layer.tiles.stored_bytes())
-}
+pub fn Page.stored_bytes(self) -> Int { @runs.stored_bytes() + @photos.stored_bytes() }
 
 // Says whether a pixel of the scan is in an area that counts as a photograph. That was settled when
 // the page was finished, so it's the same for every viewport and scale.
 pub fn Page.is_photo(self, x: Int, y: Int) -> Bool {
   if not (0 <= x < @width() and 0 <= y < @height()) { return false }
-  @layers.any(layer => layer.tiles.is_ink(x / tile_side, y / tile_side))
+  not @photos.spans_within(y / tile_side, x / tile_side, x / tile_side + 1).is_empty()
 }
 
 // Returns the smallest viewport that shows the whole page at a scale.
@@ -86,6 +85,6 @@ pub data Picture { width: Side, height: Side, pixels: List<u8> }
 // Draws a view, with photographs smoothed and a contrast lift for everything else. A pixel's gray
 // depends only on the page, the scale and where it is on the reduced page.
 pub fn Page.draw(self, scale: Scale, viewport: Viewport) -> Picture {
-  pixels = drawing.draw(@runs, @layers, scale, viewport)
+  pixels = drawing.draw(@runs, @photos, scale, viewport)
   Picture { width: viewport.width, height: viewport.height, pixels }
 }

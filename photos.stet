@@ -9,12 +9,9 @@ part pieces
 import parallel
 import ./gaps { Gap, Outline, Outlines }
 import ./patch { Patch, patch_side }
+import ./photo_map { PhotoMap }
 import ./runs { Runs }
 import ./screens { Pitch, Screen, Texture, Tiles, tile_side, tiles_per_patch }
-
-// The photographs that have one pitch, as a picture with a pixel for each tile, and ink where they
-// are.
-pub data Layer { pitch: Pitch, tiles: Runs }
 
 // A patch's position, counted in patches.
 data Spot { x: Int, y: Int }
@@ -50,8 +47,7 @@ fn Tile.is_joined(self) -> Bool { @outline is not none and not @is_parted }
 // Each row only reaches as far as it has to, so a page without photographs needs no room.
 type Textures { rows: List<List<Tile>> }
 
-// Returns layers that don't overlap.
-pub fn find(runs: Runs) -> List<Layer> {
+pub fn find(runs: Runs) -> PhotoMap {
   searched_rows = runs.height().ceil_div(2 * patch_side)
   seeds = parallel.filled_by(searched_rows, i => search_row(runs, 2 * i)).flatten()
   var textures = Textures { rows: [] }, claimed = Set<Spot>(), judged = List<Spot>()
@@ -68,7 +64,7 @@ pub fn find(runs: Runs) -> List<Layer> {
   }
 
   textures.part_at_gaps(runs, seeds, judged)
-  textures.layers(runs.width.ceil_div(tile_side), runs.height().ceil_div(tile_side))
+  textures.photo_map(runs.width.ceil_div(tile_side), runs.height().ceil_div(tile_side))
 }
 
 fn patch_at(runs: Runs, spot: Spot) -> Patch {
@@ -184,37 +180,12 @@ fn Textures.photo_pitch(self, x: Int, y: Int) -> Pitch? {
   if around >= 14 { pitch } else { none }
 }
 
-fn Textures.layers(self, width: Int, height: Int) -> List<Layer> {
+fn Textures.photo_map(self, width: Int, height: Int) -> PhotoMap {
   rows = parallel.filled_by(min(@rows.size, height), y => {
-    List.filled_by(min(@rows[y].size, width), x => @photo_pitch(x, y))
+    photo_map.spans_in(0, min(@rows[y].size, width), x => @photo_pitch(x, y))
   })
 
-  var layers = List<Layer>()
-  for y, pitches in rows {
-    for found in pitches {
-      if found is some(pitch) and not layers.any(layer => layer.pitch == pitch) {
-        layers.push(Layer { pitch, tiles: Runs.new(width) })
-      }
-    }
-
-    for edit layer in layers { layer.add_row(y, pitches) }
-  }
-
-  layers
-}
-
-// Adds row y, after blank rows for any above it that are missing.
-fn Layer.add_row(edit self, y: Int, pitches: [Pitch?]) {
-  var lengths = List<u32>()
-  for pitch in pitches {
-    lengths.extend(if pitch == @pitch { [u32(0), 1] } else { [u32(1), 0] })
-  }
-
-  lengths.push(u32(@tiles.width - pitches.size))
-  {
-    for _ in @tiles.height()..y { @tiles.add_row([u32(@tiles.width)]) }
-    @tiles.add_row(lengths)
-  } catch e {
-    panic("a row of tiles doesn't fit its layer: {e}")
-  }
+  var photos = PhotoMap.new()
+  for y, spans in rows { photos.add_row(y, spans) }
+  photos
 }
