@@ -7,112 +7,83 @@
 // loops only drops their guards.
 
 import ./geometry { Scale, Term }
-import ./runs { Runs }
-
-// Where the left edge of one of the page's columns falls: in which pixel, and how far into it.
-data Place { pixel: u32, offset: u32 }
-
-// Only a run's two ends are recorded, so a long run costs no more than a short one. The ink in a
-// pixel is the total of `height` up to and including it, times its side, less its own `missed`.
-data Accumulator {
-  height: Int = 0,  // The height of the runs that start in this pixel, less those that end in it.
-  missed: Int = 0,  // The same, with each height multiplied by the offset of that start or end.
-}
+import ./runs { Runs, block_side }
 
 // What all the rows of a view share.
 pub type Grid {
+  runs: read Runs,
   pixel_side: Term,
-  source_side: Int,
+  source_side: Term,
   width: Size,
-  left: Int,            // The first of the page's columns that's in view.
-  places: List<Place>,  // For each column that's in view, and the one after them.
+  start: Int,  // Where the view's left edge is.
+  left: Int,   // The first strip that's in view.
+  right: Int,  // The strip after the last.
 }
-
-// The scratch space for one row of pixels. It's all zeros between rows.
-pub type Accumulators { items: List<Accumulator> }
 
 // Lays out `width` pixels, from column x of the reduced page.
 pub fn Grid.new(runs: Runs, scale: Scale, x: Int, width: Size) -> Grid {
-  pixel_side = scale.source
-  source_side = scale.output
-  start = x * pixel_side
-  length = width * pixel_side
-  left = start.floor_div(source_side).clamp(0, runs.width)
-  right = (start + length).ceil_div(source_side).clamp(0, runs.width)
-
-  // A column that's only partly in view is cut off at the view's edge.
-  places = List.filled_by(right - left + 1, i => {
-    position = ((left + i) * source_side - start).clamp(0, length)
-    Place { pixel: u32(position / pixel_side), offset: u32(position % pixel_side) }
-  })
-
-  Grid { pixel_side, source_side, width, left, places }
+  (start, strip_side) = (x * scale.source, block_side * scale.output)
+  left = start.floor_div(strip_side)
+  right = (start + width * scale.source).ceil_div(strip_side)
+  Grid { runs, pixel_side: scale.source, source_side: scale.output, width, start, left, right }
 }
 
 // Returns the area of a whole pixel.
 pub fn Grid.full_area(self) -> Int { @pixel_side * @pixel_side }
 
-pub fn Grid.accumulators(self) -> Accumulators {
-  // The extra one takes the ends of the runs that leave the view.
-  Accumulators { items: List.filled(@width + 1, Accumulator {}) }
-}
+// Fills `areas` with the ink under each pixel in row y of the reduced page.
+pub fn Grid.measure_row(self, y: Int, edit areas: [Int]) {
+  require areas.size == @width
 
-// Returns the range of the page's rows that lie under a range of the reduced page's.
-fn Grid.rows_under(self, runs: Runs, top: Int, bottom: Int) -> (Int, Int) {
-  first = (top * @pixel_side).floor_div(@source_side)
-  end = (bottom * @pixel_side).ceil_div(@source_side)
-  (max(first, 0), min(end, runs.height()))
-}
-
-// Fills `out` with `convert` of the ink area under each pixel in row y of the reduced page.
-pub inline fn Grid.measure_row<T: Plain>(
-  self,
-  runs: Runs,
-  y: Int,
-  edit accumulators: Accumulators,
-  edit out: [T],
-  convert: fn(Int) -> T,
-) {
-  require out.size == @width
-
-  @add_rows(runs, y, edit accumulators.items)
-  edit items = accumulators.items[..out.size]
-  var height = 0
-  for x in 0..out.size {
-    item = replace(edit items[x], Accumulator {})
-    height +%= item.height
-    out[x] = convert(height *% @pixel_side -% item.missed)
-  }
-
-  accumulators.items[out.size] = Accumulator {}
-}
-
-fn Grid.add_rows(self, runs: Runs, y: Int, edit items: [Accumulator]) {
-  top = y * @pixel_side
-  bottom = top + @pixel_side
-  (first_row, end_row) = @rows_under(runs, y, y + 1)
-  for row in first_row..end_row {
+  areas.fill(0)
+  (top, bottom) = (y * @pixel_side, (y + 1) * @pixel_side)
+  var row = max(top.floor_div(@source_side), 0)
+  while row < min(bottom.ceil_div(@source_side), @runs.height) {
+    // Rows that are wholly under the pixels are taken together, as far as the end of their tier.
     height = min((row + 1) * @source_side, bottom) - max(row * @source_side, top)
-    @add_row(runs, row, height, edit items)
+    whole = min(bottom / @source_side - row, block_side - row % block_side)
+    count = if height == @source_side { whole } else { 1 }
+    @add_rows(row, count, height, edit areas)
+    row += count
   }
 }
 
-// Adds the runs of one of the page's rows, which has `height` units inside the row of pixels.
-fn Grid.add_row(self, runs: Runs, row: Int, height: Term, edit items: [Accumulator]) {
-  last = @places.size - 1
-  rest = runs.row_from(row, @left)
-  var column = rest.column - @left
-  for pair in rest.pairs {
-    start = column +% Int(pair.paper)
-    if start >= last { break }
-    column = start +% Int(pair.ink)
-    add_edge(@places[max(start, 0)], height, edit items)
-    add_edge(@places[min(column, last)], -height, edit items)
+// Adds the runs of some rows of one tier, which each have `height` units inside the row of pixels.
+simd fn Grid.add_rows(self, top: Int, count: Int, height: Int, edit areas: [Int]) {
+  (tier, row) = (@runs.tiers[top / block_side], top % block_side)
+  for block in tier.blocks_within(@left, @right) {
+    first = block.first + block.count_in(0, row)
+    end = first + block.count_in(row, row + count)
+    if first == end { continue }
+
+    (starts, lengths) = (tier.starts[first..end], tier.lengths[first..end])
+    origin = block_side * @source_side * block.strip - @start
+    from = max(origin.floor_div(@pixel_side), 0)
+    var before = @ink_before(from * @pixel_side - origin, starts, lengths)
+    for x in from..min((origin + block_side * @source_side).ceil_div(@pixel_side), @width) {
+      after = @ink_before((x + 1) * @pixel_side - origin, starts, lengths)
+      areas[x] += height * (after - before)
+      before = after
+    }
   }
 }
 
-inline fn add_edge(place: Place, height: Int, edit items: [Accumulator]) {
-  edit item = items[place.pixel]
-  item.height +%= height
-  item.missed +%= height *% Int(place.offset)
+// Returns the length of the runs that's to the left of a position in their block.
+inline fn Grid.ink_before(self, position: Int, starts: [u8], lengths: [u8]) -> Int {
+  require starts.size == lengths.size
+
+  if position <= 0 { return 0 }
+  column = u8(min(position / @source_side, block_side))
+  var before = u16(0), in_column = u16(0)
+  for i in 0..starts.size {
+    before +%= u16(overlap(starts[i], lengths[i], column))
+    in_column +%= u16(column -% starts[i] < lengths[i])
+  }
+
+  @source_side * before + position % @source_side * in_column
+}
+
+// Returns how many of a run's pixels are to the left of a column.
+inline fn overlap(start: u8, length: u8, column: u8) -> u8 {
+  min(column.saturating_sub(start), length)
 }

@@ -14,7 +14,6 @@ import ./tone { Level, Leveler, solid }
 
 // What all the bands of a view share.
 type View {
-  runs: read Runs,
   photos: read PhotoMap,
   scale: Scale,
   left: Int,
@@ -28,12 +27,12 @@ pub fn draw(runs: Runs, photos: PhotoMap, scale: Scale, viewport: Viewport) -> L
   var pixels = List.filled(viewport.width * viewport.height, u8(255))
   (left, top) = (max(viewport.x, 0), max(viewport.y, 0))
   right = min(viewport.x + viewport.width, scale.reduce(runs.width))
-  bottom = min(viewport.y + viewport.height, scale.reduce(runs.height()))
+  bottom = min(viewport.y + viewport.height, scale.reduce(runs.height))
   if left >= right or top >= bottom { return pixels }
 
   margin = smoothing.radius_for(photos.largest_pitch, scale)
   grid = Grid.new(runs, scale, left - margin, right - left + 2 * margin)
-  view = View { runs, photos, scale, left, width: right - left, margin, grid }
+  view = View { photos, scale, left, width: right - left, margin, grid }
   stride = viewport.width
   band_height = max(32, 4 * margin)
   edit on_page = pixels[(top - viewport.y) * stride..(bottom - viewport.y) * stride]
@@ -51,17 +50,12 @@ fn View.draw_band(self, top: Int, out_stride: Size, indent: Size, edit out: [u8]
   reach = shares.largest_pitch(top, bottom).map(pitch => smoothing.radius_for(pitch, @scale)) else 0
 
   leveler = Leveler.new(@grid.full_area())
-  var accumulators = @grid.accumulators()
+  var areas = List.filled(@width + 2 * @margin, 0)
   var window = Window.new(@width + 2 * @margin, reach), mixer = Mixer.new(@width, @margin)
   for y in top - 2 * reach..bottom {
-    edit measured = window.row(y + reach)[..@width + 2 * @margin]
-    @grid.measure_row(
-      @runs,
-      y + reach,
-      edit accumulators,
-      edit measured,
-      area => leveler.level(area),
-    )
+    @grid.measure_row(y + reach, edit areas)
+    edit measured = window.row(y + reach)
+    for x, area in areas { measured[x] = leveler.level(area) }
     if y < top { continue }
 
     if reach > 0 and (y == top or not shares.repeats_row_above(y)) { shares.measure(y) }

@@ -1,6 +1,7 @@
 // Compares drawing with plain versions, on pages whose photographs are put there by hand.
 
 import random { Rng }
+import ./runs { Loader }
 import ./screens { Pitch }
 import ./tests/plain { Bitmap }
 import ./tests/plain_drawing
@@ -10,7 +11,7 @@ const page_height = 70
 
 // Returns a picture with ink wherever a cell has the value.
 fn runs_of(cells: [Int], width: Int, value: Int) -> Runs {
-  var picture = Runs.new(width)
+  var picture = Loader.new(width)
   for row in cells.chunks(width) {
     var lengths = List<u32>()
     for cell in row {
@@ -20,7 +21,7 @@ fn runs_of(cells: [Int], width: Int, value: Int) -> Runs {
     picture.add_row(lengths)
   }
 
-  picture
+  picture.finish()
 }
 
 // Returns photographs wherever a tile's value is the index of a pitch.

@@ -7,7 +7,7 @@ import ./drawing
 import ./geometry
 import ./photo_map { PhotoMap }
 import ./photos
-import ./runs { Runs }
+import ./runs { Loader, Runs }
 import ./screens { tile_side }
 
 pub const max_side = geometry.max_side
@@ -21,23 +21,24 @@ pub type Viewport = geometry.Viewport
 pub type RowError = runs.RowError
 
 // Takes a page's rows, from the top down.
-pub type PageBuilder { runs: Runs }
+pub type PageBuilder { loader: Loader }
 
-pub fn PageBuilder.new(width: Side) -> PageBuilder { PageBuilder { runs: Runs.new(width) } }
+pub fn PageBuilder.new(width: Side) -> PageBuilder { PageBuilder { loader: Loader.new(width) } }
 
 // Adds a row from the lengths of its paper, ink, paper and so on, which have to add up to the
 // page's width. A row that starts with ink begins with a 0. A row that's refused changes nothing.
 pub fn PageBuilder.add_row(edit self, lengths: [u32]) fails RowError {
-  claim fails == (lengths.sum() != @runs.width or (old @runs).height() == max_side)
+  claim fails == (lengths.sum() != @loader.width or old @loader.height == max_side)
   claim if fails { identical(self, old self) }
 
-  @runs.add_row(lengths)
+  @loader.add_row(lengths)
 }
 
 // Finds the page's photographs, which takes longer than drawing a view does.
 pub fn PageBuilder.finish(take self) -> Page {
-  found = photos.find(@runs)
-  Page { runs: take @runs, photos: found }
+  loaded = @loader.finish()
+  found = photos.find(loaded)
+  Page { runs: loaded, photos: found }
 }
 
 // A scanned page. It never changes, so any number of views can be drawn from it at once.
@@ -45,7 +46,7 @@ pub type Page { runs: Runs, photos: PhotoMap }
 
 pub fn Page.width(self) -> Side { @runs.width }
 
-pub fn Page.height(self) -> Side { @runs.height() }
+pub fn Page.height(self) -> Side { @runs.height }
 
 // Returns about how many bytes of memory the page takes.
 pub fn Page.stored_bytes(self) -> Int { @runs.stored_bytes() + @photos.stored_bytes() }
@@ -70,11 +71,8 @@ pub data InkAreas { width: Side, height: Side, full_area: Int, areas: List<Int> 
 pub fn Page.ink_areas(self, scale: Scale, viewport: Viewport) -> InkAreas {
   Viewport { width, height, .. } = viewport
   grid = Grid.new(@runs, scale, viewport.x, width)
-  var accumulators = grid.accumulators(), areas = List.filled(width * height, 0)
-  for y in 0..height {
-    edit row = areas.chunk(y, width)
-    grid.measure_row(@runs, viewport.y + y, edit accumulators, edit row, area => area)
-  }
+  var areas = List.filled(width * height, 0)
+  for y in 0..height { grid.measure_row(viewport.y + y, edit areas.chunk(y, width)) }
 
   InkAreas { width, height, full_area: grid.full_area(), areas }
 }

@@ -1,7 +1,7 @@
 // A small square of the page as bits, for comparing it with its surroundings. Nothing larger is
 // ever unpacked.
 
-import ./runs { Runs }
+import ./runs { Runs, block_side }
 
 pub const patch_side = 64
 pub const max_shift = 24
@@ -17,29 +17,53 @@ const row_count = patch_side + 2 * max_shift
 pub type Patch { low: [u64; row_count], high: [u64; row_count] }
 
 pub fn Patch.at(runs: Runs, left: Int, top: Int) -> Patch {
+  strip = (left - margin).floor_div(block_side)
+  (first, second) = (unpack(runs, strip, top - max_shift), unpack(runs, strip + 1, top - max_shift))
   var patch = Patch { low: [0; row_count], high: [0; row_count] }
-  first_row = top - max_shift
-  for y in max(first_row, 0)..min(first_row + row_count, runs.height()) {
-    (patch.low[y - first_row], patch.high[y - first_row]) = unpack(runs, left - margin, y)
+  offset = left - margin - strip * block_side
+  for y in 0..row_count {
+    words = [first[y][0], first[y][1], second[y][0], second[y][1]]
+    word = offset / 64
+    patch.low[y] = bits_from(offset % 64, words[word], words[word + 1])
+    patch.high[y] = bits_from(offset % 64, words[word + 1], words[word + 2])
   }
 
   patch
 }
 
-// Returns 128 pixels of a row. Each end of a run flips all the bits from there on.
-fn unpack(runs: Runs, left: Int, y: Int) -> (u64, u64) {
-  rest = runs.row_from(y, max(left, 0))
-  var words = [u64(0); 3], column = rest.column - left
-  for pair in rest.pairs {
-    start = column + pair.paper
-    if start >= 128 { break }
-    column = start + pair.ink
-    for edge in [max(start, 0), min(column, 128)] {
-      words[edge / 64] ^= u64.max_value() <<% (edge % 64)
+fn bits_from(offset: Int, low: u64, high: u64) -> u64 {
+  (low >> offset) | (high <<% 1 <<% (63 - offset))
+}
+
+// Returns some rows of a strip.
+fn unpack(runs: Runs, strip: Int, top: Int) -> [[u64; 2]; row_count] {
+  var rows = [[u64(0); 2]; row_count]
+  for number in max(top, 0) / block_side
+      ..min((top + row_count).ceil_div(block_side), runs.tiers.size) {
+    tier = runs.tiers[number]
+    [block] = tier.blocks_within(strip, strip + 1) else continue
+    (from, to) =
+      (max(top - number * block_side, 0), min(top + row_count - number * block_side, block_side))
+    var at = block.first + block.count_in(0, from)
+    for row in from..to {
+      edit bits = rows[number * block_side + row - top]
+      for i in at..at + block.counts[row] {
+        (start, end) = (tier.starts[i], tier.starts[i] + tier.lengths[i])
+        for k in 0..2 { bits[k] |= left_of[start][k] ^ left_of[end][k] }
+      }
+
+      at += block.counts[row]
     }
   }
 
-  (words[0], if words[0] >> 63 == 1 { ~words[1] } else { words[1] })
+  rows
+}
+
+// For each column of a block, the pixels to its left.
+const left_of: List<[u64; 2]> = List.filled_by(block_side + 1, x => [ones(x), ones(x - 64)])
+
+fn ones(count: Int) -> u64 {
+  if count >= 64 { u64.max_value() } else { (u64(1) << max(count, 0)) - 1 }
 }
 
 // Returns row y of the square that's a shift away from this one.

@@ -1,12 +1,14 @@
 import random
+import ./runs { Loader }
 
 test "a shifted patch has the page's pixels, and paper beyond its edges" (seed: u16, shift: Shift) {
-  var rng = random.new(seed), page = Runs.new(700)
-  for _ in 0..100 {
+  var rng = random.new(seed), page = Loader.new(700), pixels = List<Bool>()
+  for _ in 0..150 {
     var lengths = List<u32>(), left = 700
     longest = [4, 40, 400][rng.below(3)]
     while left > 0 {
       length = min(rng.below(longest), left)
+      pixels.grow_by(length, lengths.size % 2 == 1)
       lengths.push(u32(length))
       left -= length
     }
@@ -14,12 +16,13 @@ test "a shifted patch has the page's pixels, and paper beyond its edges" (seed: 
     page.add_row(lengths)
   }
 
-  (left, top) = (rng.below(11) * patch_side, rng.below(2) * patch_side)
-  patch = Patch.at(page, left, top)
+  (left, top) = (rng.below(11) * patch_side, rng.below(3) * patch_side)
+  patch = Patch.at(page.finish(), left, top)
   for y in 0..patch_side {
     for x in 0..patch_side {
       is_set = (patch.row(y, shift) >> x) % 2 == 1
-      expect is_set == page.is_ink(left + x + shift.x, top + y + shift.y)
+      (column, row) = (left + x + shift.x, top + y + shift.y)
+      expect is_set == (0 <= column < 700 and 0 <= row < 150 and pixels[row * 700 + column])
     }
   }
 }

@@ -48,8 +48,7 @@ fn Tile.is_joined(self) -> Bool { @outline is not none and not @is_parted }
 type Textures { rows: List<List<Tile>> }
 
 pub fn find(runs: Runs) -> PhotoMap {
-  searched_rows = runs.height().ceil_div(2 * patch_side)
-  seeds = parallel.filled_by(searched_rows, i => search_row(runs, 2 * i)).flatten()
+  seeds = parallel.filled_by(runs.tiers.size, tier => search_tier(runs, tier)).flatten()
   var textures = Textures { rows: [] }, claimed = Set<Spot>(), judged = List<Spot>()
   for (spot, pitch) in seeds {
     if claimed.has(spot) { continue }
@@ -64,32 +63,26 @@ pub fn find(runs: Runs) -> PhotoMap {
   }
 
   textures.part_at_gaps(runs, seeds, judged)
-  textures.photo_map(runs.width.ceil_div(tile_side), runs.height().ceil_div(tile_side))
+  textures.photo_map(runs.width.ceil_div(tile_side), runs.height.ceil_div(tile_side))
 }
 
 fn patch_at(runs: Runs, spot: Spot) -> Patch {
   Patch.at(runs, spot.x * patch_side, spot.y * patch_side)
 }
 
-fn search_row(runs: Runs, y: Int) -> List<(Spot, Pitch)> {
-  var reach = 0, seeds = List<(Spot, Pitch)>()
-  for row in y * patch_side..min((y + 1) * patch_side, runs.height()) {
-    reach = max(reach, runs.reach(row))
-  }
-
-  for x in 0..reach.ceil_div(patch_side) by 2 {
-    spot = Spot { x, y }
-    if screens.find_pitch(patch_at(runs, spot)) is some(pitch) { seeds.push((spot, pitch)) }
-  }
-
-  seeds
+// Searches the top left patch of each block in a tier.
+fn search_tier(runs: Runs, tier: Int) -> List<(Spot, Pitch)> {
+  runs.tiers[tier].blocks.filter_map(block => {
+    spot = Spot { x: 2 * Int(block.strip), y: 2 * tier }
+    (spot, try screens.find_pitch(patch_at(runs, spot)))
+  })
 }
 
 // Spreads out from `start` through the patches that have a screen's dots, and that it may enter.
 fn follow(runs: Runs, screen: Screen, start: Spot, may_enter: fn(Spot) -> Bool) -> Region {
   var region = Region { inside: [], judged: [] }
   var front: List<Spot> = [start], seen = Set.of([start])
-  (columns, rows) = (runs.width.ceil_div(patch_side), runs.height().ceil_div(patch_side))
+  (columns, rows) = (runs.width.ceil_div(patch_side), runs.height.ceil_div(patch_side))
   while not front.is_empty() {
     judged = parallel.map(front, spot => {
       patch = patch_at(runs, spot)

@@ -1,12 +1,12 @@
 import random
 import ./demo/netpbm
 import ./demo/sample { is_in_dot }
-import ./runs { Runs }
+import ./runs { Loader }
 
 fn patch_of(is_ink: fn(Int, Int) -> Bool) -> Patch {
-  var page = Runs.new(128)
+  var page = Loader.new(128)
   for y in 0..112 { page.add_row(netpbm.run_lengths(128, x => is_ink(x, y))) }
-  Patch.at(page, 32, 24)
+  Patch.at(page.finish(), 32, 24)
 }
 
 test "twice the spacing is never overstated, and reaches well past the next dot" (seed: u32) {

@@ -1,0 +1,208 @@
+// Takes a page's rows, and sorts their runs into blocks.
+//
+// Adding a row only checks it and sets it aside. Once there are several tiers of rows, they're
+// sorted on all the cores.
+
+part of runs
+
+const rows_per_batch = 8 * block_side
+const longest_waiting = 65_535
+
+pub type RowError = too_short(row: Int, missing: Int) | too_long(row: Int) | too_many_rows
+
+RowError is Shown {
+  fn text(self) -> Text {
+    match self {
+      :too_short(row, missing) => "row {row} is {missing.with_noun("pixel")} short of the width"
+      :too_long(row) => "row {row} is longer than the width"
+      :too_many_rows => "a page can't have more than {max_side} rows"
+    }
+  }
+}
+
+pub type Loader {
+  pub readonly width: Side,
+  pub readonly height: Side = 0,
+  tiers: List<Tier> = [],
+
+  // The lengths of paper and ink in the rows that are waiting, without the paper that ends a row. A
+  // length that doesn't fit is spread over several, with runs of length 0 between its parts.
+  waiting: List<u16> = [],
+  row_starts: List<Size> = [0],  // Where each of those rows starts, and then where the last ends.
+}
+
+pub fn Loader.new(width: Side) -> Loader { Loader { width } }
+
+// Adds a row at the bottom, from the lengths of its paper, ink, paper and so on.
+pub fn Loader.add_row(edit self, lengths: [u32]) fails RowError {
+  tested claim fails == (lengths.sum() != @width or old @height == max_side)
+  tested claim if fails { identical(self, old self) } else { @height == old @height + 1 }
+
+  if @height == max_side { fail :too_many_rows }
+  check_row(lengths, @width, @height)
+
+  pairs = lengths[..lengths.size.round_down(2)]
+  if @width <= longest_waiting {
+    add_short_lengths(pairs, edit @waiting)
+  } else {
+    add_lengths(pairs, edit @waiting)
+  }
+
+  @row_starts.push(@waiting.size)
+  @height += 1
+  if @row_starts.size > rows_per_batch {
+    @tiers.append(sort_waiting(edit @waiting, edit @row_starts))
+  }
+}
+
+pub fn Loader.finish(take self) -> Runs {
+  @tiers.append(sort_waiting(edit @waiting, edit @row_starts))
+  Runs { width: @width, height: @height, tiers: take @tiers }
+}
+
+simd fn check_row(lengths: [u32], width: Side, row: Int) fails RowError {
+  tested claim fails == (lengths.sum() != width)
+
+  // The total can't overflow between one test and the next.
+  var total = 0
+  for piece in lengths.chunks(1 << 20) {
+    for length in piece { total +%= Int(length) }
+    if total > width { fail :too_long(row) }
+  }
+
+  if total < width { fail :too_short(row, width - total) }
+}
+
+// Each length has to fit, as it does if the whole row's does.
+simd fn add_short_lengths(lengths: [u32], edit waiting: List<u16>) {
+  for length in lengths { waiting.push(u16(length)) }
+}
+
+fn add_lengths(lengths: [u32], edit waiting: List<u16>) {
+  for length in lengths {
+    var rest = length
+    while rest > longest_waiting {
+      waiting.extend([u16(longest_waiting), 0])
+      rest -= longest_waiting
+    }
+
+    waiting.push(u16(rest))
+  }
+}
+
+// Returns the tiers of the rows that are waiting, and leaves none waiting.
+fn sort_waiting(edit waiting: List<u16>, edit row_starts: List<Size>) -> List<Tier> {
+  tiers = parallel.filled_by((row_starts.size - 1).ceil_div(block_side), i => {
+    sort_tier(waiting, row_starts[i * block_side..].first_items(block_side + 1))
+  })
+
+  waiting.clear()
+  row_starts.truncate(1)
+  tiers
+}
+
+// A tier's runs, cut at the sides of the strips, and still in the order of the page's rows.
+type Draft {
+  starts: List<u8> = [],
+  lengths: List<u8> = [],
+  count: Size = 0,
+  blocks: List<Block> = [],
+  block_numbers: List<u32> = [],  // For each strip, which of `blocks` it has, from 1, or else 0.
+  strip_ends: List<u32> = [],     // For each strip, where its runs in this row end, if it has any.
+}
+
+fn sort_tier(waiting: [u16], row_starts: [Size]) -> Tier {
+  var draft = Draft {}, firsts = [Size(0); block_side]
+  for row in 0..row_starts.size - 1 {
+    firsts[row] = draft.count
+    draft.add_row(row, waiting[row_starts[row]..row_starts[row + 1]])
+  }
+
+  if draft.count == 0 { Tier {} } else { draft.gather(edit firsts) }
+}
+
+simd fn Draft.add_row(edit self, row: Int, lengths: [u16]) {
+  var reach = u32(0)
+  for length in lengths { reach +%= u32(length) }
+  strips = Int(reach).ceil_div(block_side)
+  room = @count + lengths.size / 2 + strips + padding
+  @starts.grow_to(room, 0)
+  @lengths.grow_to(room, 0)
+  @block_numbers.grow_to(strips, 0)
+  @strip_ends.grow_to(strips, 0)
+  cut_runs(lengths, @count, edit @starts[..room], edit @lengths[..room], edit @strip_ends)
+
+  for strip in 0..strips {
+    end = @strip_ends[strip]
+    if end <= @count { continue }
+    if @block_numbers[strip] == 0 {
+      @blocks.push(Block { strip: u32(strip), first: 0, counts: [0; block_side] })
+      @block_numbers[strip] = u32(@blocks.size)
+    }
+
+    @blocks[@block_numbers[strip] - 1].counts[row] = u8(end - @count)
+    @count = end
+  }
+}
+
+// Writes a row's runs of ink from `first` on, and notes where each strip's end.
+fn cut_runs(
+  row: [u16],
+  first: Size,
+  edit starts: [u8],
+  edit lengths: [u8],
+  edit strip_ends: [u32],
+) {
+  require starts.size == lengths.size
+
+  var count: Size = first, column: Size = 0, at: Size = 0
+  while at + 2 <= row.size {
+    var start = column + row[at]
+    column = start + row[at + 1]
+    at += 2
+
+    // Runs of ink that only a 0 divides are joined, so a picture is always stored in one way.
+    while at + 2 <= row.size and row[at] == 0 {
+      column += row[at + 1]
+      at += 2
+    }
+
+    while start < column {
+      end = min(column, (start | (block_side - 1)) + 1)
+      starts[count] = u8(start % block_side)
+      lengths[count] = u8(end - start)
+      count += 1
+      strip_ends[start / block_side] = u32(count)
+      start = end
+    }
+  }
+}
+
+// Puts the runs in the order of their blocks. `next` says where each row's first run is.
+simd fn Draft.gather(self, edit next: [Size; block_side]) -> Tier {
+  var starts = List.filled(@count + padding, u8(0)), lengths = List.filled(@count + padding, u8(0))
+  var blocks = List<Block>(), done: Size = 0
+  blocks.reserve_exact(@blocks.size)
+  for number in @block_numbers {
+    if number == 0 { continue }
+    block = @blocks[number - 1]
+    blocks.push(Block { ..block, first: u32(done) })
+    for row in 0..block_side {
+      // It's quicker to copy too many, which the next row then overwrites.
+      (from, count) = (next[row], block.counts[row])
+      starts[done..][..padding].copy_from(@starts[from..][..padding])
+      lengths[done..][..padding].copy_from(@lengths[from..][..padding])
+      if count > padding {
+        starts[done..][..count].copy_from(@starts[from..][..count])
+        lengths[done..][..count].copy_from(@lengths[from..][..count])
+      }
+
+      next[row] += count
+      done += count
+    }
+  }
+
+  starts[done..].fill(0)
+  lengths[done..].fill(0)
+  Tier { blocks, starts, lengths }
+}
