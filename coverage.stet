@@ -5,9 +5,13 @@
 //
 // A side is at most 2^24 units, so no sum here passes 2^49. The % on the operators in the inner
 // loops only drops their guards.
+//
+// At most ratios a block lies under many pixels, and slabs.stet adds its runs to them all at once.
+// The code here is for larger ratios, and adds a block's runs to one pixel at a time.
 
 import ./geometry { Scale, Term }
-import ./runs { Runs, block_side }
+import ./runs { Runs, block_side, overlap }
+import ./slabs { Ruler, SlabMeter }
 
 // What all the rows of a view share.
 pub type Grid {
@@ -15,26 +19,62 @@ pub type Grid {
   pixel_side: Term,
   source_side: Term,
   width: Size,
-  start: Int,  // Where the view's left edge is.
-  left: Int,   // The first strip that's in view.
-  right: Int,  // The strip after the last.
+  start: Int,     // Where the view's left edge is.
+  left: Int,      // The first strip that's in view.
+  right: Int,     // The strip after the last.
+  ruler: Ruler?,  // It's none if the ratio is too large for slabs.
 }
 
 // Lays out `width` pixels, from column x of the reduced page.
 pub fn Grid.new(runs: Runs, scale: Scale, x: Int, width: Size) -> Grid {
   (start, strip_side) = (x * scale.source, block_side * scale.output)
-  left = start.floor_div(strip_side)
-  right = (start + width * scale.source).ceil_div(strip_side)
-  Grid { runs, pixel_side: scale.source, source_side: scale.output, width, start, left, right }
+  Grid {
+    runs,
+    pixel_side: scale.source,
+    source_side: scale.output,
+    width,
+    start,
+    left: start.floor_div(strip_side),
+    right: (start + width * scale.source).ceil_div(strip_side),
+    ruler: Ruler.of(runs, scale, x, width),
+  }
 }
 
 // Returns the area of a whole pixel.
 pub fn Grid.full_area(self) -> Int { @pixel_side * @pixel_side }
 
-// Fills `areas` with the ink under each pixel in row y of the reduced page.
-pub fn Grid.measure_row(self, y: Int, edit areas: [Int]) {
-  require areas.size == @width
+// Returns how long a row has to be for a Meter to fill it.
+pub fn Grid.padded_width(self) -> Size { @width.round_up(slabs.lanes) }
 
+// Measures consecutive rows.
+pub type Meter { method: Method }
+
+type Method = by_slabs(SlabMeter) | by_pixels(PixelMeter)
+
+type PixelMeter { grid: read Grid, y: Int, areas: List<Int> }
+
+// Gets ready to measure a range of the reduced page's rows.
+pub fn Meter.new(grid: Grid, top: Int, bottom: Int) -> Meter {
+  if grid.ruler is some(ruler) {
+    return Meter { method: :by_slabs(SlabMeter.new(ruler, top, bottom)) }
+  }
+
+  Meter { method: :by_pixels(PixelMeter { grid, y: top, areas: List.filled(grid.width, 0) }) }
+}
+
+// Fills `out` with `convert` of the ink area under each pixel in the next row.
+pub inline fn Meter.measure_row<T: Plain>(edit self, edit out: [T], convert: fn(Int) -> T) {
+  match edit @method {
+    :by_slabs(meter) => meter.measure_row(edit out, convert)
+    :by_pixels(meter) => {
+      meter.grid.measure_row(meter.y, edit meter.areas)
+      meter.y += 1
+      for x, area in meter.areas { out[x] = convert(area) }
+    }
+  }
+}
+
+fn Grid.measure_row(self, y: Int, edit areas: [Int]) {
   areas.fill(0)
   (top, bottom) = (y * @pixel_side, (y + 1) * @pixel_side)
   var row = max(top.floor_div(@source_side), 0)
@@ -52,8 +92,8 @@ pub fn Grid.measure_row(self, y: Int, edit areas: [Int]) {
 simd fn Grid.add_rows(self, top: Int, count: Int, height: Int, edit areas: [Int]) {
   (tier, row) = (@runs.tiers[top / block_side], top % block_side)
   for block in tier.blocks_within(@left, @right) {
-    first = block.first + block.count_in(0, row)
-    end = first + block.count_in(row, row + count)
+    row_ends = block.row_ends()
+    (first, end) = (block.first + row_ends.above(row), block.first + row_ends.above(row + count))
     if first == end { continue }
 
     (starts, lengths) = (tier.starts[first..end], tier.lengths[first..end])
@@ -81,9 +121,4 @@ inline fn Grid.ink_before(self, position: Int, starts: [u8], lengths: [u8]) -> I
   }
 
   @source_side * before + position % @source_side * in_column
-}
-
-// Returns how many of a run's pixels are to the left of a column.
-inline fn overlap(start: u8, length: u8, column: u8) -> u8 {
-  min(column.saturating_sub(start), length)
 }

@@ -4,7 +4,7 @@
 // difference to a pixel where their edges fall.
 
 import cpu/simd512
-import ./coverage { Grid }
+import ./coverage { Grid, Meter }
 import ./geometry { Scale, Viewport }
 import ./photo_map { PhotoMap }
 import ./runs { Runs }
@@ -49,13 +49,11 @@ fn View.draw_band(self, top: Int, out_stride: Size, indent: Size, edit out: [u8]
   var shares = Shares.new(@photos, @scale, @left, @width)
   reach = shares.largest_pitch(top, bottom).map(pitch => smoothing.radius_for(pitch, @scale)) else 0
 
-  leveler = Leveler.new(@grid.full_area())
-  var areas = List.filled(@width + 2 * @margin, 0)
+  leveler = Leveler.new(@scale.source * @scale.source)
+  var meter = Meter.new(@grid, top - reach, bottom + reach)
   var window = Window.new(@width + 2 * @margin, reach), mixer = Mixer.new(@width, @margin)
   for y in top - 2 * reach..bottom {
-    @grid.measure_row(y + reach, edit areas)
-    edit measured = window.row(y + reach)
-    for x, area in areas { measured[x] = leveler.level(area) }
+    meter.measure_row(edit window.row(y + reach), area => leveler.level(area))
     if y < top { continue }
 
     if reach > 0 and (y == top or not shares.repeats_row_above(y)) { shares.measure(y) }

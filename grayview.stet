@@ -2,7 +2,7 @@
 
 pub module
 
-import ./coverage { Grid }
+import ./coverage { Grid, Meter }
 import ./drawing
 import ./geometry
 import ./photo_map { PhotoMap }
@@ -72,7 +72,16 @@ pub fn Page.ink_areas(self, scale: Scale, viewport: Viewport) -> InkAreas {
   Viewport { width, height, .. } = viewport
   grid = Grid.new(@runs, scale, viewport.x, width)
   var areas = List.filled(width * height, 0)
-  for y in 0..height { grid.measure_row(viewport.y + y, edit areas.chunk(y, width)) }
+  if width > 0 {
+    areas.parallel_chunks(64 * width, (start, edit band) => {
+      (top, count) = (viewport.y + start / width, band.size / width)
+      var meter = Meter.new(grid, top, top + count), row = List.filled(grid.padded_width(), 0)
+      for y in 0..count {
+        meter.measure_row(edit row, area => area)
+        band.chunk(y, width).copy_from(row[..width])
+      }
+    })
+  }
 
   InkAreas { width, height, full_area: grid.full_area(), areas }
 }

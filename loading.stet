@@ -204,5 +204,5 @@ simd fn Draft.gather(self, edit next: [Size; block_side]) -> Tier {
 
   starts[done..].fill(0)
   lengths[done..].fill(0)
-  Tier { blocks, starts, lengths }
+  Tier { strips: blocks.map(block => block.strip), blocks, starts, lengths }
 }

@@ -44,7 +44,7 @@ fn unpack(runs: Runs, strip: Int, top: Int) -> [[u64; 2]; row_count] {
     [block] = tier.blocks_within(strip, strip + 1) else continue
     (from, to) =
       (max(top - number * block_side, 0), min(top + row_count - number * block_side, block_side))
-    var at = block.first + block.count_in(0, from)
+    var at = block.first + block.row_ends().above(from)
     for row in from..to {
       edit bits = rows[number * block_side + row - top]
       for i in at..at + block.counts[row] {

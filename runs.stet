@@ -23,6 +23,7 @@ pub data Block {
 
 pub data Tier {
   blocks: List<Block> = [],  // From left to right.
+  strips: List<u32> = [],    // Each block's strip again, so that a search reads less memory.
   starts: List<u8> = [],
   lengths: List<u8> = [],
 } where starts.size == lengths.size
@@ -31,21 +32,61 @@ pub data Runs { width: Side, height: Side, tiers: List<Tier> }
 
 // Returns the blocks that have ink, in the strips from `left` up to `right`.
 pub fn Tier.blocks_within(self, left: Int, right: Int) -> [Block] {
-  rest = @blocks[@blocks.partition_point(block => block.strip < left)..]
-  rest[..rest.partition_point(block => block.strip < right)]
-}
-
-// Returns how many runs a range of a block's rows has.
-pub inline fn Block.count_in(self, top: Int, bottom: Int) -> Size {
-  var count = u16(0)
-  for row in 0..block_side {
-    count +%= if u8(top) <= u8(row) < u8(bottom) { @counts[row] } else { 0 }
-  }
-
-  count
+  from = @strips.partition_point(strip => strip < left)
+  count = @strips[from..].first_items(right - left).partition_point(strip => strip < right)
+  @blocks[from..from + count]
 }
 
 // Returns how many bytes the runs and their index take.
 pub fn Runs.stored_bytes(self) -> Int {
-  @tiers.sum(tier => 72 + 2 * tier.starts.size + (8 + block_side) * tier.blocks.size)
+  @tiers.sum(tier => 96 + 2 * tier.starts.size + (12 + block_side) * tier.blocks.size)
+}
+
+// Where each row's runs end among those of a block. Every fourth row's are together.
+pub type RowEnds { ends: [[u16; block_side / 4]; 4] }
+
+pub inline fn Block.row_ends(self) -> RowEnds {
+  var ends = [[u16(0); 32]; 4]
+  for j in 0..4 {
+    for k in 0..32 { ends[j][k] = @counts[4 * k + j] }
+  }
+
+  for j in 1..4 {
+    for k in 0..32 { ends[j][k] +%= ends[j - 1][k] }
+  }
+
+  // No sum wraps, since a row has 64 runs at most. The % only drops the guards.
+  var totals = copy ends[3]
+  add_earlier<1>(edit totals)
+  add_earlier<2>(edit totals)
+  add_earlier<4>(edit totals)
+  add_earlier<8>(edit totals)
+  add_earlier<16>(edit totals)
+  for k in 0..32 { totals[k] -%= ends[3][k] }
+  for j in 0..4 {
+    for k in 0..32 { ends[j][k] +%= totals[k] }
+  }
+
+  RowEnds { ends }
+}
+
+inline fn add_earlier<distance>(edit sums: [u16; 32]) {
+  var earlier = [u16(0); 32]
+  for k in 0..32 { earlier[k] = sums[(k + 32 - distance) % 32] }
+  for k in 0..32 {
+    sums[k] +%= if k >= distance { earlier[k] } else { 0 }
+  }
+}
+
+// Returns how many of the block's runs are in a row or above it.
+pub inline fn RowEnds.through(self, row: Size) -> Size { @ends[row % 4][row / 4] }
+
+// Returns how many are above a row.
+pub inline fn RowEnds.above(self, row: Size) -> Size {
+  if row == 0 { 0 } else { @through(row - 1) }
+}
+
+// Returns how many of a run's pixels are to the left of a column of its block.
+pub inline fn overlap(start: u8, length: u8, column: u8) -> u8 {
+  min(column.saturating_sub(start), length)
 }

@@ -11,7 +11,7 @@ fn one_row(lengths: [u32]) -> Runs { loader_of(lengths).finish() }
 fn Runs.is_ink(self, x: Int, y: Int) -> Bool {
   (tier, strip, row) = (@tiers[y / block_side], x.floor_div(block_side), y % block_side)
   [block] = tier.blocks_within(strip, strip + 1) else return false
-  first = block.first + block.count_in(0, row)
+  first = block.first + block.row_ends().above(row)
   for i in first..first + block.counts[row] {
     if 0 <= x % block_side - tier.starts[i] < tier.lengths[i] { return true }
   }
@@ -89,6 +89,6 @@ test "the search goes by the index, and not through the runs that it skips" {
 test "a run takes two bytes, the index about one for each row of a block, and blank paper nothing" {
   var loader = Loader.new(6400)
   for _ in 0..block_side { loader.add_row(List.filled(800, u32(8))) }
-  expect loader.finish().stored_bytes() == 2 * (400 * 128 + padding) + 50 * 136 + 72
-  expect one_row([max_side]).stored_bytes() == 72
+  expect loader.finish().stored_bytes() == 2 * (400 * 128 + padding) + 50 * 140 + 96
+  expect one_row([max_side]).stored_bytes() == 96
 }

@@ -47,6 +47,44 @@ test "any view of a random page agrees with the plain version" (seed: u32) {
   }
 }
 
+test "views across many blocks agree with the plain version, at small ratios and large" (
+  seed: u32,
+) {
+  set_time_limit(120s)
+  var rng = random.new(seed)
+  bitmap = Bitmap.random(rng.between(250, 400), rng.between(250, 300), seed)
+  page = bitmap.page()
+  for largest in [2, 9, 22, 70, 300] {
+    output = [1, 2, 10, max_side / largest][rng.below(4)]
+    scale = Scale.new(rng.between(output, largest * output), output)
+    bounds = page.bounds(scale)
+    (width, height) = (bounds.width + 3, bounds.height + 3)
+    viewport = if rng.chance(0.5) {
+      Viewport { x: -2, y: rng.between(-2, bounds.height), width, height: 4 }
+    } else {
+      Viewport { x: rng.between(-2, bounds.width), y: -2, width: 4, height }
+    }
+
+    expect page.ink_areas(scale, viewport).areas == bitmap.ink_areas(scale, viewport)
+  }
+}
+
+test "solid ink fills each pixel exactly, however many of the page's are under it" {
+  var builder = PageBuilder.new(1000)
+  for _ in 0..1000 { builder.add_row([0, 1000]) }
+  page = builder.finish()
+  for whole in 1..=70 {
+    for scale in [
+      Scale.new(whole),
+      Scale.new(100_000 * whole + 1, 100_000),
+      Scale.new(100_000 * whole + 99_999, 100_000),
+    ] {
+      view = page.ink_areas(scale, Viewport { x: 1, y: 1, width: 12, height: 12 })
+      expect view.areas == List.filled(144, view.full_area)
+    }
+  }
+}
+
 test "no ink is lost or made up, at any ratio" (a: Term, b: Term, seed: u8) {
   bitmap = Bitmap.random(300, 9, seed)
   page = bitmap.page()
