@@ -3,8 +3,7 @@
 // Lengths here are in a unit that measures both kinds of pixel exactly. At a ratio of 7 to 3, a
 // pixel of the page is 3 units on a side, and a pixel of the view is 7. So nothing is ever rounded.
 //
-// A side is at most 2^24 units, so no sum here passes 2^49. The % on the operators in the inner
-// loops only drops their guards.
+// A side is at most 2^24 units, so no sum here passes 2^49.
 //
 // At most ratios a block lies under many pixels, and slabs.stet adds its runs to them all at once.
 // The code here is for larger ratios, and adds a block's runs to one pixel at a time.
@@ -63,13 +62,13 @@ pub fn Meter.new(grid: Grid, top: Int, bottom: Int) -> Meter {
 }
 
 // Fills `out` with `convert` of the ink area under each pixel in the next row.
-pub inline fn Meter.measure_row<T: Plain>(edit self, edit out: [T], convert: fn(Int) -> T) {
+pub inline fn Meter.measure_row<T: Plain>(edit self, edit out: [T], convert: fn(u64) -> T) {
   match edit @method {
     :by_slabs(meter) => meter.measure_row(edit out, convert)
     :by_pixels(meter) => {
       meter.grid.measure_row(meter.y, edit meter.areas)
       meter.y += 1
-      for x, area in meter.areas { out[x] = convert(area) }
+      for x, area in meter.areas { out[x] = convert(u64(area)) }
     }
   }
 }
@@ -110,14 +109,14 @@ simd fn Grid.add_rows(self, top: Int, count: Int, height: Int, edit areas: [Int]
 
 // Returns the length of the runs that's to the left of a position in their block.
 inline fn Grid.ink_before(self, position: Int, starts: [u8], lengths: [u8]) -> Int {
-  require starts.size == lengths.size
+  require starts.size == lengths.size, starts.size <= block_side * block_side / 2
 
   if position <= 0 { return 0 }
   column = u8(min(position / @source_side, block_side))
-  var before = u16(0), in_column = u16(0)
+  var before = u32(0), in_column = u32(0)
   for i in 0..starts.size {
-    before +%= u16(overlap(starts[i], lengths[i], column))
-    in_column +%= u16(column -% starts[i] < lengths[i])
+    before += u32(overlap(starts[i], lengths[i], column))
+    in_column += u32(column -% starts[i] < lengths[i])
   }
 
   @source_side * before + position % @source_side * in_column

@@ -34,7 +34,7 @@ pub fn draw(runs: Runs, photos: PhotoMap, scale: Scale, viewport: Viewport) -> L
   grid = Grid.new(runs, scale, left - margin, right - left + 2 * margin)
   view = View { photos, scale, left, width: right - left, margin, grid }
   stride = viewport.width
-  band_height = max(32, 4 * margin)
+  band_height = max((bottom - top).ceil_div(16).clamp(32, 128), 4 * margin)
   edit on_page = pixels[(top - viewport.y) * stride..(bottom - viewport.y) * stride]
   on_page.parallel_chunks(band_height * stride, (start, edit band) => {
     view.draw_band(top + start / stride, stride, left - viewport.x, edit band)

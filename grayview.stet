@@ -77,7 +77,7 @@ pub fn Page.ink_areas(self, scale: Scale, viewport: Viewport) -> InkAreas {
       (top, count) = (viewport.y + start / width, band.size / width)
       var meter = Meter.new(grid, top, top + count), row = List.filled(grid.padded_width(), 0)
       for y in 0..count {
-        meter.measure_row(edit row, area => area)
+        meter.measure_row(edit row, area => Int(area))
         band.chunk(y, width).copy_from(row[..width])
       }
     })

@@ -64,10 +64,12 @@ simd fn check_row(lengths: [u32], width: Side, row: Int) fails RowError {
   tested claim fails == (lengths.sum() != width)
 
   // The total can't overflow between one test and the next.
-  var total = 0
-  for piece in lengths.chunks(1 << 20) {
-    for length in piece { total +%= Int(length) }
+  var total = 0, done: Size = 0
+  while done < lengths.size {
+    end = min(done + 65_536, lengths.size)
+    for i in done..end { total += lengths[i] }
     if total > width { fail :too_long(row) }
+    done = end
   }
 
   if total < width { fail :too_short(row, width - total) }
@@ -122,9 +124,7 @@ fn sort_tier(waiting: [u16], row_starts: [Size]) -> Tier {
 }
 
 simd fn Draft.add_row(edit self, row: Int, lengths: [u16]) {
-  var reach = u32(0)
-  for length in lengths { reach +%= u32(length) }
-  strips = Int(reach).ceil_div(block_side)
+  strips = lengths.sum(length => Int(length)).ceil_div(block_side)
   room = @count + lengths.size / 2 + strips + padding
   @starts.grow_to(room, 0)
   @lengths.grow_to(room, 0)

@@ -52,30 +52,31 @@ pub inline fn Block.row_ends(self) -> RowEnds {
   }
 
   for j in 1..4 {
-    for k in 0..32 { ends[j][k] +%= ends[j - 1][k] }
+    for k in 0..32 { ends[j][k] += ends[j - 1][k] }
   }
 
-  // No sum wraps, since a row has 64 runs at most. The % only drops the guards.
-  var totals = copy ends[3]
-  add_earlier<1>(edit totals)
-  add_earlier<2>(edit totals)
-  add_earlier<4>(edit totals)
-  add_earlier<8>(edit totals)
-  add_earlier<16>(edit totals)
-  for k in 0..32 { totals[k] -%= ends[3][k] }
-  for j in 0..4 {
-    for k in 0..32 { ends[j][k] +%= totals[k] }
-  }
-
+  var above = moved_along<1>(ends[3])
+  add(moved_along<1>(above), edit above)
+  add(moved_along<2>(above), edit above)
+  add(moved_along<4>(above), edit above)
+  add(moved_along<8>(above), edit above)
+  add(moved_along<16>(above), edit above)
+  for j in 0..4 { add(above, edit ends[j]) }
   RowEnds { ends }
 }
 
-inline fn add_earlier<distance>(edit sums: [u16; 32]) {
-  var earlier = [u16(0); 32]
-  for k in 0..32 { earlier[k] = sums[(k + 32 - distance) % 32] }
+inline fn moved_along<distance>(items: [u16; 32]) -> [u16; 32] {
+  var moved = [u16(0); 32]
+  for k in 0..32 { moved[k] = items[(k + 32 - distance) % 32] }
   for k in 0..32 {
-    sums[k] +%= if k >= distance { earlier[k] } else { 0 }
+    moved[k] = if k >= distance { moved[k] } else { 0 }
   }
+
+  moved
+}
+
+inline fn add(more: [u16; 32], edit sums: [u16; 32]) {
+  for k in 0..32 { sums[k] += more[k] }
 }
 
 // Returns how many of the block's runs are in a row or above it.

@@ -108,6 +108,6 @@ fn Shares.find_ends(edit self, y: Int) {
 }
 
 inline fn Shares.add_portion(edit self, pitch: Pitch, from: Int, to: Int, area: Int) {
-  share = @leveler.level(area)
+  share = @leveler.level(u64(area))
   if share > 0 { @portions.push(Portion { pitch, from, to, share }) }
 }

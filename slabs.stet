@@ -6,7 +6,7 @@
 // are in the units of coverage.stet.
 
 import cpu/simd512
-import ./geometry { Scale, Term }
+import ./geometry { Scale, Term, max_side }
 import ./runs { Runs, block_side }
 import ./sweeps { Row, Slabs, Stops, Sweeper, overrun }
 
@@ -18,6 +18,8 @@ const slabs_per_sweep = 32
 // Loops go this many pixels at a time, and so may run over the end of a row, into its padding.
 pub const lanes = 32
 
+type Offset = u32 where it < max_side
+
 // What all the rows of a view share.
 pub type Ruler {
   runs: read Runs,
@@ -28,7 +30,7 @@ pub type Ruler {
   // Each edge of a pixel has a stop at the column that it falls in. Unless the ratio is whole, it
   // has another just after that column, and `offsets` says how far into the column it is.
   stops: Stops,
-  offsets: List<u32>,
+  offsets: List<Offset>,
 }
 
 // Lays out `width` pixels, from column x of the reduced page, unless the ratio is too large.
@@ -42,7 +44,7 @@ pub fn Ruler.of(runs: Runs, scale: Scale, x: Int, width: Size) -> Ruler? {
   left = column.floor_div(block_side)
   var firsts: List<Size> = [0]
   var columns = List.filled(per_edge * (padded_width + 1) + overrun, u8(0))
-  var offsets = List.filled(padded_width + 1, u32(0))
+  var offsets = List<Offset>.filled(padded_width + 1, 0)
   (step, rest) = (pixel_side / source_side, pixel_side % source_side)
   column -= left * block_side
   for edge in 0..=padded_width {
@@ -126,7 +128,7 @@ pub fn SlabMeter.new(ruler: Ruler, top: Int, bottom: Int) -> SlabMeter {
 }
 
 // Fills `out` with `convert` of the ink area under each pixel in the next row. It has to be padded.
-pub simd fn SlabMeter.measure_row<T: Plain>(edit self, edit out: [T], convert: fn(Int) -> T) {
+pub simd fn SlabMeter.measure_row<T: Plain>(edit self, edit out: [T], convert: fn(u64) -> T) {
   simd512.enable()
   (pixel_side, source_side) = (@ruler.pixel_side, @ruler.source_side)
   upper_height = u32((-@y * pixel_side).floor_mod(source_side))
@@ -151,10 +153,9 @@ pub simd fn SlabMeter.measure_row<T: Plain>(edit self, edit out: [T], convert: f
     for x in 0..size { row[x] = convert(middle[x]) }
   } else {
     for x in 0..size {
-      area = u64(upper_height) * upper[x]
-        +% u64(middle_height) * middle[x]
-        +% u64(lower_height) * lower[x]
-      row[x] = convert(Int.wrap(area))
+      area =
+        u64(upper_height) * upper[x] + u64(middle_height) * middle[x] + u64(lower_height) * lower[x]
+      row[x] = convert(area)
     }
   }
 }
@@ -189,27 +190,39 @@ fn SlabMeter.sweep(edit self) {
   }
 }
 
-// Works out the length of a slab's ink under each pixel, summed over its rows.
+// Works out the length of a slab's ink under each pixel, summed over its rows. A pixel has at most
+// 64 whole rows, and is at most 2^24 units wide, so no length passes 2^30. The % on those only
+// drops their guards.
 simd fn Ruler.weigh(self, slab: [u8], is_added: Bool, edit out: [u32]) {
   simd512.enable()
-  if @source_side == 1 {
-    stops = slab[..out.size + 1]
-    store(edit out, is_added, x => u32(stops[x + 1] -% stops[x]))
-  } else {
-    (stops, offsets, side) = (slab[..2 * out.size + 2], @offsets[..out.size + 1], u32(@source_side))
-    store(edit out, is_added, x => {
-      between = u32(stops[2 * x + 2] -% stops[2 * x])
-      (left, right) =
-        (u32(stops[2 * x + 1] -% stops[2 * x]), u32(stops[2 * x + 3] -% stops[2 * x + 2]))
-      side *% between +% offsets[x + 1] *% right -% offsets[x] *% left
-    })
-  }
+  if is_added { @weigh_onto(slab, edit out, x => x) } else { @weigh_onto(slab, edit out, _ => 0) }
 }
 
-inline fn store(edit out: [u32], is_added: Bool, length_at: fn(Int) -> u32) {
-  if is_added {
-    for x in 0..out.size { out[x] +%= length_at(x) }
-  } else {
-    for x in 0..out.size { out[x] = length_at(x) }
+inline fn Ruler.weigh_onto(self, slab: [u8], edit out: [u32], kept: fn(u32) -> u32) {
+  groups = out.size / 16
+  if @source_side == 1 {
+    stops = slab[..16 * groups + 1]
+    for x in 0..16 * groups { out[x] = kept(out[x]) +% u32(stops[x + 1] -% stops[x]) }
+    return
+  }
+
+  (stops, offsets, side) =
+    (slab[..32 * groups + 64], @offsets[..16 * groups + 1], u32(@source_side))
+  for group in 0..groups {
+    // For each edge, the ink in the column that it falls in, and from there to the next edge's.
+    var counts = [u8(0); 64], lengths = [u32(0); 16]
+    for k in 0..64 {
+      counts[k] = stops[32 * group + k + 1] -% stops[32 * group + k]
+    }
+
+    for k in 0..16 {
+      x = 16 * group + k
+      (left, between, right) = (u32(counts[2 * k]), u32(counts[2 * k + 1]), u32(counts[2 * k + 2]))
+      lengths[k] = (side -% offsets[x]) *% left +% side * between +% offsets[x + 1] * right
+    }
+
+    for k in 0..16 {
+      out[16 * group + k] = kept(out[16 * group + k]) +% lengths[k]
+    }
   }
 }

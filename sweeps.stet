@@ -50,8 +50,7 @@ pub simd fn Sweeper.sweep(edit self, tier: Tier, stops: Stops, slabs: Slabs, edi
 
   // This stop's accumulator has all the ink of the strips so far.
   var done: Size = 0
-  blocks = tier.blocks_within(stops.left, stops.left + stops.firsts.size - 1)
-  for block in blocks {
+  for block in tier.blocks_within(stops.left, stops.left + stops.firsts.size - 1) {
     row_ends = block.row_ends()
     first = row_ends.above(slabs.top)
     count = row_ends.through(slabs.last_rows[slabs.last_rows.size - 1]) - first
@@ -119,11 +118,11 @@ inline fn Pass.run<n>(self, stops: Stops, slabs: Slabs, edit scratch: [Vector], 
 
   var above = [u8(0); stops_per_pass]
   for i, last_row in slabs.last_rows {
-    count = u16.wrap(@row_ends.through(last_row) - @first)
-    step = Int(count) / runs_per_step
+    count = Size(@row_ends.through(last_row) - @first)
+    step = count / runs_per_step
     if step >= steps { panic("a slab ends among the runs") }
     for v in 0..n { sums[v] = totals[n * step + v] }
-    @add_step(step, Int(count) % runs_per_step, columns, edit sums)
+    @add_step(step, count % runs_per_step, columns, edit sums)
 
     total = add_lanes(sums)
     carried = out[i * slabs.stride + @from]
@@ -189,7 +188,7 @@ inline fn Pass.add_step<n>(
   }
 }
 
-// Returns the total of each stop's lanes.
+// Returns the total of each stop's lanes, which wraps as they do.
 inline fn add_lanes<n>(sums: [Vector; n]) -> [u8; stops_per_pass] {
   var totals = [u8(0); stops_per_pass]
   for v in 0..n {

@@ -6,16 +6,16 @@ pub const solid = 1 << 12
 pub type Level = u16 where it <= solid
 
 // Turns areas into levels by multiplying, since dividing would cost more than the rest of a pixel.
-pub type Leveler { reciprocal: Int }
+pub type Leveler { reciprocal: u64 }
 
 pub fn Leveler.new(full_area: Int) -> Leveler {
   require 1 <= full_area <= 1 << 48
 
-  Leveler { reciprocal: (1 << 62).ceil_div(full_area) }
+  Leveler { reciprocal: u64((1 << 62).ceil_div(full_area)) }
 }
 
 // An area is at most the full one, so the product is under 2^63. The % only drops its guard.
-pub fn Leveler.level(self, area: Int) -> Level { u16((area *% @reciprocal) >> 50) }
+pub fn Leveler.level(self, area: u64) -> Level { u16((area *% @reciprocal) >> 50) }
 
 // The contrast lift for text. A stroke that's thinner than a pixel would fade to a pale gray, so
 // faint ink is made up to twice as dark. The curve levels off toward solid ink and doesn't clip,
