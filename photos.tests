@@ -1,0 +1,61 @@
+// Compares the photographs that are found with those of the plain version.
+
+import random { Rng }
+import ./demo/netpbm
+import ./demo/sample { is_in_dot }
+import ./runs { Loader }
+import ./tests/plain { Bitmap }
+import ./tests/plain_photos
+
+fn expect_plain_photos(bitmap: Bitmap) {
+  var loader = Loader.new(bitmap.width)
+  for y in 0..bitmap.height {
+    loader.add_row(netpbm.run_lengths(bitmap.width, x => bitmap.is_ink(x, y)))
+  }
+
+  found = find(loader.finish())
+  across = bitmap.width.ceil_div(tile_side)
+  for i, pitch in plain_photos.find(bitmap) {
+    (x, y) = (i % across, i / across)
+    expect found.spans_within(y, x, x + 1).first().map(span => span.pitch) == pitch
+  }
+}
+
+// Paints a rectangle or a slanted band with dots, stems, specks, print or bare paper.
+fn paint(edit page: Bitmap, edit rng: Rng) {
+  story = sample.story()
+  (left, top) = (rng.between(-200, page.width - 30), rng.between(-200, page.height - 30))
+  (wide, tall) = (rng.between(10, 500), rng.between(10, 500))
+  (kind, slant, moat) = (rng.below(10), rng.below(3) * rng.below(2), rng.below(2) * rng.below(40))
+  (spacing, degrees) = (3.0 + 20.0 * rng.float(), [0.0, 45.0, 90.0 * rng.float()][rng.below(3)])
+  (darkness, fade, period) = (rng.float(), (rng.float() - 0.5) / 250.0, rng.between(2, 20))
+  for y in max(top - moat, 0)..min(top + tall + moat, page.height) {
+    start = left + slant * (y - top) / 2
+    for x in max(start - moat, 0)..min(start + wide + moat, page.width) {
+      page.ink[y * page.width + x] = 0 <= x - start < wide and 0 <= y - top < tall and match kind {
+        0 => x % period < period / 2
+        1 => rng.chance(darkness * darkness)
+        2 | 3 => story.is_ink(x % story.width, y % story.height)
+        else => is_in_dot(x, y, darkness + fade * F64(x - left - y + top), spacing, degrees)
+      }
+    }
+  }
+}
+
+test "a collage has the plain version's photographs" (seed: u32) {
+  set_time_limit(120s)
+  var rng = random.new(seed)
+  var page = Bitmap.of(rng.between(100, 560), rng.between(100, 560), (_, _) => false)
+  for _ in 0..rng.between(1, 7) { paint(edit page, edit rng) }
+  expect_plain_photos(page)
+}
+
+test "a corner of the sample page has the plain version's photographs" {
+  rows = sample.rows(1)[300..1000].map(lengths => {
+    var pixels = List<Bool>()
+    for i, length in lengths { pixels.grow_by(length, i % 2 == 1) }
+    pixels
+  })
+
+  expect_plain_photos(Bitmap.of(900, 700, (x, y) => rows[y][600 + x]))
+}

@@ -1,0 +1,232 @@
+// A plain version of photos.stet and pieces.stet, which say why the rules are as they are. It keeps
+// a record for every tile, and unpacks each patch whenever it's needed.
+
+import ./plain { Bitmap }
+import ./plain_screens as screens {
+  Gap, Outline, Outlines, Patch, Pitch, Screen, Texture, Tiles, patch_side, tile_side,
+  tiles_per_patch,
+}
+
+data Spot { x: Int, y: Int }
+
+data Place { x: Int, y: Int }
+
+fn Spot.places(self) -> List<Place> {
+  List.filled_by(tiles_per_patch * tiles_per_patch, i => Place {
+    x: @x * tiles_per_patch + i % tiles_per_patch,
+    y: @y * tiles_per_patch + i / tiles_per_patch,
+  })
+}
+
+data Region { inside: List<Spot>, judged: List<(Spot, Tiles, Outlines)> }
+
+const fewest_patches = 4
+
+const fewest_dots = 6
+
+data Tile { texture: Texture = :other, outline: Outline? = none, is_parted: Bool = true }
+
+fn Tile.is_joined(self) -> Bool { @outline is not none and not @is_parted }
+
+type Textures { rows: List<List<Tile>> }
+
+// Returns each tile's pitch, if it's part of a photograph, row by row.
+pub fn find(page: Bitmap) -> List<Pitch?> {
+  var seeds = List<(Spot, Pitch)>()
+  for y in 0..page.height.ceil_div(patch_side) by 2 {
+    for x in 0..page.width.ceil_div(patch_side) by 2 {
+      spot = Spot { x, y }
+      if screens.find_pitch(patch_at(page, spot)) is some(pitch) { seeds.push((spot, pitch)) }
+    }
+  }
+
+  var textures = Textures { rows: [] }, claimed = Set<Spot>(), judged = List<Spot>()
+  for (spot, pitch) in seeds {
+    if claimed.has(spot) { continue }
+    region =
+      follow(page, Screen.of(patch_at(page, spot), pitch), spot, next => not claimed.has(next))
+    if region.inside.size < fewest_patches { continue }
+    claimed.extend(region.inside)
+    for (at, tiles, outlines) in region.judged {
+      textures.record(at, tiles, outlines)
+      judged.push(at)
+    }
+  }
+
+  textures.part_at_gaps(page, seeds, judged)
+  across = page.width.ceil_div(tile_side)
+  List.filled_by(
+    across * page.height.ceil_div(tile_side),
+    i => textures.photo_pitch(i % across, i / across),
+  )
+}
+
+fn patch_at(page: Bitmap, spot: Spot) -> Patch {
+  Patch.at(page, spot.x * patch_side, spot.y * patch_side)
+}
+
+fn follow(page: Bitmap, screen: Screen, start: Spot, may_enter: fn(Spot) -> Bool) -> Region {
+  var region = Region { inside: [], judged: [] }
+  var front: List<Spot> = [start], seen = Set.of([start])
+  (columns, rows) = (page.width.ceil_div(patch_side), page.height.ceil_div(patch_side))
+  while not front.is_empty() {
+    judged = front.map(spot => {
+      patch = patch_at(page, spot)
+      (spot, screen.textures(patch), screens.outlines(patch))
+    })
+
+    front.clear()
+    for (spot, tiles, _) in judged {
+      if not is_inside_photo(tiles) { continue }
+      region.inside.push(spot)
+      for y in max(spot.y - 1, 0)..min(spot.y + 2, rows) {
+        for x in max(spot.x - 1, 0)..min(spot.x + 2, columns) {
+          next = Spot { x, y }
+          if seen.has(next) or not may_enter(next) { continue }
+          seen.add(next)
+          front.push(next)
+        }
+      }
+    }
+
+    region.judged.append(judged)
+  }
+
+  region
+}
+
+fn is_inside_photo(tiles: Tiles) -> Bool {
+  tiles.count(tile => tile is :dots(_)) >= fewest_dots and tiles.count(tile => tile is :other) <= 3
+}
+
+fn Textures.record(edit self, spot: Spot, tiles: Tiles, outlines: Outlines) {
+  @rows.grow_to((spot.y + 1) * tiles_per_patch, [])
+  for i, texture in tiles {
+    edit row = @rows[spot.y * tiles_per_patch + i / tiles_per_patch]
+    row.grow_to((spot.x + 1) * tiles_per_patch, Tile {})
+
+    edit tile = row[spot.x * tiles_per_patch + i % tiles_per_patch]
+    if tile.texture is not :dots(_) and texture is :dots(_) | :quiet { tile.texture = texture }
+    tile.outline = outlines[i]
+    tile.is_parted = outlines[i] is not none
+  }
+}
+
+fn Textures.tile(self, place: Place) -> Tile {
+  if @rows.get(place.y) is some(row) and row.get(place.x) is some(tile) { tile } else { Tile {} }
+}
+
+fn Textures.fits_screen(self, x: Int, y: Int) -> Bool {
+  @tile(Place { x, y }).texture is :dots(_) | :quiet
+}
+
+fn Textures.dots_near(self, x: Int, y: Int, radius: Int) -> (Int, Pitch) {
+  var count = 0, largest: Pitch = 1
+  for row in @rows[max(y - radius, 0)..min(y + radius + 1, @rows.size)] {
+    for column in max(x - radius, 0)..min(x + radius + 1, row.size) {
+      :dots(pitch) = row[column].texture else continue
+      count += 1
+      largest = max(largest, pitch)
+    }
+  }
+
+  (count, largest)
+}
+
+fn Textures.photo_pitch(self, x: Int, y: Int) -> Pitch? {
+  if @tile(Place { x, y }).is_parted { return none }
+  (near, near_pitch) = @dots_near(x, y, 1)
+  match @rows[y][x].texture {
+    :dots(pitch) if near >= 4 => return pitch
+    :dots(_) if near >= 3 => return near_pitch
+    :quiet if near >= 2 => return near_pitch
+    else => if near == 0 { return none }
+  }
+
+  fits_beside = @fits_screen(x - 1, y) or @fits_screen(x + 1, y)
+  if near >= 2 and fits_beside and (@fits_screen(x, y - 1) or @fits_screen(x, y + 1)) {
+    return near_pitch
+  }
+
+  (around, pitch) = @dots_near(x, y, 2)
+  if around >= 14 { pitch } else { none }
+}
+
+fn Textures.part_at_gaps(edit self, page: Bitmap, seeds: [(Spot, Pitch)], judged: [Spot]) {
+  for (spot, _) in seeds.sorted_by(((spot, pitch)) => (-@dots_in(spot).size, pitch)) {
+    @try_piece(page, spot, is_seed: true)
+  }
+
+  for spot in judged { @try_piece(page, spot, is_seed: false) }
+
+  for edit row in @rows {
+    for edit tile in row {
+      if tile.is_parted { tile.texture = :other }
+    }
+  }
+}
+
+fn Textures.has_dots(self, place: Place) -> Bool { @tile(place).texture is :dots(_) }
+
+fn Textures.dots_in(self, spot: Spot) -> List<Place> {
+  spot.places().filter(place => @has_dots(place))
+}
+
+fn Textures.try_piece(edit self, page: Bitmap, spot: Spot, is_seed: Bool) {
+  if spot.places().any(place => @tile(place).is_joined()) { return }
+  dots = @dots_in(spot)
+  if dots.size < fewest_dots { return }
+
+  patch = patch_at(page, spot)
+  is_dotted = screens.has_round_dots(patch)
+  if not (is_seed or is_dotted) { return }
+  pitch = screens.find_pitch(patch) else return
+  gap = screens.ending_photo(patch)
+  starts = dots.filter(place => @tile(place).outline is some(ink) and ink.is_whole(gap))
+  start = starts.max_by(place => @dots_near(place.x, place.y, 1).0) else return
+
+  piece = @join_from(start, gap)
+  own_dots = piece.count(place => @has_dots(place))
+  if is_dotted and own_dots >= fewest_patches * tiles_per_patch.pow(2) { return }
+  if is_seed and @is_found_alone(page, Screen.of(patch, pitch), spot, piece) { return }
+  for place in piece { @rows[place.y][place.x].is_parted = true }
+}
+
+fn Textures.is_found_alone(self, page: Bitmap, screen: Screen, seed: Spot, piece: [Place]) -> Bool {
+  var counts = Map<Spot, Int>()
+  for place in piece {
+    spot = Spot { x: place.x / tiles_per_patch, y: place.y / tiles_per_patch }
+    distance = max((spot.x - seed.x).abs(), (spot.y - seed.y).abs())
+    if distance < fewest_patches and @has_dots(place) { counts.increment(spot) }
+  }
+
+  region = follow(page, screen, seed, spot => counts.get(spot) is some(n) and n >= fewest_dots)
+  region.inside.size >= fewest_patches
+}
+
+fn Textures.join_from(edit self, start: Place, gap: Gap) -> List<Place> {
+  radius = gap.ceil_div(tile_side)
+  var piece: List<Place> = [start], done = 0
+  @rows[start.y][start.x].is_parted = false
+  while done < piece.size {
+    from = piece[done]
+    done += 1
+
+    if not @fits_screen(from.x, from.y) and @dots_near(from.x, from.y, 1).0 < 3 { continue }
+    ink = @tile(from).outline else panic("only tiles with ink are joined")
+    for y in max(from.y - radius, 0)..min(from.y + radius + 1, @rows.size) {
+      edit row = @rows[y]
+      for x in max(from.x - radius, 0)..min(from.x + radius + 1, row.size) {
+        edit tile = row[x]
+        if not tile.is_parted { continue }
+        other = tile.outline else continue
+        if other.is_whole(gap) and ink.is_near(other, x - from.x, y - from.y, gap) {
+          tile.is_parted = false
+          piece.push(Place { x, y })
+        }
+      }
+    }
+  }
+
+  piece
+}

@@ -1,0 +1,256 @@
+// A plain version of patch.stet, screens.stet and gaps.stet, which say why the rules are as they
+// are. It tries one shift or one tile at a time, and shares no code with them.
+
+import ./plain { Bitmap }
+
+pub const patch_side = 64
+pub const max_shift = 24
+
+pub type Offset = Int where -max_shift <= it <= max_shift
+
+pub data Shift { x: Offset, y: Offset }
+
+const margin = 32
+const row_count = patch_side + 2 * max_shift
+
+pub type Patch { low: [u64; row_count], high: [u64; row_count] }
+
+pub fn Patch.at(page: Bitmap, left: Int, top: Int) -> Patch {
+  var patch = Patch { low: [0; row_count], high: [0; row_count] }
+  for y in max(top - max_shift, 0)..min(top - max_shift + row_count, page.height) {
+    for x in max(left - margin, 0)..min(left - margin + 128, page.width) {
+      if not page.is_ink(x, y) { continue }
+      (row, bit) = (y - top + max_shift, x - left + margin)
+      if bit < 64 {
+        patch.low[row] |= u64(1) << bit
+      } else {
+        patch.high[row] |= u64(1) << (bit - 64)
+      }
+    }
+  }
+
+  patch
+}
+
+pub fn Patch.row(self, y: Int, shift: Shift = Shift { x: 0, y: 0 }) -> u64 {
+  at = y + max_shift + shift.y
+  (@low[at] >> (margin + shift.x)) | (@high[at] <<% (margin - shift.x))
+}
+
+pub fn Patch.ink(self) -> Int {
+  var count = 0
+  for y in 0..patch_side { count += @row(y).count_ones() }
+  count
+}
+
+pub fn Patch.differences(self, shift: Shift) -> Int {
+  var count = 0
+  for y in 0..patch_side { count += (@row(y) ^ @row(y, shift)).count_ones() }
+  count
+}
+
+pub const tile_side = 16
+pub const tiles_per_patch = patch_side / tile_side
+
+pub type Pitch = u8 where 1 <= it <= max_shift
+
+pub data Screen { pitch: Pitch, step: Shift }
+
+pub type Texture = other | blank | quiet | dots(Pitch)
+
+pub type Tiles = [Texture; tiles_per_patch * tiles_per_patch]
+
+const shortest_step = 10
+
+fn length(shift: Shift) -> Int {
+  ((4 * (shift.x * shift.x + shift.y * shift.y)).isqrt() + 1) / 2
+}
+
+fn turned(shift: Shift) -> Shift { Shift { x: -shift.y, y: shift.x } }
+
+const shortest_first: List<(Shift, Int)> = list_shifts()
+
+fn list_shifts() -> List<(Shift, Int)> {
+  var shifts = List<(Shift, Int)>()
+  for x in 1..=max_shift {
+    for y in 0..=max_shift { shifts.push((Shift { x, y }, length(Shift { x, y }))) }
+  }
+
+  shifts.filter(entry => entry.1 <= max_shift).sorted_by(entry => entry.1)
+}
+
+fn chance(ink: Int, side: Int) -> Int { ink * (side * side - ink) / (side * side) }
+
+fn is_dense(transitions: Int, pitch: Int, by_chance: Int) -> Bool {
+  by_chance > 0 and transitions * pitch >= 7 * by_chance
+}
+
+pub fn find_pitch(patch: Patch) -> Pitch? {
+  by_chance = chance(patch.ink(), patch_side)
+  if by_chance < 2 * patch_side { return none }
+
+  transitions = patch.differences(Shift { x: 1, y: 0 }) + patch.differences(Shift { x: 0, y: 1 })
+  for (shift, distance) in shortest_first {
+    if not is_dense(transitions, distance, by_chance) { continue }
+    if patch.differences(shift) < by_chance and patch.differences(turned(shift)) < by_chance {
+      return u8(distance)
+    }
+  }
+
+  none
+}
+
+fn mismatch(patch: Patch, shift: Shift) -> Int {
+  patch.differences(shift) + patch.differences(turned(shift))
+}
+
+pub fn twice_spacing(patch: Patch) -> Int? {
+  (_, rough) = try shortest_first.first_where(((shift, _)) => {
+    4 * mismatch(patch, shift) < 3 * mismatch(patch, Shift { x: shift.x / 2, y: shift.y / 2 })
+  })
+
+  shifts = shortest_first.filter(entry => rough <= entry.1 <= 4 * rough / 3)
+  (best, _) = try shifts.min_by(entry => mismatch(patch, entry.0))
+
+  (4 * (best.x * best.x + best.y * best.y)).isqrt() - 2
+}
+
+pub fn has_round_dots(patch: Patch) -> Bool {
+  (across, down) =
+    (patch.differences(Shift { x: 1, y: 0 }), patch.differences(Shift { x: 0, y: 1 }))
+  4 * min(across, down) >= 3 * max(across, down)
+}
+
+pub fn Screen.of(patch: Patch, pitch: Pitch) -> Screen {
+  steps = shortest_first.filter(entry => entry.1 >= max(shortest_step, Int(pitch)))
+  by_chance = chance(patch.ink(), patch_side)
+  best = steps.min_by(((step, _)) => {
+    handicap = by_chance * step.x * step.y / (tile_side * tile_side)
+    mismatch(patch, step) + handicap
+  })
+
+  Screen { pitch, step: (best else panic("a pitch is never above the longest shift")).0 }
+}
+
+fn strays(patch: Patch, y: Int, shift: Shift) -> u64 {
+  row = patch.row(y)
+  (row ^ patch.row(y, shift)) & (row ^ patch.row(y, Shift { x: -shift.x, y: -shift.y }))
+}
+
+pub fn Screen.textures(self, patch: Patch) -> Tiles {
+  var tiles = [Texture.other; tiles_per_patch * tiles_per_patch]
+  for down in 0..tiles_per_patch {
+    var ink = [0; tiles_per_patch], transitions = copy ink, along = copy ink, across = copy ink
+    for y in down * tile_side..(down + 1) * tile_side {
+      row = patch.row(y)
+      count_by_tile(row, edit ink)
+      count_by_tile(row ^ patch.row(y, Shift { x: 1, y: 0 }), edit transitions)
+      count_by_tile(row ^ patch.row(y, Shift { x: 0, y: 1 }), edit transitions)
+      count_by_tile(strays(patch, y, @step), edit along)
+      count_by_tile(strays(patch, y, turned(@step)), edit across)
+    }
+
+    for i in 0..tiles_per_patch {
+      tiles[down * tiles_per_patch + i] = @texture(ink[i], transitions[i], max(along[i], across[i]))
+    }
+  }
+
+  tiles
+}
+
+fn Screen.texture(self, ink: Int, transitions: Int, stray: Int) -> Texture {
+  by_chance = chance(ink, tile_side)
+  if 2 * stray > by_chance { return :other }
+  if ink == 0 { return :blank }
+  if is_dense(transitions, @pitch, by_chance) { :dots(@pitch) } else { :quiet }
+}
+
+fn count_by_tile(bits: u64, edit counts: [Int; tiles_per_patch]) {
+  for i in 0..tiles_per_patch { counts[i] += u16.wrap(bits >> (i * tile_side)).count_ones() }
+}
+
+const narrowest_gap = 16
+
+pub type Gap = Int where it >= narrowest_gap
+
+pub fn ending_photo(patch: Patch) -> Gap {
+  max(narrowest_gap, twice_spacing(patch) else narrowest_gap)
+}
+
+data Point { number: u8 }
+
+fn Point.new(x: Int, y: Int) -> Point { Point { number: u8(y * tile_side + x) } }
+
+fn Point.x(self) -> Int { Int(@number) % tile_side }
+
+fn Point.y(self) -> Int { Int(@number) / tile_side }
+
+type Rows = [u16; tile_side]
+
+pub type Outline { points: [Point; 4], split: u8 }
+
+pub type Outlines = [Outline?; tiles_per_patch * tiles_per_patch]
+
+pub fn outlines(patch: Patch) -> Outlines {
+  var found: Outlines = [none; tiles_per_patch * tiles_per_patch]
+  for i in 0..found.size {
+    (left, top) = (i % tiles_per_patch * tile_side, i / tiles_per_patch * tile_side)
+    var rows: Rows = [0; tile_side]
+    for y in 0..tile_side { rows[y] = u16.wrap(patch.row(top + y) >> left) }
+    found[i] = Outline.of(rows)
+  }
+
+  found
+}
+
+fn Outline.of(rows: Rows) -> Outline? {
+  top = try rows.find_where(row => row != 0)
+  bottom = try rows.find_last_where(row => row != 0)
+  columns = inked_columns(rows)
+  (left, right) = (leftmost(columns), rightmost(columns))
+  points = [
+    Point.new(leftmost(rows[top]), top),
+    Point.new(leftmost(rows[bottom]), bottom),
+    Point.new(left, try rows.find_where(row => (row >> left) % 2 == 1)),
+    Point.new(right, try rows.find_where(row => (row >> right) % 2 == 1)),
+  ]
+
+  Outline { points, split: u8(split_in(rows)) }
+}
+
+fn leftmost(row: u16) -> Int { row.trailing_zeros() }
+
+fn rightmost(row: u16) -> Int { tile_side - 1 - row.leading_zeros() }
+
+fn inked_columns(rows: [u16]) -> u16 {
+  var columns = u16(0)
+  for row in rows { columns |= row }
+  columns
+}
+
+fn split_in(rows: Rows) -> Int {
+  half = tile_side / 2
+  (upper, lower) = (inked_columns(rows[..half]), inked_columns(rows[half..]))
+  if upper == 0 or lower == 0 { return 0 }
+  if not rightmost(min(upper, lower)) < half <= leftmost(max(upper, lower)) { return 0 }
+
+  var least = 2 * tile_side * tile_side
+  for a in 0..half {
+    for b in half..tile_side {
+      if rows[a] == 0 or rows[b] == 0 { continue }
+      across = leftmost(max(rows[a], rows[b])) - rightmost(min(rows[a], rows[b]))
+      least = min(least, across * across + (b - a) * (b - a))
+    }
+  }
+
+  least.isqrt()
+}
+
+pub fn Outline.is_whole(self, gap: Gap) -> Bool { @split <= gap }
+
+pub fn Outline.is_near(self, other: Outline, across: Int, down: Int, gap: Gap) -> Bool {
+  @points.any(a => other.points.any(b => {
+    (x, y) = (across * tile_side + b.x() - a.x(), down * tile_side + b.y() - a.y())
+    x * x + y * y < (gap + 1) * (gap + 1)
+  }))
+}
