@@ -1,6 +1,7 @@
-// A small square of the page as bits, for comparing it with its surroundings. Nothing larger is
-// ever unpacked.
+// A small square of the page as bits, for comparing it with its surroundings. Nothing much larger
+// is ever unpacked.
 
+import cpu/simd512
 import ./runs { Runs, block_side }
 
 pub const patch_side = 64
@@ -10,60 +11,103 @@ pub type Offset = Int where -max_shift <= it <= max_shift
 
 pub data Shift { x: Offset, y: Offset }
 
-const margin = 32
-const row_count = patch_side + 2 * max_shift
+// How far a patch's rows go to each side of its square.
+pub const margin = 32
+pub const row_count = patch_side + 2 * max_shift
 
-// Each row has 128 bits, with the square in the middle and its leftmost pixel lowest.
+// Some rows of one of the page's strips. Each has 128 bits, with its leftmost pixel lowest.
+pub type Strip<n> { low: [u64; n], high: [u64; n] }
+
+// Each row has 128 bits in the same way, with the square in the middle.
 pub type Patch { low: [u64; row_count], high: [u64; row_count] }
 
 pub fn Patch.at(runs: Runs, left: Int, top: Int) -> Patch {
   strip = (left - margin).floor_div(block_side)
-  (first, second) = (unpack(runs, strip, top - max_shift), unpack(runs, strip + 1, top - max_shift))
+  first = Strip<row_count>.at(runs, strip, top - max_shift)
+  second = Strip<row_count>.at(runs, strip + 1, top - max_shift)
+  Patch.across(first, second, left - margin - strip * block_side, 0)
+}
+
+// Cuts a patch from two neighboring strips. Its margins start at a column and a row of the first.
+pub simd fn Patch.across<n>(first: Strip<n>, second: Strip<n>, column: Size, row: Size) -> Patch {
+  require column < block_side, row + row_count <= n
+
+  simd512.enable()
   var patch = Patch { low: [0; row_count], high: [0; row_count] }
-  offset = left - margin - strip * block_side
-  for y in 0..row_count {
-    words = [first[y][0], first[y][1], second[y][0], second[y][1]]
-    word = offset / 64
-    patch.low[y] = bits_from(offset % 64, words[word], words[word + 1])
-    patch.high[y] = bits_from(offset % 64, words[word + 1], words[word + 2])
+  if column < 64 {
+    join(first.low[row..], first.high[row..], column, edit patch.low)
+    join(first.high[row..], second.low[row..], column, edit patch.high)
+  } else {
+    join(first.high[row..], second.low[row..], column - 64, edit patch.low)
+    join(second.low[row..], second.high[row..], column - 64, edit patch.high)
   }
 
   patch
 }
 
-fn bits_from(offset: Int, low: u64, high: u64) -> u64 {
-  (low >> offset) | (high <<% 1 <<% (63 - offset))
+// Fills each of `out` with the 64 bits that start partway through a low word and go on in a high
+// one.
+inline fn join<n>(low: [u64], high: [u64], from: Size, edit out: [u64; n]) {
+  require from < 64, low.size >= n, high.size >= n
+
+  for y in 0..n { out[y] = (low[y] >> from) | (high[y] <<% 1 <<% (63 - from)) }
 }
 
-// Returns some rows of a strip.
-fn unpack(runs: Runs, strip: Int, top: Int) -> [[u64; 2]; row_count] {
-  var rows = [[u64(0); 2]; row_count]
-  for number in max(top, 0) / block_side
-      ..min((top + row_count).ceil_div(block_side), runs.tiers.size) {
-    tier = runs.tiers[number]
+// Unpacks the rows of a strip from `top` down.
+pub simd fn Strip.at<n>(runs: Runs, strip: Int, top: Int) -> Strip<n> {
+  simd512.enable()
+  var rows = Strip<n> { low: [0; n], high: [0; n] }
+  for number in max(top, 0) / block_side..min((top + n).ceil_div(block_side), runs.tiers.size) {
+    (tier, tier_top) = (runs.tiers[number], number * block_side)
     [block] = tier.blocks_within(strip, strip + 1) else continue
-    (from, to) =
-      (max(top - number * block_side, 0), min(top + row_count - number * block_side, block_side))
-    var at = block.first + block.row_ends().above(from)
-    for row in from..to {
-      edit bits = rows[number * block_side + row - top]
-      for i in at..at + block.counts[row] {
-        (start, end) = (tier.starts[i], tier.starts[i] + tier.lengths[i])
-        for k in 0..2 { bits[k] |= left_of[start][k] ^ left_of[end][k] }
-      }
-
-      at += block.counts[row]
+    first_row = max(top - tier_top, 0)
+    var at: Size = block.first + block.row_ends().above(first_row)
+    for row in first_row..min(top + n - tier_top, block_side) {
+      count = block.counts[row]
+      if count == 0 { continue }
+      y = tier_top + row - top
+      (rows.low[y], rows.high[y]) = unpack(tier.starts[at..], tier.lengths[at..], count)
+      at += count
     }
   }
 
   rows
 }
 
-// For each column of a block, the pixels to its left.
-const left_of: List<[u64; 2]> = List.filled_by(block_side + 1, x => [ones(x), ones(x - 64)])
+// Returns the pixels of the first few runs. Each end of a run flips all the bits from there on.
+inline fn unpack(starts: [u8], lengths: [u8], count: u8) -> (u64, u64) {
+  require starts.size == lengths.size
 
-fn ones(count: Int) -> u64 {
-  if count >= 64 { u64.max_value() } else { (u64(1) << max(count, 0)) - 1 }
+  var low = [u64(0); 8], high = [u64(0); 8], done: Size = 0
+  loop {
+    // Few rows have more runs than this, so the branch is easy to predict.
+    (next_starts, next_lengths) = (starts[done..][..16], lengths[done..][..16])
+    for half in 0..2 {
+      var start = [u64(0); 8], end = [u64(0); 8]
+      for k in 0..8 { start[k] = next_starts[8 * half + k] }
+      for k in 0..8 { end[k] = next_lengths[8 * half + k] }
+      for k in 0..8 {
+        end[k] = start[k] + if 8 * half + k < count - done { end[k] } else { 0 }
+      }
+
+      for k in 0..8 { low[k] ^= bits_from(start[k]) ^ bits_from(end[k]) }
+      for k in 0..8 {
+        high[k] ^= bits_from(start[k].saturating_sub(64)) ^ bits_from(end[k].saturating_sub(64))
+      }
+    }
+
+    done += 16
+    if done >= count { break }
+  }
+
+  var all_low = u64(0), all_high = u64(0)
+  for k in 0..8 { all_low |= low[k] }
+  for k in 0..8 { all_high |= high[k] }
+  (all_low, all_high)
+}
+
+inline fn bits_from(first: u64) -> u64 {
+  if first < 64 { u64.max_value() <<% Int(first) } else { 0 }
 }
 
 // Returns row y of the square that's a shift away from this one.
@@ -72,7 +116,18 @@ pub inline fn Patch.row(self, y: Int, shift: Shift = Shift { x: 0, y: 0 }) -> u6
   (@low[at] >> (margin + shift.x)) | (@high[at] <<% (margin - shift.x))
 }
 
-pub fn Patch.ink(self) -> Int {
+// The rows of a square.
+pub type Square = [u64; patch_side]
+
+// Returns the square that's a shift away from this one.
+pub inline fn Patch.square(self, shift: Shift = Shift { x: 0, y: 0 }) -> Square {
+  var rows: Square = [0; patch_side]
+  for y in 0..patch_side { rows[y] = @row(y, shift) }
+  rows
+}
+
+pub simd fn Patch.ink(self) -> Int {
+  simd512.enable()
   var count = 0
   for y in 0..patch_side { count += @row(y).count_ones() }
   count
@@ -80,7 +135,20 @@ pub fn Patch.ink(self) -> Int {
 
 // Counts the pixels that differ from the ones a shift away.
 pub simd fn Patch.differences(self, shift: Shift) -> Int {
-  var count = 0
-  for y in 0..patch_side { count += (@row(y) ^ @row(y, shift)).count_ones() }
-  count
+  simd512.enable()
+  count_differences(@square(), @square(shift))
+}
+
+pub inline fn count_differences(square: Square, other: [u64]) -> Int {
+  require other.size >= patch_side
+
+  var counts = [0; 8], total = 0
+  for group in 0..8 {
+    for k in 0..8 {
+      counts[k] += (square[8 * group + k] ^ other[8 * group + k]).count_ones()
+    }
+  }
+
+  for k in 0..8 { total += counts[k] }
+  total
 }

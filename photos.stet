@@ -8,9 +8,9 @@ part pieces
 
 import parallel
 import ./gaps { Gap, Outline, Outlines }
-import ./patch { Patch, patch_side }
+import ./patch { Patch, Strip, margin, max_shift, patch_side, row_count }
 import ./photo_map { PhotoMap }
-import ./runs { Runs }
+import ./runs { Runs, block_side }
 import ./screens { Pitch, Screen, Texture, Tiles, tile_side, tiles_per_patch }
 
 // A patch's position, counted in patches.
@@ -72,10 +72,27 @@ fn patch_at(runs: Runs, spot: Spot) -> Patch {
 
 // Searches the top left patch of each block in a tier.
 fn search_tier(runs: Runs, tier: Int) -> List<(Spot, Pitch)> {
-  runs.tiers[tier].blocks.filter_map(block => {
-    spot = Spot { x: 2 * Int(block.strip), y: 2 * tier }
-    (spot, try screens.find_pitch(patch_at(runs, spot)))
-  })
+  var seeds = List<(Spot, Pitch)>()
+  blocks = runs.tiers[tier].blocks
+  if blocks.is_empty() { return seeds }
+
+  // A patch's margin is in the strip to its left, which has usually just been unpacked.
+  top = tier * block_side - max_shift
+  var strip = -1, right = Strip<row_count>.at(runs, strip, top)
+  for block in blocks {
+    left = if block.strip == strip + 1 {
+      right
+    } else {
+      Strip<row_count>.at(runs, Int(block.strip) - 1, top)
+    }
+
+    strip = block.strip
+    right = Strip<row_count>.at(runs, strip, top)
+    pitch = screens.find_pitch(Patch.across(left, right, block_side - margin, 0)) else continue
+    seeds.push((Spot { x: 2 * strip, y: 2 * tier }, pitch))
+  }
+
+  seeds
 }
 
 // Spreads out from `start` through the patches that have a screen's dots, and that it may enter.

@@ -5,7 +5,9 @@
 // right angle, which holds for a screen at any angle. Evenly spaced runs along a row aren't enough:
 // the stems of "minimum" have them, and a screen at 15 degrees doesn't.
 
-import ./patch { Patch, Shift, max_shift, patch_side }
+import arrays
+import cpu/simd512
+import ./patch { Patch, Shift, count_differences, max_shift, patch_side }
 
 pub const tile_side = 16
 pub const tiles_per_patch = patch_side / tile_side
@@ -56,22 +58,42 @@ fn is_dense(transitions: Int, pitch: Int, by_chance: Int) -> Bool {
   by_chance > 0 and transitions * pitch >= 7 * by_chance
 }
 
-// Returns the pitch of the screen that a patch is printed with, if there is one.
-pub fn find_pitch(patch: Patch) -> Pitch? {
+// The length of the shift that's x across and y down.
+const lengths: [[u8; max_shift + 1]; max_shift + 1] =
+  arrays.filled_by(x => arrays.filled_by(y => u8(length(Shift { x, y }))))
+
+// Returns the pitch of the screen that a patch is printed with, if there is one. That's the length
+// of the shortest shift that it repeats at.
+pub simd fn find_pitch(patch: Patch) -> Pitch? {
+  simd512.enable()
+
   // A few specks on clean paper would repeat by luck.
   by_chance = chance(patch.ink(), patch_side)
   if by_chance < 2 * patch_side { return none }
 
-  // Unrelated squares differ in twice `by_chance` pixels, so this asks for half of that.
   transitions = patch.differences(Shift { x: 1, y: 0 }) + patch.differences(Shift { x: 0, y: 1 })
-  for (shift, distance) in shortest_first {
-    if not is_dense(transitions, distance, by_chance) { continue }
-    if patch.differences(shift) < by_chance and patch.differences(turned(shift)) < by_chance {
-      return u8(distance)
+  if not is_dense(transitions, max_shift, by_chance) { return none }
+
+  // The shifts that go equally far across share their rows.
+  square = patch.square()
+  var shortest = max_shift + 1, rows = [u64(0); patch_side + max_shift]
+  for x in 1..=max_shift {
+    if x >= shortest { break }
+    for y in 0..rows.size { rows[y] = patch.row(y, Shift { x, y: 0 }) }
+    for y in 0..=max_shift {
+      distance = lengths[x][y]
+      if distance >= shortest { break }
+      if not is_dense(transitions, distance, by_chance) { continue }
+
+      // Unrelated squares differ in twice `by_chance` pixels, so this asks for half of that.
+      if count_differences(square, rows[y..]) >= by_chance { continue }
+      if count_differences(square, patch.square(turned(Shift { x, y }))) < by_chance {
+        shortest = distance
+      }
     }
   }
 
-  none
+  Pitch.of(u8(shortest))
 }
 
 fn mismatch(patch: Patch, shift: Shift) -> Int {
