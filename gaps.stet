@@ -3,8 +3,13 @@
 // Every distance is between two pixels that really are ink. So ink is never taken to be closer than
 // it is, whichever way a gap runs and wherever the tiles fall.
 
+import arrays
+import cpu/simd512
 import ./patch { Patch }
-import ./screens { tile_side, tiles_per_patch }
+import ./screens
+import ./tiles {
+  ByTile, Tile, TileRows, Tiles, tile_count, tile_side, tiles_per_patch, tiles_where,
+}
 
 // Narrower paper never ends a photograph, however fine its screen is.
 const narrowest_gap = 16
@@ -20,8 +25,6 @@ pub fn ending_photo(patch: Patch) -> Gap {
 // A pixel of a tile, by its number in reading order. Every tile of a photograph keeps four.
 data Point { number: u8 }
 
-fn Point.new(x: Int, y: Int) -> Point { Point { number: u8(y * tile_side + x) } }
-
 fn Point.x(self) -> Int { Int(@number) % tile_side }
 
 fn Point.y(self) -> Int { Int(@number) / tile_side }
@@ -32,57 +35,137 @@ type Rows = [u16; tile_side]
 // What's kept of a tile's ink.
 pub type Outline {
   points: [Point; 4],  // Its top, bottom, leftmost and rightmost pixels.
-  split: u8,           // See `split_in`.
+  split: u8,           // See `split_in`. It's 0 for ink that isn't in two opposite quarters.
 }
 
-// The outlines of a patch's tiles, row by row, with none for a tile that has no ink.
-pub type Outlines = [Outline?; tiles_per_patch * tiles_per_patch]
+// The outlines of a patch's tiles.
+pub type Outlines {
+  pub readonly inked: Tiles,
+  points: [[u8; tile_count]; 4],
+  splits: [u8; tile_count],
 
-pub fn outlines(patch: Patch) -> Outlines {
-  var found: Outlines = [none; tiles_per_patch * tiles_per_patch]
-  for i in 0..found.size {
-    (left, top) = (i % tiles_per_patch * tile_side, i / tiles_per_patch * tile_side)
-    var rows: Rows = [0; tile_side]
-    for y in 0..tile_side { rows[y] = u16.wrap(patch.row(top + y) >> left) }
-    found[i] = Outline.of(rows)
+  // Some of the tiles that no gap can part from the next one to the right, or the next one down.
+  tied_across: Tiles,
+  tied_down: Tiles,
+}
+
+pub simd fn outlines(patch: Patch) -> Outlines {
+  simd512.enable()
+  outlines_of(tiles.cut(patch.square()))
+}
+
+inline fn outlines_of(rows: TileRows) -> Outlines {
+  var upper: ByTile = [0; tile_count], lower = copy upper
+  for y in 0..tile_side / 2 {
+    for i in 0..tile_count { upper[i] |= rows[y][i] }
+    for i in 0..tile_count { lower[i] |= rows[tile_side / 2 + y][i] }
   }
 
-  found
-}
-
-fn Outline.of(rows: Rows) -> Outline? {
-  top = try rows.find_where(row => row != 0)
-  bottom = try rows.find_last_where(row => row != 0)
-  columns = inked_columns(rows)
-  (left, right) = (leftmost(columns), rightmost(columns))
+  var all = [u16.max_value(); tile_count], left = copy all, right = copy all
+  for i in 0..tile_count { left[i] = lowest_bit(upper[i] | lower[i]) }
+  for i in 0..tile_count { right[i] = highest_bit(upper[i] | lower[i]) }
   points = [
-    Point.new(leftmost(rows[top]), top),
-    Point.new(leftmost(rows[bottom]), bottom),
-    Point.new(left, try rows.find_where(row => (row >> left) % 2 == 1)),
-    Point.new(right, try rows.find_where(row => (row >> right) % 2 == 1)),
+    first_point(rows, all, is_from_top: true),
+    first_point(rows, all, is_from_top: false),
+    first_point(rows, left, is_from_top: true),
+    first_point(rows, right, is_from_top: true),
   ]
 
-  Outline { points, split: u8(split_in(rows)) }
+  var splits = [u8(0); tile_count]
+  for i in tiles.each_of(tiles_where(i => is_in_opposite_quarters(upper[i], lower[i]))) {
+    splits[i] = u8(split_in(arrays.map(rows, row => row[i])))
+  }
+
+  inked = tiles_where(i => left[i] != 0)
+  whole = inked & tiles_where(i => splits[i] <= narrowest_gap)
+  across =
+    facing<1>(points[3], points[2], 1, 0) & tiles.within(0, 0, tiles_per_patch - 1, tiles_per_patch)
+  down = facing<tiles_per_patch>(points[1], points[0], 0, 1)
+  Outlines {
+    inked,
+    points,
+    splits,
+    tied_across: across & whole & (whole >> 1),
+    tied_down: down & whole & (whole >> tiles_per_patch),
+  }
+}
+
+inline fn lowest_bit(bits: u16) -> u16 { bits & (0 -% bits) }
+
+inline fn highest_bit(bits: u16) -> u16 {
+  var spread = bits | (bits >> 1)
+  spread |= spread >> 2
+  spread |= spread >> 4
+  spread |= spread >> 8
+  spread ^ (spread >> 1)
+}
+
+// Returns each tile's leftmost pixel in the first or the last row that has ink in some columns.
+inline fn first_point(rows: TileRows, columns: ByTile, is_from_top: Bool) -> [u8; tile_count] {
+  var found: ByTile = [1; tile_count], found_y: ByTile = [0; tile_count]
+  for step in 0..tile_side {
+    y = if is_from_top { tile_side - 1 - step } else { step }
+    for i in 0..tile_count {
+      ink = rows[y][i] & columns[i]
+      found[i] = if ink != 0 { ink } else { found[i] }
+      found_y[i] = if ink != 0 { u16(y) } else { found_y[i] }
+    }
+  }
+
+  var numbers = [u8(0); tile_count]
+  for i in 0..tile_count {
+    numbers[i] = u8(found_y[i] * tile_side + u16(leftmost(found[i])))
+  }
+
+  numbers
+}
+
+// Returns the tiles where a point is less than the narrowest gap from a point of the next tile.
+inline fn facing<next>(
+  points: [u8; tile_count],
+  others: [u8; tile_count],
+  across: Int,
+  down: Int,
+) -> Tiles {
+  var moved = [u8(0); tile_count]
+  for i in 0..tile_count { moved[i] = others[(i + next) % tile_count] }
+  tiles_where(
+    i => Point { number: points[i] }.is_near(
+      Point { number: moved[i] },
+      across,
+      down,
+      narrowest_gap,
+    )
+  )
+}
+
+// Returns the outline of a tile that has ink.
+pub fn Outlines.of(self, tile: Tile) -> Outline {
+  Outline {
+    points: arrays.map(@points, numbers => Point { number: numbers[tile] }),
+    split: @splits[tile],
+  }
+}
+
+// Returns some of the neighbors that no gap can part from these tiles.
+pub fn Outlines.tied_to(self, from: Tiles) -> Tiles {
+  across = ((from & @tied_across) <<% 1) | ((from >> 1) & @tied_across)
+  across | ((from & @tied_down) <<% tiles_per_patch) | ((from >> tiles_per_patch) & @tied_down)
 }
 
 fn leftmost(row: u16) -> Int { row.trailing_zeros() }
 
 fn rightmost(row: u16) -> Int { tile_side - 1 - row.leading_zeros() }
 
-fn inked_columns(rows: [u16]) -> u16 {
-  var columns = u16(0)
-  for row in rows { columns |= row }
-  columns
+// A slanting gap can cross a tile, and leave ink in just two opposite quarters of it. This takes
+// the columns that have ink in its upper and lower halves.
+inline fn is_in_opposite_quarters(upper: u16, lower: u16) -> Bool {
+  (0 < min(upper, lower)) & (min(upper, lower) < 256) & (max(upper, lower) % 256 == 0)
 }
 
-// A slanting gap can cross a tile, and leave ink in just two opposite quarters of it. Returns the
-// distance between those, rounded down, or 0 for any other ink.
+// Returns the distance between the ink in those quarters, rounded down.
 fn split_in(rows: Rows) -> Int {
   half = tile_side / 2
-  (upper, lower) = (inked_columns(rows[..half]), inked_columns(rows[half..]))
-  if upper == 0 or lower == 0 { return 0 }
-  if not rightmost(min(upper, lower)) < half <= leftmost(max(upper, lower)) { return 0 }
-
   var least = 2 * tile_side * tile_side
   for a in 0..half {
     for b in half..tile_side {
@@ -101,8 +184,10 @@ pub fn Outline.is_whole(self, gap: Gap) -> Bool { @split <= gap }
 // Says whether this ink is known to be less than a gap from that of a tile, which is some tiles
 // across and down from it.
 pub fn Outline.is_near(self, other: Outline, across: Int, down: Int, gap: Gap) -> Bool {
-  @points.any(a => other.points.any(b => {
-    (x, y) = (across * tile_side + b.x() - a.x(), down * tile_side + b.y() - a.y())
-    x * x + y * y < (gap + 1) * (gap + 1)
-  }))
+  @points.any(a => other.points.any(b => a.is_near(b, across, down, gap)))
+}
+
+inline fn Point.is_near(self, other: Point, across: Int, down: Int, gap: Gap) -> Bool {
+  (x, y) = (across * tile_side + other.x() - @x(), down * tile_side + other.y() - @y())
+  x * x + y * y < (gap + 1) * (gap + 1)
 }

@@ -14,9 +14,9 @@ fn random_ink(edit rng: Rng) -> List<(Int, Int)> {
 }
 
 fn outline_of(ink: [(Int, Int)]) -> Outline {
-  var rows: Rows = [0; tile_side]
-  for (x, y) in ink { rows[y] |= u16(1 << x) }
-  Outline.of(rows) else panic("there's some ink")
+  var rows: TileRows = [[0; tile_count]; tile_side]
+  for (x, y) in ink { rows[y][5] |= u16(1 << x) }
+  outlines_of(rows).of(5)
 }
 
 fn is_close(a: (Int, Int), b: (Int, Int), gap: Int) -> Bool {
@@ -61,4 +61,20 @@ test "15 pixels of paper aren't a gap and 16 are, in each direction" {
   }
 }
 
-expect Outline.of([0; tile_side]) is none
+test "tiles are tied only if they're whole and near" (seed: u32) {
+  var rng = random.new(seed), rows: TileRows = [[0; tile_count]; tile_side]
+  for tile in 0..tile_count {
+    if rng.chance(0.2) { continue }
+    for (x, y) in random_ink(edit rng) { rows[y][tile] |= u16(1 << x) }
+  }
+
+  found = outlines_of(rows)
+  for a in 0..tile_count {
+    for b in tiles.each_of(found.tied_to(tiles.only(a))) {
+      expect found.inked & tiles.only(b) != 0 and found.of(b).is_whole(narrowest_gap)
+      expect found.of(a).is_near(found.of(b), b % 4 - a % 4, b / 4 - a / 4, narrowest_gap)
+    }
+  }
+}
+
+expect outlines_of([[0; tile_count]; tile_side]).inked == 0

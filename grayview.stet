@@ -8,7 +8,7 @@ import ./geometry
 import ./photo_map { PhotoMap }
 import ./photos
 import ./runs { Loader, Runs }
-import ./screens { tile_side }
+import ./tiles { tile_side }
 
 pub const max_side = geometry.max_side
 

@@ -6,62 +6,64 @@
 
 part of photos
 
+// Some of a piece's tiles, which are in one of the survey's patches.
+data Part { index: Size, tiles: Tiles }
+
 // Joins the pieces that are photographs. Other ink loses its say about its neighbors.
-fn Textures.part_at_gaps(edit self, runs: Runs, seeds: [(Spot, Pitch)], judged: [Spot]) {
+fn Survey.part_at_gaps(edit self, runs: Runs, seeds: [(Spot, Pitch)], judged: [Spot]) {
   // A patch that's full of dots gives the truest spacing. Finer screens go first, so that a coarse
   // neighbor's wider gap isn't asked of their captions.
-  for (spot, _) in seeds.sorted_by(((spot, pitch)) => (-@dots_in(spot).size, pitch)) {
-    @try_piece(runs, spot, is_seed: true)
-  }
+  var best_first = seeds.list()
+  best_first.sort_by_int(((spot, pitch)) => {
+    dots = if @at(spot) is some(found) { found.dots.count_ones() } else { 0 }
+    (tile_count - dots) * (max_shift + 1) + pitch
+  })
+
+  for (spot, _) in best_first { @try_piece(runs, spot, is_seed: true) }
 
   // A narrow photograph can lie between the patches that were searched.
   for spot in judged { @try_piece(runs, spot, is_seed: false) }
 
-  for edit row in @rows {
-    for edit tile in row {
-      if tile.is_parted { tile.texture = :other }
-    }
+  for edit found in @patches {
+    found.dots &= ~found.parted
+    found.fitting &= ~found.parted
   }
 }
 
-fn Textures.has_dots(self, place: Place) -> Bool { @tile(place).texture is :dots(_) }
-
-fn Textures.dots_in(self, spot: Spot) -> List<Place> {
-  spot.places().filter(place => @has_dots(place))
-}
-
 // Joins the piece that has a patch's dots, if it's a photograph.
-fn Textures.try_piece(edit self, runs: Runs, spot: Spot, is_seed: Bool) {
+fn Survey.try_piece(edit self, runs: Runs, spot: Spot, is_seed: Bool) {
+  index = @index_of(spot) else return
+  found = @patches[index]
+
   // A patch that a photograph reaches into may owe its screen to that photograph.
-  if spot.places().any(place => @tile(place).is_joined()) { return }
-  dots = @dots_in(spot)
-  if dots.size < fewest_dots { return }
+  if found.parted != found.outlines.inked or found.dots.count_ones() < fewest_dots { return }
 
   patch = patch_at(runs, spot)
   is_dotted = screens.has_round_dots(patch)
   if not (is_seed or is_dotted) { return }
   pitch = screens.find_pitch(patch) else return
   gap = gaps.ending_photo(patch)
-  starts = dots.filter(place => @tile(place).outline is some(ink) and ink.is_whole(gap))
-  start = starts.max_by(place => @dots_near(place.x, place.y, 1).0) else return
+  starts = each_of(found.dots).filter(tile => found.outlines.of(tile).is_whole(gap))
+  start = starts.max_by(tile => @dots_near(spot.place_of(tile), 1).0) else return
 
   // Letters don't make whole patches of round dots. A row of stems can pass for shading, though,
   // so anything else has to be found as it would be on a page of its own.
-  piece = @join_from(start, gap)
-  own_dots = piece.count(place => @has_dots(place))
-  if is_dotted and own_dots >= fewest_patches * tiles_per_patch.pow(2) { return }
+  piece = @join_from(index, start, gap)
+  if is_dotted and piece.sum(part => @dots_in(part)) >= fewest_patches * tile_count { return }
   if is_seed and @is_found_alone(runs, Screen.of(patch, pitch), spot, piece) { return }
-  for place in piece { @rows[place.y][place.x].is_parted = true }
+  for part in piece { @patches[part.index].parted |= part.tiles }
 }
 
+fn Survey.dots_in(self, part: Part) -> Int { (@patches[part.index].dots & part.tiles).count_ones() }
+
 // Says whether a seed's screen can be followed through enough patches of a piece's own dots.
-fn Textures.is_found_alone(self, runs: Runs, screen: Screen, seed: Spot, piece: [Place]) -> Bool {
+fn Survey.is_found_alone(self, runs: Runs, screen: Screen, seed: Spot, piece: [Part]) -> Bool {
   // The nearest patches are enough to tell.
   var counts = Map<Spot, Int>()
-  for place in piece {
-    spot = Spot { x: place.x / tiles_per_patch, y: place.y / tiles_per_patch }
+  for part in piece {
+    spot = @patches[part.index].spot
     distance = max((spot.x - seed.x).abs(), (spot.y - seed.y).abs())
-    if distance < fewest_patches and @has_dots(place) { counts.increment(spot) }
+    if distance < fewest_patches { counts.get_or_insert(spot, 0) += @dots_in(part) }
   }
 
   region = follow(runs, screen, seed, spot => counts.get(spot) is some(n) and n >= fewest_dots)
@@ -69,30 +71,63 @@ fn Textures.is_found_alone(self, runs: Runs, screen: Screen, seed: Spot, piece: 
 }
 
 // Joins a tile and the rest of its piece, and returns them.
-fn Textures.join_from(edit self, start: Place, gap: Gap) -> List<Place> {
+fn Survey.join_from(edit self, index: Size, start: Tile, gap: Gap) -> List<Part> {
+  // A gap is less than a patch wide, so a tile only reaches into the patches next to its own.
   radius = gap.ceil_div(tile_side)
-  var piece: List<Place> = [start], done = 0
-  @rows[start.y][start.x].is_parted = false
+  var piece: List<Part> = [@join(index, start)], done = 0
   while done < piece.size {
-    from = piece[done]
+    from = Part { ..piece[done], tiles: @leading_on(piece[done]) }
     done += 1
-
-    // A piece goes on through a photograph's details, but not along a rule or a line of print.
-    if not @fits_screen(from.x, from.y) and @dots_near(from.x, from.y, 1).0 < 3 { continue }
-    ink = @tile(from).outline else panic("only tiles with ink are joined")
-    for y in max(from.y - radius, 0)..min(from.y + radius + 1, @rows.size) {
-      edit row = @rows[y]
-      for x in max(from.x - radius, 0)..min(from.x + radius + 1, row.size) {
-        edit tile = row[x]
-        if not tile.is_parted { continue }
-        other = tile.outline else continue
-        if other.is_whole(gap) and ink.is_near(other, x - from.x, y - from.y, gap) {
-          tile.is_parted = false
-          piece.push(Place { x, y })
+    spot = @patches[from.index].spot
+    for down in -1..=1 {
+      for across in -1..=1 {
+        next = @index_of(Spot { x: spot.x + across, y: spot.y + down }) else continue
+        if @patches[next].parted == 0 { continue }
+        (left, top) = (-across * tiles_per_patch - radius, -down * tiles_per_patch - radius)
+        side = tiles_per_patch + 2 * radius
+        var untried = tiles.within(left, top, left + side, top + side)
+        while each_of(untried & @patches[next].parted).first() is some(tile) {
+          untried &= ~tiles.only(tile)
+          if @reaches(from, @patches[next], tile, gap) { piece.push(@join(next, tile)) }
         }
       }
     }
   }
 
   piece
+}
+
+// Returns the tiles that a piece goes on from. It goes through a photograph's details, but not
+// along a rule or a line of print.
+fn Survey.leading_on(self, part: Part) -> Tiles {
+  found = @patches[part.index]
+  var leading = part.tiles & found.fitting
+  for tile in each_of(part.tiles & ~found.fitting) {
+    if @dots_near(found.spot.place_of(tile), 1).0 >= 3 { leading |= tiles.only(tile) }
+  }
+
+  leading
+}
+
+// Says whether no gap comes between a part's ink and all of a tile's.
+fn Survey.reaches(self, from: Part, found: Findings, tile: Tile, gap: Gap) -> Bool {
+  (own, other, to) = (@patches[from.index], found.outlines.of(tile), found.spot.place_of(tile))
+  near = from.tiles & own.spot.tiles_around(to, gap.ceil_div(tile_side))
+  other.is_whole(gap) and each_of(near).any(source => {
+    place = own.spot.place_of(source)
+    own.outlines.of(source).is_near(other, to.x - place.x, to.y - place.y, gap)
+  })
+}
+
+// Joins a tile, and those in its patch that are plainly tied to it.
+fn Survey.join(edit self, index: Size, tile: Tile) -> Part {
+  edit found = @patches[index]
+  var joined = u16(0), more = tiles.only(tile)
+  while more != 0 {
+    joined |= more
+    found.parted &= ~more
+    more = found.outlines.tied_to(more & found.fitting) & found.parted
+  }
+
+  Part { index, tiles: joined }
 }

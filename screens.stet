@@ -7,10 +7,8 @@
 
 import arrays
 import cpu/simd512
-import ./patch { Patch, Shift, count_differences, max_shift, patch_side }
-
-pub const tile_side = 16
-pub const tiles_per_patch = patch_side / tile_side
+import ./patch { Patch, Shift, Square, count_differences, max_shift, patch_side }
+import ./tiles { Tiles, count_by_tile, tile_side, tiles_where }
 
 // The distance between a screen's dots, in whole pixels.
 pub type Pitch = u8 where 1 <= it <= max_shift
@@ -18,14 +16,12 @@ pub type Pitch = u8 where 1 <= it <= max_shift
 // `step` takes the screen onto itself. It's longer than the strokes of small print are thick.
 pub data Screen { pitch: Pitch, step: Shift }
 
-pub type Texture =
-  | other  // It doesn't repeat as the screen does, so it may be text.
-  | blank
-  | quiet  // It has few transitions, and nothing that the screen wouldn't explain.
-  | dots(Pitch)
-
-// A patch's tiles, row by row.
-pub type Tiles = [Texture; tiles_per_patch * tiles_per_patch]
+// How a patch's tiles look beside a screen. Those that are in none of these are blank.
+pub data Textures {
+  dots: Tiles,
+  quiet: Tiles,  // They have few transitions, and nothing that the screen wouldn't explain.
+  other: Tiles,  // They don't repeat as the screen does, so they may be text.
+}
 
 const shortest_step = 10
 
@@ -138,41 +134,31 @@ pub fn Screen.of(patch: Patch, pitch: Pitch) -> Screen {
 
 // Returns the pixels that differ from both the one a shift ahead and the one a shift behind. At a
 // photograph's border, or an outline within it, a pixel still agrees with one of them.
-fn strays(patch: Patch, y: Int, shift: Shift) -> u64 {
-  row = patch.row(y)
-  (row ^ patch.row(y, shift)) & (row ^ patch.row(y, Shift { x: -shift.x, y: -shift.y }))
+inline fn strays(patch: Patch, shift: Shift) -> Square {
+  var rows = patch.square()
+  (ahead, behind) = (patch.square(shift), patch.square(Shift { x: -shift.x, y: -shift.y }))
+  for y in 0..patch_side { rows[y] = (rows[y] ^ ahead[y]) & (rows[y] ^ behind[y]) }
+  rows
+}
+
+inline fn changes(patch: Patch, shift: Shift) -> Square {
+  var rows = patch.square()
+  for y in 0..patch_side { rows[y] ^= patch.row(y, shift) }
+  rows
 }
 
 // Judges each of a patch's tiles by this screen.
-pub simd fn Screen.textures(self, patch: Patch) -> Tiles {
-  var tiles = [Texture.other; tiles_per_patch * tiles_per_patch]
-  for down in 0..tiles_per_patch {
-    var ink = [0; tiles_per_patch], transitions = copy ink, along = copy ink, across = copy ink
-    for y in down * tile_side..(down + 1) * tile_side {
-      row = patch.row(y)
-      count_by_tile(row, edit ink)
-      count_by_tile(row ^ patch.row(y, Shift { x: 1, y: 0 }), edit transitions)
-      count_by_tile(row ^ patch.row(y, Shift { x: 0, y: 1 }), edit transitions)
-      count_by_tile(strays(patch, y, @step), edit along)
-      count_by_tile(strays(patch, y, turned(@step)), edit across)
-    }
+pub simd fn Screen.textures(self, patch: Patch) -> Textures {
+  simd512.enable()
+  ink = count_by_tile(patch.square())
+  across = count_by_tile(changes(patch, Shift { x: 1, y: 0 }))
+  down = count_by_tile(changes(patch, Shift { x: 0, y: 1 }))
+  stray = count_by_tile(strays(patch, @step))
+  turned_stray = count_by_tile(strays(patch, turned(@step)))
 
-    for i in 0..tiles_per_patch {
-      tiles[down * tiles_per_patch + i] = @texture(ink[i], transitions[i], max(along[i], across[i]))
-    }
-  }
-
-  tiles
-}
-
-fn Screen.texture(self, ink: Int, transitions: Int, stray: Int) -> Texture {
-  // Text has about `by_chance` strays, in at least one direction.
-  by_chance = chance(ink, tile_side)
-  if 2 * stray > by_chance { return :other }
-  if ink == 0 { return :blank }
-  if is_dense(transitions, @pitch, by_chance) { :dots(@pitch) } else { :quiet }
-}
-
-inline fn count_by_tile(bits: u64, edit counts: [Int; tiles_per_patch]) {
-  for i in 0..tiles_per_patch { counts[i] += u16.wrap(bits >> (i * tile_side)).count_ones() }
+  // Text has about as many strays as chance would give it, in at least one direction.
+  other = tiles_where(i => 2 * max(stray[i], turned_stray[i]) > chance(ink[i], tile_side))
+  fitting = tiles_where(i => ink[i] > 0) & ~other
+  dense = tiles_where(i => is_dense(across[i] + down[i], @pitch, chance(ink[i], tile_side)))
+  Textures { dots: fitting & dense, quiet: fitting & ~dense, other }
 }

@@ -5,7 +5,8 @@
 
 import ./geometry { Scale }
 import ./photo_map { PhotoMap }
-import ./screens { Pitch, tile_side }
+import ./screens { Pitch }
+import ./tiles { tile_side }
 import ./tone { Level, Leveler }
 
 // The pixels from `from` up to `to`, which all have the same share of photographs with a pitch.

@@ -1,0 +1,151 @@
+// What's known about the tiles of each patch that a photograph's screen has reached.
+
+part of photos
+
+data Findings {
+  spot: Spot,
+  outlines: Outlines,
+  parted: Tiles,  // They have ink that may not be a photograph's, so they're drawn as text.
+  dots: Tiles = 0,
+  fitting: Tiles = 0,  // They have dots, or are quiet.
+  pitches: [Pitch; tile_count] = [1; tile_count],
+  is_claimed: Bool = false,  // It's inside a photograph.
+}
+
+type Survey {
+  patches: List<Findings> = [],
+
+  // For each spot, which of `patches` it has, from 1, or else 0. Each row only reaches as far as it
+  // has to, so a page without photographs needs no room.
+  rows: List<List<u32>> = [],
+}
+
+inline fn Survey.index_of(self, spot: Spot) -> Size? {
+  row = try @rows.get(spot.y)
+  Size.of(Int(try row.get(spot.x)) - 1)
+}
+
+inline fn Survey.at(self, spot: Spot) -> read Findings? { @patches[try @index_of(spot)] }
+
+fn Survey.is_claimed(self, spot: Spot) -> Bool { @at(spot) is some(found) and found.is_claimed }
+
+fn Survey.record(edit self, spot: Spot, verdict: Verdict, pitch: Pitch) {
+  @rows.grow_to(spot.y + 1, [])
+  @rows[spot.y].grow_to(spot.x + 1, 0)
+  if @rows[spot.y][spot.x] == 0 {
+    @patches.push(Findings { spot, outlines: verdict.outlines, parted: verdict.outlines.inked })
+    @rows[spot.y][spot.x] = u32(@patches.size)
+  }
+
+  // Where two photographs meet, neither's screen undoes what the other's found.
+  edit found = @patches[@rows[spot.y][spot.x] - 1]
+  if found.dots == 0 {
+    found.pitches = [pitch; tile_count]
+  } else {
+    for tile in each_of(~found.dots) { found.pitches[tile] = pitch }
+  }
+
+  found.dots |= verdict.textures.dots
+  found.fitting |= verdict.textures.dots | verdict.textures.quiet
+  found.is_claimed = verdict.is_inside_photo()
+}
+
+// A tile's position, counted in tiles.
+data Place { x: Int, y: Int }
+
+fn Spot.place_of(self, tile: Tile) -> Place {
+  Place {
+    x: @x * tiles_per_patch + tile % tiles_per_patch,
+    y: @y * tiles_per_patch + tile / tiles_per_patch,
+  }
+}
+
+fn Place.spot(self) -> Spot {
+  Spot { x: @x.floor_div(tiles_per_patch), y: @y.floor_div(tiles_per_patch) }
+}
+
+fn Place.tile(self) -> Tile {
+  @y.floor_mod(tiles_per_patch) * tiles_per_patch + @x.floor_mod(tiles_per_patch)
+}
+
+// Returns the tiles of a patch that are in the square around a place.
+fn Spot.tiles_around(self, place: Place, radius: Int) -> Tiles {
+  tiles.around(place.x - @x * tiles_per_patch, place.y - @y * tiles_per_patch, radius)
+}
+
+fn Survey.fits_screen(self, x: Int, y: Int) -> Bool {
+  place = Place { x, y }
+  @at(place.spot()) is some(found) and found.fitting & tiles.only(place.tile()) != 0
+}
+
+// Counts the tiles with dots in the square around a tile, and returns their largest pitch too.
+fn Survey.dots_near(self, place: Place, radius: Int) -> (Int, Pitch) {
+  first = Place { x: place.x - radius, y: place.y - radius }.spot()
+  last = Place { x: place.x + radius, y: place.y + radius }.spot()
+  var count = 0, largest: Pitch = 1
+  for y in first.y..=last.y {
+    for x in first.x..=last.x {
+      found = @at(Spot { x, y }) else continue
+      for tile in each_of(found.dots & found.spot.tiles_around(place, radius)) {
+        count += 1
+        largest = max(largest, found.pitches[tile])
+      }
+    }
+  }
+
+  (count, largest)
+}
+
+// Decides whether a tile is part of a photograph. One tile can mislead, so its neighbors have a
+// say.
+inline fn Survey.photo_pitch(self, place: Place) -> Pitch? {
+  found = try @at(place.spot())
+
+  // Most patches in a photograph are all dots, which gives each tile enough neighbors.
+  if found.dots == u16.max_value() {
+    found.pitches[place.tile()]
+  } else {
+    @pitch_by_neighbors(found, place)
+  }
+}
+
+fn Survey.pitch_by_neighbors(self, found: Findings, place: Place) -> Pitch? {
+  tile = tiles.only(place.tile())
+  if found.parted & tile != 0 { return none }
+  (near, near_pitch) = @dots_near(place, 1)
+  if found.dots & tile != 0 {
+    if near >= 4 { return found.pitches[place.tile()] }  // A photograph's corner has this many.
+    if near >= 3 { return near_pitch }
+  } else if found.fitting & tile != 0 and near >= 2 {
+    return near_pitch
+  } else if near == 0 {
+    return none
+  }
+
+  // In a corner, a diagonal step leaves the photograph both ways, so its own dots look like strays.
+  Place { x, y } = place
+  fits_beside = @fits_screen(x - 1, y) or @fits_screen(x + 1, y)
+  if near >= 2 and fits_beside and (@fits_screen(x, y - 1) or @fits_screen(x, y + 1)) {
+    return near_pitch
+  }
+
+  // Fine detail breaks the pattern, but unlike a caption it has dots on most sides.
+  (around, pitch) = @dots_near(place, 2)
+  if around >= 14 { pitch } else { none }
+}
+
+fn Survey.photo_map(self, width: Int, height: Int) -> PhotoMap {
+  top = (@rows.find_where(row => not row.is_empty()) else return PhotoMap.new()) * tiles_per_patch
+  rows = parallel.filled_by(min(@rows.size * tiles_per_patch, height) - top, i => {
+    row = @rows[(top + i) / tiles_per_patch]
+    left = (row.find_where(number => number > 0) else row.size) * tiles_per_patch
+    photo_map.spans_in(left, min(row.size * tiles_per_patch, width), x => @photo_pitch(Place {
+      x,
+      y: top + i,
+    }))
+  })
+
+  var photos = PhotoMap.new()
+  for i, spans in rows { photos.add_row(top + i, spans) }
+  photos
+}
