@@ -105,44 +105,37 @@ fn sort_waiting(edit waiting: List<u16>, edit row_starts: List<Size>) -> List<Ti
 
 // A tier's runs, cut at the sides of the strips, and still in the order of the page's rows.
 type Draft {
-  starts: List<u8> = [],
-  lengths: List<u8> = [],
+  starts: List<u8>,
+  lengths: List<u8>,
   count: Size = 0,
   blocks: List<Block> = [],
-  block_numbers: List<u32> = [],  // For each strip, which of `blocks` it has, from 1, or else 0.
-  strip_ends: List<u32> = [],     // For each strip, where its runs in this row end, if it has any.
+  block_numbers: List<u32>,  // For each strip, which of `blocks` it has, from 1, or else 0.
+  strip_ends: List<u32>,     // For each strip, where its runs end in the last row that has any.
 }
 
-fn sort_tier(waiting: [u16], row_starts: [Size]) -> Tier {
-  var draft = Draft {}, firsts = [Size(0); block_side]
-  for row in 0..row_starts.size - 1 {
-    firsts[row] = draft.count
-    draft.add_row(row, waiting[row_starts[row]..row_starts[row + 1]])
+simd fn sort_tier(waiting: [u16], row_starts: [Size]) -> Tier {
+  rows = List.filled_by(row_starts.size - 1, y => waiting[row_starts[y]..row_starts[y + 1]])
+  strips = rows.map(row => row.sum(length => Int(length)).ceil_div(block_side))
+  widest = strips.max() else 0
+  if widest == 0 { return Tier {} }
+
+  // The side of each strip can cut one run in two.
+  room = rows.sum(row => row.size / 2) + strips.sum() + padding
+  var draft = Draft {
+    starts: List.filled(room, u8(0)),
+    lengths: List.filled(room, u8(0)),
+    block_numbers: List.filled(widest, u32(0)),
+    strip_ends: List.filled(widest, u32(0)),
+  }
+
+  var firsts = [Size(0); block_side]
+  for y, row in rows {
+    firsts[y] = draft.count
+    cut_runs(row, draft.count, edit draft.starts, edit draft.lengths, edit draft.strip_ends)
+    draft.count_runs(y, strips[y])
   }
 
   if draft.count == 0 { Tier {} } else { draft.gather(edit firsts) }
-}
-
-simd fn Draft.add_row(edit self, row: Int, lengths: [u16]) {
-  strips = lengths.sum(length => Int(length)).ceil_div(block_side)
-  room = @count + lengths.size / 2 + strips + padding
-  @starts.grow_to(room, 0)
-  @lengths.grow_to(room, 0)
-  @block_numbers.grow_to(strips, 0)
-  @strip_ends.grow_to(strips, 0)
-  cut_runs(lengths, @count, edit @starts[..room], edit @lengths[..room], edit @strip_ends)
-
-  for strip in 0..strips {
-    end = @strip_ends[strip]
-    if end <= @count { continue }
-    if @block_numbers[strip] == 0 {
-      @blocks.push(Block { strip: u32(strip), first: 0, counts: [0; block_side] })
-      @block_numbers[strip] = u32(@blocks.size)
-    }
-
-    @blocks[@block_numbers[strip] - 1].counts[row] = u8(end - @count)
-    @count = end
-  }
 }
 
 // Writes a row's runs of ink from `first` on, and notes where each strip's end.
@@ -153,29 +146,55 @@ fn cut_runs(
   edit lengths: [u8],
   edit strip_ends: [u32],
 ) {
-  require starts.size == lengths.size
+  require starts.size == lengths.size, starts.size < 1 << 32
 
-  var count: Size = first, column: Size = 0, at: Size = 0
-  while at + 2 <= row.size {
-    var start = column + row[at]
-    column = start + row[at + 1]
-    at += 2
-
-    // Runs of ink that only a 0 divides are joined, so a picture is always stored in one way.
-    while at + 2 <= row.size and row[at] == 0 {
-      column += row[at + 1]
-      at += 2
+  hint.no_inline()
+  var count: Size = first, column: Size = 0
+  for i in 0..row.size / 2 {
+    (paper, ink) = (row[2 * i], row[2 * i + 1])
+    var start = column + paper
+    column = start + ink
+    if paper > 0 and ink > 0 and start % block_side + ink <= block_side {
+      (starts[count], lengths[count]) = (u8(start % block_side), u8(ink))
+      count += 1
+      strip_ends[start / block_side] = u32(count)
+      continue
     }
 
     while start < column {
-      end = min(column, (start | (block_side - 1)) + 1)
-      starts[count] = u8(start % block_side)
-      lengths[count] = u8(end - start)
-      count += 1
-      strip_ends[start / block_side] = u32(count)
-      start = end
+      (strip, from) = (start / block_side, u8(start % block_side))
+      length = u8(min(column - start, block_side - from))
+
+      // Runs of ink that only a 0 divides are joined, so a picture is always stored in one way.
+      if strip_ends[strip] > first and starts[count - 1] + lengths[count - 1] == from {
+        lengths[count - 1] += length
+      } else {
+        (starts[count], lengths[count]) = (from, length)
+        count += 1
+        strip_ends[strip] = u32(count)
+      }
+
+      start += length
     }
   }
+}
+
+// Enters the runs that were just cut in the index, for the strips that their row reaches.
+fn Draft.count_runs(edit self, row: Int, strips: Size) {
+  var count = @count
+  for strip in 0..strips {
+    end = max(Size(@strip_ends[strip]), count)
+    if @block_numbers[strip] == 0 {
+      if end == count { continue }
+      @blocks.push(Block { strip: u32(strip), first: 0, counts: [0; block_side] })
+      @block_numbers[strip] = u32(@blocks.size)
+    }
+
+    @blocks[@block_numbers[strip] - 1].counts[row] = u8(end - count)
+    count = end
+  }
+
+  @count = count
 }
 
 // Puts the runs in the order of their blocks. `next` says where each row's first run is.

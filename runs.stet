@@ -6,6 +6,7 @@
 
 part loading
 
+import hint
 import parallel
 import ./geometry { Side, max_side }
 
