@@ -119,8 +119,8 @@ simd fn sort_tier(waiting: [u16], row_starts: [Size]) -> Tier {
   widest = strips.max() else 0
   if widest == 0 { return Tier {} }
 
-  // The side of each strip can cut one run in two.
-  room = rows.sum(row => row.size / 2) + strips.sum() + padding
+  // The side of each strip can cut one run in two, and runs that are kept have paper between them.
+  room = min(rows.sum(row => row.size / 2) + strips.sum(), strips.sum() * block_side / 2) + padding
   var draft = Draft {
     starts: List.filled(room, u8(0)),
     lengths: List.filled(room, u8(0)),
