@@ -35,8 +35,8 @@ pub fn Loader.new(width: Side) -> Loader { Loader { width } }
 
 // Adds a row at the bottom, from the lengths of its paper, ink, paper and so on.
 pub fn Loader.add_row(edit self, lengths: [u32]) fails RowError {
-  tested claim fails == (lengths.sum() != @width or old @height == max_side)
-  tested claim if fails { identical(self, old self) } else { @height == old @height + 1 }
+  claim fails == (lengths.sum() != @width or old @height == max_side)
+  claim if fails { identical(self, old self) } else { @height == old @height + 1 }
 
   if @height == max_side { fail :too_many_rows }
   check_row(lengths, @width, @height)
@@ -61,7 +61,7 @@ pub fn Loader.finish(take self) -> Runs {
 }
 
 simd fn check_row(lengths: [u32], width: Side, row: Int) fails RowError {
-  tested claim fails == (lengths.sum() != width)
+  claim fails == (lengths.sum() != width)
 
   // The total can't overflow between one test and the next.
   var total = 0, done: Size = 0
