@@ -34,6 +34,8 @@ pub fn draw(runs: Runs, photos: PhotoMap, scale: Scale, viewport: Viewport) -> L
   grid = Grid.new(runs, scale, left - margin, right - left + 2 * margin)
   view = View { photos, scale, left, width: right - left, margin, grid }
   stride = viewport.width
+
+  // Sixteen bands share out evenly, and a band measures its margins again, so it mustn't be thin.
   band_height = max((bottom - top).ceil_div(16).clamp(32, 128), 4 * margin)
   edit on_page = pixels[(top - viewport.y) * stride..(bottom - viewport.y) * stride]
   on_page.parallel_chunks(band_height * stride, (start, edit band) => {
@@ -49,7 +51,7 @@ fn View.draw_band(self, top: Int, out_stride: Size, indent: Size, edit out: [u8]
   var shares = Shares.new(@photos, @scale, @left, @width)
   reach = shares.largest_pitch(top, bottom).map(pitch => smoothing.radius_for(pitch, @scale)) else 0
 
-  leveler = Leveler.new(@scale.source * @scale.source)
+  leveler = Leveler.new(@grid.full_area())
   var meter = Meter.new(@grid, top - reach, bottom + reach)
   var window = Window.new(@width + 2 * @margin, reach), mixer = Mixer.new(@width, @margin)
   for y in top - 2 * reach..bottom {

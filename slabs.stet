@@ -99,7 +99,7 @@ pub type SlabMeter {
   swept: Size = 0,    // The first slab that's in `slabs`.
   unswept: Size = 0,  // The one after the last.
   sweeper: Sweeper,
-  stride: Size,
+  stride: Size,  // It's an odd number of cache lines, so that the slabs don't evict each other.
   slabs: List<u8> = [],
 
   // The length of ink under each pixel: in the row of the page that its top edge falls in, in the

@@ -1,11 +1,15 @@
 #!/bin/sh
-# Runs the benchmark, which checks the views of a full-size page, and then the demo.
+# Runs the benchmarks, which check the views of full-size pages, and then the demo.
 set -e
 work=$(mktemp -d)
 trap 'rm -r "$work"' EXIT
 
 stet build bench/main.stet -o "$work/bench"
 "$work/bench"
+
+# This checksum of 603 views is from before the package was tuned.
+stet build bench/reader.stet -o "$work/reader"
+test "$("$work/reader" 3)" = "checksum d1214585e8747fbc"
 
 stet build demo/main.stet -o "$work/demo"
 test "$("$work/demo" "$work/page.pgm")" = "drew 960 x 576 from 2400 x 1440"
