@@ -48,20 +48,30 @@ It draws a made-up newspaper, or a binary PBM scan of your own, as a PGM picture
     tmp/demo tmp/part.pgm --scan demo/column.pbm --ratio 1.5 --x 100 --y 40 --width 300 --height 200
 
 ## How it works
-- **Runs** take a byte each, and an index of a sixteenth of their size finds a column without reading the row up to it (runs.stet).
-- **Areas** are whole numbers. Each run adds its two ends to a row of accumulators, and one pass along the row totals them (coverage.stet).
-- **Photographs** are found once for each page, by looking at small patches for dense transitions that repeat in two directions (screens.stet, photos.stet). Then only the ink that hangs together with a photograph's dots is kept in it (gaps.stet, pieces.stet).
-- **Drawing** mixes lifted text with photographs that are smoothed to suit their dots, in bands on all cores (drawing.stet).
+- **Runs** of ink take two bytes each, and are kept in blocks of 128 by 128 pixels. An index of about a byte for each row of a block finds them, and blank blocks take no room (runs.stet, loading.stet).
+- **Areas** are whole numbers. Each run adds its overlap to a row of accumulators, with vector instructions that take several runs and pixels at once (coverage.stet, slabs.stet, sweeps.stet).
+- **Photographs** are found once for each page, by looking at small patches for dense transitions that repeat in two directions (screens.stet, photos.stet). Then only the ink that hangs together with a photograph's dots is kept in it (gaps.stet, pieces.stet, survey.stet).
+- **Drawing** mixes lifted text with photographs that are smoothed to suit their dots, in bands on all cores (drawing.stet, shares.stet, smoothing.stet).
 
 ## Speed
-bench/main.stet makes a page of 14,400 by 21,600 pixels that's crammed with fine print and photographs, and takes 37 MB. These times are from an AMD EPYC.
+These times are from an AMD EPYC with AVX-512. Both benchmarks use pages of 14,400 by 21,600 pixels.
+
+bench/reader.stet is a reader's way through an issue of 12 pages, which take 21 MB each on average. Each is loaded, fitted to a 1920 by 1080 window, and drawn 200 more times at ratios from 1 to 20. It peaks at 58 MB.
+
+| For each page | 4 cores | 1 core | 4 cores, with only AVX2 |
+|-|-:|-:|-:|
+| Adding the rows | 17 ms | 32 ms | 18 ms |
+| Finding the photographs | 19 ms | 46 ms | 65 ms |
+| Drawing 201 views | 150 ms | 480 ms | 245 ms |
+
+bench/main.stet makes one page that's crammed with fine print and photographs, and takes 38 MB.
 
 | | 4 cores | 1 core |
 |-|-:|-:|
-| Adding the rows and finding the photographs | 0.3 s | 0.6 s |
-| A 1920 by 1080 window, at 2.5 to 1 | 2 ms | 7 ms |
-| The same, at 7.3 to 1 | 7 ms | 27 ms |
-| The whole page, at 20 to 1 | 11 ms | 47 ms |
+| Adding the rows and finding the photographs | 75 ms | 140 ms |
+| A 1920 by 1080 window, at 2.5 to 1 | 0.8 ms | 2.5 ms |
+| The same, at 7.3 to 1 | 1.6 ms | 6 ms |
+| The whole page, at 20 to 1 | 1.2 ms | 4.4 ms |
 
 ## What's proved
 - A row is refused exactly when its lengths don't add up to the width or the page is full, and then nothing changes.
@@ -71,9 +81,10 @@ bench/main.stet makes a page of 14,400 by 21,600 pixels that's crammed with fine
 
 ## What's only tested
 - Each pixel holds exactly the ink area beneath it. It's compared with a plain version that unpacks the page.
+- Every gray, and every tile that counts as a photograph, is what a plain version in tests/ gives.
 - Panning reveals the same pixels as drawing the whole page, including across photographs and their borders.
 - Photographs are found at many angles and spacings, lose their dots and keep their grays. Sample print isn't taken for them, though NOTES.md lists the cases that can go wrong. The test pages are all synthetic: no real scan has been tried.
 - Print beyond a gap stays text, around photographs that are upright, slanted or round, and between two of them. Photographs are found on both sides of a gap.
 - A view skips what it can't see, and the largest page is drawn without being unpacked.
 
-Whether an area is a photograph can't depend on the viewport, because `finish` decides it before there is one. Most indexes and sums are checked as the program runs. The sums in the innermost loops aren't, and the tests try them at the limits.
+Whether an area is a photograph can't depend on the viewport, because `finish` decides it before there is one. Most indexes and sums are checked as the program runs. The sums in the innermost loops aren't, and the tests try them at the limits. The byte accumulators in sweeps.stet are meant to wrap, and it's only tested that what's read from them is exact.

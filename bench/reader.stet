@@ -78,6 +78,8 @@ fn main() {
   }
 
   Log.line("adding rows {times.adding}, finishing {times.finishing}, drawing {times.drawing}")
-  Log.line("{times.adding + times.finishing + times.drawing} in all, {bytes / max(pages, 1)} bytes a page")
+  Log.line(
+    "{times.adding + times.finishing + times.drawing} in all, {bytes / max(pages, 1)} bytes a page"
+  )
   Console.print("checksum {sum.hex(16)}")
 }
