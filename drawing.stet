@@ -3,7 +3,6 @@
 // Smoothing reads the page beyond the band and the viewport, as far as it reaches, so it makes no
 // difference to a pixel where their edges fall.
 
-import cpu/simd512
 import ./coverage { Grid, Meter }
 import ./geometry { Scale, Viewport }
 import ./photo_map { PhotoMap }
@@ -125,8 +124,18 @@ fn Mixer.add_photos(
 simd fn shade(levels: [Level], edit out: [u8], curve: fn(Level) -> Level) {
   require levels.size == out.size
 
-  simd512.enable()
-  for x in 0..out.size { out[x] = tone.gray(curve(levels[x])) }
+  if out.size < 64 {
+    for x in 0..out.size { out[x] = tone.gray(curve(levels[x])) }
+    return
+  }
+
+  // Whole vectors are quickest, so the last one overlaps the one before it.
+  for group in 0..out.size.ceil_div(64) {
+    at = min(64 * group, out.size - 64)
+    var grays = [u8(0); 64]
+    for k in 0..64 { grays[k] = tone.gray(curve(levels[at + k])) }
+    out[at..at + 64].copy_from(grays)
+  }
 }
 
 // Records how a photograph's share of each pixel changes it from what it would be as text.

@@ -3,8 +3,6 @@
 // Every distance is between two pixels that really are ink. So ink is never taken to be closer than
 // it is, whichever way a gap runs and wherever the tiles fall.
 
-import arrays
-import cpu/simd512
 import ./patch { Patch }
 import ./screens
 import ./tiles {
@@ -29,9 +27,6 @@ fn Point.x(self) -> Int { Int(@number) % tile_side }
 
 fn Point.y(self) -> Int { Int(@number) / tile_side }
 
-// A tile's rows, with the leftmost pixel of each lowest.
-type Rows = [u16; tile_side]
-
 // What's kept of a tile's ink.
 pub type Outline {
   points: [Point; 4],  // Its top, bottom, leftmost and rightmost pixels.
@@ -49,10 +44,7 @@ pub type Outlines {
   tied_down: Tiles,
 }
 
-pub simd fn outlines(patch: Patch) -> Outlines {
-  simd512.enable()
-  outlines_of(tiles.cut(patch.square()))
-}
+pub simd fn outlines(patch: Patch) -> Outlines { outlines_of(tiles.cut(patch.square())) }
 
 inline fn outlines_of(rows: TileRows) -> Outlines {
   var upper: ByTile = [0; tile_count], lower = copy upper
@@ -73,7 +65,7 @@ inline fn outlines_of(rows: TileRows) -> Outlines {
 
   var splits = [u8(0); tile_count]
   for i in tiles.each_of(tiles_where(i => is_in_opposite_quarters(upper[i], lower[i]))) {
-    splits[i] = u8(split_in(arrays.map(rows, row => row[i])))
+    splits[i] = u8(split_in(rows.map(row => row[i])))
   }
 
   inked = tiles_where(i => left[i] != 0)
@@ -141,10 +133,9 @@ inline fn facing<next>(
 
 // Returns the outline of a tile that has ink.
 pub fn Outlines.of(self, tile: Tile) -> Outline {
-  Outline {
-    points: arrays.map(@points, numbers => Point { number: numbers[tile] }),
-    split: @splits[tile],
-  }
+  var points = [Point { number: 0 }; 4]
+  for i in 0..4 { points[i].number = @points[i][tile] }
+  Outline { points, split: @splits[tile] }
 }
 
 // Returns some of the neighbors that no gap can part from these tiles.
@@ -164,7 +155,7 @@ inline fn is_in_opposite_quarters(upper: u16, lower: u16) -> Bool {
 }
 
 // Returns the distance between the ink in those quarters, rounded down.
-fn split_in(rows: Rows) -> Int {
+fn split_in(rows: [u16]) -> Int {
   half = tile_side / 2
   var least = 2 * tile_side * tile_side
   for a in 0..half {

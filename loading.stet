@@ -148,7 +148,6 @@ fn cut_runs(
 ) {
   require starts.size == lengths.size, starts.size < 1 << 32
 
-  hint.no_inline()
   var count: Size = first, column: Size = 0
   for i in 0..row.size / 2 {
     (paper, ink) = (row[2 * i], row[2 * i + 1])

@@ -1,7 +1,6 @@
 // A small square of the page as bits, for comparing it with its surroundings. Nothing much larger
 // is ever unpacked.
 
-import cpu/simd512
 import ./runs { Runs, block_side }
 
 pub const patch_side = 64
@@ -32,7 +31,6 @@ pub fn Patch.at(runs: Runs, left: Int, top: Int) -> Patch {
 pub simd fn Patch.across<n>(first: Strip<n>, second: Strip<n>, column: Size, row: Size) -> Patch {
   require column < block_side, row + row_count <= n
 
-  simd512.enable()
   var patch = Patch { low: [0; row_count], high: [0; row_count] }
   if column < 64 {
     join(first.low[row..], first.high[row..], column, edit patch.low)
@@ -55,7 +53,6 @@ inline fn join<n>(low: [u64], high: [u64], from: Size, edit out: [u64; n]) {
 
 // Unpacks the rows of a strip from `top` down.
 pub simd fn Strip.at<n>(runs: Runs, strip: Int, top: Int) -> Strip<n> {
-  simd512.enable()
   var rows = Strip<n> { low: [0; n], high: [0; n] }
   for number in max(top, 0) / block_side..min((top + n).ceil_div(block_side), runs.tiers.size) {
     (tier, tier_top) = (runs.tiers[number], number * block_side)
@@ -127,7 +124,6 @@ pub inline fn Patch.square(self, shift: Shift = Shift { x: 0, y: 0 }) -> Square 
 }
 
 pub simd fn Patch.ink(self) -> Int {
-  simd512.enable()
   var count = 0
   for y in 0..patch_side { count += @row(y).count_ones() }
   count
@@ -135,7 +131,6 @@ pub simd fn Patch.ink(self) -> Int {
 
 // Counts the pixels that differ from the ones a shift away.
 pub simd fn Patch.differences(self, shift: Shift) -> Int {
-  simd512.enable()
   count_differences(@square(), @square(shift))
 }
 

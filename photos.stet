@@ -6,7 +6,6 @@
 
 part pieces, survey
 
-import arrays
 import parallel
 import ./gaps { Gap, Outlines }
 import ./patch { Patch, Strip, margin, max_shift, patch_side, row_count }
@@ -85,11 +84,11 @@ fn Spot.quad(self) -> Quad { Quad { strip: (@x + 1) / 2, tier: @y / 2 } }
 
 fn Spot.place_in_quad(self) -> Int { @y % 2 * 2 + (@x + 1) % 2 }
 
-fn Quad.judge(self, runs: Runs, screen: Screen) -> [Verdict; 4] {
+fn Quad.judge(self, runs: Runs, screen: Screen) -> List<Verdict> {
   top = @tier * block_side - max_shift
   left = Strip<row_count + patch_side>.at(runs, @strip - 1, top)
   right = Strip<row_count + patch_side>.at(runs, @strip, top)
-  arrays.filled_by(i => {
+  List.filled_by(4, i => {
     patch = Patch.across(left, right, margin + i % 2 * patch_side, i / 2 * patch_side)
     Verdict { textures: screen.textures(patch), outlines: gaps.outlines(patch) }
   })
@@ -99,7 +98,7 @@ fn Quad.judge(self, runs: Runs, screen: Screen) -> [Verdict; 4] {
 fn follow(runs: Runs, screen: Screen, start: Spot, may_enter: fn(Spot) -> Bool) -> Region {
   var region = Region { inside: [], judged: [] }
   var front: List<Spot> = [start], seen = Set.of([start])
-  var numbers = Map<Quad, Int>(), verdicts = List<[Verdict; 4]>()
+  var numbers = Map<Quad, Int>(), verdicts = List<List<Verdict>>()
   (columns, rows) = (runs.width.ceil_div(patch_side), runs.height.ceil_div(patch_side))
   while not front.is_empty() {
     var unjudged = List<Quad>(), queue = List<(Spot, Int)>()

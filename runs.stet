@@ -6,7 +6,6 @@
 
 part loading
 
-import hint
 import parallel
 import ./geometry { Side, max_side }
 

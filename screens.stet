@@ -5,8 +5,6 @@
 // right angle, which holds for a screen at any angle. Evenly spaced runs along a row aren't enough:
 // the stems of "minimum" have them, and a screen at 15 degrees doesn't.
 
-import arrays
-import cpu/simd512
 import ./patch { Patch, Shift, Square, count_differences, max_shift, patch_side }
 import ./tiles { Tiles, count_by_tile, tile_side, tiles_where }
 
@@ -55,14 +53,20 @@ fn is_dense(transitions: Int, pitch: Int, by_chance: Int) -> Bool {
 }
 
 // The length of the shift that's x across and y down.
-const lengths: [[u8; max_shift + 1]; max_shift + 1] =
-  arrays.filled_by(x => arrays.filled_by(y => u8(length(Shift { x, y }))))
+const lengths: [[u8; max_shift + 1]; max_shift + 1] = list_lengths()
+
+fn list_lengths() -> [[u8; max_shift + 1]; max_shift + 1] {
+  var all = [[u8(0); max_shift + 1]; max_shift + 1]
+  for x in 0..=max_shift {
+    for y in 0..=max_shift { all[x][y] = u8(length(Shift { x, y })) }
+  }
+
+  all
+}
 
 // Returns the pitch of the screen that a patch is printed with, if there is one. That's the length
 // of the shortest shift that it repeats at.
 pub simd fn find_pitch(patch: Patch) -> Pitch? {
-  simd512.enable()
-
   // A few specks on clean paper would repeat by luck.
   by_chance = chance(patch.ink(), patch_side)
   if by_chance < 2 * patch_side { return none }
@@ -149,7 +153,6 @@ inline fn changes(patch: Patch, shift: Shift) -> Square {
 
 // Judges each of a patch's tiles by this screen.
 pub simd fn Screen.textures(self, patch: Patch) -> Textures {
-  simd512.enable()
   ink = count_by_tile(patch.square())
   across = count_by_tile(changes(patch, Shift { x: 1, y: 0 }))
   down = count_by_tile(changes(patch, Shift { x: 0, y: 1 }))

@@ -5,7 +5,6 @@
 // The counts are then weighed by how much of their rows and columns is under each pixel. Lengths
 // are in the units of coverage.stet.
 
-import cpu/simd512
 import ./geometry { Scale, Term, max_side }
 import ./runs { Runs, block_side }
 import ./sweeps { Row, Slabs, Stops, Sweeper, overrun }
@@ -129,7 +128,6 @@ pub fn SlabMeter.new(ruler: Ruler, top: Int, bottom: Int) -> SlabMeter {
 
 // Fills `out` with `convert` of the ink area under each pixel in the next row. It has to be padded.
 pub simd fn SlabMeter.measure_row<T: Plain>(edit self, edit out: [T], convert: fn(u64) -> T) {
-  simd512.enable()
   (pixel_side, source_side) = (@ruler.pixel_side, @ruler.source_side)
   upper_height = u32((-@y * pixel_side).floor_mod(source_side))
   @y += 1
@@ -160,7 +158,7 @@ pub simd fn SlabMeter.measure_row<T: Plain>(edit self, edit out: [T], convert: f
   }
 }
 
-fn SlabMeter.weigh_lower(edit self) {
+simd fn SlabMeter.weigh_lower(edit self) {
   slab = @next_slab()
   @ruler.weigh(@slabs[slab..], false, edit @lower)
 }
@@ -193,8 +191,9 @@ fn SlabMeter.sweep(edit self) {
 // Works out the length of a slab's ink under each pixel, summed over its rows. A pixel has at most
 // 64 whole rows, and is at most 2^24 units wide, so no length passes 2^30. The % on those only
 // drops their guards.
-simd fn Ruler.weigh(self, slab: [u8], is_added: Bool, edit out: [u32]) {
-  simd512.enable()
+//
+// It's inline because its arrays of 64 bytes are what get its callers a version for AVX-512.
+inline fn Ruler.weigh(self, slab: [u8], is_added: Bool, edit out: [u32]) {
   if is_added { @weigh_onto(slab, edit out, x => x) } else { @weigh_onto(slab, edit out, _ => 0) }
 }
 

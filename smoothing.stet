@@ -1,6 +1,5 @@
 // Calms a photograph's dots with a tent filter, whose weights go 1, 2, 3, 2, 1 across and down.
 
-import cpu/simd512
 import ./geometry { Scale }
 import ./screens { Pitch }
 import ./tone { Level }
@@ -67,7 +66,6 @@ pub fn Smoother.smooth(
 }
 
 simd fn Smoother.fill(edit self, window: Window, x: Size, y: Int, count: Size, radius: Radius) {
-  simd512.enable()
   edit smoothed = @smoothed[..count.round_up(lanes)]
   edit columns = @columns[..(smoothed.size + 2 * radius).round_up(lanes)]
 

@@ -7,8 +7,6 @@
 // An accumulator is a byte, and is meant to wrap. Only the difference between two neighbors is ever
 // used, and slabs are kept so thin that there are never 256 pixels between two stops.
 
-import arrays
-import cpu/simd512
 import ./runs { RowEnds, Tier, block_side, overlap }
 
 // A vector has a lane for each of 4 runs at each of 16 stops. A step adds 8 runs, and a pass over a
@@ -46,8 +44,6 @@ pub fn Sweeper.new() -> Sweeper { Sweeper {} }
 
 // Fills a row of accumulators for each slab.
 pub simd fn Sweeper.sweep(edit self, tier: Tier, stops: Stops, slabs: Slabs, edit out: [u8]) {
-  simd512.enable()
-
   // This stop's accumulator has all the ink of the strips so far.
   var done: Size = 0
   for block in tier.blocks_within(stops.left, stops.left + stops.firsts.size - 1) {
@@ -154,7 +150,7 @@ inline fn Pass.columns<n>(self, stops: Stops) -> [Vector; n] {
 type Few = Int where 0 <= it < runs_per_step
 
 // Any eight bytes of this pick out the first few runs of a step.
-const masks: [u8; 16] = arrays.filled_by(i => if i < runs_per_step { u8(255) } else { 0 })
+const masks: [u8; 16] = [255, 255, 255, 255, 255, 255, 255, 255, 0, 0, 0, 0, 0, 0, 0, 0]
 
 // Adds a step's runs, or only the first few.
 inline fn Pass.add_step<n>(
