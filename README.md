@@ -61,14 +61,14 @@ bench/reader.stet is a reader's way through an issue of 12 pages, which take 21 
 | For each page | 4 cores | 1 core | 4 cores, with only AVX2 |
 |-|-:|-:|-:|
 | Adding the rows | 17 ms | 32 ms | 18 ms |
-| Finding the photographs | 19 ms | 46 ms | 65 ms |
-| Drawing 201 views | 150 ms | 480 ms | 245 ms |
+| Finding the photographs | 19 ms | 46 ms | 60 ms |
+| Drawing 201 views | 150 ms | 490 ms | 245 ms |
 
 bench/main.stet makes one page that's crammed with fine print and photographs, and takes 38 MB.
 
 | | 4 cores | 1 core |
 |-|-:|-:|
-| Adding the rows and finding the photographs | 75 ms | 140 ms |
+| Adding the rows and finding the photographs | 85 ms | 145 ms |
 | A 1920 by 1080 window, at 2.5 to 1 | 0.8 ms | 2.5 ms |
 | The same, at 7.3 to 1 | 1.6 ms | 6 ms |
 | The whole page, at 20 to 1 | 1.2 ms | 4.4 ms |
