@@ -1,0 +1,31 @@
+// test/unseen.sh counts the work that these do.
+
+// Returns a page that's covered in photographs, each 256 pixels square with the paper around it.
+fn album(across: Int, down: Int) -> Page {
+  var dots = List.filled(56, u32(4)), builder = PageBuilder.new(256 * across)
+  dots[0] += 32
+  dotted = List.filled(across, dots).flatten()
+  for y in 0..256 * down {
+    if y % 256 >= 32 and y % 8 < 4 {
+      builder.add_row(dotted)
+    } else {
+      builder.add_row([u32(256 * across)])
+    }
+  }
+
+  builder.finish()
+}
+
+// Draws and measures a small view that ends at the middle of a page.
+fn look_at_middle(page: Page, scale: Scale) {
+  (x, y) = (scale.reduce(page.width() / 2), scale.reduce(page.height() / 2))
+  side = min(scale.reduce(128), 8)
+  viewport = Viewport { x: x - side, y: y - side, width: side, height: side }
+  _ = page.draw(scale, viewport)
+  _ = page.ink_areas(scale, viewport)
+}
+
+test "an album's photographs are found, and kept apart" {
+  page = album(2, 2)
+  expect page.is_photo(255, 255) and not page.is_photo(260, 255) and not page.is_photo(255, 260)
+}
