@@ -131,51 +131,90 @@ simd fn sort_tier(waiting: [u16], row_starts: [Size]) -> Tier {
   var firsts = [Size(0); block_side]
   for y, row in rows {
     firsts[y] = draft.count
-    cut_runs(row, draft.count, edit draft.starts, edit draft.lengths, edit draft.strip_ends)
+    _ = cut_runs(row, draft.count, edit draft.starts, edit draft.lengths, edit draft.strip_ends)
     draft.count_runs(y, strips[y])
   }
 
   if draft.count == 0 { Tier {} } else { draft.gather(edit firsts) }
 }
 
-// Writes a row's runs of ink from `first` on, and notes where each strip's end.
+// Writes a row's runs of ink from `first` on, and notes where each strip's end. For proofs, it
+// returns where each strip's runs start, and then where the last one's end.
 fn cut_runs(
   row: [u16],
   first: Size,
   edit starts: [u8],
   edit lengths: [u8],
   edit strip_ends: [u32],
-) {
+) -> ProofOnly<List<Int>> {
   require starts.size == lengths.size, starts.size < 1 << 32
+  proved require row.size % 2 == 0, first <= starts.size, every end in strip_ends { end <= first }
+  claim is_cut(row, row.sum(), starts, lengths, strip_ends, first, result)
+  claim every i in 0..first { starts[i] == old starts[i] and lengths[i] == old lengths[i] }
 
   var count: Size = first, column: Size = 0
+  spec var bounds = all_at(strip_ends.size + 1, first)
+  proof nothing_is_cut(row, starts, lengths, strip_ends, first)
   for i in 0..row.size / 2 {
+    invariant column == row[..2 * i].sum()
+    invariant is_cut(row, column, starts, lengths, strip_ends, first, bounds)
+    invariant bounds.size == strip_ends.size + 1 and count == bounds[strip_ends.size]
+    invariant first <= count
+    invariant every j in 0..first { starts[j] == old starts[j] and lengths[j] == old lengths[j] }
+
     (paper, ink) = (row[2 * i], row[2 * i + 1])
     var start = column + paper
+    proof {
+      paper_then_ink(row, i, column)
+      skip_paper(row, column, start, starts, lengths, strip_ends, first, bounds)
+    }
+
     column = start + ink
     if paper > 0 and ink > 0 and start % block_side + ink <= block_side {
+      spec (had_starts, had_lengths, had_ends) = (starts, lengths, strip_ends)
       (starts[count], lengths[count]) = (u8(start % block_side), u8(ink))
       count += 1
       strip_ends[start / block_side] = u32(count)
+      proof push_run(
+        row, start, ink, had_starts, had_lengths, had_ends, first, bounds, starts, lengths,
+        strip_ends,
+      )
+      spec bounds = raised(bounds, start / block_side, count)
       continue
     }
 
     while start < column {
+      invariant start <= column
+      invariant every x in start..column { row_ink(row, x) == 1 }
+      invariant is_cut(row, start, starts, lengths, strip_ends, first, bounds)
+      invariant bounds.size == strip_ends.size + 1 and count == bounds[strip_ends.size]
+      invariant first <= count
+      invariant every j in 0..first { starts[j] == old starts[j] and lengths[j] == old lengths[j] }
+
       (strip, from) = (start / block_side, u8(start % block_side))
       length = u8(min(column - start, block_side - from))
+      spec (had_starts, had_lengths, had_ends) = (starts, lengths, strip_ends)
 
       // Runs of ink that only a 0 divides are joined, so a picture is always stored in one way.
       if strip_ends[strip] > first and starts[count - 1] + lengths[count - 1] == from {
         lengths[count - 1] += length
+        proof join_run(row, start, length, starts, had_lengths, strip_ends, first, bounds, lengths)
       } else {
         (starts[count], lengths[count]) = (from, length)
         count += 1
         strip_ends[strip] = u32(count)
+        proof push_run(
+          row, start, length, had_starts, had_lengths, had_ends, first, bounds, starts, lengths,
+          strip_ends,
+        )
+        spec bounds = raised(bounds, strip, count)
       }
 
       start += length
     }
   }
+
+  proof_only(bounds)
 }
 
 // Enters the runs that were just cut in the index, for the strips that their row reaches.

@@ -4,10 +4,11 @@
 // block's runs are stored together, row after row, so those under a row of a view's pixels are
 // consecutive. A run's start within its block and its length then take a byte each.
 
-part loading
+part loading, proofs/loading
 
 import parallel
 import ./geometry { Side, max_side }
+import ./ink { Rows, row_at, row_ink }
 
 pub const block_side = 128
 
@@ -29,6 +30,34 @@ pub data Tier {
 } where starts.size == lengths.size
 
 pub data Runs { width: Side, height: Side, tiers: List<Tier> }
+
+// Counts the runs from `from` up to `to` that have a column of their block.
+pub spec fn covering(starts: [u8], lengths: [u8], from: Int, to: Int, column: Int) -> Int {
+  decreases to - from
+
+  if not 0 <= from < to <= min(starts.size, lengths.size) { return 0 }
+  is_covered = 0 <= column - starts[to - 1] < lengths[to - 1]
+  covering(starts, lengths, from, to - 1, column) + Int(is_covered)
+}
+
+// Says whether some runs are the part of a row that's in a strip. They lie inside the strip, each
+// pixel of ink is in just one of them, and no paper is in any.
+pub spec fn spells(
+  starts: [u8],
+  lengths: [u8],
+  from: Int,
+  to: Int,
+  row: [u32],
+  strip: Int,
+) -> Bool {
+  opaque
+
+  0 <= from <= to <= min(starts.size, lengths.size)
+    and (every i in from..to { starts[i] + lengths[i] <= block_side })
+    and every column in 0..block_side {
+      covering(starts, lengths, from, to, column) == row_ink(row, block_side * strip + column)
+    }
+}
 
 // Returns the blocks that have ink, in the strips from `left` up to `right`.
 pub fn Tier.blocks_within(self, left: Int, right: Int) -> [Block] {
