@@ -4,7 +4,7 @@
 // block's runs are stored together, row after row, so those under a row of a view's pixels are
 // consecutive. A run's start within its block and its length then take a byte each.
 
-part loading, proofs/loading
+part loading, proofs/cutting, proofs/gathering, proofs/waiting
 
 import parallel
 import ./geometry { Side, max_side }
@@ -29,7 +29,57 @@ pub data Tier {
   lengths: List<u8> = [],
 } where starts.size == lengths.size
 
-pub data Runs { width: Side, height: Side, tiers: List<Tier> }
+pub type Runs {
+  pub readonly width: Side,
+  pub readonly height: Side,
+  pub readonly tiers: List<Tier>,
+  pub readonly rows: ProofOnly<Rows>,  // The rows that were given, which only proofs can read.
+}
+  claim @height == @rows.size, every row in @rows { row.sum() == @width }
+  claim @tiers.size == @height.ceil_div(block_side), are_stored(@tiers, @rows)
+
+pub spec fn are_stored(tiers: [Tier], rows: Rows) -> Bool {
+  every number, tier in tiers { tier.stores(rows, block_side * number) }
+}
+
+// Returns where a row's runs start among its tier's.
+pub spec fn Block.row_start(self, row: Int) -> Int { @first + runs_above(@counts, row) }
+
+pub spec fn runs_above(counts: [u8], row: Int) -> Int {
+  claim result >= 0
+
+  if 0 < row <= counts.size { runs_above(counts, row - 1) + counts[row - 1] } else { 0 }
+}
+
+// Says whether a tier has exactly the ink of the page's rows from `top` down.
+pub spec fn Tier.stores(self, rows: Rows, top: Int) -> Bool {
+  opaque
+
+  @strips.size == @blocks.size
+    and (every i, block in @blocks {
+      block.strip == @strips[i] and block.stores(@starts, @lengths, rows, top)
+    })
+    and (every j, strip in @strips {
+      every i in 0..j { @strips[i] < strip }
+    })
+    and every row in 0..block_side { has_ink_only_in(row_at(rows, top + row), @strips) }
+}
+
+pub spec fn Block.stores(self, starts: [u8], lengths: [u8], rows: Rows, top: Int) -> Bool {
+  opaque
+
+  every row in 0..block_side {
+    spells(starts, lengths, @row_start(row), @row_start(row + 1), row_at(rows, top + row), @strip)
+  }
+}
+
+pub spec fn has_ink_only_in(row: [u32], strips: [u32]) -> Bool {
+  opaque
+
+  every x in 0..row.sum() {
+    row_ink(row, x) == 0 or any strip in strips { strip == x / block_side }
+  }
+}
 
 // Counts the runs from `from` up to `to` that have a column of their block.
 pub spec fn covering(starts: [u8], lengths: [u8], from: Int, to: Int, column: Int) -> Int {

@@ -63,10 +63,17 @@ test "a block may have a run at every other pixel" {
   for x in 0..300 { expect row.is_ink(x, 0) == (x % 2 == 1) }
 }
 
+// The rows that only proofs can read keep these types from having `==`, so these give the rest.
+fn Runs.stored(self) -> (Int, Int, List<Tier>) { (@width, @height, @tiers) }
+
+fn Loader.stored(self) -> (Int, Int, List<Tier>, List<u16>, List<Size>) {
+  (@width, @height, @tiers, @waiting, @row_starts)
+}
+
 test "runs of length 0 make no difference" {
-  expect one_row([1, 0, 2, 3, 0, 4, 5, 0]) == one_row([3, 7, 5])
-  expect one_row([0, 0, 0, 2, 0, 0, 0, 1]) == one_row([0, 3])
-  expect one_row([4, 0]) == one_row([4])
+  expect one_row([1, 0, 2, 3, 0, 4, 5, 0]).stored() == one_row([3, 7, 5]).stored()
+  expect one_row([0, 0, 0, 2, 0, 0, 0, 1]).stored() == one_row([0, 3]).stored()
+  expect one_row([4, 0]).stored() == one_row([4]).stored()
 }
 
 test "a row of the wrong length is refused" {
@@ -75,7 +82,7 @@ test "a row of the wrong length is refused" {
   expect loader.add_row([]) fails :too_short(1, 10)
   expect loader.add_row([4, 7]) fails :too_long(1)
   expect loader.add_row([u32.max_value(), 11]) fails :too_long(1)
-  expect loader == loader_of([4, 6])
+  expect loader.stored() == loader_of([4, 6]).stored()
 }
 
 test "the search goes by the index, and not through the runs that it skips" {

@@ -1,4 +1,4 @@
-// Why the runs that are stored are the rows that were given.
+// Why cutting a row at the sides of the strips keeps just its ink.
 
 part of runs
 
