@@ -4,11 +4,11 @@
 // block's runs are stored together, row after row, so those under a row of a view's pixels are
 // consecutive. A run's start within its block and its length then take a byte each.
 
-part loading, proofs/cutting, proofs/gathering, proofs/waiting
+part loading, proofs/cutting, proofs/gathering, proofs/waiting, proofs/reading
 
 import parallel
 import ./geometry { Side, max_side }
-import ./ink { Rows, row_at, row_ink }
+import ./ink { Rows, ink_count, is_blank, row_at, row_ink }
 
 pub const block_side = 128
 
@@ -55,13 +55,8 @@ pub spec fn runs_above(counts: [u8], row: Int) -> Int {
 pub spec fn Tier.stores(self, rows: Rows, top: Int) -> Bool {
   opaque
 
-  @strips.size == @blocks.size
-    and (every i, block in @blocks {
-      block.strip == @strips[i] and block.stores(@starts, @lengths, rows, top)
-    })
-    and (every j, strip in @strips {
-      every i in 0..j { @strips[i] < strip }
-    })
+  @is_in_order()
+    and (every block in @blocks { block.stores(@starts, @lengths, rows, top) })
     and every row in 0..block_side { has_ink_only_in(row_at(rows, top + row), @strips) }
 }
 
@@ -111,9 +106,35 @@ pub spec fn spells(
 
 // Returns the blocks that have ink, in the strips from `left` up to `right`.
 pub fn Tier.blocks_within(self, left: Int, right: Int) -> [Block] {
+  claim if @is_in_order() { @has_within(result, left, right) }
+
   from = @strips.partition_point(strip => strip < left)
   count = @strips[from..].first_items(right - left).partition_point(strip => strip < right)
+  proof if @is_in_order() { range_is_within(self, left, right, from, count) }
   @blocks[from..from + count]
+}
+
+// Says whether some blocks are those of the tier's that are in a range of strips, and no others.
+pub spec fn Tier.has_within(self, blocks: [Block], left: Int, right: Int) -> Bool {
+  opaque
+
+  (every block in blocks { left <= block.strip < right and @blocks.has(block) })
+    and (every j, block in blocks {
+      every i in 0..j { blocks[i].strip < block.strip }
+    })
+    and every strip in @strips {
+      not left <= strip < right or any block in blocks { block.strip == strip }
+    }
+}
+
+pub spec fn Tier.is_in_order(self) -> Bool {
+  opaque
+
+  @strips.size == @blocks.size
+    and (every i, block in @blocks { block.strip == @strips[i] })
+    and every j, strip in @strips {
+      every i in 0..j { @strips[i] < strip }
+    }
 }
 
 // Returns how many bytes the runs and their index take.
@@ -124,27 +145,88 @@ pub fn Runs.stored_bytes(self) -> Int {
 // Where each row's runs end among those of a block. Every fourth row's are together.
 pub type RowEnds { ends: [[u16; block_side / 4]; 4] }
 
+pub spec fn RowEnds.are_of(self, counts: [u8]) -> Bool {
+  opaque
+
+  every row in 0..block_side { @ends[row % 4][row / 4] == runs_above(counts, row + 1) }
+}
+
 pub inline fn Block.row_ends(self) -> RowEnds {
+  claim result.are_of(@counts)
+
+  var ends = @ends_in_groups()
+  var above = moved_along<1>(ends[3])
+  prove has_totals(above, @counts, 1)
+  double_reach<1>(edit above, proof_only(@counts))
+  double_reach<2>(edit above, proof_only(@counts))
+  double_reach<4>(edit above, proof_only(@counts))
+  double_reach<8>(edit above, proof_only(@counts))
+  double_reach<16>(edit above, proof_only(@counts))
+  spec own = ends
+  for j in 0..4 {
+    invariant every i in 0..4 {
+      every k in 0..32 {
+        ends[i][k] == own[i][k] + if i < j { above[k] } else { 0 }
+      }
+    }
+
+    add(above, edit ends[j])
+  }
+
+  prove every row in 0..block_side { ends[row % 4][row / 4] == runs_above(@counts, row + 1) }
+  RowEnds { ends }
+}
+
+// Returns where each row's runs end among those of its group of four rows.
+inline fn Block.ends_in_groups(self) -> [[u16; 32]; 4] {
+  claim every j in 0..4 {
+    every k in 0..32 {
+      result[j][k] == runs_above(@counts, 4 * k + j + 1) - runs_above(@counts, 4 * k)
+    }
+  }
+
   var ends = [[u16(0); 32]; 4]
   for j in 0..4 {
     for k in 0..32 { ends[j][k] = @counts[4 * k + j] }
   }
 
   for j in 1..4 {
+    invariant every i in 0..4 {
+      every k in 0..32 {
+        ends[i][k]
+          == if i < j {
+            runs_above(@counts, 4 * k + i + 1) - runs_above(@counts, 4 * k)
+          } else {
+            @counts[4 * k + i]
+          }
+      }
+    }
+
     for k in 0..32 { ends[j][k] += ends[j - 1][k] }
   }
 
-  var above = moved_along<1>(ends[3])
-  add(moved_along<1>(above), edit above)
-  add(moved_along<2>(above), edit above)
-  add(moved_along<4>(above), edit above)
-  add(moved_along<8>(above), edit above)
-  add(moved_along<16>(above), edit above)
-  for j in 0..4 { add(above, edit ends[j]) }
-  RowEnds { ends }
+  ends
+}
+
+// Says whether each total is of the runs in the `reach` groups of four rows above its own.
+spec fn has_totals(totals: [u16; 32], counts: [u8], reach: Int) -> Bool {
+  every k in 0..32 {
+    totals[k] == runs_above(counts, 4 * k) - runs_above(counts, 4 * (k - reach))
+  }
+}
+
+inline fn double_reach<reach>(edit totals: [u16; 32], counts: ProofOnly<[u8; block_side]>) {
+  proved require has_totals(totals, counts, reach)
+  claim has_totals(totals, counts, 2 * reach)
+
+  add(moved_along<reach>(totals), edit totals)
 }
 
 inline fn moved_along<distance>(items: [u16; 32]) -> [u16; 32] {
+  claim every k in 0..32 {
+    result[k] == if k >= distance { items[k - distance] } else { 0 }
+  }
+
   var moved = [u16(0); 32]
   for k in 0..32 { moved[k] = items[(k + 32 - distance) % 32] }
   for k in 0..32 {
@@ -155,6 +237,8 @@ inline fn moved_along<distance>(items: [u16; 32]) -> [u16; 32] {
 }
 
 inline fn add(more: [u16; 32], edit sums: [u16; 32]) {
+  claim every k in 0..32 { sums[k] == old sums[k] + more[k] }
+
   for k in 0..32 { sums[k] += more[k] }
 }
 
