@@ -8,8 +8,11 @@
 // At most ratios a block lies under many pixels, and slabs.stet adds its runs to them all at once.
 // The code here is for larger ratios, and adds a block's runs to one pixel at a time.
 
+part proofs/pixels
+
 import ./geometry { Scale, Term }
-import ./runs { Runs, block_side, overlap }
+import ./ink { Reduced, ink_count, is_blank }
+import ./runs { Block, Runs, Tier, blank_from, blank_to, block_side, covering, overlap, overlaps }
 import ./slabs { Ruler, SlabMeter }
 
 // What all the rows of a view share.
@@ -22,6 +25,14 @@ pub type Grid {
   left: Int,      // The first strip that's in view.
   right: Int,     // The strip after the last.
   ruler: Ruler?,  // It's none if the ratio is too large for slabs.
+  x: ProofOnly<Int>,
+}
+  claim @start == @x * @pixel_side, @left <= @right
+  claim block_side * @left * @source_side <= @start
+  claim @start + @width * @pixel_side <= block_side * @right * @source_side
+
+pub spec fn Grid.page(self) -> Reduced {
+  Reduced { rows: @runs.rows, source: @pixel_side, output: @source_side }
 }
 
 // Lays out `width` pixels, from column x of the reduced page.
@@ -36,6 +47,7 @@ pub fn Grid.new(runs: Runs, scale: Scale, x: Int, width: Size) -> Grid {
     left: start.floor_div(strip_side),
     right: (start + width * scale.source).ceil_div(strip_side),
     ruler: Ruler.of(runs, scale, x, width),
+    x: proof_only(x),
   }
 }
 
@@ -51,6 +63,7 @@ pub type Meter { method: Method }
 type Method = by_slabs(SlabMeter) | by_pixels(PixelMeter)
 
 type PixelMeter { grid: read Grid, y: Int, areas: List<Int> }
+  claim @areas.size == @grid.width
 
 // Gets ready to measure a range of the reduced page's rows.
 pub fn Meter.new(grid: Grid, top: Int, bottom: Int) -> Meter {
@@ -74,47 +87,184 @@ pub inline fn Meter.measure_row<T: Plain>(edit self, edit out: [T], convert: fn(
 }
 
 fn Grid.measure_row(self, y: Int, edit areas: [Int]) {
+  spec page = @page()
+  proved require areas.size == @width
+  claim every x, area in areas { area == page.area(@x + x, y) }
+
   areas.fill(0)
   (top, bottom) = (y * @pixel_side, (y + 1) * @pixel_side)
   var row = max(top.floor_div(@source_side), 0)
+  prove every x in 0..@width { page.area_above(@x + x, y, row) == 0 } by {
+    ink.area_is_bounded(page, @x + x, y, row)
+    unfold page.area_above(@x + x, y, row)
+  }
+
   while row < min(bottom.ceil_div(@source_side), @runs.height) {
+    invariant row >= 0, (row + 1) * @source_side > top
+    invariant every x, area in areas { area == page.area_above(@x + x, y, row) }
+
     // Rows that are wholly under the pixels are taken together, as far as the end of their tier.
     height = min((row + 1) * @source_side, bottom) - max(row * @source_side, top)
     whole = min(bottom / @source_side - row, block_side - row % block_side)
     count = if height == @source_side { whole } else { 1 }
+    proof rows_are_alike(page, y, row, count, height)
     @add_rows(row, count, height, edit areas)
+    prove every x, area in areas { area == page.area_above(@x + x, y, row + count) } by {
+      ink.slab_adds_area(page, @x + x, y, row, row + count, height)
+    }
+
     row += count
+  }
+
+  prove every x in 0..@width { page.area_above(@x + x, y, row) == page.area(@x + x, y) } by {
+    ink.area_is_complete(page, @x + x, y, row)
   }
 }
 
 // Adds the runs of some rows of one tier, which each have `height` units inside the row of pixels.
 simd fn Grid.add_rows(self, top: Int, count: Int, height: Int, edit areas: [Int]) {
-  (tier, row) = (@runs.tiers[top / block_side], top % block_side)
-  for block in tier.blocks_within(@left, @right) {
-    row_ends = block.row_ends()
-    (first, end) = (block.first + row_ends.above(row), block.first + row_ends.above(row + count))
-    if first == end { continue }
+  spec page = @page()
+  proved require areas.size == @width, 0 <= top, 0 < count <= block_side - top % block_side
+  claim every x, area in areas {
+    area == old areas[x] + height * page.length(top, top + count, @x + x)
+  }
 
-    (starts, lengths) = (tier.starts[first..end], tier.lengths[first..end])
-    origin = block_side * @source_side * block.strip - @start
-    from = max(origin.floor_div(@pixel_side), 0)
-    var before = @ink_before(from * @pixel_side - origin, starts, lengths)
-    for x in from..min((origin + block_side * @source_side).ceil_div(@pixel_side), @width) {
-      after = @ink_before((x + 1) * @pixel_side - origin, starts, lengths)
-      areas[x] += height * (after - before)
-      before = after
+  (tier, row) = (@runs.tiers[top / block_side], top % block_side)
+  blocks = tier.blocks_within(@left, @right)
+  proof runs.blocks_have_all_ink(tier, blocks, @left, @right, page.rows, top - row)
+  proof nothing_is_added(self, top, top + count, height, areas)
+  for i, block in blocks {
+    invariant @has_added(top, top + count, height, blank_from(blocks, i, @left), old areas, areas)
+
+    proof {
+      runs.at_block(tier, blocks, @left, @right, page.rows, top - row, top, top + count, i)
+      blank_strips_are_added(
+        self,
+        top,
+        top + count,
+        height,
+        blank_from(blocks, i, @left),
+        block.strip,
+        old areas,
+        areas,
+      )
     }
+
+    spec before = areas
+    @add_block(tier, block, top, count, height, edit areas)
+    proof strip_is_added(self, top, top + count, height, block.strip, old areas, before, areas)
+  }
+
+  proof {
+    runs.at_block(tier, blocks, @left, @right, page.rows, top - row, top, top + count, blocks.size)
+    blank_strips_are_added(
+      self,
+      top,
+      top + count,
+      height,
+      blank_from(blocks, blocks.size, @left),
+      @right,
+      old areas,
+      areas,
+    )
+    everything_is_added(self, top, top + count, height, old areas, areas)
+  }
+}
+
+inline fn Grid.add_block(
+  self,
+  tier: Tier,
+  block: Block,
+  top: Int,
+  count: Int,
+  height: Int,
+  edit areas: [Int],
+) {
+  spec page = @page()
+  proved require areas.size == @width, 0 <= top, 0 < count <= block_side - top % block_side
+  proved require block.stores(tier.starts, tier.lengths, page.rows, top - top % block_side)
+  claim every x, area in areas {
+    area == old areas[x] + height * @length_in(top, top + count, block.strip, x)
+  }
+
+  (row_ends, row) = (block.row_ends(), top % block_side)
+  proof {
+    runs.row_ends_count(row_ends, block.counts, row)
+    runs.row_ends_count(row_ends, block.counts, row + count)
+  }
+
+  (first, end) = (block.first + row_ends.above(row), block.first + row_ends.above(row + count))
+  proof runs.block_overlaps(tier, block, page.rows, top - row, row, row + count, 0)
+  if first == end {
+    prove every x in 0..@width { @length_in(top, top + count, block.strip, x) == 0 } by {
+      pixel_has_runs(self, tier, block, top, count, x)
+    }
+
+    return
+  }
+
+  (starts, lengths) = (tier.starts[first..end], tier.lengths[first..end])
+  origin = block_side * @source_side * block.strip - @start
+  (from, to) = (
+    max(origin.floor_div(@pixel_side), 0),
+    (origin + block_side * @source_side).ceil_div(@pixel_side),
+  )
+  prove every x in 0..@width {
+    from <= x < to or @length_in(top, top + count, block.strip, x) == 0
+  } by {
+    pixel_misses_strip(self, top, top + count, block.strip, x, origin)
+  }
+
+  var before = @ink_before(from * @pixel_side - origin, starts, lengths)
+  for x in from..min(to, @width) {
+    invariant before
+      == length_of_runs(starts, lengths, 0, starts.size, @source_side, x * @pixel_side - origin)
+    invariant every i, area in areas {
+      area
+        == old areas[i]
+          + if from <= i < x { height * @length_in(top, top + count, block.strip, i) } else { 0 }
+    }
+
+    after = @ink_before((x + 1) * @pixel_side - origin, starts, lengths)
+    prove after - before == @length_in(top, top + count, block.strip, x) by {
+      pixel_has_runs(self, tier, block, top, count, x)
+      slice_has_length(
+        tier.starts,
+        tier.lengths,
+        first,
+        end,
+        @source_side,
+        x * @pixel_side - origin,
+      )
+      slice_has_length(
+        tier.starts,
+        tier.lengths,
+        first,
+        end,
+        @source_side,
+        (x + 1) * @pixel_side - origin,
+      )
+    }
+
+    areas[x] += height * (after - before)
+    before = after
   }
 }
 
 // Returns the length of the runs that's to the left of a position in their block.
 inline fn Grid.ink_before(self, position: Int, starts: [u8], lengths: [u8]) -> Int {
   require starts.size == lengths.size, starts.size <= block_side * block_side / 2
+  proved require every i, start in starts { start + lengths[i] <= block_side }
+  claim result == length_of_runs(starts, lengths, 0, starts.size, @source_side, position)
 
   if position <= 0 { return 0 }
   column = u8(min(position / @source_side, block_side))
   var before = u32(0), in_column = u32(0)
   for i in 0..starts.size {
+    invariant before == overlaps(starts, lengths, 0, i, column)
+    invariant in_column == covering(starts, lengths, 0, i, column),
+      column < block_side or in_column == 0
+
     before += u32(overlap(starts[i], lengths[i], column))
     in_column += u32(column -% starts[i] < lengths[i])
   }

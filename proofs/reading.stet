@@ -63,6 +63,25 @@ pub proof fn overlaps_add_up(
   }
 }
 
+pub proof fn slice_overlaps(
+  starts: [u8],
+  lengths: [u8],
+  from: Int,
+  to: Int,
+  count: Int,
+  column: Int,
+) {
+  require 0 <= from <= to <= min(starts.size, lengths.size), 0 <= count <= to - from
+  decreases count
+
+  claim overlaps(starts[from..to], lengths[from..to], 0, count, column)
+    == overlaps(starts, lengths, from, from + count, column)
+  claim covering(starts[from..to], lengths[from..to], 0, count, column)
+    == covering(starts, lengths, from, from + count, column)
+
+  if count > 0 { slice_overlaps(starts, lengths, from, to, count - 1, column) }
+}
+
 pub proof fn overlaps_grow(starts: [u8], lengths: [u8], from: Int, to: Int, column: Int) {
   decreases to - from
 
