@@ -65,7 +65,7 @@ pub fn Ruler.of(runs: Runs, scale: Scale, x: Int, width: Size) -> Ruler? {
     pixel_side,
     source_side,
     padded_width,
-    stops: Stops { left, firsts, columns },
+    stops: Stops { left, firsts, columns, positions: proof_only([]) },
     offsets,
   }
 }
@@ -177,7 +177,14 @@ fn SlabMeter.sweep(edit self) {
   last_rows = ends[..ends.partition_point(end => end <= (tier + 1) * block_side)].map(
     end => Row(u8(end - 1 - tier * block_side))
   )
-  slabs = Slabs { top: u8(@cuts[@next] - tier * block_side), last_rows, stride: @stride }
+  slabs = Slabs {
+    top: u8(@cuts[@next] - tier * block_side),
+    last_rows,
+    stride: @stride,
+    rows: @ruler.runs.rows,
+    tier_top: proof_only(tier * block_side),
+  }
+
   (@swept, @unswept) = (@next, @next + last_rows.size)
   size = last_rows.size * @stride
   @slabs.grow_to(size, 0)
