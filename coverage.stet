@@ -20,13 +20,16 @@ pub type Grid {
   runs: read Runs,
   pixel_side: Term,
   source_side: Term,
-  width: Size,
+  pub readonly width: Size,
   start: Int,     // Where the view's left edge is.
   left: Int,      // The first strip that's in view.
   right: Int,     // The strip after the last.
   ruler: Ruler?,  // It's none if the ratio is too large for slabs.
-  x: ProofOnly<Int>,
+  pub readonly x: ProofOnly<Int>,
 }
+  claim if @ruler is some(ruler) {
+    ruler.page() == @page() and ruler.x == @x and ruler.padded_width >= @width
+  }
   claim @start == @x * @pixel_side, @left <= @right
   claim block_side * @left * @source_side <= @start
   claim @start + @width * @pixel_side <= block_side * @right * @source_side
@@ -37,6 +40,8 @@ pub spec fn Grid.page(self) -> Reduced {
 
 // Lays out `width` pixels, from column x of the reduced page.
 pub fn Grid.new(runs: Runs, scale: Scale, x: Int, width: Size) -> Grid {
+  claim result.page() == Reduced.of(runs.rows, scale), result.x == x, result.width == width
+
   (start, strip_side) = (x * scale.source, block_side * scale.output)
   Grid {
     runs,
@@ -58,7 +63,19 @@ pub fn Grid.full_area(self) -> Int { @pixel_side * @pixel_side }
 pub fn Grid.padded_width(self) -> Size { @width.round_up(slabs.lanes) }
 
 // Measures consecutive rows.
-pub type Meter { method: Method }
+pub type Meter { method: Method, pub readonly next: ProofOnly<Line> }
+  claim match @method {
+    :by_slabs(meter) => meter.is_ready()
+      and meter.ruler.padded_width >= @next.width
+      and @next
+        == Line { page: meter.ruler.page(), x: meter.ruler.x, y: meter.y, width: @next.width }
+    :by_pixels(meter) => @next == meter.grid.line(meter.y)
+  }
+
+// Some of the pixels in row y of a reduced page, from column x on.
+pub spec data Line { page: Reduced, x: Int, y: Int, width: Int }
+
+pub spec fn Grid.line(self, y: Int) -> Line { Line { page: @page(), x: @x, y, width: @width } }
 
 type Method = by_slabs(SlabMeter) | by_pixels(PixelMeter)
 
@@ -67,23 +84,41 @@ type PixelMeter { grid: read Grid, y: Int, areas: List<Int> }
 
 // Gets ready to measure a range of the reduced page's rows.
 pub fn Meter.new(grid: Grid, top: Int, bottom: Int) -> Meter {
+  claim result.next == grid.line(top)
+
+  next: ProofOnly<Line> = proof_only(grid.line(top))
   if grid.ruler is some(ruler) {
-    return Meter { method: :by_slabs(SlabMeter.new(ruler, top, bottom)) }
+    return Meter { method: :by_slabs(SlabMeter.new(ruler, top, bottom)), next }
   }
 
-  Meter { method: :by_pixels(PixelMeter { grid, y: top, areas: List.filled(grid.width, 0) }) }
+  Meter { method: :by_pixels(PixelMeter { grid, y: top, areas: List.filled(grid.width, 0) }), next }
 }
 
 // Fills `out` with `convert` of the ink area under each pixel in the next row.
 pub inline fn Meter.measure_row<T: Plain>(edit self, edit out: [T], convert: fn(u64) -> T) {
+  spec line = old @next
+  claim @next == Line { ..line, y: line.y + 1 }, line.width <= out.size
+  claim every x in 0..line.width {
+    identical(out[x], convert(u64(line.page.area(line.x + x, line.y))))
+  }
+
   match edit @method {
     :by_slabs(meter) => meter.measure_row(edit out, convert)
     :by_pixels(meter) => {
       meter.grid.measure_row(meter.y, edit meter.areas)
       meter.y += 1
-      for x, area in meter.areas { out[x] = convert(u64(area)) }
+      for x, area in meter.areas {
+        invariant x <= out.size
+        invariant every i in 0..x {
+          identical(out[i], convert(u64(line.page.area(line.x + i, line.y))))
+        }
+
+        out[x] = convert(u64(area))
+      }
     }
   }
+
+  @next = proof_only(Line { ..line, y: line.y + 1 })
 }
 
 fn Grid.measure_row(self, y: Int, edit areas: [Int]) {

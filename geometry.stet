@@ -66,3 +66,27 @@ pub fn Scale.reduce(self, length: Side) -> Side {
 // Because it can't start partway through a pixel, all the views at one scale share one grid. It may
 // hang over the page's edges, where there's only paper.
 pub data Viewport { x: Coordinate = 0, y: Coordinate = 0, width: Side, height: Side }
+
+// These say where a viewport's ith pixel is on the reduced page. Its pixels go row by row.
+pub spec fn Viewport.column_of(self, i: Int) -> Int {
+  opaque
+
+  @x + i % max(@width, 1)
+}
+
+pub spec fn Viewport.row_of(self, i: Int) -> Int {
+  opaque
+
+  @y + i / max(@width, 1)
+}
+
+pub proof fn pixel_is_at(viewport: Viewport, across: Int, down: Int, i: Int) {
+  require 0 <= across < viewport.width, 0 <= down, i == down * viewport.width + across
+
+  claim viewport.column_of(i) == viewport.x + across, viewport.row_of(i) == viewport.y + down
+
+  prove i / viewport.width == down
+
+  unfold viewport.column_of(i)
+  unfold viewport.row_of(i)
+}

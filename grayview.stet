@@ -5,6 +5,7 @@ pub module
 import ./coverage { Grid, Meter }
 import ./drawing
 import ./geometry
+import ./ink { Reduced, Rows }
 import ./photo_map { PhotoMap }
 import ./photos
 import ./runs { Loader, Runs }
@@ -23,19 +24,31 @@ pub type RowError = runs.RowError
 // Takes a page's rows, from the top down.
 pub type PageBuilder { loader: Loader }
 
-pub fn PageBuilder.new(width: Side) -> PageBuilder { PageBuilder { loader: Loader.new(width) } }
+// Returns the rows that it has taken.
+pub spec fn PageBuilder.rows(self) -> Rows { @loader.rows }
+
+pub spec fn PageBuilder.width(self) -> Int { @loader.width }
+
+pub fn PageBuilder.new(width: Side) -> PageBuilder {
+  claim result.width() == width, result.rows().size == 0
+
+  PageBuilder { loader: Loader.new(width) }
+}
 
 // Adds a row from the lengths of its paper, ink, paper and so on, which have to add up to the
 // page's width. A row that starts with ink begins with a 0. A row that's refused changes nothing.
 pub fn PageBuilder.add_row(edit self, lengths: [u32]) fails RowError {
-  claim fails == (lengths.sum() != @loader.width or old @loader.height == max_side)
-  claim if fails { identical(self, old self) }
+  claim fails == (lengths.sum() != @width() or (old self).rows().size == max_side)
+  claim if fails { identical(self, old self) } else { @rows() == (old self).rows() + [lengths] }
+  claim @width() == (old self).width()
 
   @loader.add_row(lengths)
 }
 
 // Finds the page's photographs, which takes longer than drawing a view does.
 pub fn PageBuilder.finish(take self) -> Page {
+  claim result.rows() == @rows(), result.width() == @width(), result.height() == @rows().size
+
   loaded = @loader.finish()
   found = photos.find(loaded)
   Page { runs: loaded, photos: found }
@@ -43,6 +56,9 @@ pub fn PageBuilder.finish(take self) -> Page {
 
 // A scanned page. It never changes, so any number of views can be drawn from it at once.
 pub type Page { runs: Runs, photos: PhotoMap }
+
+// Returns the rows that it was built from.
+pub spec fn Page.rows(self) -> Rows { @runs.rows }
 
 pub fn Page.width(self) -> Side { @runs.width }
 
@@ -69,21 +85,50 @@ pub data InkAreas { width: Side, height: Side, full_area: Int, areas: List<Int> 
 
 // Measures a view, with no smoothing or change of tone.
 pub fn Page.ink_areas(self, scale: Scale, viewport: Viewport) -> InkAreas {
+  spec page = Reduced.of(@rows(), scale)
+  claim result.width == viewport.width, result.height == viewport.height
+  claim result.full_area == scale.source * scale.source,
+    result.areas.size == viewport.width * viewport.height
+  claim every i, area in result.areas { area == page.area_in(viewport, i) }
+
   Viewport { width, height, .. } = viewport
   grid = Grid.new(@runs, scale, viewport.x, width)
   var areas = List.filled(width * height, 0)
   if width > 0 {
     areas.parallel_chunks(64 * width, (start, edit band) => {
-      (top, count) = (viewport.y + start / width, band.size / width)
-      var meter = Meter.new(grid, top, top + count), row = List.filled(grid.padded_width(), 0)
-      for y in 0..count {
-        meter.measure_row(edit row, area => Int(area))
-        band.chunk(y, width).copy_from(row[..width])
-      }
+      invariant every i in 0..min(start, areas.size) { areas[i] == page.area_in(viewport, i) }
+
+      measure_band(grid, viewport, start, edit band)
     })
   }
 
   InkAreas { width, height, full_area: grid.full_area(), areas }
+}
+
+// Measures the whole rows of a view that start at one of its pixels.
+fn measure_band(grid: Grid, viewport: Viewport, start: Int, edit band: [Int]) {
+  spec page = grid.page()
+  proved require grid.x == viewport.x, grid.width == viewport.width, viewport.width > 0
+  proved require start >= 0, start % viewport.width == 0, band.size % viewport.width == 0
+  claim every i, area in band { area == page.area_in(viewport, start + i) }
+
+  width = viewport.width
+  (top, count) = (viewport.y + start / width, band.size / width)
+  var meter = Meter.new(grid, top, top + count), row = List.filled(grid.padded_width(), 0)
+  for y in 0..count {
+    invariant meter.next == grid.line(top + y)
+    invariant every i in 0..min(y * width, band.size) {
+      band[i] == page.area_in(viewport, start + i)
+    }
+
+    meter.measure_row(edit row, area => Int(area))
+    band.chunk(y, width).copy_from(row[..width])
+    prove every i in y * width..(y + 1) * width {
+      band[i] == page.area_in(viewport, start + i)
+    } by {
+      geometry.pixel_is_at(viewport, i - y * width, start / width + y, start + i)
+    }
+  }
 }
 
 // A view's pixels, row by row, where 255 is paper and 0 is solid ink.

@@ -3,7 +3,7 @@
 
 part proofs/counting
 
-import ./geometry { Scale, Term }
+import ./geometry { Scale, Term, Viewport }
 
 // A page's rows, from the top down. Each is the lengths of its paper, ink, paper and so on.
 pub type Rows = List<List<u32>>
@@ -40,7 +40,12 @@ pub spec fn Reduced.area(self, x: Int, y: Int) -> Int {
   @area_above(x, y, @rows.size)
 }
 
-// Returns the part of that area that's in the page's first few rows.
+// Returns the area under the ith pixel of a viewport.
+pub spec fn Reduced.area_in(self, viewport: Viewport, i: Int) -> Int {
+  @area(viewport.column_of(i), viewport.row_of(i))
+}
+
+// Returns the part of a pixel's area that's in the page's first few rows.
 pub spec fn Reduced.area_above(self, x: Int, y: Int, count: Int) -> Int {
   opaque
 

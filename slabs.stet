@@ -5,7 +5,10 @@
 // The counts are then weighed by how much of their rows and columns is under each pixel. Lengths
 // are in the units of coverage.stet.
 
+part proofs/weighing
+
 import ./geometry { Scale, Term, max_side }
+import ./ink { Reduced, ink_count }
 import ./runs { Runs, block_side }
 import ./sweeps { Row, Slabs, Stops, Sweeper, overrun }
 
@@ -24,16 +27,32 @@ pub type Ruler {
   runs: read Runs,
   pixel_side: Term,
   source_side: Term,
-  padded_width: Size,
+  pub readonly padded_width: Size,
+  pub readonly x: ProofOnly<Int>,
 
   // Each edge of a pixel has a stop at the column that it falls in. Unless the ratio is whole, it
   // has another just after that column, and `offsets` says how far into the column it is.
   stops: Stops,
   offsets: List<Offset>,
 }
+  claim @source_side <= @pixel_side <= largest_ratio * @source_side, @padded_width % lanes == 0
+  claim @stops.are_placed(), @stops.positions.size + overrun == @stops.columns.size
+  claim @offsets.size == @padded_width + 1,
+    are_edges(@page(), @x, @stops.positions, @offsets, @padded_width + 1)
+
+pub spec fn Ruler.page(self) -> Reduced {
+  Reduced { rows: @runs.rows, source: @pixel_side, output: @source_side }
+}
 
 // Lays out `width` pixels, from column x of the reduced page, unless the ratio is too large.
 pub fn Ruler.of(runs: Runs, scale: Scale, x: Int, width: Size) -> Ruler? {
+  require -(1 << 33) <= x <= 1 << 33
+  claim if result is some(ruler) {
+    ruler.page() == Reduced.of(runs.rows, scale)
+      and ruler.x == x
+      and ruler.padded_width == width.round_up(lanes)
+  }
+
   if scale.source > largest_ratio * scale.output { return none }
 
   (pixel_side, source_side) = (scale.source, scale.output)
@@ -41,47 +60,91 @@ pub fn Ruler.of(runs: Runs, scale: Scale, x: Int, width: Size) -> Ruler? {
   var column = (x * pixel_side).floor_div(source_side)
   var offset = (x * pixel_side).floor_mod(source_side)
   left = column.floor_div(block_side)
+  prove -(1 << 57) <= x * pixel_side <= 1 << 57
+  prove -(1 << 51) <= left <= 1 << 51
   var firsts: List<Size> = [0]
   var columns = List.filled(per_edge * (padded_width + 1) + overrun, u8(0))
   var offsets = List<Offset>.filled(padded_width + 1, 0)
   (step, rest) = (pixel_side / source_side, pixel_side % source_side)
   column -= left * block_side
-  for edge in 0..=padded_width {
+  spec page = Reduced.of(runs.rows, scale)
+  spec var positions: List<Int> = []
+  proof no_edges_yet(page, x, offsets)
+  for edge in 0..padded_width + 1 {
+    invariant 0 <= column < 2 * block_side, 0 <= offset < source_side, firsts.size > 0
+    invariant (block_side * (left + firsts.size - 1) + column) * source_side + offset
+      == (x + edge) * pixel_side
+    invariant positions.size == per_edge * edge, are_edges(page, x, positions, offsets, edge)
+    invariant are_placed_so_far(left, firsts, columns, positions)
+    invariant every position in positions { -(1 << 62) < position < 1 << 62 }
+
+    spec (had_firsts, had_columns, had_offsets) = (firsts, columns, offsets)
     if column >= block_side {
       column -= block_side
       firsts.push(per_edge * edge)
+      proof strip_is_started(left, had_firsts, columns, positions)
     }
 
     columns[per_edge * edge] = u8(column)
     columns[per_edge * edge + 1] = u8(column + 1)
     offsets[edge] = u32(offset)
+    spec position = block_side * (left + firsts.size - 1) + column
+    spec added: List<Int> = if source_side == 1 { [position] } else { [position, position + 1] }
+    proof {
+      stops_are_placed(left, firsts, had_columns, positions, columns, added)
+      edge_is_added(page, x, positions, had_offsets, edge, offsets, added)
+    }
+
+    spec positions = positions + added
     carry = Int(offset + rest >= source_side)
     (column, offset) = (column + step + carry, offset + rest - carry * source_side)
   }
 
+  proof strip_is_started(left, firsts, columns, positions)
   firsts.push(per_edge * (padded_width + 1))
   Ruler {
     runs,
     pixel_side,
     source_side,
     padded_width,
-    stops: Stops { left, firsts, columns, positions: proof_only([]) },
+    x: proof_only(x),
+    stops: Stops { left, firsts, columns, positions: proof_only(positions) },
     offsets,
   }
 }
 
 // Returns the rows of the page at which to cut it, for a range of the view's rows.
 fn Ruler.cuts(self, top: Int, bottom: Int) -> List<Int> {
+  spec page = @page()
+  claim result.size > 0,
+    result[0] == (top * @pixel_side).floor_div(@source_side),
+    are_cuts(page, result)
+
   thickest = 255 / @pixel_side.ceil_div(@source_side)
+  prove thickest > 0
   var row = (top * @pixel_side).floor_div(@source_side), cuts: List<Int> = [row]
-  for y in top..=bottom {
+  for y in top..bottom + 1 {
+    invariant cuts.size > 0, cuts[0] == (top * @pixel_side).floor_div(@source_side)
+    invariant are_cuts(page, cuts),
+      cuts[cuts.size - 1] == row,
+      row * @source_side >= (y - 1) * @pixel_side
+
     edge = (y * @pixel_side).floor_div(@source_side)
     while row < edge {
-      row = min(min(edge, row + thickest), (row | (block_side - 1)) + 1)
+      decreases edge - row
+      invariant cuts.size > 0, cuts[0] == (top * @pixel_side).floor_div(@source_side)
+      invariant are_cuts(page, cuts),
+        cuts[cuts.size - 1] == row,
+        row * @source_side >= (y - 1) * @pixel_side
+
+      next = min(min(edge, row + thickest), (row.floor_div(block_side) + 1) * block_side)
+      proof thin_slab_will_do(page, row, next, y)
+      row = next
       cuts.push(row)
     }
 
     if row * @source_side < y * @pixel_side {
+      proof one_row_will_do(page, row)
       row += 1
       cuts.push(row)
     }
@@ -90,9 +153,24 @@ fn Ruler.cuts(self, top: Int, bottom: Int) -> List<Int> {
   cuts
 }
 
+// Says whether the rows from `top` up to `bottom` will do as a slab.
+spec fn is_slab(page: Reduced, top: Int, bottom: Int) -> Bool {
+  opaque
+
+  // There are never 256 pixels between two stops.
+  0 < (bottom - top) * Int(page.source).ceil_div(page.output) < 256
+    and top < bottom <= (top.floor_div(block_side) + 1) * block_side
+    and (bottom == top + 1
+      or bottom * page.output <= ((top * page.output).floor_div(page.source) + 1) * page.source)
+}
+
+spec fn are_cuts(page: Reduced, cuts: [Int]) -> Bool {
+  every i in 0..cuts.size - 1 { is_slab(page, cuts[i], cuts[i + 1]) }
+}
+
 pub type SlabMeter {
-  ruler: read Ruler,
-  y: Int,  // The next row of the view.
+  pub readonly ruler: read Ruler,
+  pub readonly y: Int,  // The next row of the view.
   cuts: List<Int>,
   next: Size = 0,     // The next slab to weigh, which starts at cuts[next].
   swept: Size = 0,    // The first slab that's in `slabs`.
@@ -107,9 +185,27 @@ pub type SlabMeter {
   middle: List<u32>,
   lower: List<u32>,
 }
+  claim are_cuts(@ruler.page(), @cuts), @ruler.stops.positions.size + overrun <= @stride
+  claim @upper.size == @ruler.padded_width, @middle.size == @upper.size, @lower.size == @upper.size
+  claim @swept <= @next <= @unswept < @cuts.size,
+    @ruler.are_swept(@slabs, @stride, @cuts, @swept, @unswept)
+
+// Says whether it has weighed the rows above row y of the view, and any that its top edge falls in.
+pub spec fn SlabMeter.is_ready(self) -> Bool {
+  edge = @y * @ruler.pixel_side
+  row = edge.ceil_div(@ruler.source_side)
+  @cuts[@next] == row
+    and (edge.floor_mod(@ruler.source_side) == 0 or @ruler.has_lengths(@lower, row - 1, row))
+}
+
+spec fn Ruler.has_lengths(self, lengths: [u32], top: Int, bottom: Int) -> Bool {
+  every x, length in lengths { length == @page().length(top, bottom, @x + x) }
+}
 
 // Gets ready to measure a range of the reduced page's rows.
 pub fn SlabMeter.new(ruler: Ruler, top: Int, bottom: Int) -> SlabMeter {
+  claim result.is_ready(), identical(result.ruler, ruler), result.y == top
+
   size = ruler.padded_width
   var meter = SlabMeter {
     ruler,
@@ -122,56 +218,150 @@ pub fn SlabMeter.new(ruler: Ruler, top: Int, bottom: Int) -> SlabMeter {
     lower: List.filled(size, u32(0)),
   }
 
-  if (top * ruler.pixel_side) % ruler.source_side != 0 { meter.weigh_lower() }
+  proof edge_falls(ruler.page(), top)
+  if (top * ruler.pixel_side).floor_mod(ruler.source_side) != 0 { meter.weigh_lower() }
   meter
 }
 
 // Fills `out` with `convert` of the ink area under each pixel in the next row. It has to be padded.
 pub simd fn SlabMeter.measure_row<T: Plain>(edit self, edit out: [T], convert: fn(u64) -> T) {
+  spec page = (old @ruler).page()
+  proved require @is_ready()
+  claim @is_ready(),
+    identical(@ruler, old @ruler),
+    @y == old @y + 1,
+    @ruler.padded_width <= out.size
+  claim every x in 0..@ruler.padded_width {
+    identical(out[x], convert(u64(page.area(@ruler.x + x, old @y))))
+  }
+
   (pixel_side, source_side) = (@ruler.pixel_side, @ruler.source_side)
   upper_height = u32((-@y * pixel_side).floor_mod(source_side))
+  proof edge_falls(page, @y)
   @y += 1
+  proof edge_falls(page, @y)
   lower_height = u32((@y * pixel_side).floor_mod(source_side))
   end = (@y * pixel_side).floor_div(source_side)
 
+  spec start = @cuts[@next]
   swap(edit @upper, edit @lower)
-  var middle_height = u32(0)
-  while @cuts[@next] < end {
-    slab = @next_slab()
-    @ruler.weigh(@slabs[slab..], middle_height > 0, edit @middle)
-    middle_height = u32(source_side)
-  }
-
+  middle_height = if @weigh_middle(end) { u32(source_side) } else { 0 }
   if lower_height > 0 { @weigh_lower() }
 
   size = @ruler.padded_width
   (upper, middle, lower) = (@upper[..size], @middle[..size], @lower[..size])
+  prove every x in 0..size {
+    page.area(@ruler.x + x, old @y)
+      == upper_height * upper[x] + middle_height * middle[x] + lower_height * lower[x]
+  } by {
+    area_has_three_parts(page, @ruler.x + x, old @y, start, end, upper_height, lower_height)
+  }
+
   edit row = out[..size]
   if source_side == 1 {
-    for x in 0..size { row[x] = convert(middle[x]) }
+    prove upper_height == 0 and middle_height == 1 and lower_height == 0
+    for x in 0..size {
+      invariant every i in 0..x {
+        identical(row[i], convert(u64(page.area(@ruler.x + i, old @y))))
+      }
+
+      row[x] = convert(middle[x])
+    }
   } else {
     for x in 0..size {
+      invariant every i in 0..x {
+        identical(row[i], convert(u64(page.area(@ruler.x + i, old @y))))
+      }
+
       area =
         u64(upper_height) * upper[x] + u64(middle_height) * middle[x] + u64(lower_height) * lower[x]
+      prove area == page.area(@ruler.x + x, old @y)
       row[x] = convert(area)
     }
   }
 }
 
+// Weighs the rows that are wholly under the row of pixels above y, and says whether there are any.
+inline fn SlabMeter.weigh_middle(edit self, end: Int) -> Bool {
+  spec page = (old @ruler).page()
+  spec start = old @cuts[old @next]
+  proved require start == ((@y - 1) * page.source).ceil_div(page.output),
+    end == (@y * page.source).floor_div(page.output)
+  claim identical(@ruler, old @ruler), @y == old @y, @upper == old @upper, @lower == old @lower
+  claim @cuts[@next] == end,
+    result == (start < end),
+    not result or @ruler.has_lengths(@middle, start, end)
+
+  proof whole_rows_are_few(page, @y - 1, start, end)
+  var is_started = false
+  while @cuts[@next] < end {
+    decreases @cuts.size - @next
+    invariant identical(@ruler, old @ruler),
+      @y == old @y,
+      @upper == old @upper,
+      @lower == old @lower
+    invariant start <= @cuts[@next] <= end, is_started == (start < @cuts[@next])
+    invariant not is_started or @ruler.has_lengths(@middle, start, @cuts[@next])
+
+    spec top = @cuts[@next]
+    slab = @next_slab()
+    proof slab_ends_in_pixel(page, @y - 1, top, @cuts[@next])
+    @ruler.weigh(
+      @slabs[slab..],
+      is_started,
+      edit @middle,
+      proof_only(Weighing { start, top, bottom: @cuts[@next] }),
+    )
+    is_started = true
+  }
+
+  is_started
+}
+
+// Weighs the row of the page that the top edge of row y falls in.
 simd fn SlabMeter.weigh_lower(edit self) {
+  spec page = (old @ruler).page()
+  spec top = old @cuts[old @next]
+  proved require top * page.output < @y * page.source < (top + 1) * page.output
+  claim identical(@ruler, old @ruler), @y == old @y, @upper == old @upper, @middle == old @middle
+  claim @cuts[@next] == top + 1, @ruler.has_lengths(@lower, top, top + 1)
+
   slab = @next_slab()
-  @ruler.weigh(@slabs[slab..], false, edit @lower)
+  proof cut_row_is_alone(page, @y, top, @cuts[@next])
+  @ruler.weigh(
+    @slabs[slab..],
+    false,
+    edit @lower,
+    proof_only(Weighing { start: top, top, bottom: top + 1 }),
+  )
 }
 
 // Returns where the next slab is in `slabs`.
 fn SlabMeter.next_slab(edit self) -> Size {
+  claim @is_like(old self), @next == old @next + 1
+  claim result <= @slabs.size, @ruler.has_counts(@slabs[result..], @cuts[old @next], @cuts[@next])
+
   if @next == @unswept { @sweep() }
+  proof slab_is_swept(@ruler, @slabs, @stride, @cuts, @swept, @unswept, @next)
   @next += 1
   (@next - 1 - @swept) * @stride
 }
 
+// Says whether only the slabs differ.
+spec fn SlabMeter.is_like(self, other: SlabMeter) -> Bool {
+  identical(@ruler, other.ruler)
+    and @y == other.y
+    and @cuts == other.cuts
+    and @upper == other.upper
+    and @middle == other.middle
+    and @lower == other.lower
+}
+
 // Sweeps the next few slabs, as far as the end of their tier.
 fn SlabMeter.sweep(edit self) {
+  spec page = (old @ruler).page()
+  claim @is_like(old self), @next == old @next, @next < @unswept
+
   tier = @cuts[@next].floor_div(block_side)
   ends = @cuts[@next + 1..].first_items(slabs_per_sweep)
   last_rows = ends[..ends.partition_point(end => end <= (tier + 1) * block_side)].map(
@@ -185,6 +375,8 @@ fn SlabMeter.sweep(edit self) {
     tier_top: proof_only(tier * block_side),
   }
 
+  prove every i in 0..last_rows.size + 1 { slabs.tier_top + slabs.start(i) == @cuts[@next + i] }
+  proof slabs_are_in_order(page, slabs, @cuts, @next)
   (@swept, @unswept) = (@next, @next + last_rows.size)
   size = last_rows.size * @stride
   @slabs.grow_to(size, 0)
@@ -192,42 +384,115 @@ fn SlabMeter.sweep(edit self) {
     @sweeper.sweep(inked, @ruler.stops, slabs, edit @slabs[..size])
   } else {
     @slabs[..size].fill(0)
+    proof blank_slabs_are_counted(slabs, @ruler.stops, @slabs[..size])
+  }
+
+  proof counts_are_exact(@ruler, slabs, @slabs, @cuts, @next)
+}
+
+// A slab is the rows from `top` up to `bottom`, and is added to those from `start` on.
+spec data Weighing { start: Int, top: Int, bottom: Int }
+
+// Works out the length of a slab's ink under each pixel, summed over its rows. The % on those sums
+// only drops their guards, as the claim shows.
+//
+// It's inline because its arrays of 64 bytes are what get its callers a version for AVX-512.
+inline fn Ruler.weigh(
+  self,
+  slab: [u8],
+  is_added: Bool,
+  edit out: [u32],
+  rows: ProofOnly<Weighing>,
+) {
+  spec page = @page()
+  proved require @has_counts(slab, rows.top, rows.bottom), out.size == @padded_width
+  proved require rows.start <= rows.top <= rows.bottom <= rows.start + largest_ratio
+  proved require if is_added {
+    @has_lengths(out, rows.start, rows.top)
+  } else {
+    rows.start == rows.top
+  }
+
+  claim @has_lengths(out, rows.start, rows.bottom)
+
+  if is_added {
+    @weigh_onto(slab, edit out, rows, x => x)
+  } else {
+    @weigh_onto(slab, edit out, rows, _ => 0)
+  }
+
+  prove every x, length in out { length == page.length(rows.start, rows.bottom, @x + x) } by {
+    ink.lengths_add_up(page, rows.start, rows.top, rows.bottom, @x + x)
+    ink.length_is_bounded(page, rows.start, rows.bottom, @x + x)
+    mul_monotonic(rows.bottom - rows.start, largest_ratio, @pixel_side)
   }
 }
 
-// Works out the length of a slab's ink under each pixel, summed over its rows. A pixel has at most
-// 64 whole rows, and is at most 2^24 units wide, so no length passes 2^30. The % on those only
-// drops their guards.
-//
-// It's inline because its arrays of 64 bytes are what get its callers a version for AVX-512.
-inline fn Ruler.weigh(self, slab: [u8], is_added: Bool, edit out: [u32]) {
-  if is_added { @weigh_onto(slab, edit out, x => x) } else { @weigh_onto(slab, edit out, _ => 0) }
-}
+inline fn Ruler.weigh_onto(
+  self,
+  slab: [u8],
+  edit out: [u32],
+  rows: ProofOnly<Weighing>,
+  kept: fn(u32) -> u32,
+) {
+  proved require @has_counts(slab, rows.top, rows.bottom), out.size == @padded_width
+  proved require rows.top <= rows.bottom <= rows.top + largest_ratio
+  claim every x, length in out { length == (kept(old out[x]) + @weight(rows, x)) % (1 << 32) }
 
-inline fn Ruler.weigh_onto(self, slab: [u8], edit out: [u32], kept: fn(u32) -> u32) {
   groups = out.size / 16
   if @source_side == 1 {
     stops = slab[..16 * groups + 1]
-    for x in 0..16 * groups { out[x] = kept(out[x]) +% u32(stops[x + 1] -% stops[x]) }
+    for x in 0..16 * groups {
+      invariant every i, length in out {
+        length == if i < x { (kept(old out[i]) + @weight(rows, i)) % (1 << 32) } else { old out[i] }
+      }
+
+      proof whole_pixel_is_counted(self, slab, rows, x)
+      out[x] = kept(out[x]) +% u32(stops[x + 1] -% stops[x])
+    }
+
     return
   }
 
   (stops, offsets, side) =
     (slab[..32 * groups + 64], @offsets[..16 * groups + 1], u32(@source_side))
   for group in 0..groups {
+    invariant every i, length in out {
+      length
+        == if i < 16 * group {
+          (kept(old out[i]) + @weight(rows, i)) % (1 << 32)
+        } else {
+          old out[i]
+        }
+    }
+
     // For each edge, the ink in the column that it falls in, and from there to the next edge's.
     var counts = [u8(0); 64], lengths = [u32(0); 16]
     for k in 0..64 {
+      invariant every i in 0..k { counts[i] == difference(slab, 32 * group + i) }
+
       counts[k] = stops[32 * group + k + 1] -% stops[32 * group + k]
     }
 
     for k in 0..16 {
+      invariant every i in 0..k { lengths[i] == @weight(rows, 16 * group + i) }
+
       x = 16 * group + k
       (left, between, right) = (u32(counts[2 * k]), u32(counts[2 * k + 1]), u32(counts[2 * k + 2]))
+      proof split_pixel_is_counted(self, slab, rows, x, left, between, right)
       lengths[k] = (side -% offsets[x]) *% left +% side * between +% offsets[x + 1] * right
     }
 
     for k in 0..16 {
+      invariant every i, length in out {
+        length
+          == if i < 16 * group + k {
+            (kept(old out[i]) + @weight(rows, i)) % (1 << 32)
+          } else {
+            old out[i]
+          }
+      }
+
       out[16 * group + k] = kept(out[16 * group + k]) +% lengths[k]
     }
   }

@@ -35,17 +35,21 @@ pub data Stops {
 pub spec fn Stops.are_placed(self) -> Bool {
   opaque
 
-  @firsts.size > 0
-    and @firsts[0] == 0
-    and @firsts[@firsts.size - 1] == @positions.size
-    and @positions.size <= @columns.size
-    and (every j, first in @firsts {
-      every i in 0..j { @firsts[i] <= first }
+  are_placed(@left, @firsts, @columns, @positions)
+}
+
+pub spec fn are_placed(left: Int, firsts: [Int], columns: [u8], positions: [Int]) -> Bool {
+  firsts.size > 0
+    and firsts[0] == 0
+    and firsts[firsts.size - 1] == positions.size
+    and positions.size <= columns.size
+    and (every j, first in firsts {
+      first >= 0 and every i in 0..j { firsts[i] <= first }
     })
-    and every strip in 0..@firsts.size - 1 {
-      every stop in @firsts[strip]..min(@firsts[strip + 1], @positions.size) {
-        @columns[stop] <= block_side
-          and @positions[stop] == block_side * (@left + strip) + @columns[stop]
+    and every strip in 0..firsts.size - 1 {
+      every stop in firsts[strip]..min(firsts[strip + 1], positions.size) {
+        columns[stop] <= block_side
+          and positions[stop] == block_side * (left + strip) + columns[stop]
       }
     }
 }
