@@ -20,6 +20,7 @@ type View {
   margin: Size,  // `grid` has this many more pixels than the view on each side.
   grid: Grid,
 }
+  claim @grid.width == @width + 2 * @margin
 
 // Returns a view's grays, row by row.
 pub fn draw(runs: Runs, photos: PhotoMap, scale: Scale, viewport: Viewport) -> List<u8> {
@@ -52,14 +53,18 @@ fn View.draw_band(self, top: Int, out_stride: Size, indent: Size, edit out: [u8]
 
   leveler = Leveler.new(@grid.full_area())
   var meter = Meter.new(@grid, top - reach, bottom + reach)
-  var window = Window.new(@width + 2 * @margin, reach), mixer = Mixer.new(@width, @margin)
+  var window = Window.new(@width + 2 * @margin, reach, proof_only(@grid.page()), @grid.x)
+  var mixer = Mixer.new(@width, @margin)
   for y in top - 2 * reach..bottom {
-    meter.measure_row(edit window.row(y + reach), area => leveler.level(area))
+    invariant meter.next == @grid.line(y + reach)
+    invariant window.page == @grid.page(), window.x == @grid.x, window.width == @grid.width
+
+    window.add_row(y + reach, edit meter, leveler)
     if y < top { continue }
 
     if reach > 0 and (y == top or not shares.repeats_row_above(y)) { shares.measure(y) }
     edit grays = out[(y - top) * out_stride + indent..][..@width]
-    shade(window.row(y)[@margin..][..@width], edit grays, tone.lift)
+    shade(window.levels_of(y)[@margin..][..@width], edit grays, tone.lift)
     mixer.add_photos(window, y, @scale, shares.portions, edit grays)
   }
 }
@@ -84,7 +89,7 @@ fn Mixer.add_photos(
   portions: [Portion],
   edit grays: [u8],
 ) {
-  levels = window.row(y)[@margin..]
+  levels = window.levels_of(y)[@margin..]
   var rest = portions
   while rest is [first, ..] {
     var count = 1
@@ -95,10 +100,9 @@ fn Mixer.add_photos(
     }
 
     radius = smoothing.radius_for(first.pitch, scale)
-    smoothed =
-      @smoother.smooth(window, @margin + first.from, y, rest[count - 1].to - first.from, radius)
+    @smoother.smooth(window, @margin + first.from, y, rest[count - 1].to - first.from, radius)
     for Portion { from, to, share, .. } in rest[..count] {
-      own = smoothed[from - first.from..to - first.from]
+      own = @smoother.smoothed[from - first.from..to - first.from]
       if share == solid {
         shade(own, edit grays[from..to], level => level)
       } else {

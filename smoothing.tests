@@ -2,12 +2,14 @@ import random
 
 // Smooths the middle of the middle row, in a rectangle that reaches a radius beyond it.
 fn smooth_middle(levels: [Level], stride: Size, radius: Radius) -> List<Level> {
-  var window = Window.new(stride, radius), smoother = Smoother.new(stride)
+  page: ProofOnly<Reduced> = proof_only(Reduced { rows: [], source: 1, output: 1 })
+  var window = Window.new(stride, radius, page, proof_only(0)), smoother = Smoother.new(stride)
   for y in -radius..=radius {
     window.row(y)[..stride].copy_from(levels.chunk(radius + y, stride))
   }
 
-  copy smoother.smooth(window, radius, 0, stride - 2 * radius, radius)
+  smoother.smooth(window, radius, 0, stride - 2 * radius, radius)
+  copy smoother.smoothed[..stride - 2 * radius]
 }
 
 test "smoothing is a weighted mean of a square of pixels" (radius: Radius, seed: u16) {

@@ -1,21 +1,73 @@
 // Turns amounts of ink into grays.
 
+import ./ink { Reduced }
+
 pub const solid = 1 << 12
 
 // The share of a pixel that's covered, from 0 to solid.
 pub type Level = u16 where it <= solid
 
+// Returns the level that an area stands for. It's within a step of the true share, and so is exact
+// for bare paper and for solid ink.
+pub spec fn level_of(area: Int, full_area: Int) -> Level {
+  opaque
+
+  require 0 <= area <= full_area, 1 <= full_area <= 1 << 48
+  claim area * solid - full_area < result * full_area < area * solid + full_area
+  claim if area == 0 { result == 0 }
+
+  proof product_is_near(area, full_area)
+
+  u16(area * (1 << 62).ceil_div(full_area) / (1 << 50))
+}
+
+// Returns the level of the ink under a pixel.
+pub spec fn level_at(page: Reduced, x: Int, y: Int) -> Level {
+  opaque
+
+  level_of(page.area(x, y), page.source * page.source)
+}
+
 // Turns areas into levels by multiplying, since dividing would cost more than the rest of a pixel.
-pub type Leveler { reciprocal: u64 }
+pub type Leveler { reciprocal: u64, pub readonly full_area: ProofOnly<Int> }
+  claim 1 <= @full_area <= 1 << 48, @reciprocal == (1 << 62).ceil_div(@full_area)
 
 pub fn Leveler.new(full_area: Int) -> Leveler {
   require 1 <= full_area <= 1 << 48
+  claim result.full_area == full_area
 
-  Leveler { reciprocal: u64((1 << 62).ceil_div(full_area)) }
+  Leveler { reciprocal: u64((1 << 62).ceil_div(full_area)), full_area: proof_only(full_area) }
 }
 
-// An area is at most the full one, so the product is under 2^63. The % only drops its guard.
-pub fn Leveler.level(self, area: u64) -> Level { u16((area *% @reciprocal) >> 50) }
+// The % only drops a guard, since an area is at most the full one.
+pub fn Leveler.level(self, area: u64) -> Level {
+  claim if area <= @full_area { result == level_of(area, @full_area) }
+
+  proof if area <= @full_area {
+    product_is_near(area, @full_area)
+    unfold level_of(area, @full_area)
+  }
+
+  u16((area *% @reciprocal) >> 50)
+}
+
+pub proof fn product_is_near(area: Int, full_area: Int) {
+  require 0 <= area <= full_area, 1 <= full_area <= 1 << 48
+
+  spec product = area * (1 << 62).ceil_div(full_area)
+  spec level = product / (1 << 50)
+  claim 0 <= product < (1 << 62) + full_area
+  claim area * solid - full_area < level * full_area < area * solid + full_area
+
+  reciprocal = (1 << 62).ceil_div(full_area)
+  prove 1 << 62 <= reciprocal * full_area < (1 << 62) + full_area
+  mul_monotonic(area, full_area, reciprocal)
+  mul_monotonic(1 << 62, reciprocal * full_area, area)
+  mul_monotonic(reciprocal * full_area, (1 << 62) + full_area, area)
+  mul_monotonic(area, 1 << 48, full_area)
+  mul_monotonic(level * (1 << 50), product, full_area)
+  mul_monotonic(product + 1, (level + 1) * (1 << 50), full_area)
+}
 
 // The contrast lift for text. A stroke that's thinner than a pixel would fade to a pale gray, so
 // faint ink is made up to twice as dark. The curve levels off toward solid ink and doesn't clip,
