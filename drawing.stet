@@ -4,7 +4,7 @@
 // difference to a pixel where their edges fall.
 
 import ./coverage { Grid, Meter }
-import ./geometry { Scale, Viewport }
+import ./geometry { Scale, Side, Viewport }
 import ./photo_map { PhotoMap }
 import ./runs { Runs }
 import ./shares { Portion, Shares }
@@ -16,11 +16,13 @@ type View {
   photos: read PhotoMap,
   scale: Scale,
   left: Int,
-  width: Size,
+  width: Side,
   margin: Size,  // `grid` has this many more pixels than the view on each side.
   grid: Grid,
 }
-  claim @grid.width == @width + 2 * @margin
+  claim @grid.width == @width + 2 * @margin,
+    @grid.page().source == @scale.source,
+    @grid.page().output == @scale.output
 
 // Returns a view's grays, row by row.
 pub fn draw(runs: Runs, photos: PhotoMap, scale: Scale, viewport: Viewport) -> List<u8> {
@@ -48,7 +50,7 @@ pub fn draw(runs: Runs, photos: PhotoMap, scale: Scale, viewport: Viewport) -> L
 // Draws rows from `top` down. In each row of `out`, the view's pixels start at `indent`.
 fn View.draw_band(self, top: Int, out_stride: Size, indent: Size, edit out: [u8]) {
   bottom = top + out.size / out_stride
-  var shares = Shares.new(@photos, @scale, @left, @width)
+  var shares = Shares.new(@photos, @scale, @left, @width, proof_only(@grid.page()))
   reach = shares.largest_pitch(top, bottom).map(pitch => smoothing.radius_for(pitch, @scale)) else 0
 
   leveler = Leveler.new(@grid.full_area())

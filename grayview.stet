@@ -70,6 +70,9 @@ pub fn Page.stored_bytes(self) -> Int { @runs.stored_bytes() + @photos.stored_by
 // Says whether a pixel of the scan is in an area that counts as a photograph. That was settled when
 // the page was finished, so it's the same for every viewport and scale.
 pub fn Page.is_photo(self, x: Int, y: Int) -> Bool {
+  claim result
+    == (0 <= x < @width() and 0 <= y < @height() and @photos.has(x / tile_side, y / tile_side))
+
   if not (0 <= x < @width() and 0 <= y < @height()) { return false }
   not @photos.spans_within(y / tile_side, x / tile_side, x / tile_side + 1).is_empty()
 }

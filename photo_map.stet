@@ -12,13 +12,50 @@ pub type PhotoMap {
   spans: List<Span> = [],
   pub readonly largest_pitch: Pitch = 1,
 }
+  claim @row_starts.size > 0, @row_starts[@row_starts.size - 1] == @spans.size
+  claim @spans.size > 0 or @row_starts.size == 1,
+    every span in @spans { span.pitch <= @largest_pitch }
+  claim every i in 0..@row_starts.size - 1 {
+    @row_starts[i] <= @row_starts[i + 1] <= @spans.size
+      and are_in_order(@spans[@row_starts[i]..@row_starts[i + 1]])
+  }
+
+// Says whether some spans go from left to right, and don't overlap.
+pub spec fn are_in_order(spans: [Span]) -> Bool {
+  every j, span in spans {
+    span.left < span.right and every i in 0..j { spans[i].right <= span.left }
+  }
+}
+
+// Returns the spans of a row of tiles.
+pub spec fn PhotoMap.row(self, y: Int) -> [Span] {
+  opaque
+
+  claim are_in_order(result), every span in result { span.pitch <= @largest_pitch }
+  claim result.size == 0 or @top <= y < @bottom()
+
+  if not @top <= y < @bottom() { return [] }
+  @spans[@row_starts[y - @top]..@row_starts[y - @top + 1]]
+}
+
+// Returns the row after the last that has photographs.
+pub spec fn PhotoMap.bottom(self) -> Int { @top + @row_starts.size - 1 }
+
+// Says whether a tile is part of a photograph.
+pub spec fn PhotoMap.has(self, x: Int, y: Int) -> Bool {
+  any span in @row(y) { span.left <= x < span.right }
+}
 
 pub fn PhotoMap.new() -> PhotoMap { PhotoMap {} }
 
 // Returns the spans in a row, from the pitch of each tile in it that's a photograph.
 pub fn spans_in(left: Int, right: Int, pitch_at: fn(Int) -> Pitch?) -> List<Span> {
+  claim are_in_order(result)
+
   var spans = List<Span>()
   for x in left..right {
+    invariant are_in_order(spans), every span in spans { span.right <= x }
+
     pitch = pitch_at(x) else continue
     if edit spans.last() is some(last) and last.right == x and last.pitch == pitch {
       last.right += 1
@@ -32,6 +69,8 @@ pub fn spans_in(left: Int, right: Int, pitch_at: fn(Int) -> Pitch?) -> List<Span
 
 // Adds row y, which has to be below the rows so far.
 pub fn PhotoMap.add_row(edit self, y: Int, spans: [Span]) {
+  proved require are_in_order(spans)
+
   if spans.is_empty() { return }
   if @spans.is_empty() { @top = y }
   @row_starts.grow_to(y - @top + 1, @spans.size)
@@ -42,15 +81,33 @@ pub fn PhotoMap.add_row(edit self, y: Int, spans: [Span]) {
 
 // Returns the part of a range of rows that may have photographs.
 pub fn PhotoMap.rows_within(self, top: Int, bottom: Int) -> (Int, Int) {
+  claim top <= result.0, result.1 <= bottom
+  claim every y in top..bottom { result.0 <= y < result.1 or @row(y).size == 0 }
+
   (max(top, @top), min(bottom, @top + @row_starts.size - 1))
 }
 
 // Returns the spans of row y that have some of the tiles from `left` up to `right`.
 pub fn PhotoMap.spans_within(self, y: Int, left: Int, right: Int) -> [Span] {
+  claim are_within(result, @row(y), left, right)
+
+  proof unfold @row(y)
   if not 0 <= y - @top < @row_starts.size - 1 { return @spans[..0] }
   row = @spans[@row_starts[y - @top]..@row_starts[y - @top + 1]]
   rest = row[row.partition_point(span => span.right <= left)..]
+  prove first_after(row, left) == row.size - rest.size
   rest[..rest.partition_point(span => span.left < right)]
+}
+
+pub spec fn are_within(spans: [Span], row: [Span], left: Int, right: Int) -> Bool {
+  from = first_after(row, left)
+  from + spans.size <= row.size and spans == row[from..from + spans.size] and every i, span in row {
+    (from <= i < from + spans.size) == (left < span.right and span.left < right)
+  }
+}
+
+pub spec fn first_after(row: [Span], x: Int) -> Int {
+  row.find_where(span => span.right > x) else row.size
 }
 
 pub fn PhotoMap.stored_bytes(self) -> Int { 8 * @row_starts.size + 12 * @spans.size }

@@ -145,6 +145,7 @@ fn Survey.photo_map(self, width: Int, height: Int) -> PhotoMap {
     }))
   })
 
+  prove every spans in rows { photo_map.are_in_order(spans) }
   var photos = PhotoMap.new()
   for i, spans in rows { photos.add_row(top + i, spans) }
   photos
