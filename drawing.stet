@@ -3,13 +3,49 @@
 // Smoothing reads the page beyond the band and the viewport, as far as it reaches, so it makes no
 // difference to a pixel where their edges fall.
 
+part proofs/mixing
+
 import ./coverage { Grid, Meter }
 import ./geometry { Scale, Side, Viewport }
+import ./ink { Reduced }
+import ./patch { max_shift }
 import ./photo_map { PhotoMap }
 import ./runs { Runs }
-import ./shares { Portion, Shares }
-import ./smoothing { Smoother, Window }
-import ./tone { Level, Leveler, solid }
+import ./shares { Columns, Portion, Shares, share_at }
+import ./smoothing { Smoother, Window, radius_at, smoothed_at }
+import ./tone { Level, Leveler, level_at, solid }
+
+// Returns the gray of pixel (x, y) of the reduced page. No viewport comes into it.
+pub spec fn gray_at(runs: Runs, photos: PhotoMap, scale: Scale, x: Int, y: Int) -> u8 {
+  opaque
+
+  is_on_page = 0 <= x * scale.source < runs.width * scale.output
+    and 0 <= y * scale.source < runs.height * scale.output
+  if is_on_page { mixed_at(photos, Reduced.of(runs.rows, scale), x, y) } else { 255 }
+}
+
+// A pixel is lifted as text, and then each photograph's share of it is smoothed instead.
+pub spec fn mixed_at(photos: PhotoMap, page: Reduced, x: Int, y: Int) -> u8 {
+  opaque
+
+  level = lifted_at(page, x, y) + change_at(photos, page, x, y, max_shift) / solid
+  tone.gray(u16(level.clamp(0, solid)))
+}
+
+pub spec fn lifted_at(page: Reduced, x: Int, y: Int) -> Int { tone.lift(level_at(page, x, y)) }
+
+// Returns how the photographs up to a pitch change a pixel from text.
+pub spec fn change_at(photos: PhotoMap, page: Reduced, x: Int, y: Int, pitch: Int) -> Int {
+  if pitch <= 0 { return 0 }
+  change_at(photos, page, x, y, pitch - 1)
+    + share_at(photos, page, pitch, x, y) * effect_at(page, x, y, pitch)
+}
+
+pub spec fn effect_at(page: Reduced, x: Int, y: Int, pitch: Int) -> Int {
+  opaque
+
+  smoothed_at(page, x, y, radius_at(pitch, page.source, page.output)) - lifted_at(page, x, y)
+}
 
 // What all the bands of a view share.
 type View {
@@ -20,54 +56,117 @@ type View {
   margin: Size,  // `grid` has this many more pixels than the view on each side.
   grid: Grid,
 }
-  claim @grid.width == @width + 2 * @margin,
-    @grid.page().source == @scale.source,
-    @grid.page().output == @scale.output
+  claim @grid.page().source == @scale.source, @grid.page().output == @scale.output
+  claim @grid.x == @left - @margin, @grid.width == @width + 2 * @margin
+  claim @margin == radius_at(@photos.largest_pitch, @scale.source, @scale.output)
 
 // Returns a view's grays, row by row.
 pub fn draw(runs: Runs, photos: PhotoMap, scale: Scale, viewport: Viewport) -> List<u8> {
+  claim result.size == viewport.width * viewport.height
+  claim every i, gray in result {
+    gray == gray_at(runs, photos, scale, viewport.column_of(i), viewport.row_of(i))
+  }
+
   var pixels = List.filled(viewport.width * viewport.height, u8(255))
   (left, top) = (max(viewport.x, 0), max(viewport.y, 0))
-  right = min(viewport.x + viewport.width, scale.reduce(runs.width))
-  bottom = min(viewport.y + viewport.height, scale.reduce(runs.height))
-  if left >= right or top >= bottom { return pixels }
-
-  margin = smoothing.radius_for(photos.largest_pitch, scale)
-  grid = Grid.new(runs, scale, left - margin, right - left + 2 * margin)
-  view = View { photos, scale, left, width: right - left, margin, grid }
-  stride = viewport.width
-
-  // Sixteen bands share out evenly, and a band measures its margins again, so it mustn't be thin.
-  band_height = max((bottom - top).ceil_div(16).clamp(32, 128), 4 * margin)
-  edit on_page = pixels[(top - viewport.y) * stride..(bottom - viewport.y) * stride]
-  on_page.parallel_chunks(band_height * stride, (start, edit band) => {
-    view.draw_band(top + start / stride, stride, left - viewport.x, edit band)
-  })
+  (page_width, page_height) = (scale.reduce(runs.width), scale.reduce(runs.height))
+  right = min(viewport.x + viewport.width, page_width)
+  bottom = min(viewport.y + viewport.height, page_height)
+  if left < right and top < bottom {
+    margin = smoothing.radius_for(photos.largest_pitch, scale)
+    grid = Grid.new(runs, scale, left - margin, right - left + 2 * margin)
+    view = View { photos, scale, left, width: right - left, margin, grid }
+    (first, end) = ((top - viewport.y) * viewport.width, (bottom - viewport.y) * viewport.width)
+    view.draw_rows(top, bottom - top, viewport.width, left - viewport.x, edit pixels[first..end])
+    prove every i, gray in pixels {
+      gray == gray_at(runs, photos, scale, viewport.column_of(i), viewport.row_of(i))
+    } by {
+      pixel_is_placed(runs, photos, scale, viewport, page_width, page_height, i)
+      pixel_is_in_rows(view, viewport, top, bottom, i)
+    }
+  } else {
+    prove every i, gray in pixels {
+      gray == gray_at(runs, photos, scale, viewport.column_of(i), viewport.row_of(i))
+    } by {
+      pixel_is_placed(runs, photos, scale, viewport, page_width, page_height, i)
+    }
+  }
 
   pixels
 }
 
-// Draws rows from `top` down. In each row of `out`, the view's pixels start at `indent`.
-fn View.draw_band(self, top: Int, out_stride: Size, indent: Size, edit out: [u8]) {
+// Draws `count` rows from `top` down. In each row of `out`, the view's pixels start at `indent`.
+fn View.draw_rows(self, top: Int, count: Size, stride: Side, indent: Size, edit out: [u8]) {
+  proved require stride > 0,
+    indent + @width <= stride,
+    out.size == count * stride,
+    every gray in out { gray == 255 }
+  claim every i, gray in out { gray == @gray_in_rows(top, stride, indent, i) }
+
+  // Sixteen bands share out evenly, and a band measures its margins again, so it mustn't be thin.
+  band_height = max(count.ceil_div(16).clamp(32, 128), 4 * @margin)
+  out.parallel_chunks(band_height * stride, (start, edit band) => {
+    invariant every i, gray in out {
+      gray == if i < start { @gray_in_rows(top, stride, indent, i) } else { 255 }
+    }
+
+    prove start % stride == 0 and band.size % stride == 0
+    @draw_band(top + start / stride, stride, indent, edit band)
+    prove every i, gray in band { gray == @gray_in_rows(top, stride, indent, start + i) } by {
+      band_is_in_rows(self, top, stride, indent, start, i)
+    }
+  })
+}
+
+// Draws some of those rows.
+fn View.draw_band(self, top: Int, out_stride: Side, indent: Size, edit out: [u8]) {
+  spec view = @columns()
+  spec is_paper = every gray in old out { gray == 255 }
+  proved require out_stride > 0, indent + @width <= out_stride, out.size % out_stride == 0
+  claim if is_paper {
+    every i, gray in out { gray == @gray_in_rows(top, out_stride, indent, i) }
+  }
+
   bottom = top + out.size / out_stride
   var shares = Shares.new(@photos, @scale, @left, @width, proof_only(@grid.page()))
-  reach = shares.largest_pitch(top, bottom).map(pitch => smoothing.radius_for(pitch, @scale)) else 0
+  largest = shares.largest_pitch(top, bottom)
+  reach = largest.map(pitch => smoothing.radius_for(pitch, @scale)) else 0
 
   leveler = Leveler.new(@grid.full_area())
   var meter = Meter.new(@grid, top - reach, bottom + reach)
   var window = Window.new(@width + 2 * @margin, reach, proof_only(@grid.page()), @grid.x)
   var mixer = Mixer.new(@width, @margin)
   for y in top - 2 * reach..bottom {
-    invariant meter.next == @grid.line(y + reach)
+    invariant meter.next == @grid.line(y + reach),
+      window.reach == reach,
+      mixer.is_ready(@width, @margin)
     invariant window.page == @grid.page(), window.x == @grid.x, window.width == @grid.width
+    invariant window.has_rows(max(y - reach, top - reach), y + reach), identical(shares.view, view)
+    invariant if reach > 0 {
+      y <= top or view.has_portions(shares.portions, y - 1)
+    } else {
+      shares.portions.size == 0
+    }
+
+    invariant not is_paper or @has_drawn(top, out_stride, indent, max(y - top, 0), out)
 
     window.add_row(y + reach, edit meter, leveler)
     if y < top { continue }
 
     if reach > 0 and (y == top or not shares.repeats_row_above(y)) { shares.measure(y) }
-    edit grays = out[(y - top) * out_stride + indent..][..@width]
-    shade(window.levels_of(y)[@margin..][..@width], edit grays, tone.lift)
-    mixer.add_photos(window, y, @scale, shares.portions, edit grays)
+    proof portions_are_in_reach(self, shares.portions, y, largest else 0, reach)
+    spec before = out
+    mixer.draw_row(
+      window,
+      y,
+      @scale,
+      shares.portions,
+      edit out[(y - top) * out_stride + indent..][..@width],
+      proof_only(view),
+    )
+    proof if is_paper {
+      row_is_drawn(self, top, out_stride, indent, y - top, before, out)
+    }
   }
 }
 
@@ -79,56 +178,146 @@ type Mixer {
 }
 
 fn Mixer.new(width: Size, margin: Size) -> Mixer {
+  claim result.is_ready(width, margin)
+
   Mixer { margin, smoother: Smoother.new(width + 2 * margin), changes: List.filled(width, i32(0)) }
 }
 
-// Redraws the pixels of row y that are over photographs.
-fn Mixer.add_photos(
+// Draws row y as text, and then redraws the pixels that are over photographs.
+fn Mixer.draw_row(
   edit self,
   window: Window,
   y: Int,
   scale: Scale,
   portions: [Portion],
   edit grays: [u8],
+  view: ProofOnly<Columns>,
 ) {
-  levels = window.levels_of(y)[@margin..]
-  var rest = portions
-  while rest is [first, ..] {
-    var count = 1
-    while count < rest.size
-        and rest[count].pitch == first.pitch
-        and rest[count].from == rest[count - 1].to {
-      count += 1
+  spec row = Row { view, y }
+  proved require @is_ready(view.width, @margin),
+    grays.size == view.width,
+    view.has_portions(portions, y)
+  proved require row.is_in(window, @margin, portions),
+    view.page.source == scale.source,
+    view.page.output == scale.output
+  claim @is_ready(view.width, old @margin), every x, gray in grays { gray == row.gray(x) }
+
+  prove window.has_row(y)
+  levels = window.levels_of(y)[@margin..][..grays.size]
+  prove row.has_levels(levels)
+  shade(levels, edit grays, tone.lift)
+  proof text_is_drawn(row, portions, levels, grays)
+
+  var done: Size = 0
+  while done < portions.size {
+    invariant done <= portions.size,
+      @margin == old @margin,
+      row.has_added(portions, done, @changes, grays)
+
+    // Portions that follow on from each other, with one pitch, are smoothed together.
+    first = portions[done]
+    var end = done + 1
+    while end < portions.size
+        and portions[end].pitch == first.pitch
+        and portions[end].from == portions[end - 1].to {
+      invariant done < end <= portions.size, follow_on(portions, done, end)
+
+      end += 1
     }
 
     radius = smoothing.radius_for(first.pitch, scale)
-    @smoother.smooth(window, @margin + first.from, y, rest[count - 1].to - first.from, radius)
-    for Portion { from, to, share, .. } in rest[..count] {
-      own = @smoother.smoothed[from - first.from..to - first.from]
-      if share == solid {
-        shade(own, edit grays[from..to], level => level)
-      } else {
-        add_changes(levels[from..to], own, share, edit @changes[from..to])
+    count = portions[end - 1].to - first.from
+    prove window.surrounds(@margin + first.from, y, count, radius)
+    @smoother.smooth(window, @margin + first.from, y, count, radius)
+    for i in done..end {
+      invariant row.has_added(portions, i, @changes, grays)
+
+      portion = portions[i]
+      own = @smoother.smoothed[portion.from - first.from..portion.to - first.from]
+      spec (had_changes, had_grays) = (@changes, grays)
+      add_portion(portion, levels, own, edit @changes, edit grays, proof_only(row))
+      proof portion_is_added(row, portions, i, had_changes, had_grays, @changes, grays)
+    }
+
+    done = end
+  }
+
+  mix_portions(portions, levels, @changes, edit grays, proof_only(row))
+  clear_changes(portions, edit @changes)
+  prove every x, change in @changes { change == 0 } by { change_needs_portion(row, portions, x) }
+}
+
+// Draws a portion that's all photograph, or else notes how it changes its pixels.
+inline fn add_portion(
+  portion: Portion,
+  levels: [Level],
+  smoothed: [Level],
+  edit changes: [i32],
+  edit grays: [u8],
+  row: ProofOnly<Row>,
+) {
+  proved require row.has_levels(levels),
+    every i, level in smoothed { level == row.smoothed(portion.pitch, portion.from + i) }
+  claim row.adds(portion, old changes, old grays, changes, grays)
+
+  Portion { from, to, share, .. } = portion
+  if share == solid {
+    shade(smoothed, edit grays[from..to], level => level)
+  } else {
+    add_changes(levels[from..to], smoothed, share, edit changes[from..to])
+    prove every x in from..to {
+      changes[x] == old changes[x] + share * row.effect(portion.pitch, x)
+    } by {
+      unfold effect_at(row.view.page, row.view.x + x, row.y, portion.pitch)
+    }
+  }
+}
+
+// Redraws the pixels that are only partly over a photograph.
+inline fn mix_portions(
+  portions: [Portion],
+  levels: [Level],
+  changes: [i32],
+  edit grays: [u8],
+  row: ProofOnly<Row>,
+) {
+  proved require row.view.has_portions(portions, row.y), row.has_levels(levels)
+  proved require row.has_added(portions, portions.size, changes, grays)
+  claim every x, gray in grays { gray == row.gray(x) }
+
+  for i, portion in portions {
+    invariant every x, gray in grays {
+      gray == row.gray(x) or (gray == old grays[x] and not is_mixed(portions[..i], x))
+    }
+
+    Portion { from, to, share, .. } = portion
+    if share < solid {
+      mix(levels[from..to], changes[from..to], edit grays[from..to])
+      prove every x in from..to { grays[x] == row.gray(x) } by {
+        part_is_mixed(row, portions, portion, x)
       }
     }
+  }
+}
 
-    rest = rest[count..]
+inline fn clear_changes(portions: [Portion], edit changes: [i32]) {
+  claim every x, change in changes {
+    change == 0 or (change == old changes[x] and not is_mixed(portions, x))
   }
 
-  for Portion { from, to, share, .. } in portions {
-    if share < solid {
-      mix(levels[from..to], @changes[from..to], edit grays[from..to])
+  for i, portion in portions {
+    invariant every x, change in changes {
+      change == 0 or (change == old changes[x] and not is_mixed(portions[..i], x))
     }
-  }
 
-  for Portion { from, to, share, .. } in portions {
-    if share < solid { @changes[from..to].fill(0) }
+    if portion.share < solid { changes[portion.from..portion.to].fill(0) }
   }
 }
 
 // Turns levels into grays, by way of a curve.
 simd fn shade(levels: [Level], edit out: [u8], curve: fn(Level) -> Level) {
   require levels.size == out.size
+  claim every x, gray in out { gray == tone.gray(curve(levels[x])) }
 
   if out.size < 64 {
     for x in 0..out.size { out[x] = tone.gray(curve(levels[x])) }
@@ -137,6 +326,8 @@ simd fn shade(levels: [Level], edit out: [u8], curve: fn(Level) -> Level) {
 
   // Whole vectors are quickest, so the last one overlaps the one before it.
   for group in 0..out.size.ceil_div(64) {
+    invariant every x in 0..min(64 * group, out.size) { out[x] == tone.gray(curve(levels[x])) }
+
     at = min(64 * group, out.size - 64)
     var grays = [u8(0); 64]
     for k in 0..64 { grays[k] = tone.gray(curve(levels[at + k])) }
@@ -147,6 +338,9 @@ simd fn shade(levels: [Level], edit out: [u8], curve: fn(Level) -> Level) {
 // Records how a photograph's share of each pixel changes it from what it would be as text.
 simd fn add_changes(levels: [Level], smoothed: [Level], share: Level, edit changes: [i32]) {
   require levels.size == changes.size, smoothed.size == changes.size
+  claim every x, change in changes {
+    change == old changes[x] + share * (Int(smoothed[x]) - tone.lift(levels[x]))
+  }
 
   for x in 0..changes.size {
     changes[x] += i32(share) * (i32(smoothed[x]) - i32(tone.lift(levels[x])))
@@ -155,6 +349,9 @@ simd fn add_changes(levels: [Level], smoothed: [Level], share: Level, edit chang
 
 simd fn mix(levels: [Level], changes: [i32], edit out: [u8]) {
   require levels.size == out.size, changes.size == out.size
+  claim every x, gray in out {
+    gray == tone.gray(u16((Int(tone.lift(levels[x])) + changes[x] / solid).clamp(0, solid)))
+  }
 
   for x in 0..out.size {
     // The shares of several pitches are rounded separately, and can add up to a little over a

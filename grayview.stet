@@ -140,6 +140,17 @@ pub data Picture { width: Side, height: Side, pixels: List<u8> }
 // Draws a view, with photographs smoothed and a contrast lift for everything else. A pixel's gray
 // depends only on the page, the scale and where it is on the reduced page.
 pub fn Page.draw(self, scale: Scale, viewport: Viewport) -> Picture {
+  claim result.width == viewport.width, result.height == viewport.height
+  claim result.pixels.size == viewport.width * viewport.height
+  claim every i, gray in result.pixels {
+    gray == @gray_at(scale, viewport.column_of(i), viewport.row_of(i))
+  }
+
   pixels = drawing.draw(@runs, @photos, scale, viewport)
   Picture { width: viewport.width, height: viewport.height, pixels }
+}
+
+// Returns the gray of pixel (x, y) of the reduced page.
+pub spec fn Page.gray_at(self, scale: Scale, x: Int, y: Int) -> u8 {
+  drawing.gray_at(@runs, @photos, scale, x, y)
 }

@@ -3,7 +3,7 @@
 part proofs/tents
 
 import ./coverage { Meter }
-import ./geometry { Scale }
+import ./geometry { Scale, Term }
 import ./ink { Reduced }
 import ./screens { Pitch }
 import ./tone { Level, Leveler, level_at, solid }
@@ -55,12 +55,33 @@ pub spec fn tent_across(page: Reduced, x: Int, y: Int, radius: Int, reach: Int) 
 // short and a diagonal screen's dots are further apart along a row.
 pub fn radius_for(pitch: Pitch, scale: Scale) -> Radius {
   claim (result + 1) * scale.source >= Int(pitch) * scale.output
+  claim result == radius_at(pitch, scale.source, scale.output)
 
+  proof unfold radius_at(pitch, scale.source, scale.output)
   span = (5 * Int(pitch) * scale.output).ceil_div(4 * scale.source)
 
   // Dots that are about a pixel apart beat against the pixels, in a moire that's coarser than they
   // are. Smaller ones leave a faint one.
   if span == 1 { 1 } else { max(span - 1, 2) }
+}
+
+// This is the radius that the claims on drawing mean.
+pub spec fn radius_at(pitch: Int, source: Term, output: Term) -> Radius {
+  opaque
+
+  span = (5 * pitch * output).ceil_div(4 * source)
+  if span <= 1 { 1 } else { (span - 1).clamp(2, max_radius) }
+}
+
+pub proof fn coarser_dots_are_smoothed_more(fine: Int, coarse: Int, source: Term, output: Term) {
+  require fine <= coarse
+
+  claim radius_at(fine, source, output) <= radius_at(coarse, source, output)
+
+  mul_monotonic(fine, coarse, output)
+  prove (5 * fine * output).ceil_div(4 * source) <= (5 * coarse * output).ceil_div(4 * source)
+  unfold radius_at(fine, source, output)
+  unfold radius_at(coarse, source, output)
 }
 
 // Loops go this many pixels at a time, and so may run over the end of a row, into its padding.

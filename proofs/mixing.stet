@@ -1,0 +1,463 @@
+// Why each pixel that's drawn has the gray that belongs to its place on the reduced page.
+
+part of drawing
+
+spec fn View.columns(self) -> Columns {
+  Columns { photos: @photos, page: @grid.page(), x: @left, width: @width }
+}
+
+// Returns the ith gray in rows that start at `top`, where there's paper beside the view.
+spec fn View.gray_in_rows(self, top: Int, stride: Int, indent: Int, i: Int) -> u8 {
+  opaque
+
+  (x, y) = (i % max(stride, 1) - indent, top + i / max(stride, 1))
+  if 0 <= x < @width { mixed_at(@photos, @grid.page(), @left + x, y) } else { 255 }
+}
+
+proof fn pixel_is_placed(
+  runs: Runs,
+  photos: PhotoMap,
+  scale: Scale,
+  viewport: Viewport,
+  width: Int,
+  height: Int,
+  i: Int,
+) {
+  require (width - 1) * scale.source < runs.width * scale.output <= width * scale.source
+  require (height - 1) * scale.source < runs.height * scale.output <= height * scale.source
+  require 0 <= i < viewport.width * viewport.height
+
+  spec x = viewport.column_of(i)
+  spec y = viewport.row_of(i)
+  claim 0 <= x - viewport.x < viewport.width, 0 <= y - viewport.y < viewport.height
+  claim gray_at(runs, photos, scale, x, y)
+    == if 0 <= x < width and 0 <= y < height {
+      mixed_at(photos, Reduced.of(runs.rows, scale), x, y)
+    } else {
+      255
+    }
+
+  unfold viewport.column_of(i)
+  unfold viewport.row_of(i)
+  unfold gray_at(runs, photos, scale, x, y)
+  prove (0 <= x < width) == (0 <= x * scale.source < runs.width * scale.output)
+  prove (0 <= y < height) == (0 <= y * scale.source < runs.height * scale.output)
+}
+
+proof fn pixel_is_in_rows(view: View, viewport: Viewport, top: Int, bottom: Int, i: Int) {
+  require 0 <= i, viewport.width > 0, viewport.y <= top
+
+  spec x = viewport.column_of(i)
+  spec y = viewport.row_of(i)
+  spec first = (top - viewport.y) * viewport.width
+  claim (first <= i < (bottom - viewport.y) * viewport.width) == (top <= y < bottom)
+  claim if top <= y {
+    view.gray_in_rows(top, viewport.width, view.left - viewport.x, i - first)
+      == if 0 <= x - view.left < view.width {
+        mixed_at(view.photos, view.grid.page(), x, y)
+      } else {
+        255
+      }
+  }
+
+  unfold viewport.column_of(i)
+  unfold viewport.row_of(i)
+  if top <= y {
+    index_splits(viewport.width, x - viewport.x, y - top, i - first)
+  }
+
+  unfold view.gray_in_rows(top, viewport.width, view.left - viewport.x, i - first)
+}
+
+proof fn index_splits(stride: Int, across: Int, down: Int, i: Int) {
+  require 0 <= across < stride, 0 <= down, i == down * stride + across
+
+  claim i / stride == down, i % stride == across
+}
+
+proof fn band_is_in_rows(view: View, top: Int, stride: Int, indent: Int, start: Int, i: Int) {
+  require stride > 0, start >= 0, start % stride == 0, i >= 0
+
+  claim view.gray_in_rows(top + start / stride, stride, indent, i)
+    == view.gray_in_rows(top, stride, indent, start + i)
+
+  index_splits(stride, i % stride, start / stride + i / stride, start + i)
+  unfold view.gray_in_rows(top + start / stride, stride, indent, i)
+  unfold view.gray_in_rows(top, stride, indent, start + i)
+}
+
+spec fn View.has_drawn(self, top: Int, stride: Int, indent: Int, count: Int, out: [u8]) -> Bool {
+  every i, gray in out {
+    gray == if i < count * stride { @gray_in_rows(top, stride, indent, i) } else { 255 }
+  }
+}
+
+proof fn row_is_drawn(
+  view: View,
+  top: Int,
+  stride: Int,
+  indent: Int,
+  count: Int,
+  before: [u8],
+  out: [u8],
+) {
+  spec row = Row { view: view.columns(), y: top + count }
+  spec first = count * stride + indent
+
+  require view.has_drawn(top, stride, indent, count, before),
+    0 <= count,
+    0 <= indent,
+    indent + view.width <= stride
+  require out.size == before.size
+  require every i, gray in out {
+    gray == if 0 <= i - first < view.width { row.gray(i - first) } else { before[i] }
+  }
+
+  claim view.has_drawn(top, stride, indent, count + 1, out)
+
+  prove every i in count * stride..(count + 1) * stride {
+    view.gray_in_rows(top, stride, indent, i)
+      == if 0 <= i - first < view.width { row.gray(i - first) } else { 255 }
+  } by {
+    index_splits(stride, i - count * stride, count, i)
+    unfold view.gray_in_rows(top, stride, indent, i)
+  }
+}
+
+spec fn Mixer.is_ready(self, width: Int, margin: Int) -> Bool {
+  @margin == margin and @changes.size == width and every change in @changes { change == 0 }
+}
+
+// A row of a view. Its pixels count from the view's left edge.
+spec data Row { view: Columns, y: Int }
+
+spec fn Row.gray(self, x: Int) -> u8 { mixed_at(@view.photos, @view.page, @view.x + x, @y) }
+
+spec fn Row.radius(self, pitch: Int) -> smoothing.Radius {
+  radius_at(pitch, @view.page.source, @view.page.output)
+}
+
+spec fn Row.smoothed(self, pitch: Int, x: Int) -> Level {
+  smoothed_at(@view.page, @view.x + x, @y, @radius(pitch))
+}
+
+spec fn Row.effect(self, pitch: Int, x: Int) -> Int {
+  effect_at(@view.page, @view.x + x, @y, pitch)
+}
+
+spec fn Row.has_levels(self, levels: [Level]) -> Bool {
+  levels.size == @view.width
+    and every x, level in levels { level == level_at(@view.page, @view.x + x, @y) }
+}
+
+// Says whether a window has all that it takes to smooth the row's portions.
+spec fn Row.is_in(self, window: Window, margin: Int, portions: [Portion]) -> Bool {
+  window.page == @view.page
+    and window.x == @view.x - margin
+    and window.width == @view.width + 2 * margin
+    and window.has_rows(@y - window.reach, @y + window.reach + 1)
+    and every portion in portions { @radius(portion.pitch) <= min(window.reach, margin) }
+}
+
+proof fn portions_are_in_reach(view: View, portions: [Portion], y: Int, largest: Int, reach: Int) {
+  spec row = Row { view: view.columns(), y }
+
+  require view.columns().has_none_above(largest, y), 0 <= largest <= view.photos.largest_pitch
+  require if largest == 0 {
+    portions.size == 0
+  } else {
+    reach == row.radius(largest) and view.columns().has_portions(portions, y)
+  }
+
+  claim view.columns().has_portions(portions, y)
+  claim every portion in portions { row.radius(portion.pitch) <= min(reach, view.margin) }
+
+  prove every portion in portions { row.radius(portion.pitch) <= min(reach, view.margin) } by {
+    prove view.columns().share(portion.pitch, portion.from, y) > 0
+    smoothing.coarser_dots_are_smoothed_more(
+      portion.pitch, largest, view.scale.source, view.scale.output,
+    )
+    smoothing.coarser_dots_are_smoothed_more(
+      largest, view.photos.largest_pitch, view.scale.source, view.scale.output,
+    )
+  }
+}
+
+spec fn follow_on(portions: [Portion], from: Int, to: Int) -> Bool {
+  0 <= from < to <= portions.size and every i in from..to {
+    portions[i].pitch == portions[from].pitch
+      and portions[from].from <= portions[i].from
+      and portions[i].to <= portions[to - 1].to
+  }
+}
+
+spec fn mixes(portion: Portion, x: Int) -> Bool {
+  portion.share < solid and portion.from <= x < portion.to
+}
+
+spec fn is_mixed(portions: [Portion], x: Int) -> Bool {
+  any portion in portions { mixes(portion, x) }
+}
+
+// Returns how the portions that are only partly photograph change a pixel.
+spec fn Row.change(self, portions: [Portion], x: Int) -> Int {
+  portions.sum(portion => if mixes(portion, x) {
+    portion.share * @effect(portion.pitch, x)
+  } else {
+    0
+  })
+}
+
+// Says whether the first few portions are drawn or noted. Any pixel that isn't right yet has a
+// portion still to come, or is waiting to be mixed.
+spec fn Row.has_added(self, portions: [Portion], count: Int, changes: [i32], grays: [u8]) -> Bool {
+  0 <= count <= portions.size
+    and changes.size == @view.width
+    and grays.size == @view.width
+    and (every x, change in changes { change == @change(portions[..count], x) })
+    and every x, gray in grays {
+      gray == @gray(x)
+        or is_mixed(portions, x)
+        or any i in count..portions.size { portions[i].from <= x < portions[i].to }
+    }
+}
+
+spec fn Row.adds(
+  self,
+  portion: Portion,
+  had_changes: [i32],
+  had_grays: [u8],
+  changes: [i32],
+  grays: [u8],
+) -> Bool {
+  changes.size == had_changes.size
+    and grays.size == had_grays.size
+    and (every x, change in changes {
+      change
+        == had_changes[x]
+          + if mixes(portion, x) { portion.share * @effect(portion.pitch, x) } else { 0 }
+    })
+    and every x, gray in grays {
+      gray
+        == if portion.share == solid and portion.from <= x < portion.to {
+          tone.gray(@smoothed(portion.pitch, x))
+        } else {
+          had_grays[x]
+        }
+    }
+}
+
+// With at most one pitch under a pixel, that's all that changes it.
+pub proof fn change_has_one_pitch(
+  photos: PhotoMap,
+  page: Reduced,
+  x: Int,
+  y: Int,
+  only: Int,
+  pitch: Int,
+) {
+  require every other in 1..pitch + 1 { other == only or share_at(photos, page, other, x, y) == 0 }
+  decreases max(pitch, 0)
+
+  claim change_at(photos, page, x, y, pitch)
+    == if 1 <= only <= pitch {
+      share_at(photos, page, only, x, y) * effect_at(page, x, y, only)
+    } else {
+      0
+    }
+
+  if pitch > 0 { change_has_one_pitch(photos, page, x, y, only, pitch - 1) }
+}
+
+pub proof fn text_is_lifted(photos: PhotoMap, page: Reduced, x: Int, y: Int) {
+  require every pitch in 1..max_shift + 1 { share_at(photos, page, pitch, x, y) == 0 }
+
+  claim mixed_at(photos, page, x, y) == tone.gray(tone.lift(level_at(page, x, y)))
+
+  change_has_one_pitch(photos, page, x, y, 0, max_shift)
+  unfold mixed_at(photos, page, x, y)
+}
+
+// A share that rounds to a whole pixel leaves too little for any other.
+proof fn whole_share_is_alone(
+  photos: PhotoMap,
+  page: Reduced,
+  x: Int,
+  y: Int,
+  pitch: Int,
+  other: Int,
+) {
+  require share_at(photos, page, pitch, x, y) == solid, other != pitch
+
+  claim share_at(photos, page, other, x, y) == 0
+
+  (own, rest) =
+    (shares.photo_area(photos, page, pitch, x, y), shares.photo_area(photos, page, other, x, y))
+  full_area = page.source * page.source
+  prove own + rest <= full_area by {
+    shares.areas_fit(photos, page, pitch, other, x, y, shares.end_row(page, y))
+    unfold shares.photo_area(photos, page, pitch, x, y)
+    unfold shares.photo_area(photos, page, other, x, y)
+  }
+
+  tone.product_is_near(own + rest, full_area)
+  tone.product_is_near(own, full_area)
+  tone.product_is_near(rest, full_area)
+  unfold share_at(photos, page, pitch, x, y)
+  unfold share_at(photos, page, other, x, y)
+  unfold tone.level_of(own, full_area)
+  unfold tone.level_of(rest, full_area)
+}
+
+pub proof fn photo_is_smoothed(photos: PhotoMap, page: Reduced, x: Int, y: Int, pitch: Int) {
+  require 1 <= pitch <= max_shift, share_at(photos, page, pitch, x, y) == solid
+
+  claim mixed_at(photos, page, x, y)
+    == tone.gray(smoothed_at(page, x, y, radius_at(pitch, page.source, page.output)))
+
+  prove every other in 1..max_shift + 1 {
+    other == pitch or share_at(photos, page, other, x, y) == 0
+  } by {
+    whole_share_is_alone(photos, page, x, y, pitch, other)
+  }
+
+  change_has_one_pitch(photos, page, x, y, pitch, max_shift)
+  unfold effect_at(page, x, y, pitch)
+  unfold mixed_at(photos, page, x, y)
+}
+
+proof fn text_is_drawn(row: Row, portions: [Portion], levels: [Level], grays: [u8]) {
+  require row.view.has_portions(portions, row.y), row.has_levels(levels), grays.size == levels.size
+  require every x, gray in grays { gray == tone.gray(tone.lift(levels[x])) }
+
+  claim every x, gray in grays {
+    gray == row.gray(x) or any i in 0..portions.size { portions[i].from <= x < portions[i].to }
+  }
+
+  prove every x, gray in grays {
+    gray == row.gray(x) or any i in 0..portions.size { portions[i].from <= x < portions[i].to }
+  } by {
+    prove every pitch in 1..max_shift + 1 { shares.share_in(portions, pitch, x) == 0 }
+    prove every pitch in 1..max_shift + 1 {
+      share_at(row.view.photos, row.view.page, pitch, row.view.x + x, row.y) == 0
+    }
+
+    text_is_lifted(row.view.photos, row.view.page, row.view.x + x, row.y)
+  }
+}
+
+proof fn portion_is_added(
+  row: Row,
+  portions: [Portion],
+  i: Int,
+  had_changes: [i32],
+  had_grays: [u8],
+  changes: [i32],
+  grays: [u8],
+) {
+  require row.view.are_true(portions, row.y),
+    0 <= i < portions.size,
+    row.has_added(portions, i, had_changes, had_grays)
+  require row.adds(portions[i], had_changes, had_grays, changes, grays)
+
+  claim row.has_added(portions, i + 1, changes, grays)
+
+  portion = portions[i]
+  prove portions[..i + 1] == portions[..i] + [portion]
+  prove every x, change in changes { change == row.change(portions[..i + 1], x) }
+  prove every x in portion.from..portion.to {
+    grays[x] == row.gray(x) or is_mixed(portions, x)
+  } by {
+    prove not mixes(portion, x) and portion.share == row.view.share(portion.pitch, x, row.y)
+    photo_is_smoothed(row.view.photos, row.view.page, row.view.x + x, row.y, portion.pitch)
+  }
+}
+
+proof fn change_needs_portion(row: Row, portions: [Portion], x: Int) {
+  claim row.change(portions, x) == 0 or is_mixed(portions, x)
+}
+
+// Returns how the portions up to a pitch change a pixel, taken a pitch at a time.
+spec fn Row.change_by_pitch(self, portions: [Portion], x: Int, pitch: Int) -> Int {
+  if pitch <= 0 { return 0 }
+  @change_by_pitch(portions, x, pitch - 1) + shares.share_in(portions, pitch, x) * @effect(pitch, x)
+}
+
+proof fn one_more_portion(row: Row, portions: [Portion], last: Portion, x: Int, pitch: Int) {
+  decreases max(pitch, 0)
+
+  claim row.change_by_pitch([], x, pitch) == 0
+  claim row.change_by_pitch(portions + [last], x, pitch)
+    == row.change_by_pitch(portions, x, pitch)
+      + if last.pitch <= pitch and last.from <= x < last.to {
+        last.share * row.effect(last.pitch, x)
+      } else {
+        0
+      }
+
+  if pitch > 0 {
+    one_more_portion(row, portions, last, x, pitch - 1)
+    prove shares.share_in(portions + [last], pitch, x)
+      == shares.share_in(portions, pitch, x)
+        + if last.pitch == pitch and last.from <= x < last.to { last.share } else { 0 }
+  }
+}
+
+proof fn change_goes_by_pitch(row: Row, portions: [Portion], x: Int) {
+  require every portion in portions { portion.share < solid or not portion.from <= x < portion.to }
+  decreases portions.size
+
+  claim row.change(portions, x) == row.change_by_pitch(portions, x, max_shift)
+
+  if portions.size == 0 {
+    one_more_portion(row, [], Portion { pitch: 1, from: 0, to: 0, share: 0 }, x, max_shift)
+  } else {
+    (rest, last) = (portions[..portions.size - 1], portions[portions.size - 1])
+    prove portions == rest + [last]
+    change_goes_by_pitch(row, rest, x)
+    one_more_portion(row, rest, last, x, max_shift)
+  }
+}
+
+proof fn change_is_by_shares(row: Row, portions: [Portion], x: Int, pitch: Int) {
+  require row.view.has_portions(portions, row.y), 0 <= x < row.view.width, 0 <= pitch <= max_shift
+  decreases pitch
+
+  claim row.change_by_pitch(portions, x, pitch)
+    == change_at(row.view.photos, row.view.page, row.view.x + x, row.y, pitch)
+
+  if pitch > 0 {
+    change_is_by_shares(row, portions, x, pitch - 1)
+    prove shares.share_in(portions, pitch, x) == row.view.share(pitch, x, row.y)
+  }
+}
+
+proof fn part_is_mixed(row: Row, portions: [Portion], portion: Portion, x: Int) {
+  require row.view.has_portions(portions, row.y), portions.has(portion), mixes(portion, x)
+
+  claim row.gray(x) == tone.gray(
+    u16(
+      (lifted_at(row.view.page, row.view.x + x, row.y) + row.change(portions, x) / solid).clamp(
+        0,
+        solid,
+      )
+    )
+  )
+
+  prove 0 <= x < row.view.width and 0 < row.view.share(portion.pitch, x, row.y) < solid
+  prove every other in portions { other.share < solid or not other.from <= x < other.to } by {
+    prove row.view.share(other.pitch, x, row.y) == solid
+    whole_share_is_alone(
+      row.view.photos,
+      row.view.page,
+      row.view.x + x,
+      row.y,
+      other.pitch,
+      portion.pitch,
+    )
+  }
+
+  change_goes_by_pitch(row, portions, x)
+  change_is_by_shares(row, portions, x, max_shift)
+  unfold mixed_at(row.view.photos, row.view.page, row.view.x + x, row.y)
+}
