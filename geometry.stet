@@ -39,12 +39,32 @@ pub fn Scale.new(source: Int, output: Int = 1) -> Scale fails ScaleError {
 // Returns a fraction that's within about one part in eight million of the ratio, as a zoom control
 // needs. A short decimal, such as 3.3, is kept exactly.
 pub fn Scale.near(ratio: F64) -> Scale fails ScaleError {
+  claim succeeds == (1.0 <= ratio <= F64(max_side))
+  claim if ratio > F64(max_side) { fails :too_many_digits }
+  claim if succeeds and ratio.to_int(1, max_side) is some(whole) {
+    whole * result.output <= result.source <= (whole + 1) * result.output
+  }
+
+  claim terminates
+
   if ratio.is_nan() or ratio < 1.0 { fail :not_a_reduction }
   if ratio > F64(max_side) { fail :too_many_digits }
 
   // This follows the ratio's continued fraction for as long as the terms fit.
   var (source, output) = (1, 0), (last_source, last_output) = (0, 1), rest = ratio
-  while rest.to_int(0, max_side) is some(whole) and whole * source + last_source <= max_side {
+  spec first = ratio.to_int(1, max_side) else 0
+  while rest.to_int(1, max_side) is some(whole) and whole * source + last_source <= max_side {
+    decreases 2 * max_side - source - last_source
+    invariant 1 <= source <= max_side, 0 <= last_source <= max_side, 0 <= output, 0 <= last_output
+    invariant if output == 0 {
+      source == 1 and last_source == 0 and last_output == 1 and identical(rest, ratio)
+    } else {
+      first * output <= source
+        and first * last_output <= last_source
+        and (source - first * output) + (last_source - first * last_output) <= output + last_output
+        and source - first * output <= output
+    }
+
     (source, last_source) = (whole * source + last_source, source)
     (output, last_output) = (whole * output + last_output, output)
     rest = 1.0 / (rest - F64(whole))

@@ -2,6 +2,8 @@
 
 pub module
 
+must terminate
+
 import ./coverage { Grid, Meter }
 import ./drawing
 import ./geometry

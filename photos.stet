@@ -101,6 +101,9 @@ fn follow(runs: Runs, screen: Screen, start: Spot, may_enter: fn(Spot) -> Bool) 
   var numbers = Map<Quad, Int>(), verdicts = List<List<Verdict>>()
   (columns, rows) = (runs.width.ceil_div(patch_side), runs.height.ceil_div(patch_side))
   while not front.is_empty() {
+    decreases count_unseen(seen, columns, rows) + front.size
+
+    spec most = count_unseen(seen, columns, rows)
     var unjudged = List<Quad>(), queue = List<(Spot, Int)>()
     for spot in front {
       next_number = numbers.size
@@ -112,15 +115,23 @@ fn follow(runs: Runs, screen: Screen, start: Spot, may_enter: fn(Spot) -> Bool) 
     verdicts.append(parallel.map(unjudged, quad => quad.judge(runs, screen)))
     front.clear()
     for (spot, number) in queue {
+      invariant count_unseen(seen, columns, rows) + front.size <= most
+
       verdict = verdicts[number][spot.place_in_quad()]
       region.judged.push((spot, verdict))
       if not verdict.is_inside_photo() { continue }
       region.inside.push(spot)
       for y in max(spot.y - 1, 0)..min(spot.y + 2, rows) {
+        invariant count_unseen(seen, columns, rows) + front.size <= most
+
         for x in max(spot.x - 1, 0)..min(spot.x + 2, columns) {
+          invariant count_unseen(seen, columns, rows) + front.size <= most
+
           next = Spot { x, y }
           if seen.has(next) or not may_enter(next) { continue }
+          spec had_seen = seen
           seen.add(next)
+          proof one_fewer_is_unseen(had_seen, seen, columns, rows, next)
           front.push(next)
         }
       }
@@ -128,6 +139,38 @@ fn follow(runs: Runs, screen: Screen, start: Spot, may_enter: fn(Spot) -> Bool) 
   }
 
   region
+}
+
+spec fn count_unseen(seen: Set<Spot>, columns: Size, rows: Size) -> Int {
+  opaque
+
+  claim result >= 0
+
+  range_list(0, columns * rows).sum(i => is_unseen(seen, columns, i))
+}
+
+// Returns 1 if the ith of the page's patches hasn't been seen, and else 0.
+spec fn is_unseen(seen: Set<Spot>, columns: Size, i: Int) -> Int {
+  Int(0 <= i < 1 << 62 and columns > 0 and not seen.has(Spot { x: i % columns, y: i / columns }))
+}
+
+proof fn one_fewer_is_unseen(
+  had_seen: Set<Spot>,
+  seen: Set<Spot>,
+  columns: Size,
+  rows: Size,
+  spot: Spot,
+) {
+  require 0 <= spot.x < columns <= 1 << 24, 0 <= spot.y < rows <= 1 << 24, not had_seen.has(spot)
+  require every each: Spot { seen.has(each) == (each == spot or had_seen.has(each)) }
+
+  claim count_unseen(seen, columns, rows) == count_unseen(had_seen, columns, rows) - 1
+
+  (all, at) = (range_list(0, columns * rows), spot.y * columns + spot.x)
+  prove at < columns * rows <= 1 << 48 and at / columns == spot.y and at % columns == spot.x
+  sum_differs_at(all, at, i => is_unseen(seen, columns, i), i => is_unseen(had_seen, columns, i))
+  unfold count_unseen(seen, columns, rows)
+  unfold count_unseen(had_seen, columns, rows)
 }
 
 // The limit on other textures keeps one photograph's screen from spreading through the next.

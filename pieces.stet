@@ -76,17 +76,27 @@ fn Survey.join_from(edit self, index: Size, start: Tile, gap: Gap) -> List<Part>
   radius = gap.ceil_div(tile_side)
   var piece: List<Part> = [@join(index, start)], done = 0
   while done < piece.size {
+    decreases @parted_total() + piece.size - done
+
+    spec most = @parted_total() + piece.size
     from = Part { ..piece[done], tiles: @leading_on(piece[done]) }
     done += 1
     spot = @patches[from.index].spot
-    for down in -1..=1 {
-      for across in -1..=1 {
+    for down in -1..2 {
+      invariant @parted_total() + piece.size <= most
+
+      for across in -1..2 {
+        invariant @parted_total() + piece.size <= most
+
         next = @index_of(Spot { x: spot.x + across, y: spot.y + down }) else continue
         if @patches[next].parted == 0 { continue }
         (left, top) = (-across * tiles_per_patch - radius, -down * tiles_per_patch - radius)
         side = tiles_per_patch + 2 * radius
         var untried = tiles.within(left, top, left + side, top + side)
         while each_of(untried & @patches[next].parted).first() is some(tile) {
+          decreases untried
+          invariant @parted_total() + piece.size <= most
+
           untried &= ~tiles.only(tile)
           if @reaches(from, @patches[next], tile, gap) { piece.push(@join(next, tile)) }
         }
@@ -119,15 +129,35 @@ fn Survey.reaches(self, from: Part, found: Findings, tile: Tile, gap: Gap) -> Bo
   })
 }
 
+// This falls whenever a tile is joined.
+spec fn Survey.parted_total(self) -> Int { @patches.sum(found => Int(found.parted)) }
+
 // Joins a tile, and those in its patch that are plainly tied to it.
 fn Survey.join(edit self, index: Size, tile: Tile) -> Part {
-  edit found = @patches[index]
-  var joined = u16(0), more = tiles.only(tile)
-  while more != 0 {
-    joined |= more
-    found.parted &= ~more
-    more = found.outlines.tied_to(more & found.fitting) & found.parted
+  claim if tiles.has(old @patches[index].parted, tile) {
+    @parted_total() < (old self).parted_total()
   }
 
+  spec before = @patches
+  joined = @patches[index].join(tile)
+  proof sum_with(before, index, @patches[index], found => Int(found.parted))
   Part { index, tiles: joined }
+}
+
+inline fn Findings.join(edit self, tile: Tile) -> Tiles {
+  claim if tiles.has(old @parted, tile) { @parted < old @parted }
+
+  var joined = u16(0), more = tiles.only(tile)
+  while more != 0 {
+    decreases @parted | more
+    invariant not tiles.has(old @parted, tile)
+      or @parted < old @parted
+      or (more == tiles.only(tile) and @parted == old @parted)
+
+    joined |= more
+    @parted &= ~more
+    more = @outlines.tied_to(more & @fitting) & @parted
+  }
+
+  joined
 }

@@ -14,6 +14,10 @@ pub type Tiles = u16
 
 pub fn only(tile: Tile) -> Tiles { u16(1) << tile }
 
+pub spec fn has(tiles: Tiles, tile: Int) -> Bool {
+  0 <= tile < tile_count and (tiles >> tile) & 1 == 1
+}
+
 pub inline fn tiles_where(is_included: fn(Tile) -> Bool) -> Tiles {
   masks.bitmask_x16(tile => is_included(tile))
 }
@@ -23,6 +27,11 @@ pub data Each { rest: Tiles }
 
 pub Each is Iterator {
   fn next(edit self) -> Tile? {
+    claim (result is none) == (old @rest == 0)
+    claim if result is some(tile) {
+      has(old @rest, tile) and @rest == old @rest & ~only(tile) and @rest < old @rest
+    }
+
     if @rest == 0 { return none }
     tile = @rest.trailing_zeros()
     @rest &= @rest - 1
