@@ -6,11 +6,11 @@
 import ./patch { Patch }
 import ./screens
 import ./tiles {
-  ByTile, Tile, TileRows, Tiles, tile_count, tile_side, tiles_per_patch, tiles_where,
+  ByTile, Tile, TileRows, Tiles, has, tile_count, tile_side, tiles_per_patch, tiles_where,
 }
 
 // Narrower paper never ends a photograph, however fine its screen is.
-const narrowest_gap = 16
+pub const narrowest_gap = 16
 
 // A width of bare paper. The pixels on either side of it are at least one more than that apart.
 pub type Gap = Int where it >= narrowest_gap
@@ -43,12 +43,74 @@ pub type Outlines {
   tied_across: Tiles,
   tied_down: Tiles,
 }
+  claim every tile in 0..tile_count {
+    (not has(@tied_across, tile) or (tile % tiles_per_patch < 3 and @are_close(tile, tile + 1)))
+      and (not has(@tied_down, tile) or (tile < 12 and @are_close(tile, tile + tiles_per_patch)))
+  }
+
+// Says whether two pixels are too close for a gap to come between them. The second one's tile is
+// some tiles across and down from the first's.
+pub spec fn are_near(first: u8, second: u8, across: Int, down: Int, gap: Int) -> Bool {
+  opaque
+
+  x = across * tile_side + Int(second) % tile_side - Int(first) % tile_side
+  y = down * tile_side + Int(second) / tile_side - Int(first) / tile_side
+  x * x + y * y < (gap + 1) * (gap + 1)
+}
+
+// Returns one of the four pixels that are kept of a tile.
+pub spec fn Outlines.point(self, tile: Int, i: Int) -> u8 {
+  if 0 <= tile < tile_count and 0 <= i < 4 { @points[i][tile] } else { 0 }
+}
+
+// Says the same of two tiles. The other one's patch is some patches across and down from this one.
+pub spec fn Outlines.touches(
+  self,
+  tile: Int,
+  others: Outlines,
+  other: Int,
+  across: Int,
+  down: Int,
+  gap: Int,
+) -> Bool {
+  opaque
+
+  x = across * tiles_per_patch + other % tiles_per_patch - tile % tiles_per_patch
+  y = down * tiles_per_patch + other / tiles_per_patch - tile / tiles_per_patch
+  any i in 0..4 {
+    any j in 0..4 { are_near(@point(tile, i), others.point(other, j), x, y, gap) }
+  }
+}
+
+// Says whether no gap, however narrow, comes between two of the patch's own tiles.
+spec fn Outlines.are_close(self, tile: Int, other: Int) -> Bool {
+  x = other % tiles_per_patch - tile % tiles_per_patch
+  y = other / tiles_per_patch - tile / tiles_per_patch
+  if y == 0 {
+    are_near(@point(tile, 3), @point(other, 2), x, y, narrowest_gap)
+  } else {
+    are_near(@point(tile, 1), @point(other, 0), x, y, narrowest_gap)
+  }
+}
 
 pub simd fn outlines(patch: Patch) -> Outlines { outlines_of(tiles.cut(patch.square())) }
 
 inline fn outlines_of(rows: TileRows) -> Outlines {
+  // Just the tiles with ink are inked, and each pixel that's kept of one really is ink.
+  claim every tile in 0..tile_count {
+    has(result.inked, tile) == has_ink_in(rows, tile, u16.max_value(), 0, tile_side)
+  }
+
+  claim every tile in 0..tile_count {
+    not has(result.inked, tile) or every i in 0..4 { is_ink(rows, tile, result.point(tile, i)) }
+  }
+
   var upper: ByTile = [0; tile_count], lower = copy upper
   for y in 0..tile_side / 2 {
+    invariant every i in 0..tile_count {
+      upper[i] == inked_columns(rows, i, 0, y) and lower[i] == inked_columns(rows, i, 8, 8 + y)
+    }
+
     for i in 0..tile_count { upper[i] |= rows[y][i] }
     for i in 0..tile_count { lower[i] |= rows[tile_side / 2 + y][i] }
   }
@@ -56,6 +118,15 @@ inline fn outlines_of(rows: TileRows) -> Outlines {
   var all = [u16.max_value(); tile_count], left = copy all, right = copy all
   for i in 0..tile_count { left[i] = lowest_bit(upper[i] | lower[i]) }
   for i in 0..tile_count { right[i] = highest_bit(upper[i] | lower[i]) }
+  prove every i in 0..tile_count {
+    (left[i] != 0) == has_ink_in(rows, i, all[i], 0, tile_side)
+      and (left[i] == 0
+        or (has_ink_in(rows, i, left[i], 0, tile_side)
+          and has_ink_in(rows, i, right[i], 0, tile_side)))
+  } by {
+    sides_have_ink(rows, i, upper[i], lower[i], left[i], right[i])
+  }
+
   points = [
     first_point(rows, all, is_from_top: true),
     first_point(rows, all, is_from_top: false),
@@ -82,9 +153,73 @@ inline fn outlines_of(rows: TileRows) -> Outlines {
   }
 }
 
-inline fn lowest_bit(bits: u16) -> u16 { bits & (0 -% bits) }
+spec fn is_ink(rows: TileRows, tile: Tile, point: u8) -> Bool {
+  has(rows[point / 16][tile], point % 16)
+}
+
+// Returns the columns that have ink in some of a tile's rows.
+spec fn inked_columns(rows: TileRows, tile: Tile, top: Int, bottom: Int) -> u16 {
+  decreases bottom - top
+
+  if 0 <= top < bottom <= tile_side {
+    inked_columns(rows, tile, top, bottom - 1) | rows[bottom - 1][tile]
+  } else {
+    0
+  }
+}
+
+spec fn has_ink_in(rows: TileRows, tile: Tile, columns: u16, top: Int, bottom: Int) -> Bool {
+  any y in max(top, 0)..min(bottom, tile_side) { rows[y][tile] & columns != 0 }
+}
+
+proof fn columns_have_ink(rows: TileRows, tile: Tile, columns: u16, top: Int, bottom: Int) {
+  require 0 <= top <= bottom <= tile_side
+  decreases bottom
+
+  claim (inked_columns(rows, tile, top, bottom) & columns != 0)
+    == has_ink_in(rows, tile, columns, top, bottom)
+
+  if top < bottom {
+    columns_have_ink(rows, tile, columns, top, bottom - 1)
+    either_has_bits(inked_columns(rows, tile, top, bottom - 1), rows[bottom - 1][tile], columns)
+  }
+}
+
+proof fn either_has_bits(a: u16, b: u16, bits: u16) {
+  claim ((a | b) & bits != 0) == (a & bits != 0 or b & bits != 0) by bits
+}
+
+proof fn tile_has_ink(rows: TileRows, tile: Tile, columns: u16) {
+  claim ((inked_columns(rows, tile, 0, 8) | inked_columns(rows, tile, 8, 16)) & columns != 0)
+    == has_ink_in(rows, tile, columns, 0, tile_side)
+
+  columns_have_ink(rows, tile, columns, 0, 8)
+  columns_have_ink(rows, tile, columns, 8, 16)
+  either_has_bits(inked_columns(rows, tile, 0, 8), inked_columns(rows, tile, 8, 16), columns)
+}
+
+proof fn sides_have_ink(rows: TileRows, tile: Tile, upper: u16, lower: u16, left: u16, right: u16) {
+  require upper == inked_columns(rows, tile, 0, 8), lower == inked_columns(rows, tile, 8, 16)
+  require left == lowest_bit(upper | lower), right == highest_bit(upper | lower)
+
+  claim (left != 0) == has_ink_in(rows, tile, u16.max_value(), 0, tile_side)
+  claim left == 0
+    or (has_ink_in(rows, tile, left, 0, tile_side) and has_ink_in(rows, tile, right, 0, tile_side))
+
+  tile_has_ink(rows, tile, u16.max_value())
+  tile_has_ink(rows, tile, left)
+  tile_has_ink(rows, tile, right)
+}
+
+inline fn lowest_bit(bits: u16) -> u16 {
+  claim (result != 0) == (bits != 0), (bits & result != 0) == (bits != 0) by bits
+
+  bits & (0 -% bits)
+}
 
 inline fn highest_bit(bits: u16) -> u16 {
+  claim (bits & result != 0) == (bits != 0) by bits
+
   var spread = bits | (bits >> 1)
   spread |= spread >> 2
   spread |= spread >> 4
@@ -94,8 +229,20 @@ inline fn highest_bit(bits: u16) -> u16 {
 
 // Returns each tile's leftmost pixel in the first or the last row that has ink in some columns.
 inline fn first_point(rows: TileRows, columns: ByTile, is_from_top: Bool) -> [u8; tile_count] {
+  claim every i in 0..tile_count {
+    not has_ink_in(rows, i, columns[i], 0, tile_side) or is_ink(rows, i, result[i])
+  }
+
   var found: ByTile = [1; tile_count], found_y: ByTile = [0; tile_count]
   for step in 0..tile_side {
+    invariant every i in 0..tile_count {
+      top = if is_from_top { tile_side - step } else { 0 }
+      found[i] != 0
+        and found_y[i] < tile_side
+        and (not has_ink_in(rows, i, columns[i], top, top + step)
+          or found[i] == rows[found_y[i]][i] & columns[i])
+    }
+
     y = if is_from_top { tile_side - 1 - step } else { step }
     for i in 0..tile_count {
       ink = rows[y][i] & columns[i]
@@ -106,6 +253,11 @@ inline fn first_point(rows: TileRows, columns: ByTile, is_from_top: Bool) -> [u8
 
   var numbers = [u8(0); tile_count]
   for i in 0..tile_count {
+    invariant every j in 0..i {
+      not has_ink_in(rows, j, columns[j], 0, tile_side) or is_ink(rows, j, numbers[j])
+    }
+
+    proof leftmost_is_ink(rows[found_y[i]][i], columns[i])
     numbers[i] = u8(found_y[i] * tile_side + u16(leftmost(found[i])))
   }
 
@@ -119,6 +271,11 @@ inline fn facing<next>(
   across: Int,
   down: Int,
 ) -> Tiles {
+  claim every i in 0..tile_count {
+    has(result, i)
+      == are_near(points[i], others[(i + next) % tile_count], across, down, narrowest_gap)
+  }
+
   var moved = [u8(0); tile_count]
   for i in 0..tile_count { moved[i] = others[(i + next) % tile_count] }
   tiles_where(
@@ -133,15 +290,93 @@ inline fn facing<next>(
 
 // Returns the outline of a tile that has ink.
 pub fn Outlines.of(self, tile: Tile) -> Outline {
+  claim every i in 0..4 { result.point(i) == @point(tile, i) }
+
   var points = [Point { number: 0 }; 4]
   for i in 0..4 { points[i].number = @points[i][tile] }
   Outline { points, split: @splits[tile] }
 }
 
+pub spec fn Outline.point(self, i: Int) -> u8 {
+  if 0 <= i < 4 { @points[i].number } else { 0 }
+}
+
 // Returns some of the neighbors that no gap can part from these tiles.
 pub fn Outlines.tied_to(self, from: Tiles) -> Tiles {
+  claim every tile in 0..tile_count { not has(result, tile) or @is_reached(from, tile) } by {
+    tied_tile_is_reached(self, from, tile)
+  }
+
   across = ((from & @tied_across) <<% 1) | ((from >> 1) & @tied_across)
   across | ((from & @tied_down) <<% tiles_per_patch) | ((from >> tiles_per_patch) & @tied_down)
+}
+
+// Says whether no gap, however narrow, comes between a tile and one of some others in its patch.
+pub spec fn Outlines.is_reached(self, from: Tiles, tile: Int) -> Bool {
+  any source in 0..tile_count {
+    has(from, source) and @touches(source, self, tile, 0, 0, narrowest_gap)
+  }
+}
+
+proof fn close_tiles_touch(outlines: Outlines, tile: Int, other: Int) {
+  require outlines.are_close(tile, other)
+
+  claim outlines.touches(tile, outlines, other, 0, 0, narrowest_gap),
+    outlines.touches(other, outlines, tile, 0, 0, narrowest_gap)
+
+  (x, y) = (
+    other % tiles_per_patch - tile % tiles_per_patch,
+    other / tiles_per_patch - tile / tiles_per_patch,
+  )
+  (i, j) = if y == 0 { (3, 2) } else { (1, 0) }
+  unfold are_near(outlines.point(tile, i), outlines.point(other, j), x, y, narrowest_gap)
+  prove are_near(outlines.point(tile, i), outlines.point(other, j), x, y, narrowest_gap)
+  prove are_near(outlines.point(other, j), outlines.point(tile, i), -x, -y, narrowest_gap)
+}
+
+proof fn tied_tile_is_reached(outlines: Outlines, from: Tiles, tile: Tile) {
+  spec across = outlines.tied_across
+  spec down = outlines.tied_down
+  spec tied =
+    ((from & across) <<% 1) | ((from >> 1) & across) | ((from & down) <<% 4) | ((from >> 4) & down)
+  claim not has(tied, tile) or outlines.is_reached(from, tile)
+
+  prove has(tied, tile)
+      == ((has(from, tile - 1) and has(across, tile - 1))
+        or (has(from, tile + 1) and has(across, tile))
+        or (has(from, tile - 4) and has(down, tile - 4))
+        or (has(from, tile + 4) and has(down, tile))) by {
+    cases tile
+  }
+
+  if has(across, tile - 1) { close_tiles_touch(outlines, tile - 1, tile) }
+  if has(across, tile) { close_tiles_touch(outlines, tile, tile + 1) }
+  if has(down, tile - 4) { close_tiles_touch(outlines, tile - 4, tile) }
+  if has(down, tile) { close_tiles_touch(outlines, tile, tile + 4) }
+}
+
+// What's too close for one gap is too close for a wider one.
+pub proof fn touching_widens(outlines: Outlines, tile: Int, other: Int, gap: Gap) {
+  require outlines.touches(tile, outlines, other, 0, 0, narrowest_gap)
+
+  claim outlines.touches(tile, outlines, other, 0, 0, gap)
+
+  (x, y) = (
+    other % tiles_per_patch - tile % tiles_per_patch,
+    other / tiles_per_patch - tile / tiles_per_patch,
+  )
+  prove (gap + 1) * (gap + 1) >= 17 * 17
+  unfold outlines.touches(tile, outlines, other, 0, 0, narrowest_gap)
+  prove every i in 0..4 {
+    every j in 0..4 {
+      not are_near(outlines.point(tile, i), outlines.point(other, j), x, y, narrowest_gap)
+        or are_near(outlines.point(tile, i), outlines.point(other, j), x, y, gap)
+    }
+  }
+}
+
+proof fn leftmost_is_ink(row: u16, columns: u16) {
+  claim row & columns == 0 or has(row, (row & columns).trailing_zeros()) by bits
 }
 
 fn leftmost(row: u16) -> Int { row.trailing_zeros() }
@@ -175,10 +410,17 @@ pub fn Outline.is_whole(self, gap: Gap) -> Bool { @split <= gap }
 // Says whether this ink is known to be less than a gap from that of a tile, which is some tiles
 // across and down from it.
 pub fn Outline.is_near(self, other: Outline, across: Int, down: Int, gap: Gap) -> Bool {
+  claim result == any i in 0..4 {
+    any j in 0..4 { are_near(@point(i), other.point(j), across, down, gap) }
+  }
+
   @points.any(a => other.points.any(b => a.is_near(b, across, down, gap)))
 }
 
 inline fn Point.is_near(self, other: Point, across: Int, down: Int, gap: Gap) -> Bool {
+  claim result == are_near(@number, other.number, across, down, gap)
+
+  proof unfold are_near(@number, other.number, across, down, gap)
   (x, y) = (across * tile_side + other.x() - @x(), down * tile_side + other.y() - @y())
   x * x + y * y < (gap + 1) * (gap + 1)
 }

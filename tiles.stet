@@ -19,6 +19,8 @@ pub spec fn has(tiles: Tiles, tile: Int) -> Bool {
 }
 
 pub inline fn tiles_where(is_included: fn(Tile) -> Bool) -> Tiles {
+  claim every tile in 0..tile_count { has(result, tile) == is_included(tile) }
+
   masks.bitmask_x16(tile => is_included(tile))
 }
 
