@@ -4,7 +4,7 @@
 // searched, and each screen that's found is followed outward to its photograph's edges. What
 // it overshoots, beyond a gap of bare paper, is then parted from it (pieces.stet).
 
-part pieces, survey
+part pieces, survey, proofs/parting
 
 import parallel
 import ./gaps { Gap, Outlines }
@@ -12,7 +12,7 @@ import ./patch { Patch, Strip, margin, max_shift, patch_side, row_count }
 import ./photo_map { PhotoMap }
 import ./runs { Runs, block_side }
 import ./screens { Pitch, Screen, Textures }
-import ./tiles { Tile, Tiles, each_of, tile_count, tile_side, tiles_per_patch }
+import ./tiles { Tile, Tiles, each_of, has, tile_count, tile_side, tiles_per_patch }
 
 // A patch's position, counted in patches.
 data Spot { x: Int, y: Int }

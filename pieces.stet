@@ -51,7 +51,10 @@ fn Survey.try_piece(edit self, runs: Runs, spot: Spot, is_seed: Bool) {
   piece = @join_from(index, start, gap)
   if is_dotted and piece.sum(part => @dots_in(part)) >= fewest_patches * tile_count { return }
   if is_seed and @is_found_alone(runs, Screen.of(patch, pitch), spot, piece) { return }
-  for part in piece { @patches[part.index].parted |= part.tiles }
+  for part in piece {
+    edit rejected = @patches[part.index]
+    rejected.parted |= part.tiles & rejected.outlines.inked
+  }
 }
 
 fn Survey.dots_in(self, part: Part) -> Int { (@patches[part.index].dots & part.tiles).count_ones() }
@@ -72,21 +75,33 @@ fn Survey.is_found_alone(self, runs: Runs, screen: Screen, seed: Spot, piece: [P
 
 // Joins a tile and the rest of its piece, and returns them.
 fn Survey.join_from(edit self, index: Size, start: Tile, gap: Gap) -> List<Part> {
+  // Take any tiles that a gap parts from all the others. If it starts outside them, none is joined.
+  claim every beyond: List<Tiles> {
+    if is_beyond_gap(old @patches, beyond, gap)
+        and starts_outside(old @patches, beyond, index, start) {
+      stay_parted(old @patches, @patches, beyond)
+    }
+  }
+
   // A gap is less than a patch wide, so a tile only reaches into the patches next to its own.
   radius = gap.ceil_div(tile_side)
+  spec origin = Origin { patches: @patches, index, start, gap }
   var piece: List<Part> = [@join(index, start)], done = 0
+  proof piece_is_started(origin, @patches, piece[0])
   while done < piece.size {
     decreases @parted_total() + piece.size - done
+    invariant origin.led_to(@patches, piece)
 
     spec most = @parted_total() + piece.size
     from = Part { ..piece[done], tiles: @leading_on(piece[done]) }
+    prove origin.is_joined_to(from) by { part_is_joined(origin, piece[done], from) }
     done += 1
     spot = @patches[from.index].spot
     for down in -1..2 {
-      invariant @parted_total() + piece.size <= most
+      invariant @parted_total() + piece.size <= most, origin.led_to(@patches, piece)
 
       for across in -1..2 {
-        invariant @parted_total() + piece.size <= most
+        invariant @parted_total() + piece.size <= most, origin.led_to(@patches, piece)
 
         next = @index_of(Spot { x: spot.x + across, y: spot.y + down }) else continue
         if @patches[next].parted == 0 { continue }
@@ -95,24 +110,84 @@ fn Survey.join_from(edit self, index: Size, start: Tile, gap: Gap) -> List<Part>
         var untried = tiles.within(left, top, left + side, top + side)
         while each_of(untried & @patches[next].parted).first() is some(tile) {
           decreases untried
-          invariant @parted_total() + piece.size <= most
+          invariant @parted_total() + piece.size <= most, origin.led_to(@patches, piece)
 
+          prove has(@patches[next].parted, tile)
           untried &= ~tiles.only(tile)
-          if @reaches(from, @patches[next], tile, gap) { piece.push(@join(next, tile)) }
+          if not @reaches(from, @patches[next], tile, gap) { continue }
+          spec before = @patches
+          part = @join(next, tile)
+          proof piece_grows(origin, before, @patches, piece, from, tile, part)
+          piece.push(part)
         }
       }
     }
   }
 
+  proof unfold origin.has_kept(@patches)
   piece
+}
+
+// Says whether a gap parts some tiles from all the others that have ink. `beyond` has those tiles,
+// for each patch.
+spec fn is_beyond_gap(patches: [Findings], beyond: [Tiles], gap: Int) -> Bool {
+  opaque
+
+  beyond.size == patches.size and every a, own in patches {
+    every b, other in patches { are_apart(own, ~beyond[a], other, beyond[b], gap) }
+  }
+}
+
+spec fn are_apart(
+  own: Findings,
+  own_tiles: Tiles,
+  other: Findings,
+  other_tiles: Tiles,
+  gap: Int,
+) -> Bool {
+  opaque
+
+  every source in 0..tile_count {
+    every tile in 0..tile_count {
+      not (has(own_tiles & own.outlines.inked, source)
+        and has(other_tiles & other.outlines.inked, tile)
+        and own.touches(source, other, tile, gap))
+    }
+  }
+}
+
+spec fn Findings.touches(self, source: Int, other: Findings, tile: Int, gap: Int) -> Bool {
+  @outlines.touches(
+    source,
+    other.outlines,
+    tile,
+    other.spot.x - @spot.x,
+    other.spot.y - @spot.y,
+    gap,
+  )
+}
+
+spec fn starts_outside(patches: [Findings], beyond: [Tiles], index: Int, start: Int) -> Bool {
+  0 <= index < min(patches.size, beyond.size)
+    and has(patches[index].outlines.inked & ~beyond[index], start)
+}
+
+spec fn stay_parted(before: [Findings], patches: [Findings], beyond: [Tiles]) -> Bool {
+  before.size == beyond.size
+    and patches.size == beyond.size
+    and every i, tiles in beyond { before[i].parted & tiles == patches[i].parted & tiles }
 }
 
 // Returns the tiles that a piece goes on from. It goes through a photograph's details, but not
 // along a rule or a line of print.
 fn Survey.leading_on(self, part: Part) -> Tiles {
+  claim result & ~part.tiles == 0
+
   found = @patches[part.index]
   var leading = part.tiles & found.fitting
   for tile in each_of(part.tiles & ~found.fitting) {
+    invariant leading & ~part.tiles == 0, _rest.rest & ~part.tiles == 0
+
     if @dots_near(found.spot.place_of(tile), 1).0 >= 3 { leading |= tiles.only(tile) }
   }
 
@@ -121,12 +196,24 @@ fn Survey.leading_on(self, part: Part) -> Tiles {
 
 // Says whether no gap comes between a part's ink and all of a tile's.
 fn Survey.reaches(self, from: Part, found: Findings, tile: Tile, gap: Gap) -> Bool {
+  claim from.index < @patches.size
+  claim not result or any source in 0..tile_count {
+    has(from.tiles, source) and @patches[from.index].touches(source, found, tile, gap)
+  }
+
   (own, other, to) = (@patches[from.index], found.outlines.of(tile), found.spot.place_of(tile))
-  near = from.tiles & own.spot.tiles_around(to, gap.ceil_div(tile_side))
-  other.is_whole(gap) and each_of(near).any(source => {
+  if not other.is_whole(gap) { return false }
+  for source in each_of(from.tiles & own.spot.tiles_around(to, gap.ceil_div(tile_side))) {
+    invariant _rest.rest & ~from.tiles == 0
+
     place = own.spot.place_of(source)
-    own.outlines.of(source).is_near(other, to.x - place.x, to.y - place.y, gap)
-  })
+    if own.outlines.of(source).is_near(other, to.x - place.x, to.y - place.y, gap) {
+      prove has(from.tiles, source) and own.touches(source, found, tile, gap)
+      return true
+    }
+  }
+
+  false
 }
 
 // This falls whenever a tile is joined.
@@ -134,6 +221,7 @@ spec fn Survey.parted_total(self) -> Int { @patches.sum(found => Int(found.parte
 
 // Joins a tile, and those in its patch that are plainly tied to it.
 fn Survey.join(edit self, index: Size, tile: Tile) -> Part {
+  claim result.index == index, is_joined(old @patches, @patches, result, tile)
   claim if tiles.has(old @patches[index].parted, tile) {
     @parted_total() < (old self).parted_total()
   }
@@ -145,18 +233,31 @@ fn Survey.join(edit self, index: Size, tile: Tile) -> Part {
 }
 
 inline fn Findings.join(edit self, tile: Tile) -> Tiles {
+  claim @has_joined(old self, result, tile)
   claim if tiles.has(old @parted, tile) { @parted < old @parted }
 
   var joined = u16(0), more = tiles.only(tile)
+  proof tile_is_tied(self, tile)
   while more != 0 {
     decreases @parted | more
     invariant not tiles.has(old @parted, tile)
       or @parted < old @parted
       or (more == tiles.only(tile) and @parted == old @parted)
+    invariant @has_joined(old self, joined, tile), (old self).is_tied(tile, more)
 
+    proof more_are_joined(old self, tile, joined, more)
+    spec had = more
     joined |= more
     @parted &= ~more
     more = @outlines.tied_to(more & @fitting) & @parted
+    proof tied_tiles_follow(
+      old self,
+      tile,
+      had,
+      had & @fitting,
+      @outlines.tied_to(had & @fitting),
+      more,
+    )
   }
 
   joined

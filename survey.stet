@@ -2,7 +2,7 @@
 
 part of photos
 
-data Findings {
+type Findings {
   spot: Spot,
   outlines: Outlines,
   parted: Tiles,  // They have ink that may not be a photograph's, so they're drawn as text.
@@ -11,6 +11,7 @@ data Findings {
   pitches: [Pitch; tile_count] = [1; tile_count],
   is_claimed: Bool = false,  // It's inside a photograph.
 }
+  claim @parted & ~@outlines.inked == 0
 
 type Survey {
   patches: List<Findings> = [],
