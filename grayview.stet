@@ -2,16 +2,21 @@
 
 pub module
 
+part rules
+
 must terminate
 
 import ./coverage { Grid, Meter }
 import ./drawing
 import ./geometry
 import ./ink { Reduced, Rows }
+import ./patch
 import ./photo_map { PhotoMap }
 import ./photos
 import ./runs { Loader, Runs }
+import ./shares
 import ./tiles { tile_side }
+import ./tone
 
 pub const max_side = geometry.max_side
 
@@ -58,6 +63,7 @@ pub fn PageBuilder.finish(take self) -> Page {
 
 // A scanned page. It never changes, so any number of views can be drawn from it at once.
 pub type Page { runs: Runs, photos: PhotoMap }
+  claim @photos.fits(@runs.width.ceil_div(tile_side), @runs.height.ceil_div(tile_side))
 
 // Returns the rows that it was built from.
 pub spec fn Page.rows(self) -> Rows { @runs.rows }
@@ -81,6 +87,11 @@ pub fn Page.is_photo(self, x: Int, y: Int) -> Bool {
 
 // Returns the smallest viewport that shows the whole page at a scale.
 pub fn Page.bounds(self, scale: Scale) -> Viewport {
+  claim result.x == 0,
+    result.y == 0,
+    result.width == scale.reduce(@width()),
+    result.height == scale.reduce(@height())
+
   Viewport { width: scale.reduce(@width()), height: scale.reduce(@height()) }
 }
 

@@ -46,15 +46,32 @@ pub spec fn PhotoMap.has(self, x: Int, y: Int) -> Bool {
   any span in @row(y) { span.left <= x < span.right }
 }
 
-pub fn PhotoMap.new() -> PhotoMap { PhotoMap {} }
+// Says whether all its tiles are on a page that's so many tiles wide and tall.
+pub spec fn PhotoMap.fits(self, width: Int, height: Int) -> Bool {
+  every y: Int {
+    every span in @row(y) { span.right <= width and 0 <= y < height }
+  }
+}
+
+pub fn PhotoMap.new() -> PhotoMap {
+  claim result.bottom() == 0, every y: Int { result.row(y).size == 0 }
+
+  PhotoMap {}
+}
 
 // Returns the spans in a row, from the pitch of each tile in it that's a photograph.
 pub fn spans_in(left: Int, right: Int, pitch_at: fn(Int) -> Pitch?) -> List<Span> {
-  claim are_in_order(result)
+  claim are_in_order(result), every span in result { span.right <= right }
+  claim every span in result {
+    every x in span.left..span.right { pitch_at(x) == span.pitch }
+  }
 
   var spans = List<Span>()
   for x in left..right {
-    invariant are_in_order(spans), every span in spans { span.right <= x }
+    invariant are_in_order(spans), every span in spans { span.right <= x and span.right <= right }
+    invariant every span in spans {
+      every each in span.left..span.right { pitch_at(each) == span.pitch }
+    }
 
     pitch = pitch_at(x) else continue
     if edit spans.last() is some(last) and last.right == x and last.pitch == pitch {
@@ -69,7 +86,11 @@ pub fn spans_in(left: Int, right: Int, pitch_at: fn(Int) -> Pitch?) -> List<Span
 
 // Adds row y, which has to be below the rows so far.
 pub fn PhotoMap.add_row(edit self, y: Int, spans: [Span]) {
-  proved require are_in_order(spans)
+  proved require are_in_order(spans), y >= @bottom()
+  claim @bottom() <= y + 1,
+    every row: Int {
+      @row(row) == if row == y { spans } else { (old self).row(row) }
+    }
 
   if spans.is_empty() { return }
   if @spans.is_empty() { @top = y }
@@ -77,6 +98,12 @@ pub fn PhotoMap.add_row(edit self, y: Int, spans: [Span]) {
   @spans.extend(spans)
   @row_starts.push(@spans.size)
   for span in spans { @largest_pitch = max(@largest_pitch, span.pitch) }
+  prove every row: Int {
+    @row(row) == if row == y { spans } else { (old self).row(row) }
+  } by {
+    unfold @row(row)
+    unfold (old self).row(row)
+  }
 }
 
 // Returns the part of a range of rows that may have photographs.

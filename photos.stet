@@ -9,7 +9,7 @@ part pieces, survey, proofs/parting
 import parallel
 import ./gaps { Gap, Outlines }
 import ./patch { Patch, Strip, margin, max_shift, patch_side, row_count }
-import ./photo_map { PhotoMap }
+import ./photo_map { PhotoMap, Span }
 import ./runs { Runs, block_side }
 import ./screens { Pitch, Screen, Textures }
 import ./tiles { Tile, Tiles, each_of, has, tile_count, tile_side, tiles_per_patch }
@@ -30,6 +30,8 @@ const fewest_patches = 4
 const fewest_dots = 6
 
 pub fn find(runs: Runs) -> PhotoMap {
+  claim result.fits(runs.width.ceil_div(tile_side), runs.height.ceil_div(tile_side))
+
   seeds = parallel.filled_by(runs.tiers.size, tier => search_tier(runs, tier)).flatten()
   var survey = Survey {}, judged = List<Spot>()
   for (spot, pitch) in seeds {

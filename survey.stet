@@ -100,6 +100,8 @@ fn Survey.dots_near(self, place: Place, radius: Int) -> (Int, Pitch) {
 // Decides whether a tile is part of a photograph. One tile can mislead, so its neighbors have a
 // say.
 inline fn Survey.photo_pitch(self, place: Place) -> Pitch? {
+  claim if @has_no_parted_dots() and @is_parted(place) { result is none }
+
   found = try @at(place.spot())
 
   // Most patches in a photograph are all dots, which gives each tile enough neighbors.
@@ -111,6 +113,8 @@ inline fn Survey.photo_pitch(self, place: Place) -> Pitch? {
 }
 
 fn Survey.pitch_by_neighbors(self, found: Findings, place: Place) -> Pitch? {
+  claim if found.parted & tiles.only(place.tile()) != 0 { result is none }
+
   tile = tiles.only(place.tile())
   if found.parted & tile != 0 { return none }
   (near, near_pitch) = @dots_near(place, 1)
@@ -135,19 +139,53 @@ fn Survey.pitch_by_neighbors(self, found: Findings, place: Place) -> Pitch? {
   if around >= 14 { pitch } else { none }
 }
 
-fn Survey.photo_map(self, width: Int, height: Int) -> PhotoMap {
-  top = (@rows.find_where(row => not row.is_empty()) else return PhotoMap.new()) * tiles_per_patch
-  rows = parallel.filled_by(min(@rows.size * tiles_per_patch, height) - top, i => {
-    row = @rows[(top + i) / tiles_per_patch]
-    left = (row.find_where(number => number > 0) else row.size) * tiles_per_patch
-    photo_map.spans_in(left, min(row.size * tiles_per_patch, width), x => @photo_pitch(Place {
-      x,
-      y: top + i,
-    }))
-  })
+// Says whether a tile has ink that wasn't joined to any photograph.
+spec fn Survey.is_parted(self, place: Place) -> Bool {
+  @at(place.spot()) is some(found) and found.parted & tiles.only(place.tile()) != 0
+}
 
-  prove every spans in rows { photo_map.are_in_order(spans) }
+spec fn Survey.has_no_parted_dots(self) -> Bool {
+  every found in @patches { found.dots & found.parted == 0 }
+}
+
+spec fn Survey.leaves_out_parted(self, spans: [Span], y: Int) -> Bool {
+  every span in spans {
+    every x in span.left..span.right { not @is_parted(Place { x, y }) }
+  }
+}
+
+fn Survey.photo_map(self, width: Int, height: Int) -> PhotoMap {
+  proved require @has_no_parted_dots()
+  claim result.fits(width, height)
+
+  // Ink that's parted is never in a photograph, whatever is around it.
+  claim every y: Int { @leaves_out_parted(result.row(y), y) }
+
+  top = (@rows.find_where(row => not row.is_empty()) else return PhotoMap.new()) * tiles_per_patch
+  rows = parallel.filled_by(
+    min(@rows.size * tiles_per_patch, height) - top,
+    i => @spans_in_row(top + i, width),
+  )
+
   var photos = PhotoMap.new()
-  for i, spans in rows { photos.add_row(top + i, spans) }
+  for i, spans in rows {
+    invariant photos.bottom() <= top + i, photos.fits(width, height)
+    invariant every y: Int { @leaves_out_parted(photos.row(y), y) }
+
+    photos.add_row(top + i, spans)
+  }
+
   photos
+}
+
+fn Survey.spans_in_row(self, y: Int, width: Int) -> List<Span> {
+  claim photo_map.are_in_order(result), every span in result { span.right <= width }
+  claim if @has_no_parted_dots() { @leaves_out_parted(result, y) }
+
+  row = @rows[y / tiles_per_patch]
+  left = (row.find_where(number => number > 0) else row.size) * tiles_per_patch
+  photo_map.spans_in(left, min(row.size * tiles_per_patch, width), x => @photo_pitch(Place {
+    x,
+    y,
+  }))
 }

@@ -1,0 +1,126 @@
+// What follows from the claims on `draw`, for the person who's looking at the page.
+
+part of grayview
+
+// Any two viewports agree wherever they overlap, and one of them may be the whole page.
+pub proof fn panning_reveals_the_same_pixels(
+  page: Page,
+  scale: Scale,
+  a: Viewport,
+  b: Viewport,
+  x: Int,
+  y: Int,
+) {
+  spec in_a = (y - a.y) * a.width + x - a.x
+  spec in_b = (y - b.y) * b.width + x - b.x
+
+  require 0 <= x - a.x < a.width,
+    0 <= y - a.y < a.height,
+    0 <= x - b.x < b.width,
+    0 <= y - b.y < b.height
+
+  claim if page.draw(scale, a) returns first and page.draw(scale, b) returns second {
+    first.pixels[in_a] == second.pixels[in_b]
+  }
+
+  geometry.pixel_is_at(a, x - a.x, y - a.y, in_a)
+  geometry.pixel_is_at(b, x - b.x, y - b.y, in_b)
+  mul_monotonic(y - a.y + 1, a.height, a.width)
+  mul_monotonic(y - b.y + 1, b.height, b.width)
+}
+
+// Says whether some of pixel (x, y) of the reduced page is on the page.
+pub spec fn Page.shows(self, scale: Scale, x: Int, y: Int) -> Bool {
+  0 <= x * scale.source < @width() * scale.output
+    and 0 <= y * scale.source < @height() * scale.output
+}
+
+pub proof fn beyond_the_page_is_paper(page: Page, scale: Scale, x: Int, y: Int) {
+  require not page.shows(scale, x, y)
+
+  claim page.gray_at(scale, x, y) == 255
+}
+
+// Says whether `is_photo` is false of all the page's pixels that are under one of the view's.
+pub spec fn Page.is_text_under(self, scale: Scale, x: Int, y: Int) -> Bool {
+  reduced = Reduced.of(@rows(), scale)
+  every row in 0..@height() {
+    every column in 0..@width() {
+      reduced.shared(row, y) == 0 or reduced.shared(column, x) == 0 or not @is_photo(column, row)
+    }
+  }
+}
+
+// Outside photographs, a pixel's gray comes from its own ink alone, so nothing is smoothed.
+pub proof fn print_stays_legible(page: Page, scale: Scale, x: Int, y: Int) {
+  spec area = Reduced.of(page.rows(), scale).area(x, y)
+  spec full_area = scale.source * scale.source
+  spec darkness = 255 - Int(page.gray_at(scale, x, y))
+
+  require page.shows(scale, x, y), page.is_text_under(scale, x, y)
+
+  claim page.gray_at(scale, x, y) == tone.gray(tone.lift(tone.level_of(area, full_area)))
+
+  // It's never a whole gray fainter than its ink. Bare paper is white, and solid ink is black.
+  claim (darkness + 1) * full_area > 255 * area
+  claim if area == 0 { darkness == 0 }
+  claim if area == full_area { darkness == 255 }
+
+  reduced = Reduced.of(page.rows(), scale)
+  prove every pitch in 1..patch.max_shift + 1 {
+    shares.share_at(page.photos, reduced, pitch, x, y) == 0
+  } by {
+    text_has_no_share(page, scale, pitch, x, y)
+  }
+
+  drawing.text_is_lifted(page.photos, reduced, x, y)
+  unfold drawing.gray_at(page.runs, page.photos, scale, x, y)
+  unfold tone.level_at(reduced, x, y)
+  level = tone.level_of(area, full_area)
+  prove (darkness + 1) * tone.solid >= 255 * (level + 1)
+  mul_monotonic(255 * (level + 1), (darkness + 1) * tone.solid, full_area)
+}
+
+proof fn text_has_no_share(page: Page, scale: Scale, pitch: Int, x: Int, y: Int) {
+  spec reduced = Reduced.of(page.rows(), scale)
+
+  require page.shows(scale, x, y), page.is_text_under(scale, x, y)
+
+  claim shares.share_at(page.photos, reduced, pitch, x, y) == 0
+
+  prove every row in shares.first_row(reduced, y)..shares.end_row(reduced, y) {
+    shares.length_of(page.photos.row(row), reduced, pitch, x) == 0
+  } by {
+    prove shares.shared(reduced, row, row + 1, y) > 0
+    prove every span in page.photos.row(row) {
+      shares.shared(reduced, span.left, span.right, x) == 0
+    } by {
+      prove span.right <= page.width().ceil_div(tile_side)
+        and 0 <= row < page.height().ceil_div(tile_side)
+      pixel_is_in_tiles(reduced, page.width(), span.left, span.right, x)
+      pixel_is_in_tiles(reduced, page.height(), row, row + 1, y)
+      prove page.is_photo(first_under(reduced, span.left, x), first_under(reduced, row, y))
+    }
+  }
+
+  shares.no_length_is_no_share(page.photos, reduced, pitch, x, y)
+}
+
+// Returns the first of the page's columns, from a tile on, that's under a column of the view.
+spec fn first_under(reduced: Reduced, tile: Int, x: Int) -> Int {
+  max(tile_side * tile, (x * reduced.source).floor_div(reduced.output))
+}
+
+proof fn pixel_is_in_tiles(reduced: Reduced, width: Side, from: Int, to: Int, x: Int) {
+  spec column = first_under(reduced, from, x)
+
+  require 0 <= from < to <= width.ceil_div(tile_side), shares.shared(reduced, from, to, x) > 0
+  require 0 <= x * reduced.source < width * reduced.output
+
+  claim 0 <= column < width, from <= column / tile_side < to, reduced.shared(column, x) > 0
+
+  under = (x * reduced.source).floor_div(reduced.output)
+  prove under * reduced.output <= x * reduced.source < (under + 1) * reduced.output
+  prove under < width and under < tile_side * to
+  mul_monotonic(under, column, reduced.output)
+}
