@@ -1,6 +1,6 @@
 // What views look like, and that panning reveals the same pixels as drawing the whole page.
 
-import grayview { Page, Scale, Viewport }
+import grayview { Coordinate, Page, Scale, Term, Viewport, max_side }
 import parallel
 import random
 import ../demo/sample { is_in_dot }
@@ -153,4 +153,41 @@ test "panning agrees on any repeating pattern, whatever is made of it" (seed: u3
   })
 
   expect_panning_to_agree(page, Scale.new(rng.between(10, 90), 10), seed)
+}
+
+// The claims only cover the calls that return, so these two look for one that doesn't.
+test "a view can be drawn at any ratio, from anywhere" (
+  a: Term,
+  b: Term,
+  x: Coordinate,
+  y: Coordinate,
+) {
+  page = page_of(200, 136, (column, row) => is_in_dot(column, row, 0.4, 6.2, 45.0))
+  expect page.is_photo(100, 100)
+  scale = Scale.new(max(a, b), min(a, b))
+  bounds = page.bounds(scale)
+  whole = page.draw(scale, bounds)
+  for (left, top) in [(x, y), (x, 0), (0, y), (x % bounds.width, y % bounds.height)] {
+    viewport = Viewport { x: left, y: top, width: 3, height: 2 }
+    areas = page.ink_areas(scale, viewport).areas
+    for i, gray in page.draw(scale, viewport).pixels {
+      (column, row) = (left + i % 3, top + i / 3)
+      if 0 <= column < bounds.width and 0 <= row < bounds.height {
+        expect gray == whole.pixels[row * bounds.width + column]
+      } else {
+        expect (gray, areas[i]) == (255, 0)
+      }
+    }
+  }
+}
+
+test "a viewport may be as wide or as tall as the largest page" {
+  page = illustrated_page()
+  scale = Scale.new(each(3, 200), 2)
+  whole = page.draw(scale, page.bounds(scale))
+  wide = page.draw(scale, Viewport { x: -5, y: 1, width: max_side, height: 1 }).pixels
+  expect wide[5..][..whole.width] == whole.pixels.chunk(1, whole.width)
+  tall = page.draw(scale, Viewport { x: 1, y: -5, width: 1, height: max_side }).pixels
+  expect tall[5..][..whole.height]
+    == List.filled_by(whole.height, y => whole.pixels[y * whole.width + 1])
 }
