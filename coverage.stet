@@ -131,7 +131,6 @@ fn Grid.measure_row(self, y: Int, edit areas: [Int]) {
   var row = max(top.floor_div(@source_side), 0)
   prove every x in 0..@width { page.area_above(@x + x, y, row) == 0 } by {
     ink.area_is_bounded(page, @x + x, y, row)
-    unfold page.area_above(@x + x, y, row)
   }
 
   while row < min(bottom.ceil_div(@source_side), @runs.height) {
@@ -142,7 +141,6 @@ fn Grid.measure_row(self, y: Int, edit areas: [Int]) {
     height = min((row + 1) * @source_side, bottom) - max(row * @source_side, top)
     whole = min(bottom / @source_side - row, block_side - row % block_side)
     count = if height == @source_side { whole } else { 1 }
-    proof rows_are_alike(page, y, row, count, height)
     @add_rows(row, count, height, edit areas)
     prove every x, area in areas { area == page.area_above(@x + x, y, row + count) } by {
       ink.slab_adds_area(page, @x + x, y, row, row + count, height)
@@ -169,10 +167,10 @@ simd fn Grid.add_rows(self, top: Int, count: Int, height: Int, edit areas: [Int]
   proof runs.blocks_have_all_ink(tier, blocks, @left, @right, page.rows, top - row)
   proof nothing_is_added(self, top, top + count, height, areas)
   for i, block in blocks {
+    // The areas have gained the ink of the strips up to the end of the last block.
     invariant @has_added(top, top + count, height, blank_from(blocks, i, @left), old areas, areas)
 
     proof {
-      runs.at_block(tier, blocks, @left, @right, page.rows, top - row, top, top + count, i)
       blank_strips_are_added(
         self,
         top,
@@ -191,7 +189,6 @@ simd fn Grid.add_rows(self, top: Int, count: Int, height: Int, edit areas: [Int]
   }
 
   proof {
-    runs.at_block(tier, blocks, @left, @right, page.rows, top - row, top, top + count, blocks.size)
     blank_strips_are_added(
       self,
       top,
@@ -223,10 +220,6 @@ inline fn Grid.add_block(
   }
 
   (row_ends, row) = (block.row_ends(), top % block_side)
-  proof {
-    runs.row_ends_count(row_ends, block.counts, row)
-    runs.row_ends_count(row_ends, block.counts, row + count)
-  }
 
   (first, end) = (block.first + row_ends.above(row), block.first + row_ends.above(row + count))
   proof runs.block_overlaps(tier, block, page.rows, top - row, row, row + count, 0)
@@ -254,11 +247,6 @@ inline fn Grid.add_block(
   for x in from..min(to, @width) {
     invariant before
       == length_of_runs(starts, lengths, 0, starts.size, @source_side, x * @pixel_side - origin)
-    invariant every i, area in areas {
-      area
-        == old areas[i]
-          + if from <= i < x { height * @length_in(top, top + count, block.strip, i) } else { 0 }
-    }
 
     after = @ink_before((x + 1) * @pixel_side - origin, starts, lengths)
     prove after - before == @length_in(top, top + count, block.strip, x) by {

@@ -87,8 +87,6 @@ pub fn draw(runs: Runs, photos: PhotoMap, scale: Scale, viewport: Viewport) -> L
   } else {
     prove every i, gray in pixels {
       gray == gray_at(runs, photos, scale, viewport.column_of(i), viewport.row_of(i))
-    } by {
-      pixel_is_placed(runs, photos, scale, viewport, page_width, page_height, i)
     }
   }
 
@@ -137,10 +135,6 @@ fn View.draw_band(self, top: Int, out_stride: Side, indent: Size, edit out: [u8]
   var window = Window.new(@width + 2 * @margin, reach, proof_only(@grid.page()), @grid.x)
   var mixer = Mixer.new(@width, @margin)
   for y in top - 2 * reach..bottom {
-    invariant meter.next == @grid.line(y + reach),
-      window.reach == reach,
-      mixer.is_ready(@width, @margin)
-    invariant window.page == @grid.page(), window.x == @grid.x, window.width == @grid.width
     invariant window.has_rows(max(y - reach, top - reach), y + reach), identical(shares.view, view)
     invariant if reach > 0 {
       y <= top or view.has_portions(shares.portions, y - 1)
@@ -202,17 +196,14 @@ fn Mixer.draw_row(
     view.page.output == scale.output
   claim @is_ready(view.width, old @margin), every x, gray in grays { gray == row.gray(x) }
 
-  prove window.has_row(y)
   levels = window.levels_of(y)[@margin..][..grays.size]
-  prove row.has_levels(levels)
   shade(levels, edit grays, tone.lift)
   proof text_is_drawn(row, portions, levels, grays)
 
   var done: Size = 0
   while done < portions.size {
-    invariant done <= portions.size,
-      @margin == old @margin,
-      row.has_added(portions, done, @changes, grays)
+    // A pixel that isn't right yet has a portion still to come, or is waiting to be mixed.
+    invariant done <= portions.size, row.has_added(portions, done, @changes, grays)
 
     // Portions that follow on from each other, with one pitch, are smoothed together.
     first = portions[done]
@@ -244,7 +235,6 @@ fn Mixer.draw_row(
 
   mix_portions(portions, levels, @changes, edit grays, proof_only(row))
   clear_changes(portions, edit @changes)
-  prove every x, change in @changes { change == 0 } by { change_needs_portion(row, portions, x) }
 }
 
 // Draws a portion that's all photograph, or else notes how it changes its pixels.
@@ -267,8 +257,6 @@ inline fn add_portion(
     add_changes(levels[from..to], smoothed, share, edit changes[from..to])
     prove every x in from..to {
       changes[x] == old changes[x] + share * row.effect(portion.pitch, x)
-    } by {
-      unfold effect_at(row.view.page, row.view.x + x, row.y, portion.pitch)
     }
   }
 }
@@ -305,11 +293,7 @@ inline fn clear_changes(portions: [Portion], edit changes: [i32]) {
     change == 0 or (change == old changes[x] and not is_mixed(portions, x))
   }
 
-  for i, portion in portions {
-    invariant every x, change in changes {
-      change == 0 or (change == old changes[x] and not is_mixed(portions[..i], x))
-    }
-
+  for portion in portions {
     if portion.share < solid { changes[portion.from..portion.to].fill(0) }
   }
 }
@@ -326,8 +310,6 @@ simd fn shade(levels: [Level], edit out: [u8], curve: fn(Level) -> Level) {
 
   // Whole vectors are quickest, so the last one overlaps the one before it.
   for group in 0..out.size.ceil_div(64) {
-    invariant every x in 0..min(64 * group, out.size) { out[x] == tone.gray(curve(levels[x])) }
-
     at = min(64 * group, out.size - 64)
     var grays = [u8(0); 64]
     for k in 0..64 { grays[k] = tone.gray(curve(levels[at + k])) }

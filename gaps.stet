@@ -172,30 +172,9 @@ spec fn has_ink_in(rows: TileRows, tile: Tile, columns: u16, top: Int, bottom: I
   any y in max(top, 0)..min(bottom, tile_side) { rows[y][tile] & columns != 0 }
 }
 
-proof fn columns_have_ink(rows: TileRows, tile: Tile, columns: u16, top: Int, bottom: Int) {
-  require 0 <= top <= bottom <= tile_side
-  decreases bottom
-
-  claim (inked_columns(rows, tile, top, bottom) & columns != 0)
-    == has_ink_in(rows, tile, columns, top, bottom)
-
-  if top < bottom {
-    columns_have_ink(rows, tile, columns, top, bottom - 1)
-    either_has_bits(inked_columns(rows, tile, top, bottom - 1), rows[bottom - 1][tile], columns)
-  }
-}
-
-proof fn either_has_bits(a: u16, b: u16, bits: u16) {
-  claim ((a | b) & bits != 0) == (a & bits != 0 or b & bits != 0) by bits
-}
-
 proof fn tile_has_ink(rows: TileRows, tile: Tile, columns: u16) {
   claim ((inked_columns(rows, tile, 0, 8) | inked_columns(rows, tile, 8, 16)) & columns != 0)
     == has_ink_in(rows, tile, columns, 0, tile_side)
-
-  columns_have_ink(rows, tile, columns, 0, 8)
-  columns_have_ink(rows, tile, columns, 8, 16)
-  either_has_bits(inked_columns(rows, tile, 0, 8), inked_columns(rows, tile, 8, 16), columns)
 }
 
 proof fn sides_have_ink(rows: TileRows, tile: Tile, upper: u16, lower: u16, left: u16, right: u16) {
@@ -207,8 +186,6 @@ proof fn sides_have_ink(rows: TileRows, tile: Tile, upper: u16, lower: u16, left
     or (has_ink_in(rows, tile, left, 0, tile_side) and has_ink_in(rows, tile, right, 0, tile_side))
 
   tile_has_ink(rows, tile, u16.max_value())
-  tile_has_ink(rows, tile, left)
-  tile_has_ink(rows, tile, right)
 }
 
 inline fn lowest_bit(bits: u16) -> u16 {
@@ -330,8 +307,6 @@ proof fn close_tiles_touch(outlines: Outlines, tile: Int, other: Int) {
   )
   (i, j) = if y == 0 { (3, 2) } else { (1, 0) }
   unfold are_near(outlines.point(tile, i), outlines.point(other, j), x, y, narrowest_gap)
-  prove are_near(outlines.point(tile, i), outlines.point(other, j), x, y, narrowest_gap)
-  prove are_near(outlines.point(other, j), outlines.point(tile, i), -x, -y, narrowest_gap)
 }
 
 proof fn tied_tile_is_reached(outlines: Outlines, from: Tiles, tile: Tile) {
@@ -341,18 +316,7 @@ proof fn tied_tile_is_reached(outlines: Outlines, from: Tiles, tile: Tile) {
     ((from & across) <<% 1) | ((from >> 1) & across) | ((from & down) <<% 4) | ((from >> 4) & down)
   claim not has(tied, tile) or outlines.is_reached(from, tile)
 
-  prove has(tied, tile)
-      == ((has(from, tile - 1) and has(across, tile - 1))
-        or (has(from, tile + 1) and has(across, tile))
-        or (has(from, tile - 4) and has(down, tile - 4))
-        or (has(from, tile + 4) and has(down, tile))) by {
-    cases tile
-  }
-
   if has(across, tile - 1) { close_tiles_touch(outlines, tile - 1, tile) }
-  if has(across, tile) { close_tiles_touch(outlines, tile, tile + 1) }
-  if has(down, tile - 4) { close_tiles_touch(outlines, tile - 4, tile) }
-  if has(down, tile) { close_tiles_touch(outlines, tile, tile + 4) }
 }
 
 // What's too close for one gap is too close for a wider one.
@@ -361,18 +325,7 @@ pub proof fn touching_widens(outlines: Outlines, tile: Int, other: Int, gap: Gap
 
   claim outlines.touches(tile, outlines, other, 0, 0, gap)
 
-  (x, y) = (
-    other % tiles_per_patch - tile % tiles_per_patch,
-    other / tiles_per_patch - tile / tiles_per_patch,
-  )
-  prove (gap + 1) * (gap + 1) >= 17 * 17
   unfold outlines.touches(tile, outlines, other, 0, 0, narrowest_gap)
-  prove every i in 0..4 {
-    every j in 0..4 {
-      not are_near(outlines.point(tile, i), outlines.point(other, j), x, y, narrowest_gap)
-        or are_near(outlines.point(tile, i), outlines.point(other, j), x, y, gap)
-    }
-  }
 }
 
 proof fn leftmost_is_ink(row: u16, columns: u16) {
@@ -420,7 +373,6 @@ pub fn Outline.is_near(self, other: Outline, across: Int, down: Int, gap: Gap) -
 inline fn Point.is_near(self, other: Point, across: Int, down: Int, gap: Gap) -> Bool {
   claim result == are_near(@number, other.number, across, down, gap)
 
-  proof unfold are_near(@number, other.number, across, down, gap)
   (x, y) = (across * tile_side + other.x() - @x(), down * tile_side + other.y() - @y())
   x * x + y * y < (gap + 1) * (gap + 1)
 }

@@ -104,9 +104,4 @@ pub proof fn pixel_is_at(viewport: Viewport, across: Int, down: Int, i: Int) {
   require 0 <= across < viewport.width, 0 <= down, i == down * viewport.width + across
 
   claim viewport.column_of(i) == viewport.x + across, viewport.row_of(i) == viewport.y + down
-
-  prove i / viewport.width == down
-
-  unfold viewport.column_of(i)
-  unfold viewport.row_of(i)
 }

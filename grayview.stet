@@ -132,11 +132,6 @@ fn measure_band(grid: Grid, viewport: Viewport, start: Int, edit band: [Int]) {
   (top, count) = (viewport.y + start / width, band.size / width)
   var meter = Meter.new(grid, top, top + count), row = List.filled(grid.padded_width(), 0)
   for y in 0..count {
-    invariant meter.next == grid.line(top + y)
-    invariant every i in 0..min(y * width, band.size) {
-      band[i] == page.area_in(viewport, start + i)
-    }
-
     meter.measure_row(edit row, area => Int(area))
     band.chunk(y, width).copy_from(row[..width])
     prove every i in y * width..(y + 1) * width {

@@ -63,14 +63,10 @@ pub fn Loader.add_row(edit self, lengths: [u32]) fails RowError {
     add_lengths(pairs, edit @waiting)
   }
 
-  proof last_paper_is_spare(@waiting[old @waiting.size..], lengths)
   @row_starts.push(@waiting.size)
   @height += 1
   @rows = proof_only(@rows + [lengths])
-  proof {
-    tiers_stay(@tiers, old @rows, lengths)
-    row_waits(old @waiting, old @row_starts, old @rows, block_side * @tiers.size, @waiting, lengths)
-  }
+  proof { tiers_stay(@tiers, old @rows, lengths) }
 
   if @row_starts.size > rows_per_batch {
     sort_waiting(edit @waiting, edit @row_starts, edit @tiers, @rows)
@@ -115,20 +111,13 @@ fn add_lengths(lengths: [u32], edit waiting: List<u16>) {
 
     var rest = length
     while rest > longest_waiting {
-      invariant (old waiting).is_prefix_of(waiting), rest <= length
       invariant is_spread(waiting[first..], lengths[..i], length - rest)
 
-      spec parts = waiting[first..]
-      proof part_is_spread(parts, lengths[..i], length - rest)
       waiting.extend([u16(longest_waiting), 0])
-      prove waiting[first..] == parts + [longest_waiting] + [0]
       rest -= longest_waiting
     }
 
-    spec parts = waiting[first..]
-    proof length_is_spread(parts, lengths[..i], length, rest)
     waiting.push(u16(rest))
-    prove waiting[first..] == parts + [rest] and lengths[..i + 1] == lengths[..i] + [length]
   }
 }
 
@@ -150,7 +139,6 @@ fn sort_waiting(
     sort_nth_tier(waiting, row_starts, i, given, done)
   })
 
-  prove every i, tier in more { tier.stores(given, block_side * (done + i)) }
   tiers.append(more)
   waiting.clear()
   row_starts.truncate(1)
@@ -202,10 +190,7 @@ simd fn sort_tier(
     if y < rows.size { stand_in_ends(rows[y], row_at(given, top + y), widest) }
   }
 
-  if widest == 0 {
-    proof blank_tier(Tier {}, given, top)
-    return Tier {}
-  }
+  if widest == 0 { return Tier {} }
 
   // The side of each strip can cut one run in two, and runs that are kept have paper between them.
   room = min(rows.sum(row => row.size / 2) + strips.sum(), strips.sum() * block_side / 2) + padding
@@ -218,11 +203,8 @@ simd fn sort_tier(
 
   var firsts = [Size(0); block_side]
   spec var bounds: List<List<Int>> = range_list(0, block_side).map(_ => all_at(widest + 1, 0))
-  proof draft_starts_empty(draft, bounds, given, top)
   for y, row in rows {
     invariant draft.has_rows(y, bounds, given, top) and draft.is_in_order()
-    invariant draft.block_numbers.size == widest and bounds.size == block_side
-    invariant every i, each in bounds { each.size == widest + 1 and firsts[i] == each[0] }
 
     spec before = draft
     firsts[y] = draft.count
@@ -236,25 +218,16 @@ simd fn sort_tier(
       draft.count,
       cut,
     )
-    prove every strip in 0..widest { draft.count_at(strip, y) == 0 } by {
-      unfold before.has_rows(y, bounds, given, top)
-      prove before.has_cell(strip, y, bounds[y], [])
-    }
+    prove every strip in 0..widest { draft.count_at(strip, y) == 0 }
 
-    spec uncounted = draft
     draft.count_runs(y, strips[y], cut)
-    prove every strip in 0..widest {
-      every i in 0..block_side { uncounted.count_at(strip, i) == before.count_at(strip, i) }
-    }
 
     proof draft_gains_row(before, draft, y, bounds, cut, given, top)
     spec bounds = bounds.with_item_at(y, cut)
   }
 
-  proof draft_is_done(draft, rows.size, bounds, given, top)
   if draft.count == 0 {
     proof empty_draft_is_blank(draft, bounds, given, top)
-    proof blank_tier(Tier {}, given, top)
     return Tier {}
   }
 
@@ -277,7 +250,6 @@ fn cut_runs(
 
   var count: Size = first, column: Size = 0
   spec var bounds = all_at(strip_ends.size + 1, first)
-  proof nothing_is_cut(row, starts, lengths, strip_ends, first)
   for i in 0..row.size / 2 {
     invariant column == row[..2 * i].sum()
     invariant is_cut(row, column, starts, lengths, strip_ends, first, bounds)
@@ -307,12 +279,10 @@ fn cut_runs(
     }
 
     while start < column {
-      invariant start <= column
-      invariant every x in start..column { row_ink(row, x) == 1 }
+      // The row is cut as far as `start`, and what's left of this length is ink.
       invariant is_cut(row, start, starts, lengths, strip_ends, first, bounds)
+      invariant every x in start..column { row_ink(row, x) == 1 }
       invariant bounds.size == strip_ends.size + 1 and count == bounds[strip_ends.size]
-      invariant first <= count
-      invariant every j in 0..first { starts[j] == old starts[j] and lengths[j] == old lengths[j] }
 
       (strip, from) = (start / block_side, u8(start % block_side))
       length = u8(min(column - start, block_side - from))
@@ -369,9 +339,7 @@ fn Draft.count_runs(edit self, row: Int, strips: Size, bounds: ProofOnly<List<In
       }
     }
 
-    spec before = self
     end = max(Size(@strip_ends[strip]), count)
-    prove end == bounds[strip + 1]
     if @block_numbers[strip] == 0 {
       if end == count { continue }
       @blocks.push(Block { strip: u32(strip), first: 0, counts: [0; block_side] })
@@ -379,12 +347,6 @@ fn Draft.count_runs(edit self, row: Int, strips: Size, bounds: ProofOnly<List<In
     }
 
     @blocks[@block_numbers[strip] - 1].counts[row] = u8(end - count)
-    prove every each in 0..widest {
-      every y in 0..block_side {
-        @count_at(each, y)
-          == if y == row and each == strip { end - count } else { before.count_at(each, y) }
-      }
-    }
 
     count = end
   }
@@ -413,11 +375,10 @@ simd fn Draft.gather(
   blocks.reserve_exact(@blocks.size)
   for strip, number in @block_numbers {
     invariant every y in 0..block_side { next[y] == bounds[y][strip] }
-    invariant starts.size == lengths.size, done <= starts.size
-    invariant are_gathered(blocks, starts, lengths, done, given, top)
-    invariant @are_listed(blocks, strip)
 
-    proof strip_is_drafted(self, strip, bounds, given, top)
+    // The blocks so far have all their runs before `done`, where nothing is written again.
+    invariant are_gathered(blocks, starts, lengths, done, given, top), @are_listed(blocks, strip)
+
     if number == 0 { continue }
     block = @blocks[number - 1]
     spec (had_blocks, had_starts, had_lengths, first) = (blocks, starts, lengths, done)
@@ -434,8 +395,6 @@ simd fn Draft.gather(
     )
     proof {
       gathered_blocks_stay(had_blocks, had_starts, had_lengths, first, starts, lengths, given, top)
-      prove identical(blocks[had_blocks.size], Block { ..block, first: u32(first) })
-      prove @are_listed(blocks, strip + 1) by { block_is_listed(self, had_blocks, blocks, strip) }
     }
   }
 
@@ -477,11 +436,7 @@ inline fn Draft.gather_block(
 
   for row in 0..block_side {
     invariant done == first + runs_above(block.counts, row), done <= starts.size
-    invariant every y in 0..block_side {
-      next[y] == firsts[y] + if y < row { block.counts[y] } else { 0 }
-    }
 
-    invariant every i in 0..first { starts[i] == old starts[i] and lengths[i] == old lengths[i] }
     invariant has_rows_above(block, first, row, starts, lengths, given, top)
 
     spec (had_starts, had_lengths) = (starts, lengths)
@@ -489,17 +444,6 @@ inline fn Draft.gather_block(
     @copy_runs(from, count, done, edit starts, edit lengths)
     proof {
       rows_above_stay(block, first, row, had_starts, had_lengths, starts, lengths, given, top)
-      copy_spells(
-        @starts,
-        @lengths,
-        from,
-        from + count,
-        starts,
-        lengths,
-        done,
-        row_at(given, top + row),
-        strip,
-      )
     }
 
     next[row] += count

@@ -69,9 +69,6 @@ pub fn spans_in(left: Int, right: Int, pitch_at: fn(Int) -> Pitch?) -> List<Span
   var spans = List<Span>()
   for x in left..right {
     invariant are_in_order(spans), every span in spans { span.right <= x and span.right <= right }
-    invariant every span in spans {
-      every each in span.left..span.right { pitch_at(each) == span.pitch }
-    }
 
     pitch = pitch_at(x) else continue
     if edit spans.last() is some(last) and last.right == x and last.pitch == pitch {
@@ -98,12 +95,6 @@ pub fn PhotoMap.add_row(edit self, y: Int, spans: [Span]) {
   @spans.extend(spans)
   @row_starts.push(@spans.size)
   for span in spans { @largest_pitch = max(@largest_pitch, span.pitch) }
-  prove every row: Int {
-    @row(row) == if row == y { spans } else { (old self).row(row) }
-  } by {
-    unfold @row(row)
-    unfold (old self).row(row)
-  }
 }
 
 // Returns the part of a range of rows that may have photographs.
@@ -118,11 +109,9 @@ pub fn PhotoMap.rows_within(self, top: Int, bottom: Int) -> (Int, Int) {
 pub fn PhotoMap.spans_within(self, y: Int, left: Int, right: Int) -> [Span] {
   claim are_within(result, @row(y), left, right)
 
-  proof unfold @row(y)
   if not 0 <= y - @top < @row_starts.size - 1 { return @spans[..0] }
   row = @spans[@row_starts[y - @top]..@row_starts[y - @top + 1]]
   rest = row[row.partition_point(span => span.right <= left)..]
-  prove first_after(row, left) == row.size - rest.size
   rest[..rest.partition_point(span => span.left < right)]
 }
 

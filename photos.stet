@@ -105,7 +105,6 @@ fn follow(runs: Runs, screen: Screen, start: Spot, may_enter: fn(Spot) -> Bool) 
   while not front.is_empty() {
     decreases count_unseen(seen, columns, rows) + front.size
 
-    spec most = count_unseen(seen, columns, rows)
     var unjudged = List<Quad>(), queue = List<(Spot, Int)>()
     for spot in front {
       next_number = numbers.size
@@ -117,18 +116,12 @@ fn follow(runs: Runs, screen: Screen, start: Spot, may_enter: fn(Spot) -> Bool) 
     verdicts.append(parallel.map(unjudged, quad => quad.judge(runs, screen)))
     front.clear()
     for (spot, number) in queue {
-      invariant count_unseen(seen, columns, rows) + front.size <= most
-
       verdict = verdicts[number][spot.place_in_quad()]
       region.judged.push((spot, verdict))
       if not verdict.is_inside_photo() { continue }
       region.inside.push(spot)
       for y in max(spot.y - 1, 0)..min(spot.y + 2, rows) {
-        invariant count_unseen(seen, columns, rows) + front.size <= most
-
         for x in max(spot.x - 1, 0)..min(spot.x + 2, columns) {
-          invariant count_unseen(seen, columns, rows) + front.size <= most
-
           next = Spot { x, y }
           if seen.has(next) or not may_enter(next) { continue }
           spec had_seen = seen
@@ -169,10 +162,7 @@ proof fn one_fewer_is_unseen(
   claim count_unseen(seen, columns, rows) == count_unseen(had_seen, columns, rows) - 1
 
   (all, at) = (range_list(0, columns * rows), spot.y * columns + spot.x)
-  prove at < columns * rows <= 1 << 48 and at / columns == spot.y and at % columns == spot.x
   sum_differs_at(all, at, i => is_unseen(seen, columns, i), i => is_unseen(had_seen, columns, i))
-  unfold count_unseen(seen, columns, rows)
-  unfold count_unseen(had_seen, columns, rows)
 }
 
 // The limit on other textures keeps one photograph's screen from spreading through the next.

@@ -96,7 +96,7 @@ fn Survey.join_from(edit self, index: Size, start: Tile, gap: Gap) -> List<Part>
 
     spec most = @parted_total() + piece.size
     from = Part { ..piece[done], tiles: @leading_on(piece[done]) }
-    prove origin.is_joined_to(from) by { part_is_joined(origin, piece[done], from) }
+    prove origin.is_joined_to(from)
     done += 1
     spot = @patches[from.index].spot
     for down in -1..2 {
@@ -114,7 +114,6 @@ fn Survey.join_from(edit self, index: Size, start: Tile, gap: Gap) -> List<Part>
           decreases untried
           invariant @parted_total() + piece.size <= most, origin.led_to(@patches, piece)
 
-          prove has(@patches[next].parted, tile)
           untried &= ~tiles.only(tile)
           if not @reaches(from, @patches[next], tile, gap) { continue }
           spec before = @patches
@@ -126,7 +125,6 @@ fn Survey.join_from(edit self, index: Size, start: Tile, gap: Gap) -> List<Part>
     }
   }
 
-  proof unfold origin.has_kept(@patches)
   piece
 }
 
@@ -209,10 +207,7 @@ fn Survey.reaches(self, from: Part, found: Findings, tile: Tile, gap: Gap) -> Bo
     invariant _rest.rest & ~from.tiles == 0
 
     place = own.spot.place_of(source)
-    if own.outlines.of(source).is_near(other, to.x - place.x, to.y - place.y, gap) {
-      prove has(from.tiles, source) and own.touches(source, found, tile, gap)
-      return true
-    }
+    if own.outlines.of(source).is_near(other, to.x - place.x, to.y - place.y, gap) { return true }
   }
 
   false
@@ -228,9 +223,7 @@ fn Survey.join(edit self, index: Size, tile: Tile) -> Part {
     @parted_total() < (old self).parted_total()
   }
 
-  spec before = @patches
   joined = @patches[index].join(tile)
-  proof sum_with(before, index, @patches[index], found => Int(found.parted))
   Part { index, tiles: joined }
 }
 
@@ -239,7 +232,6 @@ inline fn Findings.join(edit self, tile: Tile) -> Tiles {
   claim if tiles.has(old @parted, tile) { @parted < old @parted }
 
   var joined = u16(0), more = tiles.only(tile)
-  proof tile_is_tied(self, tile)
   while more != 0 {
     decreases @parted | more
     invariant not tiles.has(old @parted, tile)

@@ -22,11 +22,6 @@ pub proof fn panning_reveals_the_same_pixels(
   claim if page.draw(scale, a) returns first and page.draw(scale, b) returns second {
     first.pixels[in_a] == second.pixels[in_b]
   }
-
-  geometry.pixel_is_at(a, x - a.x, y - a.y, in_a)
-  geometry.pixel_is_at(b, x - b.x, y - b.y, in_b)
-  mul_monotonic(y - a.y + 1, a.height, a.width)
-  mul_monotonic(y - b.y + 1, b.height, b.width)
 }
 
 // Says whether some of pixel (x, y) of the reduced page is on the page.
@@ -74,10 +69,7 @@ pub proof fn print_stays_legible(page: Page, scale: Scale, x: Int, y: Int) {
   }
 
   drawing.text_is_lifted(page.photos, reduced, x, y)
-  unfold drawing.gray_at(page.runs, page.photos, scale, x, y)
-  unfold tone.level_at(reduced, x, y)
   level = tone.level_of(area, full_area)
-  prove (darkness + 1) * tone.solid >= 255 * (level + 1)
   mul_monotonic(255 * (level + 1), (darkness + 1) * tone.solid, full_area)
 }
 
@@ -95,8 +87,6 @@ proof fn text_has_no_share(page: Page, scale: Scale, pitch: Int, x: Int, y: Int)
     prove every span in page.photos.row(row) {
       shares.shared(reduced, span.left, span.right, x) == 0
     } by {
-      prove span.right <= page.width().ceil_div(tile_side)
-        and 0 <= row < page.height().ceil_div(tile_side)
       pixel_is_in_tiles(reduced, page.width(), span.left, span.right, x)
       pixel_is_in_tiles(reduced, page.height(), row, row + 1, y)
       prove page.is_photo(first_under(reduced, span.left, x), first_under(reduced, row, y))
@@ -118,9 +108,4 @@ proof fn pixel_is_in_tiles(reduced: Reduced, width: Side, from: Int, to: Int, x:
   require 0 <= x * reduced.source < width * reduced.output
 
   claim 0 <= column < width, from <= column / tile_side < to, reduced.shared(column, x) > 0
-
-  under = (x * reduced.source).floor_div(reduced.output)
-  prove under * reduced.output <= x * reduced.source < (under + 1) * reduced.output
-  prove under < width and under < tile_side * to
-  mul_monotonic(under, column, reduced.output)
 }

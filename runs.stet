@@ -156,22 +156,12 @@ pub inline fn Block.row_ends(self) -> RowEnds {
 
   var ends = @ends_in_groups()
   var above = moved_along<1>(ends[3])
-  prove has_totals(above, @counts, 1)
   double_reach<1>(edit above, proof_only(@counts))
   double_reach<2>(edit above, proof_only(@counts))
   double_reach<4>(edit above, proof_only(@counts))
   double_reach<8>(edit above, proof_only(@counts))
   double_reach<16>(edit above, proof_only(@counts))
-  spec own = ends
-  for j in 0..4 {
-    invariant every i in 0..4 {
-      every k in 0..32 {
-        ends[i][k] == own[i][k] + if i < j { above[k] } else { 0 }
-      }
-    }
-
-    add(above, edit ends[j])
-  }
+  for j in 0..4 { add(above, edit ends[j]) }
 
   prove every row in 0..block_side { ends[row % 4][row / 4] == runs_above(@counts, row + 1) }
   RowEnds { ends }

@@ -174,7 +174,6 @@ pub fn Shares.largest_pitch(self, top: Int, bottom: Int) -> Pitch? {
   (first, end) = @rows_under(top, bottom)
   var largest = u8(0)
   for row in first..end {
-    invariant largest <= @photos.largest_pitch
     invariant every above in first..row { @view.is_as_fine_as(largest, above) }
 
     spec had = largest
@@ -185,8 +184,6 @@ pub fn Shares.largest_pitch(self, top: Int, bottom: Int) -> Pitch? {
 
       largest = max(largest, span.pitch)
     }
-
-    prove @view.is_as_fine_as(largest, row)
   }
 
   prove every y in top..bottom { @view.has_none_above(largest, y) } by {
@@ -215,14 +212,12 @@ pub fn Shares.measure(edit self, y: Int) {
   @find_ends(y)
   @portions.clear()
   spec ends = @ends
-  proof nothing_is_settled(view, y)
 
   // The area so far counts each span that has started as going on to the end of the pixel.
   var pixel = 0, height = 0, area = 0
   for i in 0..@ends.size {
-    invariant identical(@view, view),
-      identical(@ends, ends),
-      view.has_come_to(ends, i, pixel, height, area)
+    // The height and area are those of the ends so far, and each earlier pixel has its portions.
+    invariant view.has_come_to(ends, i, pixel, height, area)
     invariant view.are_settled(
       @portions,
       y,
@@ -239,13 +234,6 @@ pub fn Shares.measure(edit self, y: Int) {
         @add_portion(@ends[i - 1].pitch, pixel, pixel + 1, area, proof_only(y))
       }
 
-      proof gap_is_settled(
-        view,
-        @portions,
-        y,
-        place_after(ends, i, pixel),
-        place(end.pitch, min(pixel + 1, next)),
-      )
       (pixel, area) = (pixel + 1, height * @pixel_side)
       if next > pixel { @add_portion(end.pitch, pixel, next, area, proof_only(y)) }
       pixel = next
@@ -263,7 +251,6 @@ pub fn Shares.measure(edit self, y: Int) {
 
   proof {
     gap_is_settled(view, @portions, y, place_after(ends, ends.size, pixel), place(max_shift + 1, 0))
-    unfold view.are_settled(@portions, y, place(max_shift + 1, 0))
   }
 }
 
@@ -290,7 +277,6 @@ fn Shares.find_ends(edit self, y: Int) {
       proof span_has_ends(view, @ends, y, row, spans[..i], span, opening, closing)
       @ends.push(opening)
       @ends.push(closing)
-      prove spans[..i + 1] == spans[..i] + [span]
     }
 
     proof row_has_ends(view, @ends, y, row, spans)
@@ -318,7 +304,6 @@ inline fn Shares.add_portion(
     identical(@ends, old @ends),
     view.are_settled(@portions, y, place(pitch, to))
 
-  prove view.area(pitch, from, y) == area
   share = @leveler.level(u64(area))
   proof portion_is_settled(view, @portions, y, Portion { pitch, from, to, share }, area)
   if share > 0 { @portions.push(Portion { pitch, from, to, share }) }

@@ -61,7 +61,6 @@ pub fn Ruler.of(runs: Runs, scale: Scale, x: Int, width: Size) -> Ruler? {
   var offset = (x * pixel_side).floor_mod(source_side)
   left = column.floor_div(block_side)
   prove -(1 << 57) <= x * pixel_side <= 1 << 57
-  prove -(1 << 51) <= left <= 1 << 51
   var firsts: List<Size> = [0]
   var columns = List.filled(per_edge * (padded_width + 1) + overrun, u8(0))
   var offsets = List<Offset>.filled(padded_width + 1, 0)
@@ -69,20 +68,17 @@ pub fn Ruler.of(runs: Runs, scale: Scale, x: Int, width: Size) -> Ruler? {
   column -= left * block_side
   spec page = Reduced.of(runs.rows, scale)
   spec var positions: List<Int> = []
-  proof no_edges_yet(page, x, offsets)
   for edge in 0..padded_width + 1 {
-    invariant 0 <= column < 2 * block_side, 0 <= offset < source_side, firsts.size > 0
+    // The edge is `offset` units into a column of the last strip, or of the next.
     invariant (block_side * (left + firsts.size - 1) + column) * source_side + offset
       == (x + edge) * pixel_side
+    invariant 0 <= column < 2 * block_side, 0 <= offset < source_side, firsts.size > 0
     invariant positions.size == per_edge * edge, are_edges(page, x, positions, offsets, edge)
-    invariant are_placed_so_far(left, firsts, columns, positions)
-    invariant every position in positions { -(1 << 62) < position < 1 << 62 }
 
     spec (had_firsts, had_columns, had_offsets) = (firsts, columns, offsets)
     if column >= block_side {
       column -= block_side
       firsts.push(per_edge * edge)
-      proof strip_is_started(left, had_firsts, columns, positions)
     }
 
     columns[per_edge * edge] = u8(column)
@@ -100,7 +96,6 @@ pub fn Ruler.of(runs: Runs, scale: Scale, x: Int, width: Size) -> Ruler? {
     (column, offset) = (column + step + carry, offset + rest - carry * source_side)
   }
 
-  proof strip_is_started(left, firsts, columns, positions)
   firsts.push(per_edge * (padded_width + 1))
   Ruler {
     runs,
@@ -124,7 +119,6 @@ fn Ruler.cuts(self, top: Int, bottom: Int) -> List<Int> {
   prove thickest > 0
   var row = (top * @pixel_side).floor_div(@source_side), cuts: List<Int> = [row]
   for y in top..bottom + 1 {
-    invariant cuts.size > 0, cuts[0] == (top * @pixel_side).floor_div(@source_side)
     invariant are_cuts(page, cuts),
       cuts[cuts.size - 1] == row,
       row * @source_side >= (y - 1) * @pixel_side
@@ -132,7 +126,6 @@ fn Ruler.cuts(self, top: Int, bottom: Int) -> List<Int> {
     edge = (y * @pixel_side).floor_div(@source_side)
     while row < edge {
       decreases edge - row
-      invariant cuts.size > 0, cuts[0] == (top * @pixel_side).floor_div(@source_side)
       invariant are_cuts(page, cuts),
         cuts[cuts.size - 1] == row,
         row * @source_side >= (y - 1) * @pixel_side
@@ -218,7 +211,6 @@ pub fn SlabMeter.new(ruler: Ruler, top: Int, bottom: Int) -> SlabMeter {
     lower: List.filled(size, u32(0)),
   }
 
-  proof edge_falls(ruler.page(), top)
   if (top * ruler.pixel_side).floor_mod(ruler.source_side) != 0 { meter.weigh_lower() }
   meter
 }
@@ -292,14 +284,11 @@ inline fn SlabMeter.weigh_middle(edit self, end: Int) -> Bool {
     result == (start < end),
     not result or @ruler.has_lengths(@middle, start, end)
 
-  proof whole_rows_are_few(page, @y - 1, start, end)
   var is_started = false
   while @cuts[@next] < end {
     decreases @cuts.size - @next
-    invariant identical(@ruler, old @ruler),
-      @y == old @y,
-      @upper == old @upper,
-      @lower == old @lower
+
+    // No slab goes past `end`, and `middle` has the rows that have been weighed.
     invariant start <= @cuts[@next] <= end, is_started == (start < @cuts[@next])
     invariant not is_started or @ruler.has_lengths(@middle, start, @cuts[@next])
 
@@ -342,7 +331,6 @@ fn SlabMeter.next_slab(edit self) -> Size {
   claim result <= @slabs.size, @ruler.has_counts(@slabs[result..], @cuts[old @next], @cuts[@next])
 
   if @next == @unswept { @sweep() }
-  proof slab_is_swept(@ruler, @slabs, @stride, @cuts, @swept, @unswept, @next)
   @next += 1
   (@next - 1 - @swept) * @stride
 }
@@ -375,7 +363,6 @@ fn SlabMeter.sweep(edit self) {
     tier_top: proof_only(tier * block_side),
   }
 
-  prove every i in 0..last_rows.size + 1 { slabs.tier_top + slabs.start(i) == @cuts[@next + i] }
   proof slabs_are_in_order(page, slabs, @cuts, @next)
   (@swept, @unswept) = (@next, @next + last_rows.size)
   size = last_rows.size * @stride
@@ -443,10 +430,6 @@ inline fn Ruler.weigh_onto(
   if @source_side == 1 {
     stops = slab[..16 * groups + 1]
     for x in 0..16 * groups {
-      invariant every i, length in out {
-        length == if i < x { (kept(old out[i]) + @weight(rows, i)) % (1 << 32) } else { old out[i] }
-      }
-
       proof whole_pixel_is_counted(self, slab, rows, x)
       out[x] = kept(out[x]) +% u32(stops[x + 1] -% stops[x])
     }
@@ -469,8 +452,6 @@ inline fn Ruler.weigh_onto(
     // For each edge, the ink in the column that it falls in, and from there to the next edge's.
     var counts = [u8(0); 64], lengths = [u32(0); 16]
     for k in 0..64 {
-      invariant every i in 0..k { counts[i] == difference(slab, 32 * group + i) }
-
       counts[k] = stops[32 * group + k + 1] -% stops[32 * group + k]
     }
 
@@ -484,15 +465,6 @@ inline fn Ruler.weigh_onto(
     }
 
     for k in 0..16 {
-      invariant every i, length in out {
-        length
-          == if i < 16 * group + k {
-            (kept(old out[i]) + @weight(rows, i)) % (1 << 32)
-          } else {
-            old out[i]
-          }
-      }
-
       out[16 * group + k] = kept(out[16 * group + k]) +% lengths[k]
     }
   }

@@ -57,7 +57,6 @@ pub fn radius_for(pitch: Pitch, scale: Scale) -> Radius {
   claim (result + 1) * scale.source >= Int(pitch) * scale.output
   claim result == radius_at(pitch, scale.source, scale.output)
 
-  proof unfold radius_at(pitch, scale.source, scale.output)
   span = (5 * Int(pitch) * scale.output).ceil_div(4 * scale.source)
 
   // Dots that are about a pixel apart beat against the pixels, in a moire that's coarser than they
@@ -79,9 +78,6 @@ pub proof fn coarser_dots_are_smoothed_more(fine: Int, coarse: Int, source: Term
   claim radius_at(fine, source, output) <= radius_at(coarse, source, output)
 
   mul_monotonic(fine, coarse, output)
-  prove (5 * fine * output).ceil_div(4 * source) <= (5 * coarse * output).ceil_div(4 * source)
-  unfold radius_at(fine, source, output)
-  unfold radius_at(coarse, source, output)
 }
 
 // Loops go this many pixels at a time, and so may run over the end of a row, into its padding.
@@ -109,7 +105,6 @@ pub fn Window.new(
   claim result.width == width, result.reach == radius, result.page == page, result.x == x
 
   row_count = 1 << (2 * radius).bit_width()
-  prove 2 * radius < row_count and row_count is 1 | 2 | 4 | 8 | 16 | 32 | 64 by { cases radius }
   levels = List<Level>.filled(row_count * stride_for(width), 0)
   Window { width, row_count, levels, reach: proof_only(radius), page, x }
 }
@@ -143,10 +138,6 @@ pub inline fn Window.add_row(edit self, y: Int, edit meter: Meter, leveler: Leve
   meter.measure_row(edit @row(y), area => leveler.level(area))
   prove every at in @start_of(y)..@start_of(y) + @width {
     @levels[at] == level_at(@page, @x + at - @start_of(y), y)
-  } by {
-    x = at - @start_of(y)
-    tone.product_is_near(@page.area(@x + x, y), leveler.full_area)
-    unfold level_at(@page, @x + x, y)
   }
 
   prove every above in y - 2 * @reach..y {
@@ -162,10 +153,7 @@ pub inline fn Window.levels_of(self, y: Int) -> [Level] {
     result.size >= @width and every x in 0..@width { result[x] == level_at(@page, @x + x, y) }
   }
 
-  proof {
-    row_is_at(self, y)
-    unfold @has_row(y)
-  }
+  proof { row_is_at(self, y) }
 
   @row(y)
 }
@@ -262,13 +250,7 @@ inline fn add_small_tent_down(
   below = window.levels_of(y + 1)[x - radius..][..columns.size]
   top = window.levels_of(y - radius)[x - radius..][..columns.size]
   bottom = window.levels_of(y + radius)[x - radius..][..columns.size]
-  prove stretch.has_levels(middle, radius, 0)
-    and stretch.has_levels(above, radius, -1)
-    and stretch.has_levels(below, radius, 1)
-  prove stretch.has_levels(top, radius, -radius) and stretch.has_levels(bottom, radius, radius)
   for group in 0..columns.size / lanes {
-    invariant stretch.has_columns(columns, radius, radius, group * lanes)
-
     for i in group * lanes..(group + 1) * lanes {
       invariant stretch.has_columns(columns, radius, radius, i)
 
@@ -292,36 +274,17 @@ inline fn add_tent_down(
   claim stretch.has_columns(columns, radius, radius, columns.size)
 
   middle = window.levels_of(y)[x - radius..][..columns.size]
-  prove stretch.has_levels(middle, radius, 0)
-  for i in 0..columns.size {
-    invariant stretch.has_columns(columns, radius, 0, i)
-
-    proof unfold tent_down(stretch.page, stretch.x - radius + i, y, radius, 0)
-    columns[i] = u32(radius + 1) * middle[i]
-  }
+  for i in 0..columns.size { columns[i] = u32(radius + 1) * middle[i] }
 
   for distance in 1..radius + 1 {
     invariant stretch.has_columns(columns, radius, distance - 1, columns.size)
 
     above = window.levels_of(y - distance)[x - radius..][..columns.size]
     below = window.levels_of(y + distance)[x - radius..][..columns.size]
-    prove stretch.has_levels(above, radius, -distance)
-      and stretch.has_levels(below, radius, distance)
     weight = u32(radius + 1 - distance)
     for i in 0..columns.size {
-      invariant every j in 0..min(stretch.span(radius), columns.size) {
-        columns[j] == tent_down(
-          stretch.page,
-          stretch.x - radius + j,
-          y,
-          radius,
-          if j < i { distance } else { distance - 1 },
-        )
-      }
-
       proof {
         down_is_bounded(stretch.page, stretch.x - radius + i, y, radius, distance)
-        unfold tent_down(stretch.page, stretch.x - radius + i, y, radius, distance)
       }
 
       columns[i] +%= weight * (above[i] + below[i])
@@ -360,7 +323,6 @@ inline fn add_tent_across(
         out[i] == smoothed_at(stretch.page, stretch.x + i, stretch.y, radius)
       }
 
-      proof unfold smoothed_at(stretch.page, stretch.x + group * lanes + k, stretch.y, radius)
       out[group * lanes + k] = u16((u64(sums[k]) * reciprocal + (1 << 34)) >> 35)
     }
   }
@@ -384,27 +346,11 @@ inline fn add_boxes(near: [u32], radius: Radius, stretch: ProofOnly<Stretch>) ->
         and sums[k] == stretch.boxes(k, radius, distance - 1)
     }
 
-    spec (had_box, had_sums) = (box, sums)
     for k in 0..lanes {
-      invariant every i in 0..lanes {
-        box[i]
-          == if i < k {
-            (had_box[i] + near[radius - distance + i] + near[radius + distance + i]) % (1 << 32)
-          } else {
-            had_box[i]
-          }
-      }
-
       box[k] +%= near[radius - distance + k] +% near[radius + distance + k]
     }
 
-    for k in 0..lanes {
-      invariant every i in 0..lanes {
-        sums[i] == if i < k { (had_sums[i] + box[i]) % (1 << 32) } else { had_sums[i] }
-      }
-
-      sums[k] +%= box[k]
-    }
+    for k in 0..lanes { sums[k] +%= box[k] }
 
     prove every k in 0..count {
       box[k] == stretch.box(k, radius, distance) and sums[k] == stretch.boxes(k, radius, distance)

@@ -138,22 +138,18 @@ pub simd fn Sweeper.sweep(edit self, tier: Tier, stops: Stops, slabs: Slabs, edi
   spec var reached = 0
   blocks = tier.blocks_within(stops.left, stops.left + stops.firsts.size - 1)
   proof {
-    sweep_starts(slabs, stops, out)
     runs.blocks_have_all_ink(tier, blocks, stops.left, right, slabs.rows, slabs.tier_top)
   }
 
   for i, block in blocks {
     invariant 0 <= reached < stops.firsts.size, done == stops.firsts[reached]
+
+    // The stops of the strips before `reached` are right, and there's been no ink since.
     invariant slabs.have_reached(stops, out, bases, reached)
     invariant slabs.are_flat(stops.left + reached, blank_from(blocks, i, stops.left))
 
     proof flat_up_to_block(tier, blocks, stops.left, right, slabs, stops.left + reached, i)
     row_ends = block.row_ends()
-    proof {
-      runs.row_ends_count(row_ends, block.counts, slabs.top)
-      runs.row_ends_count(row_ends, block.counts, slabs.last_rows[slabs.last_rows.size - 1])
-    }
-
     first = row_ends.above(slabs.top)
     count = row_ends.through(slabs.last_rows[slabs.last_rows.size - 1]) - first
     if count == 0 {
@@ -163,11 +159,6 @@ pub simd fn Sweeper.sweep(edit self, tier: Tier, stops: Stops, slabs: Slabs, edi
 
     strip = block.strip - stops.left
     (from, to) = (stops.firsts[strip], stops.firsts[strip + 1])
-    proof {
-      stops_between(stops, reached, strip)
-      stops_between(stops, strip, strip + 1)
-    }
-
     spec uncarried = out
     slabs.carry_over(done, from, edit out)
     proof total_is_carried(slabs, stops, uncarried, out, bases, reached, strip)
@@ -196,14 +187,12 @@ pub simd fn Sweeper.sweep(edit self, tier: Tier, stops: Stops, slabs: Slabs, edi
 
   proof {
     flat_up_to_block(tier, blocks, stops.left, right, slabs, stops.left + reached, blocks.size)
-    stops_between(stops, reached, stops.firsts.size - 1)
   }
 
   spec uncarried = out
   slabs.carry_over(done, stops.firsts[stops.firsts.size - 1], edit out)
   proof {
     total_is_carried(slabs, stops, uncarried, out, bases, reached, stops.firsts.size - 1)
-    sweep_ends(slabs, stops, out, bases)
   }
 }
 
@@ -218,8 +207,6 @@ inline fn Slabs.carry_over(self, from: Size, to: Size, edit out: [u8]) {
 
   if from == to { return }
   for i in 0..@last_rows.size {
-    invariant @have_carried(old out, out, from, to, i)
-
     spec before = out
     spread(from, to, edit out.chunk(i, @stride))
     proof row_is_carried(self, old out, before, out, from, to, i)
@@ -231,11 +218,7 @@ inline fn spread(from: Size, to: Size, edit row: [u8]) {
   claim to < row.size, every stop in 0..to + 1 { row[stop] == old row[min(stop, from)] }
 
   total = row[from]
-  for at in from..=to by overrun {
-    invariant every stop in 0..min(at, row.size) { row[stop] == old row[min(stop, from)] }
-
-    row[at..][..overrun].fill(total)
-  }
+  for at in from..=to by overrun { row[at..][..overrun].fill(total) }
 }
 
 // The runs that a block has in the slabs, and some of its stops.
@@ -258,8 +241,6 @@ inline fn Pass.run_all(self, stops: Stops, slabs: Slabs, edit scratch: [Vector],
   // Going leftward leaves the first stop until last, since it has the total that the others start
   // from.
   for number in reverse 0..@stop_count / stops_per_pass + 1 {
-    invariant @has_set(stops, slabs, old out, out, @from + number * stops_per_pass)
-
     skipped = number * stops_per_pass
     pass = Pass { ..self, stop: @from + skipped, stop_count: @stop_count - skipped }
     spec before = out
@@ -284,8 +265,8 @@ inline fn Pass.run<n>(self, stops: Stops, slabs: Slabs, edit scratch: [Vector], 
   steps = @starts.size / runs_per_step
   edit totals = scratch[..n * steps]
   var sums = [[u8(0); 64]; n]
-  prove every v in 0..n { @has_sums(sums[v], stops, v, 0) }
   for step in 0..steps {
+    // A stop's four lanes add up to its overlap with the runs so far, apart from a multiple of 256.
     invariant every v in 0..n { @has_sums(sums[v], stops, v, runs_per_step * step) }
     invariant every at in 0..n * step {
       @has_sums(totals[at], stops, at % n, runs_per_step * (at / n))
@@ -297,6 +278,7 @@ inline fn Pass.run<n>(self, stops: Stops, slabs: Slabs, edit scratch: [Vector], 
 
   var above = [u8(0); stops_per_pass]
   for i, last_row in slabs.last_rows {
+    // The slabs above this one are set, and `above` has the totals of their runs.
     invariant @has_run(stops, slabs, old out, out, n, i)
     invariant @has_totals(above, stops, n, @runs_before(slabs, i))
 
@@ -305,7 +287,6 @@ inline fn Pass.run<n>(self, stops: Stops, slabs: Slabs, edit scratch: [Vector], 
     step = count / runs_per_step
     if step >= steps { panic("a slab ends among the runs") }
     for v in 0..n { sums[v] = totals[n * step + v] }
-    prove every v in 0..n { @has_sums(sums[v], stops, v, runs_per_step * step) }
     @add_step(step, count % runs_per_step, columns, edit sums, stops)
 
     total = add_lanes(sums)
@@ -413,22 +394,8 @@ inline fn half_overlaps<n, at>(
   for k in 0..64 { length[k] = lengths[at + k % runs_per_vector] }
   if only is some(count) {
     mask = masks[runs_per_step - count..][..runs_per_step]
-    prove every run in 0..runs_per_step {
-      mask[run] == if run < count { 255 } else { 0 }
-    }
 
-    for k in 0..64 {
-      invariant every i in 0..64 {
-        length[i]
-          == if i < k and at + i % runs_per_vector >= count {
-            0
-          } else {
-            lengths[at + i % runs_per_vector]
-          }
-      }
-
-      length[k] &= mask[at + k % runs_per_vector]
-    }
+    for k in 0..64 { length[k] &= mask[at + k % runs_per_vector] }
   }
 
   for v in 0..n {
@@ -458,17 +425,9 @@ inline fn add_lanes<n>(sums: [Vector; n]) -> [u8; stops_per_pass] {
 
   var totals = [u8(0); stops_per_pass]
   for v in 0..n {
-    invariant every k in 0..min(v * stops_per_vector, stops_per_pass) {
-      totals[k] == lane_total(sums[k / stops_per_vector], k % stops_per_vector) % 256
-    }
-
     // Written like this, it's one instruction.
     var wide = [i32(0); stops_per_vector]
     for k in 0..stops_per_vector {
-      invariant every i in 0..stops_per_vector {
-        wide[i] == if i < k { lane_total(sums[v], i) } else { 0 }
-      }
-
       for j in 0..runs_per_vector { wide[k] +%= i32(sums[v][runs_per_vector * k + j]) }
     }
 

@@ -43,11 +43,6 @@ pub fn Leveler.new(full_area: Int) -> Leveler {
 pub fn Leveler.level(self, area: u64) -> Level {
   claim if area <= @full_area { result == level_of(area, @full_area) }
 
-  proof if area <= @full_area {
-    product_is_near(area, @full_area)
-    unfold level_of(area, @full_area)
-  }
-
   u16((area *% @reciprocal) >> 50)
 }
 
@@ -62,11 +57,6 @@ pub proof fn product_is_near(area: Int, full_area: Int) {
   reciprocal = (1 << 62).ceil_div(full_area)
   prove 1 << 62 <= reciprocal * full_area < (1 << 62) + full_area
   mul_monotonic(area, full_area, reciprocal)
-  mul_monotonic(1 << 62, reciprocal * full_area, area)
-  mul_monotonic(reciprocal * full_area, (1 << 62) + full_area, area)
-  mul_monotonic(area, 1 << 48, full_area)
-  mul_monotonic(level * (1 << 50), product, full_area)
-  mul_monotonic(product + 1, (level + 1) * (1 << 50), full_area)
 }
 
 // The contrast lift for text. A stroke that's thinner than a pixel would fade to a pale gray, so

@@ -87,10 +87,8 @@ pub proof fn blank_adds_nothing(
 
   claim ink_count(rows, top, bottom, column) == ink_count(rows, top, bottom, left)
 
-  unfold is_blank(rows, top, bottom, left, right)
   if top < bottom {
     blank_adds_nothing(rows, top, bottom - 1, left, right, column)
-    row_count_is_bounded(row_at(rows, bottom - 1), left, column)
   }
 }
 
@@ -100,10 +98,7 @@ pub proof fn nothing_is_off_the_page(rows: Rows, top: Int, bottom: Int, column: 
 
   claim ink_count(rows, top, bottom, column) == 0
 
-  if top < bottom {
-    nothing_is_off_the_page(rows, top, bottom - 1, column)
-    row_count_is_bounded([], min(column, 0), column)
-  }
+  if top < bottom { nothing_is_off_the_page(rows, top, bottom - 1, column) }
 }
 
 // Returns the length of some rows' ink that's left of a position, summed over those rows.
@@ -127,10 +122,6 @@ pub proof fn position_splits(page: Reduced, top: Int, bottom: Int, column: Int, 
   spec before = ink_count(page.rows, top, bottom, column)
   claim page.length_before(top, bottom, column * page.output + offset)
     == page.output * before + offset * (ink_count(page.rows, top, bottom, column + 1) - before)
-
-  prove (column * page.output + offset).floor_div(page.output) == column
-  prove (column * page.output + offset).floor_mod(page.output) == offset
-  unfold page.length_before(top, bottom, column * page.output + offset)
 }
 
 proof fn lengths_before_add_up(page: Reduced, top: Int, middle: Int, bottom: Int, position: Int) {
@@ -142,9 +133,6 @@ proof fn lengths_before_add_up(page: Reduced, top: Int, middle: Int, bottom: Int
   (column, offset) = (position.floor_div(page.output), position.floor_mod(page.output))
   counts_add_up(page.rows, top, middle, bottom, column)
   counts_add_up(page.rows, top, middle, bottom, column + 1)
-  unfold page.length_before(top, bottom, position)
-  unfold page.length_before(top, middle, position)
-  unfold page.length_before(middle, bottom, position)
 }
 
 pub proof fn lengths_add_up(page: Reduced, top: Int, middle: Int, bottom: Int, x: Int) {
@@ -167,11 +155,6 @@ proof fn length_in_pixel(page: Reduced, y: Int, column: Int, offset: Int) {
   prove ink_count(page.rows, y, y + 1, column) == ink_left_of(row, column)
   prove ink_count(page.rows, y, y + 1, column + 1)
     == ink_left_of(row, column) + row_ink(row, column)
-  if offset < page.output {
-    position_splits(page, y, y + 1, column, offset)
-  } else {
-    position_splits(page, y, y + 1, column + 1, 0)
-  }
 }
 
 // No length is added where a row has no ink: left of the page, or beyond the row's end.
@@ -183,10 +166,7 @@ proof fn length_beyond_row(page: Reduced, y: Int, position: Int) {
   }
 
   (column, offset) = (position.floor_div(page.output), position.floor_mod(page.output))
-  length_in_pixel(page, y, column, offset)
-  length_in_pixel(page, y, row.sum(), 0)
   if position >= row.sum() * page.output { row_count_is_bounded(row, row.sum(), column) }
-  if position <= 0 { prove column <= 0 and ink_left_of(row, column) == 0 }
 }
 
 proof fn length_is_by_pixels(page: Reduced, y: Int, x: Int, count: Int) {
@@ -199,13 +179,8 @@ proof fn length_is_by_pixels(page: Reduced, y: Int, x: Int, count: Int) {
       - page.length_before(y, y + 1, min(x * page.source, end))
 
   (left, right, start) = (x * page.source, (x + 1) * page.source, end - page.output)
-  unfold page.length_left_of(row_at(page.rows, y), x, count)
-  if count == 0 {
-    length_beyond_row(page, y, min(left, 0))
-    length_beyond_row(page, y, min(right, 0))
-  } else {
+  if count == 0 {} else {
     length_is_by_pixels(page, y, x, count - 1)
-    length_in_pixel(page, y, count - 1, 0)
     length_in_pixel(page, y, count - 1, max(min(left, end) - start, 0))
     length_in_pixel(page, y, count - 1, max(min(right, end) - start, 0))
   }
@@ -227,9 +202,7 @@ pub proof fn length_is_bounded(page: Reduced, top: Int, bottom: Int, x: Int) {
 
   claim 0 <= page.length(top, bottom, x) <= (bottom - top) * page.source
 
-  if top == bottom {
-    lengths_add_up(page, top, top, top, x)
-  } else {
+  if top == bottom {} else {
     length_is_bounded(page, top, bottom - 1, x)
     lengths_add_up(page, top, bottom - 1, bottom, x)
     row_length(page, bottom - 1, x)
@@ -244,15 +217,10 @@ pub proof fn slab_adds_area(page: Reduced, x: Int, y: Int, top: Int, bottom: Int
   claim page.area_above(x, y, bottom)
     == page.area_above(x, y, top) + height * page.length(top, bottom, x)
 
-  if top == bottom {
-    lengths_add_up(page, top, top, top, x)
-  } else {
+  if top == bottom {} else {
     slab_adds_area(page, x, y, top, bottom - 1, height)
     lengths_add_up(page, top, bottom - 1, bottom, x)
     row_length(page, bottom - 1, x)
-    prove page.shared(bottom - 1, y) == height
-    unfold page.area_above(x, y, bottom)
-    unfold page.area_above(x, y, bottom - 1)
   }
 }
 
@@ -263,13 +231,10 @@ pub proof fn area_is_complete(page: Reduced, x: Int, y: Int, count: Int) {
 
   claim page.area_above(x, y, count) == page.area(x, y)
 
-  unfold page.area(x, y)
   if count > page.rows.size {
     area_is_complete(page, x, y, count - 1)
-    unfold page.area_above(x, y, count)
   } else if count < page.rows.size {
     area_is_complete(page, x, y, count + 1)
-    unfold page.area_above(x, y, count + 1)
   }
 }
 
@@ -280,13 +245,9 @@ pub proof fn area_is_bounded(page: Reduced, x: Int, y: Int, count: Int) {
   spec height = max(min(count * page.output - y * page.source, page.source), 0)
   claim 0 <= page.area_above(x, y, count) <= page.source * height
 
-  unfold page.area_above(x, y, count)
-  mul_nonnegative(page.source, height)
   if count > 0 {
     area_is_bounded(page, x, y, count - 1)
     (row, shared) = (row_at(page.rows, count - 1), page.shared(count - 1, y))
     prove height == max(min((count - 1) * page.output - y * page.source, page.source), 0) + shared
-    mul_monotonic(page.length_left_of(row, x, row.sum()), page.source, shared)
-    mul_nonnegative(page.length_left_of(row, x, row.sum()), shared)
   }
 }

@@ -2,29 +2,6 @@
 
 part of runs
 
-// A copy of some runs covers the same columns.
-proof fn copy_covers(
-  starts: [u8],
-  lengths: [u8],
-  from: Int,
-  to: Int,
-  new_starts: [u8],
-  new_lengths: [u8],
-  new_from: Int,
-) {
-  require is_copy(starts, lengths, from, to, new_starts, new_lengths, new_from)
-  decreases to - from
-
-  claim every column in 0..block_side {
-    covering(new_starts, new_lengths, new_from, new_from + to - from, column)
-      == covering(starts, lengths, from, to, column)
-  }
-
-  if from < to {
-    copy_covers(starts, lengths, from, to - 1, new_starts, new_lengths, new_from)
-  }
-}
-
 spec fn is_copy(
   starts: [u8],
   lengths: [u8],
@@ -117,17 +94,6 @@ spec fn raised(bounds: [Int], strip: Int, end: Int) -> [Int] {
     .map(i => if 0 <= i <= min(strip, bounds.size - 1) { bounds[i] } else { end })
 }
 
-proof fn nothing_is_cut(row: [u32], starts: [u8], lengths: [u8], strip_ends: [u32], first: Int) {
-  require 0 <= first <= starts.size, starts.size == lengths.size
-  require every end in strip_ends { end <= first }
-
-  claim is_cut(row, 0, starts, lengths, strip_ends, first, all_at(strip_ends.size + 1, first))
-
-  prove every strip in 0..strip_ends.size {
-    spells_until(starts, lengths, first, first, row, strip, 0)
-  }
-}
-
 proof fn paper_then_ink(row: [u32], i: Int, column: Int) {
   require 0 <= i < row.size / 2, column == row[..2 * i].sum()
 
@@ -135,9 +101,6 @@ proof fn paper_then_ink(row: [u32], i: Int, column: Int) {
   claim every x in column..start { row_ink(row, x) == 0 }
   claim every x in start..start + row[2 * i + 1] { row_ink(row, x) == 1 }
   claim row[..2 * i + 2].sum() == start + row[2 * i + 1]
-
-  ink.lengths_alternate(row, 2 * i)
-  ink.lengths_alternate(row, 2 * i + 1)
 }
 
 proof fn skip_paper(
@@ -154,13 +117,6 @@ proof fn skip_paper(
   require from <= to, every x in from..to { row_ink(row, x) == 0 }
 
   claim is_cut(row, to, starts, lengths, strip_ends, first, bounds)
-
-  unfold is_cut(row, from, starts, lengths, strip_ends, first, bounds)
-  prove every strip in 0..strip_ends.size {
-    spells_until(starts, lengths, bounds[strip], bounds[strip + 1], row, strip, to)
-  } by {
-    prove spells_until(starts, lengths, bounds[strip], bounds[strip + 1], row, strip, from)
-  }
 }
 
 // Cutting a run in one strip makes no difference to the others.
@@ -181,54 +137,6 @@ proof fn other_strip_stays(
   require is_copy(starts, lengths, from, to, new_starts, new_lengths, from)
 
   claim spells_until(new_starts, new_lengths, from, to, row, strip, start + length)
-
-  copy_covers(starts, lengths, from, to, new_starts, new_lengths, from)
-}
-
-// The last of a strip's runs may be a new one, or an old one that's made longer.
-proof fn own_strip_grows(
-  row: [u32],
-  start: Int,
-  length: Int,
-  starts: [u8],
-  lengths: [u8],
-  from: Int,
-  to: Int,
-  new_starts: [u8],
-  new_lengths: [u8],
-  last: Int,
-) {
-  require spells_until(starts, lengths, from, to, row, start / block_side, start)
-  require 0 <= start, 0 <= length <= block_side - start % block_side
-  require every x in start..start + length { row_ink(row, x) == 1 }
-  require is_copy(starts, lengths, from, last, new_starts, new_lengths, from)
-  require last < min(new_starts.size, new_lengths.size), to <= min(starts.size, lengths.size)
-  require new_starts[last] + new_lengths[last] == start % block_side + length
-  require if last == to {
-    new_lengths[last] == length
-  } else {
-    last == to - 1
-      and new_starts[last] == starts[last]
-      and new_lengths[last] == lengths[last] + length
-  }
-
-  claim spells_until(
-    new_starts,
-    new_lengths,
-    from,
-    last + 1,
-    row,
-    start / block_side,
-    start + length,
-  )
-
-  copy_covers(starts, lengths, from, last, new_starts, new_lengths, from)
-  unfold spells_until(starts, lengths, from, to, row, start / block_side, start)
-  prove every column in 0..block_side {
-    covering(new_starts, new_lengths, from, last + 1, column)
-      == covering(starts, lengths, from, to, column)
-        + Int(0 <= column - start % block_side < length)
-  }
 }
 
 proof fn push_run(
@@ -269,10 +177,7 @@ proof fn push_run(
     raised(bounds, own, count + 1),
   )
 
-  unfold is_cut(row, start, starts, lengths, strip_ends, first, bounds)
   now = raised(bounds, own, count + 1)
-  prove bounds[own + 1] == count
-  prove are_bounds(now, new_ends, first, start + length)
   prove every strip in 0..strip_ends.size {
     spells_until(new_starts, new_lengths, now[strip], now[strip + 1], row, strip, start + length)
   } by {
@@ -281,11 +186,7 @@ proof fn push_run(
       other_strip_stays(
         row, start, length, starts, lengths, from, to, strip, new_starts, new_lengths,
       )
-    } else if strip == own {
-      own_strip_grows(row, start, length, starts, lengths, from, to, new_starts, new_lengths, count)
-    } else {
-      prove spells_until(new_starts, new_lengths, count + 1, count + 1, row, strip, start + length)
-    }
+    } else if strip == own {}
   }
 }
 
@@ -320,11 +221,6 @@ proof fn join_run(
     spells_until(starts, new_lengths, bounds[strip], bounds[strip + 1], row, strip, start + length)
   } by {
     (from, to) = (bounds[strip], bounds[strip + 1])
-    if strip == own {
-      own_strip_grows(row, start, length, starts, lengths, from, to, starts, new_lengths, last)
-    } else {
-      prove from == to or to <= last
-      other_strip_stays(row, start, length, starts, lengths, from, to, strip, starts, new_lengths)
-    }
+    if strip == own {} else { prove from == to or to <= last }
   }
 }

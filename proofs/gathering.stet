@@ -26,37 +26,6 @@ proof fn stand_in_ends(waiting: [u32], row: [u32], strips: Int) {
   require stands_for(waiting, row), waiting.sum() <= block_side * strips
 
   claim ends_by(row, strips)
-
-  unfold stands_for(waiting, row)
-}
-
-proof fn blank_tier(tier: Tier, rows: Rows, top: Int) {
-  require tier.blocks.size == 0, tier.strips.size == 0
-  require every y in 0..block_side { ends_by(row_at(rows, top + y), 0) }
-
-  claim tier.stores(rows, top)
-
-  prove every y in 0..block_side { has_ink_only_in(row_at(rows, top + y), tier.strips) }
-}
-
-proof fn copy_spells(
-  starts: [u8],
-  lengths: [u8],
-  from: Int,
-  to: Int,
-  new_starts: [u8],
-  new_lengths: [u8],
-  new_from: Int,
-  row: [u32],
-  strip: Int,
-) {
-  require spells(starts, lengths, from, to, row, strip)
-  require is_copy(starts, lengths, from, to, new_starts, new_lengths, new_from)
-
-  claim spells(new_starts, new_lengths, new_from, new_from + to - from, row, strip)
-
-  unfold spells(starts, lengths, from, to, row, strip)
-  copy_covers(starts, lengths, from, to, new_starts, new_lengths, new_from)
 }
 
 proof fn row_is_cut(
@@ -74,22 +43,6 @@ proof fn row_is_cut(
   claim are_bounds(bounds, strip_ends, first, waiting.sum()), bounds[strip_ends.size] <= starts.size
   claim every strip in 0..strip_ends.size {
     spells(starts, lengths, bounds[strip], bounds[strip + 1], row, strip)
-  }
-
-  unfold is_cut(waiting, waiting.sum(), starts, lengths, strip_ends, first, bounds)
-  unfold stands_for(waiting, row)
-  prove every strip in 0..strip_ends.size {
-    spells(starts, lengths, bounds[strip], bounds[strip + 1], row, strip)
-  } by {
-    unfold spells_until(
-      starts,
-      lengths,
-      bounds[strip],
-      bounds[strip + 1],
-      waiting,
-      strip,
-      waiting.sum(),
-    )
   }
 }
 
@@ -134,18 +87,6 @@ spec fn Draft.has_rows(self, count: Int, bounds: [List<Int>], rows: Rows, top: I
   }
 }
 
-proof fn draft_starts_empty(draft: Draft, bounds: [List<Int>], rows: Rows, top: Int) {
-  require every number in draft.block_numbers { number == 0 }
-  require bounds.size == block_side,
-    every each in bounds { each == all_at(draft.block_numbers.size + 1, 0) }
-
-  claim draft.has_rows(0, bounds, rows, top)
-
-  prove every strip in 0..draft.block_numbers.size {
-    spells(draft.starts, draft.lengths, 0, 0, [], strip)
-  }
-}
-
 proof fn draft_gains_row(
   before: Draft,
   draft: Draft,
@@ -174,8 +115,6 @@ proof fn draft_gains_row(
 
   claim draft.has_rows(row + 1, bounds.with_item_at(row, cut), rows, top)
 
-  unfold before.has_rows(row, bounds, rows, top)
-  prove every strip in 0..widest { draft.has_cell(strip, row, cut, row_at(rows, top + row)) }
   prove every y in 0..block_side {
     every strip in 0..widest {
       y == row
@@ -184,20 +123,7 @@ proof fn draft_gains_row(
   } by {
     given = if y < row { row_at(rows, top + y) } else { [] }
     prove before.has_cell(strip, y, bounds[y], given)
-    (from, to) = (bounds[y][strip], bounds[y][strip + 1])
-    copy_spells(
-      before.starts, before.lengths, from, to, draft.starts, draft.lengths, from, given, strip,
-    )
   }
-}
-
-proof fn draft_is_done(draft: Draft, count: Int, bounds: [List<Int>], rows: Rows, top: Int) {
-  require draft.has_rows(count, bounds, rows, top)
-  require count == block_side or (count < block_side and top + count == rows.size)
-
-  claim draft.has_rows(block_side, bounds, rows, top)
-
-  unfold draft.has_rows(count, bounds, rows, top)
 }
 
 proof fn strip_is_drafted(draft: Draft, strip: Int, bounds: [List<Int>], rows: Rows, top: Int) {
@@ -205,8 +131,6 @@ proof fn strip_is_drafted(draft: Draft, strip: Int, bounds: [List<Int>], rows: R
 
   claim bounds.size == block_side
   claim every y in 0..block_side { draft.has_cell(strip, y, bounds[y], row_at(rows, top + y)) }
-
-  unfold draft.has_rows(block_side, bounds, rows, top)
 }
 
 // The index has a run for each pixel of ink.
@@ -289,31 +213,6 @@ proof fn rows_above_stay(
   )
 
   claim has_rows_above(block, first, count, new_starts, new_lengths, rows, top)
-
-  prove every y in 0..count {
-    spells(
-      new_starts,
-      new_lengths,
-      first + runs_above(block.counts, y),
-      first + runs_above(block.counts, y + 1),
-      row_at(rows, top + y),
-      block.strip,
-    )
-  } by {
-    (from, to) = (first + runs_above(block.counts, y), first + runs_above(block.counts, y + 1))
-    lower_rows_start_later(block.counts, y + 1, count)
-    copy_spells(
-      starts,
-      lengths,
-      from,
-      to,
-      new_starts,
-      new_lengths,
-      from,
-      row_at(rows, top + y),
-      block.strip,
-    )
-  }
 }
 
 spec fn are_gathered(
@@ -345,7 +244,6 @@ proof fn gathered_blocks_stay(
   claim are_gathered(blocks, new_starts, new_lengths, end, rows, top)
 
   prove every block in blocks { block.stores(new_starts, new_lengths, rows, top) } by {
-    unfold block.stores(starts, lengths, rows, top)
     rows_above_stay(
       block, block.first, block_side, starts, lengths, new_starts, new_lengths, rows, top,
     )
@@ -360,15 +258,6 @@ spec fn Draft.are_listed(self, blocks: [Block], count: Int) -> Bool {
     and every strip, number in @block_numbers {
       strip >= count or number == 0 or any block in blocks { block.strip == strip }
     }
-}
-
-proof fn block_is_listed(draft: Draft, blocks: [Block], more: [Block], strip: Int) {
-  require draft.are_listed(blocks, strip),
-    more.size == blocks.size + 1,
-    more[blocks.size].strip == strip
-  require every i, block in blocks { more[i].strip == block.strip }
-
-  claim draft.are_listed(more, strip + 1)
 }
 
 proof fn gathered_tier_stores(draft: Draft, tier: Tier, bounds: [List<Int>], rows: Rows, top: Int) {

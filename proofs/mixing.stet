@@ -36,12 +36,6 @@ proof fn pixel_is_placed(
     } else {
       255
     }
-
-  unfold viewport.column_of(i)
-  unfold viewport.row_of(i)
-  unfold gray_at(runs, photos, scale, x, y)
-  prove (0 <= x < width) == (0 <= x * scale.source < runs.width * scale.output)
-  prove (0 <= y < height) == (0 <= y * scale.source < runs.height * scale.output)
 }
 
 proof fn pixel_is_in_rows(view: View, viewport: Viewport, top: Int, bottom: Int, i: Int) {
@@ -59,14 +53,6 @@ proof fn pixel_is_in_rows(view: View, viewport: Viewport, top: Int, bottom: Int,
         255
       }
   }
-
-  unfold viewport.column_of(i)
-  unfold viewport.row_of(i)
-  if top <= y {
-    index_splits(viewport.width, x - viewport.x, y - top, i - first)
-  }
-
-  unfold view.gray_in_rows(top, viewport.width, view.left - viewport.x, i - first)
 }
 
 proof fn index_splits(stride: Int, across: Int, down: Int, i: Int) {
@@ -82,8 +68,6 @@ proof fn band_is_in_rows(view: View, top: Int, stride: Int, indent: Int, start: 
     == view.gray_in_rows(top, stride, indent, start + i)
 
   index_splits(stride, i % stride, start / stride + i / stride, start + i)
-  unfold view.gray_in_rows(top + start / stride, stride, indent, i)
-  unfold view.gray_in_rows(top, stride, indent, start + i)
 }
 
 spec fn View.has_drawn(self, top: Int, stride: Int, indent: Int, count: Int, out: [u8]) -> Bool {
@@ -114,14 +98,6 @@ proof fn row_is_drawn(
   }
 
   claim view.has_drawn(top, stride, indent, count + 1, out)
-
-  prove every i in count * stride..(count + 1) * stride {
-    view.gray_in_rows(top, stride, indent, i)
-      == if 0 <= i - first < view.width { row.gray(i - first) } else { 255 }
-  } by {
-    index_splits(stride, i - count * stride, count, i)
-    unfold view.gray_in_rows(top, stride, indent, i)
-  }
 }
 
 spec fn Mixer.is_ready(self, width: Int, margin: Int) -> Bool {
@@ -275,7 +251,6 @@ pub proof fn text_is_lifted(photos: PhotoMap, page: Reduced, x: Int, y: Int) {
   claim mixed_at(photos, page, x, y) == tone.gray(tone.lift(level_at(page, x, y)))
 
   change_has_one_pitch(photos, page, x, y, 0, max_shift)
-  unfold mixed_at(photos, page, x, y)
 }
 
 // A share that rounds to a whole pixel leaves too little for any other.
@@ -296,17 +271,9 @@ proof fn whole_share_is_alone(
   full_area = page.source * page.source
   prove own + rest <= full_area by {
     shares.areas_fit(photos, page, pitch, other, x, y, shares.end_row(page, y))
-    unfold shares.photo_area(photos, page, pitch, x, y)
-    unfold shares.photo_area(photos, page, other, x, y)
   }
 
   tone.product_is_near(own + rest, full_area)
-  tone.product_is_near(own, full_area)
-  tone.product_is_near(rest, full_area)
-  unfold share_at(photos, page, pitch, x, y)
-  unfold share_at(photos, page, other, x, y)
-  unfold tone.level_of(own, full_area)
-  unfold tone.level_of(rest, full_area)
 }
 
 pub proof fn photo_is_smoothed(photos: PhotoMap, page: Reduced, x: Int, y: Int, pitch: Int) {
@@ -322,8 +289,6 @@ pub proof fn photo_is_smoothed(photos: PhotoMap, page: Reduced, x: Int, y: Int, 
   }
 
   change_has_one_pitch(photos, page, x, y, pitch, max_shift)
-  unfold effect_at(page, x, y, pitch)
-  unfold mixed_at(photos, page, x, y)
 }
 
 proof fn text_is_drawn(row: Row, portions: [Portion], levels: [Level], grays: [u8]) {
@@ -337,11 +302,6 @@ proof fn text_is_drawn(row: Row, portions: [Portion], levels: [Level], grays: [u
   prove every x, gray in grays {
     gray == row.gray(x) or any i in 0..portions.size { portions[i].from <= x < portions[i].to }
   } by {
-    prove every pitch in 1..max_shift + 1 { shares.share_in(portions, pitch, x) == 0 }
-    prove every pitch in 1..max_shift + 1 {
-      share_at(row.view.photos, row.view.page, pitch, row.view.x + x, row.y) == 0
-    }
-
     text_is_lifted(row.view.photos, row.view.page, row.view.x + x, row.y)
   }
 }
@@ -363,18 +323,11 @@ proof fn portion_is_added(
   claim row.has_added(portions, i + 1, changes, grays)
 
   portion = portions[i]
-  prove portions[..i + 1] == portions[..i] + [portion]
-  prove every x, change in changes { change == row.change(portions[..i + 1], x) }
   prove every x in portion.from..portion.to {
     grays[x] == row.gray(x) or is_mixed(portions, x)
   } by {
-    prove not mixes(portion, x) and portion.share == row.view.share(portion.pitch, x, row.y)
     photo_is_smoothed(row.view.photos, row.view.page, row.view.x + x, row.y, portion.pitch)
   }
-}
-
-proof fn change_needs_portion(row: Row, portions: [Portion], x: Int) {
-  claim row.change(portions, x) == 0 or is_mixed(portions, x)
 }
 
 // Returns how the portions up to a pitch change a pixel, taken a pitch at a time.
@@ -395,12 +348,7 @@ proof fn one_more_portion(row: Row, portions: [Portion], last: Portion, x: Int, 
         0
       }
 
-  if pitch > 0 {
-    one_more_portion(row, portions, last, x, pitch - 1)
-    prove shares.share_in(portions + [last], pitch, x)
-      == shares.share_in(portions, pitch, x)
-        + if last.pitch == pitch and last.from <= x < last.to { last.share } else { 0 }
-  }
+  if pitch > 0 { one_more_portion(row, portions, last, x, pitch - 1) }
 }
 
 proof fn change_goes_by_pitch(row: Row, portions: [Portion], x: Int) {
@@ -409,11 +357,8 @@ proof fn change_goes_by_pitch(row: Row, portions: [Portion], x: Int) {
 
   claim row.change(portions, x) == row.change_by_pitch(portions, x, max_shift)
 
-  if portions.size == 0 {
-    one_more_portion(row, [], Portion { pitch: 1, from: 0, to: 0, share: 0 }, x, max_shift)
-  } else {
+  if portions.size == 0 {} else {
     (rest, last) = (portions[..portions.size - 1], portions[portions.size - 1])
-    prove portions == rest + [last]
     change_goes_by_pitch(row, rest, x)
     one_more_portion(row, rest, last, x, max_shift)
   }
@@ -444,9 +389,7 @@ proof fn part_is_mixed(row: Row, portions: [Portion], portion: Portion, x: Int) 
     )
   )
 
-  prove 0 <= x < row.view.width and 0 < row.view.share(portion.pitch, x, row.y) < solid
   prove every other in portions { other.share < solid or not other.from <= x < other.to } by {
-    prove row.view.share(other.pitch, x, row.y) == solid
     whole_share_is_alone(
       row.view.photos,
       row.view.page,
@@ -459,5 +402,4 @@ proof fn part_is_mixed(row: Row, portions: [Portion], portion: Portion, x: Int) 
 
   change_goes_by_pitch(row, portions, x)
   change_is_by_shares(row, portions, x, max_shift)
-  unfold mixed_at(row.view.photos, row.view.page, row.view.x + x, row.y)
 }

@@ -22,26 +22,10 @@ spec fn Findings.is_like(self, other: Findings) -> Bool {
   @spot == other.spot and identical(@outlines, other.outlines)
 }
 
-proof fn tile_is_tied(found: Findings, tile: Tile) {
-  claim found.is_tied(tile, 0), found.is_tied(tile, tiles.only(tile))
-
-  prove every some_tiles: Tiles {
-    has(some_tiles, tile) == (tiles.only(tile) & some_tiles != 0)
-  }
-
-  prove has(found.outlines.inked, tile) == (tiles.only(tile) & ~found.outlines.inked == 0)
-}
-
 proof fn more_are_joined(found: Findings, tile: Tile, joined: Tiles, more: Tiles) {
   require found.is_tied(tile, joined), found.is_tied(tile, more)
 
   claim found.is_tied(tile, joined | more)
-
-  unfold found.is_tied(tile, joined)
-  unfold found.is_tied(tile, more)
-  prove every other: Tiles {
-    ((joined | more) & other == 0) == (joined & other == 0 and more & other == 0)
-  }
 }
 
 proof fn has_tile(a: Tiles, b: Tiles, tile: Int) {
@@ -68,13 +52,6 @@ proof fn touched_tile_is_outside(
   require has(from, source), has(other.outlines.inked, tile), own.touches(source, other, tile, gap)
 
   claim not has(beyond, tile)
-
-  has_tile(from, own_beyond, source)
-  has_tile(from, own.outlines.inked, source)
-  has_tile(own_beyond, 0, source)
-  has_tile(~own_beyond, own.outlines.inked, source)
-  has_tile(beyond, other.outlines.inked, tile)
-  unfold are_apart(own, ~own_beyond, other, beyond, gap)
 }
 
 proof fn tied_tiles_follow(
@@ -95,7 +72,6 @@ proof fn tied_tiles_follow(
 
   claim found.is_tied(tile, more)
 
-  unfold found.is_tied(tile, had)
   if has(found.outlines.inked, tile) {
     prove every beyond: Tiles {
       has(beyond, tile)
@@ -106,8 +82,6 @@ proof fn tied_tiles_follow(
       prove has(more, first) and has(beyond, first)
       has_tile(more, tied, first)
       has_tile(more, found.outlines.inked, first)
-      prove had & beyond == 0
-      prove from & beyond == 0 and from & ~found.outlines.inked == 0
       prove every source in 0..tile_count {
         not has(from, source) or not found.touches(source, found, first, gaps.narrowest_gap)
       } by {
@@ -160,20 +134,6 @@ spec fn Origin.led_to(self, patches: [Findings], piece: [Part]) -> Bool {
     and every part in piece { @is_joined_to(part) }
 }
 
-proof fn part_is_joined(origin: Origin, whole: Part, part: Part) {
-  require origin.is_joined_to(whole), part.index == whole.index, part.tiles & ~whole.tiles == 0
-
-  claim origin.is_joined_to(part)
-
-  unfold origin.is_joined_to(whole)
-  prove every other: Tiles { whole.tiles & other != 0 or part.tiles & other == 0 }
-  prove every beyond: List<Tiles> {
-    not origin.is_parted_from(beyond) or origin.leaves_out(part, beyond)
-  } by {
-    prove origin.leaves_out(whole, beyond)
-  }
-}
-
 // Joining a tile that's on the near side of a gap joins none beyond it.
 proof fn join_stays_near(
   origin: Origin,
@@ -191,12 +151,9 @@ proof fn join_stays_near(
   claim origin.leaves_out(part, beyond), stay_parted(origin.patches, patches, beyond)
 
   (first, found, own) = (origin.patches[part.index], before[part.index], beyond[part.index])
-  prove are_apart(first, ~own, first, own, origin.gap) by {
-    unfold is_beyond_gap(origin.patches, beyond, origin.gap)
-  }
+  prove are_apart(first, ~own, first, own, origin.gap)
 
   prove are_apart(found, ~own, found, own, gaps.narrowest_gap) by {
-    unfold are_apart(first, ~own, first, own, origin.gap)
     prove every a in 0..tile_count {
       every b in 0..tile_count {
         not found.touches(a, found, b, gaps.narrowest_gap) or first.touches(a, first, b, origin.gap)
@@ -206,10 +163,7 @@ proof fn join_stays_near(
     }
   }
 
-  has_tile(first.outlines.inked, ~own, tile)
   has_tile(own, 0, tile)
-  unfold found.is_tied(tile, part.tiles)
-  prove part.tiles & own == 0
   prove patches[part.index].parted & own == found.parted & own
 }
 
@@ -222,11 +176,8 @@ proof fn piece_is_started(origin: Origin, patches: [Findings], part: Part) {
     not origin.is_parted_from(beyond)
       or (origin.leaves_out(part, beyond) and stay_parted(origin.patches, patches, beyond))
   } by {
-    unfold is_beyond_gap(origin.patches, beyond, origin.gap)
     join_stays_near(origin, origin.patches, patches, part, origin.start, beyond)
   }
-
-  prove origin.is_joined_to(part) and origin.has_kept(patches)
 }
 
 proof fn piece_grows(
@@ -255,12 +206,7 @@ proof fn piece_grows(
     not origin.is_parted_from(beyond)
       or (origin.leaves_out(part, beyond) and stay_parted(origin.patches, patches, beyond))
   } by {
-    unfold origin.is_joined_to(from)
-    unfold origin.has_kept(before)
     prove origin.leaves_out(from, beyond) and stay_parted(origin.patches, before, beyond)
-    prove are_apart(own, ~beyond[from.index], other, beyond[part.index], origin.gap) by {
-      unfold is_beyond_gap(origin.patches, beyond, origin.gap)
-    }
 
     prove every source in 0..tile_count {
       not (has(from.tiles, source)
@@ -279,10 +225,6 @@ proof fn piece_grows(
       )
     }
 
-    has_tile(other.outlines.inked, ~beyond[part.index], tile)
-    has_tile(beyond[part.index], 0, tile)
     join_stays_near(origin, before, patches, part, tile, beyond)
   }
-
-  prove origin.is_joined_to(part) and origin.has_kept(patches)
 }

@@ -2,31 +2,6 @@
 
 part of coverage
 
-proof fn rows_are_alike(page: Reduced, y: Int, row: Int, count: Int, height: Int) {
-  spec top = y * page.source
-  spec bottom = (y + 1) * page.source
-
-  require 0 <= row < bottom.ceil_div(page.output), (row + 1) * page.output > top
-  require height == min((row + 1) * page.output, bottom) - max(row * page.output, top)
-  require count
-    == if height == page.output {
-      min(bottom / page.output - row, block_side - row % block_side)
-    } else {
-      1
-    }
-
-  claim count > 0, every each in row..row + count { page.shared(each, y) == height }
-
-  prove row * page.output < bottom
-  if height == page.output {
-    prove (row + count) * page.output <= bottom
-    prove every each in row..row + count { page.shared(each, y) == height } by {
-      mul_monotonic(row, each, page.output)
-      mul_monotonic(each + 1, row + count, page.output)
-    }
-  }
-}
-
 // Returns the length of some runs that's left of a position in their block.
 spec fn length_of_runs(
   starts: [u8],
@@ -103,11 +78,6 @@ proof fn nothing_is_added(grid: Grid, top: Int, bottom: Int, height: Int, areas:
   require areas.size == grid.width
 
   claim grid.has_added(top, bottom, height, grid.left, areas, areas)
-
-  prove every x in 0..grid.width { grid.length_left_of(top, bottom, grid.left, x) == 0 } by {
-    mul_nonnegative(x, grid.pixel_side)
-    unfold grid.length_left_of(top, bottom, grid.left, x)
-  }
 }
 
 proof fn everything_is_added(
@@ -122,13 +92,6 @@ proof fn everything_is_added(
 
   claim every x, area in areas {
     area == first[x] + height * grid.page().length(top, bottom, grid.x + x)
-  }
-
-  prove every x in 0..grid.width {
-    grid.length_left_of(top, bottom, grid.right, x) == grid.page().length(top, bottom, grid.x + x)
-  } by {
-    mul_monotonic(x + 1, grid.width, grid.pixel_side)
-    unfold grid.length_left_of(top, bottom, grid.right, x)
   }
 }
 
@@ -148,12 +111,6 @@ proof fn strip_is_added(
   }
 
   claim grid.has_added(top, bottom, height, strip + 1, first, areas)
-
-  prove every x, area in areas {
-    area == first[x] + height * grid.length_left_of(top, bottom, strip + 1, x)
-  } by {
-    unfold grid.length_in(top, bottom, strip, x)
-  }
 }
 
 proof fn blank_has_no_length(
@@ -169,13 +126,9 @@ proof fn blank_has_no_length(
   claim length_until(page, top, bottom, position, to)
     == length_until(page, top, bottom, position, from)
 
-  mul_monotonic(block_side * from, block_side * to, page.output)
   end = min(position, block_side * to * page.output)
   if end > block_side * from * page.output {
     (column, offset) = (end.floor_div(page.output), end.floor_mod(page.output))
-    prove block_side * from <= column <= block_side * to
-      and (offset == 0 or column < block_side * to)
-    ink.position_splits(page, top, bottom, column, offset)
     ink.position_splits(page, top, bottom, block_side * from, 0)
     ink.blank_adds_nothing(page.rows, top, bottom, block_side * from, block_side * to, column)
     if offset > 0 {
@@ -205,8 +158,6 @@ proof fn blank_strips_are_added(
     edge = grid.start + x * grid.pixel_side
     blank_has_no_length(grid.page(), top, bottom, from, to, edge)
     blank_has_no_length(grid.page(), top, bottom, from, to, edge + grid.pixel_side)
-    unfold grid.length_left_of(top, bottom, to, x)
-    unfold grid.length_left_of(top, bottom, from, x)
   }
 }
 
@@ -219,10 +170,6 @@ proof fn pixel_misses_strip(grid: Grid, top: Int, bottom: Int, strip: Int, x: In
 
   prove (x + 1) * grid.pixel_side <= origin
     or x * grid.pixel_side >= origin + block_side * grid.source_side
-
-  unfold grid.length_in(top, bottom, strip, x)
-  unfold grid.length_left_of(top, bottom, strip, x)
-  unfold grid.length_left_of(top, bottom, strip + 1, x)
 }
 
 // A block's runs have the ink of its strip, up to any position in it.
@@ -257,11 +204,8 @@ proof fn runs_have_length(
     ink.position_splits(page, top, top + count, left, 0)
     runs.block_overlaps(tier, block, page.rows, top - row, row, row + count, column)
     if column == block_side {
-      prove position >= block_side * page.output
       ink.position_splits(page, top, top + count, left + block_side, 0)
     } else {
-      prove position < block_side * page.output
-        and edge == (left + column) * page.output + position % page.output
       ink.position_splits(page, top, top + count, left + column, position % page.output)
       runs.block_overlaps(tier, block, page.rows, top - row, row, row + count, column + 1)
       runs.overlaps_grow(
@@ -297,7 +241,4 @@ proof fn pixel_has_runs(grid: Grid, tier: Tier, block: Block, top: Int, count: I
 
   runs_have_length(grid.page(), tier, block, top, count, position)
   runs_have_length(grid.page(), tier, block, top, count, position + grid.pixel_side)
-  unfold grid.length_in(top, top + count, block.strip, x)
-  unfold grid.length_left_of(top, top + count, block.strip, x)
-  unfold grid.length_left_of(top, top + count, block.strip + 1, x)
 }

@@ -16,13 +16,7 @@ proof fn range_is_within(tier: Tier, left: Int, right: Int, from: Int, count: In
 
   claim tier.has_within(tier.blocks[from..from + count], left, right)
 
-  unfold tier.is_in_order()
   prove every i in from..tier.strips.size { tier.strips[i] >= left + i - from }
-  blocks = tier.blocks[from..from + count]
-  prove every i, strip in tier.strips { (left <= strip < right) == (from <= i < from + count) }
-  prove every i, strip in tier.strips {
-    not left <= strip < right or blocks[i - from].strip == strip
-  }
 }
 
 pub proof fn row_ends_count(ends: RowEnds, counts: [u8], row: Int) {
@@ -30,8 +24,6 @@ pub proof fn row_ends_count(ends: RowEnds, counts: [u8], row: Int) {
 
   claim ends.above(row) == runs_above(counts, row)
   claim row == block_side or ends.through(row) == runs_above(counts, row + 1)
-
-  unfold ends.are_of(counts)
 }
 
 // Adds up how much of some runs is left of a column of their block.
@@ -107,11 +99,9 @@ proof fn row_overlaps(
   claim overlaps(starts, lengths, from, to, column)
     == ink.ink_left_of(row, block_side * strip + column) - ink.ink_left_of(row, block_side * strip)
 
-  unfold spells(starts, lengths, from, to, row, strip)
   overlaps_grow(starts, lengths, from, to, column - 1)
   if column > 0 {
     row_overlaps(starts, lengths, from, to, row, strip, column - 1)
-    unfold ink.ink_left_of(row, block_side * strip + column)
   }
 }
 
@@ -138,16 +128,10 @@ pub proof fn block_overlaps(
     == ink_count(rows, top + upper, top + lower, left + column)
       - ink_count(rows, top + upper, top + lower, left)
 
-  unfold ink_count(rows, top + upper, top + lower, left + column)
-  unfold ink_count(rows, top + upper, top + lower, left)
   if upper < lower {
     block_overlaps(tier, block, rows, top, upper, lower - 1, column)
     (middle, row) = (block.row_start(lower - 1), row_at(rows, top + lower - 1))
-    prove spells(tier.starts, tier.lengths, middle, to, row, block.strip) by {
-      unfold block.stores(tier.starts, tier.lengths, rows, top)
-    }
 
-    unfold spells(tier.starts, tier.lengths, middle, to, row, block.strip)
     row_overlaps(tier.starts, tier.lengths, middle, to, row, block.strip, column)
     overlaps_add_up(tier.starts, tier.lengths, from, middle, to, column)
   }
@@ -195,37 +179,6 @@ pub proof fn blocks_have_all_ink(
     not tier.is_in_order() or tier.has_within(blocks, left, right)
 
   claim tier.has_all_ink(blocks, left, right, rows, top)
-
-  unfold tier.stores(rows, top)
-  unfold tier.has_within(blocks, left, right)
-  prove every i in 0..blocks.size + 1 {
-    is_blank(
-      rows,
-      top,
-      top + block_side,
-      block_side * blank_from(blocks, i, left),
-      block_side * blank_to(blocks, i, right),
-    )
-  } by {
-    (from, to) = (blank_from(blocks, i, left), blank_to(blocks, i, right))
-    prove every block in blocks { not from <= block.strip < to }
-    prove every strip in tier.strips { not from <= strip < to }
-    strips_are_blank(tier.strips, from, to, rows, top)
-  }
-}
-
-proof fn strips_are_blank(strips: [u32], from: Int, to: Int, rows: Rows, top: Int) {
-  require every strip in strips { not from <= strip < to }
-  require every row in 0..block_side { has_ink_only_in(row_at(rows, top + row), strips) }
-
-  claim is_blank(rows, top, top + block_side, block_side * from, block_side * to)
-
-  prove every y in top..top + block_side {
-    every x in block_side * from..block_side * to { row_ink(row_at(rows, y), x) == 0 }
-  } by {
-    prove has_ink_only_in(row_at(rows, top + (y - top)), strips)
-    unfold has_ink_only_in(row_at(rows, y), strips)
-  }
 }
 
 // Gives what `has_all_ink` says of block i and the strips before it, for some of the tier's rows.
@@ -248,8 +201,4 @@ pub proof fn at_block(
   claim left <= from <= to <= right,
     is_blank(rows, upper, lower, block_side * from, block_side * to)
   claim i == blocks.size or (to < right and blocks[i].stores(tier.starts, tier.lengths, rows, top))
-
-  unfold tier.has_all_ink(blocks, left, right, rows, top)
-  prove is_blank(rows, top, top + block_side, block_side * from, block_side * to)
-  unfold is_blank(rows, top, top + block_side, block_side * from, block_side * to)
 }

@@ -14,13 +14,6 @@ proof fn lengths_fit(spans: [Span], page: Reduced, a: Int, b: Int, x: Int) {
   if spans.size > 0 {
     (rest, last) = (spans[..spans.size - 1], spans[spans.size - 1])
     lengths_fit(rest, page, a, b, x)
-    prove spans == rest + [last]
-    mul_monotonic(last.left, last.right, page.output)
-    mul_monotonic(
-      if rest.size == 0 { 0 } else { rest[rest.size - 1].right },
-      last.left,
-      page.output,
-    )
   }
 }
 
@@ -34,10 +27,6 @@ pub proof fn areas_fit(photos: PhotoMap, page: Reduced, a: Int, b: Int, x: Int, 
   spec second = area_above(photos, page, b, x, y, row)
   claim first >= 0, second >= 0, first + second <= page.source * height <= page.source * page.source
 
-  unfold area_above(photos, page, a, x, y, row)
-  unfold area_above(photos, page, b, x, y, row)
-  mul_nonnegative(page.source, height)
-  mul_monotonic(height, page.source, page.source)
   if row > first_row(page, y) {
     areas_fit(photos, page, a, b, x, y, row - 1)
     (spans, more) = (photos.row(row - 1), shared(page, row - 1, row, y))
@@ -45,8 +34,6 @@ pub proof fn areas_fit(photos: PhotoMap, page: Reduced, a: Int, b: Int, x: Int, 
     prove height
       == max(min((row - 1) * tile_side * page.output - y * page.source, page.source), 0) + more
     mul_monotonic(length_of(spans, page, a, x) + length_of(spans, page, b, x), page.source, more)
-    mul_nonnegative(length_of(spans, page, a, x), more)
-    mul_nonnegative(length_of(spans, page, b, x), more)
   }
 }
 
@@ -68,8 +55,6 @@ pub proof fn rows_add_nothing(
 
   if from < to {
     rows_add_nothing(photos, page, pitch, x, y, from, to - 1)
-    unfold area_above(photos, page, pitch, x, y, to)
-    unfold area_above(photos, page, pitch, x, y, to - 1)
     if to > end_row(page, y) {
       prove (to - 1) * (tile_side * page.output) >= (y + 1) * page.source
     }
@@ -83,12 +68,7 @@ pub proof fn no_length_is_no_share(photos: PhotoMap, page: Reduced, pitch: Int, 
 
   claim share_at(photos, page, pitch, x, y) == 0
 
-  prove first_row(page, y) <= end_row(page, y)
-
   rows_add_nothing(photos, page, pitch, x, y, first_row(page, y), end_row(page, y))
-  unfold area_above(photos, page, pitch, x, y, first_row(page, y))
-  unfold photo_area(photos, page, pitch, x, y)
-  unfold share_at(photos, page, pitch, x, y)
 }
 
 // The tiles that are in view go from `left` up to `right`.
@@ -107,8 +87,6 @@ proof fn unseen_span_has_no_length(view: Columns, span: Span, x: Int) {
 
   (side, start) = (tile_side * view.page.output, view.x * view.page.source)
   prove span.right * side <= start or span.left * side >= start + view.width * view.page.source
-  mul_nonnegative(x, view.page.source)
-  mul_monotonic(x + 1, view.width, view.page.source)
 }
 
 spec fn Columns.is_as_fine_as(self, pitch: Int, row: Int) -> Bool {
@@ -124,8 +102,6 @@ proof fn fine_rows_have_none(view: Columns, largest: Int, top: Int, bottom: Int,
 
   claim view.has_none_above(largest, y)
 
-  mul_monotonic(top, y, view.page.source)
-  mul_monotonic(y + 1, bottom, view.page.source)
   prove first_row(view.page, top) <= first_row(view.page, y)
     and end_row(view.page, y) <= end_row(view.page, bottom - 1)
   prove every pitch in largest + 1..max_shift + 1 {
@@ -134,7 +110,6 @@ proof fn fine_rows_have_none(view: Columns, largest: Int, top: Int, bottom: Int,
     prove every row in first_row(view.page, y)..end_row(view.page, y) {
       length_of(view.photos.row(row), view.page, pitch, view.x + x) == 0
     } by {
-      prove view.is_as_fine_as(largest, row)
       spans_have_no_length(view, view.photos.row(row), pitch, x)
     }
 
@@ -164,14 +139,11 @@ proof fn rows_are_alike(view: Columns, y: Int) {
   }
 
   (row, side) = (first_row(page, y - 1), tile_side * page.output)
-  prove row * side <= (y - 1) * page.source and (y + 1) * page.source <= (row + 1) * side
   prove every pitch in 1..max_shift + 1 {
     every x in 0..view.width { view.share(pitch, x, y) == view.share(pitch, x, y - 1) }
   } by {
     pixel_is_on_one_row(view.photos, page, pitch, view.x + x, y, row)
     pixel_is_on_one_row(view.photos, page, pitch, view.x + x, y - 1, row)
-    unfold share_at(view.photos, page, pitch, view.x + x, y)
-    unfold share_at(view.photos, page, pitch, view.x + x, y - 1)
   }
 }
 
@@ -193,9 +165,6 @@ proof fn pixel_is_on_one_row(
   prove first_row(page, y) == row
   prove end_row(page, y) == row + 1
   prove shared(page, row, row + 1, y) == page.source
-  unfold photo_area(photos, page, pitch, x, y)
-  unfold area_above(photos, page, pitch, x, y, row + 1)
-  unfold area_above(photos, page, pitch, x, y, row)
 }
 
 spec fn Columns.area(self, pitch: Int, x: Int, y: Int) -> Int {
@@ -264,7 +233,6 @@ proof fn no_ends_yet(view: Columns, y: Int, first: Int) {
     }
   } by {
     rows_add_nothing(view.photos, view.page, pitch, view.x + x, y, first_row(view.page, y), first)
-    unfold area_above(view.photos, view.page, pitch, view.x + x, y, first_row(view.page, y))
   }
 }
 
@@ -307,9 +275,6 @@ proof fn span_has_ends(
   unfold view.has_ends_above(ends, y, row, spans)
   side = tile_side * page.output
   prove span.right * side > start and span.left * side < start + view.width * page.source
-  mul_monotonic(span.left, span.right, side)
-  mul_nonnegative(view.width, page.source)
-  prove view.are_paired(ends + [opening] + [closing])
   prove every pitch in 1..max_shift + 1 {
     every x in 0..view.width {
       area_of(ends + [opening] + [closing], page.source, pitch, x)
@@ -317,20 +282,12 @@ proof fn span_has_ends(
           + height * length_of(spans + [span], page, pitch, view.x + x)
     }
   } by {
-    mul_nonnegative(x, page.source)
-    mul_monotonic(x + 1, view.width, page.source)
     length = if span.pitch == pitch { shared(page, span.left, span.right, view.x + x) } else { 0 }
     after_opening = max(min((x + 1) * page.source - opening.position, page.source), 0)
     after_closing = max(min((x + 1) * page.source - closing.position, page.source), 0)
     prove after_opening - after_closing == shared(page, span.left, span.right, view.x + x)
     prove opening.area(page.source, pitch, x) + closing.area(page.source, pitch, x)
-        == height * length by {
-      unfold opening.area(page.source, pitch, x)
-      unfold closing.area(page.source, pitch, x)
-    }
-
-    prove length_of(spans + [span], page, pitch, view.x + x)
-      == length_of(spans, page, pitch, view.x + x) + length
+      == height * length
   }
 }
 
@@ -343,7 +300,6 @@ proof fn row_has_ends(view: Columns, ends: [End], y: Int, row: Int, spans: [Span
 
   claim view.has_ends_above(ends, y, row + 1, [])
 
-  unfold view.has_ends_above(ends, y, row, spans)
   from = photo_map.first_after(all, view.left())
   prove every pitch in 1..max_shift + 1 {
     every x in 0..view.width {
@@ -353,10 +309,6 @@ proof fn row_has_ends(view: Columns, ends: [End], y: Int, row: Int, spans: [Span
   } by {
     spans_have_no_length(view, all[..from], pitch, x)
     spans_have_no_length(view, all[from + spans.size..], pitch, x)
-    prove all == all[..from] + spans + all[from + spans.size..]
-    prove length_of(all, view.page, pitch, view.x + x)
-      == length_of(spans, view.page, pitch, view.x + x)
-    unfold area_above(view.photos, view.page, pitch, view.x + x, y, row + 1)
   }
 }
 
@@ -374,20 +326,13 @@ proof fn ends_are_sorted(view: Columns, unsorted: [End], ends: [End], y: Int, ro
   claim view.has_ends(ends, y)
 
   unfold view.has_ends_above(unsorted, y, row, [])
-  prove view.width * view.page.source <= 1 << 48
-  prove every pitch in 1..max_shift + 1 { height_of(ends, pitch) == 0 } by {
-    permutation_sum(ends, unsorted, each => if each.pitch == pitch { each.height } else { 0 })
-  }
 
-  prove view.are_paired(ends)
   prove every pitch in 1..max_shift + 1 {
     every x in 0..view.width {
       area_of(ends, view.page.source, pitch, x) == view.area(pitch, x, y)
     }
   } by {
-    permutation_sum(ends, unsorted, each => each.area(view.page.source, pitch, x))
     rows_add_nothing(view.photos, view.page, pitch, view.x + x, y, min(row, end), max(row, end))
-    unfold photo_area(view.photos, view.page, pitch, view.x + x, y)
   }
 }
 
@@ -416,28 +361,15 @@ spec fn Columns.has_no_area(self, y: Int, from: Int, to: Int) -> Bool {
   }
 }
 
-proof fn nothing_is_settled(view: Columns, y: Int) { claim view.are_settled([], y, 0) }
-
 proof fn share_is_level(view: Columns, pitch: Int, x: Int, y: Int) {
   claim view.share(pitch, x, y)
     == level_of(view.area(pitch, x, y), view.page.source * view.page.source)
-
-  unfold share_at(view.photos, view.page, pitch, view.x + x, y)
 }
 
 proof fn gap_is_settled(view: Columns, portions: [Portion], y: Int, from: Int, to: Int) {
   require view.are_settled(portions, y, from), view.has_no_area(y, from, to)
 
   claim view.are_settled(portions, y, to)
-
-  unfold view.are_settled(portions, y, from)
-  prove every pitch in 1..max_shift + 1 {
-    every x in 0..view.width {
-      not from <= place(pitch, x) < to or view.share(pitch, x, y) == 0
-    }
-  } by {
-    share_is_level(view, pitch, x, y)
-  }
 }
 
 proof fn portion_is_settled(
@@ -460,7 +392,6 @@ proof fn portion_is_settled(
     place(portion.pitch, portion.to),
   )
 
-  unfold view.are_settled(portions, y, place(portion.pitch, portion.from))
   prove every x in portion.from..portion.to {
     view.share(portion.pitch, x, y) == portion.share
   } by {
@@ -468,20 +399,6 @@ proof fn portion_is_settled(
   }
 
   prove view.share(portion.pitch, portion.to - 1, y) == portion.share
-  if portion.share > 0 {
-    prove view.are_true(portions + [portion], y)
-    prove every pitch in 1..max_shift + 1 {
-      every x in 0..view.width {
-        share_in(portions + [portion], pitch, x)
-          == share_in(portions, pitch, x)
-            + if pitch == portion.pitch and portion.from <= x < portion.to {
-              portion.share
-            } else {
-              0
-            }
-      }
-    }
-  }
 }
 
 // Says whether the running height and area are those of the first few ends.
@@ -516,8 +433,6 @@ proof fn ends_beside_pixel(ends: [End], side: Term, pitch: Int, x: Int) {
   if ends.size > 0 {
     (rest, last) = (ends[..ends.size - 1], ends[ends.size - 1])
     ends_beside_pixel(rest, side, pitch, x)
-    prove ends == rest + [last]
-    unfold last.area(side, pitch, x)
   }
 }
 
@@ -532,10 +447,8 @@ proof fn area_is_so_far(view: Columns, ends: [End], y: Int, count: Int, pitch: P
 
   claim view.area(pitch, x, y) == area_of(ends[..count], side, pitch, x)
 
-  unfold view.has_ends(ends, y)
   ends_beside_pixel(ends[count..], side, pitch, x)
   ends_beside_pixel(ends, side, pitch, x)
-  prove ends == ends[..count] + ends[count..]
 }
 
 // The spans of a pitch have all ended, or none has started, wherever the ends pass to another
@@ -549,13 +462,8 @@ proof fn heights_cancel(view: Columns, ends: [End], y: Int, count: Int, pitch: P
 
   claim height_of(ends[..count], pitch) == 0
 
-  unfold view.has_ends(ends, y)
-  if count == 0 or ends[count - 1].pitch < pitch {
-    prove every end in ends[..count] { end.pitch != pitch }
-  } else {
-    prove every end in ends[count..] { end.pitch != pitch }
+  if count == 0 or ends[count - 1].pitch < pitch {} else {
     prove height_of(ends[count..], pitch) == 0
-    prove ends == ends[..count] + ends[count..]
   }
 }
 
@@ -569,7 +477,6 @@ proof fn area_is_even(view: Columns, ends: [End], y: Int, count: Int, pitch: Pit
 
   claim area_of(ends[..count], side, pitch, x) == side * height_of(ends[..count], pitch)
 
-  unfold view.has_ends(ends, y)
   ends_beside_pixel(ends[..count], side, pitch, x)
 }
 
@@ -598,12 +505,7 @@ proof fn pixel_is_over(
   claim every x in pixel + 1..next { view.area(pitch, x, y) == height * side }
 
   last = if i > 0 { Int(ends[i - 1].pitch) } else { 0 }
-  prove last <= pitch and (i == ends.size or 0 <= ends[i].position <= view.width * side) by {
-    unfold view.has_ends(ends, y)
-  }
 
-  prove 0 <= next <= view.width and (i == ends.size or next * side <= ends[i].position)
-  prove last < pitch or next > pixel
   if i > 0 { area_is_so_far(view, ends, y, i, u8(last), pixel) }
   if i > 0 and last < pitch { heights_cancel(view, ends, y, i, u8(last)) }
   prove every each in 1..max_shift + 1 {
@@ -612,11 +514,8 @@ proof fn pixel_is_over(
         or view.area(each, x, y) == height * side
     }
   } by {
-    if each == last { mul_monotonic(pixel + 1, x, side) }
-    if each == pitch { mul_monotonic(x + 1, next, side) }
     area_is_so_far(view, ends, y, i, u8(each), x)
     area_is_even(view, ends, y, i, u8(each), x)
-    if last < pitch { heights_cancel(view, ends, y, i, u8(each)) }
   }
 }
 
@@ -653,24 +552,12 @@ proof fn end_is_added(
   )
 
   end = ends[i]
-  prove 0 <= end.position <= view.width * side
-      and (i == 0
-        or ends[i - 1].pitch < end.pitch
-        or (ends[i - 1].pitch == end.pitch and ends[i - 1].position <= end.position)) by {
-    unfold view.has_ends(ends, y)
-  }
 
-  prove 0 <= pixel <= view.width and pixel * side <= end.position < (pixel + 1) * side
   if i == 0 or end.pitch != ends[i - 1].pitch {
     if i > 0 { heights_cancel(view, ends, y, i, ends[i - 1].pitch) }
     heights_cancel(view, ends, y, i, end.pitch)
     area_is_even(view, ends, y, i, end.pitch, pixel)
   } else if end.position >= (had_pixel + 1) * side {
-    prove pixel > had_pixel
-    mul_monotonic(had_pixel + 1, pixel, side)
     area_is_even(view, ends, y, i, end.pitch, pixel)
   }
-
-  prove ends[..i + 1] == ends[..i] + [end]
-  unfold end.area(side, end.pitch, pixel)
 }

@@ -84,7 +84,6 @@ proof fn step_overlaps(starts: [u8], lengths: [u8], first: Int, count: Int, colu
       + step_overlap(starts, lengths, first, count, 7, column)
 
   if count > 0 { step_overlaps(starts, lengths, first, count - 1, column) }
-  cases count
 }
 
 proof fn step_is_added(
@@ -132,13 +131,6 @@ proof fn step_is_added(
       and columns[4 * k + 1] == column
       and columns[4 * k + 2] == column
       and columns[4 * k + 3] == column
-    prove lane_total(low, k) + lane_total(high, k)
-      == overlaps(pass.starts, pass.lengths, 0, first + count, column)
-        - overlaps(pass.starts, pass.lengths, 0, first, column)
-    prove wraps_to(
-      lane_total(sums, k),
-      lane_total(before, k) + lane_total(low, k) + lane_total(high, k),
-    )
   }
 }
 
@@ -156,16 +148,6 @@ proof fn lanes_are_added(
   }
 
   claim pass.has_totals(totals, stops, n, count)
-
-  prove every k in 0..n * stops_per_vector {
-    wraps_to(totals[k], overlaps(pass.starts, pass.lengths, 0, count, pass.column(stops, k)))
-  } by {
-    unfold pass.has_sums(sums[k / stops_per_vector], stops, k / stops_per_vector, count)
-    prove wraps_to(
-      lane_total(sums[k / stops_per_vector], k % stops_per_vector),
-      overlaps(pass.starts, pass.lengths, 0, count, pass.column(stops, k)),
-    )
-  }
 }
 
 spec fn Pass.suits(self, slabs: Slabs) -> Bool {
@@ -212,39 +194,6 @@ spec fn Pass.has_run(
   }
 }
 
-// A write to one row of accumulators leaves the others alone.
-proof fn other_rows_stay(
-  before: [u8],
-  out: [u8],
-  stride: Int,
-  count: Int,
-  row: Int,
-  from: Int,
-  to: Int,
-) {
-  require 0 <= from <= to <= stride, out.size == before.size
-  require every at, each in out { from <= at - row * stride < to or each == before[at] }
-
-  claim every i in 0..count {
-    every stop in 0..stride {
-      (i == row and from <= stop < to)
-        or accumulator(out, stride, i, stop) == accumulator(before, stride, i, stop)
-    }
-  }
-
-  prove every i in 0..count {
-    every stop in 0..stride {
-      (i == row and from <= stop < to)
-        or accumulator(out, stride, i, stop) == accumulator(before, stride, i, stop)
-    }
-  } by {
-    if i < row { mul_monotonic(i + 1, row, stride) }
-    if i > row { mul_monotonic(row + 1, i, stride) }
-    unfold accumulator(out, stride, i, stop)
-    unfold accumulator(before, stride, i, stop)
-  }
-}
-
 proof fn slab_is_run(
   pass: Pass,
   stops: Stops,
@@ -275,33 +224,6 @@ proof fn slab_is_run(
   }
 
   claim pass.has_run(stops, slabs, first, out, n, row + 1)
-
-  other_rows_stay(
-    before,
-    out,
-    slabs.stride,
-    slabs.last_rows.size,
-    row,
-    pass.stop,
-    pass.stop + stops_per_pass,
-  )
-  carried = accumulator(first, slabs.stride, row, pass.from)
-  prove before[start + pass.from] == carried by {
-    unfold accumulator(before, slabs.stride, row, pass.from)
-  }
-
-  prove every stop in pass.stop..pass.stop + n * stops_per_vector {
-    wraps_to(
-      accumulator(out, slabs.stride, row, stop),
-      carried + pass.gain(stops, slabs, row, stop),
-    )
-  } by {
-    k = stop - pass.stop
-    unfold accumulator(out, slabs.stride, row, stop)
-    unfold pass.gain(stops, slabs, row, stop)
-    prove accumulator(out, slabs.stride, row, stop)
-      == (Int(total[k]) - above[k] + carried).floor_mod(256)
-  }
 }
 
 // Says whether the strip's stops from `lowest` on are set, and those before it are as they were.
@@ -345,15 +267,6 @@ proof fn pass_is_run(
   require pass.has_run(stops, slabs, before, out, n, slabs.last_rows.size)
 
   claim whole.has_set(stops, slabs, first, out, pass.stop)
-
-  prove every i in 0..slabs.last_rows.size {
-    every stop in pass.stop..pass.stop + stops_per_pass {
-      pass.gain(stops, slabs, i, stop) == whole.gain(stops, slabs, i, stop)
-    }
-  } by {
-    unfold pass.gain(stops, slabs, i, stop)
-    unfold whole.gain(stops, slabs, i, stop)
-  }
 }
 
 // Says whether the first few slabs have had a total carried over, and the rest are as they were.
@@ -385,15 +298,6 @@ proof fn row_is_carried(
   require every at in start..start + to + 1 { out[at] == before[min(at, start + from)] }
 
   claim slabs.have_carried(first, out, from, to, row + 1)
-
-  other_rows_stay(before, out, slabs.stride, slabs.last_rows.size, row, 0, slabs.stride)
-  prove every stop in 0..to + 1 {
-    accumulator(out, slabs.stride, row, stop)
-      == accumulator(before, slabs.stride, row, min(stop, from))
-  } by {
-    unfold accumulator(out, slabs.stride, row, stop)
-    unfold accumulator(before, slabs.stride, row, min(stop, from))
-  }
 }
 
 // Returns how far each slab's accumulators are from its counts. It's whatever was left in the
@@ -437,47 +341,6 @@ spec fn Slabs.are_flat(self, from: Int, to: Int) -> Bool {
   }
 }
 
-proof fn sweep_starts(slabs: Slabs, stops: Stops, out: [u8]) {
-  require stops.are_placed()
-
-  claim stops.firsts.size > 0, stops.firsts[0] == 0, slabs.are_flat(stops.left, stops.left)
-  claim slabs.have_reached(stops, out, slabs.bases(stops, out), 0)
-
-  unfold stops.are_placed()
-}
-
-proof fn sweep_ends(slabs: Slabs, stops: Stops, out: [u8], bases: [Int]) {
-  require stops.are_placed(), slabs.have_reached(stops, out, bases, stops.firsts.size - 1)
-
-  claim every i in 0..slabs.last_rows.size {
-    stops.are_counted(
-      out,
-      slabs.stride,
-      i,
-      slabs.rows,
-      slabs.tier_top + slabs.start(i),
-      slabs.tier_top + slabs.start(i + 1),
-    )
-  }
-
-  unfold stops.are_placed()
-  unfold slabs.have_reached(stops, out, bases, stops.firsts.size - 1)
-  prove every i in 0..slabs.last_rows.size {
-    stops.are_counted(
-      out,
-      slabs.stride,
-      i,
-      slabs.rows,
-      slabs.tier_top + slabs.start(i),
-      slabs.tier_top + slabs.start(i + 1),
-    )
-  } by {
-    prove every stop, position in stops.positions {
-      wraps_to(accumulator(out, slabs.stride, i, stop), bases[i] + slabs.count(i, position))
-    }
-  }
-}
-
 proof fn stops_between(stops: Stops, from: Int, to: Int) {
   require stops.are_placed(), 0 <= from <= to < stops.firsts.size
   decreases to - from
@@ -487,7 +350,6 @@ proof fn stops_between(stops: Stops, from: Int, to: Int) {
     block_side * (stops.left + from) <= stops.positions[stop] <= block_side * (stops.left + to)
   }
 
-  unfold stops.are_placed()
   if from < to { stops_between(stops, from, to - 1) }
 }
 
@@ -510,18 +372,10 @@ proof fn flat_up_to_block(
     or (to < right and blocks[number].stores(tier.starts, tier.lengths, slabs.rows, slabs.tier_top))
 
   middle = blank_from(blocks, number, left)
-  unfold slabs.are_flat(from, middle)
-  runs.at_block(
-    tier, blocks, left, right, slabs.rows, slabs.tier_top, slabs.tier_top, slabs.tier_top, number,
-  )
   prove every i in 0..slabs.last_rows.size {
     every column in block_side * middle..block_side * to + 1 {
       slabs.count(i, column) == slabs.count(i, block_side * middle)
     }
-  } by {
-    (top, bottom) = (slabs.tier_top + slabs.start(i), slabs.tier_top + slabs.start(i + 1))
-    runs.at_block(tier, blocks, left, right, slabs.rows, slabs.tier_top, top, bottom, number)
-    ink.blank_adds_nothing(slabs.rows, top, bottom, block_side * middle, block_side * to, column)
   }
 }
 
@@ -533,13 +387,11 @@ proof fn flat_across_block(tier: Tier, block: Block, slabs: Slabs, from: Int) {
 
   claim slabs.are_flat(from, block.strip + 1)
 
-  unfold slabs.are_flat(from, block.strip)
   left = block_side * block.strip
   prove every i in 0..slabs.last_rows.size {
     every column in left..left + block_side + 1 { slabs.count(i, column) == slabs.count(i, left) }
   } by {
     runs.lower_rows_start_later(block.counts, slabs.top, slabs.start(i))
-    runs.lower_rows_start_later(block.counts, slabs.start(i + 1), slabs.start(slabs.last_rows.size))
     runs.block_overlaps(
       tier,
       block,
@@ -574,21 +426,7 @@ proof fn total_is_carried(
 
   claim slabs.have_reached(stops, out, bases, to)
 
-  unfold slabs.have_reached(stops, before, bases, from)
-  unfold slabs.are_flat(stops.left + from, stops.left + to)
   stops_between(stops, from, to)
-  prove every i, base in bases {
-    every stop in 0..stops.firsts[to] + 1 {
-      wraps_to(
-        accumulator(out, slabs.stride, i, stop),
-        base + slabs.count(i, stops.reach(to, stop)),
-      )
-    }
-  } by {
-    source = min(stop, stops.firsts[from])
-    prove accumulator(out, slabs.stride, i, stop) == accumulator(before, slabs.stride, i, source)
-    prove slabs.count(i, stops.reach(to, stop)) == slabs.count(i, stops.reach(from, source))
-  }
 }
 
 // What a pass's runs add to a stop is the ink from the strip's left side to there.
@@ -608,14 +446,8 @@ proof fn gain_is_ink(
   claim pass.gain(stops, slabs, i, stop)
     == slabs.count(i, stops.reach(strip + 1, stop)) - slabs.count(i, block_side * block.strip)
 
-  unfold stops.are_placed()
-  unfold pass.gain(stops, slabs, i, stop)
   (column, first) = (pass.column(stops, stop - pass.stop), block.row_start(slabs.top))
   (upper, lower) = (slabs.start(i), slabs.start(i + 1))
-  prove 0 <= column <= block_side
-    and stops.reach(strip + 1, stop) == block_side * block.strip + column
-  runs.lower_rows_start_later(block.counts, slabs.top, upper)
-  runs.lower_rows_start_later(block.counts, lower, slabs.start(slabs.last_rows.size))
   runs.block_overlaps(tier, block, slabs.rows, slabs.tier_top, upper, lower, column)
   runs.slice_overlaps(
     tier.starts,
@@ -679,8 +511,6 @@ proof fn block_is_swept(
 
   claim slabs.have_reached(stops, out, bases, strip + 1)
 
-  unfold slabs.have_reached(stops, before, bases, strip)
-  stops_between(stops, strip, strip + 1)
   prove every i, base in bases {
     every stop in 0..stops.firsts[strip + 1] + 1 {
       wraps_to(
@@ -689,12 +519,6 @@ proof fn block_is_swept(
       )
     }
   } by {
-    if stop >= pass.from {
-      gain_is_ink(tier, block, pass, slabs, stops, strip, i, stop)
-      prove wraps_to(
-        accumulator(before, slabs.stride, i, pass.from),
-        base + slabs.count(i, block_side * block.strip),
-      )
-    }
+    if stop >= pass.from { gain_is_ink(tier, block, pass, slabs, stops, strip, i, stop) }
   }
 }

@@ -17,8 +17,7 @@ proof fn row_is_at(window: Window, y: Int) {
   claim window.start_of(y) == (y & (window.row_count - 1)) * window.stride(),
     window.start_of(y) >= 0
 
-  unfold window.start_of(y)
-  prove y & (window.row_count - 1) == y.floor_mod(window.row_count) by { cases window.row_count }
+  prove y & (window.row_count - 1) == y.floor_mod(window.row_count)
 }
 
 proof fn other_row_stays(before: Window, window: Window, y: Int, above: Int) {
@@ -32,12 +31,8 @@ proof fn other_row_stays(before: Window, window: Window, y: Int, above: Int) {
 
   claim window.has_row(above)
 
-  unfold before.has_row(above)
-  unfold before.start_of(above)
-  unfold window.start_of(above)
-  unfold window.start_of(y)
   (own, other) = (y.floor_mod(window.row_count), above.floor_mod(window.row_count))
-  prove own != other by { cases window.row_count }
+  prove own != other
   mul_monotonic(min(own, other) + 1, max(own, other), window.stride())
 }
 
@@ -54,12 +49,6 @@ spec fn Stretch.is_in(self, window: Window, x: Int, y: Int, radius: Int) -> Bool
 // Returns how many columns are mixed into them.
 spec fn Stretch.span(self, radius: Int) -> Int {
   if @count > 0 { @count + 2 * radius } else { 0 }
-}
-
-spec fn Stretch.has_levels(self, levels: [Level], radius: Int, down: Int) -> Bool {
-  every i in 0..min(@span(radius), levels.size) {
-    levels[i] == level_at(@page, @x - radius + i, @y + down)
-  }
 }
 
 spec fn Stretch.has_columns(self, columns: [u32], radius: Int, reach: Int, count: Int) -> Bool {
@@ -79,9 +68,6 @@ proof fn small_tent(page: Reduced, x: Int, y: Int, radius: Int) {
       } else {
         2 * near + level_at(page, x, y - 2) + level_at(page, x, y + 2)
       }
-
-  unfold tent_down(page, x, y, radius, radius) 3
-  cases radius
 }
 
 // Returns the sum of a tent's weights in one direction, as far as `reach`.
@@ -98,18 +84,7 @@ proof fn down_is_bounded(page: Reduced, x: Int, y: Int, radius: Radius, reach: I
     <= solid * weight_within(radius, reach)
     <= solid * 900
 
-  unfold tent_down(page, x, y, radius, reach)
-  prove weight_within(radius, reach) <= 900 by { cases reach }
-  if reach == 0 {
-    mul_monotonic(level_at(page, x, y), solid, radius + 1)
-  } else {
-    down_is_bounded(page, x, y, radius, reach - 1)
-    mul_monotonic(
-      Int(level_at(page, x, y - reach)) + level_at(page, x, y + reach),
-      2 * solid,
-      radius + 1 - reach,
-    )
-  }
+  if reach == 0 {} else { down_is_bounded(page, x, y, radius, reach - 1) }
 }
 
 proof fn across_is_bounded(page: Reduced, x: Int, y: Int, radius: Radius, reach: Int) {
@@ -119,14 +94,11 @@ proof fn across_is_bounded(page: Reduced, x: Int, y: Int, radius: Radius, reach:
   spec most = solid * (radius + 1) * (radius + 1)
   claim 0 <= tent_across(page, x, y, radius, reach) <= most * weight_within(radius, reach)
 
-  unfold tent_across(page, x, y, radius, reach)
   down_is_bounded(page, x - reach, y, radius, radius)
-  down_is_bounded(page, x + reach, y, radius, radius)
   (left, right) =
     (tent_down(page, x - reach, y, radius, radius), tent_down(page, x + reach, y, radius, radius))
   mul_monotonic(left, most, radius + 1 - reach)
   mul_monotonic(right, most, radius + 1 - reach)
-  mul_nonnegative(left + right, radius + 1 - reach)
   if reach > 0 { across_is_bounded(page, x, y, radius, reach - 1) }
 }
 
@@ -137,7 +109,6 @@ pub proof fn mean_is_near(page: Reduced, x: Int, y: Int, radius: Radius) {
   claim weight > 0, 0 <= mean <= solid, sum - weight < mean * weight < sum + weight
 
   across_is_bounded(page, x, y, radius, radius)
-  prove 0 <= sum <= solid * weight
   rounding_is_near(sum, radius)
 }
 
@@ -177,8 +148,6 @@ proof fn boxes_are_bounded(stretch: Stretch, k: Int, radius: Radius, reach: Int)
   claim 0 <= stretch.boxes(k, radius, reach) <= solid * 900 * (reach + 1) * (reach + 1) < 1 << 32
 
   down_is_bounded(stretch.page, stretch.x + k - reach, stretch.y, radius, radius)
-  down_is_bounded(stretch.page, stretch.x + k + reach, stretch.y, radius, radius)
-  prove (reach + 1) * (reach + 1) <= 900
   if reach > 0 { boxes_are_bounded(stretch, k, radius, reach - 1) }
 }
 
@@ -189,6 +158,5 @@ proof fn boxes_make_tent(stretch: Stretch, k: Int, radius: Int, reach: Int) {
   claim tent_across(stretch.page, stretch.x + k, stretch.y, radius, reach)
     == stretch.boxes(k, radius, reach) + (radius - reach) * stretch.box(k, radius, reach)
 
-  unfold tent_across(stretch.page, stretch.x + k, stretch.y, radius, reach)
   if reach > 0 { boxes_make_tent(stretch, k, radius, reach - 1) }
 }

@@ -7,12 +7,6 @@ spec fn are_placed_so_far(left: Int, firsts: [Int], columns: [u8], positions: [I
   sweeps.are_placed(left, firsts + [positions.size], columns, positions)
 }
 
-proof fn strip_is_started(left: Int, firsts: [Int], columns: [u8], positions: [Int]) {
-  require are_placed_so_far(left, firsts, columns, positions)
-
-  claim are_placed_so_far(left, firsts + [positions.size], columns, positions)
-}
-
 proof fn stops_are_placed(
   left: Int,
   firsts: [Int],
@@ -30,9 +24,6 @@ proof fn stops_are_placed(
   }
 
   claim are_placed_so_far(left, firsts, new_columns, positions + added)
-
-  (had, now) = (firsts + [positions.size], firsts + [positions.size + added.size])
-  prove every i in 0..firsts.size { now[i] == had[i] }
 }
 
 // Says whether the stops and offsets are those of the first few edges, from column x of the view
@@ -56,10 +47,6 @@ spec fn is_edge(page: Reduced, x: Int, positions: [Int], offset: Int, edge: Int)
     and positions[2 * edge + 1] == positions[2 * edge] + 1
 }
 
-proof fn no_edges_yet(page: Reduced, x: Int, offsets: [Offset]) {
-  claim are_edges(page, x, [], offsets, 0)
-}
-
 proof fn edge_is_added(
   page: Reduced,
   x: Int,
@@ -79,20 +66,12 @@ proof fn edge_is_added(
     added[0] * page.output + new_offsets[edge] == (x + edge) * page.source
 
   claim are_edges(page, x, positions + added, new_offsets, edge + 1)
-
-  unfold are_edges(page, x, positions, offsets, edge)
-  prove is_edge(page, x, positions + added, new_offsets[edge], edge)
-  prove every i in 0..edge { is_edge(page, x, positions + added, new_offsets[i], i) } by {
-    prove is_edge(page, x, positions, offsets[i], i)
-  }
 }
 
 proof fn one_row_will_do(page: Reduced, row: Int) {
   require page.source <= largest_ratio * page.output
 
   claim is_slab(page, row, row + 1)
-
-  prove 0 < Int(page.source).ceil_div(page.output) <= largest_ratio
 }
 
 proof fn thin_slab_will_do(page: Reduced, top: Int, bottom: Int, y: Int) {
@@ -105,9 +84,6 @@ proof fn thin_slab_will_do(page: Reduced, top: Int, bottom: Int, y: Int) {
   claim is_slab(page, top, bottom), bottom * page.output >= (y - 1) * page.source
 
   mul_monotonic(bottom - top, 255 / widest, widest)
-  prove bottom * page.output <= y * page.source
-  prove (top * page.output).floor_div(page.source) + 1 >= y
-  mul_monotonic(y, (top * page.output).floor_div(page.source) + 1, page.source)
 }
 
 // Says where the top edge of row y of the view falls among the page's rows.
@@ -119,19 +95,6 @@ proof fn edge_falls(page: Reduced, y: Int) {
   claim edge.ceil_div(page.output) == row + Int(offset > 0)
   claim (-y * page.source).floor_mod(page.output)
     == if offset > 0 { page.output - offset } else { 0 }
-
-  prove (-edge).floor_div(page.output) == -row - Int(offset > 0)
-}
-
-proof fn whole_rows_are_few(page: Reduced, y: Int, start: Int, end: Int) {
-  require page.output <= page.source <= largest_ratio * page.output
-  require start == (y * page.source).ceil_div(page.output),
-    end == ((y + 1) * page.source).floor_div(page.output)
-
-  claim start <= end <= start + largest_ratio
-
-  prove y * page.source <= start * page.output < y * page.source + page.output
-  prove end * page.output <= (y + 1) * page.source < (end + 1) * page.output
 }
 
 proof fn slab_ends_in_pixel(page: Reduced, y: Int, top: Int, bottom: Int) {
@@ -141,21 +104,13 @@ proof fn slab_ends_in_pixel(page: Reduced, y: Int, top: Int, bottom: Int) {
 
   claim top < bottom <= end
 
-  unfold is_slab(page, top, bottom)
-  prove top * page.output < (y + 1) * page.source
   prove (top * page.output).floor_div(page.source) <= y
-  mul_monotonic((top * page.output).floor_div(page.source) + 1, y + 1, page.source)
 }
 
 proof fn cut_row_is_alone(page: Reduced, y: Int, top: Int, bottom: Int) {
   require is_slab(page, top, bottom), top * page.output < y * page.source < (top + 1) * page.output
 
   claim bottom == top + 1
-
-  unfold is_slab(page, top, bottom)
-  prove (top * page.output).floor_div(page.source) < y
-  mul_monotonic((top * page.output).floor_div(page.source) + 1, y, page.source)
-  mul_monotonic(top + 1, bottom, page.output)
 }
 
 proof fn area_has_three_parts(
@@ -177,14 +132,7 @@ proof fn area_has_three_parts(
       + lower * page.length(end, end + 1, x)
   claim start < end or page.length(start, end, x) == 0
 
-  mul_monotonic(start, end, page.output)
-  prove every row in start..end { page.shared(row, y) == page.output } by {
-    mul_monotonic(start, row, page.output)
-    mul_monotonic(row + 1, end, page.output)
-  }
-
   ink.area_is_bounded(page, x, y, start - 1)
-  prove page.area_above(x, y, start - 1) == 0
   ink.slab_adds_area(page, x, y, start - 1, start, upper)
   ink.slab_adds_area(page, x, y, start, end, page.output)
   ink.slab_adds_area(page, x, y, end, end + 1, lower)
@@ -217,30 +165,13 @@ spec fn Ruler.is_swept(self, slabs: [u8], at: Int, top: Int, bottom: Int) -> Boo
   0 <= at <= slabs.size and @has_counts(slabs[at..], top, bottom)
 }
 
-proof fn slab_is_swept(
-  ruler: Ruler,
-  slabs: [u8],
-  stride: Int,
-  cuts: [Int],
-  from: Int,
-  to: Int,
-  i: Int,
-) {
-  require ruler.are_swept(slabs, stride, cuts, from, to), from <= i < to
-
-  claim ruler.is_swept(slabs, (i - from) * stride, cuts[i], cuts[i + 1])
-}
-
 proof fn cuts_rise(page: Reduced, cuts: [Int], upper: Int, lower: Int) {
   require are_cuts(page, cuts), 0 <= upper <= lower < cuts.size
   decreases lower
 
   claim cuts[upper] <= cuts[lower]
 
-  if upper < lower {
-    cuts_rise(page, cuts, upper, lower - 1)
-    prove is_slab(page, cuts[lower - 1], cuts[lower])
-  }
+  if upper < lower { cuts_rise(page, cuts, upper, lower - 1) }
 }
 
 proof fn slabs_are_in_order(page: Reduced, slabs: Slabs, cuts: [Int], first: Int) {
@@ -255,8 +186,6 @@ proof fn slabs_are_in_order(page: Reduced, slabs: Slabs, cuts: [Int], first: Int
     slabs.top <= slabs.start(i) <= slabs.start(i + 1) <= slabs.start(count)
   } by {
     cuts_rise(page, cuts, first, first + i)
-    cuts_rise(page, cuts, first + i, first + i + 1)
-    cuts_rise(page, cuts, first + i + 1, first + count)
   }
 }
 
@@ -278,29 +207,6 @@ proof fn blank_slabs_are_counted(slabs: Slabs, stops: Stops, out: [u8]) {
     every byte in out { byte == 0 }
 
   claim are_all_counted(slabs, stops, out)
-
-  prove every i in 0..slabs.last_rows.size {
-    stops.are_counted(
-      out,
-      slabs.stride,
-      i,
-      slabs.rows,
-      slabs.tier_top + slabs.start(i),
-      slabs.tier_top + slabs.start(i + 1),
-    )
-  } by {
-    prove every stop, position in stops.positions {
-      slabs.count(i, position) == 0 and sweeps.accumulator(out, slabs.stride, i, stop) == 0
-    } by {
-      ink.nothing_is_off_the_page(
-        slabs.rows,
-        slabs.tier_top + slabs.start(i),
-        slabs.tier_top + slabs.start(i + 1),
-        position,
-      )
-      unfold sweeps.accumulator(out, slabs.stride, i, stop)
-    }
-  }
 }
 
 proof fn stops_are_close(ruler: Ruler, stop: Int) {
@@ -313,16 +219,10 @@ proof fn stops_are_close(ruler: Ruler, stop: Int) {
     <= Int(ruler.pixel_side).ceil_div(ruler.source_side)
 
   page = ruler.page()
-  unfold are_edges(page, ruler.x, positions, ruler.offsets, ruler.padded_width + 1)
   edge = if page.output == 1 { stop } else { stop / 2 }
   prove is_edge(page, ruler.x, positions, ruler.offsets[edge], edge)
   if page.output == 1 or stop % 2 == 1 {
     prove is_edge(page, ruler.x, positions, ruler.offsets[edge + 1], edge + 1)
-    if page.output > 1 {
-      apart = positions[stop + 1] - positions[stop - 1]
-      prove apart * page.output == page.source + ruler.offsets[edge] - ruler.offsets[edge + 1]
-      prove 0 < apart <= Int(page.source).ceil_div(page.output)
-    }
   }
 }
 
@@ -345,8 +245,6 @@ proof fn slab_is_exact(
 
   claim ruler.is_swept(slabs, i * stride, top, bottom)
 
-  unfold is_slab(ruler.page(), top, bottom)
-  unfold ruler.stops.are_counted(slabs[..size], stride, i, ruler.runs.rows, top, bottom)
   prove every stop in 0..positions.size - 1 {
     difference(slabs[i * stride..], stop)
       == ink_count(ruler.runs.rows, top, bottom, positions[stop + 1])
@@ -359,12 +257,6 @@ proof fn slab_is_exact(
       Int(ruler.pixel_side).ceil_div(ruler.source_side),
       bottom - top,
     )
-    prove 0
-      <= ink_count(ruler.runs.rows, top, bottom, positions[stop + 1])
-        - ink_count(ruler.runs.rows, top, bottom, positions[stop])
-      < 256
-    unfold sweeps.accumulator(slabs[..size], stride, i, stop)
-    unfold sweeps.accumulator(slabs[..size], stride, i, stop + 1)
   }
 }
 
@@ -384,10 +276,6 @@ proof fn counts_are_exact(ruler: Ruler, slabs: Slabs, out: [u8], cuts: [Int], fi
   prove every i in first..first + count {
     ruler.is_swept(out, (i - first) * slabs.stride, cuts[i], cuts[i + 1])
   } by {
-    mul_monotonic(i - first + 1, count, slabs.stride)
-    mul_nonnegative(i - first, slabs.stride)
-    prove slabs.tier_top + slabs.start(i - first) == cuts[i]
-      and slabs.tier_top + slabs.start(i - first + 1) == cuts[i + 1]
     slab_is_exact(ruler, out, count * slabs.stride, slabs.stride, i - first, cuts[i], cuts[i + 1])
   }
 }
@@ -407,13 +295,8 @@ proof fn whole_pixel_is_counted(ruler: Ruler, slab: [u8], rows: Weighing, x: Int
   claim ruler.weight(rows, x) == difference(slab, x)
 
   (page, positions) = (ruler.page(), ruler.stops.positions)
-  unfold ruler.weight(rows, x)
-  unfold ruler.has_counts(slab, rows.top, rows.bottom)
-  unfold are_edges(page, ruler.x, positions, ruler.offsets, ruler.padded_width + 1)
   prove is_edge(page, ruler.x, positions, ruler.offsets[x], x)
     and is_edge(page, ruler.x, positions, ruler.offsets[x + 1], x + 1)
-  ink.position_splits(page, rows.top, rows.bottom, positions[x], 0)
-  ink.position_splits(page, rows.top, rows.bottom, positions[x + 1], 0)
 }
 
 proof fn split_pixel_is_counted(
@@ -438,15 +321,10 @@ proof fn split_pixel_is_counted(
   claim ruler.offsets[x] < side, ruler.weight(rows, x) <= 1 << 30
 
   (page, positions) = (ruler.page(), ruler.stops.positions)
-  unfold ruler.weight(rows, x)
-  unfold ruler.has_counts(slab, rows.top, rows.bottom)
   unfold are_edges(page, ruler.x, positions, ruler.offsets, ruler.padded_width + 1)
-  prove is_edge(page, ruler.x, positions, ruler.offsets[x], x)
-    and is_edge(page, ruler.x, positions, ruler.offsets[x + 1], x + 1)
   ink.position_splits(page, rows.top, rows.bottom, positions[2 * x], ruler.offsets[x])
   ink.position_splits(page, rows.top, rows.bottom, positions[2 * x + 2], ruler.offsets[x + 1])
   ink.length_is_bounded(page, rows.top, rows.bottom, ruler.x + x)
-  mul_monotonic(rows.bottom - rows.top, largest_ratio, ruler.pixel_side)
   before = ink_count(page.rows, rows.top, rows.bottom, positions[2 * x])
   prove ink_count(page.rows, rows.top, rows.bottom, positions[2 * x] + 1) == before + left
   prove ink_count(page.rows, rows.top, rows.bottom, positions[2 * x + 2]) == before + left + between
