@@ -2,7 +2,7 @@
 
 pub module
 
-part rules
+part rules, proofs/print
 
 must terminate
 
