@@ -11,6 +11,7 @@ data Part { index: Size, tiles: Tiles }
 
 // Joins the pieces that are photographs. Other ink loses its say about its neighbors.
 fn Survey.part_at_gaps(edit self, runs: Runs, seeds: [(Spot, Pitch)], judged: [Spot]) {
+  proved require @is_all_parted()
   claim @has_no_parted_dots()
 
   // A patch that's full of dots gives the truest spacing. Finer screens go first, so that a coarse

@@ -31,6 +31,8 @@ inline fn Survey.at(self, spot: Spot) -> read Findings? { @patches[try @index_of
 fn Survey.is_claimed(self, spot: Spot) -> Bool { @at(spot) is some(found) and found.is_claimed }
 
 fn Survey.record(edit self, spot: Spot, verdict: Verdict, pitch: Pitch) {
+  claim if (old self).is_all_parted() { @is_all_parted() }
+
   @rows.grow_to(spot.y + 1, [])
   @rows[spot.y].grow_to(spot.x + 1, 0)
   if @rows[spot.y][spot.x] == 0 {
@@ -142,6 +144,10 @@ fn Survey.pitch_by_neighbors(self, found: Findings, place: Place) -> Pitch? {
 // Says whether a tile has ink that wasn't joined to any photograph.
 spec fn Survey.is_parted(self, place: Place) -> Bool {
   @at(place.spot()) is some(found) and found.parted & tiles.only(place.tile()) != 0
+}
+
+spec fn Survey.is_all_parted(self) -> Bool {
+  every found in @patches { found.parted == found.outlines.inked }
 }
 
 spec fn Survey.has_no_parted_dots(self) -> Bool {
