@@ -74,17 +74,36 @@ bench/main.stet makes one page that's crammed with fine print and photographs, a
 | The whole page, at 20 to 1 | 1.2 ms | 4.4 ms |
 
 ## What's proved
+These hold for every page, ratio and viewport, on every call that returns. The claims are on the calls in grayview.stet, and rules.stet has what follows from them. ink.stet says what they mean by ink and area, and proofs/ has the lemmas.
+
+**Pages and areas**
 - A row is refused exactly when its lengths don't add up to the width or the page is full, and then nothing changes.
+- A page has exactly the rows that were accepted. A block's runs lie inside it, don't overlap, and cover just the ink of those rows.
+- `ink_areas` gives each pixel exactly the area of those rows' ink that's beneath it. That takes in the byte accumulators in sweeps.stet, which are meant to wrap: there are never 256 pixels between two stops.
+
+**Drawing**
+- Each gray that `draw` returns depends only on the page, the ratio and the pixel's place on the reduced page. So any two viewports agree where they overlap, and panning reveals the same pixels as drawing the whole page. Pixels beyond the page are white.
+- What counts as a photograph is one map for the whole page, which `is_photo` and every view go by.
+- If `is_photo` is false of everything beneath a pixel, its gray comes from its own ink alone, by the curve for text. It's never a whole gray fainter than its ink, bare paper is white and solid ink is black.
+- That curve makes faint ink at least half as dark again, and more ink never gets a lighter gray.
+- A photograph's pixel is a weighted mean of the ink around it, to within two parts in 4,096 before it's rounded to a gray. One that's partly over a photograph mixes the two treatments by area. So the sums in slabs.stet, smoothing.stet and tone.stet that have no guards are exact too.
+
+**Gaps,** in part
+- A photograph's ink is joined up a tile at a time, and that never crosses a gap of the width that it's given. Distances are between four pixels of each tile, which really are ink in the patch that they were taken from.
+- All the ink that's been looked at starts out parted, and a tile that's still parted at the end is never in a photograph, whatever is around it.
+
+**Ratios and loops**
 - `Scale.new` keeps the exact ratio, accepts every reduction whose terms are within the limit, and refuses enlargements.
-- `Scale.reduce`, which sizes `bounds`, cuts nothing off and adds no spare pixel.
-- The curve for text never lightens ink or darkens bare paper. It makes faint ink at least half as dark again, and more ink never gets a lighter gray. That each pixel is put through that curve is only tested.
+- `Scale.near` accepts exactly the ratios from 1 to 2^24, and its fraction is between the whole numbers on either side.
+- `bounds` cuts nothing off and adds no spare pixel.
+- Every loop ends.
 
 ## What's only tested
-- Each pixel holds exactly the ink area beneath it. It's compared with a plain version that unpacks the page.
-- Every gray, and every tile that counts as a photograph, is what a plain version in tests/ gives.
-- Panning reveals the same pixels as drawing the whole page, including across photographs and their borders.
-- Photographs are found at many angles and spacings, lose their dots and keep their grays. Sample print isn't taken for them, though NOTES.md lists the cases that can go wrong. The test pages are all synthetic: no real scan has been tried.
-- Print beyond a gap stays text, around photographs that are upright, slanted or round, and between two of them. Photographs are found on both sides of a gap.
-- A view skips what it can't see, and the largest page is drawn without being unpacked.
+- That no call panics. The indexes and sums that aren't proved are checked as the program runs, and the tests try the limits of sizes, ratios and coordinates.
+- Which areas are photographs. They're compared with a plain version in tests/, and are found at many angles and spacings. Sample print isn't taken for them, though NOTES.md lists the cases that can go wrong. The test pages are all synthetic: no real scan has been tried.
+- That the smoothing is wide enough to calm the dots and keep their grays, and that the curve for text is just the one in NOTES.md.
+- The rest of the rule on gaps: that patches are unpacked from the right pixels, how wide a photograph's gap is, a gap that crosses a single tile, and which ink counts as a photograph in its own right. Print beyond a gap is tried around photographs that are upright, slanted or round, and between two of them.
+- That a view doesn't pay for what it can't see. test/unseen.sh counts a view's work on pages 500 times as wide and as tall, and test/giant.sh draws the largest page, which couldn't be unpacked.
+- That `Scale.near` is within one part in eight million, and keeps a short decimal exactly.
 
-Whether an area is a photograph can't depend on the viewport, because `finish` decides it before there is one. Most indexes and sums are checked as the program runs. The sums in the innermost loops aren't, and the tests try them at the limits. The byte accumulators in sweeps.stet are meant to wrap, and it's only tested that what's read from them is exact.
+The tests also compare areas and grays with plain versions that unpack the page, which checks that the claims' definitions mean what they should.
