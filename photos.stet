@@ -105,6 +105,7 @@ fn follow(runs: Runs, screen: Screen, start: Spot, may_enter: fn(Spot) -> Bool) 
   while not front.is_empty() {
     decreases count_unseen(seen, columns, rows) + front.size
 
+    spec unseen = count_unseen(seen, columns, rows)
     var unjudged = List<Quad>(), queue = List<(Spot, Int)>()
     for spot in front {
       next_number = numbers.size
@@ -116,12 +117,20 @@ fn follow(runs: Runs, screen: Screen, start: Spot, may_enter: fn(Spot) -> Bool) 
     verdicts.append(parallel.map(unjudged, quad => quad.judge(runs, screen)))
     front.clear()
     for (spot, number) in queue {
+      // Each patch that joins the front was unseen.
+      invariant count_unseen(seen, columns, rows) + front.size <= unseen
+
       verdict = verdicts[number][spot.place_in_quad()]
       region.judged.push((spot, verdict))
       if not verdict.is_inside_photo() { continue }
       region.inside.push(spot)
       for y in max(spot.y - 1, 0)..min(spot.y + 2, rows) {
+        // The proof takes half a minute without this one and the next.
+        invariant count_unseen(seen, columns, rows) + front.size <= unseen
+
         for x in max(spot.x - 1, 0)..min(spot.x + 2, columns) {
+          invariant count_unseen(seen, columns, rows) + front.size <= unseen
+
           next = Spot { x, y }
           if seen.has(next) or not may_enter(next) { continue }
           spec had_seen = seen
