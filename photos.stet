@@ -125,12 +125,7 @@ fn follow(runs: Runs, screen: Screen, start: Spot, may_enter: fn(Spot) -> Bool) 
       if not verdict.is_inside_photo() { continue }
       region.inside.push(spot)
       for y in max(spot.y - 1, 0)..min(spot.y + 2, rows) {
-        // The proof takes half a minute without this one and the next.
-        invariant count_unseen(seen, columns, rows) + front.size <= unseen
-
         for x in max(spot.x - 1, 0)..min(spot.x + 2, columns) {
-          invariant count_unseen(seen, columns, rows) + front.size <= unseen
-
           next = Spot { x, y }
           if seen.has(next) or not may_enter(next) { continue }
           spec had_seen = seen
