@@ -221,3 +221,13 @@ test "the paper between the small dots of a coarse screen isn't a gap" {
   page = plain.page_of(384, 384, (x, y) => is_in_dot(x, y, 0.3 - F64(y) / 1600.0, 22.0, 45.0))
   expect_found(page, Area { x: 16, y: 16, width: 352, height: 352 })
 }
+
+test "a photograph with shadows keeps its own gap, when a coarser one is near it" {
+  story = sample.story()
+  print = Bitmap.of(1080, 681, (x, y) => x < 800 and y >= 272 and story.is_ink(x, y - 201))
+  _ = expect_print_as_alone(print, (x, y) => {
+    if x >= 820 { return y < 208 and is_in_dot(x, y, 0.4, 20.0, 45.0) }
+    is_shadow = x % 128 is 10..=40 and y % 128 is 10..=40
+    x < 800 and y < 256 and (is_shadow or is_in_dot(x, y, 0.4, 8.0, 45.0))
+  })
+}
