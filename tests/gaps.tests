@@ -231,3 +231,30 @@ test "a photograph with shadows keeps its own gap, when a coarser one is near it
     x < 800 and y < 256 and (is_shadow or is_in_dot(x, y, 0.4, 8.0, 45.0))
   })
 }
+
+// Returns short words of stems that fit a screen, which are too small to be photographs themselves.
+fn is_in_word(x: Int, y: Int, tint: Tint) -> Bool {
+  along_row = tint.spacing / tint.degrees.to_radians().cos()
+  x % 96 < 56 and 0 <= y < 32 and F64(x) - (F64(x) / along_row).floor() * along_row < 3.0
+}
+
+test "each of two photographs keeps its own gap, however near they are" (seed: u32) {
+  set_time_limit(120s)
+  var rng = random.new(seed)
+  tints =
+    List.filled_by(2, _ => Tint { ..Tint.random(edit rng), degrees: 45.0 * F64(rng.below(2)) })
+  left = Area { x: 0, y: 0, width: rng.between(256, 320), height: rng.between(200, 264) }
+  photos = [left, Area { ..left, x: left.width + rng.below(40) }]
+  has_shadows = [rng.chance(0.5), rng.chance(0.5)]
+  print = Bitmap.of(700, left.height + 80, (x, y) => {
+    i = photos.find_where(photo => 48 <= x - photo.x < photo.width - 48) else return false
+    is_in_word(x, y - left.height - tints[i].gap(), tints[i])
+  })
+
+  page = expect_print_as_alone(print, (x, y) => {
+    i = photos.find_where(photo => photo.has(x, y)) else return false
+    (has_shadows[i] and x % 128 is 16..=31 and y % 128 is 16..=31) or tints[i].is_ink(x, y)
+  })
+
+  for photo in photos { expect page.is_photo(photo.x + 128, 88) }
+}
