@@ -5,8 +5,8 @@
 
 part proofs/outlining
 
-import ./patch { Patch }
-import ./screens
+import ./patch { Patch, max_shift }
+import ./screens { Pitch }
 import ./tiles {
   ByTile, Tile, TileRows, Tiles, has, tile_count, tile_side, tiles_per_patch, tiles_where,
 }
@@ -17,9 +17,18 @@ pub const narrowest_gap = 16
 // A width of bare paper. The pixels on either side of it are at least one more than that apart.
 pub type Gap = Int where it >= narrowest_gap
 
-// Returns the gap that ends a photograph, from a patch of its dots.
-pub fn ending_photo(patch: Patch) -> Gap {
-  max(narrowest_gap, screens.twice_spacing(patch) else narrowest_gap)
+// This reaches from one dot to the next in the coarsest screen.
+const widest_gap = max_shift
+
+// Says whether a screen is so coarse that paper narrower than the widest gap isn't a gap for it.
+pub fn is_coarse(pitch: Pitch) -> Bool { 2 * pitch > widest_gap }
+
+// Returns the paper that a photograph ends at, from a patch of its dots. Its ink may run on into a
+// neighbor's, so there are just two widths: one that suits every screen, and one that suits every
+// coarse screen. A pitch can skip a dot, so the spacing is measured too.
+pub fn ending_photo(patch: Patch, pitch: Pitch) -> Gap {
+  is_wide = is_coarse(pitch) and screens.twice_spacing(patch) is some(twice) and twice >= widest_gap
+  if is_wide { widest_gap } else { narrowest_gap }
 }
 
 // A pixel of a tile, by its number in reading order. Every tile of a photograph keeps four.

@@ -14,12 +14,12 @@ fn Survey.part_at_gaps(edit self, runs: Runs, seeds: [(Spot, Pitch)], judged: [S
   proved require @is_all_parted()
   claim @has_no_parted_dots()
 
-  // A patch that's full of dots gives the truest spacing. Finer screens go first, so that a coarse
-  // neighbor's wider gap isn't asked of their captions.
+  // Fine screens go first, so that a coarse neighbor's wider gap can't reach through them to their
+  // captions. After that, a patch that's full of dots gives the truest spacing.
   var best_first = seeds.list()
-  best_first.sort_by_int(((spot, pitch)) => {
+  best_first.sort_by(((spot, pitch)) => {
     dots = if @at(spot) is some(found) { found.dots.count_ones() } else { 0 }
-    (tile_count - dots) * (max_shift + 1) + pitch
+    (gaps.is_coarse(pitch), -dots, pitch)
   })
 
   for (spot, _) in best_first { @try_piece(runs, spot, is_seed: true) }
@@ -45,7 +45,7 @@ fn Survey.try_piece(edit self, runs: Runs, spot: Spot, is_seed: Bool) {
   is_dotted = screens.has_round_dots(patch)
   if not (is_seed or is_dotted) { return }
   pitch = screens.find_pitch(patch) else return
-  gap = gaps.ending_photo(patch)
+  gap = gaps.ending_photo(patch, pitch)
   starts = each_of(found.dots).filter(tile => found.outlines.of(tile).is_whole(gap))
   start = starts.max_by(tile => @dots_near(spot.place_of(tile), 1).0) else return
 

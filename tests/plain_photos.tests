@@ -153,7 +153,7 @@ fn Textures.photo_pitch(self, x: Int, y: Int) -> Pitch? {
 }
 
 fn Textures.part_at_gaps(edit self, page: Bitmap, seeds: [(Spot, Pitch)], judged: [Spot]) {
-  for (spot, _) in seeds.sorted_by(((spot, pitch)) => (-@dots_in(spot).size, pitch)) {
+  for (spot, _) in seeds.sorted_by(((spot, pitch)) => (pitch > 12, -@dots_in(spot).size, pitch)) {
     @try_piece(page, spot, is_seed: true)
   }
 
@@ -181,7 +181,7 @@ fn Textures.try_piece(edit self, page: Bitmap, spot: Spot, is_seed: Bool) {
   is_dotted = screens.has_round_dots(patch)
   if not (is_seed or is_dotted) { return }
   pitch = screens.find_pitch(patch) else return
-  gap = screens.ending_photo(patch)
+  gap = screens.ending_photo(patch, pitch)
   starts = dots.filter(place => @tile(place).outline is some(ink) and ink.is_whole(gap))
   start = starts.max_by(place => @dots_near(place.x, place.y, 1).0) else return
 

@@ -173,8 +173,8 @@ const narrowest_gap = 16
 
 pub type Gap = Int where it >= narrowest_gap
 
-pub fn ending_photo(patch: Patch) -> Gap {
-  max(narrowest_gap, twice_spacing(patch) else narrowest_gap)
+pub fn ending_photo(patch: Patch, pitch: Pitch) -> Gap {
+  if pitch > 12 and (twice_spacing(patch) else 0) >= 24 { 24 } else { narrowest_gap }
 }
 
 data Point { number: u8 }
