@@ -104,3 +104,13 @@ test "a photograph of 200 pixels a side is found, wherever it is" (left: u8, top
 
   expect photo_share(page, Int(left) + 16, Int(top) + 16, Int(left) + 184, Int(top) + 184) == 1.0
 }
+
+test "a photograph has no holes beyond a gap from a finer one" {
+  left = each(320, 336, 352, 368)
+  page = page_of(left + 400, 400, (x, y) => {
+    if x < left { return x < left - 32 and is_in_dot(x, y, 0.3, 7.93, 0.0) }
+    is_in_dot(x, y, 0.655, 11.36, 45.0)
+  })
+
+  expect photo_share(page, left + 32, 32, left + 368, 368) == 1.0
+}
