@@ -258,3 +258,28 @@ test "each of two photographs keeps its own gap, however near they are" (seed: u
 
   for photo in photos { expect page.is_photo(photo.x + 128, 88) }
 }
+
+test "both photographs are found, when their screens repeat at about the same step" (seed: u32) {
+  set_time_limit(120s)
+  var rng = random.new(seed)
+
+  // A screen also repeats along its diagonals, which a coarser one may lie along.
+  fine = Tint { ..Tint.random(edit rng), spacing: 5.0 + 10.0 * rng.float() }
+  coarse = Tint {
+    ..Tint.random(edit rng),
+    spacing: fine.spacing * (1.38 + 0.12 * rng.float()),
+    degrees: fine.degrees + 45.0,
+  }
+
+  tints = if rng.chance(0.8) { [fine, coarse] } else { [coarse, fine] }
+  left = Area { x: 0, y: 0, width: rng.between(256, 320), height: 320 }
+  photos = [left, Area { ..left, x: left.width + rng.below(56) }]
+  page = plain.page_of(700, 320, (x, y) => {
+    photos.find_where(photo => photo.has(x, y)) is some(i) and tints[i].is_ink(x, y)
+  })
+
+  // A neighbor's screen may still leave a ragged border.
+  for photo in photos {
+    expect_found(page, Area { x: photo.x + 32, y: 32, width: photo.width - 64, height: 256 })
+  }
+}
