@@ -24,7 +24,8 @@
 ## Photographs
 - An area is a photograph if its transitions are dense, and it repeats in two directions at a right angle, at most 24 pixels apart. That takes in screens of 50 lines an inch or finer at 1,200 dots an inch, at any angle, and even shading with lines. Random grain isn't regular, so it's treated as text.
 - A photograph of less than 200 pixels on a side may be missed.
-- The choice is made for tiles of 16 by 16 pixels. A border tile that's mostly something else, such as a frame, may keep its dots.
+- The choice is made for tiles of 16 by 16 pixels. A border tile that's mostly something else, such as a frame, may keep its dots. So may one beside another photograph.
+- A photograph whose screen repeats at the same step as a neighbor's may be smoothed as widely as that neighbor, even across a gap.
 - A gap may run in any direction. Narrower paper may end a photograph too: 16 pixels do for dots up to 12 apart, and 24 do for coarser ones. That cuts off a few stray dots in a bare highlight, which are then treated as text.
 - Where two photographs nearly touch, each keeps its own gap, unless the finer one is small enough to be missed. The coarser one's palest highlights may then keep their dots.
 - Ink in a gap, such as a rule or a speck, means that the paper isn't bare. Letters that it links to the photograph may go either way, and so may their neighbors in the line.

@@ -35,9 +35,13 @@ pub fn find(runs: Runs) -> PhotoMap {
   seeds = parallel.filled_by(runs.tiers.size, tier => search_tier(runs, tier)).flatten()
   var survey = Survey {}, judged = List<Spot>()
   for (spot, pitch) in seeds {
-    if survey.is_claimed(spot) { continue }
-    screen = Screen.of(patch_at(runs, spot), pitch)
-    region = follow(runs, screen, spot, next => not survey.is_claimed(next))
+    if not survey.is_open_to(spot, pitch) { continue }
+    patch = patch_at(runs, spot)
+    screen = Screen.of(patch, pitch)
+
+    // A pitch can skip a dot at a border, so only a screen that fills a patch can dispute a claim.
+    if survey.is_claimed(spot) and not screen.fills(patch) { continue }
+    region = follow(runs, screen, spot, next => survey.is_open_to(next, pitch))
     if region.inside.size < fewest_patches { continue }
     for (at, verdict) in region.judged {
       survey.record(at, verdict, pitch)

@@ -165,3 +165,9 @@ pub simd fn Screen.textures(self, patch: Patch) -> Textures {
   dense = tiles_where(i => is_dense(across[i] + down[i], @pitch, chance(ink[i], tile_side)))
   Textures { dots: fitting & dense, quiet: fitting & ~dense, other }
 }
+
+// Says whether all of a patch's tiles have ink that fits this screen.
+pub fn Screen.fills(self, patch: Patch) -> Bool {
+  found = @textures(patch)
+  found.dots | found.quiet == u16.max_value()
+}

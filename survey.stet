@@ -9,7 +9,7 @@ type Findings {
   dots: Tiles = 0,
   fitting: Tiles = 0,  // They have dots, or are quiet.
   pitches: [Pitch; tile_count] = [1; tile_count],
-  is_claimed: Bool = false,  // It's inside a photograph.
+  claimed_by: Pitch? = none,  // The pitch of the photograph that it's inside.
 }
   claim @parted & ~@outlines.inked == 0
 
@@ -28,7 +28,16 @@ inline fn Survey.index_of(self, spot: Spot) -> Size? {
 
 inline fn Survey.at(self, spot: Spot) -> read Findings? { @patches[try @index_of(spot)] }
 
-fn Survey.is_claimed(self, spot: Spot) -> Bool { @at(spot) is some(found) and found.is_claimed }
+fn Survey.is_claimed(self, spot: Spot) -> Bool {
+  @at(spot) is some(found) and found.claimed_by is not none
+}
+
+// Says whether a screen may judge a patch. A finer screen can be followed through a coarse
+// photograph and find only some of its dots, so its claim doesn't keep a clearly coarser one out.
+fn Survey.is_open_to(self, spot: Spot, pitch: Pitch) -> Bool {
+  found = @at(spot) else return true
+  4 * pitch >= 5 * (found.claimed_by else return true)
+}
 
 fn Survey.record(edit self, spot: Spot, verdict: Verdict, pitch: Pitch) {
   claim if (old self).is_all_parted() { @is_all_parted() }
@@ -50,7 +59,7 @@ fn Survey.record(edit self, spot: Spot, verdict: Verdict, pitch: Pitch) {
 
   found.dots |= verdict.textures.dots
   found.fitting |= verdict.textures.dots | verdict.textures.quiet
-  found.is_claimed = verdict.is_inside_photo()
+  if verdict.is_inside_photo() { found.claimed_by = pitch }
 }
 
 // A tile's position, counted in tiles.

@@ -259,8 +259,7 @@ test "each of two photographs keeps its own gap, however near they are" (seed: u
   for photo in photos { expect page.is_photo(photo.x + 128, 88) }
 }
 
-test "both photographs are found, when their screens repeat at about the same step" (seed: u32) {
-  set_time_limit(120s)
+fn expect_kindred_screens_found(seed: Int) {
   var rng = random.new(seed)
 
   // A screen also repeats along its diagonals, which a coarser one may lie along.
@@ -282,4 +281,13 @@ test "both photographs are found, when their screens repeat at about the same st
   for photo in photos {
     expect_found(page, Area { x: photo.x + 32, y: 32, width: photo.width - 64, height: 256 })
   }
+}
+
+test "both photographs are found, when their screens repeat at about the same step" (seed: u32) {
+  set_time_limit(120s)
+  expect_kindred_screens_found(seed)
+}
+
+test "that holds for dots that are only just dense enough by their own pitch" {
+  expect_kindred_screens_found(each(7286, 17_572, 29_160))
 }

@@ -40,13 +40,15 @@ pub fn find(page: Bitmap) -> List<Pitch?> {
     }
   }
 
-  var textures = Textures { rows: [] }, claimed = Set<Spot>(), judged = List<Spot>()
+  var textures = Textures { rows: [] }, claimed = Map<Spot, Int>(), judged = List<Spot>()
   for (spot, pitch) in seeds {
-    if claimed.has(spot) { continue }
-    region =
-      follow(page, Screen.of(patch_at(page, spot), pitch), spot, next => not claimed.has(next))
+    if not is_open(claimed, spot, pitch) { continue }
+    screen = Screen.of(patch_at(page, spot), pitch)
+    is_filled = screen.textures(patch_at(page, spot)).all(tile => tile is :dots(_) | :quiet)
+    if claimed.has(spot) and not is_filled { continue }
+    region = follow(page, screen, spot, next => is_open(claimed, next, pitch))
     if region.inside.size < fewest_patches { continue }
-    claimed.extend(region.inside)
+    for at in region.inside { claimed[at] = pitch }
     for (at, tiles, outlines) in region.judged {
       textures.record(at, tiles, outlines)
       judged.push(at)
@@ -59,6 +61,10 @@ pub fn find(page: Bitmap) -> List<Pitch?> {
     across * page.height.ceil_div(tile_side),
     i => textures.photo_pitch(i % across, i / across),
   )
+}
+
+fn is_open(claimed: Map<Spot, Int>, spot: Spot, pitch: Int) -> Bool {
+  not (claimed.get(spot) is some(finer) and 4 * pitch < 5 * finer)
 }
 
 fn patch_at(page: Bitmap, spot: Spot) -> Patch {
