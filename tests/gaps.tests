@@ -291,3 +291,11 @@ test "both photographs are found, when their screens repeat at about the same st
 test "that holds for dots that are only just dense enough by their own pitch" {
   expect_kindred_screens_found(each(7286, 17_572, 29_160))
 }
+
+test "stems that are almost a photograph aren't made into one by a real one's screen" {
+  print = Bitmap.of(320, 560, (x, y) => {
+    y >= 240 and x % 7 < 2 and (x + 100) % 160 < 108 and (y + 60) % 70 < 35
+  })
+
+  _ = expect_print_as_alone(print, (x, y) => y < 212 and is_in_dot(x, y, 0.4, 14.0, 0.0))
+}
