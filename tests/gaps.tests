@@ -299,3 +299,31 @@ test "stems that are almost a photograph aren't made into one by a real one's sc
 
   _ = expect_print_as_alone(print, (x, y) => y < 212 and is_in_dot(x, y, 0.4, 14.0, 0.0))
 }
+
+test "a word of stems is only smoothed if it would be without the photograph" (seed: u32) {
+  set_time_limit(120s)
+  var rng = random.new(seed)
+  (period, thickness) = (rng.between(5, 8), rng.between(2, 4))
+  spacing = period * rng.between(2, 3)
+
+  // These are about the smallest words that can pass for shading. Their edges leave slivers in some
+  // tiles, which are dense by a coarse screen and not by their own.
+  (width, height) = (rng.between(96, 128), rng.between(34, 40))
+  (left, top) = (rng.between(26, 32), rng.between(290, 304))
+  words = List.filled_by(4, i => Area { x: left, y: top + 66 * i, width, height })
+  print =
+    Bitmap.of(256, 560, (x, y) => x % period < thickness and words.any(word => word.has(x, y)))
+  alone = print.page()
+  page = plain.page_of(256, 560, (x, y) => {
+    print.is_ink(x, y) or (y < top - 2 * spacing and is_in_dot(x, y, 0.4, F64(spacing), 0.0))
+  })
+
+  for word in words {
+    (middle_x, middle_y) = (word.x + width / 2, word.y + height / 2)
+    if not page.is_photo(middle_x, middle_y) or alone.is_photo(middle_x, middle_y) { continue }
+    by_itself = plain.page_of(256, 560, (x, y) => word.has(x, y) and print.is_ink(x, y))
+    expect by_itself.is_photo(middle_x, middle_y)
+  }
+
+  expect page.is_photo(128, 128)
+}
