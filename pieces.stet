@@ -53,7 +53,10 @@ fn Survey.try_piece(edit self, runs: Runs, spot: Spot, is_seed: Bool) {
   // so anything else has to be found as it would be on a page of its own.
   piece = @join_from(index, start, gap)
   if is_dotted and piece.sum(part => @dots_in(part)) >= fewest_patches * tile_count { return }
-  if is_seed and @is_found_alone(runs, Screen.of(patch, pitch), spot, piece) { return }
+  if is_seed and is_found_alone(runs, Screen.of(patch, pitch), spot, @tiles_near(spot, piece)) {
+    return
+  }
+
   for part in piece {
     edit rejected = @patches[part.index]
     rejected.parted |= part.tiles & rejected.outlines.inked
@@ -62,18 +65,28 @@ fn Survey.try_piece(edit self, runs: Runs, spot: Spot, is_seed: Bool) {
 
 fn Survey.dots_in(self, part: Part) -> Int { (@patches[part.index].dots & part.tiles).count_ones() }
 
-// Says whether a seed's screen can be followed through enough patches of a piece's own dots.
-fn Survey.is_found_alone(self, runs: Runs, screen: Screen, seed: Spot, piece: [Part]) -> Bool {
-  // The nearest patches are enough to tell.
-  var counts = Map<Spot, Int>()
+// Returns a piece's tiles in the patches near a seed, which are enough to tell if it's found alone.
+fn Survey.tiles_near(self, seed: Spot, piece: [Part]) -> Map<Spot, Tiles> {
+  var nearby = Map<Spot, Tiles>()
   for part in piece {
     spot = @patches[part.index].spot
     distance = max((spot.x - seed.x).abs(), (spot.y - seed.y).abs())
-    if distance < fewest_patches { counts.get_or_insert(spot, 0) += @dots_in(part) }
+    if distance < fewest_patches { nearby.get_or_insert(spot, 0) |= part.tiles }
   }
 
-  region = follow(runs, screen, seed, spot => counts.get(spot) is some(n) and n >= fewest_dots)
-  region.inside.size >= fewest_patches
+  nearby
+}
+
+// Says whether a seed's screen can be followed through enough patches of a piece's own dots. It
+// has no survey, since the dots there may have been found by a photograph's screen.
+fn is_found_alone(runs: Runs, screen: Screen, seed: Spot, piece: Map<Spot, Tiles>) -> Bool {
+  region = follow(runs, screen, seed, spot => piece.has(spot))
+  patches = region.judged.count(((spot, verdict)) => {
+    own_dots = verdict.textures.dots & (piece.get(spot) else 0)
+    verdict.is_inside_photo() and own_dots.count_ones() >= fewest_dots
+  })
+
+  patches >= fewest_patches
 }
 
 // Joins a tile and the rest of its piece, and returns them.

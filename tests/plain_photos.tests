@@ -194,20 +194,25 @@ fn Textures.try_piece(edit self, page: Bitmap, spot: Spot, is_seed: Bool) {
   piece = @join_from(start, gap)
   own_dots = piece.count(place => @has_dots(place))
   if is_dotted and own_dots >= fewest_patches * tiles_per_patch.pow(2) { return }
-  if is_seed and @is_found_alone(page, Screen.of(patch, pitch), spot, piece) { return }
+  if is_seed and is_found_alone(page, Screen.of(patch, pitch), spot, piece) { return }
   for place in piece { @rows[place.y][place.x].is_parted = true }
 }
 
-fn Textures.is_found_alone(self, page: Bitmap, screen: Screen, seed: Spot, piece: [Place]) -> Bool {
-  var counts = Map<Spot, Int>()
-  for place in piece {
-    spot = Spot { x: place.x / tiles_per_patch, y: place.y / tiles_per_patch }
+fn is_found_alone(page: Bitmap, screen: Screen, seed: Spot, piece: [Place]) -> Bool {
+  places = Set.of(piece)
+  region = follow(page, screen, seed, spot => {
     distance = max((spot.x - seed.x).abs(), (spot.y - seed.y).abs())
-    if distance < fewest_patches and @has_dots(place) { counts.increment(spot) }
+    distance < fewest_patches and spot.places().any(place => places.has(place))
+  })
+
+  var patches = 0
+  for (spot, tiles, _) in region.judged {
+    var own_dots = 0
+    for i, place in spot.places() { own_dots += Int(places.has(place) and tiles[i] is :dots(_)) }
+    patches += Int(is_inside_photo(tiles) and own_dots >= fewest_dots)
   }
 
-  region = follow(page, screen, seed, spot => counts.get(spot) is some(n) and n >= fewest_dots)
-  region.inside.size >= fewest_patches
+  patches >= fewest_patches
 }
 
 fn Textures.join_from(edit self, start: Place, gap: Gap) -> List<Place> {
