@@ -319,10 +319,12 @@ test "a word of stems is only smoothed if it would be without the photograph" (s
   })
 
   for word in words {
-    (middle_x, middle_y) = (word.x + width / 2, word.y + height / 2)
-    if not page.is_photo(middle_x, middle_y) or alone.is_photo(middle_x, middle_y) { continue }
-    by_itself = plain.page_of(256, 560, (x, y) => word.has(x, y) and print.is_ink(x, y))
-    expect by_itself.is_photo(middle_x, middle_y)
+    (across, down) = (word.x + width / 2, word.y + height / 2)
+    expect not page.is_photo(across, down)
+      or alone.is_photo(across, down)
+      or plain
+        .page_of(256, 560, (x, y) => word.has(x, y) and print.is_ink(x, y))
+        .is_photo(across, down)
   }
 
   expect page.is_photo(128, 128)
