@@ -1,4 +1,7 @@
-// test/unseen.sh counts the work that these do.
+import ./demo/netpbm
+import ./demo/sample
+
+// test/unseen.sh counts the work that the first two functions do.
 
 // Returns a page that's covered in photographs, each 256 pixels square with the paper around it.
 fn album(across: Int, down: Int) -> Page {
@@ -28,4 +31,19 @@ fn look_at_middle(page: Page, scale: Scale) {
 test "an album's photographs are found, and kept apart" {
   page = album(2, 2)
   expect page.is_photo(255, 255) and not page.is_photo(260, 255) and not page.is_photo(255, 260)
+}
+
+// test/finishing.sh counts the work that this does. It returns a page with a photograph above some
+// shading with upright lines, which are as far apart as its dots.
+fn shaded_page(hundredths: Int, height: Int) -> Page {
+  spacing = F64(hundredths) / 100.0
+  var builder = PageBuilder.new(256)
+  for y in 0..160 {
+    builder.add_row(netpbm.run_lengths(256, x => sample.is_in_dot(x, y, 0.2, spacing, 0.0)))
+  }
+
+  for _ in 0..32 { builder.add_row([256]) }
+  lines = netpbm.run_lengths(256, x => 100 * x % hundredths < hundredths / 2)
+  for _ in 0..height { builder.add_row(lines) }
+  builder.finish()
 }
