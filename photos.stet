@@ -17,6 +17,8 @@ import ./tiles { Tile, Tiles, each_of, has, tile_count, tile_side, tiles_per_pat
 // A patch's position, counted in patches.
 data Spot { x: Int, y: Int }
 
+fn Spot.distance_to(self, other: Spot) -> Int { max((@x - other.x).abs(), (@y - other.y).abs()) }
+
 // What a patch looks like beside a screen.
 data Verdict { textures: Textures, outlines: Outlines }
 

@@ -49,32 +49,40 @@ fn Survey.try_piece(edit self, runs: Runs, spot: Spot, is_seed: Bool) {
   starts = each_of(found.dots).filter(tile => found.outlines.of(tile).is_whole(gap))
   start = starts.max_by(tile => @dots_near(spot.place_of(tile), 1).0) else return
 
-  // Letters don't make whole patches of round dots. A row of stems can pass for shading, though,
-  // so anything else has to be found as it would be on a page of its own.
-  piece = @join_from(index, start, gap)
-  if is_dotted and piece.sum(part => @dots_in(part)) >= fewest_patches * tile_count { return }
-  if is_seed and is_found_alone(runs, Screen.of(patch, pitch), spot, @tiles_near(spot, piece)) {
-    return
+  // Letters don't make whole patches of round dots.
+  if is_dotted {
+    piece = @join_from(index, start, gap)
+    if piece.sum(part => @dots_in(part)) >= fewest_patches * tile_count { return }
+    @part_again(piece)
   }
 
-  for part in piece {
-    edit rejected = @patches[part.index]
-    rejected.parted |= part.tiles & rejected.outlines.inked
+  // A row of stems can pass for shading, though, so anything else has to be found as it would be on
+  // a page of its own. The nearest patches are enough to tell, and every seed of a huge piece may
+  // be turned down, so the rest waits until it's found.
+  if not is_seed { return }
+  nearby = @join_from(index, start, gap, farthest: fewest_patches - 1)
+  @part_again(nearby)
+  if is_found_alone(runs, Screen.of(patch, pitch), spot, @tiles_by_spot(nearby)) {
+    _ = @join_from(index, start, gap)
   }
 }
 
 fn Survey.dots_in(self, part: Part) -> Int { (@patches[part.index].dots & part.tiles).count_ones() }
 
-// Returns a piece's tiles in the patches near a seed, which are enough to tell if it's found alone.
-fn Survey.tiles_near(self, seed: Spot, piece: [Part]) -> Map<Spot, Tiles> {
-  var nearby = Map<Spot, Tiles>()
+fn Survey.part_again(edit self, piece: [Part]) {
   for part in piece {
-    spot = @patches[part.index].spot
-    distance = max((spot.x - seed.x).abs(), (spot.y - seed.y).abs())
-    if distance < fewest_patches { nearby.get_or_insert(spot, 0) |= part.tiles }
+    edit found = @patches[part.index]
+    found.parted |= part.tiles & found.outlines.inked
+  }
+}
+
+fn Survey.tiles_by_spot(self, piece: [Part]) -> Map<Spot, Tiles> {
+  var by_spot = Map<Spot, Tiles>()
+  for part in piece {
+    by_spot.get_or_insert(@patches[part.index].spot, 0) |= part.tiles
   }
 
-  nearby
+  by_spot
 }
 
 // Says whether a seed's screen can be followed through enough patches of a piece's own dots. It
@@ -89,8 +97,14 @@ fn is_found_alone(runs: Runs, screen: Screen, seed: Spot, piece: Map<Spot, Tiles
   patches >= fewest_patches
 }
 
-// Joins a tile and the rest of its piece, and returns them.
-fn Survey.join_from(edit self, index: Size, start: Tile, gap: Gap) -> List<Part> {
+// Joins a tile and the rest of its piece, as far as some number of patches away, and returns them.
+fn Survey.join_from(
+  edit self,
+  index: Size,
+  start: Tile,
+  gap: Gap,
+  farthest: Int = Int.max_value(),
+) -> List<Part> {
   // Take any tiles that a gap parts from all the others. If it starts outside them, none is joined.
   claim every beyond: List<Tiles> {
     if is_beyond_gap(old @patches, beyond, gap)
@@ -100,7 +114,7 @@ fn Survey.join_from(edit self, index: Size, start: Tile, gap: Gap) -> List<Part>
   }
 
   // A gap is less than a patch wide, so a tile only reaches into the patches next to its own.
-  radius = gap.ceil_div(tile_side)
+  (radius, first) = (gap.ceil_div(tile_side), @patches[index].spot)
   spec origin = Origin { patches: @patches, index, start, gap }
   var piece: List<Part> = [@join(index, start)], done = 0
   proof piece_is_started(origin, @patches, piece[0])
@@ -120,7 +134,10 @@ fn Survey.join_from(edit self, index: Size, start: Tile, gap: Gap) -> List<Part>
         invariant @parted_total() + piece.size <= most, origin.led_to(@patches, piece)
 
         next = @index_of(Spot { x: spot.x + across, y: spot.y + down }) else continue
-        if @patches[next].parted == 0 { continue }
+        if @patches[next].parted == 0 or @patches[next].spot.distance_to(first) > farthest {
+          continue
+        }
+
         (left, top) = (-across * tiles_per_patch - radius, -down * tiles_per_patch - radius)
         side = tiles_per_patch + 2 * radius
         var untried = tiles.within(left, top, left + side, top + side)

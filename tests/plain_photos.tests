@@ -191,20 +191,21 @@ fn Textures.try_piece(edit self, page: Bitmap, spot: Spot, is_seed: Bool) {
   starts = dots.filter(place => @tile(place).outline is some(ink) and ink.is_whole(gap))
   start = starts.max_by(place => @dots_near(place.x, place.y, 1).0) else return
 
-  piece = @join_from(start, gap)
+  piece = @join_from(start, gap, none)
   own_dots = piece.count(place => @has_dots(place))
   if is_dotted and own_dots >= fewest_patches * tiles_per_patch.pow(2) { return }
-  if is_seed and is_found_alone(page, Screen.of(patch, pitch), spot, piece) { return }
   for place in piece { @rows[place.y][place.x].is_parted = true }
+
+  nearby = @join_from(start, gap, spot)
+  for place in nearby { @rows[place.y][place.x].is_parted = true }
+  if is_seed and is_found_alone(page, Screen.of(patch, pitch), spot, nearby) {
+    _ = @join_from(start, gap, none)
+  }
 }
 
 fn is_found_alone(page: Bitmap, screen: Screen, seed: Spot, piece: [Place]) -> Bool {
   places = Set.of(piece)
-  region = follow(page, screen, seed, spot => {
-    distance = max((spot.x - seed.x).abs(), (spot.y - seed.y).abs())
-    distance < fewest_patches and spot.places().any(place => places.has(place))
-  })
-
+  region = follow(page, screen, seed, spot => spot.places().any(place => places.has(place)))
   var patches = 0
   for (spot, tiles, _) in region.judged {
     var own_dots = 0
@@ -215,7 +216,11 @@ fn is_found_alone(page: Bitmap, screen: Screen, seed: Spot, piece: [Place]) -> B
   patches >= fewest_patches
 }
 
-fn Textures.join_from(edit self, start: Place, gap: Gap) -> List<Place> {
+fn Spot.is_near(self, x: Int, y: Int) -> Bool {
+  max((x / tiles_per_patch - @x).abs(), (y / tiles_per_patch - @y).abs()) < fewest_patches
+}
+
+fn Textures.join_from(edit self, start: Place, gap: Gap, only_near: Spot?) -> List<Place> {
   radius = gap.ceil_div(tile_side)
   var piece: List<Place> = [start], done = 0
   @rows[start.y][start.x].is_parted = false
@@ -229,7 +234,7 @@ fn Textures.join_from(edit self, start: Place, gap: Gap) -> List<Place> {
       edit row = @rows[y]
       for x in max(from.x - radius, 0)..min(from.x + radius + 1, row.size) {
         edit tile = row[x]
-        if not tile.is_parted { continue }
+        if not tile.is_parted or (only_near is some(seed) and not seed.is_near(x, y)) { continue }
         other = tile.outline else continue
         if other.is_whole(gap) and ink.is_near(other, x - from.x, y - from.y, gap) {
           tile.is_parted = false
