@@ -15,3 +15,11 @@ test "a file of another kind, or one that's cut short, is refused" {
 test "a picture is written as a PGM file" {
   expect write_pgm(Picture { width: 2, height: 1, pixels: ['a', 'b'] }) == "P5\n2 1\n255\nab"
 }
+
+test "a comment after the height isn't drawn as pixels" {
+  expect read_pbm(concat(["P4\n8 2#scanner\n", [u8(255), 0]])) fails NotPbm {}
+}
+
+test "a comment may end with a carriage return" {
+  expect read_pbm(concat(["P4\r#scanner\r8 2\r", [u8(255), 0]])).bits == [255, 0]
+}
