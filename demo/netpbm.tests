@@ -23,3 +23,29 @@ test "a comment after the height isn't drawn as pixels" {
 test "a comment may end with a carriage return" {
   expect read_pbm(concat(["P4\r#scanner\r8 2\r", [u8(255), 0]])).bits == [255, 0]
 }
+
+// What may come between the parts of a header.
+table Divider     | text: Str {
+  space           | " "
+  line_feed       | "\n"
+  carriage_return | "\r"
+  tab             | "\t"
+  comment         | "# 3 3\n"
+  old_comment     | "# 3 3\r"
+}
+
+test "a scan is read exactly or refused, whatever its header has" (
+  first: Divider,
+  more: [Divider],
+  last: u8,
+  bits: [u8; 4],
+) {
+  between = first.text + more.map(divider => divider.text).join("")
+  file = concat(["P4{between}9{between}2", [last], bits])
+  if last is ' ' | '\t' | '\r' | '\n' {
+    scan = read_pbm(file)
+    expect (scan.width, scan.height) == (9, 2) and scan.bits == bits
+  } else {
+    expect read_pbm(file) fails NotPbm {}
+  }
+}
