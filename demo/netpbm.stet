@@ -11,12 +11,16 @@ pub NotPbm is Shown {
 }
 
 const spaces = ascii_set(" \t\r\n")
+const line_ends = ascii_set("\r\n")
 const digits = ascii_set("0123456789")
 
 pub fn read_pbm(file: [u8]) -> Scan fails NotPbm {
   if not file.starts_with("P4") { fail NotPbm {} }
   (width, after_width) = read_side(file, 2)
   (height, after_height) = read_side(file, after_width)
+
+  // Programs disagree on where the pixels start after a comment here, so it has to be a space.
+  if not (file.get(after_height) is some(byte) and spaces.has(byte)) { fail NotPbm {} }
   start = after_height + 1
   bits = file.slice(start, start + width.ceil_div(8) * height) else fail NotPbm {}
   Scan { width, height, bits }
@@ -26,7 +30,8 @@ pub fn read_pbm(file: [u8]) -> Scan fails NotPbm {
 fn read_side(file: [u8], from: Int) -> (Side, Int) fails NotPbm {
   var start = file.skip(from, spaces)
   while file.get(start) == '#' {
-    start = file.skip(start + file[start..].find_or_end('\n'), spaces)
+    length = file[start..].find_in(line_ends) else fail NotPbm {}
+    start = file.skip(start + length, spaces)
   }
 
   end = file.skip(start, digits)
