@@ -104,7 +104,18 @@ spec fn Outlines.are_close(self, tile: Int, other: Int) -> Bool {
   }
 }
 
-pub simd fn outlines(patch: Patch) -> Outlines { outlines_of(tiles.cut(patch.square())) }
+pub simd fn outlines(patch: Patch) -> Outlines {
+  claim every tile in 0..tile_count {
+    not has(result.inked, tile) or every i in 0..4 { is_ink_in(patch, tile, result.point(tile, i)) }
+  }
+
+  outlines_of(tiles.cut(patch.square()))
+}
+
+spec fn is_ink_in(patch: Patch, tile: Tile, point: u8) -> Bool {
+  row = patch.row(tile / tiles_per_patch * tile_side + point / 16)
+  has(u16.wrap(row >> (tile % tiles_per_patch * tile_side)), point % 16)
+}
 
 inline fn outlines_of(rows: TileRows) -> Outlines {
   // Just the tiles with ink are inked, and each pixel that's kept of one really is ink.

@@ -118,6 +118,8 @@ pub type Square = [u64; patch_side]
 
 // Returns the square that's a shift away from this one.
 pub inline fn Patch.square(self, shift: Shift = Shift { x: 0, y: 0 }) -> Square {
+  claim every y, row in result { row == @row(y, shift) }
+
   var rows: Square = [0; patch_side]
   for y in 0..patch_side { rows[y] = @row(y, shift) }
   rows

@@ -64,6 +64,13 @@ pub type ByTile = [u16; tile_count]
 pub type TileRows = [ByTile; tile_side]
 
 pub inline fn cut(square: Square) -> TileRows {
+  claim every y in 0..tile_side {
+    every tile in 0..tile_count {
+      row = square[tile / tiles_per_patch * tile_side + y]
+      result[y][tile] == u16.wrap(row >> (tile % tiles_per_patch * tile_side))
+    }
+  }
+
   var bytes = [u8(0); 8 * patch_side], rows: TileRows = [[0; tile_count]; tile_side]
   for y in 0..tile_side {
     for down in 0..tiles_per_patch {
