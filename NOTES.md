@@ -1,7 +1,9 @@
 # Notes
 
 ## Open questions about the spec
-- **Is a thin strip of dots beyond a gap print, or a photograph?** Print there has to count as it would on a page of its own, but photographs there have to be found too, and a narrow one may be missed on a page of its own. Round dots that cover about 128 by 128 pixels, in any shape, may count as a photograph. Anything smaller, and shading with lines, counts only if it would be found by itself.
+- **Is a thin strip of dots beyond a gap print, or a photograph?** Print there has to count as it would on a page of its own, but photographs there have to be found too, and a narrow one may be missed on a page of its own. Round dots that cover about 128 by 128 pixels, in any shape, may count as a photograph. Anything smaller, and shading with lines, counts only if it would be found by itself. So a table with rows of dots, in lines up to 24 pixels apart, can be smoothed beside a photograph though it's text alone, which breaks rule 8. The alternative is to miss some photographs that are under 200 pixels wide.
+- **Should such a table ever be a photograph?** Its rows of dots are dense and regular, so on any page they may be smoothed, along with the figures that they touch. The alternative is to give up pale, coarse screens, which look the same.
+- **Should a photograph be smoothed by its own spacing, whatever is beside it?** If a neighbor's screen repeats at the same step, both get the width of smoothing of the one that's found first, even across a gap. The alternative is to measure each piece again, which would change the grays of many pages.
 
 ## Rules that must always hold
 1. Before tone adjustment, each pixel holds exactly the ink area beneath it, at any ratio.
@@ -22,10 +24,9 @@
 - A pixel that's partly over a photograph mixes the two treatments by area.
 
 ## Photographs
-- An area is a photograph if its transitions are dense, and it repeats in two directions at a right angle, at most 24 pixels apart. That takes in screens of 50 lines an inch or finer at 1,200 dots an inch, at any angle, and even shading with lines. Random grain isn't regular, so it's treated as text.
-- A photograph of less than 200 pixels on a side may be missed.
+- An area is a photograph if its transitions are dense, and it repeats in two directions at a right angle, at most 24 pixels apart. That takes in screens of 50 lines an inch or finer at 1,200 dots an inch, at any angle. Shading with lines is only just dense enough, so some of it is missed, in whole or in part. Random grain isn't regular, so it's treated as text.
+- A photograph of less than 200 pixels on a side may be missed, or 240 if it's dark and its dots are 20 or more apart. So may one that's all under about 4% ink, or over 96%.
 - The choice is made for tiles of 16 by 16 pixels. A border tile that's mostly something else, such as a frame, may keep its dots. So may one beside another photograph.
-- A photograph whose screen repeats at the same step as a neighbor's may be smoothed as widely as that neighbor, even across a gap.
 - A gap may run in any direction. Narrower paper may end a photograph too: 16 pixels do for dots up to 12 apart, and 24 do for coarser ones. That cuts off a few stray dots in a bare highlight, which are then treated as text.
 - Where two photographs nearly touch, each keeps its own gap, unless the finer one is small enough to be missed. The coarser one's palest highlights may then keep their dots.
 - Ink in a gap, such as a rule or a speck, means that the paper isn't bare. Letters that it links to the photograph may go either way, and so may their neighbors in the line.

@@ -114,3 +114,14 @@ test "a photograph has no holes beyond a gap from a finer one" {
 
   expect photo_share(page, left + 32, 32, left + 368, 368) == 1.0
 }
+
+test "a photograph of 240 pixels a side is found, whatever its screen" (seed: u32) {
+  var rng = random.new(seed)
+  (spacing, degrees) = (4.0 + 20.0 * rng.float(), 90.0 * rng.float())
+  (darkness, left, top) = (0.15 + 0.7 * rng.float(), rng.below(128), rng.below(128))
+  page = page_of(400, 400, (x, y) => {
+    0 <= x - left < 240 and 0 <= y - top < 240 and is_in_dot(x, y, darkness, spacing, degrees)
+  })
+
+  expect photo_share(page, left + 48, top + 48, left + 192, top + 192) == 1.0
+}
