@@ -29,6 +29,8 @@ fn length(shift: Shift) -> Int {
 
 fn turned(shift: Shift) -> Shift { Shift { x: -shift.y, y: shift.x } }
 
+fn halved(shift: Shift) -> Shift { Shift { x: shift.x / 2, y: shift.y / 2 } }
+
 // One quarter of the directions is enough, since each shift is also tried turned.
 const shortest_first: List<(Shift, Int)> = list_shifts()
 
@@ -44,7 +46,7 @@ fn list_shifts() -> List<(Shift, Int)> {
 // Returns how many pixels would be ink, with paper a shift away, if the ink were scattered at
 // random. It's the yardstick for the other counts, which makes them fair to both light and dark
 // areas.
-fn chance(ink: Int, side: Int) -> Int { ink * (side * side - ink) / (side * side) }
+pub fn chance(ink: Int, side: Int) -> Int { ink * (side * side - ink) / (side * side) }
 
 // Says whether there are enough transitions, across and down, for dots that are `pitch` apart.
 // Round dots score 11 or more on this scale, and shapes that are larger than the pitch score less.
@@ -105,7 +107,7 @@ fn mismatch(patch: Patch, shift: Shift) -> Int {
 pub fn twice_spacing(patch: Patch) -> Int? {
   // A shift that takes dots onto dots matches better than half of it does, whatever the tones are.
   (_, rough) = try shortest_first.first_where(((shift, _)) => {
-    4 * mismatch(patch, shift) < 3 * mismatch(patch, Shift { x: shift.x / 2, y: shift.y / 2 })
+    4 * mismatch(patch, shift) < 3 * mismatch(patch, halved(shift))
   })
 
   // That one only just reaches the nearest dot. The next dot is over a third further away.
@@ -121,6 +123,34 @@ pub fn has_round_dots(patch: Patch) -> Bool {
   (across, down) =
     (patch.differences(Shift { x: 1, y: 0 }), patch.differences(Shift { x: 0, y: 1 }))
   4 * min(across, down) >= 3 * max(across, down)
+}
+
+// Dots that are this close both ways can be lost between pixels, so the nearest may not repeat.
+const finest_square = 8
+
+// Says whether a patch's dots are about as far apart in one direction as in the other, as a
+// photograph's are, whatever its tones. Leaders and letters aren't.
+pub fn is_square(patch: Patch) -> Bool {
+  (_, nearest) = shortest_first.first_where(((shift, _)) => {
+    [shift, turned(shift)].any(
+      way => 4 * patch.differences(way) < 3 * patch.differences(halved(way))
+    )
+  }) else return false
+
+  for (shift, distance) in shortest_first {
+    if distance > max(nearest + 2, finest_square) { break }
+    if lands_on_dots(patch, shift) and lands_on_dots(patch, turned(shift)) { return true }
+  }
+
+  false
+}
+
+// Says whether a shift matches clearly better than half of it does. Stems can do that on both
+// diagonals, so it also has to beat the shift to the middle of four dots.
+fn lands_on_dots(patch: Patch, shift: Shift) -> Bool {
+  differences = patch.differences(shift)
+  middle = Shift { x: (shift.x - shift.y) / 2, y: (shift.x + shift.y) / 2 }
+  3 * differences < 2 * patch.differences(halved(shift)) and differences < patch.differences(middle)
 }
 
 // Measures a screen whose pitch was found in this patch.
@@ -143,6 +173,10 @@ inline fn strays(patch: Patch, shift: Shift) -> Square {
   (ahead, behind) = (patch.square(shift), patch.square(Shift { x: -shift.x, y: -shift.y }))
   for y in 0..patch_side { rows[y] = (rows[y] ^ ahead[y]) & (rows[y] ^ behind[y]) }
   rows
+}
+
+pub simd fn count_strays(patch: Patch, shift: Shift) -> Int {
+  count_differences(strays(patch, shift), [u64(0); patch_side])
 }
 
 inline fn changes(patch: Patch, shift: Shift) -> Square {
