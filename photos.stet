@@ -2,12 +2,14 @@
 //
 // Searching for a screen is slow and checking a known one is quick. So only one patch in four is
 // searched, and each screen that's found is followed outward to its photograph's edges. What
-// it overshoots, beyond a gap of bare paper, is then parted from it (pieces.stet).
+// it overshoots, beyond a gap of bare paper, is then parted from it (pieces.stet). A table's
+// leaders can fit a screen too, and stay parted (tables.stet).
 
-part pieces, survey, proofs/following, proofs/parting
+part pieces, survey, tables, proofs/following, proofs/parting
 
 import parallel
 import ./gaps { Gap, Outlines }
+import ./leaders { Direction }
 import ./patch { Patch, Strip, margin, max_shift, patch_side, row_count }
 import ./photo_map { PhotoMap, Span }
 import ./runs { Runs, block_side }
@@ -59,7 +61,7 @@ fn patch_at(runs: Runs, spot: Spot) -> Patch {
   Patch.at(runs, spot.x * patch_side, spot.y * patch_side)
 }
 
-// Searches the top left patch of each block in a tier.
+// Searches the top left patch of each block in a tier. Leaders aren't worth following.
 fn search_tier(runs: Runs, tier: Int) -> List<(Spot, Pitch)> {
   var seeds = List<(Spot, Pitch)>()
   blocks = runs.tiers[tier].blocks
@@ -77,7 +79,9 @@ fn search_tier(runs: Runs, tier: Int) -> List<(Spot, Pitch)> {
 
     strip = block.strip
     right = Strip<row_count>.at(runs, strip, top)
-    pitch = screens.find_pitch(Patch.across(left, right, block_side - margin, 0)) else continue
+    patch = Patch.across(left, right, block_side - margin, 0)
+    pitch = screens.find_pitch(patch) else continue
+    if leaders.are_plainly_in(patch) { continue }
     seeds.push((Spot { x: 2 * strip, y: 2 * tier }, pitch))
   }
 

@@ -21,12 +21,18 @@ fn expect_plain_photos(bitmap: Bitmap) {
   }
 }
 
-// Paints a rectangle or a slanted band with dots, stems, specks, print or bare paper.
+// Lines that are 6 to 24 pixels apart have leaders, and words of stems.
+fn is_in_table(x: Int, y: Int, period: Int) -> Bool {
+  (spacing, line) = (3 + period / 3, 4 + period)
+  x % spacing < 2 and y % line < if x % 300 < 100 { line / 2 } else { 2 }
+}
+
+// Paints a rectangle or a slanted band with dots, stems, specks, print, leaders or bare paper.
 fn paint(edit page: Bitmap, edit rng: Rng) {
   story = sample.story()
   (left, top) = (rng.between(-200, page.width - 30), rng.between(-200, page.height - 30))
   (wide, tall) = (rng.between(10, 500), rng.between(10, 500))
-  (kind, slant, moat) = (rng.below(10), rng.below(3) * rng.below(2), rng.below(2) * rng.below(40))
+  (kind, slant, moat) = (rng.below(13), rng.below(3) * rng.below(2), rng.below(2) * rng.below(40))
   (spacing, degrees) = (3.0 + 20.0 * rng.float(), [0.0, 45.0, 90.0 * rng.float()][rng.below(3)])
   (darkness, fade, period) = (rng.float(), (rng.float() - 0.5) / 250.0, rng.between(2, 20))
   for y in max(top - moat, 0)..min(top + tall + moat, page.height) {
@@ -36,6 +42,8 @@ fn paint(edit page: Bitmap, edit rng: Rng) {
         0 => x % period < period / 2
         1 => rng.chance(darkness * darkness)
         2 | 3 => story.is_ink(x % story.width, y % story.height)
+        4 | 5 => is_in_table(x, y, period)
+        6 => is_in_table(y, x, period)
         else => is_in_dot(x, y, darkness + fade * F64(x - left - y + top), spacing, degrees)
       }
     }

@@ -44,13 +44,17 @@ fn Survey.try_piece(edit self, runs: Runs, spot: Spot, is_seed: Bool) {
   patch = patch_at(runs, spot)
   is_dotted = screens.has_round_dots(patch)
   if not (is_seed or is_dotted) { return }
+
+  // This is much quicker than `is_table`, and a table has many patches to turn down.
+  if leaders.are_plainly_in(patch) { return }
   pitch = screens.find_pitch(patch) else return
   gap = gaps.ending_photo(patch, pitch)
   starts = each_of(found.dots).filter(tile => found.outlines.of(tile).is_whole(gap))
   start = starts.max_by(tile => @dots_near(spot.place_of(tile), 1).0) else return
 
-  // Letters don't make whole patches of round dots.
+  // Letters don't make whole patches of round dots, but leaders do.
   if is_dotted {
+    if @is_table(runs, index, start, gap) { return }
     piece = @join_from(index, start, gap)
     if piece.sum(part => @dots_in(part)) >= fewest_patches * tile_count { return }
     @part_again(piece)
@@ -62,7 +66,8 @@ fn Survey.try_piece(edit self, runs: Runs, spot: Spot, is_seed: Bool) {
   if not is_seed { return }
   nearby = @join_from(index, start, gap, farthest: fewest_patches - 1)
   @part_again(nearby)
-  if is_found_alone(runs, Screen.of(patch, pitch), spot, @tiles_by_spot(nearby)) {
+  if is_found_alone(runs, Screen.of(patch, pitch), spot, @tiles_by_spot(nearby))
+      and not @is_table(runs, index, start, gap) {
     _ = @join_from(index, start, gap)
   }
 }

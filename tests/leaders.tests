@@ -110,7 +110,10 @@ fn random_table(edit rng: Rng) -> Bitmap {
     (size > 2.0 and rng.chance(0.5), F64(rng.below(3)) * (rng.float() - 0.5) / 20.0)
   (drift, jitter) = [(0.0, 0.0), (0.0, 0.0), (0.5, 0.0), (0.1, 0.0), (0.0, 1.0)][rng.below(5)]
   offsets = List.filled_by(50, i => spacing * (drift * F64(i) + jitter * rng.float()))
-  (words, stem_spacing) = (Words.all[rng.below(Words.all.size)], rng.between(3, 9))
+  words = Words.all[rng.below(Words.all.size)]
+
+  // Wider stems would be rows of marks outside the rule, which can't be told from a screen.
+  stem_spacing = min(rng.between(3, 9), whole(line / 1.5))
   texts = List.filled_by(50, _ => (rng.below(story.width), 66 + 42 * rng.below(10)))
   (left, right) = (rng.between(40, 140), rng.between(330, 380))
   (margin_x, margin_y) = (rng.below(2) * rng.below(64), rng.below(2) * rng.below(64))

@@ -1,5 +1,5 @@
-// A plain version of photos.stet and pieces.stet, which say why the rules are as they are. It keeps
-// a record for every tile, and unpacks each patch whenever it's needed.
+// A plain version of photos.stet, pieces.stet and tables.stet, which say why the rules are as they
+// are. It keeps a record for every tile, and unpacks each patch whenever it's needed.
 
 import ./plain { Bitmap }
 import ./plain_screens as screens {
@@ -36,7 +36,8 @@ pub fn find(page: Bitmap) -> List<Pitch?> {
   for y in 0..page.height.ceil_div(patch_side) by 2 {
     for x in 0..page.width.ceil_div(patch_side) by 2 {
       spot = Spot { x, y }
-      if screens.find_pitch(patch_at(page, spot)) is some(pitch) { seeds.push((spot, pitch)) }
+      pitch = screens.find_pitch(patch_at(page, spot)) else continue
+      if not screens.is_plain_leaders(patch_at(page, spot)) { seeds.push((spot, pitch)) }
     }
   }
 
@@ -191,12 +192,14 @@ fn Textures.try_piece(edit self, page: Bitmap, spot: Spot, is_seed: Bool) {
   starts = dots.filter(place => @tile(place).outline is some(ink) and ink.is_whole(gap))
   start = starts.max_by(place => @dots_near(place.x, place.y, 1).0) else return
 
+  if screens.is_plain_leaders(patch) or @is_table(page, spot, start, gap) { return }
+
   piece = @join_from(start, gap, none)
   own_dots = piece.count(place => @has_dots(place))
   if is_dotted and own_dots >= fewest_patches * tiles_per_patch.pow(2) { return }
   for place in piece { @rows[place.y][place.x].is_parted = true }
 
-  nearby = @join_from(start, gap, spot)
+  nearby = @join_from(start, gap, (spot, fewest_patches - 1))
   for place in nearby { @rows[place.y][place.x].is_parted = true }
   if is_seed and is_found_alone(page, Screen.of(patch, pitch), spot, nearby) {
     _ = @join_from(start, gap, none)
@@ -216,11 +219,37 @@ fn is_found_alone(page: Bitmap, screen: Screen, seed: Spot, piece: [Place]) -> B
   patches >= fewest_patches
 }
 
-fn Spot.is_near(self, x: Int, y: Int) -> Bool {
-  max((x / tiles_per_patch - @x).abs(), (y / tiles_per_patch - @y).abs()) < fewest_patches
+fn Textures.is_table(edit self, page: Bitmap, spot: Spot, start: Place, gap: Gap) -> Bool {
+  nearby = @join_from(start, gap, (spot, 1))
+  for place in nearby { @rows[place.y][place.x].is_parted = true }
+  var square = 0, all = 0
+  for y in spot.y - 1..=spot.y + 1 {
+    for x in spot.x - 1..=spot.x + 1 {
+      dots = @dots_in(Spot { x, y }).count(place => nearby.has(place))
+      all += dots
+      if screens.is_square(patch_at(page, Spot { x, y })) { square += dots }
+    }
+  }
+
+  if 2 * square > all { return false }
+  var level = 0, sideways = 0
+  for along in -8..=8 {
+    for across in -1..=1 {
+      beside = patch_at(page, Spot { x: spot.x + along, y: spot.y + across })
+      below = patch_at(page, Spot { x: spot.x + across, y: spot.y + along })
+      level += Int(screens.has_leaders(beside, is_sideways: false))
+      sideways += Int(screens.has_leaders(below, is_sideways: true))
+    }
+  }
+
+  max(level, sideways) >= 2
 }
 
-fn Textures.join_from(edit self, start: Place, gap: Gap, only_near: Spot?) -> List<Place> {
+fn Spot.is_near(self, x: Int, y: Int, patches: Int) -> Bool {
+  max((x / tiles_per_patch - @x).abs(), (y / tiles_per_patch - @y).abs()) <= patches
+}
+
+fn Textures.join_from(edit self, start: Place, gap: Gap, only_near: (Spot, Int)?) -> List<Place> {
   radius = gap.ceil_div(tile_side)
   var piece: List<Place> = [start], done = 0
   @rows[start.y][start.x].is_parted = false
@@ -234,7 +263,11 @@ fn Textures.join_from(edit self, start: Place, gap: Gap, only_near: Spot?) -> Li
       edit row = @rows[y]
       for x in max(from.x - radius, 0)..min(from.x + radius + 1, row.size) {
         edit tile = row[x]
-        if not tile.is_parted or (only_near is some(seed) and not seed.is_near(x, y)) { continue }
+        if not tile.is_parted
+            or (only_near is some((seed, patches)) and not seed.is_near(x, y, patches)) {
+          continue
+        }
+
         other = tile.outline else continue
         if other.is_whole(gap) and ink.is_near(other, x - from.x, y - from.y, gap) {
           tile.is_parted = false

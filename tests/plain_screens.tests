@@ -1,5 +1,5 @@
-// A plain version of patch.stet, screens.stet and gaps.stet, which say why the rules are as they
-// are. It tries one shift or one tile at a time, and shares no code with them.
+// A plain version of patch.stet, screens.stet, leaders.stet and gaps.stet, which say why the rules
+// are as they are. It tries one shift or one tile at a time, and shares no code with them.
 
 import ./plain { Bitmap }
 
@@ -167,6 +167,66 @@ fn Screen.texture(self, ink: Int, transitions: Int, stray: Int) -> Texture {
 
 fn count_by_tile(bits: u64, edit counts: [Int; tiles_per_patch]) {
   for i in 0..tiles_per_patch { counts[i] += u16.wrap(bits >> (i * tile_side)).count_ones() }
+}
+
+pub fn is_square(patch: Patch) -> Bool {
+  var nearest = 1000, nearest_both_ways = 2000
+  for (shift, distance) in shortest_first {
+    var clear_ways = 0
+    for way in [shift, turned(shift)] {
+      full = patch.differences(way)
+      half = patch.differences(Shift { x: way.x / 2, y: way.y / 2 })
+      middle = patch.differences(Shift { x: (way.x - way.y) / 2, y: (way.x + way.y) / 2 })
+      if 4 * full < 3 * half { nearest = min(nearest, distance) }
+      clear_ways += Int(3 * full < 2 * half and full < middle)
+    }
+
+    if clear_ways == 2 { nearest_both_ways = min(nearest_both_ways, distance) }
+  }
+
+  nearest_both_ways <= max(nearest + 2, 8)
+}
+
+fn count_strays(patch: Patch, shift: Shift) -> Int {
+  var count = 0
+  for y in 0..patch_side { count += strays(patch, y, shift).count_ones() }
+  count
+}
+
+fn oriented(along: Int, across: Int, is_sideways: Bool) -> Shift {
+  if is_sideways { Shift { x: across, y: along } } else { Shift { x: along, y: across } }
+}
+
+pub fn has_leaders(patch: Patch, is_sideways: Bool) -> Bool {
+  slack = (patch.differences(Shift { x: 1, y: 0 }) + patch.differences(Shift { x: 0, y: 1 })) / 16
+  along_row = List.filled_by(max_shift + 1, i => patch.differences(oriented(i, 0, is_sideways)))
+  for spacing in 2..max_shift {
+    limit = 2 * count_strays(patch, oriented(spacing, 0, is_sideways)) + slack
+    are_separate = count_strays(patch, oriented(spacing / 2, 0, is_sideways)) > limit
+    is_best = along_row[spacing] <= min(along_row[spacing - 1], along_row[spacing + 1])
+    across = List.filled_by(
+      2 * spacing + 1,
+      i => count_strays(patch, oriented(i - spacing, spacing, is_sideways)),
+    )
+    is_bare = across.all(count => count > limit and count > chance(patch.ink(), patch_side) / 3)
+    if not (are_separate and is_best and is_bare) { continue }
+
+    for line in spacing + 1..11 {
+      for offset in -(spacing / 2)..=spacing / 2 {
+        if patch.differences(oriented(offset, line, is_sideways)) <= along_row[spacing] + slack {
+          return false
+        }
+      }
+    }
+
+    return chance(patch.ink(), patch_side) > 0
+  }
+
+  false
+}
+
+pub fn is_plain_leaders(patch: Patch) -> Bool {
+  (has_leaders(patch, false) or has_leaders(patch, true)) and not is_square(patch)
 }
 
 const narrowest_gap = 16

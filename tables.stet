@@ -1,0 +1,42 @@
+// Keeps tables with dot leaders from passing for photographs.
+//
+// A single patch can mislead either way. A photograph's stripes or border can look like leaders,
+// and a column of words can fit a screen with no leaders in sight. So it takes two things to make a
+// table: dots that mostly aren't square, and leaders in the same lines.
+
+part of photos
+
+// How many patches along its line a word may be from its leaders.
+const longest_entry = 8
+
+// Says whether the piece that has a tile is part of a table, going by what's around that tile.
+fn Survey.is_table(edit self, runs: Runs, index: Size, start: Tile, gap: Gap) -> Bool {
+  nearby = @join_from(index, start, gap, farthest: 1)
+  @part_again(nearby)
+  var square = 0, all = 0
+  for spot, piece in @tiles_by_spot(nearby) {
+    found = @at(spot) else panic("a piece is in the survey")
+    dots = (found.dots & piece).count_ones()
+    all += dots
+    if screens.is_square(patch_at(runs, spot)) { square += dots }
+  }
+
+  if 2 * square > all { return false }
+  Direction.all.any(direction => has_leaders(runs, @patches[index].spot, direction))
+}
+
+// Says whether two patches in line with a spot have leaders. The lines on either side count too,
+// since the table's edge may be all that's in its own.
+fn has_leaders(runs: Runs, spot: Spot, direction: Direction) -> Bool {
+  var count = 0
+  for i in 0..=2 * longest_entry {
+    along = if i % 2 == 0 { i / 2 } else { -(i + 1) / 2 }  // The nearest are the likeliest.
+    for across in -1..=1 {
+      (x, y) = direction.move(along, across)
+      count += Int(leaders.are_in(patch_at(runs, Spot { x: spot.x + x, y: spot.y + y }), direction))
+      if count == 2 { return true }
+    }
+  }
+
+  false
+}
