@@ -47,3 +47,29 @@ fn shaded_page(hundredths: Int, height: Int) -> Page {
   for _ in 0..height { builder.add_row(lines) }
   builder.finish()
 }
+
+// It counts this too. The page has a photograph above a table that fits its screen, with words of
+// stems on the left and leaders on the right.
+fn table_page(spacing: Int, height: Int) -> Page {
+  line = 3 * spacing
+  var builder = PageBuilder.new(512)
+  for y in 0..160 {
+    builder.add_row(netpbm.run_lengths(512, x => sample.is_in_dot(x, y, 0.2, F64(line), 0.0)))
+  }
+
+  for _ in 0..48 { builder.add_row([512]) }
+  rows = List.filled_by(line, y => {
+    netpbm.run_lengths(512, x => x % spacing < 2 and y < if x < 192 { line / 2 } else { 2 })
+  })
+
+  for y in 0..height { builder.add_row(rows[y % line]) }
+  builder.finish()
+}
+
+test "a long table below a photograph is text" {
+  page = table_page(each(4..=8), 2048)
+  expect page.is_photo(256, 80)
+  for y in 208..page.height() by 16 {
+    for x in 0..512 by 16 { expect not page.is_photo(x, y) }
+  }
+}
