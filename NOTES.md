@@ -1,9 +1,7 @@
 # Notes
 
 ## Open questions about the spec
-- **Is a thin strip of dots beyond a gap print, or a photograph?** Print there has to count as it would on a page of its own, but photographs there have to be found too, and a narrow one may be missed on a page of its own. Round dots that cover about 128 by 128 pixels, in any shape, may count as a photograph. Anything smaller, and shading with lines, counts only if it would be found by itself. So a table with rows of dots, in lines up to 24 pixels apart, can be smoothed beside a photograph though it's text alone, which breaks rule 8. The alternative is to miss some photographs that are under 200 pixels wide.
-- **Should such a table ever be a photograph?** Its rows of dots are dense and regular, so on any page they may be smoothed, along with the figures that they touch. The alternative is to give up pale, coarse screens, which look the same.
-- **Should a photograph be smoothed by its own spacing, whatever is beside it?** If a neighbor's screen repeats at the same step, both get the width of smoothing of the one that's found first, even across a gap. The alternative is to measure each piece again, which would change the grays of many pages.
+- **If just a table's first line is nearer to a photograph than a gap, must the rest be text?** As it stands, no: leaders that fit the photograph's screen may be smoothed as far as they run on with no gap between them. The alternative is to look for leaders all through every photograph, which is slower, and leaves holes in striped ones.
 
 ## Rules that must always hold
 1. Before tone adjustment, each pixel holds exactly the ink area beneath it, at any ratio.
@@ -13,7 +11,8 @@
 5. The dots of a printed photograph are calmed, and its grays are kept.
 6. The page is never unpacked, and a view doesn't pay for the parts that it can't see.
 7. A row whose lengths don't add up to the page's width is refused, and changes nothing.
-8. Print that a gap parts from a photograph is never taken for part of it. A gap is bare paper that's at least 16 pixels wide, and at least twice the spacing of the photograph's dots.
+8. Print that a gap parts from a photograph is never taken for part of it. A gap is bare paper that's at least 16 pixels wide, and at least twice the spacing of the photograph's dots. The exception is leaders that are outside rule 9, which may be smoothed, alone or beside a photograph.
+9. A table is text, alone or beyond a gap, if its leaders are rows of separate dots, and the rows are at least 12 pixels apart and at least one and a half times as far apart as the dots in a row. So are its words and figures. The dots needn't line up, and the table may be sideways or a little askew.
 
 ## Views
 - A ratio is a fraction of two whole numbers, and is at least 1.
@@ -26,9 +25,18 @@
 ## Photographs
 - An area is a photograph if its transitions are dense, and it repeats in two directions at a right angle, at most 24 pixels apart. That takes in screens of 50 lines an inch or finer at 1,200 dots an inch, at any angle. Shading with lines is only just dense enough, so some of it is missed, in whole or in part. Random grain isn't regular, so it's treated as text.
 - A photograph of less than 200 pixels on a side may be missed, or 240 if it's dark and its dots are 20 or more apart. So may one that's all under about 4% ink, or over 96%.
+- Round dots that cover about 128 by 128 pixels beyond a gap, in any shape, may count as a photograph, unless they're leaders by rule 9. Anything smaller, and shading with lines, counts only if it would be found by itself.
+- Neighbors whose screens repeat at the same step may share a width of smoothing, even across a gap.
 - The choice is made for tiles of 16 by 16 pixels. A border tile that's mostly something else, such as a frame, may keep its dots. So may one beside another photograph.
 - A gap may run in any direction. Narrower paper may end a photograph too: 16 pixels do for dots up to 12 apart, and 24 do for coarser ones. That cuts off a few stray dots in a bare highlight, which are then treated as text.
 - Where two photographs nearly touch, each keeps its own gap, unless the finer one is small enough to be missed. The coarser one's palest highlights may then keep their dots.
 - Ink in a gap, such as a rule or a speck, means that the paper isn't bare. Letters that it links to the photograph may go either way, and so may their neighbors in the line.
 - Print that's regular enough to pass for shading on a page of its own, such as a long row of l's, may be smoothed over a different extent beside a photograph.
 - Solid shadows and bare highlights that are wider than two tiles have no dots, and are treated as text.
+
+## Tables
+- A little askew means up to 3 degrees.
+- Words and figures go with leaders that are in their lines, or the 64 pixels on either side, and within about 500 pixels. Marks that are nearly as far apart as their lines look like a screen, and may be smoothed even there.
+- Leaders have to be most of the ink in two patches of 64 by 64 pixels to be seen. So a few dots between words or column rules may not save a column of like words, and are then smoothed with it. Blocks that all but touch may be smoothed along the table's edge.
+- Shading with lines is treated as text if it's in line with leaders and that near. So, now and then, is a photograph that's narrow, very dark or very pale.
+- Hairline shading that the scan has broken into dots can pass for leaders, and is then text.

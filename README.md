@@ -40,7 +40,12 @@ A page's sides and a ratio's terms can be up to 2^24, so that exact areas fit in
 Those limits are far beyond any machine's memory, so set your own on sizes from outside. A view takes a byte for each pixel, and `ink_areas` takes eight. Solid ink takes a byte for each 41 pixels, however few runs it was given as. Loading also spends a little time and memory on the paper to the left of any ink.
 
 ## Print near a photograph
-Bare paper ends a photograph when it's **at least 16 pixels wide, and at least twice the spacing of the photograph's dots**. Print beyond such a gap, on any side, counts as text if it would on a page of its own. Print that's nearer than that, or on top of the dots, may be smoothed with the photograph. NOTES.md says what counts as a photograph, and has the exceptions, such as tables with rows of dots.
+Bare paper ends a photograph when it's **at least 16 pixels wide, and at least twice the spacing of the photograph's dots**. Print beyond such a gap, on any side, counts as text if it would on a page of its own. Print that's nearer than that, or on top of the dots, may be smoothed with the photograph. NOTES.md says what counts as a photograph, and has the exceptions.
+
+## Tables with dot leaders
+Rows of separate dots are print when the rows are **at least 12 pixels apart, and at least one and a half times as far apart as the dots in a row**, from center to center. They're drawn as text with their words and figures, alone or beyond a gap from a photograph. The dots needn't line up, and the table may be sideways or a little askew.
+
+Leaders outside that rule can't be told from a pale screen, so they may still be smoothed, alone or beside a photograph.
 
 ## The demo
 It draws a made-up newspaper, or a binary PBM scan of your own, as a PGM picture.
@@ -52,7 +57,7 @@ It draws a made-up newspaper, or a binary PBM scan of your own, as a PGM picture
 ## How it works
 - **Runs** of ink take two bytes each, and are kept in blocks of 128 by 128 pixels. An index of about a byte for each row of a block finds them, and blank blocks take no room (runs.stet, loading.stet).
 - **Areas** are whole numbers. Each run adds its overlap to a row of accumulators, with vector instructions that take several runs and pixels at once (coverage.stet, slabs.stet, sweeps.stet).
-- **Photographs** are found once for each page, by looking at small patches for dense transitions that repeat in two directions (screens.stet, photos.stet). Then only the ink that hangs together with a photograph's dots is kept in it (gaps.stet, pieces.stet, survey.stet).
+- **Photographs** are found once for each page, by looking at small patches for dense transitions that repeat in two directions (screens.stet, photos.stet). Then only the ink that hangs together with a photograph's dots is kept in it (gaps.stet, pieces.stet, survey.stet). Ink is left as text if there are leaders in its lines, unless its own dots are as far apart one way as the other (leaders.stet, tables.stet).
 - **Drawing** mixes lifted text with photographs that are smoothed to suit their dots, in bands on all cores (drawing.stet, shares.stet, smoothing.stet).
 
 ## Speed
@@ -103,10 +108,11 @@ These hold for every page, ratio and viewport, on every call that returns. The c
 ## What's only tested
 - That no call panics. The indexes and sums that aren't proved are checked as the program runs, and the tests try the limits of sizes, ratios and coordinates.
 - Which areas are photographs. They're compared with a plain version in tests/, and are found at many angles and spacings. Sample print isn't taken for them, though NOTES.md lists the cases that can go wrong. The test pages are all synthetic: no real scan has been tried.
+- The rule on leaders. Tables are drawn at random, with any spacing that it covers, alone and beyond a gap from any screen.
 - That the smoothing is wide enough to calm the dots and keep their grays, and that the curve for text is just the one in NOTES.md.
 - The rest of the rule on gaps: that patches are unpacked from the right pixels, how wide a photograph's gap is, a gap that crosses a single tile, which ink counts as a photograph in its own right, and that a neighbor's wider gap isn't used. Print beyond a gap is tried around photographs that are upright, slanted or round, between two of them, and below two that nearly touch.
 - That a view doesn't pay for what it can't see. test/unseen.sh counts a view's work on pages 500 times as wide and as tall, and test/giant.sh draws the largest page, which couldn't be unpacked.
-- That finding photographs takes work in proportion to the page. test/finishing.sh counts it on pages of shading.
+- That finding photographs takes work in proportion to the page. test/finishing.sh counts it on pages of shading, and on long tables.
 - That `Scale.near` is within one part in eight million, and keeps a short decimal exactly.
 
 The tests also compare areas and grays with plain versions that unpack the page, which checks that the claims' definitions mean what they should.
