@@ -39,6 +39,11 @@ test "a screen is square, and isn't leaders" (seed: u32) {
   }
 }
 
+test "that holds for a coarse screen whose dots are cut unevenly by the patch" {
+  (darkness, spacing, degrees) = each((0.9, 19.579, 0.0), (0.1, 23.924, 45.0), (0.9, 23.686, 88.0))
+  expect screens.is_square(patch_of((x, y) => is_in_dot(x, y, darkness, spacing, degrees)))
+}
+
 test "unbroken lines aren't leaders, at any slant" {
   (period, slant) = (each(5, 12, 20), each(0, 1, 4, 16, 64))
   patch = patch_of((x, y) => (16 * y + x * slant) % (period * (16 + slant)) < 2 * (16 + slant))

@@ -131,18 +131,26 @@ const finest_square = 8
 // Says whether a patch's dots are about as far apart in one direction as in the other, as a
 // photograph's are, whatever its tones. Leaders and letters aren't.
 pub fn is_square(patch: Patch) -> Bool {
-  (_, nearest) = shortest_first.first_where(((shift, _)) => {
-    [shift, turned(shift)].any(
-      way => 4 * patch.differences(way) < 3 * patch.differences(halved(way))
-    )
-  }) else return false
-
+  // This only just reaches the next dot or stem in a line, and the next line is half as far again.
+  along = first_repeat(patch)
+  farthest = max(along + max(2, along / 5), finest_square)
   for (shift, distance) in shortest_first {
-    if distance > max(nearest + 2, finest_square) { break }
+    if distance > farthest { break }
     if lands_on_dots(patch, shift) and lands_on_dots(patch, turned(shift)) { return true }
   }
 
   false
+}
+
+// Returns the shortest shift, straight across or down, that matches better than half of it does.
+fn first_repeat(patch: Patch) -> Int {
+  for distance in 2..max_shift {
+    for shift in [Shift { x: distance, y: 0 }, Shift { x: 0, y: distance }] {
+      if 4 * patch.differences(shift) < 3 * patch.differences(halved(shift)) { return distance }
+    }
+  }
+
+  max_shift
 }
 
 // Says whether a shift matches clearly better than half of it does. Stems can do that on both

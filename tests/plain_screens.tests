@@ -170,21 +170,21 @@ fn count_by_tile(bits: u64, edit counts: [Int; tiles_per_patch]) {
 }
 
 pub fn is_square(patch: Patch) -> Bool {
-  var nearest = 1000, nearest_both_ways = 2000
+  var nearest = max_shift, nearest_both_ways = 1000
   for (shift, distance) in shortest_first {
     var clear_ways = 0
     for way in [shift, turned(shift)] {
       full = patch.differences(way)
       half = patch.differences(Shift { x: way.x / 2, y: way.y / 2 })
       middle = patch.differences(Shift { x: (way.x - way.y) / 2, y: (way.x + way.y) / 2 })
-      if 4 * full < 3 * half { nearest = min(nearest, distance) }
+      if shift.y == 0 and 4 * full < 3 * half { nearest = min(nearest, distance) }
       clear_ways += Int(3 * full < 2 * half and full < middle)
     }
 
     if clear_ways == 2 { nearest_both_ways = min(nearest_both_ways, distance) }
   }
 
-  nearest_both_ways <= max(nearest + 2, 8)
+  nearest_both_ways <= max(nearest + 2, 8) or 5 * nearest_both_ways <= 6 * nearest
 }
 
 fn count_strays(patch: Patch, shift: Shift) -> Int {
