@@ -37,6 +37,6 @@
 ## Tables
 - A little askew means up to 3 degrees.
 - Words and figures go with leaders that are in their lines, or the 64 pixels on either side, and within about 500 pixels. Marks that are nearly as far apart as their lines look like a screen, and may be smoothed even there.
-- Leaders have to be most of the ink in two patches of 64 by 64 pixels to be seen. So a few dots between words or column rules may not save a column of like words, and are then smoothed with it. Blocks that all but touch may be smoothed along the table's edge.
+- Leaders have to be most of the ink in two patches of 64 by 64 pixels to be seen. So a few dots between words or column rules may not save a column of like words, and are then smoothed with it.
 - Shading with lines is treated as text if it's in line with leaders and that near. So, now and then, is a photograph that's narrow, very dark or very pale.
 - Hairline shading that the scan has broken into dots can pass for leaders, and is then text.

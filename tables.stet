@@ -9,6 +9,9 @@ part of photos
 // How many patches along its line a word may be from its leaders.
 const longest_entry = 8
 
+// A sliver of a table can look square, and may have two rows of tiles in each of three patches.
+const square_by_luck = 3 * 2 * tiles_per_patch
+
 // Says whether the piece that has a tile is part of a table, going by what's around that tile.
 fn Survey.is_table(edit self, runs: Runs, index: Size, start: Tile, gap: Gap) -> Bool {
   nearby = @join_from(index, start, gap, farthest: 1)
@@ -21,7 +24,7 @@ fn Survey.is_table(edit self, runs: Runs, index: Size, start: Tile, gap: Gap) ->
     if screens.is_square(patch_at(runs, spot)) { square += dots }
   }
 
-  if 2 * square > all { return false }
+  if 2 * square > all and square > square_by_luck { return false }
   Direction.all.any(direction => has_leaders(runs, @patches[index].spot, direction))
 }
 

@@ -148,6 +148,12 @@ test "any table with leaders is text on a page of its own" (seed: u32) {
   expect_text(table.page(), table)
 }
 
+test "that holds where a sliver at the table's edge looks like a screen" {
+  var rng = random.new(each(43_057, 54_072, 81_420, 123_703, 1_029_527_553))
+  table = random_table(edit rng)
+  expect_text(table.page(), table)
+}
+
 test "any table with leaders is text beyond a gap, and the photograph is found" (seed: u32) {
   set_time_limit(120s)
   var rng = random.new(seed)

@@ -231,7 +231,7 @@ fn Textures.is_table(edit self, page: Bitmap, spot: Spot, start: Place, gap: Gap
     }
   }
 
-  if 2 * square > all { return false }
+  if 2 * square > all and square > 24 { return false }
   var level = 0, sideways = 0
   for along in -8..=8 {
     for across in -1..=1 {
