@@ -1,7 +1,7 @@
 # Notes
 
 ## Open questions about the spec
-- **If just a table's first line is nearer to a photograph than a gap, must the rest be text?** As it stands, no: leaders that fit the photograph's screen may be smoothed as far as they run on with no gap between them. The alternative is to look for leaders all through every photograph, which is slower, and leaves holes in striped ones.
+There are none.
 
 ## Rules that must always hold
 1. Before tone adjustment, each pixel holds exactly the ink area beneath it, at any ratio.
@@ -13,6 +13,16 @@
 7. A row whose lengths don't add up to the page's width is refused, and changes nothing.
 8. Print that a gap parts from a photograph is never taken for part of it. A gap is bare paper that's at least 16 pixels wide, and at least twice the spacing of the photograph's dots. The exception is leaders that are outside rule 9, which may be smoothed, alone or beside a photograph.
 9. A table is text, alone or beyond a gap, if its leaders are rows of separate dots, and the rows are at least 12 pixels apart and at least one and a half times as far apart as the dots in a row. So are its words and figures. The dots needn't line up, and the table may be sideways or a little askew.
+10. Each pixel of the scan is treated as the last mark over it says, or as it was found if there's none. So rules 8 and 9 are about what's found, and a mark outranks them inside its rectangle.
+11. Marks never change an ink area, or the gray of a view's pixel that has nothing marked beneath it.
+12. A list of marks that's refused changes nothing.
+13. Marking doesn't take the rows again or search the whole page again, and a view doesn't pay for marks that it can't see.
+
+## Marks
+- A spacing that's out of range is refused even if its mark covers none of the page. A photograph's mark with no spacing needs a screen even if later marks hide all of it.
+- A spacing is measured on the part of the mark that's on the page. If no screen covers half of that, the one that covers the most is used.
+- Screens whose spacings are within about a quarter of each other count as one when they're measured.
+- The paper beyond a marked edge of the page counts as text, in a view's last pixel that's only partly on the page.
 
 ## Views
 - A ratio is a fraction of two whole numbers, and is at least 1.
@@ -27,7 +37,7 @@
 - A photograph of less than 200 pixels on a side may be missed, or 240 if it's dark and its dots are 20 or more apart. So may one that's all under about 4% ink, or over 96%.
 - Round dots that cover about 128 by 128 pixels beyond a gap, in any shape, may count as a photograph, unless they're leaders by rule 9. Anything smaller, and shading with lines, counts only if it would be found by itself.
 - Neighbors whose screens repeat at the same step may share a width of smoothing, even across a gap.
-- The choice is made for tiles of 16 by 16 pixels. A border tile that's mostly something else, such as a frame, may keep its dots. So may one beside another photograph.
+- Without marks, the choice is made for tiles of 16 by 16 pixels. A border tile that's mostly something else, such as a frame, may keep its dots. So may one beside another photograph.
 - A gap may run in any direction. Narrower paper may end a photograph too: 16 pixels do for dots up to 12 apart, and 24 do for coarser ones. That cuts off a few stray dots in a bare highlight, which are then treated as text.
 - Where two photographs nearly touch, each keeps its own gap, unless the finer one is small enough to be missed. The coarser one's palest highlights may then keep their dots.
 - Ink in a gap, such as a rule or a speck, means that the paper isn't bare. Letters that it links to the photograph may go either way, and so may their neighbors in the line.
@@ -36,6 +46,7 @@
 
 ## Tables
 - A little askew means up to 3 degrees.
+- If a table's first line is nearer to a photograph than a gap, leaders that fit the photograph's screen may be smoothed as far as they run on with no gap between them.
 - Words and figures go with leaders that are in their lines, or the 64 pixels on either side, and within about 500 pixels. Marks that are nearly as far apart as their lines look like a screen, and may be smoothed even there.
 - Leaders have to be most of the ink in two patches of 64 by 64 pixels to be seen. So a few dots between words or column rules may not save a column of like words, and are then smoothed with it.
 - Shading with lines is treated as text if it's in line with leaders and that near. So, now and then, is a photograph that's narrow, very dark or very pale.
