@@ -1,0 +1,35 @@
+// Rectangles of the scan's pixels.
+
+// The pixels from `left` up to `right`, in the rows from `top` up to `bottom`. There may be none.
+pub data Rect { left: Int, top: Int, right: Int, bottom: Int }
+
+pub fn Rect.of_pixel(x: Int, y: Int) -> Rect {
+  Rect { left: x, top: y, right: x + 1, bottom: y + 1 }
+}
+
+pub spec fn Rect.has(self, x: Int, y: Int) -> Bool { @left <= x < @right and @top <= y < @bottom }
+
+pub fn Rect.is_empty(self) -> Bool { @left >= @right or @top >= @bottom }
+
+// Returns the pixels that are in both.
+pub fn Rect.within(self, other: Rect) -> Rect {
+  Rect {
+    left: max(@left, other.left),
+    top: max(@top, other.top),
+    right: min(@right, other.right),
+    bottom: min(@bottom, other.bottom),
+  }
+}
+
+// Says whether they share a pixel.
+pub fn Rect.meets(self, other: Rect) -> Bool { not @within(other).is_empty() }
+
+// Returns a rectangle that holds both.
+pub fn Rect.around(self, other: Rect) -> Rect {
+  Rect {
+    left: min(@left, other.left),
+    top: min(@top, other.top),
+    right: max(@right, other.right),
+    bottom: max(@bottom, other.bottom),
+  }
+}
