@@ -1,9 +1,21 @@
 // Where a page's photographs are, as spans of tiles.
 
+import ./rects { Rect }
 import ./screens { Pitch }
+import ./tiles { tile_side }
 
 // The tiles from `left` up to `right` in a row, which are all photographs with one pitch.
 pub data Span { left: u32, right: u32, pitch: Pitch }
+
+// Returns the scan's pixels that a span has, in a row of tiles.
+pub fn Span.rect(self, row: Int) -> Rect {
+  Rect {
+    left: tile_side * Int(@left),
+    top: tile_side * row,
+    right: tile_side * Int(@right),
+    bottom: tile_side * (row + 1),
+  }
+}
 
 // Rows above the first photograph and below the last take no room.
 pub type PhotoMap {
@@ -113,6 +125,12 @@ pub fn PhotoMap.spans_within(self, y: Int, left: Int, right: Int) -> [Span] {
   row = @spans[@row_starts[y - @top]..@row_starts[y - @top + 1]]
   rest = row[row.partition_point(span => span.right <= left)..]
   rest[..rest.partition_point(span => span.left < right)]
+}
+
+// Returns the pitch of the photograph that a pixel of the scan is in.
+pub fn PhotoMap.pitch_at(self, x: Int, y: Int) -> Pitch? {
+  column = x.floor_div(tile_side)
+  @spans_within(y.floor_div(tile_side), column, column + 1).first().map(span => span.pitch)
 }
 
 pub spec fn are_within(spans: [Span], row: [Span], left: Int, right: Int) -> Bool {

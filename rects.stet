@@ -9,6 +9,10 @@ pub fn Rect.of_pixel(x: Int, y: Int) -> Rect {
 
 pub spec fn Rect.has(self, x: Int, y: Int) -> Bool { @left <= x < @right and @top <= y < @bottom }
 
+pub fn Rect.width(self) -> Size { max(@right - @left, 0) }
+
+pub fn Rect.height(self) -> Size { max(@bottom - @top, 0) }
+
 pub fn Rect.is_empty(self) -> Bool { @left >= @right or @top >= @bottom }
 
 // Returns the pixels that are in both.
@@ -31,5 +35,15 @@ pub fn Rect.around(self, other: Rect) -> Rect {
     top: min(@top, other.top),
     right: max(@right, other.right),
     bottom: max(@bottom, other.bottom),
+  }
+}
+
+// Returns what's left once a border is taken off each side.
+pub fn Rect.inset(self, border: Int) -> Rect {
+  Rect {
+    left: @left + border,
+    top: @top + border,
+    right: @right - border,
+    bottom: @bottom - border,
   }
 }

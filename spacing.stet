@@ -1,0 +1,118 @@
+// Measures the screen that covers most of a rectangle.
+//
+// Patches that are spread evenly over it vote, until one screen is clearly ahead. Each is measured
+// afresh, since a photograph that was found may have been given its neighbor's pitch.
+
+import ./patch { Patch, max_shift, patch_side }
+import ./photo_map { PhotoMap }
+import ./rects { Rect }
+import ./runs { Runs }
+import ./screens { Pitch, Screen }
+import ./tiles { tile_side }
+
+// This many patches tell shares apart to within a few hundredths, however large the rectangle is.
+const most_patches = 256
+
+// The count stops when a screen is this many votes ahead.
+const clear_lead = 12
+
+// Returns the pitch of the screen that covers most of a rectangle of the page, if any can be seen.
+pub fn measure(runs: Runs, found: PhotoMap, rect: Rect) -> Pitch? {
+  tiles = rect.width().ceil_div(tile_side) * rect.height().ceil_div(tile_side)
+  var votes = Tally {}
+  for i in 0..min(tiles, most_patches) {
+    // Steps of these shares of each side fill a rectangle evenly, wherever they stop.
+    left = patch_start(rect.left, rect.right, (32_768 + 49_472 * i) % 65_536)
+    top = patch_start(rect.top, rect.bottom, (32_768 + 37_345 * i) % 65_536)
+    pitch = vote(runs, found, rect, left, top) else continue
+    votes.counts[pitch] += 1
+    if votes.is_settled_for(pitch) { break }
+  }
+
+  votes.winner() else found_pitch(found, rect)
+}
+
+// Returns where a patch starts, if it's around a point that's some 65,536ths of the way along a
+// side. It stays within a long side, and covers all of a short one.
+fn patch_start(from: Int, to: Int, share: Int) -> Int {
+  (point, last) = (from + (to - from) * share / 65_536, to - patch_side)
+  (point - patch_side / 2).clamp(min(from, last), max(from, last))
+}
+
+// Returns the pitch at the middle of a patch.
+fn vote(runs: Runs, found: PhotoMap, rect: Rect, left: Int, top: Int) -> Pitch? {
+  (x, y) = (left + patch_side / 2, top + patch_side / 2)
+  known = if core_of(rect).meets(Rect.of_pixel(x, y)) { found.pitch_at(x, y) } else { none }
+  patch = Patch.at(runs, left, top)
+  pitch = screens.find_pitch(patch) else return known
+
+  // Stems and leaders can repeat too, and nothing has ruled those out where nothing was found.
+  if known is none and not screens.is_square(patch) { return none }
+
+  // A patch that sticks out of the rectangle may owe its screen to what's outside.
+  sticks_out = min(rect.width(), rect.height()) < patch_side
+  if sticks_out and not Screen.of(patch, pitch).fills(patch) { known } else { pitch }
+}
+
+// A photograph's last tiles overhang its dots, so a sliver of them may be all that's at the edge of
+// a rectangle. This leaves that out.
+fn core_of(rect: Rect) -> Rect { rect.inset(tile_side) }
+
+// Returns the commonest pitch that was found in a rectangle, for when no patch has voted.
+fn found_pitch(found: PhotoMap, rect: Rect) -> Pitch? {
+  areas = found_areas(found, rect)
+  if 2 * areas.counts.sum() > rect.width() * rect.height() { return areas.winner() }
+  found_areas(found, core_of(rect)).winner()
+}
+
+fn found_areas(found: PhotoMap, rect: Rect) -> Tally {
+  var areas = Tally {}
+  (first, end) = found.rows_within(rect.top / tile_side, rect.bottom.ceil_div(tile_side))
+  for row in first..end {
+    for span in found.spans_within(row, rect.left / tile_side, rect.right.ceil_div(tile_side)) {
+      part = span.rect(row).within(rect)
+      areas.counts[span.pitch] += part.width() * part.height()
+    }
+  }
+
+  areas
+}
+
+// How much of a rectangle has each pitch.
+type Tally { counts: [Int; max_shift + 1] = [0; max_shift + 1] }
+
+// Says whether two pitches may be one screen's, since its pitch varies a little with its tone.
+fn are_alike(a: Int, b: Int) -> Bool { (a - b).abs() <= 1 or 4 * max(a, b) < 5 * min(a, b) }
+
+// Returns the count for a pitch and those like it, or 0 if that pitch wasn't seen.
+fn Tally.support(self, pitch: Int) -> Int {
+  if @counts[pitch] == 0 { return 0 }
+  var total = 0
+  for other, count in @counts {
+    if are_alike(pitch, other) { total += count }
+  }
+
+  total
+}
+
+fn Tally.is_settled_for(self, pitch: Pitch) -> Bool {
+  spare = @support(pitch) - clear_lead
+  spare >= 0
+    and every other in 1..=max_shift { are_alike(pitch, other) or @support(other) <= spare }
+}
+
+// Returns the middle pitch of the screen that has the most support.
+fn Tally.winner(self) -> Pitch? {
+  var best = 1
+  for pitch in 1..=max_shift {
+    if @support(pitch) > @support(best) { best = pitch }
+  }
+
+  var total = 0
+  for pitch in 1..=max_shift {
+    if are_alike(best, pitch) { total += @counts[pitch] }
+    if 2 * total > @support(best) > 0 { return u8(pitch) }
+  }
+
+  none
+}
