@@ -127,6 +127,16 @@ pub fn PhotoMap.spans_within(self, y: Int, left: Int, right: Int) -> [Span] {
   rest[..rest.partition_point(span => span.left < right)]
 }
 
+// Returns the rows of tiles that an area of the scan has some of, and that may have photographs.
+pub fn PhotoMap.rows_meeting(self, area: Rect) -> (Int, Int) {
+  @rows_within(area.top.floor_div(tile_side), area.bottom.ceil_div(tile_side))
+}
+
+// Returns the spans of a row that have some of an area's columns.
+pub fn PhotoMap.spans_meeting(self, row: Int, area: Rect) -> [Span] {
+  @spans_within(row, area.left.floor_div(tile_side), area.right.ceil_div(tile_side))
+}
+
 // Returns the pitch of the photograph that a pixel of the scan is in.
 pub fn PhotoMap.pitch_at(self, x: Int, y: Int) -> Pitch? {
   column = x.floor_div(tile_side)

@@ -47,3 +47,14 @@ pub fn Rect.inset(self, border: Int) -> Rect {
     bottom: @bottom - border,
   }
 }
+
+// Returns what's left of it around a hole that's inside it. The parts at the sides are as tall as
+// it is, which makes fewer cuts in a row of a view.
+pub fn Rect.without(self, hole: Rect) -> [Rect; 4] {
+  [
+    Rect { ..self, right: hole.left },
+    Rect { ..self, left: hole.right },
+    Rect { ..hole, top: @top, bottom: hole.top },
+    Rect { ..hole, top: hole.bottom, bottom: @bottom },
+  ]
+}

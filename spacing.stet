@@ -67,9 +67,9 @@ fn found_pitch(found: PhotoMap, rect: Rect) -> Pitch? {
 
 fn found_areas(found: PhotoMap, rect: Rect) -> Tally {
   var areas = Tally {}
-  (first, end) = found.rows_within(rect.top / tile_side, rect.bottom.ceil_div(tile_side))
+  (first, end) = found.rows_meeting(rect)
   for row in first..end {
-    for span in found.spans_within(row, rect.left / tile_side, rect.right.ceil_div(tile_side)) {
+    for span in found.spans_meeting(row, rect) {
       part = span.rect(row).within(rect)
       areas.counts[span.pitch] += part.width() * part.height()
     }
