@@ -8,15 +8,16 @@ part proofs/mixing
 import ./coverage { Grid, Meter }
 import ./geometry { Scale, Side, Viewport }
 import ./ink { Reduced }
+import ./page_map { PageMap }
 import ./patch { max_shift }
-import ./photo_map { PhotoMap }
+import ./rects { Rect }
 import ./runs { Runs }
 import ./shares { Columns, Portion, Shares, share_at }
 import ./smoothing { Smoother, Window, radius_at, smoothed_at }
 import ./tone { Level, Leveler, level_at, solid }
 
 // Returns the gray of pixel (x, y) of the reduced page. No viewport comes into it.
-pub spec fn gray_at(runs: Runs, photos: PhotoMap, scale: Scale, x: Int, y: Int) -> u8 {
+pub spec fn gray_at(runs: Runs, photos: PageMap, scale: Scale, x: Int, y: Int) -> u8 {
   opaque
 
   is_on_page = 0 <= x * scale.source < runs.width * scale.output
@@ -25,7 +26,7 @@ pub spec fn gray_at(runs: Runs, photos: PhotoMap, scale: Scale, x: Int, y: Int) 
 }
 
 // A pixel is lifted as text, and then each photograph's share of it is smoothed instead.
-pub spec fn mixed_at(photos: PhotoMap, page: Reduced, x: Int, y: Int) -> u8 {
+pub spec fn mixed_at(photos: PageMap, page: Reduced, x: Int, y: Int) -> u8 {
   opaque
 
   level = lifted_at(page, x, y) + change_at(photos, page, x, y, max_shift) / solid
@@ -35,7 +36,7 @@ pub spec fn mixed_at(photos: PhotoMap, page: Reduced, x: Int, y: Int) -> u8 {
 pub spec fn lifted_at(page: Reduced, x: Int, y: Int) -> Int { tone.lift(level_at(page, x, y)) }
 
 // Returns how the photographs up to a pitch change a pixel from text.
-pub spec fn change_at(photos: PhotoMap, page: Reduced, x: Int, y: Int, pitch: Int) -> Int {
+pub spec fn change_at(photos: PageMap, page: Reduced, x: Int, y: Int, pitch: Int) -> Int {
   if pitch <= 0 { return 0 }
   change_at(photos, page, x, y, pitch - 1)
     + share_at(photos, page, pitch, x, y) * effect_at(page, x, y, pitch)
@@ -49,7 +50,7 @@ pub spec fn effect_at(page: Reduced, x: Int, y: Int, pitch: Int) -> Int {
 
 // What all the bands of a view share.
 type View {
-  photos: read PhotoMap,
+  photos: read PageMap,
   scale: Scale,
   left: Int,
   width: Side,
@@ -58,10 +59,9 @@ type View {
 }
   claim @grid.page().source == @scale.source, @grid.page().output == @scale.output
   claim @grid.x == @left - @margin, @grid.width == @width + 2 * @margin
-  claim @margin == radius_at(@photos.largest_pitch, @scale.source, @scale.output)
 
 // Returns a view's grays, row by row.
-pub fn draw(runs: Runs, photos: PhotoMap, scale: Scale, viewport: Viewport) -> List<u8> {
+pub fn draw(runs: Runs, photos: PageMap, scale: Scale, viewport: Viewport) -> List<u8> {
   claim result.size == viewport.width * viewport.height
   claim every i, gray in result {
     gray == gray_at(runs, photos, scale, viewport.column_of(i), viewport.row_of(i))
@@ -73,7 +73,8 @@ pub fn draw(runs: Runs, photos: PhotoMap, scale: Scale, viewport: Viewport) -> L
   right = min(viewport.x + viewport.width, page_width)
   bottom = min(viewport.y + viewport.height, page_height)
   if left < right and top < bottom {
-    margin = smoothing.radius_for(photos.largest_pitch, scale)
+    marked = photos.marks.largest_pitch_in(Rect.beneath(scale, left, top, right, bottom))
+    margin = smoothing.radius_for(max(photos.found.largest_pitch, marked), scale)
     grid = Grid.new(runs, scale, left - margin, right - left + 2 * margin)
     view = View { photos, scale, left, width: right - left, margin, grid }
     (first, end) = ((top - viewport.y) * viewport.width, (bottom - viewport.y) * viewport.width)

@@ -1,10 +1,13 @@
 // Compares drawing with plain versions, on pages whose photographs are put there by hand.
 
 import random { Rng }
+import ./marks { Marks }
+import ./photo_map { PhotoMap }
 import ./runs { Loader }
 import ./screens { Pitch }
 import ./tests/plain { Bitmap }
 import ./tests/plain_drawing
+import ./tests/plain_marks
 
 const page_width = 90
 const page_height = 70
@@ -64,11 +67,9 @@ test "each pixel mixes lifted text and smoothed photographs, by their shares of 
   scale = Scale.new(rng.between(7, 1 << rng.between(3, 8)), 7)
   side = F64(scale.output) / F64(scale.source)
   (width, height) = (scale.reduce(page_width), scale.reduce(page_height))
-  pixels = draw(runs_of(ink, page_width, 1), photos_of(tiles, 6, pitches), scale, Viewport {
-    width,
-    height,
-  })
-
+  runs = runs_of(ink, page_width, 1)
+  photos = PageMap { found: photos_of(tiles, 6, pitches), marks: Marks.none(runs) }
+  pixels = draw(runs, photos, scale, Viewport { width, height })
   for _ in 0..20 {
     (x, y) = (rng.below(width), rng.below(height))
     as_text = 1.0 - (1.0 - share(ink, page_width, 1, side, x, y)).powi(2)
@@ -99,8 +100,7 @@ fn random_scale(edit rng: Rng) -> Scale {
   Scale.new(rng.between(output, largest * output), output)
 }
 
-test "any view has exactly the grays of the plain version" (seed: u32) {
-  set_time_limit(120s)
+fn expect_plain_grays(seed: u32, is_marked: Bool) {
   var rng = random.new(seed)
   ink = Bitmap.random(rng.between(1, 420), rng.between(1, 280), seed)
   (across, down) = (ink.width.ceil_div(16), ink.height.ceil_div(16))
@@ -111,11 +111,31 @@ test "any view has exactly the grays of the plain version" (seed: u32) {
   tiles = List.filled_by(across * down, i => kinds[i / across / tall * across + i % across / wide])
   pitches = [rng.between(1, 5), rng.between(6, 9), rng.between(10, 24)]
   runs = runs_of(ink.ink.map(is_ink => Int(is_ink)), ink.width, 1)
-  photos = photos_of(tiles, across, pitches.map(pitch => u8(pitch)))
-  layers = List.filled_by(3, i => plain_drawing.Layer {
-    pitch: pitches[i],
-    tiles: Bitmap.of(across, down, (x, y) => tiles[y * across + x] == i),
+  found = photos_of(tiles, across, pitches.map(pitch => u8(pitch)))
+  spacings = [pitches[1], pitches[2], rng.between(2, 24)]
+  given = if is_marked {
+    plain_marks.random_marks(edit rng, ink.width, ink.height, spacings)
+  } else {
+    []
+  }
+
+  photos = PageMap { marks: Marks.new(runs, found, given), found }
+
+  // The last tiles overhang the page, where they're text if the nearest pixel on it is marked.
+  by_pixel = List.filled_by(256 * across * down, i => {
+    (x, y) = (i % (16 * across), i / (16 * across))
+    as_found = pitches.get(tiles[y / 16 * across + x / 16]) else 0
+    (near_x, near_y) = (min(x, ink.width - 1), min(y, ink.height - 1))
+    if (x, y) == (near_x, near_y) { return plain_marks.spacing_at(given, x, y, as_found) }
+    if plain_marks.last_over(given, near_x, near_y) is none { as_found } else { 0 }
   })
+
+  layers = Set.of([pitches[0], pitches[1], pitches[2], spacings[2]])
+    .keys()
+    .map(pitch => plain_drawing.Layer {
+      pitch,
+      pixels: Bitmap.of(16 * across, 16 * down, (x, y) => by_pixel[y * 16 * across + x] == pitch),
+    })
 
   for _ in 0..4 {
     scale = random_scale(edit rng)
@@ -123,9 +143,20 @@ test "any view has exactly the grays of the plain version" (seed: u32) {
     (left, top) = (rng.below(right), rng.below(bottom))
     (width, height) = (right - left, bottom - top)
     pixels = draw(runs, photos, scale, Viewport { x: left, y: top, width, height })
-    for _ in 0..12 {
-      (x, y) = (rng.below(width), rng.below(height))
+    var places = List.filled_by(12, _ => (rng.below(width), rng.below(height)))
+    places.extend([(width - 1, rng.below(height)), (rng.below(width), height - 1)])
+    for (x, y) in places {
       expect pixels[y * width + x] == plain_drawing.gray(ink, layers, scale, left + x, top + y)
     }
   }
+}
+
+test "any view has exactly the grays of the plain version" (seed: u32) {
+  set_time_limit(120s)
+  expect_plain_grays(seed, is_marked: false)
+}
+
+test "any view of a marked page has exactly the grays of the plain version" (seed: u32) {
+  set_time_limit(120s)
+  expect_plain_grays(seed, is_marked: true)
 }

@@ -10,8 +10,9 @@ import ./coverage { Grid, Meter }
 import ./drawing
 import ./geometry
 import ./ink { Reduced, Rows }
+import ./marks { Marks }
+import ./page_map { PageMap }
 import ./patch
-import ./photo_map { PhotoMap }
 import ./photos
 import ./runs { Loader, Runs }
 import ./shares
@@ -58,12 +59,12 @@ pub fn PageBuilder.finish(take self) -> Page {
 
   loaded = @loader.finish()
   found = photos.find(loaded)
-  Page { runs: loaded, photos: found }
+  Page { photos: PageMap { found, marks: Marks.none(loaded) }, runs: loaded }
 }
 
 // A scanned page. It never changes, so any number of views can be drawn from it at once.
-pub type Page { runs: Runs, photos: PhotoMap }
-  claim @photos.fits(@runs.width.ceil_div(tile_side), @runs.height.ceil_div(tile_side))
+pub type Page { runs: Runs, photos: PageMap }
+  claim @photos.found.fits(@runs.width.ceil_div(tile_side), @runs.height.ceil_div(tile_side))
 
 // Returns the rows that it was built from.
 pub spec fn Page.rows(self) -> Rows { @runs.rows }
@@ -79,10 +80,12 @@ pub fn Page.stored_bytes(self) -> Int { @runs.stored_bytes() + @photos.stored_by
 // the page was finished, so it's the same for every viewport and scale.
 pub fn Page.is_photo(self, x: Int, y: Int) -> Bool {
   claim result
-    == (0 <= x < @width() and 0 <= y < @height() and @photos.has(x / tile_side, y / tile_side))
+    == (0 <= x < @width()
+      and 0 <= y < @height()
+      and @photos.found.has(x / tile_side, y / tile_side))
 
   if not (0 <= x < @width() and 0 <= y < @height()) { return false }
-  not @photos.spans_within(y / tile_side, x / tile_side, x / tile_side + 1).is_empty()
+  @photos.pitch_at(x, y) is not none
 }
 
 // Returns the smallest viewport that shows the whole page at a scale.

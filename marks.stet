@@ -112,6 +112,13 @@ fn index_by(zones: [Zone], value_of: fn(Size) -> Size) -> RectIndex {
   RectIndex.new(entries)
 }
 
+// Returns the last zone over a pixel.
+pub spec fn Marks.over(self, x: Int, y: Int) -> Zone? {
+  opaque
+
+  @zones.find_last_where(zone => zone.rect.has(x, y)).map(i => @zones[i])
+}
+
 // Returns the last zone that has some of an area.
 pub fn Marks.last_in(self, area: Rect) -> Zone? {
   number = @by_order.greatest_in(area)

@@ -11,6 +11,17 @@ import ./screens { Pitch }
 pub data PageMap { found: PhotoMap, marks: Marks }
 
 // Returns the pitch that a pixel is smoothed with, or none if it's text.
+pub spec fn PageMap.pitch_of(self, x: Int, y: Int) -> Pitch? {
+  opaque
+
+  zone = @marks.over(x, y) else return @found.pitch_of(x, y)
+  if @marks.page.has(x, y) { zone.pitch } else { none }
+}
+
+pub spec fn PageMap.has(self, pitch: Int, x: Int, y: Int) -> Bool {
+  @pitch_of(x, y) is some(own) and own == pitch
+}
+
 pub fn PageMap.pitch_at(self, x: Int, y: Int) -> Pitch? {
   pixel = Rect.of_pixel(x, y)
   zone = @marks.last_in(pixel) else return @found.pitch_at(x, y)

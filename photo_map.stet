@@ -58,6 +58,14 @@ pub spec fn PhotoMap.has(self, x: Int, y: Int) -> Bool {
   any span in @row(y) { span.left <= x < span.right }
 }
 
+// Returns the pitch of the photograph that a pixel of the scan is in.
+pub spec fn PhotoMap.pitch_of(self, x: Int, y: Int) -> Pitch? {
+  opaque
+
+  (spans, column) = (@row(y.floor_div(tile_side)), x.floor_div(tile_side))
+  spans.find_where(span => span.left <= column < span.right).map(i => spans[i].pitch)
+}
+
 // Says whether all its tiles are on a page that's so many tiles wide and tall.
 pub spec fn PhotoMap.fits(self, width: Int, height: Int) -> Bool {
   every y: Int {

@@ -1,10 +1,22 @@
 // Rectangles of the scan's pixels.
 
+import ./geometry { Scale }
+
 // The pixels from `left` up to `right`, in the rows from `top` up to `bottom`. There may be none.
 pub data Rect { left: Int, top: Int, right: Int, bottom: Int }
 
 pub fn Rect.of_pixel(x: Int, y: Int) -> Rect {
   Rect { left: x, top: y, right: x + 1, bottom: y + 1 }
+}
+
+// Returns the pixels that are beneath some of a reduced page's.
+pub fn Rect.beneath(scale: Scale, left: Int, top: Int, right: Int, bottom: Int) -> Rect {
+  Rect {
+    left: (left * scale.source).floor_div(scale.output),
+    top: (top * scale.source).floor_div(scale.output),
+    right: (right * scale.source).ceil_div(scale.output),
+    bottom: (bottom * scale.source).ceil_div(scale.output),
+  }
 }
 
 pub spec fn Rect.has(self, x: Int, y: Int) -> Bool { @left <= x < @right and @top <= y < @bottom }

@@ -1,47 +1,48 @@
 // Works out what share of each pixel in a row of a view is over photographs of each pitch.
 //
-// A share only changes at the end of a span of tiles, so this never visits the pixels in between.
+// A share only changes at the side of a plot, so this never visits the pixels in between.
 // Lengths are in the units of coverage.stet.
 
 part proofs/sharing
 
 import ./geometry { Scale, Side, Term }
 import ./ink { Reduced }
+import ./page_map { PageMap, Plot }
 import ./patch { max_shift }
-import ./photo_map { PhotoMap, Span }
+import ./rects { Rect }
 import ./screens { Pitch }
 import ./tiles { tile_side }
 import ./tone { Level, Leveler, level_of }
 
 // Returns the share of pixel (x, y) that's over photographs with a pitch.
-pub spec fn share_at(photos: PhotoMap, page: Reduced, pitch: Int, x: Int, y: Int) -> Level {
+pub spec fn share_at(photos: PageMap, page: Reduced, pitch: Int, x: Int, y: Int) -> Level {
   opaque
 
   level_of(photo_area(photos, page, pitch, x, y), page.source * page.source)
 }
 
-pub spec fn photo_area(photos: PhotoMap, page: Reduced, pitch: Int, x: Int, y: Int) -> Int {
+pub spec fn photo_area(photos: PageMap, page: Reduced, pitch: Int, x: Int, y: Int) -> Int {
   opaque
 
   claim 0 <= result <= page.source * page.source by {
-    areas_fit(photos, page, pitch, 0, x, y, end_row(page, y))
+    areas_fit(photos, page, pitch, 0, x, y, end_under(page, y))
   }
 
-  area_above(photos, page, pitch, x, y, end_row(page, y))
+  area_above(photos, page, pitch, x, y, end_under(page, y))
 }
 
-// The rows of tiles under row y of the view go from its first row up to its end row.
-pub spec fn first_row(page: Reduced, y: Int) -> Int {
-  (y * page.source).floor_div(tile_side * page.output)
+// The page's columns under a column of the view go from its first up to its end. So do the rows.
+pub spec fn first_under(page: Reduced, pixel: Int) -> Int {
+  (pixel * page.source).floor_div(page.output)
 }
 
-pub spec fn end_row(page: Reduced, y: Int) -> Int {
-  ((y + 1) * page.source).ceil_div(tile_side * page.output)
+pub spec fn end_under(page: Reduced, pixel: Int) -> Int {
+  ((pixel + 1) * page.source).ceil_div(page.output)
 }
 
-// Returns the part of a pixel's area of photographs that's above a row of tiles.
+// Returns the part of a pixel's area of photographs that's above a row of the page.
 pub spec fn area_above(
-  photos: PhotoMap,
+  photos: PageMap,
   page: Reduced,
   pitch: Int,
   x: Int,
@@ -50,49 +51,54 @@ pub spec fn area_above(
 ) -> Int {
   opaque
 
-  decreases row - first_row(page, y)
+  decreases row - first_under(page, y)
 
-  if row <= first_row(page, y) { return 0 }
+  if row <= first_under(page, y) { return 0 }
   area_above(photos, page, pitch, x, y, row - 1)
-    + shared(page, row - 1, row, y) * length_of(photos.row(row - 1), page, pitch, x)
+    + page.shared(row - 1, y) * length_left_of(photos, page, pitch, x, row - 1, end_under(page, x))
 }
 
-pub spec fn length_of(spans: [Span], page: Reduced, pitch: Int, x: Int) -> Int {
-  spans.sum(span => if span.pitch == pitch { shared(page, span.left, span.right, x) } else { 0 })
-}
+// Returns the length of a row's photographs that's under column x of the view, and left of a column
+// of the page.
+pub spec fn length_left_of(
+  photos: PageMap,
+  page: Reduced,
+  pitch: Int,
+  x: Int,
+  row: Int,
+  column: Int,
+) -> Int {
+  opaque
 
-// Returns the length that a range of tiles shares with a column of the view, or with a row.
-pub spec fn shared(page: Reduced, from: Int, to: Int, pixel: Int) -> Int {
-  side = tile_side * page.output
-  max(min(to * side, (pixel + 1) * page.source) - max(from * side, pixel * page.source), 0)
+  decreases column - first_under(page, x)
+
+  if column <= first_under(page, x) { return 0 }
+  length_left_of(photos, page, pitch, x, row, column - 1)
+    + if photos.has(pitch, column - 1, row) { page.shared(column - 1, x) } else { 0 }
 }
 
 // The pixels from `from` up to `to`, which all have the same share of photographs with a pitch.
 pub data Portion { pitch: Pitch, from: Int, to: Int, share: Level }
 
-// One end of a span. The height of its tiles within the row of pixels is negative at a right end.
+// One end of a plot. Its height within the row of pixels is negative at a right end.
 data End { pitch: Pitch, position: Int, height: Int }
 
 pub type Shares {
-  photos: read PhotoMap,
-  pixel_side: Int,
-  tile_side: Int,
-  start: Int,   // Where the view's left edge is.
-  length: Int,  // How far that is from its right edge.
-  left: Int,    // The first tile that's in view.
-  right: Int,   // The tile after the last.
+  photos: read PageMap,
+  scale: Scale,
+  left: Int,  // The column of the reduced page that the view starts at.
+  width: Side,
   leveler: Leveler,
   ends: List<End> = [],
   pub readonly portions: List<Portion> = [],  // In order of pitch, and then from left to right.
   pub readonly view: ProofOnly<Columns>,
 }
-  claim identical(@photos, @view.photos), @leveler.full_area == @pixel_side * @pixel_side
-  claim @pixel_side == @view.page.source, @tile_side == tiles.tile_side * @view.page.output
-  claim @start == @view.x * @pixel_side, @length == @view.width * @pixel_side
-  claim @left == @view.left(), @right == @view.right()
+  claim identical(@photos, @view.photos), @leveler.full_area == @scale.source * @scale.source
+  claim @scale.source == @view.page.source, @scale.output == @view.page.output
+  claim @left == @view.x, @width == @view.width
 
 // The columns of a reduced page that are in view.
-pub spec data Columns { photos: PhotoMap, page: Reduced, x: Int, width: Side }
+pub spec data Columns { photos: PageMap, page: Reduced, x: Int, width: Side }
 
 // Returns the share of the view's pixel x, which counts from its left edge.
 pub spec fn Columns.share(self, pitch: Int, x: Int, y: Int) -> Level {
@@ -131,7 +137,7 @@ pub spec fn Columns.has_none_above(self, largest: Int, y: Int) -> Bool {
 
 // Lays out `width` pixels, from column x of the reduced page.
 pub fn Shares.new(
-  photos: PhotoMap,
+  photos: PageMap,
   scale: Scale,
   x: Int,
   width: Side,
@@ -140,68 +146,36 @@ pub fn Shares.new(
   proved require page.source == scale.source, page.output == scale.output
   claim identical(result.view, Columns { photos, page, x, width }), result.portions.size == 0
 
-  (start, length, side) = (x * scale.source, width * scale.source, tile_side * scale.output)
   Shares {
     photos,
-    pixel_side: scale.source,
-    tile_side: side,
-    start,
-    length,
-    left: start.floor_div(side),
-    right: (start + length).ceil_div(side),
+    scale,
+    left: x,
+    width,
     leveler: Leveler.new(scale.source * scale.source),
     view: proof_only(Columns { photos, page, x, width }),
   }
 }
 
-fn Shares.rows_under(self, top: Int, bottom: Int) -> (Int, Int) {
-  spec from = first_row(@view.page, top)
-  spec to = end_row(@view.page, bottom - 1)
-  claim from <= result.0, result.1 <= to
-  claim every row in from..to { result.0 <= row < result.1 or @photos.row(row).size == 0 }
-
-  @photos.rows_within(
-    (top * @pixel_side).floor_div(@tile_side),
-    (bottom * @pixel_side).ceil_div(@tile_side),
-  )
+// Returns the scan's pixels that are beneath a range of the view's rows.
+fn Shares.beneath(self, top: Int, bottom: Int) -> Rect {
+  Rect.beneath(@scale, @left, top, @left + @width, bottom)
 }
 
-// Returns the largest pitch under a range of the view's rows, if there's a photograph there.
+// Returns the largest pitch under a range of the view's rows, if there may be a photograph there.
 pub fn Shares.largest_pitch(self, top: Int, bottom: Int) -> Pitch? {
   claim every y in top..bottom { @view.has_none_above(result else 0, y) }
-  claim (result else 0) <= @view.photos.largest_pitch
 
-  (first, end) = @rows_under(top, bottom)
-  var largest = u8(0)
-  for row in first..end {
-    invariant every above in first..row { @view.is_as_fine_as(largest, above) }
-
-    spec had = largest
-    spans = @photos.spans_within(row, @left, @right)
-    for i, span in spans {
-      invariant had <= largest <= @photos.largest_pitch,
-        every each in spans[..i] { each.pitch <= largest }
-
-      largest = max(largest, span.pitch)
-    }
-  }
-
-  prove every y in top..bottom { @view.has_none_above(largest, y) } by {
-    fine_rows_have_none(@view, largest, top, bottom, y)
-  }
-
-  Pitch.of(largest)
+  Pitch.of(@photos.largest_pitch_in(@beneath(top, bottom)))
 }
 
 // Says whether row y is sure to have the shares of the one above it, as both are on one row of
-// tiles.
+// tiles and have no marks.
 pub fn Shares.repeats_row_above(self, y: Int) -> Bool {
   claim if result and @view.has_portions(@portions, y - 1) { @view.has_portions(@portions, y) }
 
-  is_same = ((y - 1) * @pixel_side).floor_div(@tile_side)
-    == ((y + 1) * @pixel_side - 1).floor_div(@tile_side)
-  proof if is_same { rows_are_alike(@view, y) }
-  is_same
+  both = @beneath(y - 1, y + 1)
+  both.top.floor_div(tile_side) == (both.bottom - 1).floor_div(tile_side)
+    and @photos.marks.last_in(both) is none
 }
 
 // Sets `portions` to those in row y of the reduced page.
@@ -212,8 +186,9 @@ pub fn Shares.measure(edit self, y: Int) {
   @find_ends(y)
   @portions.clear()
   spec ends = @ends
+  side = @scale.source
 
-  // The area so far counts each span that has started as going on to the end of the pixel.
+  // The area so far counts each plot that has started as going on to the end of the pixel.
   var pixel = 0, height = 0, area = 0
   for i in 0..@ends.size {
     // The height and area are those of the ends so far, and each earlier pixel has its portions.
@@ -227,21 +202,21 @@ pub fn Shares.measure(edit self, y: Int) {
     end = @ends[i]
     spec had_pixel = pixel
     spec had_area = area
-    if i == 0 or end.pitch != @ends[i - 1].pitch or end.position >= (pixel + 1) * @pixel_side {
-      next = end.position / @pixel_side
+    if i == 0 or end.pitch != @ends[i - 1].pitch or end.position >= (pixel + 1) * side {
+      next = end.position / side
       proof pixel_is_over(view, ends, y, i, pixel, height, area, next)
       if i > 0 {
         @add_portion(@ends[i - 1].pitch, pixel, pixel + 1, area, proof_only(y))
       }
 
-      (pixel, area) = (pixel + 1, height * @pixel_side)
+      (pixel, area) = (pixel + 1, height * side)
       if next > pixel { @add_portion(end.pitch, pixel, next, area, proof_only(y)) }
       pixel = next
     }
 
     proof end_is_added(view, ends, y, i, had_pixel, height, had_area, pixel, area)
     height += end.height
-    area += end.height * ((pixel + 1) * @pixel_side - end.position)
+    area += end.height * ((pixel + 1) * side - end.position)
   }
 
   proof pixel_is_over(view, ends, y, ends.size, pixel, height, area, 0)
@@ -259,33 +234,19 @@ fn Shares.find_ends(edit self, y: Int) {
   claim identical(@view, view), view.has_ends(@ends, y)
 
   @ends.clear()
-  (first, end) = @rows_under(y, y + 1)
-  proof no_ends_yet(view, y, first)
-  for row in first..end {
-    invariant identical(@view, view), view.has_ends_above(@ends, y, row, [])
-
-    height =
-      min((row + 1) * @tile_side, (y + 1) * @pixel_side) - max(row * @tile_side, y * @pixel_side)
-    proof row_is_under(view.page, y, row)
-    spans = @photos.spans_within(row, @left, @right)
-    for i, span in spans {
-      invariant identical(@view, view), view.has_ends_above(@ends, y, row, spans[..i])
-
-      (from, to) = (@tile_side * span.left - @start, @tile_side * span.right - @start)
-      opening = End { pitch: span.pitch, position: max(from, 0), height }
-      closing = End { pitch: span.pitch, position: min(to, @length), height: -height }
-      proof span_has_ends(view, @ends, y, row, spans[..i], span, opening, closing)
-      @ends.push(opening)
-      @ends.push(closing)
-    }
-
-    proof row_has_ends(view, @ends, y, row, spans)
+  Scale { source, output } = @scale
+  (start, length) = (@left * source, @width * source)
+  for plot in @photos.plots_in(@beneath(y, y + 1)) {
+    Plot { rect, pitch } = plot
+    height = min(rect.bottom * output, (y + 1) * source) - max(rect.top * output, y * source)
+    opening = End { pitch, position: max(rect.left * output - start, 0), height }
+    closing = End { pitch, position: min(rect.right * output - start, length), height: -height }
+    @ends.push(opening)
+    @ends.push(closing)
   }
 
   // A position is under 2^49.
-  spec unsorted = @ends
   @ends.sort_by(each => (Int(each.pitch) << 49) + each.position)
-  proof ends_are_sorted(view, unsorted, @ends, y, max(first, end))
 }
 
 inline fn Shares.add_portion(

@@ -16,7 +16,7 @@ spec fn View.gray_in_rows(self, top: Int, stride: Int, indent: Int, i: Int) -> u
 
 proof fn pixel_is_placed(
   runs: Runs,
-  photos: PhotoMap,
+  photos: PageMap,
   scale: Scale,
   viewport: Viewport,
   width: Int,
@@ -138,7 +138,7 @@ spec fn Row.is_in(self, window: Window, margin: Int, portions: [Portion]) -> Boo
 proof fn portions_are_in_reach(view: View, portions: [Portion], y: Int, largest: Int, reach: Int) {
   spec row = Row { view: view.columns(), y }
 
-  require view.columns().has_none_above(largest, y), 0 <= largest <= view.photos.largest_pitch
+  require view.columns().has_none_above(largest, y), 0 <= largest
   require if largest == 0 {
     portions.size == 0
   } else {
@@ -152,9 +152,6 @@ proof fn portions_are_in_reach(view: View, portions: [Portion], y: Int, largest:
     prove view.columns().share(portion.pitch, portion.from, y) > 0
     smoothing.coarser_dots_are_smoothed_more(
       portion.pitch, largest, view.scale.source, view.scale.output,
-    )
-    smoothing.coarser_dots_are_smoothed_more(
-      largest, view.photos.largest_pitch, view.scale.source, view.scale.output,
     )
   }
 }
@@ -225,7 +222,7 @@ spec fn Row.adds(
 
 // With at most one pitch under a pixel, that's all that changes it.
 pub proof fn change_has_one_pitch(
-  photos: PhotoMap,
+  photos: PageMap,
   page: Reduced,
   x: Int,
   y: Int,
@@ -245,7 +242,7 @@ pub proof fn change_has_one_pitch(
   if pitch > 0 { change_has_one_pitch(photos, page, x, y, only, pitch - 1) }
 }
 
-pub proof fn text_is_lifted(photos: PhotoMap, page: Reduced, x: Int, y: Int) {
+pub proof fn text_is_lifted(photos: PageMap, page: Reduced, x: Int, y: Int) {
   require every pitch in 1..max_shift + 1 { share_at(photos, page, pitch, x, y) == 0 }
 
   claim mixed_at(photos, page, x, y) == tone.gray(tone.lift(level_at(page, x, y)))
@@ -255,7 +252,7 @@ pub proof fn text_is_lifted(photos: PhotoMap, page: Reduced, x: Int, y: Int) {
 
 // A share that rounds to a whole pixel leaves too little for any other.
 proof fn whole_share_is_alone(
-  photos: PhotoMap,
+  photos: PageMap,
   page: Reduced,
   x: Int,
   y: Int,
@@ -270,13 +267,13 @@ proof fn whole_share_is_alone(
     (shares.photo_area(photos, page, pitch, x, y), shares.photo_area(photos, page, other, x, y))
   full_area = page.source * page.source
   prove own + rest <= full_area by {
-    shares.areas_fit(photos, page, pitch, other, x, y, shares.end_row(page, y))
+    shares.areas_fit(photos, page, pitch, other, x, y, shares.end_under(page, y))
   }
 
   tone.product_is_near(own + rest, full_area)
 }
 
-pub proof fn photo_is_smoothed(photos: PhotoMap, page: Reduced, x: Int, y: Int, pitch: Int) {
+pub proof fn photo_is_smoothed(photos: PageMap, page: Reduced, x: Int, y: Int, pitch: Int) {
   require 1 <= pitch <= max_shift, share_at(photos, page, pitch, x, y) == solid
 
   claim mixed_at(photos, page, x, y)

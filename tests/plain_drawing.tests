@@ -4,13 +4,12 @@
 import grayview { Scale }
 import ./plain { Bitmap }
 
-// The photographs that have one pitch, with ink for each of their tiles.
-pub data Layer { pitch: Int, tiles: Bitmap }
+// The photographs that have one pitch, with ink for each of their pixels.
+pub data Layer { pitch: Int, pixels: Bitmap }
 
-// Returns the share of a pixel that's over ink, in 4,096ths. Each pixel of the bitmap stands for a
-// square of `side` pixels of the page.
-fn level(bitmap: Bitmap, side: Int, scale: Scale, x: Int, y: Int) -> Int {
-  (pixel, cell) = (Int(scale.source), scale.output * side)
+// Returns the share of a pixel that's over ink, in 4,096ths.
+fn level(bitmap: Bitmap, scale: Scale, x: Int, y: Int) -> Int {
+  (pixel, cell) = (Int(scale.source), Int(scale.output))
   var area = 0
   for row in max(y * pixel / cell, 0)..min((y + 1) * pixel / cell + 1, bitmap.height) {
     for column in max(x * pixel / cell, 0)..min((x + 1) * pixel / cell + 1, bitmap.width) {
@@ -32,8 +31,7 @@ fn smoothed(ink: Bitmap, pitch: Int, scale: Scale, x: Int, y: Int) -> Int {
   var sum = 0
   for down in 1 - span..span {
     for across in 1 - span..span {
-      sum += (span - down.abs()) * (span - across.abs())
-        * level(ink, 1, scale, x + across, y + down)
+      sum += (span - down.abs()) * (span - across.abs()) * level(ink, scale, x + across, y + down)
     }
   }
 
@@ -42,10 +40,10 @@ fn smoothed(ink: Bitmap, pitch: Int, scale: Scale, x: Int, y: Int) -> Int {
 
 // Returns the gray of a pixel that's on the page.
 pub fn gray(ink: Bitmap, layers: [Layer], scale: Scale, x: Int, y: Int) -> Int {
-  as_text = 4096 - (4096 - level(ink, 1, scale, x, y)).pow(2) / 4096
+  as_text = 4096 - (4096 - level(ink, scale, x, y)).pow(2) / 4096
   var change = 0
   for layer in layers {
-    share = level(layer.tiles, 16, scale, x, y)
+    share = level(layer.pixels, scale, x, y)
     if share > 0 {
       change += share * (smoothed(ink, layer.pitch, scale, x, y) - as_text)
     }
