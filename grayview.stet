@@ -28,6 +28,10 @@ pub type Scale = geometry.Scale
 pub type ScaleError = geometry.ScaleError
 pub type Viewport = geometry.Viewport
 pub type RowError = runs.RowError
+pub type Mark = marks.Mark
+pub type MarkKind = marks.MarkKind
+pub type MarkError = marks.MarkError
+pub type MarkProblem = marks.MarkProblem
 
 // Takes a page's rows, from the top down.
 pub type PageBuilder { loader: Loader }
@@ -62,7 +66,7 @@ pub fn PageBuilder.finish(take self) -> Page {
   Page { photos: PageMap { found, marks: Marks.none(loaded) }, runs: loaded }
 }
 
-// A scanned page. It never changes, so any number of views can be drawn from it at once.
+// A scanned page. Drawing never changes it, so any number of views can be drawn from it at once.
 pub type Page { runs: Runs, photos: PageMap }
   claim @photos.found.fits(@runs.width.ceil_div(tile_side), @runs.height.ceil_div(tile_side))
 
@@ -76,13 +80,17 @@ pub fn Page.height(self) -> Side { @runs.height }
 // Returns about how many bytes of memory the page takes.
 pub fn Page.stored_bytes(self) -> Int { @runs.stored_bytes() + @photos.stored_bytes() }
 
-// Says whether a pixel of the scan is in an area that counts as a photograph. That was settled when
-// the page was finished, so it's the same for every viewport and scale.
+// Says what's text and what's a photograph, in place of any marks that the page had. The last mark
+// over a pixel wins, and a pixel with none is as it was found. A list that's refused changes
+// nothing.
+pub fn Page.set_marks(edit self, list: [Mark]) fails MarkError {
+  @photos.marks = Marks.new(@runs, @photos.found, list)
+}
+
+// Says whether a pixel of the scan counts as part of a photograph. That only depends on what was
+// found and on the marks, so it's the same for every viewport and scale.
 pub fn Page.is_photo(self, x: Int, y: Int) -> Bool {
-  claim result
-    == (0 <= x < @width()
-      and 0 <= y < @height()
-      and @photos.found.has(x / tile_side, y / tile_side))
+  claim result == (0 <= x < @width() and 0 <= y < @height() and @photos.pitch_of(x, y) is not none)
 
   if not (0 <= x < @width() and 0 <= y < @height()) { return false }
   @photos.pitch_at(x, y) is not none
