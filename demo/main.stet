@@ -1,6 +1,7 @@
 import cli
 import grayview { Coordinate, Page, PageBuilder, Scale, Side, Viewport }
 import io
+import ./layout
 import ./netpbm
 import ./sample
 
@@ -8,6 +9,7 @@ import ./sample
 data Options {
   out: cli.File,
   scan: cli.File?,    // a binary PBM file to draw, in place of the sample page
+  marks: cli.File?,   // a file with a mark on each line: text or photo, left, top, width, height
   ratio: F64 = 2.5,   // how many pixels of the scan go into one of the view
   x: Coordinate = 0,  // the view's left edge, in its own pixels
   y: Coordinate = 0,  // its top edge
@@ -31,7 +33,8 @@ fn load(path: Path) -> Page {
 fn main() -> u8 {
   options = cli.read<Options>("demo") catch e { return cli.report(e) }
   scale = Scale.near(options.ratio)
-  page = if options.scan is some(file) { load(file.path()) } else { sample.page() }
+  var page = if options.scan is some(file) { load(file.path()) } else { sample.page() }
+  if options.marks is some(file) { page.set_marks(layout.read_marks(io.read_text(file.path()))) }
   whole = page.bounds(scale)
   viewport = Viewport {
     x: options.x,

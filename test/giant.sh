@@ -16,3 +16,20 @@ test "$("$work/demo" "$work/page.pgm")" = "drew 960 x 576 from 2400 x 1440"
 "$work/demo" "$work/story.pgm" --scan demo/column.pbm
 "$work/demo" "$work/corner.pgm" --width 320 --height 192
 cmp "$work/story.pgm" "$work/corner.pgm"
+
+# The layout leaves the story as it was, and brings back the dots in the photograph's right half.
+"$work/demo" "$work/marked.pgm" --marks demo/layout.txt --width 320 --height 192
+cmp "$work/story.pgm" "$work/marked.pgm"
+grays_at() {
+  "$work/demo" "$work/spot.pgm" --marks demo/layout.txt --ratio 1 --x "$1" --y 800 --width 20 \
+    --height 20 >/dev/null
+  tail -c 400 "$work/spot.pgm" | tr -d '\000\377' | wc -c
+}
+
+test "$(grays_at 1580)" -eq 400
+test "$(grays_at 1600)" -eq 0
+
+echo "photo 0 0 700 400" >"$work/bad.txt"
+if "$work/demo" "$work/bad.pgm" --marks "$work/bad.txt" 2>"$work/error"; then exit 1; fi
+grep -q "the mark at index 0 has no spacing, and no screen" "$work/error"
+test ! -e "$work/bad.pgm"
