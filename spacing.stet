@@ -16,11 +16,16 @@ const most_patches = 256
 // The count stops when a screen is this many votes ahead.
 const clear_lead = 12
 
+// It also stops after this many patches if they've seen a screen, but most of them have none.
+const patches_if_sparse = 48
+
 // Returns the pitch of the screen that covers most of a rectangle of the page, if any can be seen.
 pub fn measure(runs: Runs, found: PhotoMap, rect: Rect) -> Pitch? {
   tiles = rect.width().ceil_div(tile_side) * rect.height().ceil_div(tile_side)
   var votes = Tally {}
   for i in 0..min(tiles, most_patches) {
+    if i >= patches_if_sparse and 0 < 2 * votes.counts.sum() < i { break }
+
     // Steps of these shares of each side fill a rectangle evenly, wherever they stop.
     left = patch_start(rect.left, rect.right, (32_768 + 49_472 * i) % 65_536)
     top = patch_start(rect.top, rect.bottom, (32_768 + 37_345 * i) % 65_536)
