@@ -73,3 +73,43 @@ test "a long table below a photograph is text" {
     for x in 0..512 by 16 { expect not page.is_photo(x, y) }
   }
 }
+
+// test/marking.sh counts the work that the rest do. These marks are all around what
+// `look_at_middle` sees of the page, and their edges are in line with it.
+fn marks_around_middle(count: Int) -> List<Mark> {
+  List.filled_by(count, i => {
+    (near, far, kind) = (384 + i % 127, [0, 600][i / 2 % 2] + i % 300, MarkKind.photo(2 + i % 23))
+    if i % 2 == 0 {
+      Mark { left: far, top: near, width: 50, height: 1 + i % 5, kind }
+    } else {
+      Mark { left: near, top: far, width: 1 + i % 5, height: 50, kind }
+    }
+  })
+}
+
+fn marked(page: Page, list: [Mark]) -> Page {
+  var other = copy page
+  other.set_marks(list)
+  other
+}
+
+// Returns text marks that are one on top of another, over the middle of the page.
+fn marks_in_pile(count: Int) -> List<Mark> {
+  List.filled_by(count, i => Mark {
+    left: i % 99,
+    top: i % 77,
+    width: 600,
+    height: 600,
+    kind: :text,
+  })
+}
+
+fn mark_square(edit page: Page, side: Side) {
+  page.set_marks([Mark { left: 0, top: 0, width: side, height: side, kind: :photo(24) }])
+}
+
+test "marks that are around a view don't change it" {
+  (page, scale) = (album(4, 4), Scale.new(each(1, 3, 128)))
+  viewport = Viewport { x: scale.reduce(384), y: scale.reduce(384), width: 1, height: 1 }
+  expect marked(page, marks_around_middle(4000)).draw(scale, viewport) == page.draw(scale, viewport)
+}

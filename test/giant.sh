@@ -7,6 +7,9 @@ trap 'rm -r "$work"' EXIT
 stet build bench/main.stet -o "$work/bench"
 "$work/bench"
 
+stet build bench/marks.stet -o "$work/marks"
+"$work/marks"
+
 # This checksum of 603 views is from before the package was tuned.
 stet build bench/reader.stet -o "$work/reader"
 test "$("$work/reader" 3)" = "checksum d1214585e8747fbc"
