@@ -58,12 +58,21 @@ pub spec fn PhotoMap.has(self, x: Int, y: Int) -> Bool {
   any span in @row(y) { span.left <= x < span.right }
 }
 
-// Returns the pitch of the photograph that a pixel of the scan is in.
+// This is what the claims mean by the pitch that was found at a pixel.
 pub spec fn PhotoMap.pitch_of(self, x: Int, y: Int) -> Pitch? {
   opaque
 
-  (spans, column) = (@row(y.floor_div(tile_side)), x.floor_div(tile_side))
-  spans.find_where(span => span.left <= column < span.right).map(i => spans[i].pitch)
+  claim (result is not none) == @has(x.floor_div(tile_side), y.floor_div(tile_side))
+  claim (result else 0) <= @largest_pitch
+
+  pitch_among(@row(y.floor_div(tile_side)), x)
+}
+
+// Returns the pitch of the span that has a column of the scan.
+pub spec fn pitch_among(spans: [Span], x: Int) -> Pitch? {
+  spans
+    .find_where(span => span.left <= x.floor_div(tile_side) < span.right)
+    .map(i => spans[i].pitch)
 }
 
 // Says whether all its tiles are on a page that's so many tiles wide and tall.
@@ -137,16 +146,27 @@ pub fn PhotoMap.spans_within(self, y: Int, left: Int, right: Int) -> [Span] {
 
 // Returns the rows of tiles that an area of the scan has some of, and that may have photographs.
 pub fn PhotoMap.rows_meeting(self, area: Rect) -> (Int, Int) {
+  claim every y in area.top..area.bottom {
+    result.0 * tile_side <= y < result.1 * tile_side or @row(y.floor_div(tile_side)).size == 0
+  }
+
   @rows_within(area.top.floor_div(tile_side), area.bottom.ceil_div(tile_side))
 }
 
 // Returns the spans of a row that have some of an area's columns.
 pub fn PhotoMap.spans_meeting(self, row: Int, area: Rect) -> [Span] {
+  claim are_in_order(result)
+  claim every x in area.left..area.right {
+    every y in row * tile_side..(row + 1) * tile_side { @pitch_of(x, y) == pitch_among(result, x) }
+  }
+
   @spans_within(row, area.left.floor_div(tile_side), area.right.ceil_div(tile_side))
 }
 
 // Returns the pitch of the photograph that a pixel of the scan is in.
 pub fn PhotoMap.pitch_at(self, x: Int, y: Int) -> Pitch? {
+  claim result == @pitch_of(x, y)
+
   column = x.floor_div(tile_side)
   @spans_within(y.floor_div(tile_side), column, column + 1).first().map(span => span.pitch)
 }

@@ -11,21 +11,25 @@ pub type RectIndex {
   bounds: Rect,
   greatest: Size,
   halves: List<RectIndex>,  // The one with the greatest value is first. A leaf has none.
+  pub readonly entries: ProofOnly<List<Entry>>,
 }
+  claim every entry in @entries { entry.value <= @greatest and @bounds.holds(entry.rect) }
+  claim if @halves is [first, second] {
+    every entry: Entry {
+      @entries.has(entry) == (first.entries.has(entry) or second.entries.has(entry))
+    }
+  } else {
+    @greatest == 0 or @entries.has(Entry { rect: @bounds, value: @greatest })
+  }
 
 pub fn RectIndex.new(take entries: List<Entry>) -> RectIndex {
   decreases entries.size
+  claim result.entries == old entries
 
-  if entries.is_empty() {
-    return RectIndex {
-      bounds: Rect { left: 0, top: 0, right: 0, bottom: 0 },
-      greatest: 0,
-      halves: [],
-    }
-  }
-
-  if entries is [only] {
-    return RectIndex { bounds: only.rect, greatest: only.value, halves: [] }
+  all: ProofOnly<List<Entry>> = proof_only(entries)
+  if entries.size <= 1 {
+    only = entries.first() else Entry { rect: Rect.of_pixel(0, 0), value: 0 }
+    return RectIndex { bounds: only.rect, greatest: only.value, halves: [], entries: all }
   }
 
   // Going by any of the four edges keeps long rectangles apart from short ones.
@@ -37,6 +41,7 @@ pub fn RectIndex.new(take entries: List<Entry>) -> RectIndex {
     bounds: a.bounds.around(b.bounds),
     greatest: max(a.greatest, b.greatest),
     halves: if a.greatest >= b.greatest { [a, b] } else { [b, a] },
+    entries: all,
   }
 }
 
@@ -64,6 +69,11 @@ fn most_varied_edge(entries: [Entry]) -> Edge {
 
 // Returns the greatest value of the entries that meet an area, or `least` if that's more.
 pub fn RectIndex.greatest_in(self, area: Rect, least: Size = 0) -> Size {
+  claim result >= least,
+    every entry in @entries { entry.value <= result or not entry.rect.meets(area) }
+  claim result == least
+    or any entry in @entries { entry.value == result and entry.rect.meets(area) }
+
   if @greatest <= least or not @bounds.meets(area) { return least }
   [first, second] = @halves else return @greatest
   second.greatest_in(area, first.greatest_in(area, least))

@@ -21,6 +21,11 @@ pub fn Rect.beneath(scale: Scale, left: Int, top: Int, right: Int, bottom: Int) 
 
 pub spec fn Rect.has(self, x: Int, y: Int) -> Bool { @left <= x < @right and @top <= y < @bottom }
 
+// Says whether none of another's edges is outside its own.
+pub spec fn Rect.holds(self, other: Rect) -> Bool {
+  @left <= other.left and @top <= other.top and other.right <= @right and other.bottom <= @bottom
+}
+
 pub fn Rect.width(self) -> Size { max(@right - @left, 0) }
 
 pub fn Rect.height(self) -> Size { max(@bottom - @top, 0) }
