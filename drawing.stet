@@ -56,9 +56,11 @@ type View {
   width: Side,
   margin: Size,  // `grid` has this many more pixels than the view on each side.
   grid: Grid,
+  largest: ProofOnly<Int>,  // The pitch that the margin is for.
 }
   claim @grid.page().source == @scale.source, @grid.page().output == @scale.output
   claim @grid.x == @left - @margin, @grid.width == @width + 2 * @margin
+  claim @margin == radius_at(@largest, @scale.source, @scale.output)
 
 // Returns a view's grays, row by row.
 pub fn draw(runs: Runs, photos: PageMap, scale: Scale, viewport: Viewport) -> List<u8> {
@@ -73,10 +75,21 @@ pub fn draw(runs: Runs, photos: PageMap, scale: Scale, viewport: Viewport) -> Li
   right = min(viewport.x + viewport.width, page_width)
   bottom = min(viewport.y + viewport.height, page_height)
   if left < right and top < bottom {
-    marked = photos.marks.largest_pitch_in(Rect.beneath(scale, left, top, right, bottom))
-    margin = smoothing.radius_for(max(photos.found.largest_pitch, marked), scale)
+    beneath = Rect.beneath(scale, left, top, right, bottom)
+    largest = photos.largest_pitch_near(beneath)
+    margin = smoothing.radius_for(largest, scale)
     grid = Grid.new(runs, scale, left - margin, right - left + 2 * margin)
-    view = View { photos, scale, left, width: right - left, margin, grid }
+    view = View {
+      photos,
+      scale,
+      left,
+      width: right - left,
+      margin,
+      grid,
+      largest: proof_only(largest),
+    }
+
+    proof shares.fine_rows_have_none(view.columns(), largest, beneath, top, bottom)
     (first, end) = ((top - viewport.y) * viewport.width, (bottom - viewport.y) * viewport.width)
     view.draw_rows(top, bottom - top, viewport.width, left - viewport.x, edit pixels[first..end])
     prove every i, gray in pixels {
@@ -100,6 +113,7 @@ fn View.draw_rows(self, top: Int, count: Size, stride: Side, indent: Size, edit 
     indent + @width <= stride,
     out.size == count * stride,
     every gray in out { gray == 255 }
+  proved require @has_margin_for(top, top + count)
   claim every i, gray in out { gray == @gray_in_rows(top, stride, indent, i) }
 
   // Sixteen bands share out evenly, and a band measures its margins again, so it mustn't be thin.
@@ -110,6 +124,7 @@ fn View.draw_rows(self, top: Int, count: Size, stride: Side, indent: Size, edit 
     }
 
     prove start % stride == 0 and band.size % stride == 0
+    prove start / stride + band.size / stride <= count
     @draw_band(top + start / stride, stride, indent, edit band)
     prove every i, gray in band { gray == @gray_in_rows(top, stride, indent, start + i) } by {
       band_is_in_rows(self, top, stride, indent, start, i)
@@ -122,6 +137,7 @@ fn View.draw_band(self, top: Int, out_stride: Side, indent: Size, edit out: [u8]
   spec view = @columns()
   spec is_paper = every gray in old out { gray == 255 }
   proved require out_stride > 0, indent + @width <= out_stride, out.size % out_stride == 0
+  proved require @has_margin_for(top, top + out.size / out_stride)
   claim if is_paper {
     every i, gray in out { gray == @gray_in_rows(top, out_stride, indent, i) }
   }

@@ -15,7 +15,8 @@ import ./page_map { PageMap }
 import ./patch
 import ./photos
 import ./runs { Loader, Runs }
-import ./shares
+import ./shares { end_under, first_under }
+import ./smoothing
 import ./tiles { tile_side }
 import ./tone
 
@@ -60,6 +61,7 @@ pub fn PageBuilder.add_row(edit self, lengths: [u32]) fails RowError {
 // Finds the page's photographs, which takes longer than drawing a view does.
 pub fn PageBuilder.finish(take self) -> Page {
   claim result.rows() == @rows(), result.width() == @width(), result.height() == @rows().size
+  claim result.marks().size == 0
 
   loaded = @loader.finish()
   found = photos.find(loaded)
@@ -69,9 +71,23 @@ pub fn PageBuilder.finish(take self) -> Page {
 // A scanned page. Drawing never changes it, so any number of views can be drawn from it at once.
 pub type Page { runs: Runs, photos: PageMap }
   claim @photos.found.fits(@runs.width.ceil_div(tile_side), @runs.height.ceil_div(tile_side))
+  claim @photos.marks.are_on(@runs)
 
 // Returns the rows that it was built from.
 pub spec fn Page.rows(self) -> Rows { @runs.rows }
+
+// Returns the last list of marks that it accepted.
+pub spec fn Page.marks(self) -> List<Mark> { @photos.marks.given }
+
+// Says whether a pixel of the page was found to be part of a photograph.
+pub spec fn Page.was_found(self, x: Int, y: Int) -> Bool {
+  @photos.found.has(x / tile_side, y / tile_side)
+}
+
+// Says whether two pages differ in nothing but their marks.
+pub spec fn Page.is_same_scan(self, other: Page) -> Bool {
+  identical(@runs, other.runs) and identical(@photos.found, other.photos.found)
+}
 
 pub fn Page.width(self) -> Side { @runs.width }
 
@@ -84,15 +100,27 @@ pub fn Page.stored_bytes(self) -> Int { @runs.stored_bytes() + @photos.stored_by
 // over a pixel wins, and a pixel with none is as it was found. A list that's refused changes
 // nothing.
 pub fn Page.set_marks(edit self, list: [Mark]) fails MarkError {
+  claim if fails { identical(self, old self) } else { @marks() == list }
+  claim @is_same_scan(old self), @rows() == (old self).rows()
+  claim if list.any(mark => mark.has_bad_spacing()) { fails }
+  claim if fails MarkError { index, problem } {
+    marks.is_fair(list, index, problem, @width(), @height())
+  }
+
   @photos.marks = Marks.new(@runs, @photos.found, list)
 }
 
 // Says whether a pixel of the scan counts as part of a photograph. That only depends on what was
 // found and on the marks, so it's the same for every viewport and scale.
 pub fn Page.is_photo(self, x: Int, y: Int) -> Bool {
-  claim result == (0 <= x < @width() and 0 <= y < @height() and @photos.pitch_of(x, y) is not none)
+  claim result
+    == (0 <= x < @width() and 0 <= y < @height() and match marks.last_over(@marks(), x, y) {
+      some(mark) => mark.kind is :photo(_)
+      none => @was_found(x, y)
+    })
 
   if not (0 <= x < @width() and 0 <= y < @height()) { return false }
+  proof marks.zones_follow_marks(@photos.marks, x, y)
   @photos.pitch_at(x, y) is not none
 }
 

@@ -259,6 +259,11 @@ pub proof fn zones_follow_marks(marks: Marks, x: Int, y: Int) {
   }
 }
 
+pub proof fn zones_end_near_page(marks: Marks, x: Int, y: Int) {
+  claim marks.over(x, y) is none
+    or (x < marks.page.right + tile_side and y < marks.page.bottom + tile_side)
+}
+
 // Returns the last zone that has some of an area.
 pub fn Marks.last_in(self, area: Rect) -> Zone? {
   claim if result is some(zone) { zone.rect.meets(area) }

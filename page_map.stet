@@ -48,6 +48,13 @@ pub fn PageMap.largest_pitch_in(self, area: Rect) -> u8 {
   max(@marks.largest_pitch_in(area), largest_found(@found, area))
 }
 
+// Returns a limit that's quicker to find, since it takes in all that was found on the page.
+pub fn PageMap.largest_pitch_near(self, area: Rect) -> Pitch {
+  claim @is_as_fine_as(result, area)
+
+  max(@marks.largest_pitch_in(area), @found.largest_pitch)
+}
+
 fn largest_found(found: PhotoMap, area: Rect) -> u8 {
   claim result <= max_shift, was_as_fine_as(found, result, area, area.bottom)
 

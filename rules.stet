@@ -72,3 +72,72 @@ pub proof fn print_stays_legible(page: Page, scale: Scale, x: Int, y: Int) {
   level = tone.level_of(area, full_area)
   mul_monotonic(255 * (level + 1), (darkness + 1) * tone.solid, full_area)
 }
+
+// Says whether no mark is over any of the page's pixels that are under one of the view's.
+pub spec fn Page.is_unmarked_under(self, scale: Scale, x: Int, y: Int) -> Bool {
+  reduced = Reduced.of(@rows(), scale)
+  every row in 0..@height() {
+    every column in 0..@width() {
+      reduced.shared(row, y) == 0
+        or reduced.shared(column, x) == 0
+        or every mark in @marks() { not mark.has(column, row) }
+    }
+  }
+}
+
+// A pixel that has nothing marked beneath it is drawn as it would be with no marks at all.
+pub proof fn marks_leave_the_rest_alone(page: Page, found: Page, scale: Scale, x: Int, y: Int) {
+  require page.is_same_scan(found), found.marks().size == 0, page.is_unmarked_under(scale, x, y)
+
+  claim page.gray_at(scale, x, y) == found.gray_at(scale, x, y)
+
+  if page.shows(scale, x, y) {
+    reduced = Reduced.of(page.rows(), scale)
+    prove every row in first_under(reduced, y)..end_under(reduced, y) {
+      every column in first_under(reduced, x)..end_under(reduced, x) {
+        page.photos.pitch_of(column, row) == found.photos.pitch_of(column, row)
+      }
+    } by {
+      unmarked_pixel_is_as_found(page, scale, x, y, column, row)
+      unmarked_pixel_is_as_found(found, scale, x, y, column, row)
+    }
+
+    prove every pitch in 1..patch.max_shift + 1 {
+      shares.share_at(page.photos, reduced, pitch, x, y)
+        == shares.share_at(found.photos, reduced, pitch, x, y)
+    } by {
+      shares.areas_agree(page.photos, found.photos, reduced, pitch, x, y, end_under(reduced, y))
+    }
+
+    drawing.grays_agree(page.photos, found.photos, reduced, x, y, patch.max_shift)
+  }
+}
+
+// A pixel that's all over marks with one spacing is smoothed to suit that, whatever was found.
+pub proof fn marked_photo_is_smoothed(page: Page, scale: Scale, x: Int, y: Int, spacing: Int) {
+  spec reduced = Reduced.of(page.rows(), scale)
+  spec radius = smoothing.radius_at(spacing, scale.source, scale.output)
+
+  require 2 <= spacing <= 24, page.shows(scale, x, y)
+  require end_under(reduced, x) <= page.width(), end_under(reduced, y) <= page.height()
+  require every row in first_under(reduced, y)..end_under(reduced, y) {
+    every column in first_under(reduced, x)..end_under(reduced, x) {
+      marks.last_over(page.marks(), column, row) is some(mark)
+        and mark.kind is :photo(some(own))
+        and own == spacing
+    }
+  }
+
+  claim page.gray_at(scale, x, y) == tone.gray(smoothing.smoothed_at(reduced, x, y, radius))
+
+  prove every row in first_under(reduced, y)..end_under(reduced, y) {
+    every column in first_under(reduced, x)..end_under(reduced, x) {
+      page.photos.has(spacing, column, row)
+    }
+  } by {
+    marks.zones_follow_marks(page.photos.marks, column, row)
+  }
+
+  shares.share_is_even(page.photos, reduced, spacing, x, y, true)
+  drawing.photo_is_smoothed(page.photos, reduced, x, y, spacing)
+}

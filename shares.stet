@@ -3,7 +3,7 @@
 // A share only changes at the side of a plot, so this never visits the pixels in between.
 // Lengths are in the units of coverage.stet.
 
-part proofs/sharing
+part proofs/sharing, proofs/summing
 
 import ./geometry { Scale, Side, Term }
 import ./ink { Reduced }
@@ -158,6 +158,8 @@ pub fn Shares.new(
 
 // Returns the scan's pixels that are beneath a range of the view's rows.
 fn Shares.beneath(self, top: Int, bottom: Int) -> Rect {
+  claim @view.is_over(result, top, bottom)
+
   Rect.beneath(@scale, @left, top, @left + @width, bottom)
 }
 
@@ -165,7 +167,10 @@ fn Shares.beneath(self, top: Int, bottom: Int) -> Rect {
 pub fn Shares.largest_pitch(self, top: Int, bottom: Int) -> Pitch? {
   claim every y in top..bottom { @view.has_none_above(result else 0, y) }
 
-  Pitch.of(@photos.largest_pitch_in(@beneath(top, bottom)))
+  area = @beneath(top, bottom)
+  largest = @photos.largest_pitch_in(area)
+  proof fine_rows_have_none(@view, largest, area, top, bottom)
+  Pitch.of(largest)
 }
 
 // Says whether row y is sure to have the shares of the one above it, as both are on one row of
@@ -174,8 +179,10 @@ pub fn Shares.repeats_row_above(self, y: Int) -> Bool {
   claim if result and @view.has_portions(@portions, y - 1) { @view.has_portions(@portions, y) }
 
   both = @beneath(y - 1, y + 1)
-  both.top.floor_div(tile_side) == (both.bottom - 1).floor_div(tile_side)
+  is_same = both.top.floor_div(tile_side) == (both.bottom - 1).floor_div(tile_side)
     and @photos.marks.last_in(both) is none
+  proof if is_same { rows_are_alike(@view, both, y) }
+  is_same
 }
 
 // Sets `portions` to those in row y of the reduced page.
@@ -236,17 +243,24 @@ fn Shares.find_ends(edit self, y: Int) {
   @ends.clear()
   Scale { source, output } = @scale
   (start, length) = (@left * source, @width * source)
-  for plot in @photos.plots_in(@beneath(y, y + 1)) {
+  area = @beneath(y, y + 1)
+  plots = @photos.plots_in(area)
+  for i, plot in plots {
+    invariant identical(@view, view), view.has_ends_of(@ends, y, plots[..i])
+
     Plot { rect, pitch } = plot
     height = min(rect.bottom * output, (y + 1) * source) - max(rect.top * output, y * source)
     opening = End { pitch, position: max(rect.left * output - start, 0), height }
     closing = End { pitch, position: min(rect.right * output - start, length), height: -height }
+    proof plot_has_ends(view, area, @ends, y, plots[..i], plot, opening, closing)
     @ends.push(opening)
     @ends.push(closing)
   }
 
   // A position is under 2^49.
+  spec unsorted = @ends
   @ends.sort_by(each => (Int(each.pitch) << 49) + each.position)
+  proof ends_are_sorted(view, area, plots, unsorted, @ends, y)
 }
 
 inline fn Shares.add_portion(

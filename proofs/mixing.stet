@@ -6,6 +6,11 @@ spec fn View.columns(self) -> Columns {
   Columns { photos: @photos, page: @grid.page(), x: @left, width: @width }
 }
 
+// Says whether its margin is wide enough for the photographs in a range of rows.
+spec fn View.has_margin_for(self, top: Int, bottom: Int) -> Bool {
+  every y in top..bottom { @columns().has_none_above(@largest, y) }
+}
+
 // Returns the ith gray in rows that start at `top`, where there's paper beside the view.
 spec fn View.gray_in_rows(self, top: Int, stride: Int, indent: Int, i: Int) -> u8 {
   opaque
@@ -139,6 +144,7 @@ proof fn portions_are_in_reach(view: View, portions: [Portion], y: Int, largest:
   spec row = Row { view: view.columns(), y }
 
   require view.columns().has_none_above(largest, y), 0 <= largest
+  require view.columns().has_none_above(view.largest, y)
   require if largest == 0 {
     portions.size == 0
   } else {
@@ -152,6 +158,9 @@ proof fn portions_are_in_reach(view: View, portions: [Portion], y: Int, largest:
     prove view.columns().share(portion.pitch, portion.from, y) > 0
     smoothing.coarser_dots_are_smoothed_more(
       portion.pitch, largest, view.scale.source, view.scale.output,
+    )
+    smoothing.coarser_dots_are_smoothed_more(
+      portion.pitch, view.largest, view.scale.source, view.scale.output,
     )
   }
 }
@@ -248,6 +257,19 @@ pub proof fn text_is_lifted(photos: PageMap, page: Reduced, x: Int, y: Int) {
   claim mixed_at(photos, page, x, y) == tone.gray(tone.lift(level_at(page, x, y)))
 
   change_has_one_pitch(photos, page, x, y, 0, max_shift)
+}
+
+pub proof fn grays_agree(a: PageMap, b: PageMap, page: Reduced, x: Int, y: Int, pitch: Int) {
+  require every each in 1..pitch + 1 {
+    share_at(a, page, each, x, y) == share_at(b, page, each, x, y)
+  }
+
+  decreases max(pitch, 0)
+
+  claim change_at(a, page, x, y, pitch) == change_at(b, page, x, y, pitch)
+  claim if pitch == max_shift { mixed_at(a, page, x, y) == mixed_at(b, page, x, y) }
+
+  if pitch > 0 { grays_agree(a, b, page, x, y, pitch - 1) }
 }
 
 // A share that rounds to a whole pixel leaves too little for any other.

@@ -1,4 +1,5 @@
-// Why a pixel with no photograph under it has no share of one.
+// Why a pixel with no photograph under it has no share of one, and one with no mark under it is as
+// it was found.
 
 part of grayview
 
@@ -8,4 +9,75 @@ proof fn text_has_no_share(page: Page, scale: Scale, pitch: Int, x: Int, y: Int)
   require page.shows(scale, x, y), page.is_text_under(scale, x, y)
 
   claim shares.share_at(page.photos, reduced, pitch, x, y) == 0
+
+  prove every row in first_under(reduced, y)..end_under(reduced, y) {
+    every column in first_under(reduced, x)..end_under(reduced, x) {
+      page.photos.pitch_of(column, row) is none
+    }
+  } by {
+    nearest_is_under(reduced, page.width(), x, column)
+    nearest_is_under(reduced, page.height(), y, row)
+    (near_x, near_y) = (min(column, page.width() - 1), min(row, page.height() - 1))
+    prove not page.is_photo(near_x, near_y)
+    pixel_follows_nearest(page, column, row)
+  }
+
+  shares.share_is_even(page.photos, reduced, pitch, x, y, false)
+}
+
+// A last pixel may be over what's beyond the page, and then it's over the page's edge too.
+proof fn nearest_is_under(reduced: Reduced, width: Side, x: Int, column: Int) {
+  require 0 <= x * reduced.source < width * reduced.output
+  require first_under(reduced, x) <= column < end_under(reduced, x)
+
+  claim 0 <= column, width > 0, reduced.shared(min(column, width - 1), x) > 0
+
+  shares.pixel_is_covered(reduced, x, column)
+  shares.pixel_is_covered(reduced, x, column + 1)
+}
+
+// Beyond the page, a pixel is text unless the nearest one on the page is unmarked and was found.
+proof fn pixel_follows_nearest(page: Page, x: Int, y: Int) {
+  spec near_x = min(x, page.width() - 1)
+  spec near_y = min(y, page.height() - 1)
+  spec mark = marks.last_over(page.marks(), near_x, near_y)
+  spec pitch = page.photos.pitch_of(x, y)
+
+  require 0 <= near_x, 0 <= near_y
+
+  claim if mark is some(last) {
+    pitch is none or last.kind is :photo(_)
+  } else {
+    pitch == page.photos.found.pitch_of(x, y)
+  }
+
+  claim page.photos.found.pitch_of(x, y) is none or page.was_found(near_x, near_y)
+
+  marks.zones_end_near_page(page.photos.marks, x, y)
+  if x < page.width() + tile_side and y < page.height() + tile_side {
+    marks.zones_follow_marks(page.photos.marks, x, y)
+  }
+}
+
+proof fn unmarked_pixel_is_as_found(
+  page: Page,
+  scale: Scale,
+  x: Int,
+  y: Int,
+  column: Int,
+  row: Int,
+) {
+  spec reduced = Reduced.of(page.rows(), scale)
+
+  require page.shows(scale, x, y), page.is_unmarked_under(scale, x, y)
+  require first_under(reduced, x) <= column < end_under(reduced, x)
+  require first_under(reduced, y) <= row < end_under(reduced, y)
+
+  claim page.photos.pitch_of(column, row) == page.photos.found.pitch_of(column, row)
+
+  nearest_is_under(reduced, page.width(), x, column)
+  nearest_is_under(reduced, page.height(), y, row)
+  prove marks.last_over(page.marks(), min(column, page.width() - 1), min(row, page.height() - 1))
+    is none
+  pixel_follows_nearest(page, column, row)
 }

@@ -2,15 +2,84 @@
 
 part of shares
 
-// The photographs of two pitches never cover more than a pixel between them.
-pub proof fn areas_fit(photos: PageMap, page: Reduced, a: Int, b: Int, x: Int, y: Int, row: Int) {
-  require a != b or a == 0
-  decreases max(row - first_under(page, y), 0)
+// Says whether an area is the scan's pixels that are beneath a range of the view's rows.
+pub spec fn Columns.is_over(self, area: Rect, top: Int, bottom: Int) -> Bool {
+  area.left == first_under(@page, @x)
+    and area.right == end_under(@page, @x + @width - 1)
+    and area.top == first_under(@page, top)
+    and area.bottom == end_under(@page, bottom - 1)
+}
 
-  spec height = max(min(row * page.output - y * page.source, page.source), 0)
-  spec first = area_above(photos, page, a, x, y, row)
-  spec second = area_above(photos, page, b, x, y, row)
-  claim first >= 0, second >= 0, first + second <= page.source * height <= page.source * page.source
+proof fn pixels_are_in_order(page: Reduced, first: Int, pixel: Int, last: Int) {
+  require first <= pixel <= last
+
+  claim first_under(page, first)
+    <= first_under(page, pixel)
+    < end_under(page, pixel)
+    <= end_under(page, last)
+
+  mul_monotonic(first, pixel, page.source)
+  mul_monotonic(pixel, last, page.source)
+}
+
+pub proof fn fine_rows_have_none(view: Columns, largest: Int, area: Rect, top: Int, bottom: Int) {
+  require view.is_over(area, top, bottom), view.photos.is_as_fine_as(largest, area)
+
+  claim every y in top..bottom { view.has_none_above(largest, y) }
+
+  prove every y in top..bottom {
+    every pitch in largest + 1..max_shift + 1 {
+      every x in 0..view.width { view.share(pitch, x, y) == 0 }
+    }
+  } by {
+    pixels_are_in_order(view.page, top, y, bottom - 1)
+    pixels_are_in_order(view.page, view.x, view.x + x, view.x + view.width - 1)
+    share_is_even(view.photos, view.page, pitch, view.x + x, y, false)
+  }
+}
+
+proof fn rows_are_alike(view: Columns, both: Rect, y: Int) {
+  require view.is_over(both, y - 1, y + 1)
+  require every x in both.left..both.right {
+    every row in both.top..both.bottom {
+      view.photos.pitch_of(x, row) == view.photos.pitch_of(x, both.top)
+    }
+  }
+
+  claim every pitch in 1..max_shift + 1 {
+    every x in 0..view.width { view.share(pitch, x, y) == view.share(pitch, x, y - 1) }
+  }
+
+  (photos, page) = (view.photos, view.page)
+  pixels_are_in_order(page, y - 1, y - 1, y)
+  pixels_are_in_order(page, y - 1, y, y)
+  pixel_is_covered(page, y - 1, end_under(page, y - 1))
+  pixel_is_covered(page, y, end_under(page, y))
+  prove every pitch in 1..max_shift + 1 {
+    every x in 0..view.width { view.share(pitch, x, y) == view.share(pitch, x, y - 1) }
+  } by {
+    pixels_are_in_order(page, view.x, view.x + x, view.x + view.width - 1)
+    length = row_length(photos, page, pitch, view.x + x, both.top)
+    prove every row in both.top..both.bottom {
+      row_length(photos, page, pitch, view.x + x, row) == length
+    } by {
+      lengths_agree(
+        photos,
+        photos,
+        page,
+        pitch,
+        view.x + x,
+        row,
+        both.top,
+        end_under(page, view.x + x),
+      )
+    }
+
+    rows_are_even(photos, page, pitch, view.x + x, y - 1, end_under(page, y - 1), length)
+    rows_are_even(photos, page, pitch, view.x + x, y, end_under(page, y), length)
+    prove photo_area(photos, page, pitch, view.x + x, y)
+      == photo_area(photos, page, pitch, view.x + x, y - 1)
+  }
 }
 
 spec fn Columns.area(self, pitch: Int, x: Int, y: Int) -> Int {
@@ -37,6 +106,18 @@ spec fn Columns.are_paired(self, ends: [End]) -> Bool {
     and every pitch in 1..max_shift + 1 { height_of(ends, pitch) == 0 }
 }
 
+// Says whether these are the ends of some plots.
+spec fn Columns.has_ends_of(self, ends: [End], y: Int, plots: [Plot]) -> Bool {
+  opaque
+
+  @are_paired(ends) and every pitch in 1..max_shift + 1 {
+    every x in 0..@width {
+      area_of(ends, @page.source, pitch, x)
+        == area_in(plots, @page, pitch, @x + x, y, end_under(@page, y))
+    }
+  }
+}
+
 spec fn Columns.has_ends(self, ends: [End], y: Int) -> Bool {
   opaque
 
@@ -50,6 +131,89 @@ spec fn Columns.has_ends(self, ends: [End], y: Int) -> Bool {
     and every pitch in 1..max_shift + 1 {
       every x in 0..@width { area_of(ends, @page.source, pitch, x) == @area(pitch, x, y) }
     }
+}
+
+proof fn plot_has_ends(
+  view: Columns,
+  area: Rect,
+  ends: [End],
+  y: Int,
+  plots: [Plot],
+  plot: Plot,
+  opening: End,
+  closing: End,
+) {
+  spec page = view.page
+  spec rect = plot.rect
+  spec start = view.x * page.source
+  spec height = min(rect.bottom * page.output, (y + 1) * page.source)
+    - max(rect.top * page.output, y * page.source)
+
+  require view.has_ends_of(ends, y, plots),
+    view.is_over(area, y, y + 1),
+    area.holds(rect),
+    not rect.is_empty()
+  require opening.pitch == plot.pitch,
+    closing.pitch == plot.pitch,
+    opening.height == height,
+    closing.height == -height
+  require opening.position == max(rect.left * page.output - start, 0)
+  require closing.position == min(rect.right * page.output - start, view.width * page.source)
+
+  claim view.has_ends_of(ends + [opening] + [closing], y, plots + [plot])
+
+  unfold view.has_ends_of(ends, y, plots)
+  pixel_is_covered(page, y, rect.top)
+  pixel_is_covered(page, y, rect.bottom)
+  pixel_is_covered(page, view.x, rect.right)
+  pixel_is_covered(page, view.x + view.width - 1, rect.left)
+  prove height == shared(page, rect.top, rect.bottom, y)
+  prove rect.right * page.output > start
+    and rect.left * page.output < start + view.width * page.source
+  prove every pitch in 1..max_shift + 1 {
+    every x in 0..view.width {
+      area_of(ends + [opening] + [closing], page.source, pitch, x)
+        == area_in(plots + [plot], page, pitch, view.x + x, y, end_under(page, y))
+    }
+  } by {
+    range_grows(page, rect.left, rect.right, end_under(page, view.x + x), view.x + x)
+    length = if plot.pitch == pitch { shared(page, rect.left, rect.right, view.x + x) } else { 0 }
+    after_opening = max(min((x + 1) * page.source - opening.position, page.source), 0)
+    after_closing = max(min((x + 1) * page.source - closing.position, page.source), 0)
+    prove after_opening - after_closing == shared(page, rect.left, rect.right, view.x + x)
+    prove opening.area(page.source, pitch, x) + closing.area(page.source, pitch, x)
+      == height * length
+    prove plot_area(plot, page, pitch, view.x + x, y, end_under(page, y)) == height * length
+  }
+}
+
+proof fn ends_are_sorted(
+  view: Columns,
+  area: Rect,
+  plots: [Plot],
+  unsorted: [End],
+  ends: [End],
+  y: Int,
+) {
+  require view.is_over(area, y, y + 1), view.photos.has_plots(plots, area)
+  require view.has_ends_of(unsorted, y, plots), is_permutation(ends, unsorted)
+  require every j, each in ends {
+    every i in 0..j {
+      (Int(ends[i].pitch) << 49) + ends[i].position <= (Int(each.pitch) << 49) + each.position
+    }
+  }
+
+  claim view.has_ends(ends, y)
+
+  unfold view.has_ends_of(unsorted, y, plots)
+  prove every pitch in 1..max_shift + 1 {
+    every x in 0..view.width {
+      area_of(ends, view.page.source, pitch, x) == view.area(pitch, x, y)
+    }
+  } by {
+    pixels_are_in_order(view.page, view.x, view.x + x, view.x + view.width - 1)
+    plots_have_area(view.photos, plots, area, view.page, pitch, view.x + x, y, area.bottom)
+  }
 }
 
 // Puts the pitches and pixels in the order that they're measured in.

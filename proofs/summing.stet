@@ -1,0 +1,323 @@
+// What adding up the scan's pixels comes to, when they're even or are given as plots.
+
+part of shares
+
+// Returns the length that a range of the page's columns shares with one of the view, or of its
+// rows.
+spec fn shared(page: Reduced, from: Int, to: Int, pixel: Int) -> Int {
+  max(
+    min(to * page.output, (pixel + 1) * page.source) - max(from * page.output, pixel * page.source),
+    0,
+  )
+}
+
+// Returns the length of a pixel that comes before one of the page's columns, or rows.
+spec fn length_before(page: Reduced, end: Int, pixel: Int) -> Int {
+  max(min(end * page.output - pixel * page.source, page.source), 0)
+}
+
+pub proof fn pixel_is_covered(page: Reduced, pixel: Int, at: Int) {
+  claim length_before(page, at, pixel)
+    == length_before(page, at - 1, pixel) + page.shared(at - 1, pixel)
+  claim (at <= first_under(page, pixel)) == (at * page.output <= pixel * page.source)
+  claim (at >= end_under(page, pixel)) == (at * page.output >= (pixel + 1) * page.source)
+}
+
+proof fn lengths_fit(
+  photos: PageMap,
+  page: Reduced,
+  a: Int,
+  b: Int,
+  x: Int,
+  row: Int,
+  column: Int,
+) {
+  require a != b or a == 0
+  decreases max(column - first_under(page, x), 0)
+
+  spec first = length_left_of(photos, page, a, x, row, column)
+  spec second = length_left_of(photos, page, b, x, row, column)
+  claim first >= 0, second >= 0, first + second <= length_before(page, column, x)
+
+  if column > first_under(page, x) {
+    lengths_fit(photos, page, a, b, x, row, column - 1)
+    pixel_is_covered(page, x, column)
+  }
+}
+
+// The photographs of two pitches never cover more than a pixel between them.
+pub proof fn areas_fit(photos: PageMap, page: Reduced, a: Int, b: Int, x: Int, y: Int, row: Int) {
+  require a != b or a == 0
+  decreases max(row - first_under(page, y), 0)
+
+  spec first = area_above(photos, page, a, x, y, row)
+  spec second = area_above(photos, page, b, x, y, row)
+  claim first >= 0,
+    second >= 0,
+    first + second <= page.source * length_before(page, row, y) <= page.source * page.source
+
+  if row > first_under(page, y) {
+    areas_fit(photos, page, a, b, x, y, row - 1)
+    lengths_fit(photos, page, a, b, x, row - 1, end_under(page, x))
+    pixel_is_covered(page, y, row)
+    both = row_length(photos, page, a, x, row - 1) + row_length(photos, page, b, x, row - 1)
+    mul_monotonic(both, page.source, page.shared(row - 1, y))
+  }
+}
+
+spec fn row_length(photos: PageMap, page: Reduced, pitch: Int, x: Int, row: Int) -> Int {
+  length_left_of(photos, page, pitch, x, row, end_under(page, x))
+}
+
+proof fn row_is_even(
+  photos: PageMap,
+  page: Reduced,
+  pitch: Int,
+  x: Int,
+  row: Int,
+  end: Int,
+  is_photo: Bool,
+) {
+  require every column in first_under(page, x)..end { photos.has(pitch, column, row) == is_photo }
+  decreases max(end - first_under(page, x), 0)
+
+  claim length_left_of(photos, page, pitch, x, row, end)
+    == if is_photo { length_before(page, end, x) } else { 0 }
+
+  pixel_is_covered(page, x, end)
+  if end > first_under(page, x) { row_is_even(photos, page, pitch, x, row, end - 1, is_photo) }
+}
+
+proof fn rows_are_even(
+  photos: PageMap,
+  page: Reduced,
+  pitch: Int,
+  x: Int,
+  y: Int,
+  end: Int,
+  length: Int,
+) {
+  require every row in first_under(page, y)..end {
+    row_length(photos, page, pitch, x, row) == length
+  }
+
+  decreases max(end - first_under(page, y), 0)
+
+  claim area_above(photos, page, pitch, x, y, end) == length * length_before(page, end, y)
+
+  pixel_is_covered(page, y, end)
+  if end > first_under(page, y) { rows_are_even(photos, page, pitch, x, y, end - 1, length) }
+}
+
+// A pixel that's over nothing but one pitch has a whole share of it, and one that's over none of it
+// has no share.
+pub proof fn share_is_even(
+  photos: PageMap,
+  page: Reduced,
+  pitch: Int,
+  x: Int,
+  y: Int,
+  is_photo: Bool,
+) {
+  require every row in first_under(page, y)..end_under(page, y) {
+    every column in first_under(page, x)..end_under(page, x) {
+      photos.has(pitch, column, row) == is_photo
+    }
+  }
+
+  claim share_at(photos, page, pitch, x, y) == if is_photo { tone.solid } else { 0 }
+
+  length = if is_photo { page.source } else { 0 }
+  pixel_is_covered(page, x, end_under(page, x))
+  pixel_is_covered(page, y, end_under(page, y))
+  prove every row in first_under(page, y)..end_under(page, y) {
+    row_length(photos, page, pitch, x, row) == length
+  } by {
+    row_is_even(photos, page, pitch, x, row, end_under(page, x), is_photo)
+  }
+
+  rows_are_even(photos, page, pitch, x, y, end_under(page, y), length)
+  prove photo_area(photos, page, pitch, x, y) == length * page.source
+}
+
+proof fn lengths_agree(
+  a: PageMap,
+  b: PageMap,
+  page: Reduced,
+  pitch: Int,
+  x: Int,
+  a_row: Int,
+  b_row: Int,
+  end: Int,
+) {
+  require every column in first_under(page, x)..end {
+    a.pitch_of(column, a_row) == b.pitch_of(column, b_row)
+  }
+
+  decreases max(end - first_under(page, x), 0)
+
+  claim length_left_of(a, page, pitch, x, a_row, end)
+    == length_left_of(b, page, pitch, x, b_row, end)
+
+  if end > first_under(page, x) { lengths_agree(a, b, page, pitch, x, a_row, b_row, end - 1) }
+}
+
+// A pixel's area only depends on the scan's pixels that are under it.
+pub proof fn areas_agree(
+  a: PageMap,
+  b: PageMap,
+  page: Reduced,
+  pitch: Int,
+  x: Int,
+  y: Int,
+  end: Int,
+) {
+  require every row in first_under(page, y)..end {
+    every column in first_under(page, x)..end_under(page, x) {
+      a.pitch_of(column, row) == b.pitch_of(column, row)
+    }
+  }
+
+  decreases max(end - first_under(page, y), 0)
+
+  claim area_above(a, page, pitch, x, y, end) == area_above(b, page, pitch, x, y, end)
+
+  if end > first_under(page, y) {
+    areas_agree(a, b, page, pitch, x, y, end - 1)
+    lengths_agree(a, b, page, pitch, x, end - 1, end - 1, end_under(page, x))
+  }
+}
+
+// Returns the area that a plot has of a pixel, above a row of the page.
+spec fn plot_area(plot: Plot, page: Reduced, pitch: Int, x: Int, y: Int, row: Int) -> Int {
+  opaque
+
+  Rect { left, top, right, bottom } = plot.rect
+  if plot.pitch != pitch { return 0 }
+  shared(page, top, min(bottom, row), y) * shared(page, left, min(right, end_under(page, x)), x)
+}
+
+spec fn plot_length(plot: Plot, page: Reduced, pitch: Int, x: Int, row: Int, column: Int) -> Int {
+  opaque
+
+  Rect { left, top, right, bottom } = plot.rect
+  if plot.pitch == pitch and top <= row < bottom {
+    shared(page, left, min(right, column), x)
+  } else {
+    0
+  }
+}
+
+spec fn area_in(plots: [Plot], page: Reduced, pitch: Int, x: Int, y: Int, row: Int) -> Int {
+  plots.sum(plot => plot_area(plot, page, pitch, x, y, row))
+}
+
+spec fn length_in(plots: [Plot], page: Reduced, pitch: Int, x: Int, row: Int, column: Int) -> Int {
+  plots.sum(plot => plot_length(plot, page, pitch, x, row, column))
+}
+
+proof fn range_grows(page: Reduced, from: Int, to: Int, end: Int, pixel: Int) {
+  claim shared(page, from, min(to, end), pixel)
+    == shared(page, from, min(to, end - 1), pixel)
+      + if from < end <= to { page.shared(end - 1, pixel) } else { 0 }
+  claim if end <= first_under(page, pixel) { shared(page, from, min(to, end), pixel) == 0 }
+  claim if end >= end_under(page, pixel) {
+    shared(page, from, min(to, end), pixel) == shared(page, from, to, pixel)
+  }
+
+  pixel_is_covered(page, pixel, end)
+}
+
+proof fn plots_gain_column(
+  plots: [Plot],
+  page: Reduced,
+  pitch: Int,
+  x: Int,
+  row: Int,
+  column: Int,
+) {
+  decreases plots.size
+
+  claim length_in(plots, page, pitch, x, row, column)
+    == if column <= first_under(page, x) {
+      0
+    } else {
+      length_in(plots, page, pitch, x, row, column - 1)
+        + page.shared(column - 1, x) * page_map.count_at(plots, pitch, column - 1, row)
+    }
+
+  if plots.size > 0 {
+    (rest, last) = (plots[..plots.size - 1], plots[plots.size - 1])
+    plots_gain_column(rest, page, pitch, x, row, column)
+    range_grows(page, last.rect.left, last.rect.right, column, x)
+  }
+}
+
+proof fn plots_gain_row(plots: [Plot], page: Reduced, pitch: Int, x: Int, y: Int, row: Int) {
+  decreases plots.size
+
+  claim area_in(plots, page, pitch, x, y, row)
+    == if row <= first_under(page, y) {
+      0
+    } else {
+      area_in(plots, page, pitch, x, y, row - 1)
+        + page.shared(row - 1, y) * length_in(plots, page, pitch, x, row - 1, end_under(page, x))
+    }
+
+  if plots.size > 0 {
+    (rest, last) = (plots[..plots.size - 1], plots[plots.size - 1])
+    plots_gain_row(rest, page, pitch, x, y, row)
+    range_grows(page, last.rect.top, last.rect.bottom, row, y)
+    prove plot_area(last, page, pitch, x, y, row)
+      == plot_area(last, page, pitch, x, y, row - 1)
+        + page.shared(row - 1, y) * plot_length(last, page, pitch, x, row - 1, end_under(page, x))
+  }
+}
+
+proof fn plots_have_length(
+  photos: PageMap,
+  plots: [Plot],
+  area: Rect,
+  page: Reduced,
+  pitch: Int,
+  x: Int,
+  row: Int,
+  column: Int,
+) {
+  require photos.has_plots(plots, area), area.top <= row < area.bottom
+  require area.left <= first_under(page, x), column <= area.right
+  decreases max(column - first_under(page, x), 0)
+
+  claim length_in(plots, page, pitch, x, row, column)
+    == length_left_of(photos, page, pitch, x, row, column)
+
+  plots_gain_column(plots, page, pitch, x, row, column)
+  if column > first_under(page, x) {
+    plots_have_length(photos, plots, area, page, pitch, x, row, column - 1)
+    prove page_map.count_at(plots, pitch, column - 1, row)
+      == Int(photos.has(pitch, column - 1, row))
+  }
+}
+
+proof fn plots_have_area(
+  photos: PageMap,
+  plots: [Plot],
+  area: Rect,
+  page: Reduced,
+  pitch: Int,
+  x: Int,
+  y: Int,
+  row: Int,
+) {
+  require photos.has_plots(plots, area), area.top <= first_under(page, y), row <= area.bottom
+  require area.left <= first_under(page, x), end_under(page, x) <= area.right
+  decreases max(row - first_under(page, y), 0)
+
+  claim area_in(plots, page, pitch, x, y, row) == area_above(photos, page, pitch, x, y, row)
+
+  plots_gain_row(plots, page, pitch, x, y, row)
+  if row > first_under(page, y) {
+    plots_have_area(photos, plots, area, page, pitch, x, y, row - 1)
+    plots_have_length(photos, plots, area, page, pitch, x, row - 1, end_under(page, x))
+  }
+}
