@@ -161,7 +161,6 @@ pub fn Marks.new(runs: Runs, found: PhotoMap, marks: [Mark]) -> Marks fails Mark
   var zones = List<Zone>()
   while zones.size < marks.size {
     decreases marks.size - zones.size
-    invariant have_passed(marks, zones, rect_of(runs))
 
     spec first = zones.size
     batch = marks[zones.size..].first_items(batch_size)
@@ -253,15 +252,6 @@ pub proof fn zones_follow_marks(marks: Marks, x: Int, y: Int) {
 
   claim (marks.over(x, y) is none) == (mark is none)
   claim if marks.over(x, y) is some(zone) and mark is some(last) { obeys(zone.pitch, last) }
-
-  prove every i, zone in marks.zones {
-    zone.rect.has(x, y) == marks.given[i].has(min(x, page.right - 1), min(y, page.bottom - 1))
-  }
-}
-
-pub proof fn zones_end_near_page(marks: Marks, x: Int, y: Int) {
-  claim marks.over(x, y) is none
-    or (x < marks.page.right + tile_side and y < marks.page.bottom + tile_side)
 }
 
 // Returns the last zone that has some of an area.

@@ -102,6 +102,7 @@ pub proof fn marks_leave_the_rest_alone(page: Page, found: Page, scale: Scale, x
       unmarked_pixel_is_as_found(found, scale, x, y, column, row)
     }
 
+    // The same pixels beneath it give it the same shares.
     prove every pitch in 1..patch.max_shift + 1 {
       shares.share_at(page.photos, reduced, pitch, x, y)
         == shares.share_at(found.photos, reduced, pitch, x, y)

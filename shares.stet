@@ -246,6 +246,7 @@ fn Shares.find_ends(edit self, y: Int) {
   area = @beneath(y, y + 1)
   plots = @photos.plots_in(area)
   for i, plot in plots {
+    // The ends so far give each pixel the area of the plots so far.
     invariant identical(@view, view), view.has_ends_of(@ends, y, plots[..i])
 
     Plot { rect, pitch } = plot

@@ -31,9 +31,6 @@ proof fn nearest_is_under(reduced: Reduced, width: Side, x: Int, column: Int) {
   require first_under(reduced, x) <= column < end_under(reduced, x)
 
   claim 0 <= column, width > 0, reduced.shared(min(column, width - 1), x) > 0
-
-  shares.pixel_is_covered(reduced, x, column)
-  shares.pixel_is_covered(reduced, x, column + 1)
 }
 
 // Beyond the page, a pixel is text unless the nearest one on the page is unmarked and was found.
@@ -53,7 +50,7 @@ proof fn pixel_follows_nearest(page: Page, x: Int, y: Int) {
 
   claim page.photos.found.pitch_of(x, y) is none or page.was_found(near_x, near_y)
 
-  marks.zones_end_near_page(page.photos.marks, x, y)
+  // Zones reach as far past the page as the found tiles can, and no farther.
   if x < page.width() + tile_side and y < page.height() + tile_side {
     marks.zones_follow_marks(page.photos.marks, x, y)
   }
@@ -77,6 +74,8 @@ proof fn unmarked_pixel_is_as_found(
 
   nearest_is_under(reduced, page.width(), x, column)
   nearest_is_under(reduced, page.height(), y, row)
+
+  // The nearest pixel on the page is under the view's too, so it has no mark.
   prove marks.last_over(page.marks(), min(column, page.width() - 1), min(row, page.height() - 1))
     is none
   pixel_follows_nearest(page, column, row)

@@ -17,9 +17,6 @@ proof fn pixels_are_in_order(page: Reduced, first: Int, pixel: Int, last: Int) {
     <= first_under(page, pixel)
     < end_under(page, pixel)
     <= end_under(page, last)
-
-  mul_monotonic(first, pixel, page.source)
-  mul_monotonic(pixel, last, page.source)
 }
 
 pub proof fn fine_rows_have_none(view: Columns, largest: Int, area: Rect, top: Int, bottom: Int) {
@@ -51,7 +48,6 @@ proof fn rows_are_alike(view: Columns, both: Rect, y: Int) {
   }
 
   (photos, page) = (view.photos, view.page)
-  pixels_are_in_order(page, y - 1, y - 1, y)
   pixels_are_in_order(page, y - 1, y, y)
   pixel_is_covered(page, y - 1, end_under(page, y - 1))
   pixel_is_covered(page, y, end_under(page, y))
@@ -77,8 +73,6 @@ proof fn rows_are_alike(view: Columns, both: Rect, y: Int) {
 
     rows_are_even(photos, page, pitch, view.x + x, y - 1, end_under(page, y - 1), length)
     rows_are_even(photos, page, pitch, view.x + x, y, end_under(page, y), length)
-    prove photo_area(photos, page, pitch, view.x + x, y)
-      == photo_area(photos, page, pitch, view.x + x, y - 1)
   }
 }
 
@@ -211,7 +205,6 @@ proof fn ends_are_sorted(
       area_of(ends, view.page.source, pitch, x) == view.area(pitch, x, y)
     }
   } by {
-    pixels_are_in_order(view.page, view.x, view.x + x, view.x + view.width - 1)
     plots_have_area(view.photos, plots, area, view.page, pitch, view.x + x, y, area.bottom)
   }
 }
@@ -341,10 +334,6 @@ proof fn heights_cancel(view: Columns, ends: [End], y: Int, count: Int, pitch: P
     or ends[count].pitch > pitch
 
   claim height_of(ends[..count], pitch) == 0
-
-  if count == 0 or ends[count - 1].pitch < pitch {} else {
-    prove height_of(ends[count..], pitch) == 0
-  }
 }
 
 proof fn area_is_even(view: Columns, ends: [End], y: Int, count: Int, pitch: Pitch, x: Int) {

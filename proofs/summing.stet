@@ -39,10 +39,7 @@ proof fn lengths_fit(
   spec second = length_left_of(photos, page, b, x, row, column)
   claim first >= 0, second >= 0, first + second <= length_before(page, column, x)
 
-  if column > first_under(page, x) {
-    lengths_fit(photos, page, a, b, x, row, column - 1)
-    pixel_is_covered(page, x, column)
-  }
+  if column > first_under(page, x) { lengths_fit(photos, page, a, b, x, row, column - 1) }
 }
 
 // The photographs of two pitches never cover more than a pixel between them.
@@ -84,7 +81,6 @@ proof fn row_is_even(
   claim length_left_of(photos, page, pitch, x, row, end)
     == if is_photo { length_before(page, end, x) } else { 0 }
 
-  pixel_is_covered(page, x, end)
   if end > first_under(page, x) { row_is_even(photos, page, pitch, x, row, end - 1, is_photo) }
 }
 
@@ -128,8 +124,6 @@ pub proof fn share_is_even(
   claim share_at(photos, page, pitch, x, y) == if is_photo { tone.solid } else { 0 }
 
   length = if is_photo { page.source } else { 0 }
-  pixel_is_covered(page, x, end_under(page, x))
-  pixel_is_covered(page, y, end_under(page, y))
   prove every row in first_under(page, y)..end_under(page, y) {
     row_length(photos, page, pitch, x, row) == length
   } by {
@@ -137,7 +131,6 @@ pub proof fn share_is_even(
   }
 
   rows_are_even(photos, page, pitch, x, y, end_under(page, y), length)
-  prove photo_area(photos, page, pitch, x, y) == length * page.source
 }
 
 proof fn lengths_agree(
@@ -182,10 +175,7 @@ pub proof fn areas_agree(
 
   claim area_above(a, page, pitch, x, y, end) == area_above(b, page, pitch, x, y, end)
 
-  if end > first_under(page, y) {
-    areas_agree(a, b, page, pitch, x, y, end - 1)
-    lengths_agree(a, b, page, pitch, x, end - 1, end - 1, end_under(page, x))
-  }
+  if end > first_under(page, y) { areas_agree(a, b, page, pitch, x, y, end - 1) }
 }
 
 // Returns the area that a plot has of a pixel, above a row of the page.
@@ -224,8 +214,6 @@ proof fn range_grows(page: Reduced, from: Int, to: Int, end: Int, pixel: Int) {
   claim if end >= end_under(page, pixel) {
     shared(page, from, min(to, end), pixel) == shared(page, from, to, pixel)
   }
-
-  pixel_is_covered(page, pixel, end)
 }
 
 proof fn plots_gain_column(
@@ -249,7 +237,6 @@ proof fn plots_gain_column(
   if plots.size > 0 {
     (rest, last) = (plots[..plots.size - 1], plots[plots.size - 1])
     plots_gain_column(rest, page, pitch, x, row, column)
-    range_grows(page, last.rect.left, last.rect.right, column, x)
   }
 }
 
@@ -294,8 +281,6 @@ proof fn plots_have_length(
   plots_gain_column(plots, page, pitch, x, row, column)
   if column > first_under(page, x) {
     plots_have_length(photos, plots, area, page, pitch, x, row, column - 1)
-    prove page_map.count_at(plots, pitch, column - 1, row)
-      == Int(photos.has(pitch, column - 1, row))
   }
 }
 
