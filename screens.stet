@@ -98,6 +98,35 @@ pub simd fn find_pitch(patch: Patch) -> Pitch? {
   Pitch.of(u8(shortest))
 }
 
+// Returns the pitch of the square in the middle of a patch, if it's within a limit. A patch that's
+// across two screens may only repeat at a longer shift, which suits them both.
+pub simd fn find_middle_pitch(patch: Patch, limit: Int) -> Pitch? {
+  by_chance = chance(count_middle(patch.square()), patch_side / 2)
+  transitions =
+    middle_changes(patch, Shift { x: 1, y: 0 }) + middle_changes(patch, Shift { x: 0, y: 1 })
+  for (shift, distance) in shortest_first {
+    if distance > limit { break }
+    if is_dense(transitions, distance, by_chance)
+        and middle_changes(patch, shift) < by_chance
+        and middle_changes(patch, turned(shift)) < by_chance {
+      return u8(distance)
+    }
+  }
+
+  none
+}
+
+inline fn count_middle(square: Square) -> Int {
+  var count = 0
+  for y in patch_side / 4..3 * patch_side / 4 {
+    count += u32.wrap(square[y] >> (patch_side / 4)).count_ones()
+  }
+
+  count
+}
+
+inline fn middle_changes(patch: Patch, shift: Shift) -> Int { count_middle(changes(patch, shift)) }
+
 fn mismatch(patch: Patch, shift: Shift) -> Int {
   patch.differences(shift) + patch.differences(turned(shift))
 }

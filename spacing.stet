@@ -26,15 +26,27 @@ pub fn measure(runs: Runs, found: PhotoMap, rect: Rect) -> Pitch? {
   for i in 0..min(tiles, most_patches) {
     if i >= patches_if_sparse and 0 < 2 * votes.counts.sum() < i { break }
 
-    // Steps of these shares of each side fill a rectangle evenly, wherever they stop.
-    left = patch_start(rect.left, rect.right, (32_768 + 49_472 * i) % 65_536)
-    top = patch_start(rect.top, rect.bottom, (32_768 + 37_345 * i) % 65_536)
+    left = patch_start(rect.left, rect.right, halton(i + 1, 2))
+    top = patch_start(rect.top, rect.bottom, halton(i + 1, 3))
     pitch = vote(runs, found, rect, left, top) else continue
     votes.counts[pitch] += 1
     if votes.is_settled_for(pitch) { break }
   }
 
   votes.winner() else found_pitch(found, rect)
+}
+
+// Returns the ith number of Halton's sequence, in 65,536ths. Two of them fill a rectangle evenly,
+// wherever they stop.
+fn halton(i: Size, base: Int) -> Int {
+  var rest = i, step = 65_536, total = 0
+  for _ in 0..i.bit_width() {
+    step /= base
+    total += rest % base * step
+    rest /= base
+  }
+
+  total
 }
 
 // Returns where a patch starts, if it's around a point that's some 65,536ths of the way along a
@@ -56,7 +68,10 @@ fn vote(runs: Runs, found: PhotoMap, rect: Rect, left: Int, top: Int) -> Pitch? 
 
   // A patch that sticks out of the rectangle may owe its screen to what's outside.
   sticks_out = min(rect.width(), rect.height()) < patch_side
-  if sticks_out and not Screen.of(patch, pitch).fills(patch) { known } else { pitch }
+  if sticks_out and not Screen.of(patch, pitch).fills(patch) { return known }
+
+  // The middle of the patch may have a clearly finer screen than the whole of it does.
+  screens.find_middle_pitch(patch, min(4 * Int(pitch) / 5, Int(pitch) - 2)) else pitch
 }
 
 // A photograph's last tiles overhang its dots, so a sliver of them may be all that's at the edge of
@@ -89,12 +104,14 @@ type Tally { counts: [Int; max_shift + 1] = [0; max_shift + 1] }
 // Says whether two pitches may be one screen's, since its pitch varies a little with its tone.
 fn are_alike(a: Int, b: Int) -> Bool { (a - b).abs() <= 1 or 4 * max(a, b) < 5 * min(a, b) }
 
-// Returns the count for a pitch and those like it, or 0 if that pitch wasn't seen.
+// Returns the count for a pitch and those like it, or 0 if one of those is commoner. So a stray
+// pitch that's between two screens' can't join them up.
 fn Tally.support(self, pitch: Int) -> Int {
-  if @counts[pitch] == 0 { return 0 }
   var total = 0
   for other, count in @counts {
-    if are_alike(pitch, other) { total += count }
+    if not are_alike(pitch, other) { continue }
+    if count > @counts[pitch] { return 0 }
+    total += count
   }
 
   total
@@ -106,18 +123,12 @@ fn Tally.is_settled_for(self, pitch: Pitch) -> Bool {
     and every other in 1..=max_shift { are_alike(pitch, other) or @support(other) <= spare }
 }
 
-// Returns the middle pitch of the screen that has the most support.
+// Returns the commonest pitch of the screen that has the most support.
 fn Tally.winner(self) -> Pitch? {
   var best = 1
   for pitch in 1..=max_shift {
     if @support(pitch) > @support(best) { best = pitch }
   }
 
-  var total = 0
-  for pitch in 1..=max_shift {
-    if are_alike(best, pitch) { total += @counts[pitch] }
-    if 2 * total > @support(best) > 0 { return u8(pitch) }
-  }
-
-  none
+  if @support(best) > 0 { u8(best) } else { none }
 }

@@ -144,3 +144,23 @@ test "bare paper has no screen, however near it is to a photograph" {
   expect sheet.pitch_in(300, 0, each(10, 40, 64, 100), 300) is none
   expect sheet.pitch_in(304, 100, 1, 1) is none
 }
+
+test "the larger of two portraits that touch gives the spacing" (seed: u32) {
+  var rng = random.new(seed)
+  fine = 5.0 + 2.0 * rng.float()
+  spacings = [fine, fine * 1.7]
+  (first, angles) = (rng.below(2), [random_angle(edit rng), random_angle(edit rng)])
+  border = [96, 144][rng.below(2)]
+  sheet = Sheet.of(240, 96, (x, y) => {
+    which = (first + Int(x >= border)) % 2
+    is_in_dot(x, y, 0.45, spacings[which], angles[which])
+  })
+
+  expect suits(sheet.pitch_in(0, 0, 240, 96), spacings[(first + Int(border < 120)) % 2])
+}
+
+test "a stray pitch between two screens doesn't hand one's votes to the other" {
+  var votes = Tally {}
+  for (pitch, count) in [(5, 39), (6, 9), (7, 1), (8, 41)] { votes.counts[pitch] = count }
+  expect votes.winner() == 5
+}

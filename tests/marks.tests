@@ -72,6 +72,23 @@ test "a small portrait can be marked, with or without its spacing" {
   for i, gray in grays_in(page, 0, 0, 400, 400) { expect portrait.ink[i] or gray == 255 }
 }
 
+test "a portrait loses its dots and keeps its gray, whatever its spacing" (seed: u32) {
+  var rng = random.new(seed)
+  (spacing, degrees) = (rng.between(4, 24), [0.0, 45.0, 90.0 * rng.float()][rng.below(3)])
+  side = max(96, 8 * spacing)
+  bitmap = Bitmap.of(side, side, (x, y) => is_in_dot(x, y, 0.45, F64(spacing), degrees))
+  paper = 255 * bitmap.ink.count(is_ink => not is_ink) / bitmap.ink.size
+
+  // Dots beat against the scan's pixels, so some have a couple more than others, in broad bands.
+  most = 20 + 2 * 255 / (spacing * spacing)
+  var page = bitmap.page()
+  for given in [some(spacing), none] {
+    page.set_marks([photo(0, 0, side, side, given)])
+    expect grays_in(page, 32, 32, side - 64, side - 64)
+      .all(gray => (Int(gray) - paper).abs() <= most)
+  }
+}
+
 test "a highlight is smoothed with the rest of its photograph" {
   var page = page_of(600, 400, (x, y) => is_in_screen(x, y, if x < 300 { 0.4 } else { 0.01 }))
   expect photo_count(page) == 121_600
