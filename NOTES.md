@@ -20,8 +20,8 @@ There are none.
 
 ## Marks
 - A spacing that's out of range is refused even if its mark covers none of the page. A photograph's mark with no spacing needs a screen even if later marks hide all of it.
-- A spacing is measured on the part of the mark that's on the page. If no screen covers half of that, the one that covers the most is used.
-- Screens whose spacings are within about a quarter of each other count as one when they're measured.
+- A spacing is measured on the part of the mark that's on the page. If no screen covers half of that, the one that's seen most is used. Print, leaders and shading with lines only count as a screen where they were found as a photograph.
+- Screens whose spacings are within a pixel or about a quarter of each other count as one when they're measured.
 - The paper beyond a marked edge of the page counts as text, in a view's last pixel that's only partly on the page.
 
 ## Views

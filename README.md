@@ -32,12 +32,38 @@ fn main() {
 | `page.bounds(scale)` | Returns the viewport of the whole page. |
 | `page.draw(scale, viewport)` | Returns a byte for each pixel, row by row. 255 is paper and 0 is ink. |
 | `page.ink_areas(scale, viewport)` | Returns the exact ink area under each pixel, before any smoothing or lift. |
+| `page.set_marks(marks)` | Says what's text and what's a photograph, or fails with a `MarkError`. |
 | `page.is_photo(x, y)` | Says whether a pixel of the scan counts as part of a photograph. |
 | `page.width()`, `height()`, `stored_bytes()` | Return its size, in pixels and in memory. |
 
 A page's sides and a ratio's terms can be up to 2^24, so that exact areas fit in an Int. A side or a coordinate that's out of range panics, so check one from outside with `Side.of(n)` or `Coordinate.of(n)`.
 
 Those limits are far beyond any machine's memory, so set your own on sizes from outside. A view takes a byte for each pixel, and `ink_areas` takes eight. Solid ink takes a byte for each 41 pixels, however few runs it was given as. Loading also spends a little time and memory on the paper to the left of any ink.
+
+## Marks
+When the package guesses wrong, give the page a list of marks. Each is a rectangle of the scan's pixels, with the same limits as a viewport.
+
+```stet
+import local/grayview { Mark, Page }
+
+fn mark_up(edit page: Page) {
+  page.set_marks([
+    Mark { left: 0, top: 0, width: 800, height: 480, kind: :text },
+    Mark { left: 101, top: 107, width: 96, height: 96, kind: :photo(none) },  // It's measured.
+    Mark { left: 400, top: 40, width: 300, height: 200, kind: :photo(7) },  // Its dots are 7 apart.
+  ]) catch e {
+    Log.line("{e}")  // the mark at index 1 has no spacing, and no screen can be seen there
+  }
+}
+```
+
+- Each list replaces the one before, so an empty list gives the page as it was found.
+- Marks are exact to the pixel, and the last one over a pixel wins. Only what's on the page counts.
+- Inside its rectangle, a mark outranks all that was found, and the rules on gaps and leaders below. Outside it, nothing is reconsidered.
+- A spacing is a whole number of pixels from 2 to 24. A mark that has one is smoothed to suit it, whatever ink is there.
+- A list is refused if a spacing is out of range, or if it's left out and no screen can be seen. Nothing changes then. The `MarkError` has the first bad mark's `index`, from 0, and its `problem`, which is `:spacing_out_of_range` or `:no_screen`.
+
+A spacing that's left out is measured from the screen that covers most of the mark. That works **where the rectangle is mostly a photograph that was found, and on a plain screen of middle gray that's at least 96 pixels and eight spacings on a side**. Give the spacing for anything smaller, paler or darker, or that's a small part of its rectangle, since it may be missed. At most 256 places are looked at, so either of two screens may win if their shares are within about a tenth of the rectangle, or their border is within about 24 pixels of its middle.
 
 ## Print near a photograph
 Bare paper ends a photograph when it's **at least 16 pixels wide, and at least twice the spacing of the photograph's dots**. Print beyond such a gap, on any side, counts as text if it would on a page of its own. Print that's nearer than that, or on top of the dots, may be smoothed with the photograph. NOTES.md says what counts as a photograph, and has the exceptions.
@@ -53,15 +79,19 @@ It draws a made-up newspaper, or a binary PBM scan of your own, as a PGM picture
     stet build demo/main.stet -o tmp/demo
     tmp/demo tmp/page.pgm --ratio 2.5
     tmp/demo tmp/part.pgm --scan demo/column.pbm --ratio 1.5 --x 100 --y 40 --width 300 --height 200
+    tmp/demo tmp/marked.pgm --marks demo/layout.txt
+
+A file of marks has one on each line: `text` or `photo`, and then its left, top, width and height. A photograph's spacing may follow, as in `photo 816 490 1568 930 6`.
 
 ## How it works
 - **Runs** of ink take two bytes each, and are kept in blocks of 128 by 128 pixels. An index of about a byte for each row of a block finds them, and blank blocks take no room (runs.stet, loading.stet).
 - **Areas** are whole numbers. Each run adds its overlap to a row of accumulators, with vector instructions that take several runs and pixels at once (coverage.stet, slabs.stet, sweeps.stet).
 - **Photographs** are found once for each page, by looking at small patches for dense transitions that repeat in two directions (screens.stet, photos.stet). Then only the ink that hangs together with a photograph's dots is kept in it (gaps.stet, pieces.stet, survey.stet). Ink is left as text if there are leaders in its lines, unless its own dots are as far apart one way as the other (leaders.stet, tables.stet).
+- **Marks** are kept whole, in an index of rectangles, and are laid over what was found for each row of a view (marks.stet, rect_index.stet, page_map.stet). A spacing is measured by a vote of patches (spacing.stet).
 - **Drawing** mixes lifted text with photographs that are smoothed to suit their dots, in bands on all cores (drawing.stet, shares.stet, smoothing.stet).
 
 ## Speed
-These times are from an AMD EPYC with AVX-512. Both benchmarks use pages of 14,400 by 21,600 pixels.
+These times are from an AMD EPYC with AVX-512. The benchmarks use pages of 14,400 by 21,600 pixels.
 
 bench/reader.stet is a reader's way through an issue of 12 pages, which take 21 MB each on average. Each is loaded, fitted to a 1920 by 1080 window, and drawn 200 more times at ratios from 1 to 20. It peaks at 58 MB.
 
@@ -80,6 +110,19 @@ bench/main.stet makes one page that's crammed with fine print and photographs, a
 | The same, at 7.3 to 1 | 1.6 ms | 6 ms |
 | The whole page, at 20 to 1 | 1.2 ms | 4.4 ms |
 
+bench/marks.stet gives a page 4,000 marks. A view slows down with the edges that it can see, so thousands of marks that cross or nest are slow to draw. That nest takes about 6 seconds if the whole page is one pixel.
+
+| On 4 cores | Marking | A window at 2.5 to 1 | The whole page at 20 to 1 |
+|-|-:|-:|-:|
+| No marks | | 0.6 ms | 1 ms |
+| A grid, with spacings up to 24 | 1.3 ms | 2 ms | 6 ms |
+| Marks of up to 600 pixels a side, all measured | 60 ms | 0.6 ms | 3.4 ms |
+| Marks of up to 14,000 a side, all measured | 170 ms | 2 ms | 2.6 ms |
+| Each inside the one before | 1 ms | 28 ms | 180 ms |
+| Thin strips that all cross | 1 ms | 64 ms | 450 ms |
+
+Measuring takes about four times as long on one core, or with only AVX2.
+
 ## What's proved
 These hold for every page, ratio and viewport, on every call that returns. The claims are on the calls in grayview.stet, and rules.stet has what follows from them. ink.stet says what they mean by ink and area, and proofs/ has the lemmas.
 
@@ -95,6 +138,13 @@ These hold for every page, ratio and viewport, on every call that returns. The c
 - That curve makes faint ink at least half as dark again, and more ink never gets a lighter gray.
 - A photograph's pixel is a weighted mean of the ink around it, to within two parts in 4,096 before it's rounded to a gray. One that's partly over a photograph mixes the two treatments by area. So the sums in slabs.stet, smoothing.stet and tone.stet that have no guards are exact too.
 
+**Marks**
+- `is_photo` is true of a pixel of the page exactly when the last mark over it says photograph, or it has no mark and was found to be one.
+- A list that's accepted replaces the one before, and changes neither the rows nor what was found. So it changes no ink area.
+- A view's pixel with nothing marked beneath it has the gray that it has with no marks at all.
+- One that's all on the page, and all over marks with one given spacing, is smoothed with that spacing's width.
+- A list with a spacing that's out of range is refused, and a refused list changes nothing. The mark that's blamed either has such a spacing, or is a photograph with none that covers some of the page. No mark before it has a spacing out of range.
+
 **Gaps,** in part
 - A photograph's ink is joined up a tile at a time, and that never crosses a gap of the width that it's given. Distances are between four pixels of each tile, which really are ink in the patch that they were taken from.
 - All the ink that's been looked at starts out parted, and a tile that's still parted at the end is never in a photograph, whatever is around it.
@@ -108,6 +158,8 @@ These hold for every page, ratio and viewport, on every call that returns. The c
 ## What's only tested
 - That no call panics. The indexes and sums that aren't proved are checked as the program runs, and the tests try the limits of sizes, ratios and coordinates.
 - Which areas are photographs. They're compared with a plain version in tests/, and are found at many angles and spacings. Sample print isn't taken for them, though NOTES.md lists the cases that can go wrong. The test pages are all synthetic: no real scan has been tried.
+- Measuring a mark's spacing: that it suits the dots, when no screen can be seen, and that the first mark with none is the one that's blamed.
+- What marks cost. test/marking.sh counts a view's work among 20,000 marks that it can't see, and the work of a large mark and a small one.
 - The rule on leaders. Tables are drawn at random, with any spacing that it covers, alone and beyond a gap from any screen.
 - That the smoothing is wide enough to calm the dots and keep their grays, and that the curve for text is just the one in NOTES.md.
 - The rest of the rule on gaps: that patches are unpacked from the right pixels, how wide a photograph's gap is, a gap that crosses a single tile, which ink counts as a photograph in its own right, and that a neighbor's wider gap isn't used. Print beyond a gap is tried around photographs that are upright, slanted or round, between two of them, and below two that nearly touch.
