@@ -1,7 +1,7 @@
 # Notes
 
 ## Open questions about the spec
-There are none.
+- **Should very faint print vanish in 4 or 16 grays?** The ticket has print keep as close to its full gray as it can. For full grays of 213 to 254 with 4 grays, or 247 to 254 with 16, the closest is white, which is fainter than the ink and breaks rule 4. Rule 4 is kept, so those pixels are 170 or 238. Hairlines survive, but so do specks of dirt, and small print looks bolder in 4 grays.
 
 ## Rules that must always hold
 1. Before tone adjustment, each pixel holds exactly the ink area beneath it, at any ratio.
@@ -17,6 +17,8 @@ There are none.
 11. Marks never change an ink area, or the gray of a view's pixel that has nothing marked beneath it.
 12. A list of marks that's refused changes nothing.
 13. Marking doesn't take the rows again or search the whole page again, and a view doesn't pay for marks that it can't see.
+14. In a view of 4 or 16 grays, each pixel has an allowed gray that's less than one step from its full gray. The rules above hold for such a view too.
+15. A view that doesn't ask for fewer grays has its full grays, and doesn't pay for the choice.
 
 ## Marks
 - A spacing that's out of range is refused even if its mark covers none of the page. A photograph's mark with no spacing needs a screen even if later marks hide all of it.
@@ -31,6 +33,11 @@ There are none.
 - Text with a share c of ink is drawn with darkness 1 - (1 - c)², so a page without photographs is unchanged at 1 to 1.
 - Photographs get no lift, and are smoothed at every ratio, including 1 to 1. Coarser dots are smoothed more widely.
 - A pixel that's partly over a photograph mixes the two treatments by area.
+
+## Fewer grays
+- Print gets the nearest allowed gray, but is only white where its full gray is.
+- Photographs are dithered, so that any 16 by 16 pixels of an even full gray average within 2 of it. The pattern is fixed to the reduced page, and not to the viewport.
+- A pixel that's partly over a photograph is dithered, unless that part is under about a 4,096th of it.
 
 ## Photographs
 - An area is a photograph if its transitions are dense, and it repeats in two directions at a right angle, at most 24 pixels apart. That takes in screens of 50 lines an inch or finer at 1,200 dots an inch, at any angle. Shading with lines is only just dense enough, so some of it is missed, in whole or in part. Random grain isn't regular, so it's treated as text.
