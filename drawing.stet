@@ -7,6 +7,7 @@ part proofs/mixing
 
 import ./coverage { Grid, Meter }
 import ./geometry { Scale, Side, Viewport }
+import ./grays { Grays }
 import ./ink { Reduced }
 import ./page_map { PageMap }
 import ./patch { max_shift }
@@ -52,6 +53,7 @@ pub spec fn effect_at(page: Reduced, x: Int, y: Int, pitch: Int) -> Int {
 type View {
   photos: read PageMap,
   scale: Scale,
+  grays: Grays?,
   left: Int,
   width: Side,
   margin: Size,  // `grid` has this many more pixels than the view on each side.
@@ -63,7 +65,13 @@ type View {
   claim @margin == radius_at(@largest, @scale.source, @scale.output)
 
 // Returns a view's grays, row by row.
-pub fn draw(runs: Runs, photos: PageMap, scale: Scale, viewport: Viewport) -> List<u8> {
+pub fn draw(
+  runs: Runs,
+  photos: PageMap,
+  scale: Scale,
+  viewport: Viewport,
+  grays: Grays? = none,
+) -> List<u8> {
   claim result.size == viewport.width * viewport.height
   claim every i, gray in result {
     gray == gray_at(runs, photos, scale, viewport.column_of(i), viewport.row_of(i))
@@ -82,6 +90,7 @@ pub fn draw(runs: Runs, photos: PageMap, scale: Scale, viewport: Viewport) -> Li
     view = View {
       photos,
       scale,
+      grays,
       left,
       width: right - left,
       margin,
@@ -167,18 +176,23 @@ fn View.draw_band(self, top: Int, out_stride: Side, indent: Size, edit out: [u8]
     if reach > 0 and (y == top or not shares.repeats_row_above(y)) { shares.measure(y) }
     proof portions_are_in_reach(self, shares.portions, y, largest else 0, reach)
     spec before = out
-    mixer.draw_row(
-      window,
-      y,
-      @scale,
-      shares.portions,
-      edit out[(y - top) * out_stride + indent..][..@width],
-      proof_only(view),
-    )
+    edit row = out[(y - top) * out_stride + indent..][..@width]
+    mixer.draw_row(window, y, @scale, shares.portions, edit row, proof_only(view))
+    if @grays is some(grays) { limit_grays(grays, shares.portions, @left, y, edit row) }
     proof if is_paper {
       row_is_drawn(self, top, out_stride, indent, y - top, before, out)
     }
   }
+}
+
+// Dithers the photographs in a row that starts at (left, y), and rounds the rest. A gray that's
+// allowed is never changed, so a pixel that's been dithered can be gone over again.
+fn limit_grays(grays: Grays, portions: [Portion], left: Int, y: Int, edit row: [u8]) {
+  for portion in portions {
+    grays.dither_row(edit row[portion.from..portion.to], left + portion.from, y)
+  }
+
+  grays.round_row(edit row)
 }
 
 // The scratch space for putting the photographs in a row.

@@ -49,11 +49,31 @@ pub fn Grays.dithered(self, full: u8, x: Int, y: Int) -> u8 {
   @round_down(full, @offset(x, y))
 }
 
+// Rounds a row of print.
+internal simd fn Grays.round_row(self, edit row: [u8]) {
+  claim every i, gray in row { gray == @rounded(old row[i]) }
+
+  for edit gray in row { gray = @rounded(gray) }
+}
+
+// Dithers a row of a photograph, which starts at (x, y) of the reduced page.
+internal simd fn Grays.dither_row(self, edit row: [u8], x: Int, y: Int) {
+  claim every i, gray in row { gray == @dithered(old row[i], x + i, y) }
+
+  var offsets = [u8(0); 16]
+  for k in 0..16 { offsets[k] = @offset(x + k, y) }
+  for i in 0..row.size { row[i] = @round_down(row[i], offsets[i % 16]) }
+}
+
 // Returns the allowed gray that's at or below the sum of a full one and an offset.
 inline fn Grays.round_down(self, full: u8, offset: u8) -> u8 {
-  require offset < @step
+  sum = full.saturating_add(offset)
 
-  u8((u16(full) + offset) / @step * @step)
+  // Vectors divide by a constant several times as fast as by a variable.
+  match self {
+    :four => sum / Grays.four.step * Grays.four.step
+    :sixteen => sum / Grays.sixteen.step * Grays.sixteen.step
+  }
 }
 
 // Any 16 by 16 pixels have offsets that are spread evenly over a step.

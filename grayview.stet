@@ -9,6 +9,7 @@ must terminate
 import ./coverage { Grid, Meter }
 import ./drawing
 import ./geometry
+import ./grays
 import ./ink { Reduced, Rows }
 import ./marks { Marks }
 import ./page_map { PageMap }
@@ -28,6 +29,8 @@ pub type Coordinate = geometry.Coordinate
 pub type Scale = geometry.Scale
 pub type ScaleError = geometry.ScaleError
 pub type Viewport = geometry.Viewport
+pub type Grays = grays.Grays
+pub type GraysError = grays.GraysError
 pub type RowError = runs.RowError
 pub type Mark = marks.Mark
 pub type MarkKind = marks.MarkKind
@@ -186,14 +189,14 @@ pub data Picture { width: Side, height: Side, pixels: List<u8> }
 
 // Draws a view, with photographs smoothed and a contrast lift for everything else. A pixel's gray
 // depends only on the page, the scale and where it is on the reduced page.
-pub fn Page.draw(self, scale: Scale, viewport: Viewport) -> Picture {
+pub fn Page.draw(self, scale: Scale, viewport: Viewport, grays: Grays? = none) -> Picture {
   claim result.width == viewport.width, result.height == viewport.height
   claim result.pixels.size == viewport.width * viewport.height
   claim every i, gray in result.pixels {
     gray == @gray_at(scale, viewport.column_of(i), viewport.row_of(i))
   }
 
-  pixels = drawing.draw(@runs, @photos, scale, viewport)
+  pixels = drawing.draw(@runs, @photos, scale, viewport, grays)
   Picture { width: viewport.width, height: viewport.height, pixels }
 }
 
