@@ -36,3 +36,18 @@ echo "photo 0 0 700 400" >"$work/bad.txt"
 if "$work/demo" "$work/bad.pgm" --marks "$work/bad.txt" 2>"$work/error"; then exit 1; fi
 grep -q "the mark at index 0 has no spacing, and no screen" "$work/error"
 test ! -e "$work/bad.pgm"
+
+# Prints each gray that's in a view of the sample page.
+grays_with() {
+  "$work/demo" "$work/few.pgm" --grays "$1" >/dev/null
+  tail -c $((960 * 576)) "$work/few.pgm" | od -An -v -tu1 | tr -s ' ' '\n' | sed '/^$/d' | sort -nu
+}
+
+test "$(grays_with 4)" = "$(seq 0 85 255)"
+test "$(grays_with 16)" = "$(seq 0 17 255)"
+
+for count in -4 0 2 5 256; do
+  if "$work/demo" "$work/bad.pgm" --grays "$count" 2>"$work/error"; then exit 1; fi
+  grep -q "can be drawn in 4 or 16 grays, but not in $count" "$work/error"
+  test ! -e "$work/bad.pgm"
+done
