@@ -1,7 +1,9 @@
 // Makes up the pages of an issue: columns of fine print with ragged edges, headlines, rules, and
 // photographs on about a fifth of the area.
 
+import grayview { Page, PageBuilder }
 import math { tau }
+import parallel
 import random { Rng }
 import ../demo/netpbm
 import ../demo/sample
@@ -125,3 +127,11 @@ fn Halftone.print(self, y: Int, left: Int, right: Int, edit row: Row) {
 }
 
 fn wave_at(phase: Int) -> Int { wave[(phase >> 8) & 255] }
+
+// Returns the issue's first page.
+pub fn page() -> Page {
+  sheet = Broadsheet.new(0)
+  var builder = PageBuilder.new(width)
+  for lengths in parallel.filled_by(height, y => sheet.row(y)) { builder.add_row(lengths) }
+  builder.finish()
+}

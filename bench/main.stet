@@ -67,6 +67,8 @@ fn check_largest_page() {
   middle = max_side / 4 - 32
   spot = Viewport { x: middle, y: middle, width: 1, height: 1 }
   if not 120 < page.draw(scale, spot).pixels[0] < 136 { panic("the last photograph isn't gray") }
+  few = page.draw(scale, Viewport { x: middle - 8, y: middle - 8, width: 16, height: 16 }, :four)
+  if Set.of(few.pixels).keys().sorted() != [85, 170] { panic("the last photograph isn't mixed") }
 
   time_view("its corner", page, scale, Viewport {
     x: middle - 999,

@@ -1,18 +1,10 @@
 // Times 4,000 marks on a broadsheet, in a plain layout and in awkward ones, and the views of each.
 
-import grayview { Mark, MarkKind, Page, PageBuilder, Scale, Viewport }
-import parallel
+import grayview { Mark, MarkKind, Page, Scale, Viewport }
 import random { Rng }
-import ./broadsheet { Broadsheet, height, width }
+import ./broadsheet { height, width }
 
 const count = 4000
-
-fn load() -> Page {
-  sheet = Broadsheet.new(0)
-  var builder = PageBuilder.new(width)
-  for lengths in parallel.filled_by(height, y => sheet.row(y)) { builder.add_row(lengths) }
-  builder.finish()
-}
 
 // Returns the least time of a few tries.
 fn time(work: fn()) -> Duration {
@@ -66,7 +58,7 @@ fn measured_mark(page: Page, edit rng: Rng, longest: Int) -> Mark {
 }
 
 fn main() {
-  var page = load(), rng = random.new(1)
+  var page = broadsheet.page(), rng = random.new(1)
   measured = [60, 600, 14_000].map(longest => {
     (longest, List.filled_by(count, _ => measured_mark(page, edit rng, longest)))
   })

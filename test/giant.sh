@@ -10,6 +10,9 @@ stet build bench/main.stet -o "$work/bench"
 stet build bench/marks.stet -o "$work/marks"
 "$work/marks"
 
+stet build bench/grays.stet -o "$work/grays"
+"$work/grays"
+
 # This checksum of 603 views is from before the package was tuned.
 stet build bench/reader.stet -o "$work/reader"
 test "$("$work/reader" 3)" = "checksum d1214585e8747fbc"
