@@ -18,12 +18,33 @@ import ./smoothing { Smoother, Window, radius_at, smoothed_at }
 import ./tone { Level, Leveler, level_at, solid }
 
 // Returns the gray of pixel (x, y) of the reduced page. No viewport comes into it.
-pub spec fn gray_at(runs: Runs, photos: PageMap, scale: Scale, x: Int, y: Int) -> u8 {
+pub spec fn gray_at(
+  runs: Runs,
+  photos: PageMap,
+  scale: Scale,
+  grays: Grays?,
+  x: Int,
+  y: Int,
+) -> u8 {
   opaque
 
   is_on_page = 0 <= x * scale.source < runs.width * scale.output
     and 0 <= y * scale.source < runs.height * scale.output
-  if is_on_page { mixed_at(photos, Reduced.of(runs.rows, scale), x, y) } else { 255 }
+  if is_on_page { shown_at(photos, Reduced.of(runs.rows, scale), grays, x, y) } else { 255 }
+}
+
+// In a view with fewer grays, a pixel's full gray is dithered or rounded.
+pub spec fn shown_at(photos: PageMap, page: Reduced, grays: Grays?, x: Int, y: Int) -> u8 {
+  opaque
+
+  full = mixed_at(photos, page, x, y)
+  few = grays else return full
+  if has_photo(photos, page, x, y) { few.dithered(full, x, y) } else { few.rounded(full) }
+}
+
+// Says whether any share of a pixel is over a photograph.
+pub spec fn has_photo(photos: PageMap, page: Reduced, x: Int, y: Int) -> Bool {
+  any pitch in 1..max_shift + 1 { share_at(photos, page, pitch, x, y) > 0 }
 }
 
 // A pixel is lifted as text, and then each photograph's share of it is smoothed instead.
@@ -74,7 +95,7 @@ pub fn draw(
 ) -> List<u8> {
   claim result.size == viewport.width * viewport.height
   claim every i, gray in result {
-    gray == gray_at(runs, photos, scale, viewport.column_of(i), viewport.row_of(i))
+    gray == gray_at(runs, photos, scale, grays, viewport.column_of(i), viewport.row_of(i))
   }
 
   var pixels = List.filled(viewport.width * viewport.height, u8(255))
@@ -102,14 +123,14 @@ pub fn draw(
     (first, end) = ((top - viewport.y) * viewport.width, (bottom - viewport.y) * viewport.width)
     view.draw_rows(top, bottom - top, viewport.width, left - viewport.x, edit pixels[first..end])
     prove every i, gray in pixels {
-      gray == gray_at(runs, photos, scale, viewport.column_of(i), viewport.row_of(i))
+      gray == gray_at(runs, photos, scale, grays, viewport.column_of(i), viewport.row_of(i))
     } by {
-      pixel_is_placed(runs, photos, scale, viewport, page_width, page_height, i)
+      pixel_is_placed(runs, photos, scale, grays, viewport, page_width, page_height, i)
       pixel_is_in_rows(view, viewport, top, bottom, i)
     }
   } else {
     prove every i, gray in pixels {
-      gray == gray_at(runs, photos, scale, viewport.column_of(i), viewport.row_of(i))
+      gray == gray_at(runs, photos, scale, grays, viewport.column_of(i), viewport.row_of(i))
     }
   }
 
@@ -178,7 +199,9 @@ fn View.draw_band(self, top: Int, out_stride: Side, indent: Size, edit out: [u8]
     spec before = out
     edit row = out[(y - top) * out_stride + indent..][..@width]
     mixer.draw_row(window, y, @scale, shares.portions, edit row, proof_only(view))
+    spec full = row
     if @grays is some(grays) { limit_grays(grays, shares.portions, @left, y, edit row) }
+    proof row_is_limited(Row { view, y }, @grays, shares.portions, full, row)
     proof if is_paper {
       row_is_drawn(self, top, out_stride, indent, y - top, before, out)
     }
@@ -188,7 +211,18 @@ fn View.draw_band(self, top: Int, out_stride: Side, indent: Size, edit out: [u8]
 // Dithers the photographs in a row that starts at (left, y), and rounds the rest. A gray that's
 // allowed is never changed, so a pixel that's been dithered can be gone over again.
 fn limit_grays(grays: Grays, portions: [Portion], left: Int, y: Int, edit row: [u8]) {
-  for portion in portions {
+  claim are_limited(grays, portions, left, y, old row, row)
+
+  for i, portion in portions {
+    invariant every x, gray in row {
+      gray
+        == if is_covered(portions[..i], x) {
+          grays.dithered(old row[x], left + x, y)
+        } else {
+          old row[x]
+        }
+    }
+
     grays.dither_row(edit row[portion.from..portion.to], left + portion.from, y)
   }
 

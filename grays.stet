@@ -43,10 +43,10 @@ pub fn Grays.rounded(self, full: u8) -> u8 {
 
 // Returns the gray of a photograph's pixel at (x, y) of the reduced page. No error is passed on to
 // its neighbors, since it would then depend on where the viewport starts.
-pub fn Grays.dithered(self, full: u8, x: Int, y: Int) -> u8 {
+pub spec fn Grays.dithered(self, full: u8, x: Int, y: Int) -> u8 {
   claim @can_stand_for(result, full)
 
-  @round_down(full, @offset(x, y))
+  @round_down(full, @offset(x.floor_mod(16), y.floor_mod(16)))
 }
 
 // Rounds a row of print.
@@ -61,7 +61,7 @@ internal simd fn Grays.dither_row(self, edit row: [u8], x: Int, y: Int) {
   claim every i, gray in row { gray == @dithered(old row[i], x + i, y) }
 
   var offsets = [u8(0); 16]
-  for k in 0..16 { offsets[k] = @offset(x + k, y) }
+  for k in 0..16 { offsets[k] = @offset((x + k).floor_mod(16), y.floor_mod(16)) }
   for i in 0..row.size { row[i] = @round_down(row[i], offsets[i % 16]) }
 }
 
@@ -76,11 +76,14 @@ inline fn Grays.round_down(self, full: u8, offset: u8) -> u8 {
   }
 }
 
+// A column or a row of the pattern, which repeats across the reduced page.
+type Phase = Int where 0 <= it < 16
+
 // Any 16 by 16 pixels have offsets that are spread evenly over a step.
-fn Grays.offset(self, x: Int, y: Int) -> u8 {
+fn Grays.offset(self, column: Phase, row: Phase) -> u8 {
   claim result < @step
 
-  u8((u16(ranks[y.floor_mod(16)][x.floor_mod(16)]) * @step + @step / 2) / 256)
+  u8((u16(ranks[row][column]) * @step + @step / 2) / 256)
 }
 
 const ranks: [[u8; 16]; 16] = bayer_matrix()

@@ -19,7 +19,9 @@ test "print gets the nearest gray, but faint ink doesn't vanish" {
 fn dithered_mean(grays: Grays, full: u8, left: Int, top: Int, side: Int) -> F64 {
   var total = 0
   for y in top..top + side {
-    for x in left..left + side { total += grays.dithered(full, x, y) }
+    var row = List.filled(side, full)
+    grays.dither_row(edit row, left, y)
+    total += row.sum(gray => Int(gray))
   }
 
   F64(total) / F64(side * side)

@@ -187,20 +187,24 @@ fn measure_band(grid: Grid, viewport: Viewport, start: Int, edit band: [Int]) {
 // A view's pixels, row by row, where 255 is paper and 0 is solid ink.
 pub data Picture { width: Side, height: Side, pixels: List<u8> }
 
-// Draws a view, with photographs smoothed and a contrast lift for everything else. A pixel's gray
-// depends only on the page, the scale and where it is on the reduced page.
+// Draws a view, with photographs smoothed and a contrast lift for everything else. If it's given
+// `grays`, it has only those, and photographs are dithered. A pixel's gray depends only on the
+// page, the scale, the grays and where it is on the reduced page.
 pub fn Page.draw(self, scale: Scale, viewport: Viewport, grays: Grays? = none) -> Picture {
   claim result.width == viewport.width, result.height == viewport.height
   claim result.pixels.size == viewport.width * viewport.height
   claim every i, gray in result.pixels {
-    gray == @gray_at(scale, viewport.column_of(i), viewport.row_of(i))
+    gray == @shown_at(scale, grays, viewport.column_of(i), viewport.row_of(i))
   }
 
   pixels = drawing.draw(@runs, @photos, scale, viewport, grays)
   Picture { width: viewport.width, height: viewport.height, pixels }
 }
 
-// Returns the gray of pixel (x, y) of the reduced page.
-pub spec fn Page.gray_at(self, scale: Scale, x: Int, y: Int) -> u8 {
-  drawing.gray_at(@runs, @photos, scale, x, y)
+// Returns the full gray of pixel (x, y) of the reduced page.
+pub spec fn Page.gray_at(self, scale: Scale, x: Int, y: Int) -> u8 { @shown_at(scale, none, x, y) }
+
+// Returns its gray in a view that may have fewer.
+pub spec fn Page.shown_at(self, scale: Scale, grays: Grays?, x: Int, y: Int) -> u8 {
+  drawing.gray_at(@runs, @photos, scale, grays, x, y)
 }

@@ -6,6 +6,7 @@ part of grayview
 pub proof fn panning_reveals_the_same_pixels(
   page: Page,
   scale: Scale,
+  grays: Grays?,
   a: Viewport,
   b: Viewport,
   x: Int,
@@ -19,7 +20,7 @@ pub proof fn panning_reveals_the_same_pixels(
     0 <= x - b.x < b.width,
     0 <= y - b.y < b.height
 
-  claim if page.draw(scale, a) returns first and page.draw(scale, b) returns second {
+  claim if page.draw(scale, a, grays) returns first and page.draw(scale, b, grays) returns second {
     first.pixels[in_a] == second.pixels[in_b]
   }
 }
@@ -30,10 +31,10 @@ pub spec fn Page.shows(self, scale: Scale, x: Int, y: Int) -> Bool {
     and 0 <= y * scale.source < @height() * scale.output
 }
 
-pub proof fn beyond_the_page_is_paper(page: Page, scale: Scale, x: Int, y: Int) {
+pub proof fn beyond_the_page_is_paper(page: Page, scale: Scale, grays: Grays?, x: Int, y: Int) {
   require not page.shows(scale, x, y)
 
-  claim page.gray_at(scale, x, y) == 255
+  claim page.shown_at(scale, grays, x, y) == 255
 }
 
 // Says whether `is_photo` is false of all the page's pixels that are under one of the view's.
@@ -86,10 +87,17 @@ pub spec fn Page.is_unmarked_under(self, scale: Scale, x: Int, y: Int) -> Bool {
 }
 
 // A pixel that has nothing marked beneath it is drawn as it would be with no marks at all.
-pub proof fn marks_leave_the_rest_alone(page: Page, found: Page, scale: Scale, x: Int, y: Int) {
+pub proof fn marks_leave_the_rest_alone(
+  page: Page,
+  found: Page,
+  scale: Scale,
+  grays: Grays?,
+  x: Int,
+  y: Int,
+) {
   require page.is_same_scan(found), found.marks().size == 0, page.is_unmarked_under(scale, x, y)
 
-  claim page.gray_at(scale, x, y) == found.gray_at(scale, x, y)
+  claim page.shown_at(scale, grays, x, y) == found.shown_at(scale, grays, x, y)
 
   if page.shows(scale, x, y) {
     reduced = Reduced.of(page.rows(), scale)

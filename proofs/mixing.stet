@@ -16,13 +16,14 @@ spec fn View.gray_in_rows(self, top: Int, stride: Int, indent: Int, i: Int) -> u
   opaque
 
   (x, y) = (i % max(stride, 1) - indent, top + i / max(stride, 1))
-  if 0 <= x < @width { mixed_at(@photos, @grid.page(), @left + x, y) } else { 255 }
+  if 0 <= x < @width { shown_at(@photos, @grid.page(), @grays, @left + x, y) } else { 255 }
 }
 
 proof fn pixel_is_placed(
   runs: Runs,
   photos: PageMap,
   scale: Scale,
+  grays: Grays?,
   viewport: Viewport,
   width: Int,
   height: Int,
@@ -35,9 +36,9 @@ proof fn pixel_is_placed(
   spec x = viewport.column_of(i)
   spec y = viewport.row_of(i)
   claim 0 <= x - viewport.x < viewport.width, 0 <= y - viewport.y < viewport.height
-  claim gray_at(runs, photos, scale, x, y)
+  claim gray_at(runs, photos, scale, grays, x, y)
     == if 0 <= x < width and 0 <= y < height {
-      mixed_at(photos, Reduced.of(runs.rows, scale), x, y)
+      shown_at(photos, Reduced.of(runs.rows, scale), grays, x, y)
     } else {
       255
     }
@@ -53,7 +54,7 @@ proof fn pixel_is_in_rows(view: View, viewport: Viewport, top: Int, bottom: Int,
   claim if top <= y {
     view.gray_in_rows(top, viewport.width, view.left - viewport.x, i - first)
       == if 0 <= x - view.left < view.width {
-        mixed_at(view.photos, view.grid.page(), x, y)
+        shown_at(view.photos, view.grid.page(), view.grays, x, y)
       } else {
         255
       }
@@ -99,7 +100,7 @@ proof fn row_is_drawn(
     indent + view.width <= stride
   require out.size == before.size
   require every i, gray in out {
-    gray == if 0 <= i - first < view.width { row.gray(i - first) } else { before[i] }
+    gray == if 0 <= i - first < view.width { row.shown(view.grays, i - first) } else { before[i] }
   }
 
   claim view.has_drawn(top, stride, indent, count + 1, out)
@@ -113,6 +114,10 @@ spec fn Mixer.is_ready(self, width: Int, margin: Int) -> Bool {
 spec data Row { view: Columns, y: Int }
 
 spec fn Row.gray(self, x: Int) -> u8 { mixed_at(@view.photos, @view.page, @view.x + x, @y) }
+
+spec fn Row.shown(self, grays: Grays?, x: Int) -> u8 {
+  shown_at(@view.photos, @view.page, grays, @view.x + x, @y)
+}
 
 spec fn Row.radius(self, pitch: Int) -> smoothing.Radius {
   radius_at(pitch, @view.page.source, @view.page.output)
@@ -421,4 +426,49 @@ proof fn part_is_mixed(row: Row, portions: [Portion], portion: Portion, x: Int) 
 
   change_goes_by_pitch(row, portions, x)
   change_is_by_shares(row, portions, x, max_shift)
+}
+
+spec fn is_covered(portions: [Portion], x: Int) -> Bool {
+  any portion in portions { portion.from <= x < portion.to }
+}
+
+// Says whether a row's full grays have been dithered under some portions, and rounded elsewhere.
+spec fn are_limited(
+  grays: Grays,
+  portions: [Portion],
+  left: Int,
+  y: Int,
+  full: [u8],
+  out: [u8],
+) -> Bool {
+  out.size == full.size and every x, gray in out {
+    gray
+      == if is_covered(portions, x) {
+        grays.dithered(full[x], left + x, y)
+      } else {
+        grays.rounded(full[x])
+      }
+  }
+}
+
+proof fn portions_cover_photos(row: Row, portions: [Portion], x: Int) {
+  require row.view.has_portions(portions, row.y), 0 <= x < row.view.width
+
+  claim is_covered(portions, x) == has_photo(row.view.photos, row.view.page, row.view.x + x, row.y)
+}
+
+proof fn row_is_limited(row: Row, grays: Grays?, portions: [Portion], full: [u8], out: [u8]) {
+  require row.view.has_portions(portions, row.y), full.size == row.view.width
+  require every x, gray in full { gray == row.gray(x) }
+  require if grays is some(few) {
+    are_limited(few, portions, row.view.x, row.y, full, out)
+  } else {
+    out == full
+  }
+
+  claim every x, gray in out { gray == row.shown(grays, x) }
+
+  prove every x, gray in out { gray == row.shown(grays, x) } by {
+    portions_cover_photos(row, portions, x)
+  }
 }

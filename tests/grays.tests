@@ -136,7 +136,14 @@ fn photo_share(page: Page, scale: Scale, x: Int, y: Int) -> F64 {
   F64(photo) / F64(all)
 }
 
-test "print is as near to its full gray as it can be without being fainter than its ink" (
+// Returns a pixel's number in a Bayer matrix, by the usual recursion.
+fn rank(x: Int, y: Int, side: Int) -> Int {
+  if side == 1 { return 0 }
+  half = side / 2
+  4 * rank(x, y, half) + [[0, 2], [3, 1]][y / half % 2][x / half % 2]
+}
+
+test "photographs are dithered, and print gets the nearest gray that isn't fainter than its ink" (
   seed: u32,
   extra: u8,
 ) {
@@ -152,10 +159,12 @@ test "print is as near to its full gray as it can be without being fainter than 
       (x, y) = (i % viewport.width, i / viewport.width)
       expect gray % step == 0 and (Int(gray) - full[i]).abs() < step
 
+      (below, above) = (Int(full[i]) / step * step, Int(full[i]).round_up(step))
       share = photo_share(page, scale, x, y)
-      if share == 1.0 { expect gray == grays.dithered(full[i], x, y) }
-      if share == 0.0 {
-        (below, above) = (Int(full[i]) / step * step, Int(full[i]).round_up(step))
+      if share == 1.0 {
+        is_raised = F64(above - full[i]) / F64(step) < (F64(rank(x, y, 16)) + 0.5) / 256.0
+        expect gray == if is_raised { above } else { below }
+      } else if share == 0.0 {
         is_too_faint = (255 - above) * ink.full_area < 255 * ink.areas[i]
         expect gray == if full[i] - below < above - full[i] or is_too_faint { below } else { above }
       }
