@@ -150,3 +150,76 @@ pub proof fn marked_photo_is_smoothed(page: Page, scale: Scale, x: Int, y: Int, 
   shares.share_is_even(page.photos, reduced, spacing, x, y, true)
   drawing.photo_is_smoothed(page.photos, reduced, x, y, spacing)
 }
+
+// In fewer grays, each pixel has an allowed one that's less than a step from its full gray.
+pub proof fn fewer_grays_stay_near(page: Page, scale: Scale, grays: Grays, x: Int, y: Int) {
+  spec full = page.gray_at(scale, x, y)
+  spec gray = page.shown_at(scale, grays, x, y)
+
+  claim gray % grays.step == 0, (Int(gray) - full).abs() < grays.step
+  claim if full % grays.step == 0 { gray == full }
+}
+
+// Print isn't mixed. It has the nearest allowed gray, unless that's white and it has some ink.
+pub proof fn print_stays_legible_in_fewer_grays(
+  page: Page,
+  scale: Scale,
+  grays: Grays,
+  x: Int,
+  y: Int,
+) {
+  spec area = Reduced.of(page.rows(), scale).area(x, y)
+  spec full_area = scale.source * scale.source
+  spec full = page.gray_at(scale, x, y)
+  spec gray = page.shown_at(scale, grays, x, y)
+
+  require page.shows(scale, x, y), page.is_text_under(scale, x, y)
+
+  claim gray == grays.rounded(full)
+  claim 2 * (Int(gray) - full).abs() < grays.step or (area > 0 and gray == 255 - grays.step < full)
+
+  // As in full grays, it's never a whole gray fainter than its ink.
+  claim (255 - Int(gray) + 1) * full_area > 255 * area
+
+  reduced = Reduced.of(page.rows(), scale)
+  prove every pitch in 1..patch.max_shift + 1 {
+    shares.share_at(page.photos, reduced, pitch, x, y) == 0
+  } by {
+    text_has_no_share(page, scale, pitch, x, y)
+  }
+
+  print_stays_legible(page, scale, x, y)
+  level = tone.level_of(area, full_area)
+  lift_outweighs_rounding(grays, level)
+  mul_monotonic(255 * (level + 1), (255 - Int(gray) + 1) * tone.solid, full_area)
+}
+
+// Says whether `is_photo` is true of all the pixels that are under one of the view's.
+pub spec fn Page.is_photo_under(self, scale: Scale, x: Int, y: Int) -> Bool {
+  reduced = Reduced.of(@rows(), scale)
+  @shows(scale, x, y)
+    and end_under(reduced, x) <= @width()
+    and end_under(reduced, y) <= @height()
+    and every row in first_under(reduced, y)..end_under(reduced, y) {
+      every column in first_under(reduced, x)..end_under(reduced, x) { @is_photo(column, row) }
+    }
+}
+
+// A pixel that's all over photographs is dithered, however many spacings share it.
+pub proof fn photographs_are_dithered(page: Page, scale: Scale, grays: Grays, x: Int, y: Int) {
+  require page.is_photo_under(scale, x, y)
+
+  claim page.shown_at(scale, grays, x, y) == grays.dithered(page.gray_at(scale, x, y), x, y)
+
+  reduced = Reduced.of(page.rows(), scale)
+  prove every row in first_under(reduced, y)..end_under(reduced, y) {
+    every column in first_under(reduced, x)..end_under(reduced, x) {
+      page.photos.pitch_of(column, row) is not none
+    }
+  } by {
+    prove page.is_photo(column, row)
+    marks.zones_follow_marks(page.photos.marks, column, row)
+  }
+
+  shares.photo_has_a_share(page.photos, reduced, x, y)
+}

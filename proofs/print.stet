@@ -80,3 +80,10 @@ proof fn unmarked_pixel_is_as_found(
     is none
   pixel_follows_nearest(page, column, row)
 }
+
+// Rounding lightens print by less than the lift darkened it.
+proof fn lift_outweighs_rounding(grays: Grays, level: tone.Level) {
+  spec darkness = 255 - Int(grays.rounded(tone.gray(tone.lift(level))))
+
+  claim (darkness + 1) * tone.solid >= 255 * (Int(level) + 1)
+}

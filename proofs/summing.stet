@@ -306,3 +306,129 @@ proof fn plots_have_area(
     plots_have_length(photos, plots, area, page, pitch, x, row - 1, end_under(page, x))
   }
 }
+
+// These add up a row's lengths, and a pixel's areas, for all the pitches up to one.
+spec fn total_length(
+  photos: PageMap,
+  page: Reduced,
+  pitch: Int,
+  x: Int,
+  row: Int,
+  end: Int,
+) -> Int {
+  if pitch <= 0 { return 0 }
+  total_length(photos, page, pitch - 1, x, row, end)
+    + length_left_of(photos, page, pitch, x, row, end)
+}
+
+spec fn total_area(photos: PageMap, page: Reduced, pitch: Int, x: Int, y: Int, end: Int) -> Int {
+  if pitch <= 0 { return 0 }
+  total_area(photos, page, pitch - 1, x, y, end) + area_above(photos, page, pitch, x, y, end)
+}
+
+proof fn total_length_grows(
+  photos: PageMap,
+  page: Reduced,
+  pitch: Int,
+  x: Int,
+  row: Int,
+  end: Int,
+) {
+  decreases max(pitch, 0)
+
+  claim total_length(photos, page, pitch, x, row, end)
+    == if end <= first_under(page, x) {
+      0
+    } else {
+      total_length(photos, page, pitch, x, row, end - 1)
+        + if photos.pitch_of(end - 1, row) is some(own) and own <= pitch {
+          page.shared(end - 1, x)
+        } else {
+          0
+        }
+    }
+
+  if pitch > 0 { total_length_grows(photos, page, pitch - 1, x, row, end) }
+}
+
+proof fn total_area_grows(photos: PageMap, page: Reduced, pitch: Int, x: Int, y: Int, end: Int) {
+  decreases max(pitch, 0)
+
+  claim total_area(photos, page, pitch, x, y, end)
+    == if end <= first_under(page, y) {
+      0
+    } else {
+      total_area(photos, page, pitch, x, y, end - 1)
+        + page.shared(end - 1, y) * total_length(
+          photos,
+          page,
+          pitch,
+          x,
+          end - 1,
+          end_under(page, x),
+        )
+    }
+
+  if pitch > 0 { total_area_grows(photos, page, pitch - 1, x, y, end) }
+}
+
+proof fn row_is_all_photo(photos: PageMap, page: Reduced, x: Int, row: Int, end: Int) {
+  require every column in first_under(page, x)..end { photos.pitch_of(column, row) is not none }
+  decreases max(end - first_under(page, x), 0)
+
+  claim total_length(photos, page, max_shift, x, row, end) == length_before(page, end, x)
+
+  pixel_is_covered(page, x, end)
+  total_length_grows(photos, page, max_shift, x, row, end)
+  if end > first_under(page, x) { row_is_all_photo(photos, page, x, row, end - 1) }
+}
+
+proof fn rows_are_all_photo(photos: PageMap, page: Reduced, x: Int, y: Int, end: Int) {
+  require every row in first_under(page, y)..end {
+    every column in first_under(page, x)..end_under(page, x) {
+      photos.pitch_of(column, row) is not none
+    }
+  }
+
+  decreases max(end - first_under(page, y), 0)
+
+  claim total_area(photos, page, max_shift, x, y, end) == page.source * length_before(page, end, y)
+
+  pixel_is_covered(page, y, end)
+  pixel_is_covered(page, x, end_under(page, x))
+  total_area_grows(photos, page, max_shift, x, y, end)
+  if end > first_under(page, y) {
+    rows_are_all_photo(photos, page, x, y, end - 1)
+    row_is_all_photo(photos, page, x, end - 1, end_under(page, x))
+  }
+}
+
+proof fn no_share_is_little_area(photos: PageMap, page: Reduced, pitch: Int, x: Int, y: Int) {
+  require pitch >= 0
+  decreases pitch
+
+  claim (any each in 1..pitch + 1 { share_at(photos, page, each, x, y) > 0 })
+    or total_area(photos, page, pitch, x, y, end_under(page, y)) * tone.solid
+      <= pitch * page.source * page.source
+
+  if pitch > 0 {
+    no_share_is_little_area(photos, page, pitch - 1, x, y)
+    prove share_at(photos, page, pitch, x, y) > 0
+      or photo_area(photos, page, pitch, x, y) * tone.solid <= page.source * page.source
+  }
+}
+
+// There are too few pitches for all the shares of a pixel that they cover to round to nothing.
+pub proof fn photo_has_a_share(photos: PageMap, page: Reduced, x: Int, y: Int) {
+  require every row in first_under(page, y)..end_under(page, y) {
+    every column in first_under(page, x)..end_under(page, x) {
+      photos.pitch_of(column, row) is not none
+    }
+  }
+
+  claim any pitch in 1..max_shift + 1 { share_at(photos, page, pitch, x, y) > 0 }
+
+  pixel_is_covered(page, y, end_under(page, y))
+  rows_are_all_photo(photos, page, x, y, end_under(page, y))
+  no_share_is_little_area(photos, page, max_shift, x, y)
+}
