@@ -1,5 +1,7 @@
 // Turns full grays into the few that an e-ink reader has.
 
+part proofs/averaging
+
 // A reader's grays are the multiples of a step, from 0 to 255.
 pub table Grays | step: u8 {
   four          | 85
