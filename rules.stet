@@ -211,6 +211,7 @@ pub proof fn photographs_are_dithered(page: Page, scale: Scale, grays: Grays, x:
 
   claim page.shown_at(scale, grays, x, y) == grays.dithered(page.gray_at(scale, x, y), x, y)
 
+  // Each pixel beneath it has a pitch, so some pitch has a share of it.
   reduced = Reduced.of(page.rows(), scale)
   prove every row in first_under(reduced, y)..end_under(reduced, y) {
     every column in first_under(reduced, x)..end_under(reduced, x) {

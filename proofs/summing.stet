@@ -378,7 +378,6 @@ proof fn row_is_all_photo(photos: PageMap, page: Reduced, x: Int, row: Int, end:
 
   claim total_length(photos, page, max_shift, x, row, end) == length_before(page, end, x)
 
-  pixel_is_covered(page, x, end)
   total_length_grows(photos, page, max_shift, x, row, end)
   if end > first_under(page, x) { row_is_all_photo(photos, page, x, row, end - 1) }
 }
@@ -395,7 +394,6 @@ proof fn rows_are_all_photo(photos: PageMap, page: Reduced, x: Int, y: Int, end:
   claim total_area(photos, page, max_shift, x, y, end) == page.source * length_before(page, end, y)
 
   pixel_is_covered(page, y, end)
-  pixel_is_covered(page, x, end_under(page, x))
   total_area_grows(photos, page, max_shift, x, y, end)
   if end > first_under(page, y) {
     rows_are_all_photo(photos, page, x, y, end - 1)
@@ -428,7 +426,6 @@ pub proof fn photo_has_a_share(photos: PageMap, page: Reduced, x: Int, y: Int) {
 
   claim any pitch in 1..max_shift + 1 { share_at(photos, page, pitch, x, y) > 0 }
 
-  pixel_is_covered(page, y, end_under(page, y))
   rows_are_all_photo(photos, page, x, y, end_under(page, y))
   no_share_is_little_area(photos, page, max_shift, x, y)
 }
