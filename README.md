@@ -31,6 +31,8 @@ fn main() {
 | `Scale.new(source, output)`, `Scale.near(2.5)` | Makes an exact ratio, or fails with a `ScaleError`. To fit a window, use `Scale.new(page.width(), window_width)`. |
 | `page.bounds(scale)` | Returns the viewport of the whole page. |
 | `page.draw(scale, viewport)` | Returns a byte for each pixel, row by row. 255 is paper and 0 is ink. |
+| `page.draw(scale, viewport, grays)` | Returns the same view in just 4 or 16 grays. |
+| `Grays.new(count)` | Chooses 4 or 16 grays, or fails with a `GraysError`. |
 | `page.ink_areas(scale, viewport)` | Returns the exact ink area under each pixel, before any smoothing or lift. |
 | `page.set_marks(marks)` | Says what's text and what's a photograph, or fails with a `MarkError`. |
 | `page.is_photo(x, y)` | Says whether a pixel of the scan counts as part of a photograph. |
@@ -39,6 +41,23 @@ fn main() {
 A page's sides and a ratio's terms can be up to 2^24, so that exact areas fit in an Int. A side or a coordinate that's out of range panics, so check one from outside with `Side.of(n)` or `Coordinate.of(n)`.
 
 Those limits are far beyond any machine's memory, so set your own on sizes from outside. A view takes a byte for each pixel, and `ink_areas` takes eight. Solid ink takes a byte for each 41 pixels, however few runs it was given as. Loading also spends a little time and memory on the paper to the left of any ink.
+
+## Fewer grays
+For an e-ink reader, ask for a view in just the grays that it has.
+
+```stet
+import local/grayview { Grays, Page, Picture, Scale }
+
+fn for_reader(page: Page, scale: Scale, count: Int) -> Picture {
+  grays = Grays.new(count)  // This fails unless it's 4 or 16.
+  page.draw(scale, page.bounds(scale), grays)
+}
+```
+
+If the number is fixed, pass `:four` or `:sixteen`. The 4 grays are 0, 85, 170 and 255, and the 16 are the multiples of 17. The picture still has a byte for each pixel. A pixel's *full gray* is the one that it has in an ordinary view. It keeps that if it's allowed, and otherwise gets the allowed gray just below or just above.
+
+- **Photographs** mix those two in a fine pattern, which stays put on the page as the view pans. So do pixels that are partly over one.
+- **Print** gets the nearer one, except that **faint ink isn't rounded to white**, where a hairline would vanish. It's 170 with 4 grays, and 238 with 16.
 
 ## Marks
 When the package guesses wrong, give the page a list of marks. Each is a rectangle of the scan's pixels, with the same limits as a viewport.
@@ -80,6 +99,7 @@ It draws a made-up newspaper, or a binary PBM scan of your own, as a PGM picture
     tmp/demo tmp/page.pgm --ratio 2.5
     tmp/demo tmp/part.pgm --scan demo/column.pbm --ratio 1.5 --x 100 --y 40 --width 300 --height 200
     tmp/demo tmp/marked.pgm --marks demo/layout.txt
+    tmp/demo tmp/e-ink.pgm --grays 4
 
 A file of marks has one on each line: `text` or `photo`, and then its left, top, width and height. A photograph's spacing may follow, as in `photo 816 490 1568 930 6`.
 
@@ -89,6 +109,7 @@ A file of marks has one on each line: `text` or `photo`, and then its left, top,
 - **Photographs** are found once for each page, by looking at small patches for dense transitions that repeat in two directions (screens.stet, photos.stet). Then only the ink that hangs together with a photograph's dots is kept in it (gaps.stet, pieces.stet, survey.stet). Ink is left as text if there are leaders in its lines, unless its own dots are as far apart one way as the other (leaders.stet, tables.stet).
 - **Marks** are kept whole, in an index of rectangles, and are laid over what was found for each row of a view (marks.stet, rect_index.stet, page_map.stet). A spacing is measured by a vote of patches (spacing.stet).
 - **Drawing** mixes lifted text with photographs that are smoothed to suit their dots, in bands on all cores (drawing.stet, shares.stet, smoothing.stet).
+- **Fewer grays** are made from each row as it's drawn. Photographs are dithered with a Bayer matrix of 16 by 16, and the rest is rounded (grays.stet).
 
 ## Speed
 These times are from an AMD EPYC with AVX-512. The benchmarks use pages of 14,400 by 21,600 pixels.
@@ -123,6 +144,8 @@ bench/marks.stet gives a page 4,000 marks. A view slows down with the edges that
 
 Measuring takes about four times as long on one core, or with only AVX2.
 
+bench/grays.stet draws 1920 by 1080 windows in 4 and 16 grays. On its broadsheet they take up to a quarter longer than in full grays. The worst case is a window that's all photograph at 1 to 1, which takes about 1.6 times as long.
+
 ## What's proved
 These hold for every page, ratio and viewport, on every call that returns. The claims are on the calls in grayview.stet, and rules.stet has what follows from them. ink.stet says what they mean by ink and area, and proofs/ has the lemmas.
 
@@ -132,16 +155,22 @@ These hold for every page, ratio and viewport, on every call that returns. The c
 - `ink_areas` gives each pixel exactly the area of those rows' ink that's beneath it. That takes in the byte accumulators in sweeps.stet, which are meant to wrap: there are never 256 pixels between two stops.
 
 **Drawing**
-- Each gray that `draw` returns depends only on the page, the ratio and the pixel's place on the reduced page. So any two viewports agree where they overlap, and panning reveals the same pixels as drawing the whole page. Pixels beyond the page are white.
+- Each gray that `draw` returns depends only on the page, the ratio, the number of grays and the pixel's place on the reduced page. So any two viewports agree where they overlap, and panning reveals the same pixels as drawing the whole page. Pixels beyond the page are white.
 - What counts as a photograph is one map for the whole page, which `is_photo` and every view go by.
-- If `is_photo` is false of everything beneath a pixel, its gray comes from its own ink alone, by the curve for text. It's never a whole gray fainter than its ink, bare paper is white and solid ink is black.
+- If `is_photo` is false of everything beneath a pixel, its full gray comes from its own ink alone, by the curve for text. It's never a whole gray fainter than its ink, bare paper is white and solid ink is black.
 - That curve makes faint ink at least half as dark again, and more ink never gets a lighter gray.
-- A photograph's pixel is a weighted mean of the ink around it, to within two parts in 4,096 before it's rounded to a gray. One that's partly over a photograph mixes the two treatments by area. So the sums in slabs.stet, smoothing.stet and tone.stet that have no guards are exact too.
+- In full grays, a photograph's pixel is a weighted mean of the ink around it, to within two parts in 4,096 before it's rounded to a gray. One that's partly over a photograph mixes the two treatments by area. So the sums in slabs.stet, smoothing.stet and tone.stet that have no guards are exact too.
+
+**Fewer grays**
+- `Grays.new` accepts exactly 4 and 16.
+- Each pixel has an allowed gray that's less than a step from its full gray. So a full gray that's allowed is kept.
+- If `is_photo` is false of everything beneath a pixel, it has the allowed gray that's nearest to its full gray. The one exception is a pixel with some ink whose full gray is between the two lightest, which has the darker. So print is still never a whole gray fainter than its ink.
+- A pixel that's all on the page, and all over photographs, is dithered. Any 16 by 16 pixels that are dithered from one full gray average within a fifth of a gray of it.
 
 **Marks**
 - `is_photo` is true of a pixel of the page exactly when the last mark over it says photograph, or it has no mark and was found to be one.
 - A list that's accepted replaces the one before, and changes neither the rows nor what was found. So it changes no ink area.
-- A view's pixel with nothing marked beneath it has the gray that it has with no marks at all.
+- A view's pixel with nothing marked beneath it has the gray that it has with no marks at all, in any number of grays.
 - One that's all on the page, and all over marks with one given spacing, is smoothed with that spacing's width.
 - A list with a spacing that's out of range is refused, and a refused list changes nothing. The mark that's blamed either has such a spacing, or is a photograph with none that covers some of the page. No mark before it has a spacing out of range.
 
@@ -162,6 +191,7 @@ These hold for every page, ratio and viewport, on every call that returns. The c
 - What marks cost. test/marking.sh counts a view's work among 20,000 marks that it can't see, and the work of a large mark and a small one.
 - The rule on leaders. Tables are drawn at random, with any spacing that it covers, alone and beyond a gap from any screen.
 - That the smoothing is wide enough to calm the dots and keep their grays, and that the curve for text is just the one in NOTES.md.
+- That dithering is fine: any 4 by 4 pixels of one full gray average within a sixteenth of a step of it. What fewer grays cost is only measured, and no test fails if they get slower.
 - The rest of the rule on gaps: that patches are unpacked from the right pixels, how wide a photograph's gap is, a gap that crosses a single tile, which ink counts as a photograph in its own right, and that a neighbor's wider gap isn't used. Print beyond a gap is tried around photographs that are upright, slanted or round, between two of them, and below two that nearly touch.
 - That a view doesn't pay for what it can't see. test/unseen.sh counts a view's work on pages 500 times as wide and as tall, and test/giant.sh draws the largest page, which couldn't be unpacked.
 - That finding photographs takes work in proportion to the page. test/finishing.sh counts it on pages of shading, and on long tables.
