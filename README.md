@@ -149,34 +149,38 @@ bench/grays.stet draws 1920 by 1080 windows in 4 and 16 grays. On its broadsheet
 ## What's proved
 These hold for every page, ratio and viewport, on every call that returns. The claims are on the calls in grayview.stet, and rules.stet has what follows from them. ink.stet says what they mean by ink and area, and proofs/ has the lemmas.
 
+Here a *photograph* is whatever `is_photo` says is one, and *print* is everything else. **Telling them apart correctly is only tested.** A part of a picture that's missed is drawn as print, and words that are taken for a picture are smoothed. A view's pixel is called print, or a photograph, when all that's beneath it is.
+
 **Pages and areas**
 - A row is refused exactly when its lengths don't add up to the width or the page is full, and then nothing changes.
-- A page has exactly the rows that were accepted. A block's runs lie inside it, don't overlap, and cover just the ink of those rows.
-- `ink_areas` gives each pixel exactly the area of those rows' ink that's beneath it. That takes in the byte accumulators in sweeps.stet, which are meant to wrap: there are never 256 pixels between two stops.
+- A page has exactly the rows that were accepted.
+- `ink_areas` gives each pixel exactly the area of those rows' ink that's beneath it.
 
 **Drawing**
-- Each gray that `draw` returns depends only on the page, the ratio, the number of grays and the pixel's place on the reduced page. So any two viewports agree where they overlap, and panning reveals the same pixels as drawing the whole page. Pixels beyond the page are white.
+- Any two viewports agree where they overlap, at the same ratio and number of grays. So panning reveals the same pixels as drawing the whole page. Pixels beyond the page are white.
 - What counts as a photograph is one map for the whole page, which `is_photo` and every view go by.
-- If `is_photo` is false of everything beneath a pixel, its full gray comes from its own ink alone, by the curve for text. It's never a whole gray fainter than its ink, bare paper is white and solid ink is black.
-- That curve makes faint ink at least half as dark again, and more ink never gets a lighter gray.
-- In full grays, a photograph's pixel is a weighted mean of the ink around it, to within two parts in 4,096 before it's rounded to a gray. One that's partly over a photograph mixes the two treatments by area. So the sums in slabs.stet, smoothing.stet and tone.stet that have no guards are exact too.
+- Print is never smoothed. A pixel's full gray comes from its own ink alone, bare paper is white and solid ink is black.
+- Print is never fainter than its share of ink by as much as 1 in 255, in any number of grays.
+- The contrast lift makes faint print at least half as dark again, before it's rounded to a gray. More ink never gets a lighter gray.
+- A photograph's full gray is a weighted mean of the ink around it, apart from rounding. That takes in any paper or print nearby, so its edges fade. A pixel that's partly over a photograph mixes the two treatments by area.
 
 **Fewer grays**
 - `Grays.new` accepts exactly 4 and 16.
 - Each pixel has an allowed gray that's less than a step from its full gray. So a full gray that's allowed is kept.
-- If `is_photo` is false of everything beneath a pixel, it has the allowed gray that's nearest to its full gray. The one exception is a pixel with some ink whose full gray is between the two lightest, which has the darker. So print is still never a whole gray fainter than its ink.
-- A pixel that's all on the page, and all over photographs, is dithered. Any 16 by 16 pixels that are dithered from one full gray average within a fifth of a gray of it.
+- Print has the allowed gray that's nearest to its full gray, except that it's only white if its full gray is. So with 4 grays, a full gray of 254 becomes 170.
+- Photographs are dithered. Any 16 by 16 of their pixels that have one full gray average within 0.2 of it.
 
 **Marks**
 - `is_photo` is true of a pixel of the page exactly when the last mark over it says photograph, or it has no mark and was found to be one.
 - A list that's accepted replaces the one before, and changes neither the rows nor what was found. So it changes no ink area.
 - A view's pixel with nothing marked beneath it has the gray that it has with no marks at all, in any number of grays.
-- One that's all on the page, and all over marks with one given spacing, is smoothed with that spacing's width.
-- A list with a spacing that's out of range is refused, and a refused list changes nothing. The mark that's blamed either has such a spacing, or is a photograph with none that covers some of the page. No mark before it has a spacing out of range.
+- A pixel that's all over marks with one given spacing is smoothed by the width for that spacing.
+- A list with a spacing that's out of range is refused. The only other list that can be refused has a photograph on the page with no spacing. The error names a mark of one of those kinds, and no earlier mark has a spacing out of range.
+- A list that's refused changes nothing.
 
-**Gaps,** in part
-- A photograph's ink is joined up a tile at a time, and that never crosses a gap of the width that it's given. Distances are between four pixels of each tile, which really are ink in the patch that they were taken from.
-- All the ink that's been looked at starts out parted, and a tile that's still parted at the end is never in a photograph, whatever is around it.
+**Gaps.** That print beyond a gap stays text is only tested. Two steps toward it are proved:
+- A photograph is grown from one tile of 16 by 16 pixels to the next, and never across bare paper as wide as the gap that was chosen for it.
+- Ink that's been looked at, and that no photograph grew to, is left as print.
 
 **Ratios and loops**
 - `Scale.new` keeps the exact ratio, accepts every reduction whose terms are within the limit, and refuses enlargements.
@@ -186,13 +190,13 @@ These hold for every page, ratio and viewport, on every call that returns. The c
 
 ## What's only tested
 - That no call panics. The indexes and sums that aren't proved are checked as the program runs, and the tests try the limits of sizes, ratios and coordinates.
-- Which areas are photographs. They're compared with a plain version in tests/, and are found at many angles and spacings. Sample print isn't taken for them, though NOTES.md lists the cases that can go wrong. The test pages are all synthetic: no real scan has been tried.
+- Which areas are photographs. They're compared with a plain version in tests/, and are found at many angles and spacings. Sample print isn't taken for them, though NOTES.md and REVIEWS.md list cases that go wrong. The test pages are all synthetic: no real scan has been tried.
 - Measuring a mark's spacing: that it suits the dots, when no screen can be seen, and that the first mark with none is the one that's blamed.
 - What marks cost. test/marking.sh counts a view's work among 20,000 marks that it can't see, and the work of a large mark and a small one.
 - The rule on leaders. Tables are drawn at random, with any spacing that it covers, alone and beyond a gap from any screen.
 - That the smoothing is wide enough to calm the dots and keep their grays, and that the curve for text is just the one in NOTES.md.
 - That dithering is fine: any 4 by 4 pixels of one full gray average within a sixteenth of a step of it. What fewer grays cost is only measured, and no test fails if they get slower.
-- The rest of the rule on gaps: that patches are unpacked from the right pixels, how wide a photograph's gap is, a gap that crosses a single tile, which ink counts as a photograph in its own right, and that a neighbor's wider gap isn't used. Print beyond a gap is tried around photographs that are upright, slanted or round, between two of them, and below two that nearly touch.
+- The rule on gaps, apart from those two steps: that patches are unpacked from the right pixels, how wide a photograph's gap is, a gap that crosses a single tile, which ink counts as a photograph in its own right, and that a neighbor's wider gap isn't used. Print beyond a gap is tried around photographs that are upright, slanted or round, between two of them, and below two that nearly touch.
 - That a view doesn't pay for what it can't see. test/unseen.sh counts a view's work on pages 500 times as wide and as tall, and test/giant.sh draws the largest page, which couldn't be unpacked.
 - That finding photographs takes work in proportion to the page. test/finishing.sh counts it on pages of shading, and on long tables.
 - That `Scale.near` is within one part in eight million, and keeps a short decimal exactly.
