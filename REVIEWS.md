@@ -54,3 +54,48 @@ The story and the screen are the demo's (`sample.story` and `sample.is_in_dot`).
 - The demo, with a scan that's cut short, empty, reached by a link or its own output, and with bad options and layouts.
 
 No real scan or e-ink reader was at hand.
+
+## 2027-01-09, second review, at 84a5ef0
+Four more bugs were found, and each was seen in the built demo. The five above weren't tried again, since the code hasn't changed. The terms are the same as above.
+
+### Bugs, worst first
+**1. A table with ruled lines is wiped out, figures and all.**
+- **Input.** A page of 480 by 400 is in cells of 20 by 20. Let i = x / 20, j = y / 20, u = x mod 20 and v = y mod 20. The rules are ink where u < 2 or v < 2. Each cell has a figure in 8 ≤ u < 14 and 6 ≤ v < 16. It's a "1" if (i² + j³ + ij) mod 11 < 5, with ink where u is 11. Otherwise it's a "0", which is all ink except where 9 ≤ u < 13 and 7 ≤ v < 15. It's drawn at 1 to 1.
+- **Right answer.** It's print, with no dots in it, so it stays legible (SPEC.md, rule 4). Without its rules, it's drawn unchanged. NOTES.md's test for a photograph, dense and repeating, does take in a grid, but nothing warns that a ruled table is lost.
+- **What it did.** The pixels in (40, 40, 400, 320) are all from 185 to 202, so it's a blank gray box. Of the figures' 9,336 pixels of ink, 8,912 are smoothed.
+- Rules between the lines alone can do it too. Make the cells 60 wide, so that i = x / 60 and u = x mod 60, and only rule where v < 2. Those pixels are then from 214 to 231.
+- In real type, with lines 16 to 24 pixels apart, over half of the figures' ink was smoothed in 600 of 600 full grids of square cells, in 552 of 600 with figures in two fifths of their cells, as in a puzzle, and in 56 of 600 tables with only level rules. That happened to none of 1,200 grids with wide cells, and to 15 of 600 with square cells of 25 to 40. Lines 20 apart are 7-point type at 200 dots an inch.
+
+**2. One dark corner blurs a whole photograph, about four times as widely as its dots need.**
+- **Input.** A page of 600 by 600 is the screen at spacing 5.5 and 15 degrees. Its darkness is 0.3, but 0.9 in a pole at (400, 300, 11, 300), and 0.9 in the corner (0, 0, 100, 100). It has no marks, and is drawn at 2 to 1.
+- **Right answer.** Photographs are smoothed to suit their dots (README.md), and keep their grays (rule 5). The pole's middle, at (202, 200, 1, 50) of the view, averages 35 against a background of 196. That's what it draws if the corner's darkness is 0.3 or 0.8, or if the page has a photograph's mark with no spacing.
+- **What it did.** The pole averages **137**, though it's 300 pixels from the corner. The demo's lighthouse, with that screen and corner, goes out of focus all over.
+- It happens at 45 degrees too, and now and then with a pale corner. Of 6,000 photographs with spacings of 3 to 9 and an even tone in their top half, 71 were smoothed about three times too widely or more.
+
+**3. White print on black loses contrast, and in 4 grays much of it vanishes.**
+- **Input.** The story has its ink and paper swapped, as in a reversed advertisement or a negative microfilm. It's drawn at 5 to 1.
+- **Right answer.** It stays legible, and text gets a contrast lift (SPEC.md). The 5,007 pixels that have some of a letter differ from the background by 102 on average, going by area alone. The ordinary story gets 149, and loses none of them in 4 grays.
+- **What it did.** They differ by **55**, so the lift halves their contrast. In 4 grays, 2,780 of them are as black as the background, and the words break up. A white line at rows 200 and 201 of a black page is 0 in that view, so it's gone.
+- The curve and the rounding are the ones in NOTES.md, so those lines would have to change too. Its open question keeps black hairlines from vanishing, and doesn't mention white ones.
+
+**4. A caption beyond a gap is smoothed below a very dark screen of square dots.**
+- **Input.** The page is 800 by 430. Let u = (x + y) / (5.2√2) and v = (y - x) / (5.2√2), as real numbers. Rows 0 to 263 have ink where u and v are both less than 0.485 from a whole number, which is a screen of spacing 5.2 with 94% ink. Rows 264 to 279 are bare, and the rest are the story's rows from 330 on.
+- **Right answer.** All of the story is text, by rule 8, as it is with the screen left out.
+- **What it did.** At 1 to 1, 582 of its 10,623 pixels of ink are smoothed, to grays as pale as 238.
+- It's rare, and small. It hit 15 of 60,000 captions below very dark or pale screens. All 15 had square dots and at least 88% ink, where the white lines are thinner than a pixel.
+
+### Known gaps, for the owner to decide
+- **A coarse photograph blurs a fine one beyond a gap.** NOTES.md lets neighbors share a width of smoothing, and it does as much harm as bug 2. On a page of 400 by 840, rows 0 to 399 are the screen at spacing 20 and darkness 0.4. From row 440 it's at spacing 4 and darkness 0.3, with a pole of 0.9 at (200, 600, 11, 240). Both are at 45 degrees. At 2 to 1 the pole's middle is 125, and it's 19 without the neighbor. Of 3,000 such pairs, 362 were smoothed at least 2.4 times too widely. The reverse, where the coarse one's dots show, hit 4 of 12,000 random pairs.
+- **A rule between a photograph and its caption undoes the gap.** With a thin rule in the middle of 16 pixels of paper, 369 of 1,500 captions had some of their first line smoothed, and at worst half of it. With 8 pixels of bare paper, 655 did.
+- **Scans whose pixels aren't square lose photographs,** since the screen is no longer at a right angle. About a third were missed at 2 to 1, as at 400 by 200 dots an inch, and 3% with a stretch of a tenth.
+
+### What else was tried
+- A real photograph, screened at nine sizes and spacings. At least 97% of it was found each time, but most had a few squares of raw dots, some on a face. That looks like the first review's bug 1.
+- 10,000 even screens of round, oval and square dots, and of lines. No round or oval one was missed. Under 1% of the square ones were, in whole or in part, which adds to the first review's bug 5.
+- 25,000 tables with leaders in real type that were askew, sideways, ragged, dirty, white on black or had column rules. None was smoothed. Nor were 6,000 beside a photograph.
+- 12,000 marks with no spacing on photographs with detail. None was refused or badly measured. None was accepted over random grain, solid ink or white print.
+- 200,000 marks that were hidden, stacked or all around the viewport. The slowest view took 80 ms.
+- Eight threads drawing one page at once, which all agreed with a single view.
+- 6,000 repeating patterns, in search of a slow `finish`. The worst took 0.17 s for 2,048 by 2,048 on one core, which would be about 13 s for a broadsheet full of it. Nothing panicked.
+
+There was still no real scan or e-ink reader to try.
