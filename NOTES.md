@@ -8,7 +8,7 @@
 2. Panning reveals the same pixels as drawing the whole page at that scale.
 3. Whether an area counts as a photograph never depends on the viewport.
 4. Fine print stays legible: outside photographs nothing is smoothed, or comes out fainter than its ink.
-5. The dots of a printed photograph are calmed, and its grays are kept.
+5. The dots of a printed photograph are calmed, no more widely than they need, and its grays are kept. One that's away from any other, and has one screen with a spacing of 3 or more, is never smoothed more widely than a mark with twice that spacing would smooth it, whatever its tones.
 6. The page is never unpacked, and a view doesn't pay for the parts that it can't see.
 7. A row whose lengths don't add up to the page's width is refused, and changes nothing.
 8. Print that a gap parts from a photograph is never taken for part of it. A gap is bare paper that's at least 16 pixels wide, and at least twice the spacing of the photograph's dots. The exception is leaders that are outside rule 9, which may be smoothed, alone or beside a photograph.

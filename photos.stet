@@ -21,6 +21,9 @@ data Spot { x: Int, y: Int }
 
 fn Spot.distance_to(self, other: Spot) -> Int { max((@x - other.x).abs(), (@y - other.y).abs()) }
 
+// A patch that was searched, and has a screen.
+data Seed { spot: Spot, pitch: Pitch, has_middle_tones: Bool }
+
 // What a patch looks like beside a screen.
 data Verdict { textures: Textures, outlines: Outlines }
 
@@ -36,9 +39,11 @@ const fewest_dots = 6
 pub fn find(runs: Runs) -> PhotoMap {
   claim result.fits(runs.width.ceil_div(tile_side), runs.height.ceil_div(tile_side))
 
-  seeds = parallel.filled_by(runs.tiers.size, tier => search_tier(runs, tier)).flatten()
+  // Dots are measured best in middle tones, and the first seed in a photograph speaks for it all.
+  var seeds = parallel.filled_by(runs.tiers.size, tier => search_tier(runs, tier)).flatten()
+  seeds.sort_by(seed => not seed.has_middle_tones)
   var survey = Survey {}, judged = List<Spot>()
-  for (spot, pitch) in seeds {
+  for Seed { spot, pitch, .. } in seeds {
     if not survey.is_open_to(spot, pitch) { continue }
     patch = patch_at(runs, spot)
     screen = Screen.of(patch, pitch)
@@ -48,7 +53,7 @@ pub fn find(runs: Runs) -> PhotoMap {
     region = follow(runs, screen, spot, next => survey.is_open_to(next, pitch))
     if region.inside.size < fewest_patches { continue }
     for (at, verdict) in region.judged {
-      survey.record(at, verdict, pitch)
+      survey.record(at, verdict, screen)
       judged.push(at)
     }
   }
@@ -62,8 +67,8 @@ fn patch_at(runs: Runs, spot: Spot) -> Patch {
 }
 
 // Searches the top left patch of each block in a tier. Leaders aren't worth following.
-fn search_tier(runs: Runs, tier: Int) -> List<(Spot, Pitch)> {
-  var seeds = List<(Spot, Pitch)>()
+fn search_tier(runs: Runs, tier: Int) -> List<Seed> {
+  var seeds = List<Seed>()
   blocks = runs.tiers[tier].blocks
   if blocks.is_empty() { return seeds }
 
@@ -82,7 +87,8 @@ fn search_tier(runs: Runs, tier: Int) -> List<(Spot, Pitch)> {
     patch = Patch.across(left, right, block_side - margin, 0)
     pitch = screens.find_pitch(patch) else continue
     if leaders.are_plainly_in(patch) { continue }
-    seeds.push((Spot { x: 2 * strip, y: 2 * tier }, pitch))
+    spot = Spot { x: 2 * strip, y: 2 * tier }
+    seeds.push(Seed { spot, pitch, has_middle_tones: screens.has_middle_tones(patch) })
   }
 
   seeds

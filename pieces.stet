@@ -10,19 +10,19 @@ part of photos
 data Part { index: Size, tiles: Tiles }
 
 // Joins the pieces that are photographs. Other ink loses its say about its neighbors.
-fn Survey.part_at_gaps(edit self, runs: Runs, seeds: [(Spot, Pitch)], judged: [Spot]) {
+fn Survey.part_at_gaps(edit self, runs: Runs, seeds: [Seed], judged: [Spot]) {
   proved require @is_all_parted()
   claim @has_no_parted_dots()
 
   // Fine screens go first, so that a coarse neighbor's wider gap can't reach through them to their
   // captions. After that, a patch that's full of dots gives the truest spacing.
   var best_first = seeds.list()
-  best_first.sort_by(((spot, pitch)) => {
-    dots = if @at(spot) is some(found) { found.dots.count_ones() } else { 0 }
-    (gaps.is_coarse(pitch), -dots, pitch)
+  best_first.sort_by(seed => {
+    dots = if @at(seed.spot) is some(found) { found.dots.count_ones() } else { 0 }
+    (gaps.is_coarse(seed.pitch), -dots, seed.pitch)
   })
 
-  for (spot, _) in best_first { @try_piece(runs, spot, is_seed: true) }
+  for seed in best_first { @try_piece(runs, seed.spot, is_seed: true) }
 
   // A narrow photograph can lie between the patches that were searched.
   for spot in judged { @try_piece(runs, spot, is_seed: false) }

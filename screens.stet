@@ -6,13 +6,16 @@
 // the stems of "minimum" have them, and a screen at 15 degrees doesn't.
 
 import ./patch { Patch, Shift, Square, count_differences, max_shift, patch_side }
-import ./tiles { Tiles, count_by_tile, tile_side, tiles_where }
+import ./tiles { Tiles, count_by_tile, tile_count, tile_side, tiles_where }
 
 // The distance between a screen's dots, in whole pixels.
 pub type Pitch = u8 where 1 <= it <= max_shift
 
-// `step` takes the screen onto itself. It's longer than the strokes of small print are thick.
-pub data Screen { pitch: Pitch, step: Shift }
+pub data Screen {
+  pitch: Pitch,
+  spacing: Pitch,  // It's smoothed by this, which is its pitch unless that skipped a dot.
+  step: Shift,     // This takes it onto itself, and is longer than small print's strokes are thick.
+}
 
 // How a patch's tiles look beside a screen. Those that are in none of these are blank.
 pub data Textures {
@@ -30,6 +33,11 @@ fn length(shift: Shift) -> Int {
 fn turned(shift: Shift) -> Shift { Shift { x: -shift.y, y: shift.x } }
 
 fn halved(shift: Shift) -> Shift { Shift { x: shift.x / 2, y: shift.y / 2 } }
+
+// Returns the shift to the middle of four dots, from the shift to the next one.
+fn to_middle(shift: Shift) -> Shift {
+  Shift { x: (shift.x - shift.y) / 2, y: (shift.x + shift.y) / 2 }
+}
 
 // One quarter of the directions is enough, since each shift is also tried turned.
 const shortest_first: List<(Shift, Int)> = list_shifts()
@@ -131,6 +139,43 @@ fn mismatch(patch: Patch, shift: Shift) -> Int {
   patch.differences(shift) + patch.differences(turned(shift))
 }
 
+fn strays_both_ways(patch: Patch, shift: Shift) -> Int {
+  count_strays(patch, shift) + count_strays(patch, turned(shift))
+}
+
+// A shorter shift can't be told from the ragged edge of a dot.
+const nearest_dots = 3
+
+// Returns the shift from one of a patch's dots to the next. It goes by strays, which an outline
+// doesn't add to, and which are fewer at that shift even if the scan has lost most of the dots.
+fn find_next_dot(patch: Patch, pitch: Pitch) -> Shift? {
+  // Ragged edges make a few strays come and go, but far fewer than the dots do.
+  slack = strays_both_ways(patch, Shift { x: Int(pitch) / 2, y: 0 }) / 4
+  shifts = shortest_first.filter(entry => nearest_dots <= entry.1 <= pitch)
+  (_, rough) = try shifts.first_where(((shift, _)) => {
+    on_dots = strays_both_ways(patch, shift) + slack
+    [halved(shift), to_middle(shift)].all(off => on_dots < strays_both_ways(patch, off))
+  })
+
+  // That one only just reaches the next dot.
+  nearby = shortest_first.filter(entry => rough <= entry.1 <= 3 * rough / 2)
+  best = try nearby.min_by(((shift, _)) => strays_both_ways(patch, shift) + mismatch(patch, shift))
+  best.0
+}
+
+// Returns a patch's pitch, or the spacing of its dots if the pitch has clearly skipped some. Tiny
+// dots fall between pixels, so they may only repeat well at a shift of several.
+pub fn spacing_of(patch: Patch, pitch: Pitch) -> Pitch {
+  next = find_next_dot(patch, pitch) else return pitch
+  if 4 * length(next) <= 3 * pitch { u8(length(next)) } else { pitch }
+}
+
+// Says whether at least half of a patch is neither very dark nor very pale.
+pub simd fn has_middle_tones(patch: Patch) -> Bool {
+  (ink, area) = (count_by_tile(patch.square()), tile_side * tile_side)
+  2 * tiles_where(i => area / 8 <= ink[i] <= 7 * area / 8).count_ones() >= tile_count
+}
+
 // Returns twice the spacing of a patch's dots, erring on the low side. The pitch won't do for this:
 // it's short for large dots, and can skip a dot if they're tiny or an outline crosses the patch.
 pub fn twice_spacing(patch: Patch) -> Int? {
@@ -186,8 +231,8 @@ fn first_repeat(patch: Patch) -> Int {
 // diagonals, so it also has to beat the shift to the middle of four dots.
 fn lands_on_dots(patch: Patch, shift: Shift) -> Bool {
   differences = patch.differences(shift)
-  middle = Shift { x: (shift.x - shift.y) / 2, y: (shift.x + shift.y) / 2 }
-  3 * differences < 2 * patch.differences(halved(shift)) and differences < patch.differences(middle)
+  3 * differences < 2 * patch.differences(halved(shift))
+    and differences < patch.differences(to_middle(shift))
 }
 
 // Measures a screen whose pitch was found in this patch.
@@ -200,7 +245,8 @@ pub fn Screen.of(patch: Patch, pitch: Pitch) -> Screen {
     mismatch(patch, step) + handicap
   })
 
-  Screen { pitch, step: (best else panic("a pitch is never above the longest shift")).0 }
+  (step, _) = best else panic("a pitch is never above the longest shift")
+  Screen { pitch, spacing: spacing_of(patch, pitch), step }
 }
 
 // Returns the pixels that differ from both the one a shift ahead and the one a shift behind. At a

@@ -71,7 +71,10 @@ fn vote(runs: Runs, found: PhotoMap, rect: Rect, left: Int, top: Int) -> Pitch? 
   if sticks_out and not Screen.of(patch, pitch).fills(patch) { return known }
 
   // The middle of the patch may have a clearly finer screen than the whole of it does.
-  screens.find_middle_pitch(patch, min(4 * Int(pitch) / 5, Int(pitch) - 2)) else pitch
+  middle = screens.find_middle_pitch(patch, min(4 * Int(pitch) / 5, Int(pitch) - 2)) else pitch
+
+  // Few pitches skip a dot in middle tones, and those are outvoted.
+  if screens.has_middle_tones(patch) { middle } else { screens.spacing_of(patch, middle) }
 }
 
 // A photograph's last tiles overhang its dots, so a sliver of them may be all that's at the edge of

@@ -39,7 +39,7 @@ fn Survey.is_open_to(self, spot: Spot, pitch: Pitch) -> Bool {
   4 * pitch >= 5 * (found.claimed_by else return true)
 }
 
-fn Survey.record(edit self, spot: Spot, verdict: Verdict, pitch: Pitch) {
+fn Survey.record(edit self, spot: Spot, verdict: Verdict, screen: Screen) {
   claim if (old self).is_all_parted() { @is_all_parted() }
 
   @rows.grow_to(spot.y + 1, [])
@@ -52,14 +52,14 @@ fn Survey.record(edit self, spot: Spot, verdict: Verdict, pitch: Pitch) {
   // Where two photographs meet, neither's screen undoes what the other's found.
   edit found = @patches[@rows[spot.y][spot.x] - 1]
   if found.dots == 0 {
-    found.pitches = [pitch; tile_count]
+    found.pitches = [screen.spacing; tile_count]
   } else {
-    for tile in each_of(~found.dots) { found.pitches[tile] = pitch }
+    for tile in each_of(~found.dots) { found.pitches[tile] = screen.spacing }
   }
 
   found.dots |= verdict.textures.dots
   found.fitting |= verdict.textures.dots | verdict.textures.quiet
-  if verdict.is_inside_photo() { found.claimed_by = pitch }
+  if verdict.is_inside_photo() { found.claimed_by = screen.pitch }
 }
 
 // A tile's position, counted in tiles.

@@ -23,17 +23,21 @@ test "a dark corner doesn't blur a pole that's far from it" {
 // wide enough to calm its dots, and at most twice theirs.
 fn expect_in_focus(page: Page, spacing: F64) {
   (scale, width, height) = (Scale.new(1), page.width(), page.height())
-  var unmatched = List<Viewport>(), marked = copy page
+  drawn = page.draw(scale, page.bounds(scale)).pixels
+  var unmatched = List<Int>(), marked = copy page
   for y in 0..height - 16 by 16 {
     for x in 0..width - 16 by 16 {
-      if page.is_photo(x, y) { unmatched.push(Viewport { x, y, width: 16, height: 16 }) }
+      if page.is_photo(x, y) { unmatched.push(y * width + x) }
     }
   }
 
   for given in 2..=24 {
-    if not 0.7 * spacing <= F64(given) <= 2.0 * spacing { continue }
+    if unmatched.is_empty() or not 0.7 * spacing <= F64(given) <= 2.0 * spacing { continue }
     marked.set_marks([Mark { left: 0, top: 0, width, height, kind: :photo(given) }])
-    unmatched.retain(tile => page.draw(scale, tile) != marked.draw(scale, tile))
+    wanted = marked.draw(scale, page.bounds(scale)).pixels
+    unmatched.retain(corner => any y in 0..16 {
+      drawn[corner + y * width..][..16] != wanted[corner + y * width..][..16]
+    })
   }
 
   expect unmatched.size == 0

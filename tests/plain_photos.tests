@@ -41,6 +41,7 @@ pub fn find(page: Bitmap) -> List<Pitch?> {
     }
   }
 
+  seeds.sort_by(((spot, _)) => not screens.has_middle_tones(patch_at(page, spot)))
   var textures = Textures { rows: [] }, claimed = Map<Spot, Int>(), judged = List<Spot>()
   for (spot, pitch) in seeds {
     if not is_open(claimed, spot, pitch) { continue }

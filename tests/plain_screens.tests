@@ -54,7 +54,7 @@ pub const tiles_per_patch = patch_side / tile_side
 
 pub type Pitch = u8 where 1 <= it <= max_shift
 
-pub data Screen { pitch: Pitch, step: Shift }
+pub data Screen { pitch: Pitch, spacing: Pitch, step: Shift }
 
 pub type Texture = other | blank | quiet | dots(Pitch)
 
@@ -104,6 +104,41 @@ fn mismatch(patch: Patch, shift: Shift) -> Int {
   patch.differences(shift) + patch.differences(turned(shift))
 }
 
+fn both_strays(patch: Patch, x: Int, y: Int) -> Int {
+  count_strays(patch, Shift { x, y }) + count_strays(patch, Shift { x: -y, y: x })
+}
+
+fn find_next_dot(patch: Patch, pitch: Pitch) -> Shift? {
+  var rough: Int? = none, best: Shift? = none, least = Int.max_value()
+  for (shift, distance) in shortest_first {
+    if distance < 3 or distance > pitch or rough is not none { continue }
+    Shift { x, y } = shift
+    off_dots = min(both_strays(patch, x / 2, y / 2), both_strays(patch, (x - y) / 2, (x + y) / 2))
+    drop = off_dots - both_strays(patch, x, y)
+    if drop > both_strays(patch, Int(pitch) / 2, 0) / 4 { rough = distance }
+  }
+
+  first = try rough
+  for (shift, distance) in shortest_first {
+    if distance < first or 2 * distance > 3 * first { continue }
+    misses = both_strays(patch, shift.x, shift.y) + mismatch(patch, shift)
+    if misses < least { (best, least) = (some(shift), misses) }
+  }
+
+  best
+}
+
+pub fn has_middle_tones(patch: Patch) -> Bool {
+  var tiles = 0
+  for down in 0..tiles_per_patch {
+    var ink = [0; tiles_per_patch]
+    for y in down * tile_side..(down + 1) * tile_side { count_by_tile(patch.row(y), edit ink) }
+    tiles += ink.count(pixels => pixels is 32..=224)
+  }
+
+  tiles >= 8
+}
+
 pub fn twice_spacing(patch: Patch) -> Int? {
   (_, rough) = try shortest_first.first_where(((shift, _)) => {
     4 * mismatch(patch, shift) < 3 * mismatch(patch, Shift { x: shift.x / 2, y: shift.y / 2 })
@@ -129,7 +164,10 @@ pub fn Screen.of(patch: Patch, pitch: Pitch) -> Screen {
     mismatch(patch, step) + handicap
   })
 
-  Screen { pitch, step: (best else panic("a pitch is never above the longest shift")).0 }
+  (step, _) = best else panic("a pitch is never above the longest shift")
+  next = find_next_dot(patch, pitch)
+  skips = next is some(shift) and Int(pitch) * 3 >= length(shift) * 4
+  Screen { pitch, spacing: if skips { u8(length(next else step)) } else { pitch }, step }
 }
 
 fn strays(patch: Patch, y: Int, shift: Shift) -> u64 {
@@ -162,7 +200,7 @@ fn Screen.texture(self, ink: Int, transitions: Int, stray: Int) -> Texture {
   by_chance = chance(ink, tile_side)
   if 2 * stray > by_chance { return :other }
   if ink == 0 { return :blank }
-  if is_dense(transitions, @pitch, by_chance) { :dots(@pitch) } else { :quiet }
+  if is_dense(transitions, @pitch, by_chance) { :dots(@spacing) } else { :quiet }
 }
 
 fn count_by_tile(bits: u64, edit counts: [Int; tiles_per_patch]) {
