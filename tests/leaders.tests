@@ -1,43 +1,9 @@
 // A table with dot leaders is print.
 
-import grayview { Page, Scale }
 import random { Rng }
 import ../demo/sample { is_in_dot }
+import ./expecting { expect_found, expect_text, expect_text_below_photo, transposed, whole }
 import ./plain { Bitmap }
-
-// Expects all of some print's ink to be text, on a page that has it from row `top` down.
-fn expect_text(page: Page, print: Bitmap, top: Int = 0) {
-  picture = page.draw(Scale.new(1), page.bounds(Scale.new(1)))
-  var in_photo = 0, not_black = 0
-  for y in 0..print.height {
-    for x in 0..print.width {
-      if not print.is_ink(x, y) { continue }
-      in_photo += Int(page.is_photo(x, top + y))
-      not_black += Int(picture.pixels[(top + y) * picture.width + x] != 0)
-    }
-  }
-
-  expect (in_photo, not_black) == (0, 0)
-}
-
-fn expect_found(page: Page, left: Int, top: Int, right: Int, bottom: Int) {
-  for y in top..bottom {
-    for x in left..right { expect page.is_photo(x, y) }
-  }
-}
-
-fn expect_text_below_photo(print: Bitmap) {
-  page = plain.page_of(print.width, 288 + print.height, (x, y) => {
-    if y < 256 { is_in_dot(x, y, 0.4, 7.3, 45.0) } else { y >= 288 and print.is_ink(x, y - 288) }
-  })
-
-  expect_text(page, print, 288)
-  expect_found(page, 16, 16, print.width - 16, 240)
-}
-
-fn transposed(print: Bitmap) -> Bitmap {
-  Bitmap.of(print.height, print.width, (x, y) => print.is_ink(y, x))
-}
 
 fn price_list() -> Bitmap {
   story = sample.story()
@@ -138,8 +104,6 @@ fn random_table(edit rng: Rng) -> Bitmap {
 
   if rng.chance(0.3) { transposed(table) } else { table }
 }
-
-fn whole(number: F64) -> Int { number.floor().to_int() else panic("a finite number") }
 
 test "any table with leaders is text on a page of its own" (seed: u32) {
   set_time_limit(120s)
