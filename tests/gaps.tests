@@ -3,6 +3,7 @@
 import grayview { Page, Scale }
 import random { Rng }
 import ../demo/sample { is_in_dot }
+import ./expecting
 import ./plain { Bitmap }
 
 // A rectangle, from its top left pixel.
@@ -328,4 +329,28 @@ test "a word of stems is only smoothed if it would be without the photograph" (s
   }
 
   expect page.is_photo(128, 128)
+}
+
+// Says whether a screen of square dots prints a pixel. Their sides are a share of their spacing.
+fn is_in_square(x: Int, y: Int, side: F64, spacing: F64, degrees: F64) -> Bool {
+  (sine, cosine) = (degrees.to_radians().sin(), degrees.to_radians().cos())
+  [F64(x) * cosine + F64(y) * sine, F64(y) * cosine - F64(x) * sine].all(distance => {
+    (distance / spacing - (distance / spacing).round()).abs() < side / 2.0
+  })
+}
+
+test "a caption is text below a very dark screen of square dots" {
+  story = sample.story()
+  caption = Bitmap.of(800, 150, (x, y) => story.is_ink(x, 330 + y))
+  expect caption.ink.count(is_ink => is_ink) == 10_623
+  page = plain.page_of(800, 430, (x, y) => {
+    if y < 264 {
+      is_in_square(x, y, 0.97, 5.2, 45.0)
+    } else {
+      y >= 280 and caption.is_ink(x, y - 280)
+    }
+  })
+
+  expecting.expect_text(page, caption, 280)
+  expect_found(page, Area { x: 16, y: 16, width: 768, height: 232 })
 }
