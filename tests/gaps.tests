@@ -354,3 +354,25 @@ test "a caption is text below a very dark screen of square dots" {
   expecting.expect_text(page, caption, 280)
   expect_found(page, Area { x: 16, y: 16, width: 768, height: 232 })
 }
+
+// Scraps of the photograph's own screen are the print that's likeliest to fit it. The hard screens
+// are so dark that the scan loses some of the lines between their dots.
+test "a gap ends a photograph, whatever its tone and the shape of its dots" (seed: u32) {
+  set_time_limit(120s)
+  var rng = random.new(seed)
+  degrees = [0.0, 45.0, 45.0, 90.0 * rng.float()][rng.below(4)]
+  tint = Tint { darkness: rng.float(), spacing: 3.0 + 9.0 * rng.float(), degrees }
+  (is_square, is_dark) = (rng.chance(0.8), rng.chance(0.8))
+  side = if is_dark { 0.94 + 0.03 * rng.float() } else { tint.darkness }
+  dots = Bitmap.of(256, 304, (x, y) => {
+    if is_square { is_in_square(x, y, side, tint.spacing, degrees) } else { tint.is_ink(x, y) }
+  })
+
+  for bottom in [rng.between(200, 256), rng.between(200, 256)] {
+    scraps = Bitmap.of(256, 304, (x, y) => {
+      x % 96 < 48 and 0 <= y - bottom - tint.gap() < 20 and dots.is_ink(x, y)
+    })
+
+    _ = expect_print_as_alone(scraps, (x, y) => y < bottom and dots.is_ink(x, y))
+  }
+}
