@@ -45,7 +45,7 @@
 - Round dots that cover about 128 by 128 pixels beyond a gap, in any shape, may count as a photograph, unless they're leaders by rule 9. Anything smaller, and shading with lines, counts only if it would be found by itself.
 - Neighbors whose screens repeat at the same step may share a width of smoothing, even across a gap.
 - Without marks, the choice is made for tiles of 16 by 16 pixels. A border tile that's mostly something else, such as a frame, may keep its dots. So may one beside another photograph.
-- A gap may run in any direction. Narrower paper may end a photograph too: 16 pixels do for dots up to 12 apart, and 24 do for coarser ones. That cuts off a few stray dots in a bare highlight, which are then treated as text.
+- A gap may run in any direction. Narrower paper may end a photograph too: 16 pixels do for dots up to 12 apart, or that are parted by mere hairlines, and 24 do for coarser ones. That cuts off a few stray dots in a bare highlight, which are then treated as text.
 - Where two photographs nearly touch, each keeps its own gap, unless the finer one is small enough to be missed. The coarser one's palest highlights may then keep their dots.
 - Ink in a gap, such as a rule or a speck, means that the paper isn't bare. Letters that it links to the photograph may go either way, and so may their neighbors in the line.
 - Print that's regular enough to pass for shading on a page of its own, such as a long row of l's, may be smoothed over a different extent beside a photograph.

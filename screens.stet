@@ -56,6 +56,10 @@ fn list_shifts() -> List<(Shift, Int)> {
 // areas.
 pub fn chance(ink: Int, side: Int) -> Int { ink * (side * side - ink) / (side * side) }
 
+inline fn count_transitions(patch: Patch) -> Int {
+  patch.differences(Shift { x: 1, y: 0 }) + patch.differences(Shift { x: 0, y: 1 })
+}
+
 // Says whether there are enough transitions, across and down, for dots that are `pitch` apart.
 // Round dots score 11 or more on this scale, and shapes that are larger than the pitch score less.
 fn is_dense(transitions: Int, pitch: Int, by_chance: Int) -> Bool {
@@ -81,7 +85,7 @@ pub simd fn find_pitch(patch: Patch) -> Pitch? {
   by_chance = chance(patch.ink(), patch_side)
   if by_chance < 2 * patch_side { return none }
 
-  transitions = patch.differences(Shift { x: 1, y: 0 }) + patch.differences(Shift { x: 0, y: 1 })
+  transitions = count_transitions(patch)
   if not is_dense(transitions, max_shift, by_chance) { return none }
 
   // The shifts that go equally far across share their rows.
@@ -190,6 +194,12 @@ pub fn twice_spacing(patch: Patch) -> Int? {
 
   // A shift is in whole pixels, so it may be most of one too long.
   (4 * (best.x * best.x + best.y * best.y)).isqrt() - 2
+}
+
+// Says whether most of a patch's transitions are at specks or lines that are one pixel thick. The
+// scan may have lost any number of others like them, so their spacing says little.
+pub fn has_hairlines(patch: Patch) -> Bool {
+  3 * strays_both_ways(patch, Shift { x: 1, y: 0 }) >= count_transitions(patch)
 }
 
 // Says whether a patch has about as many transitions across as down. Dots do, and stems don't.

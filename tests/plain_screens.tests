@@ -272,7 +272,9 @@ const narrowest_gap = 16
 pub type Gap = Int where it >= narrowest_gap
 
 pub fn ending_photo(patch: Patch, pitch: Pitch) -> Gap {
-  if pitch > 12 and (twice_spacing(patch) else 0) >= 24 { 24 } else { narrowest_gap }
+  transitions = patch.differences(Shift { x: 1, y: 0 }) + patch.differences(Shift { x: 0, y: 1 })
+  is_thick = 3 * both_strays(patch, 1, 0) < transitions
+  if pitch > 12 and is_thick and (twice_spacing(patch) else 0) >= 24 { 24 } else { narrowest_gap }
 }
 
 data Point { number: u8 }
