@@ -376,3 +376,19 @@ test "a gap ends a photograph, whatever its tone and the shape of its dots" (see
     _ = expect_print_as_alone(scraps, (x, y) => y < bottom and dots.is_ink(x, y))
   }
 }
+
+test "a table of figures is text beyond a gap from a photograph whose screen it fits" {
+  table = Bitmap.of(800, 180, (x, y) => {
+    (i, j, u, v) = (x / 12, y / 12, x % 12, y % 12)
+    is_one = (i * i + j * j * j + i * j) % 11 < 3
+    u < 7 and v < 9 and if is_one { u is 3 | 4 } else { not (u is 2..=4 and v is 2..=6) }
+  })
+
+  expect table.ink.count(is_ink => is_ink) == 39_450
+  page = plain.page_of(800, 476, (x, y) => {
+    if y < 256 { is_in_dot(x, y, 0.4, 8.5, 45.0) } else { y >= 296 and table.is_ink(x, y - 296) }
+  })
+
+  expecting.expect_text(page, table, 296)
+  expect_found(page, Area { x: 16, y: 16, width: 768, height: 224 })
+}
