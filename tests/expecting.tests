@@ -19,6 +19,13 @@ pub fn expect_text(page: Page, print: Bitmap, top: Int = 0) {
   expect (in_photo, not_black) == (0, 0)
 }
 
+// Counts the pixels of some print's ink that count as photograph.
+pub fn count_blotted(page: Page, print: Bitmap) -> Int {
+  var count = 0
+  for i, is_ink in print.ink { count += Int(is_ink and page.is_photo(i % print.width, i / print.width)) }
+  count
+}
+
 // Expects each pixel of a rectangle to count as photograph.
 pub fn expect_found(page: Page, left: Int, top: Int, right: Int, bottom: Int) {
   for y in top..bottom {

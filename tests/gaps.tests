@@ -4,6 +4,7 @@ import grayview { Page, Scale }
 import random { Rng }
 import ../demo/sample { is_in_dot }
 import ./expecting
+import ./figures { Table }
 import ./plain { Bitmap }
 
 // A rectangle, from its top left pixel.
@@ -391,4 +392,21 @@ test "a table of figures is text beyond a gap from a photograph whose screen it 
 
   expecting.expect_text(page, table, 296)
   expect_found(page, Area { x: 16, y: 16, width: 768, height: 224 })
+}
+
+test "any table of figures that's text alone is text beyond a gap" (seed: u32) {
+  set_time_limit(120s)
+  var rng = random.new(seed)
+  table = Table.random(9.0, edit rng)
+
+  // These screens repeat at the step from one cell to the next.
+  (share, degrees) = [(1.0, 0.0), (0.5, 0.0), (0.7071, 45.0), (1.4142, 45.0)][rng.below(4)]
+  tint = Tint { ..Tint.random(edit rng), spacing: min(share * table.down, 22.0), degrees }
+  (bottom, height) = (rng.between(240, 368), rng.between(40, 200))
+  top = bottom + tint.gap() + rng.below(2) * rng.below(40)
+  print =
+    Bitmap.of(384, top + height, (x, y) => y >= top and table.is_in_figure(F64(x), F64(y - top)))
+  if expecting.count_blotted(print.page(), print) > 0 { return }
+  page = expect_print_as_alone(print, (x, y) => y < bottom and tint.is_ink(x, y))
+  expect_found(page, Area { x: 32, y: 32, width: 320, height: bottom - 64 })
 }
