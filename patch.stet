@@ -1,6 +1,7 @@
 // A small square of the page as bits, for comparing it with its surroundings. Nothing much larger
 // is ever unpacked.
 
+import ./rects { Rect }
 import ./runs { Runs, block_side }
 
 pub const patch_side = 64
@@ -107,6 +108,17 @@ inline fn bits_from(first: u64) -> u64 {
   if first < 64 { u64.max_value() <<% Int(first) } else { 0 }
 }
 
+// Takes the ink out of a rectangle, which is measured from the corner of the patch's square.
+pub fn Patch.erase(edit self, area: Rect) {
+  (from, to) = (max(area.left + margin, 0), max(area.right + margin, 0))
+  low = bits_from(u64(from)) ^ bits_from(u64(to))
+  high = bits_from(u64(max(from - 64, 0))) ^ bits_from(u64(max(to - 64, 0)))
+  for y in max(area.top + max_shift, 0)..min(area.bottom + max_shift, row_count) {
+    @low[y] &= ~low
+    @high[y] &= ~high
+  }
+}
+
 // Returns row y of the square that's a shift away from this one.
 pub inline fn Patch.row(self, y: Int, shift: Shift = Shift { x: 0, y: 0 }) -> u64 {
   at = y + max_shift + shift.y
@@ -129,6 +141,16 @@ pub simd fn Patch.ink(self) -> Int {
   var count = 0
   for y in 0..patch_side { count += @row(y).count_ones() }
   count
+}
+
+// Returns the area of the smallest rectangle around its square's ink.
+pub fn Patch.inked_area(self) -> Int {
+  rows = @square()
+  top = rows.find_where(row => row != 0) else return 0
+  bottom = rows.find_last_where(row => row != 0) else top
+  var columns = u64(0)
+  for row in rows { columns |= row }
+  (bottom + 1 - top) * (patch_side - columns.leading_zeros() - columns.trailing_zeros())
 }
 
 // Counts the pixels that differ from the ones a shift away.

@@ -26,3 +26,15 @@ test "a shifted patch has the page's pixels, and paper beyond its edges" (seed: 
     }
   }
 }
+
+test "erasing takes out just a rectangle" (a: i8, b: i8, c: i8, d: i8, shift: Shift) {
+  area = Rect { left: min(a, b), top: min(c, d), right: max(a, b), bottom: max(c, d) }
+  var patch = Patch { low: [u64.max_value(); row_count], high: [u64.max_value(); row_count] }
+  patch.erase(area)
+  for y in 0..patch_side {
+    for x in 0..patch_side {
+      expect ((patch.row(y, shift) >> x) % 2 == 0)
+        == area.meets(Rect.of_pixel(x + shift.x, y + shift.y))
+    }
+  }
+}

@@ -12,6 +12,7 @@ import ./gaps { Gap, Outlines }
 import ./leaders { Direction }
 import ./patch { Patch, Strip, margin, max_shift, patch_side, row_count }
 import ./photo_map { PhotoMap, Span }
+import ./rects { Rect }
 import ./runs { Runs, block_side }
 import ./screens { Pitch, Screen, Textures }
 import ./tiles { Tile, Tiles, each_of, has, tile_count, tile_side, tiles_per_patch }
@@ -50,7 +51,7 @@ pub fn find(runs: Runs) -> PhotoMap {
 
     // A pitch can skip a dot at a border, so only a screen that fills a patch can dispute a claim.
     if survey.is_claimed(spot) and not screen.fills(patch) { continue }
-    region = follow(runs, screen, spot, next => survey.is_open_to(next, pitch))
+    region = follow(runs, screen, spot, next => survey.is_open_to(next, pitch), (_, as_is) => as_is)
     if region.inside.size < fewest_patches { continue }
     for (at, verdict) in region.judged {
       survey.record(at, verdict, screen)
@@ -102,18 +103,31 @@ fn Spot.quad(self) -> Quad { Quad { strip: (@x + 1) / 2, tier: @y / 2 } }
 
 fn Spot.place_in_quad(self) -> Int { @y % 2 * 2 + (@x + 1) % 2 }
 
-fn Quad.judge(self, runs: Runs, screen: Screen) -> List<Verdict> {
+fn Quad.judge(
+  self,
+  runs: Runs,
+  screen: Screen,
+  view: pure fn(Spot, take Patch) -> Patch,
+) -> List<Verdict> {
   top = @tier * block_side - max_shift
   left = Strip<row_count + patch_side>.at(runs, @strip - 1, top)
   right = Strip<row_count + patch_side>.at(runs, @strip, top)
   List.filled_by(4, i => {
-    patch = Patch.across(left, right, margin + i % 2 * patch_side, i / 2 * patch_side)
+    spot = Spot { x: 2 * @strip - 1 + i % 2, y: 2 * @tier + i / 2 }
+    patch = view(spot, Patch.across(left, right, margin + i % 2 * patch_side, i / 2 * patch_side))
     Verdict { textures: screen.textures(patch), outlines: gaps.outlines(patch) }
   })
 }
 
-// Spreads out from `start` through the patches that have a screen's dots, and that it may enter.
-fn follow(runs: Runs, screen: Screen, start: Spot, may_enter: fn(Spot) -> Bool) -> Region {
+// Spreads out from `start` through the patches that have a screen's dots, and that it may enter. It
+// judges what `view` makes of each one.
+fn follow(
+  runs: Runs,
+  screen: Screen,
+  start: Spot,
+  may_enter: fn(Spot) -> Bool,
+  view: pure fn(Spot, take Patch) -> Patch,
+) -> Region {
   var region = Region { inside: [], judged: [] }
   var front: List<Spot> = [start], seen = Set.of([start])
   var numbers = Map<Quad, Int>(), verdicts = List<List<Verdict>>()
@@ -130,7 +144,7 @@ fn follow(runs: Runs, screen: Screen, start: Spot, may_enter: fn(Spot) -> Bool) 
       queue.push((spot, number))
     }
 
-    verdicts.append(parallel.map(unjudged, quad => quad.judge(runs, screen)))
+    verdicts.append(parallel.map(unjudged, quad => quad.judge(runs, screen, view)))
     front.clear()
     for (spot, number) in queue {
       // Each patch that joins the front was unseen.

@@ -41,7 +41,7 @@ fn Survey.try_piece(edit self, runs: Runs, spot: Spot, is_seed: Bool) {
   // A patch that a photograph reaches into may owe its screen to that photograph.
   if found.parted != found.outlines.inked or found.dots.count_ones() < fewest_dots { return }
 
-  patch = patch_at(runs, spot)
+  patch = @patch_alone(runs, spot)
   is_dotted = screens.has_round_dots(patch)
   if not (is_seed or is_dotted) { return }
 
@@ -52,8 +52,8 @@ fn Survey.try_piece(edit self, runs: Runs, spot: Spot, is_seed: Bool) {
   starts = each_of(found.dots).filter(tile => found.outlines.of(tile).is_whole(gap))
   start = starts.max_by(tile => @dots_near(spot.place_of(tile), 1).0) else return
 
-  // Letters don't make whole patches of round dots, but leaders do.
-  if is_dotted {
+  // Letters and figures don't make whole patches of round, solid dots, but leaders do.
+  if is_dotted and screens.has_solid_dots(patch, pitch) {
     if @is_table(runs, index, start, gap) { return }
     piece = @join_from(index, start, gap)
     if piece.sum(part => @dots_in(part)) >= fewest_patches * tile_count { return }
@@ -66,10 +66,31 @@ fn Survey.try_piece(edit self, runs: Runs, spot: Spot, is_seed: Bool) {
   if not is_seed { return }
   nearby = @join_from(index, start, gap, farthest: fewest_patches - 1)
   @part_again(nearby)
-  if is_found_alone(runs, Screen.of(patch, pitch), spot, @tiles_by_spot(nearby))
+  if @is_found_alone(runs, Screen.of(patch, pitch), spot, @tiles_by_spot(nearby))
       and not @is_table(runs, index, start, gap) {
     _ = @join_from(index, start, gap)
   }
+}
+
+// Takes the photographs that have been joined so far out of a patch. Even in its margin, one can
+// tip the balance for print that's nearly regular.
+fn Survey.as_if_alone(self, spot: Spot, take patch: Patch) -> Patch {
+  for down in -1..=1 {
+    for across in -1..=1 {
+      found = @at(Spot { x: spot.x + across, y: spot.y + down }) else continue
+      for tile in each_of(found.outlines.inked & ~found.parted) {
+        place = Spot { x: across, y: down }.place_of(tile)
+        (left, top) = (place.x * tile_side, place.y * tile_side)
+        patch.erase(Rect { left, top, right: left + tile_side, bottom: top + tile_side })
+      }
+    }
+  }
+
+  patch
+}
+
+fn Survey.patch_alone(self, runs: Runs, spot: Spot) -> Patch {
+  @as_if_alone(spot, patch_at(runs, spot))
 }
 
 fn Survey.dots_in(self, part: Part) -> Int { (@patches[part.index].dots & part.tiles).count_ones() }
@@ -92,8 +113,15 @@ fn Survey.tiles_by_spot(self, piece: [Part]) -> Map<Spot, Tiles> {
 
 // Says whether a seed's screen can be followed through enough patches of a piece's own dots. It
 // has no survey, since the dots there may have been found by a photograph's screen.
-fn is_found_alone(runs: Runs, screen: Screen, seed: Spot, piece: Map<Spot, Tiles>) -> Bool {
-  region = follow(runs, screen, seed, spot => piece.has(spot))
+fn Survey.is_found_alone(
+  self,
+  runs: Runs,
+  screen: Screen,
+  seed: Spot,
+  piece: Map<Spot, Tiles>,
+) -> Bool {
+  region =
+    follow(runs, screen, seed, spot => piece.has(spot), (spot, patch) => @as_if_alone(spot, patch))
   patches = region.judged.count(((spot, verdict)) => {
     own_dots = verdict.textures.dots & (piece.get(spot) else 0)
     verdict.is_inside_photo() and own_dots.count_ones() >= fewest_dots

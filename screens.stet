@@ -209,6 +209,17 @@ pub fn has_round_dots(patch: Patch) -> Bool {
   4 * min(across, down) >= 3 * max(across, down)
 }
 
+// Says whether a patch's marks are solid dots. Figures have a much longer outline for their ink.
+pub fn has_solid_dots(patch: Patch, pitch: Pitch) -> Bool {
+  // The next stroke of a figure can pass for the next dot, but it's nearer than the pitch.
+  next = find_next_dot(patch, pitch) else return false
+  cell_area = max(next.x * next.x + next.y * next.y, Int(pitch).pow(2))
+
+  // Diagonal transitions make this fair to every angle. Circles then score 81, and squares 93.
+  outline = count_transitions(patch) + 5 * mismatch(patch, Shift { x: 1, y: 1 }) / 7
+  outline * outline * cell_area <= 112 * patch.ink() * patch.inked_area()
+}
+
 // Dots that are this close both ways can be lost between pixels, so the nearest may not repeat.
 const finest_square = 8
 

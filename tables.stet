@@ -21,22 +21,24 @@ fn Survey.is_table(edit self, runs: Runs, index: Size, start: Tile, gap: Gap) ->
     found = @at(spot) else panic("a piece is in the survey")
     dots = (found.dots & piece).count_ones()
     all += dots
-    if screens.is_square(patch_at(runs, spot)) { square += dots }
+    if screens.is_square(@patch_alone(runs, spot)) { square += dots }
   }
 
   if 2 * square > all and square > square_by_luck { return false }
-  Direction.all.any(direction => has_leaders(runs, @patches[index].spot, direction))
+  Direction.all.any(direction => @has_leaders(runs, @patches[index].spot, direction))
 }
 
 // Says whether two patches in line with a spot have leaders. The lines on either side count too,
 // since the table's edge may be all that's in its own.
-fn has_leaders(runs: Runs, spot: Spot, direction: Direction) -> Bool {
+fn Survey.has_leaders(self, runs: Runs, spot: Spot, direction: Direction) -> Bool {
   var count = 0
   for i in 0..=2 * longest_entry {
     along = if i % 2 == 0 { i / 2 } else { -(i + 1) / 2 }  // The nearest are the likeliest.
     for across in -1..=1 {
       (x, y) = direction.move(along, across)
-      count += Int(leaders.are_in(patch_at(runs, Spot { x: spot.x + x, y: spot.y + y }), direction))
+      count += Int(
+        leaders.are_in(@patch_alone(runs, Spot { x: spot.x + x, y: spot.y + y }), direction)
+      )
       if count == 2 { return true }
     }
   }

@@ -22,7 +22,10 @@ pub fn expect_text(page: Page, print: Bitmap, top: Int = 0) {
 // Counts the pixels of some print's ink that count as photograph.
 pub fn count_blotted(page: Page, print: Bitmap) -> Int {
   var count = 0
-  for i, is_ink in print.ink { count += Int(is_ink and page.is_photo(i % print.width, i / print.width)) }
+  for i, is_ink in print.ink {
+    count += Int(is_ink and page.is_photo(i % print.width, i / print.width))
+  }
+
   count
 }
 

@@ -16,8 +16,9 @@ pub data Table {
 pub data Figure { left: Int, top: Int, width: Int, height: Int, stroke: Int }
 
 // The strokes of each digit, as on a clock: a is the top, and they go round to g in the middle.
-const strokes: List<Text> =
-  ["abcdef", "bc", "abdeg", "abcdg", "bcfg", "acdfg", "acdefg", "abc", "abcdefg", "abcdfg"]
+const strokes: List<Text> = [
+  "abcdef", "bc", "abdeg", "abcdg", "bcfg", "acdfg", "acdefg", "abc", "abcdefg", "abcdfg",
+]
 
 // The hard tables have square cells, and mostly zeros.
 pub fn Table.random(smallest: F64, edit rng: Rng) -> Table {

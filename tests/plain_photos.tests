@@ -48,7 +48,8 @@ pub fn find(page: Bitmap) -> List<Pitch?> {
     screen = Screen.of(patch_at(page, spot), pitch)
     is_filled = screen.textures(patch_at(page, spot)).all(tile => tile is :dots(_) | :quiet)
     if claimed.has(spot) and not is_filled { continue }
-    region = follow(page, screen, spot, next => is_open(claimed, next, pitch))
+    region =
+      follow(page, screen, spot, next => is_open(claimed, next, pitch), at => patch_at(page, at))
     if region.inside.size < fewest_patches { continue }
     for at in region.inside { claimed[at] = pitch }
     for (at, tiles, outlines) in region.judged {
@@ -70,16 +71,28 @@ fn is_open(claimed: Map<Spot, Int>, spot: Spot, pitch: Int) -> Bool {
 }
 
 fn patch_at(page: Bitmap, spot: Spot) -> Patch {
-  Patch.at(page, spot.x * patch_side, spot.y * patch_side)
+  Patch.at(page, spot.x * patch_side, spot.y * patch_side, (_, _) => true)
 }
 
-fn follow(page: Bitmap, screen: Screen, start: Spot, may_enter: fn(Spot) -> Bool) -> Region {
+fn Textures.patch_alone(self, page: Bitmap, spot: Spot) -> Patch {
+  Patch.at(page, spot.x * patch_side, spot.y * patch_side, (x, y) => {
+    not @tile(Place { x: x / tile_side, y: y / tile_side }).is_joined()
+  })
+}
+
+fn follow(
+  page: Bitmap,
+  screen: Screen,
+  start: Spot,
+  may_enter: fn(Spot) -> Bool,
+  patch_of: fn(Spot) -> Patch,
+) -> Region {
   var region = Region { inside: [], judged: [] }
   var front: List<Spot> = [start], seen = Set.of([start])
   (columns, rows) = (page.width.ceil_div(patch_side), page.height.ceil_div(patch_side))
   while not front.is_empty() {
     judged = front.map(spot => {
-      patch = patch_at(page, spot)
+      patch = patch_of(spot)
       (spot, screen.textures(patch), screens.outlines(patch))
     })
 
@@ -185,7 +198,7 @@ fn Textures.try_piece(edit self, page: Bitmap, spot: Spot, is_seed: Bool) {
   dots = @dots_in(spot)
   if dots.size < fewest_dots { return }
 
-  patch = patch_at(page, spot)
+  patch = @patch_alone(page, spot)
   is_dotted = screens.has_round_dots(patch)
   if not (is_seed or is_dotted) { return }
   pitch = screens.find_pitch(patch) else return
@@ -197,19 +210,30 @@ fn Textures.try_piece(edit self, page: Bitmap, spot: Spot, is_seed: Bool) {
 
   piece = @join_from(start, gap, none)
   own_dots = piece.count(place => @has_dots(place))
-  if is_dotted and own_dots >= fewest_patches * tiles_per_patch.pow(2) { return }
+  if is_dotted
+      and screens.has_solid_dots(patch, pitch)
+      and own_dots >= fewest_patches * tiles_per_patch.pow(2) {
+    return
+  }
+
   for place in piece { @rows[place.y][place.x].is_parted = true }
 
   nearby = @join_from(start, gap, (spot, fewest_patches - 1))
   for place in nearby { @rows[place.y][place.x].is_parted = true }
-  if is_seed and is_found_alone(page, Screen.of(patch, pitch), spot, nearby) {
+  if is_seed and @is_found_alone(page, Screen.of(patch, pitch), spot, nearby) {
     _ = @join_from(start, gap, none)
   }
 }
 
-fn is_found_alone(page: Bitmap, screen: Screen, seed: Spot, piece: [Place]) -> Bool {
+fn Textures.is_found_alone(self, page: Bitmap, screen: Screen, seed: Spot, piece: [Place]) -> Bool {
   places = Set.of(piece)
-  region = follow(page, screen, seed, spot => spot.places().any(place => places.has(place)))
+  region = follow(
+    page,
+    screen,
+    seed,
+    spot => spot.places().any(place => places.has(place)),
+    spot => @patch_alone(page, spot),
+  )
   var patches = 0
   for (spot, tiles, _) in region.judged {
     var own_dots = 0
@@ -228,7 +252,7 @@ fn Textures.is_table(edit self, page: Bitmap, spot: Spot, start: Place, gap: Gap
     for x in spot.x - 1..=spot.x + 1 {
       dots = @dots_in(Spot { x, y }).count(place => nearby.has(place))
       all += dots
-      if screens.is_square(patch_at(page, Spot { x, y })) { square += dots }
+      if screens.is_square(@patch_alone(page, Spot { x, y })) { square += dots }
     }
   }
 
@@ -236,8 +260,8 @@ fn Textures.is_table(edit self, page: Bitmap, spot: Spot, start: Place, gap: Gap
   var level = 0, sideways = 0
   for along in -8..=8 {
     for across in -1..=1 {
-      beside = patch_at(page, Spot { x: spot.x + along, y: spot.y + across })
-      below = patch_at(page, Spot { x: spot.x + across, y: spot.y + along })
+      beside = @patch_alone(page, Spot { x: spot.x + along, y: spot.y + across })
+      below = @patch_alone(page, Spot { x: spot.x + across, y: spot.y + along })
       level += Int(screens.has_leaders(beside, is_sideways: false))
       sideways += Int(screens.has_leaders(below, is_sideways: true))
     }

@@ -15,11 +15,12 @@ const row_count = patch_side + 2 * max_shift
 
 pub type Patch { low: [u64; row_count], high: [u64; row_count] }
 
-pub fn Patch.at(page: Bitmap, left: Int, top: Int) -> Patch {
+// It only has the ink that `is_shown`.
+pub fn Patch.at(page: Bitmap, left: Int, top: Int, is_shown: fn(Int, Int) -> Bool) -> Patch {
   var patch = Patch { low: [0; row_count], high: [0; row_count] }
   for y in max(top - max_shift, 0)..min(top - max_shift + row_count, page.height) {
     for x in max(left - margin, 0)..min(left - margin + 128, page.width) {
-      if not page.is_ink(x, y) { continue }
+      if not (page.is_ink(x, y) and is_shown(x, y)) { continue }
       (row, bit) = (y - top + max_shift, x - left + margin)
       if bit < 64 {
         patch.low[row] |= u64(1) << bit
@@ -154,6 +155,22 @@ pub fn has_round_dots(patch: Patch) -> Bool {
   (across, down) =
     (patch.differences(Shift { x: 1, y: 0 }), patch.differences(Shift { x: 0, y: 1 }))
   4 * min(across, down) >= 3 * max(across, down)
+}
+
+pub fn has_solid_dots(patch: Patch, pitch: Pitch) -> Bool {
+  var left = patch_side, top = patch_side, right = 0, bottom = 0
+  for y in 0..patch_side {
+    for x in 0..patch_side {
+      if (patch.row(y) >> x) % 2 == 0 { continue }
+      (left, top, right, bottom) = (min(left, x), min(top, y), max(right, x + 1), y + 1)
+    }
+  }
+
+  outline = mismatch(patch, Shift { x: 1, y: 0 }) + 5 * mismatch(patch, Shift { x: 1, y: 1 }) / 7
+  limit = 112 * patch.ink() * (right - left) * (bottom - top)
+  find_next_dot(patch, pitch) is some(next)
+    and outline.pow(2) * (next.x.pow(2) + next.y.pow(2)) <= limit
+    and (outline * pitch).pow(2) <= limit
 }
 
 pub fn Screen.of(patch: Patch, pitch: Pitch) -> Screen {
