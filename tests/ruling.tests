@@ -1,7 +1,11 @@
 // Rules don't turn a table into a photograph.
 
+import random { Rng }
 import ../demo/sample { is_in_dot }
-import ./expecting { expect_found, expect_text, expect_text_below_photo, transposed }
+import ./expecting {
+  count_blotted, expect_found, expect_text, expect_text_below_photo, transposed, whole,
+}
+import ./figures { Table }
 import ./plain { Bitmap, page_of }
 
 fn ruled_table(cell_width: Int, has_upright_rules: Bool) -> Bitmap {
@@ -38,4 +42,78 @@ test "a table with rules one way is text" {
 test "a level screen isn't a grid of rules" {
   darkness = each(0.1, 0.3, 0.5, 0.55, 0.6, 0.8)
   expect_found(page_of(600, 600, (x, y) => is_in_dot(x, y, darkness, 20.0, 0.0)), 32, 32, 568, 568)
+}
+
+// What's between a table's rules.
+type Filling = nothing | figures | leaders
+
+// Returns any table that the limit on rules covers, first without its rules and then with them.
+fn random_table(side: Int, edit rng: Rng) -> (Bitmap, Bitmap) {
+  table = Table.random(12.0, edit rng)
+  filling = [Filling.nothing, :figures, :figures, :figures, :leaders][rng.below(5)]
+  (has_level, has_upright) =
+    [(true, true), (true, true), (true, false), (false, true)][rng.below(4)]
+  slope = F64(rng.below(2)) * (6.0 * rng.float() - 3.0).to_radians().tan()
+  (left, top) = (F64(rng.below(2) * rng.below(80)), F64(rng.below(2) * rng.below(80)))
+  (right, bottom) = (F64(side - rng.below(80)), F64(side - rng.below(80)))
+  (is_sideways, dot_spacing) = (rng.chance(0.3), F64(rng.between(3, whole(table.down / 1.5))))
+  var bare = Bitmap.of(side, side, (_, _) => false), ruled = copy bare
+  for i in 0..side * side {
+    (x, y) = if is_sideways {
+      (F64(i / side), F64(i % side))
+    } else {
+      (F64(i % side), F64(i / side))
+    }
+
+    (along, down) = (x + slope * y, y - slope * x)
+    if not (left <= along < right and top <= down < bottom) { continue }
+    bare.ink[i] = match filling {
+      :nothing => false
+      :figures => table.is_in_figure(along, down)
+      :leaders => along % dot_spacing < 2.0 and whole(table.down - down % table.down) is 2 | 3
+    }
+
+    ruled.ink[i] = bare.ink[i]
+      or (has_level and down % table.down < F64(table.room))
+      or (has_upright and along % table.across < F64(table.room))
+  }
+
+  (bare, ruled)
+}
+
+test "any table that's text without its rules is text with them" (seed: u32) {
+  set_time_limit(120s)
+  var rng = random.new(seed)
+  (bare, ruled) = random_table(352, edit rng)
+  if count_blotted(bare.page(), bare) == 0 { expect_text(ruled.page(), ruled) }
+}
+
+test "so it is beyond a gap, and the photograph is found" (seed: u32) {
+  set_time_limit(120s)
+  var rng = random.new(seed)
+  (bare, ruled) = random_table(288, edit rng)
+  spacing = F64(rng.between(12, 22)) * [1.0, 0.5, 0.7071][rng.below(3)]
+  (degrees, darkness) = (45.0 * F64(rng.below(2)), 0.2 + 0.5 * rng.float())
+  (height, gap) = (rng.between(240, 304), max(16, whole(2.0 * spacing) + 1))
+  (photo_top, table_top) = if rng.chance(0.5) { (0, height + gap) } else { (288 + gap, 0) }
+  alone = Bitmap.of(288, 288 + gap + height, (x, y) => {
+    0 <= y - table_top < 288 and bare.is_ink(x, y - table_top)
+  })
+
+  if count_blotted(alone.page(), alone) > 0 { return }
+  page = page_of(288, alone.height, (x, y) => {
+    if 0 <= y - photo_top < height { return is_in_dot(x, y, darkness, spacing, degrees) }
+    0 <= y - table_top < 288 and ruled.is_ink(x, y - table_top)
+  })
+
+  expect_text(page, ruled, table_top)
+  expect_found(page, 48, photo_top + 48, 240, photo_top + height - 48)
+}
+
+test "any screen that's nearly level is found, where its dots join up into lines" (seed: u32) {
+  var rng = random.new(seed)
+  (spacing, darkness) = (8.0 + 15.0 * rng.float(), 0.45 + 0.25 * rng.float())
+  degrees = 45.0 * F64(rng.below(2)) + F64(rng.below(2)) * (6.0 * rng.float() - 3.0)
+  page = page_of(288, 288, (x, y) => is_in_dot(x, y, darkness, spacing, degrees))
+  expect_found(page, 48, 48, 240, 240)
 }
