@@ -13,12 +13,13 @@
 7. A row whose lengths don't add up to the page's width is refused, and changes nothing.
 8. Print that a gap parts from a photograph is never taken for part of it. A gap is bare paper that's at least 16 pixels wide, and at least twice the spacing of the photograph's dots. The exception is leaders that are outside rule 9, which may be smoothed, alone or beside a photograph.
 9. A table is text, alone or beyond a gap, if its leaders are rows of separate dots, and the rows are at least 12 pixels apart and at least one and a half times as far apart as the dots in a row. So are its words and figures. The dots needn't line up, and the table may be sideways or a little askew.
-10. Each pixel of the scan is treated as the last mark over it says, or as it was found if there's none. So rules 8 and 9 are about what's found, and a mark outranks them inside its rectangle.
+10. Each pixel of the scan is treated as the last mark over it says, or as it was found if there's none. So rules 8, 9 and 16 are about what's found, and a mark outranks them inside its rectangle.
 11. Marks never change an ink area, or the gray of a view's pixel that has nothing marked beneath it.
 12. A list of marks that's refused changes nothing.
 13. Marking doesn't take the rows again or search the whole page again, and a view doesn't pay for marks that it can't see.
 14. In a view of 4 or 16 grays, each pixel has an allowed gray that's less than one step from its full gray. The rules above hold for such a view too.
 15. A view that doesn't ask for fewer grays has its full grays, and doesn't pay for the choice.
+16. A table that's text without its rules is all text with them, alone or beyond a gap, and so is an empty grid or shading of rules. Rules are straight, unbroken lines of even thickness that are level or upright within 3 degrees, at least 12 pixels apart from center to center, and at most a quarter as thick as that.
 
 ## Marks
 - A spacing that's out of range is refused even if its mark covers none of the page. A photograph's mark with no spacing needs a screen even if later marks hide all of it.
@@ -53,6 +54,9 @@
 
 ## Tables
 - A little askew means up to 3 degrees.
+- A line has to be 24 pixels long to be seen as a rule, and have paper along about half of one side. So a table may still be smoothed if its figures fill their cells, and join one rule to the next.
+- Lines that miss the limit on rules by about a pixel may count as rules too.
+- A screen with rules across it is still a photograph. It may be missed if its dots are 10 or more apart, and so are hard to tell from figures.
 - If a table's first line is nearer to a photograph than a gap, leaders that fit the photograph's screen may be smoothed as far as they run on with no gap between them.
 - Words and figures go with leaders that are in their lines, or the 64 pixels on either side, and within about 500 pixels. Marks that are nearly as far apart as their lines look like a screen, and may be smoothed even there.
 - Leaders have to be most of the ink in two patches of 64 by 64 pixels to be seen. So a few dots between words or column rules may not save a column of like words, and are then smoothed with it.

@@ -32,7 +32,7 @@ pub fn Patch.at(runs: Runs, left: Int, top: Int) -> Patch {
 pub simd fn Patch.across<n>(first: Strip<n>, second: Strip<n>, column: Size, row: Size) -> Patch {
   require column < block_side, row + row_count <= n
 
-  var patch = Patch { low: [0; row_count], high: [0; row_count] }
+  var patch = Patch.blank()
   if column < 64 {
     join(first.low[row..], first.high[row..], column, edit patch.low)
     join(first.high[row..], second.low[row..], column, edit patch.high)
@@ -117,6 +117,50 @@ pub fn Patch.erase(edit self, area: Rect) {
     @low[y] &= ~low
     @high[y] &= ~high
   }
+}
+
+pub inline fn Patch.blank() -> Patch { Patch { low: [0; row_count], high: [0; row_count] } }
+
+// Counts the ink in its margins as well as its square.
+pub inline fn Patch.all_ink(self) -> Int {
+  var count = 0
+  for y in 0..row_count { count += @low[y].count_ones() + @high[y].count_ones() }
+  count
+}
+
+pub inline fn Patch.is_blank(self) -> Bool { @all_ink() == 0 }
+
+pub inline fn Patch.plus(self, other: Patch) -> Patch { @combined(other, (a, b) => a | b) }
+
+pub inline fn Patch.minus(self, other: Patch) -> Patch { @combined(other, (a, b) => a & ~b) }
+
+pub inline fn Patch.shared_with(self, other: Patch) -> Patch { @combined(other, (a, b) => a & b) }
+
+inline fn Patch.combined(self, other: Patch, combine: fn(u64, u64) -> u64) -> Patch {
+  var both = Patch.blank()
+  for y in 0..row_count { both.low[y] = combine(@low[y], other.low[y]) }
+  for y in 0..row_count { both.high[y] = combine(@high[y], other.high[y]) }
+  both
+}
+
+// Moves its ink to the right and down, by less than a square's side. Paper comes in behind it.
+pub inline fn Patch.moved(self, across: Int, down: Int) -> Patch {
+  require across.abs() < patch_side, down.abs() < patch_side
+
+  var patch = Patch.blank()
+  (count, from, to) = (row_count - down.abs(), max(-down, 0), max(down, 0))
+  (low, high, by) = (@low[from..][..count], @high[from..][..count], across.abs())
+  edit new_low = patch.low[to..][..count]
+  edit new_high = patch.high[to..][..count]
+  if across >= 0 {
+    for y in 0..count { new_low[y] = low[y] <<% by }
+    for y in 0..count { new_high[y] = (high[y] <<% by) | (low[y] >> 1 >> (63 - by)) }
+  } else {
+    for y in 0..count { new_low[y] = (low[y] >> by) | (high[y] <<% (64 - by)) }
+    for y in 0..count { new_high[y] = high[y] >> by }
+  }
+
+  patch
 }
 
 // Returns row y of the square that's a shift away from this one.

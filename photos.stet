@@ -3,7 +3,8 @@
 // Searching for a screen is slow and checking a known one is quick. So only one patch in four is
 // searched, and each screen that's found is followed outward to its photograph's edges. What
 // it overshoots, beyond a gap of bare paper, is then parted from it (pieces.stet). A table's
-// leaders can fit a screen too, and stay parted (tables.stet).
+// leaders can fit a screen too, and stay parted (tables.stet). Its rules are left out of
+// account (ruling.stet).
 
 part pieces, survey, tables, proofs/following, proofs/parting
 
@@ -13,6 +14,7 @@ import ./leaders { Direction }
 import ./patch { Patch, Strip, margin, max_shift, patch_side, row_count }
 import ./photo_map { PhotoMap, Span }
 import ./rects { Rect }
+import ./ruling
 import ./runs { Runs, block_side }
 import ./screens { Pitch, Screen, Textures }
 import ./tiles { Tile, Tiles, each_of, has, tile_count, tile_side, tiles_per_patch }
@@ -67,7 +69,7 @@ fn patch_at(runs: Runs, spot: Spot) -> Patch {
   Patch.at(runs, spot.x * patch_side, spot.y * patch_side)
 }
 
-// Searches the top left patch of each block in a tier. Leaders aren't worth following.
+// Searches the top left patch of each block in a tier. Leaders and rules aren't worth following.
 fn search_tier(runs: Runs, tier: Int) -> List<Seed> {
   var seeds = List<Seed>()
   blocks = runs.tiers[tier].blocks
@@ -87,7 +89,7 @@ fn search_tier(runs: Runs, tier: Int) -> List<Seed> {
     right = Strip<row_count>.at(runs, strip, top)
     patch = Patch.across(left, right, block_side - margin, 0)
     pitch = screens.find_pitch(patch) else continue
-    if leaders.are_plainly_in(patch) { continue }
+    if leaders.are_plainly_in(patch) or ruling.explains_screen(patch) { continue }
     spot = Spot { x: 2 * strip, y: 2 * tier }
     seeds.push(Seed { spot, pitch, has_middle_tones: screens.has_middle_tones(patch) })
   }

@@ -27,12 +27,20 @@ fn is_in_table(x: Int, y: Int, period: Int) -> Bool {
   x % spacing < 2 and y % line < if x % 300 < 100 { line / 2 } else { 2 }
 }
 
-// Paints a rectangle or a slanted band with dots, stems, specks, print, leaders or bare paper.
+// Rules that are 10 to 28 pixels apart run one way or both, with rings between them.
+fn is_in_grid(x: Int, y: Int, period: Int, has_upright_rules: Bool) -> Bool {
+  (u, v, thickness) = (x % period, y % period, 1 + period % 5)
+  is_in_ring = max((2 * u - period).abs(), (2 * v - period).abs()) is 5 | 6 and (x + y) % 300 < 200
+  v < thickness or (has_upright_rules and u < thickness) or is_in_ring
+}
+
+// Paints a rectangle or a slanted band with dots, stems, specks, print, leaders, rules or bare
+// paper.
 fn paint(edit page: Bitmap, edit rng: Rng) {
   story = sample.story()
   (left, top) = (rng.between(-200, page.width - 30), rng.between(-200, page.height - 30))
   (wide, tall) = (rng.between(10, 500), rng.between(10, 500))
-  (kind, slant, moat) = (rng.below(13), rng.below(3) * rng.below(2), rng.below(2) * rng.below(40))
+  (kind, slant, moat) = (rng.below(15), rng.below(3) * rng.below(2), rng.below(2) * rng.below(40))
   (spacing, degrees) = (3.0 + 20.0 * rng.float(), [0.0, 45.0, 90.0 * rng.float()][rng.below(3)])
   (darkness, fade, period) = (rng.float(), (rng.float() - 0.5) / 250.0, rng.between(2, 20))
   for y in max(top - moat, 0)..min(top + tall + moat, page.height) {
@@ -44,6 +52,7 @@ fn paint(edit page: Bitmap, edit rng: Rng) {
         2 | 3 => story.is_ink(x % story.width, y % story.height)
         4 | 5 => is_in_table(x, y, period)
         6 => is_in_table(y, x, period)
+        7 | 8 => is_in_grid(x, y + slant * x / 40, 8 + period, kind == 7)
         else => is_in_dot(x, y, darkness + fade * F64(x - left - y + top), spacing, degrees)
       }
     }

@@ -72,8 +72,8 @@ fn Survey.try_piece(edit self, runs: Runs, spot: Spot, is_seed: Bool) {
   }
 }
 
-// Takes the photographs that have been joined so far out of a patch. Even in its margin, one can
-// tip the balance for print that's nearly regular.
+// Takes rules, and the photographs that have been joined so far, out of a patch. Even in its
+// margin, they can tip the balance for print that's nearly regular.
 fn Survey.as_if_alone(self, spot: Spot, take patch: Patch) -> Patch {
   for down in -1..=1 {
     for across in -1..=1 {
@@ -86,7 +86,7 @@ fn Survey.as_if_alone(self, spot: Spot, take patch: Patch) -> Patch {
     }
   }
 
-  patch
+  ruling.remove(patch)
 }
 
 fn Survey.patch_alone(self, runs: Runs, spot: Spot) -> Patch {

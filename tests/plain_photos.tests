@@ -2,6 +2,7 @@
 // are. It keeps a record for every tile, and unpacks each patch whenever it's needed.
 
 import ./plain { Bitmap }
+import ./plain_rules
 import ./plain_screens as screens {
   Gap, Outline, Outlines, Patch, Pitch, Screen, Texture, Tiles, patch_side, tile_side,
   tiles_per_patch,
@@ -37,7 +38,8 @@ pub fn find(page: Bitmap) -> List<Pitch?> {
     for x in 0..page.width.ceil_div(patch_side) by 2 {
       spot = Spot { x, y }
       pitch = screens.find_pitch(patch_at(page, spot)) else continue
-      if not screens.is_plain_leaders(patch_at(page, spot)) { seeds.push((spot, pitch)) }
+      if screens.is_plain_leaders(patch_at(page, spot)) { continue }
+      if not plain_rules.explains_screen(patch_at(page, spot)) { seeds.push((spot, pitch)) }
     }
   }
 
@@ -75,9 +77,11 @@ fn patch_at(page: Bitmap, spot: Spot) -> Patch {
 }
 
 fn Textures.patch_alone(self, page: Bitmap, spot: Spot) -> Patch {
-  Patch.at(page, spot.x * patch_side, spot.y * patch_side, (x, y) => {
+  patch = Patch.at(page, spot.x * patch_side, spot.y * patch_side, (x, y) => {
     not @tile(Place { x: x / tile_side, y: y / tile_side }).is_joined()
   })
+
+  if patch == Patch.of((_, _) => false) { patch } else { plain_rules.remove(patch) }
 }
 
 fn follow(

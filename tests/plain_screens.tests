@@ -15,22 +15,29 @@ const row_count = patch_side + 2 * max_shift
 
 pub type Patch { low: [u64; row_count], high: [u64; row_count] }
 
-// It only has the ink that `is_shown`.
-pub fn Patch.at(page: Bitmap, left: Int, top: Int, is_shown: fn(Int, Int) -> Bool) -> Patch {
+// These two count pixels from the corner of its margins.
+pub fn Patch.of(is_ink: fn(Int, Int) -> Bool) -> Patch {
   var patch = Patch { low: [0; row_count], high: [0; row_count] }
-  for y in max(top - max_shift, 0)..min(top - max_shift + row_count, page.height) {
-    for x in max(left - margin, 0)..min(left - margin + 128, page.width) {
-      if not (page.is_ink(x, y) and is_shown(x, y)) { continue }
-      (row, bit) = (y - top + max_shift, x - left + margin)
-      if bit < 64 {
-        patch.low[row] |= u64(1) << bit
-      } else {
-        patch.high[row] |= u64(1) << (bit - 64)
-      }
+  for y in 0..row_count {
+    for x in 0..64 {
+      patch.low[y] |= u64(Int(is_ink(x, y))) << x
+      patch.high[y] |= u64(Int(is_ink(64 + x, y))) << x
     }
   }
 
   patch
+}
+
+pub fn Patch.has_ink(self, x: Int, y: Int) -> Bool {
+  (if x < 64 { @low[y] >> x } else { @high[y] >> (x - 64) }) % 2 == 1
+}
+
+// It only has the ink that `is_shown`.
+pub fn Patch.at(page: Bitmap, left: Int, top: Int, is_shown: fn(Int, Int) -> Bool) -> Patch {
+  Patch.of((across, down) => {
+    (x, y) = (left - margin + across, top - max_shift + down)
+    0 <= x < page.width and 0 <= y < page.height and page.is_ink(x, y) and is_shown(x, y)
+  })
 }
 
 pub fn Patch.row(self, y: Int, shift: Shift = Shift { x: 0, y: 0 }) -> u64 {
