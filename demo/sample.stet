@@ -32,7 +32,7 @@ pub fn is_in_dot(x: Int, y: Int, darkness: F64, spacing: F64, degrees: F64) -> B
 }
 
 // Returns the photograph's darkness, where y goes from 0 to 1, and x from 0 to about 1.7.
-fn lighthouse(x: F64, y: F64) -> F64 {
+pub fn lighthouse(x: F64, y: F64) -> F64 {
   rock_top = 0.66 + 1.6 * (x - 0.5).powi(2) + 0.012 * (45.0 * x).sin()
   if y > rock_top {
     return 0.78 + 0.1 * (21.0 * x + 9.0 * y).sin() * (30.0 * y).sin()
