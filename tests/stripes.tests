@@ -1,6 +1,8 @@
 // Stripes and waves leave no holes in a photograph.
 
 import grayview { Scale, Viewport }
+import math { pi }
+import random
 import ../demo/sample { is_in_dot, lighthouse }
 import ./expecting { expect_found }
 import ./plain { page_of }
@@ -35,4 +37,40 @@ test "the lighthouse's sea has few holes, though some of its waves are finer tha
   }
 
   expect in_text <= 5000
+}
+
+// The hard ones are as narrow and as harsh as the limit allows.
+test "any stripes or waves within the limit leave no holes, in all or part of a photograph" (
+  seed: u32,
+) {
+  set_time_limit(120s)
+  var rng = random.new(seed)
+  (spacing, degrees) =
+    (4.0 + 8.0 * rng.float(), [0.0, 15.0, 45.0, 90.0 * rng.float()][rng.below(4)])
+  way = [0.0, 90.0, degrees, degrees + 45.0, 180.0 * rng.float()][rng.below(5)].to_radians()
+  width = spacing * (3.0 + F64(rng.below(2)) * 4.0 * rng.float())
+  (depth, phase) = (if rng.chance(0.7) { 0.2 } else { 0.2 * rng.float() }, 2.0 * rng.float())
+  (are_waves, bend) = (rng.chance(0.5), F64(rng.below(2)) * 0.3)
+  (from, to) = if rng.chance(0.5) {
+    (0, 320)
+  } else {
+    (rng.between(40, 130), rng.between(190, 280))
+  }
+
+  around = 0.2 + 0.6 * rng.float()
+  page = page_of(320, 320, (x, y) => {
+    along = (F64(y) * way.cos() - F64(x) * way.sin()) / width
+    across = (F64(x) * way.cos() + F64(y) * way.sin()) / width
+    wave = (pi * (across + phase + bend * (0.7 * along).sin())).sin()
+    darkness = 0.5 + depth * if are_waves { wave } else if wave > 0.0 { 1.0 } else { -1.0 }
+    is_in_dot(
+      x,
+      y,
+      if from <= min(x, y) and max(x, y) < to { darkness } else { around },
+      spacing,
+      degrees,
+    )
+  })
+
+  expect_found(page, 32, 32, 288, 288)
 }
