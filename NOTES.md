@@ -42,6 +42,7 @@
 
 ## Photographs
 - An area is a photograph if its transitions are dense, and it repeats in two directions at a right angle, at most 24 pixels apart. That takes in screens of 50 lines an inch or finer at 1,200 dots an inch, at any angle. Shading with lines is only just dense enough, so some of it is missed, in whole or in part. Random grain isn't regular, so it's treated as text.
+- Stripes or waves leave no holes in a screen with a spacing of 4 to 12, if they're at least three spacings wide, with darkness from 0.3 to 0.7. A wave's width is that of its light or its dark half.
 - A photograph of less than 200 pixels on a side may be missed, or 240 if it's dark and its dots are 20 or more apart. So may one that's all under about 4% ink, or over 96%.
 - Round, solid dots that cover about 128 by 128 pixels beyond a gap, in any shape, may count as a photograph, unless they're leaders by rule 9. Anything else, such as figures or shading with lines, counts only if it would be found by itself.
 - Neighbors whose screens repeat at the same step may share a width of smoothing, even across a gap.

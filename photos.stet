@@ -109,7 +109,7 @@ fn Quad.judge(
   self,
   runs: Runs,
   screen: Screen,
-  view: pure fn(Spot, take Patch) -> Patch,
+  view: pure fn(Spot, Patch) -> Patch,
 ) -> List<Verdict> {
   top = @tier * block_side - max_shift
   left = Strip<row_count + patch_side>.at(runs, @strip - 1, top)
@@ -128,7 +128,7 @@ fn follow(
   screen: Screen,
   start: Spot,
   may_enter: fn(Spot) -> Bool,
-  view: pure fn(Spot, take Patch) -> Patch,
+  view: pure fn(Spot, Patch) -> Patch,
 ) -> Region {
   var region = Region { inside: [], judged: [] }
   var front: List<Spot> = [start], seen = Set.of([start])

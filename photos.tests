@@ -34,13 +34,13 @@ fn is_in_grid(x: Int, y: Int, period: Int, has_upright_rules: Bool) -> Bool {
   v < thickness or (has_upright_rules and u < thickness) or is_in_ring
 }
 
-// Paints a rectangle or a slanted band with dots, stems, specks, print, leaders, rules or bare
-// paper.
+// Paints a rectangle or a slanted band with dots, stripes, stems, specks, print, leaders, rules or
+// bare paper.
 fn paint(edit page: Bitmap, edit rng: Rng) {
   story = sample.story()
   (left, top) = (rng.between(-200, page.width - 30), rng.between(-200, page.height - 30))
   (wide, tall) = (rng.between(10, 500), rng.between(10, 500))
-  (kind, slant, moat) = (rng.below(15), rng.below(3) * rng.below(2), rng.below(2) * rng.below(40))
+  (kind, slant, moat) = (rng.below(17), rng.below(3) * rng.below(2), rng.below(2) * rng.below(40))
   (spacing, degrees) = (3.0 + 20.0 * rng.float(), [0.0, 45.0, 90.0 * rng.float()][rng.below(3)])
   (darkness, fade, period) = (rng.float(), (rng.float() - 0.5) / 250.0, rng.between(2, 20))
   for y in max(top - moat, 0)..min(top + tall + moat, page.height) {
@@ -53,6 +53,13 @@ fn paint(edit page: Bitmap, edit rng: Rng) {
         4 | 5 => is_in_table(x, y, period)
         6 => is_in_table(y, x, period)
         7 | 8 => is_in_grid(x, y + slant * x / 40, 8 + period, kind == 7)
+        9 | 10 => is_in_dot(
+          x,
+          y,
+          if (x + slant * y) / (10 + period) % 2 == 0 { 0.3 } else { 0.7 },
+          spacing / 2.0 + 2.0,
+          degrees,
+        )
         else => is_in_dot(x, y, darkness + fade * F64(x - left - y + top), spacing, degrees)
       }
     }

@@ -74,19 +74,20 @@ fn Survey.try_piece(edit self, runs: Runs, spot: Spot, is_seed: Bool) {
 
 // Takes rules, and the photographs that have been joined so far, out of a patch. Even in its
 // margin, they can tip the balance for print that's nearly regular.
-fn Survey.as_if_alone(self, spot: Spot, take patch: Patch) -> Patch {
+fn Survey.as_if_alone(self, spot: Spot, patch: Patch) -> Patch {
+  var rest = patch
   for down in -1..=1 {
     for across in -1..=1 {
       found = @at(Spot { x: spot.x + across, y: spot.y + down }) else continue
       for tile in each_of(found.outlines.inked & ~found.parted) {
         place = Spot { x: across, y: down }.place_of(tile)
         (left, top) = (place.x * tile_side, place.y * tile_side)
-        patch.erase(Rect { left, top, right: left + tile_side, bottom: top + tile_side })
+        rest.erase(Rect { left, top, right: left + tile_side, bottom: top + tile_side })
       }
     }
   }
 
-  ruling.remove(patch)
+  ruling.remove(rest)
 }
 
 fn Survey.patch_alone(self, runs: Runs, spot: Spot) -> Patch {

@@ -14,7 +14,8 @@ pub type Pitch = u8 where 1 <= it <= max_shift
 pub data Screen {
   pitch: Pitch,
   spacing: Pitch,  // It's smoothed by this, which is its pitch unless that skipped a dot.
-  step: Shift,     // This takes it onto itself, and is longer than small print's strokes are thick.
+  step: Shift,  // This takes it onto itself, and is longer than small print's strokes are thick.
+  next_dot: Shift?,  // This shorter shift is for stripes. Only a screen of solid dots has one.
 }
 
 // How a patch's tiles look beside a screen. Those that are in none of these are blank.
@@ -34,10 +35,15 @@ fn turned(shift: Shift) -> Shift { Shift { x: -shift.y, y: shift.x } }
 
 fn halved(shift: Shift) -> Shift { Shift { x: shift.x / 2, y: shift.y / 2 } }
 
-// Returns the shift to the middle of four dots, from the shift to the next one.
+// These two take the shift to the next dot, and return one that's between two dots, or four. They
+// round away from zero, so as to get clear of a fine screen's dot.
+fn to_side(shift: Shift) -> Shift { Shift { x: half_up(shift.x), y: half_up(shift.y) } }
+
 fn to_middle(shift: Shift) -> Shift {
-  Shift { x: (shift.x - shift.y) / 2, y: (shift.x + shift.y) / 2 }
+  Shift { x: half_up(shift.x - shift.y), y: half_up(shift.x + shift.y) }
 }
+
+fn half_up(n: Int) -> Int { n - n / 2 }
 
 // One quarter of the directions is enough, since each shift is also tried turned.
 const shortest_first: List<(Shift, Int)> = list_shifts()
@@ -90,7 +96,7 @@ pub simd fn find_pitch(patch: Patch) -> Pitch? {
 
   // The shifts that go equally far across share their rows.
   square = patch.square()
-  var shortest = max_shift + 1, rows = [u64(0); patch_side + max_shift]
+  var shortest = max_shift + 1, striped = shortest, rows = [u64(0); patch_side + max_shift]
   for x in 1..=max_shift {
     if x >= shortest { break }
     for y in 0..rows.size { rows[y] = patch.row(y, Shift { x, y: 0 }) }
@@ -100,14 +106,35 @@ pub simd fn find_pitch(patch: Patch) -> Pitch? {
       if not is_dense(transitions, distance, by_chance) { continue }
 
       // Unrelated squares differ in twice `by_chance` pixels, so this asks for half of that.
-      if count_differences(square, rows[y..]) >= by_chance { continue }
-      if count_differences(square, patch.square(turned(Shift { x, y }))) < by_chance {
+      // Stripes can add half as many again.
+      limit = if distance <= coarsest_striped { 3 * by_chance / 2 } else { by_chance }
+      along = count_differences(square, rows[y..])
+      if along >= limit { continue }
+      differences = max(along, count_differences(square, patch.square(turned(Shift { x, y }))))
+      if differences < by_chance {
         shortest = distance
+      } else if differences < limit
+          and distance < striped
+          and repeats_in_stripes(patch, Shift { x, y }, by_chance) {
+        striped = distance
       }
     }
   }
 
-  Pitch.of(u8(shortest))
+  if shortest <= max_shift { return u8(shortest) }
+  if Pitch.of(u8(striped)) is some(pitch) and has_solid_dots(patch, pitch) { pitch } else { none }
+}
+
+// Stripes are looked for in screens of up to 12 pixels, which a shift can round up.
+const coarsest_striped = 13
+
+// Says whether a shift goes from dot to dot, though the tone changes. A stripe is several dots
+// wide, so each dot is like the one on one side or the other, and leaves no strays.
+fn repeats_in_stripes(patch: Patch, shift: Shift, by_chance: Int) -> Bool {
+  count_strays(patch, to_middle(shift)) > by_chance and [shift, turned(shift)].all(way => {
+    3 * count_strays(patch, way) < by_chance
+      and 3 * count_strays(patch, to_side(way)) > 2 * by_chance
+  })
 }
 
 // Returns the pitch of the square in the middle of a patch, if it's within a limit. A patch that's
@@ -153,25 +180,35 @@ const nearest_dots = 3
 // Returns the shift from one of a patch's dots to the next. It goes by strays, which an outline
 // doesn't add to, and which are fewer at that shift even if the scan has lost most of the dots.
 fn find_next_dot(patch: Patch, pitch: Pitch) -> Shift? {
-  // Ragged edges make a few strays come and go, but far fewer than the dots do.
-  slack = strays_both_ways(patch, Shift { x: Int(pitch) / 2, y: 0 }) / 4
+  // Ragged edges and borders make a few strays come and go, but far fewer than the dots do.
+  off_dots = strays_both_ways(patch, Shift { x: Int(pitch) / 2, y: 0 })
+  slack = max(off_dots / 4, count_transitions(patch) / 10)
   shifts = shortest_first.filter(entry => nearest_dots <= entry.1 <= pitch)
   (_, rough) = try shifts.first_where(((shift, _)) => {
     on_dots = strays_both_ways(patch, shift) + slack
-    [halved(shift), to_middle(shift)].all(off => on_dots < strays_both_ways(patch, off))
+    [to_side(shift), to_middle(shift)].all(off => on_dots < strays_both_ways(patch, off))
   })
 
-  // That one only just reaches the next dot.
+  // That one only just reaches the next dot. A diagonal may match better, but has a dot at its
+  // middle.
   nearby = shortest_first.filter(entry => rough <= entry.1 <= 3 * rough / 2)
-  best = try nearby.min_by(((shift, _)) => strays_both_ways(patch, shift) + mismatch(patch, shift))
+  best = try nearby.min_by(((shift, _)) => {
+    mismatch(patch, shift)
+      + strays_both_ways(patch, shift)
+      - strays_both_ways(patch, to_middle(shift))
+  })
+
   best.0
 }
 
 // Returns a patch's pitch, or the spacing of its dots if the pitch has clearly skipped some. Tiny
 // dots fall between pixels, so they may only repeat well at a shift of several.
 pub fn spacing_of(patch: Patch, pitch: Pitch) -> Pitch {
-  next = find_next_dot(patch, pitch) else return pitch
-  if 4 * length(next) <= 3 * pitch { u8(length(next)) } else { pitch }
+  spacing_by(find_next_dot(patch, pitch), pitch)
+}
+
+fn spacing_by(next_dot: Shift?, pitch: Pitch) -> Pitch {
+  if next_dot is some(next) and 4 * length(next) <= 3 * pitch { u8(length(next)) } else { pitch }
 }
 
 // Says whether at least half of a patch is neither very dark nor very pale.
@@ -211,8 +248,16 @@ pub fn has_round_dots(patch: Patch) -> Bool {
 
 // Says whether a patch's marks are solid dots. Figures have a much longer outline for their ink.
 pub fn has_solid_dots(patch: Patch, pitch: Pitch) -> Bool {
+  find_next_dot(patch, pitch) is some(next) and are_solid(patch, next, pitch)
+}
+
+fn are_solid(patch: Patch, next: Shift, pitch: Pitch) -> Bool {
+  // Stems have a short outline too, but they only come and go in one direction.
+  for way in [next, turned(next)] {
+    if count_strays(patch, way) >= count_strays(patch, to_side(way)) { return false }
+  }
+
   // The next stroke of a figure can pass for the next dot, but it's nearer than the pitch.
-  next = find_next_dot(patch, pitch) else return false
   cell_area = max(next.x * next.x + next.y * next.y, Int(pitch).pow(2))
 
   // Diagonal transitions make this fair to every angle. Circles then score 81, and squares 93.
@@ -252,8 +297,8 @@ fn first_repeat(patch: Patch) -> Int {
 // diagonals, so it also has to beat the shift to the middle of four dots.
 fn lands_on_dots(patch: Patch, shift: Shift) -> Bool {
   differences = patch.differences(shift)
-  3 * differences < 2 * patch.differences(halved(shift))
-    and differences < patch.differences(to_middle(shift))
+  middle = Shift { x: (shift.x - shift.y) / 2, y: (shift.x + shift.y) / 2 }
+  3 * differences < 2 * patch.differences(halved(shift)) and differences < patch.differences(middle)
 }
 
 // Measures a screen whose pitch was found in this patch.
@@ -267,7 +312,10 @@ pub fn Screen.of(patch: Patch, pitch: Pitch) -> Screen {
   })
 
   (step, _) = best else panic("a pitch is never above the longest shift")
-  Screen { pitch, spacing: spacing_of(patch, pitch), step }
+  next_dot = find_next_dot(patch, pitch)
+  spacing = spacing_by(next_dot, pitch)
+  is_solid = next_dot is some(next) and are_solid(patch, next, spacing)
+  Screen { pitch, spacing, step, next_dot: if is_solid { next_dot } else { none } }
 }
 
 // Returns the pixels that differ from both the one a shift ahead and the one a shift behind. At a
@@ -298,10 +346,24 @@ pub simd fn Screen.textures(self, patch: Patch) -> Textures {
   turned_stray = count_by_tile(strays(patch, turned(@step)))
 
   // Text has about as many strays as chance would give it, in at least one direction.
-  other = tiles_where(i => 2 * max(stray[i], turned_stray[i]) > chance(ink[i], tile_side))
+  var other = tiles_where(i => 2 * max(stray[i], turned_stray[i]) > chance(ink[i], tile_side))
+  if other != 0 and @next_dot is some(next) { other &= ~striped_tiles(patch, next, other) }
   fitting = tiles_where(i => ink[i] > 0) & ~other
   dense = tiles_where(i => is_dense(across[i] + down[i], @pitch, chance(ink[i], tile_side)))
   Textures { dots: fitting & dense, quiet: fitting & ~dense, other }
+}
+
+// Returns the doubtful tiles that plainly repeat from one dot to the next. A step can jump a whole
+// stripe, and find another tone on both sides.
+inline fn striped_tiles(patch: Patch, next: Shift, doubtful: Tiles) -> Tiles {
+  (along, across) = (count_by_tile(strays(patch, next)), count_by_tile(strays(patch, turned(next))))
+  between = count_by_tile(strays(patch, to_middle(next)))
+
+  // Print can have few strays a short way off, but then it doesn't have many in between.
+  striped = doubtful & tiles_where(i => between[i] >= 4 * max(along[i], across[i]) + tile_side)
+
+  // A stripe shows in several tiles. One or two are likelier to have a stroke of print in them.
+  if striped.count_ones() >= 3 { striped } else { 0 }
 }
 
 // Says whether all of a patch's tiles have ink that fits this screen.

@@ -15,7 +15,7 @@ stet build bench/grays.stet -o "$work/grays"
 
 # This checksum of 603 views only changes when what's found in a page is meant to.
 stet build bench/reader.stet -o "$work/reader"
-test "$("$work/reader" 3)" = "checksum 99c6d6eb6862ef6f"
+test "$("$work/reader" 3)" = "checksum ef74211e14cd2a76"
 
 stet build demo/main.stet -o "$work/demo"
 test "$("$work/demo" "$work/page.pgm")" = "drew 960 x 576 from 2400 x 1440"

@@ -62,7 +62,7 @@ pub const tiles_per_patch = patch_side / tile_side
 
 pub type Pitch = u8 where 1 <= it <= max_shift
 
-pub data Screen { pitch: Pitch, spacing: Pitch, step: Shift }
+pub data Screen { pitch: Pitch, spacing: Pitch, step: Shift, next_dot: Shift? }
 
 pub type Texture = other | blank | quiet | dots(Pitch)
 
@@ -105,7 +105,31 @@ pub fn find_pitch(patch: Patch) -> Pitch? {
     }
   }
 
+  for (shift, distance) in shortest_first {
+    if distance > 13 or not is_dense(transitions, distance, by_chance) { continue }
+    is_striped = count_strays(patch, middle_of(shift)) > by_chance
+      and [shift, turned(shift)].all(way => {
+        patch.differences(way) < 3 * by_chance / 2
+          and 3 * count_strays(patch, way) < by_chance
+          and 3 * count_strays(patch, side_of(way)) > 2 * by_chance
+      })
+
+    if is_striped {
+      return if has_solid_dots(patch, u8(distance)) { u8(distance) } else { none }
+    }
+  }
+
   none
+}
+
+fn half_away_from_zero(n: Int) -> Int { (n + n.sign()) / 2 }
+
+fn side_of(shift: Shift) -> Shift {
+  Shift { x: half_away_from_zero(shift.x), y: half_away_from_zero(shift.y) }
+}
+
+fn middle_of(shift: Shift) -> Shift {
+  Shift { x: half_away_from_zero(shift.x - shift.y), y: half_away_from_zero(shift.x + shift.y) }
 }
 
 fn mismatch(patch: Patch, shift: Shift) -> Int {
@@ -120,16 +144,22 @@ fn find_next_dot(patch: Patch, pitch: Pitch) -> Shift? {
   var rough: Int? = none, best: Shift? = none, least = Int.max_value()
   for (shift, distance) in shortest_first {
     if distance < 3 or distance > pitch or rough is not none { continue }
-    Shift { x, y } = shift
-    off_dots = min(both_strays(patch, x / 2, y / 2), both_strays(patch, (x - y) / 2, (x + y) / 2))
-    drop = off_dots - both_strays(patch, x, y)
-    if drop > both_strays(patch, Int(pitch) / 2, 0) / 4 { rough = distance }
+    (side, middle) = (side_of(shift), middle_of(shift))
+    off_dots = min(both_strays(patch, side.x, side.y), both_strays(patch, middle.x, middle.y))
+    drop = off_dots - both_strays(patch, shift.x, shift.y)
+    if drop > both_strays(patch, Int(pitch) / 2, 0) / 4
+        and drop > mismatch(patch, Shift { x: 1, y: 0 }) / 10 {
+      rough = distance
+    }
   }
 
   first = try rough
   for (shift, distance) in shortest_first {
     if distance < first or 2 * distance > 3 * first { continue }
-    misses = both_strays(patch, shift.x, shift.y) + mismatch(patch, shift)
+    middle = middle_of(shift)
+    misses = both_strays(patch, shift.x, shift.y)
+      + mismatch(patch, shift)
+      - both_strays(patch, middle.x, middle.y)
     if misses < least { (best, least) = (some(shift), misses) }
   }
 
@@ -165,6 +195,10 @@ pub fn has_round_dots(patch: Patch) -> Bool {
 }
 
 pub fn has_solid_dots(patch: Patch, pitch: Pitch) -> Bool {
+  find_next_dot(patch, pitch) is some(next) and are_solid(patch, next, pitch)
+}
+
+fn are_solid(patch: Patch, next: Shift, pitch: Pitch) -> Bool {
   var left = patch_side, top = patch_side, right = 0, bottom = 0
   for y in 0..patch_side {
     for x in 0..patch_side {
@@ -175,7 +209,7 @@ pub fn has_solid_dots(patch: Patch, pitch: Pitch) -> Bool {
 
   outline = mismatch(patch, Shift { x: 1, y: 0 }) + 5 * mismatch(patch, Shift { x: 1, y: 1 }) / 7
   limit = 112 * patch.ink() * (right - left) * (bottom - top)
-  find_next_dot(patch, pitch) is some(next)
+  [next, turned(next)].all(way => count_strays(patch, way) < count_strays(patch, side_of(way)))
     and outline.pow(2) * (next.x.pow(2) + next.y.pow(2)) <= limit
     and (outline * pitch).pow(2) <= limit
 }
@@ -191,7 +225,9 @@ pub fn Screen.of(patch: Patch, pitch: Pitch) -> Screen {
   (step, _) = best else panic("a pitch is never above the longest shift")
   next = find_next_dot(patch, pitch)
   skips = next is some(shift) and Int(pitch) * 3 >= length(shift) * 4
-  Screen { pitch, spacing: if skips { u8(length(next else step)) } else { pitch }, step }
+  spacing = if skips { u8(length(next else step)) } else { pitch }
+  next_dot = if next is some(shift) and are_solid(patch, shift, spacing) { next } else { none }
+  Screen { pitch, spacing, step, next_dot }
 }
 
 fn strays(patch: Patch, y: Int, shift: Shift) -> u64 {
@@ -200,10 +236,17 @@ fn strays(patch: Patch, y: Int, shift: Shift) -> u64 {
 }
 
 pub fn Screen.textures(self, patch: Patch) -> Tiles {
-  var tiles = [Texture.other; tiles_per_patch * tiles_per_patch]
+  var tiles = [Texture.other; tiles_per_patch * tiles_per_patch], striped = List<(Int, Texture)>()
   for down in 0..tiles_per_patch {
     var ink = [0; tiles_per_patch], transitions = copy ink, along = copy ink, across = copy ink
+    var near = copy ink, turned_near = copy ink, between = copy ink
     for y in down * tile_side..(down + 1) * tile_side {
+      if @next_dot is some(next) {
+        count_by_tile(strays(patch, y, next), edit near)
+        count_by_tile(strays(patch, y, turned(next)), edit turned_near)
+        count_by_tile(strays(patch, y, middle_of(next)), edit between)
+      }
+
       row = patch.row(y)
       count_by_tile(row, edit ink)
       count_by_tile(row ^ patch.row(y, Shift { x: 1, y: 0 }), edit transitions)
@@ -213,8 +256,16 @@ pub fn Screen.textures(self, patch: Patch) -> Tiles {
     }
 
     for i in 0..tiles_per_patch {
-      tiles[down * tiles_per_patch + i] = @texture(ink[i], transitions[i], max(along[i], across[i]))
+      tile = down * tiles_per_patch + i
+      tiles[tile] = @texture(ink[i], transitions[i], max(along[i], across[i]))
+      if tiles[tile] is :other and between[i] - 16 >= 4 * max(near[i], turned_near[i]) {
+        striped.push((tile, @texture(ink[i], transitions[i], 0)))
+      }
     }
+  }
+
+  for (tile, texture) in striped {
+    if striped.size > 2 { tiles[tile] = texture }
   }
 
   tiles

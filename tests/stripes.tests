@@ -74,3 +74,13 @@ test "any stripes or waves within the limit leave no holes, in all or part of a 
 
   expect_found(page, 32, 32, 288, 288)
 }
+
+test "that holds on a checkerboard whose diagonal repeats better than its dots do" {
+  spacing = each(4.0, 4.1, 4.36, 5.0)
+  page = page_of(320, 320, (x, y) => {
+    stripe = if F64(y) % (6.0 * spacing) < 3.0 * spacing { 0.3 } else { 0.7 }
+    is_in_dot(x, y, if x is 90..=239 and y is 90..=239 { stripe } else { 0.5 }, spacing, 45.0)
+  })
+
+  expect_found(page, 32, 32, 288, 288)
+}
