@@ -57,7 +57,7 @@
 - A little askew means up to 3 degrees.
 - A line has to be 24 pixels long to be seen as a rule, and have paper along about half of one side. So a table may still be smoothed if its figures fill their cells, and join one rule to the next.
 - Lines that miss the limit on rules by about a pixel may count as rules too.
-- A screen with rules across it is still a photograph. It may be missed if its dots are 10 or more apart, and so are hard to tell from figures.
+- A screen with rules across it is still a photograph. It may be missed if its dots are 9 or more apart, and so are hard to tell from figures.
 - If a table's first line is nearer to a photograph than a gap, leaders that fit the photograph's screen may be smoothed as far as they run on with no gap between them.
 - Words and figures go with leaders that are in their lines, or the 64 pixels on either side, and within about 500 pixels. Marks that are nearly as far apart as their lines look like a screen, and may be smoothed even there.
 - Leaders have to be most of the ink in two patches of 64 by 64 pixels to be seen. So a few dots between words or column rules may not save a column of like words, and are then smoothed with it.

@@ -89,7 +89,7 @@ fn search_tier(runs: Runs, tier: Int) -> List<Seed> {
     right = Strip<row_count>.at(runs, strip, top)
     patch = Patch.across(left, right, block_side - margin, 0)
     pitch = screens.find_pitch(patch) else continue
-    if leaders.are_plainly_in(patch) or ruling.explains_screen(patch) { continue }
+    if leaders.are_plainly_in(patch) or ruling.explains_screen(patch, pitch) { continue }
     spot = Spot { x: 2 * strip, y: 2 * tier }
     seeds.push(Seed { spot, pitch, has_middle_tones: screens.has_middle_tones(patch) })
   }

@@ -5,7 +5,7 @@
 
 import ./leaders { Direction }
 import ./patch { Patch }
-import ./screens
+import ./screens { Pitch }
 
 // A move of one pixel, across and down.
 type Way = (Int, Int)
@@ -24,14 +24,15 @@ const thickest_rule = 32
 // One rule, such as a side of a photograph's frame, is never this long in a patch.
 const longer_than_one = 160
 
-// Figures are at least this far apart, so anything finer between rules is a tint or a photograph.
-const closest_figures = 10
+// Neither rules nor figures have a shorter pitch, so anything finer is a tint or a photograph.
+const finest_table = 9
 
 // Returns a patch without its rules.
 pub fn remove(patch: Patch) -> Patch { patch.minus(find(patch)) }
 
 // Says whether a patch only seems to have a screen because of its rules.
-pub fn explains_screen(patch: Patch) -> Bool {
+pub fn explains_screen(patch: Patch, seeming_pitch: Pitch) -> Bool {
+  if seeming_pitch < finest_table { return false }
   rules = find(patch)
   if rules.is_blank() { return false }
   rest = patch.minus(rules)
@@ -42,7 +43,7 @@ pub fn explains_screen(patch: Patch) -> Bool {
   // regular. So between the rules of a table, only dots will do.
   is_table = [(0, 1), (1, 0)].any(side => edge_of(rules, side).all_ink() >= longer_than_one)
   is_table
-    and pitch >= closest_figures
+    and pitch >= finest_table
     and not (screens.has_round_dots(rest) and screens.has_solid_dots(rest, pitch))
 }
 

@@ -96,7 +96,7 @@ pub simd fn find_pitch(patch: Patch) -> Pitch? {
 
   // The shifts that go equally far across share their rows.
   square = patch.square()
-  var shortest = max_shift + 1, striped = shortest, rows = [u64(0); patch_side + max_shift]
+  var shortest = max_shift + 1, rows = [u64(0); patch_side + max_shift], near_misses = List<Shift>()
   for x in 1..=max_shift {
     if x >= shortest { break }
     for y in 0..rows.size { rows[y] = patch.row(y, Shift { x, y: 0 }) }
@@ -113,16 +113,16 @@ pub simd fn find_pitch(patch: Patch) -> Pitch? {
       differences = max(along, count_differences(square, patch.square(turned(Shift { x, y }))))
       if differences < by_chance {
         shortest = distance
-      } else if differences < limit
-          and distance < striped
-          and repeats_in_stripes(patch, Shift { x, y }, by_chance) {
-        striped = distance
+      } else if differences < limit {
+        near_misses.push(Shift { x, y })
       }
     }
   }
 
   if shortest <= max_shift { return u8(shortest) }
-  if Pitch.of(u8(striped)) is some(pitch) and has_solid_dots(patch, pitch) { pitch } else { none }
+  near_misses.retain(shift => repeats_in_stripes(patch, shift, by_chance))
+  pitch: Pitch = u8(try near_misses.map(shift => length(shift)).min())
+  if has_solid_dots(patch, pitch) { pitch } else { none }
 }
 
 // Stripes are looked for in screens of up to 12 pixels, which a shift can round up.

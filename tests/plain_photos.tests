@@ -39,7 +39,9 @@ pub fn find(page: Bitmap) -> List<Pitch?> {
       spot = Spot { x, y }
       pitch = screens.find_pitch(patch_at(page, spot)) else continue
       if screens.is_plain_leaders(patch_at(page, spot)) { continue }
-      if not plain_rules.explains_screen(patch_at(page, spot)) { seeds.push((spot, pitch)) }
+      if pitch < 9 or not plain_rules.explains_screen(patch_at(page, spot)) {
+        seeds.push((spot, pitch))
+      }
     }
   }
 

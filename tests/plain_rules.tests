@@ -94,6 +94,6 @@ pub fn explains_screen(patch: Patch) -> Bool {
   if count(rules) == 0 { return false }
   pitch = screens.find_pitch(rest) else return true
   are_several = max(count(edge(rules, 1)), count(edge(transposed(rules), 1))) >= 160
-  are_dots = pitch < 10 or (screens.has_round_dots(rest) and screens.has_solid_dots(rest, pitch))
+  are_dots = pitch < 9 or (screens.has_round_dots(rest) and screens.has_solid_dots(rest, pitch))
   screens.is_plain_leaders(rest) or (are_several and not are_dots)
 }
