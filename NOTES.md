@@ -55,7 +55,7 @@
 
 ## Tables
 - A little askew means up to 3 degrees.
-- A line has to be 24 pixels long to be seen as a rule, and have paper along about half of one side. So a table may still be smoothed if its figures fill their cells, and join one rule to the next.
+- A line has to be 24 pixels long to be seen as a rule. Figures that fill their cells, and join each rule to the next, make lines that are too close for rule 16, so such a table may still be smoothed.
 - Lines that miss the limit on rules by about a pixel may count as rules too.
 - A screen with rules across it is still a photograph. It may be missed if its dots are 9 or more apart, and so are hard to tell from figures.
 - If a table's first line is nearer to a photograph than a gap, leaders that fit the photograph's screen may be smoothed as far as they run on with no gap between them.

@@ -123,9 +123,13 @@ fn Survey.is_found_alone(
 ) -> Bool {
   region =
     follow(runs, screen, seed, spot => piece.has(spot), (spot, patch) => @as_if_alone(spot, patch))
+
+  // Where figures touch rules, the scraps that are left between them can fit a screen.
   patches = region.judged.count(((spot, verdict)) => {
     own_dots = verdict.textures.dots & (piece.get(spot) else 0)
-    verdict.is_inside_photo() and own_dots.count_ones() >= fewest_dots
+    verdict.is_inside_photo()
+      and own_dots.count_ones() >= fewest_dots
+      and not ruling.explains_screen(patch_at(runs, spot), screen.pitch)
   })
 
   patches >= fewest_patches

@@ -63,9 +63,12 @@ inline fn find_along(patch: Patch, direction: Direction) -> Patch {
 
   // Dark dots join up into lines too, but those swell at every dot, and few of them have room. A
   // rule has a straight edge with paper beside it, except where figures and other rules touch it.
+  // Large figures may touch it all the way along, but then they can't be taken for dots.
+  may_be_touched = screens.is_intricate(patch, closest_rules)
   are_even = [up, down].any(side => {
     edge = edge_of(rules, side)
-    clear = in_runs(edge, along, shortest_step / 2).minus(patch).all_ink()
+    straight = in_runs(edge, along, shortest_step / 2)
+    clear = if may_be_touched { straight.all_ink() } else { straight.minus(patch).all_ink() }
     20 * clear >= 9 * edge.all_ink() and 3 * clear >= edge_of(lines, side).all_ink()
   })
 

@@ -260,9 +260,20 @@ fn are_solid(patch: Patch, next: Shift, pitch: Pitch) -> Bool {
   // The next stroke of a figure can pass for the next dot, but it's nearer than the pitch.
   cell_area = max(next.x * next.x + next.y * next.y, Int(pitch).pow(2))
 
-  // Diagonal transitions make this fair to every angle. Circles then score 81, and squares 93.
-  outline = count_transitions(patch) + 5 * mismatch(patch, Shift { x: 1, y: 1 }) / 7
-  outline * outline * cell_area <= 112 * patch.ink() * patch.inked_area()
+  // Circles score 81 on this scale, and squares 93.
+  outline_of(patch).pow(2) * cell_area <= 112 * patch.ink() * patch.inked_area()
+}
+
+// Says whether a patch has far too long an outline for dots or holes that are so far apart.
+pub fn is_intricate(patch: Patch, spacing: Int) -> Bool {
+  // The hairlines between very dark square dots would score high by their own area.
+  (ink, area) = (patch.ink(), patch.inked_area())
+  (outline_of(patch) * spacing).pow(2) > 250 * min(ink, max(area - ink, area / 4)) * area
+}
+
+// Diagonal transitions make this fair to every angle.
+fn outline_of(patch: Patch) -> Int {
+  count_transitions(patch) + 5 * mismatch(patch, Shift { x: 1, y: 1 }) / 7
 }
 
 // Dots that are this close both ways can be lost between pixels, so the nearest may not repeat.

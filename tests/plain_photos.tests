@@ -244,7 +244,8 @@ fn Textures.is_found_alone(self, page: Bitmap, screen: Screen, seed: Spot, piece
   for (spot, tiles, _) in region.judged {
     var own_dots = 0
     for i, place in spot.places() { own_dots += Int(places.has(place) and tiles[i] is :dots(_)) }
-    patches += Int(is_inside_photo(tiles) and own_dots >= fewest_dots)
+    if not is_inside_photo(tiles) or own_dots < fewest_dots { continue }
+    patches += Int(screen.pitch < 9 or not plain_rules.explains_screen(patch_at(page, spot)))
   }
 
   patches >= fewest_patches

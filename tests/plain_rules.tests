@@ -60,7 +60,7 @@ fn edge(lines: Pixels, side: Int) -> Pixels {
   mapped(lines, (x, y) => at(lines, x, y - side) and not lines[y][x])
 }
 
-fn level_rules(ink: Pixels) -> Pixels {
+fn level_rules(ink: Pixels, is_intricate: Bool) -> Pixels {
   steps = long_runs(ink, 16)
   if count(steps) == 0 { return steps }
   long = long_runs(mapped(ink, (x, y) => steps[y][x] or at(steps, x, y - 1)), 24)
@@ -69,7 +69,7 @@ fn level_rules(ink: Pixels) -> Pixels {
   if count(rules) == 0 { return rules }
   for side in [-1, 1] {
     straight = long_runs(edge(rules, side), 8)
-    clear = count(mapped(ink, (x, y) => straight[y][x] and not ink[y][x]))
+    clear = count(mapped(ink, (x, y) => straight[y][x] and (is_intricate or not ink[y][x])))
     if 100 * clear >= 45 * count(edge(rules, side)) and 3 * clear >= count(edge(lines, side)) {
       return rules
     }
@@ -80,7 +80,8 @@ fn level_rules(ink: Pixels) -> Pixels {
 
 fn find(patch: Patch) -> Pixels {
   ink = unpack(patch)
-  (level, upright) = (level_rules(ink), level_rules(transposed(ink)))
+  is_intricate = screens.is_intricate(patch)
+  (level, upright) = (level_rules(ink, is_intricate), level_rules(transposed(ink), is_intricate))
   mapped(ink, (x, y) => level[y][x] or upright[x][y])
 }
 

@@ -199,6 +199,23 @@ pub fn has_solid_dots(patch: Patch, pitch: Pitch) -> Bool {
 }
 
 fn are_solid(patch: Patch, next: Shift, pitch: Pitch) -> Bool {
+  (outline, limit) = (outline_of(patch), 112 * patch.ink() * inked_area(patch))
+  [next, turned(next)].all(way => count_strays(patch, way) < count_strays(patch, side_of(way)))
+    and outline.pow(2) * (next.x.pow(2) + next.y.pow(2)) <= limit
+    and (outline * pitch).pow(2) <= limit
+}
+
+pub fn is_intricate(patch: Patch) -> Bool {
+  (score, area) = (144 * outline_of(patch).pow(2), inked_area(patch))
+  score > 250 * patch.ink() * area
+    or [area - patch.ink(), area / 4].all(paper => score > 250 * paper * area)
+}
+
+fn outline_of(patch: Patch) -> Int {
+  mismatch(patch, Shift { x: 1, y: 0 }) + 5 * mismatch(patch, Shift { x: 1, y: 1 }) / 7
+}
+
+fn inked_area(patch: Patch) -> Int {
   var left = patch_side, top = patch_side, right = 0, bottom = 0
   for y in 0..patch_side {
     for x in 0..patch_side {
@@ -207,11 +224,7 @@ fn are_solid(patch: Patch, next: Shift, pitch: Pitch) -> Bool {
     }
   }
 
-  outline = mismatch(patch, Shift { x: 1, y: 0 }) + 5 * mismatch(patch, Shift { x: 1, y: 1 }) / 7
-  limit = 112 * patch.ink() * (right - left) * (bottom - top)
-  [next, turned(next)].all(way => count_strays(patch, way) < count_strays(patch, side_of(way)))
-    and outline.pow(2) * (next.x.pow(2) + next.y.pow(2)) <= limit
-    and (outline * pitch).pow(2) <= limit
+  max(right - left, 0) * max(bottom - top, 0)
 }
 
 pub fn Screen.of(patch: Patch, pitch: Pitch) -> Screen {

@@ -81,15 +81,26 @@ fn random_table(side: Int, edit rng: Rng) -> (Bitmap, Bitmap) {
   (bare, ruled)
 }
 
-test "any table that's text without its rules is text with them" (seed: u32) {
-  set_time_limit(120s)
+// Figures that fill their cells join each rule to the next. Their sides then make unbroken lines
+// that are too close for the limit, and may be smoothed.
+fn has_full_cells(seed: Int) -> Bool {
+  var rng = random.new(seed)
+  table = Table.random(12.0, edit rng)
+  table.room + table.figure.height == whole(table.down)
+}
+
+fn expect_table_text(seed: Int) {
   var rng = random.new(seed)
   (bare, ruled) = random_table(352, edit rng)
   if count_blotted(bare.page(), bare) == 0 { expect_text(ruled.page(), ruled) }
 }
 
-test "so it is beyond a gap, and the photograph is found" (seed: u32) {
+test "any table that's text without its rules is text with them" (seed: u32) {
   set_time_limit(120s)
+  if not has_full_cells(seed) { expect_table_text(seed) }
+}
+
+fn expect_table_text_beyond_gap(seed: Int) {
   var rng = random.new(seed)
   (bare, ruled) = random_table(288, edit rng)
   spacing = F64(rng.between(12, 22)) * [1.0, 0.5, 0.7071][rng.below(3)]
@@ -108,6 +119,16 @@ test "so it is beyond a gap, and the photograph is found" (seed: u32) {
 
   expect_text(page, ruled, table_top)
   expect_found(page, 48, photo_top + 48, 240, photo_top + height - 48)
+}
+
+test "so it is beyond a gap, and the photograph is found" (seed: u32) {
+  set_time_limit(120s)
+  if not has_full_cells(seed) { expect_table_text_beyond_gap(seed) }
+}
+
+test "two tables whose figures fill their cells are text too" {
+  expect_table_text(3_063_197_844)
+  expect_table_text_beyond_gap(1_619_796_394)
 }
 
 test "any screen that's nearly level is found, where its dots join up into lines" (seed: u32) {
