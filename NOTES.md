@@ -1,14 +1,14 @@
 # Notes
 
 ## Open questions about the spec
-- **Should very faint print vanish in 4 or 16 grays?** The ticket has print keep as close to its full gray as it can. For full grays of 213 to 254 with 4 grays, or 247 to 254 with 16, the closest is white, which is fainter than the ink and breaks rule 4. Rule 4 is kept, so those pixels are 170 or 238. Hairlines survive, but so do specks of dirt, and small print looks bolder in 4 grays.
+- **Does rule 5 cover square dots whose hairlines the scan has mostly lost?** In a very dark screen of them, the lines that are left can be a screen of another spacing. The photograph is smoothed to suit those, which can be too widely or too narrowly for its true dots. Its middle tones are measured first, so this mostly happens if it has few or none.
 
 ## Rules that must always hold
 1. Before tone adjustment, each pixel holds exactly the ink area beneath it, at any ratio.
 2. Panning reveals the same pixels as drawing the whole page at that scale.
 3. Whether an area counts as a photograph never depends on the viewport.
-4. Fine print stays legible: outside photographs nothing is smoothed, or comes out fainter than its ink.
-5. The dots of a printed photograph are calmed, no more widely than they need, and its grays are kept. One that's away from any other, and has one screen with a spacing of 3 or more, is never smoothed more widely than a mark with twice that spacing would smooth it, whatever its tones.
+4. Fine print that's dark on light stays legible: outside photographs nothing is smoothed, or comes out fainter than its ink.
+5. The dots of a printed photograph are calmed, no more widely than they need, and its grays are kept, except where its edges fade into what's around it. One that's away from any other, and has one screen with a spacing of 3 or more, is never smoothed more widely than a mark with twice that spacing would smooth it, whatever its tones.
 6. The page is never unpacked, and a view doesn't pay for the parts that it can't see.
 7. A row whose lengths don't add up to the page's width is refused, and changes nothing.
 8. Print that a gap parts from a photograph is never taken for part of it. A gap is bare paper that's at least 16 pixels wide, and at least twice the spacing of the photograph's dots. The exception is leaders that are outside rule 9, which may be smoothed, alone or beside a photograph.
@@ -17,13 +17,13 @@
 11. Marks never change an ink area, or the gray of a view's pixel that has nothing marked beneath it.
 12. A list of marks that's refused changes nothing.
 13. Marking doesn't take the rows again or search the whole page again, and a view doesn't pay for marks that it can't see.
-14. In a view of 4 or 16 grays, each pixel has an allowed gray that's less than one step from its full gray. The rules above hold for such a view too.
+14. In a view of 4 or 16 grays, each pixel has an allowed gray that's less than one step from its full gray. The other rules hold for such a view too. But a highlight with under about 1% ink may count as print, and then comes out too dark.
 15. A view that doesn't ask for fewer grays has its full grays, and doesn't pay for the choice.
 16. A table that's text without its rules is all text with them, alone or beyond a gap, and so is an empty grid or shading of rules. Rules are straight, unbroken lines of even thickness that are level or upright within 3 degrees, at least 12 pixels apart from center to center, and at most a quarter as thick as that.
 
 ## Marks
 - A spacing that's out of range is refused even if its mark covers none of the page. A photograph's mark with no spacing needs a screen even if later marks hide all of it.
-- A spacing is measured on the part of the mark that's on the page. If no screen covers half of that, the one that's seen most is used. Print, leaders and shading with lines only count as a screen where they were found as a photograph.
+- A spacing is measured on the part of the mark that's on the page. If no screen covers half of that, the one that's seen most is used. Very regular print, such as leaders, figures or a ruled grid, can pass for a screen here, even where it was found to be text.
 - Screens whose spacings are within a pixel or about a quarter of each other count as one when they're measured.
 - The paper beyond a marked edge of the page counts as text, in a view's last pixel that's only partly on the page.
 
@@ -36,21 +36,21 @@
 - A pixel that's partly over a photograph mixes the two treatments by area.
 
 ## Fewer grays
-- Print gets the nearest allowed gray, but is only white where its full gray is.
+- Print gets the nearest allowed gray, but faint print isn't rounded to white, since a lost hairline is worse than dust. It's only white where its full gray is.
 - Photographs are dithered, so that any 16 by 16 pixels of an even full gray average within 2 of it. The pattern is fixed to the reduced page, and not to the viewport.
 - A pixel that's partly over a photograph is dithered, unless that part is under about a 4,096th of it.
 
 ## Photographs
-- An area is a photograph if its transitions are dense, and it repeats in two directions at a right angle, at most 24 pixels apart. That takes in screens of 50 lines an inch or finer at 1,200 dots an inch, at any angle. Shading with lines is only just dense enough, so some of it is missed, in whole or in part. Random grain isn't regular, so it's treated as text.
+- An area is a photograph if its transitions are dense, and it repeats in two directions at a right angle, at most 24 pixels apart, unless that's owed to rules or leaders. That takes in screens of 50 lines an inch or finer at 1,200 dots an inch, at any angle. Shading with lines is only just dense enough, so some of it is missed, in whole or in part. Random grain isn't regular, so it's treated as text.
 - Stripes or waves leave no holes in a screen with a spacing of 4 to 12, if they're at least three spacings wide, with darkness from 0.3 to 0.7. A wave's width is that of its light or its dark half.
-- A photograph of less than 200 pixels on a side may be missed, or 240 if it's dark and its dots are 20 or more apart. So may one that's all under about 4% ink, or over 96%.
+- A photograph of less than 200 pixels on a side may be missed, or 240 if it's dark and its dots are 20 or more apart. So may one that's all under about 4% ink, or over 96%. Now and then another is missed that's near those limits, or has square dots, or a spacing under 3.
 - Round, solid dots that cover about 128 by 128 pixels beyond a gap, in any shape, may count as a photograph, unless they're leaders by rule 9. Anything else, such as figures or shading with lines, counts only if it would be found by itself.
-- Neighbors whose screens repeat at the same step may share a width of smoothing, even across a gap.
+- Neighbors whose screens repeat at the same step may share a width of smoothing, even across a gap. That can blur the finer one, or show the coarser one's dots.
 - Without marks, the choice is made for tiles of 16 by 16 pixels. A border tile that's mostly something else, such as a frame, may keep its dots. So may one beside another photograph.
 - A gap may run in any direction. Narrower paper may end a photograph too: 16 pixels do for dots up to 12 apart, or that are parted by mere hairlines, and 24 do for coarser ones. That cuts off a few stray dots in a bare highlight, which are then treated as text.
 - Where two photographs nearly touch, each keeps its own gap, unless the finer one is small enough to be missed. The coarser one's palest highlights may then keep their dots.
 - Ink in a gap, such as a rule or a speck, means that the paper isn't bare. Letters that it links to the photograph may go either way, and so may their neighbors in the line.
-- Print that's regular enough to pass for shading on a page of its own, such as a long row of l's, may be smoothed over a different extent beside a photograph.
+- Print that's regular enough to pass for shading on a page of its own, such as a long row of l's or a table of zeros, may be smoothed over a different extent beside a photograph.
 - Solid shadows and bare highlights that are wider than two tiles have no dots, and are treated as text.
 
 ## Tables

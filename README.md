@@ -78,11 +78,16 @@ fn mark_up(edit page: Page) {
 
 - Each list replaces the one before, so an empty list gives the page as it was found.
 - Marks are exact to the pixel, and the last one over a pixel wins. Only what's on the page counts.
-- Inside its rectangle, a mark outranks all that was found, and the rules on gaps and leaders below. Outside it, nothing is reconsidered.
+- Inside its rectangle, a mark outranks all that was found, and the rules on gaps and tables below. Outside it, nothing is reconsidered.
 - A spacing is a whole number of pixels from 2 to 24. A mark that has one is smoothed to suit it, whatever ink is there.
 - A list is refused if a spacing is out of range, or if it's left out and no screen can be seen. Nothing changes then. The `MarkError` has the first bad mark's `index`, from 0, and its `problem`, which is `:spacing_out_of_range` or `:no_screen`.
 
 A spacing that's left out is measured from the screen that covers most of the mark. That works **where the rectangle is mostly a photograph that was found, and on a plain screen of middle gray that's at least 96 pixels and eight spacings on a side**. Give the spacing for anything smaller, paler or darker, or that's a small part of its rectangle, since it may be missed. At most 256 places are looked at, so either of two screens may win if their shares are within about a tenth of the rectangle, or their border is within about 24 pixels of its middle.
+
+## Photographs
+Stripes and waves leave no holes in a screen with **a spacing of 4 to 12, if they're at least three spacings wide, with darkness from 0.3 to 0.7**. The screen and the stripes may be at any angle. Finer or harsher ones may keep their dots.
+
+A photograph that's **away from any other, and has one screen with a spacing of 3 or more**, is never smoothed more widely than a mark with twice that spacing would smooth it, whatever its tones. One of square dots can still be misjudged if it's so dark that the scan has lost the lines between them. Mark it, and give the spacing.
 
 ## Print near a photograph
 Bare paper ends a photograph when it's **at least 16 pixels wide, and at least twice the spacing of the photograph's dots**. Print beyond such a gap, on any side, counts as text if it would on a page of its own. Print that's nearer than that, or on top of the dots, may be smoothed with the photograph. NOTES.md says what counts as a photograph, and has the exceptions.
@@ -91,6 +96,23 @@ Bare paper ends a photograph when it's **at least 16 pixels wide, and at least t
 Rows of separate dots are print when the rows are **at least 12 pixels apart, and at least one and a half times as far apart as the dots in a row**, from center to center. They're drawn as text with their words and figures, alone or beyond a gap from a photograph. The dots needn't line up, and the table may be sideways or a little askew.
 
 Leaders outside that rule can't be told from a pale screen, so they may still be smoothed, alone or beside a photograph.
+
+## Ruled tables
+Rules are straight, unbroken lines of even thickness that are **level or upright within 3 degrees, at least 12 pixels apart from center to center, and at most a quarter as thick as that**. They may run one way or both. If a table is text without its rules, then all of it is text with them, alone or beyond a gap. So is an empty grid, or shading of such lines.
+
+Closer or thicker lines may still be smoothed. That includes the lines that figures make if they fill their cells, and join each rule to the next.
+
+## Limits
+- **In 4 grays, dust shows**, and so do the stray dots of a highlight with under about 1% ink. 16 grays suit a dirty scan better, and a photograph's mark mends a highlight.
+- **Print is taken to be dark on light.** Small white print on black loses contrast, and can break up in 4 grays. Use 16 grays or a closer view for it, and load a negative scan with its ink and paper swapped.
+- Print on a tint is smoothed, and so are some tables of single figures that are mostly alike. So is a caption, at times, with a rule between it and its photograph. Mark them as text.
+- A few plain screens are missed, mostly ones that are small and coarse, or very fine and pale. Mark them, and give the spacing.
+- A coarse photograph can blur a fine neighbor, even beyond a gap, or take its smoothing and show dots. Mark each with its own spacing.
+- Photographs are often missed if the scan's pixels aren't square. Resample the scan first, or mark them with the wider spacing.
+- A photograph's mark with no spacing can be accepted over regular print, such as a table, which is then smoothed. So don't count on `:no_screen` to catch a misplaced mark.
+- Photographs fade in thumbnails of a few pixels, since smoothing takes in the paper around them. Draw the view larger and shrink it, or use `ink_areas`.
+- Thousands of marks that nest or cross are slow to draw. Merge them, and drop those that are hidden.
+- The demo draws only the first page of a PBM file, so split one that has several.
 
 ## The demo
 It draws a made-up newspaper, or a binary PBM scan of your own, as a PGM picture.
@@ -106,7 +128,7 @@ A file of marks has one on each line: `text` or `photo`, and then its left, top,
 ## How it works
 - **Runs** of ink take two bytes each, and are kept in blocks of 128 by 128 pixels. An index of about a byte for each row of a block finds them, and blank blocks take no room (runs.stet, loading.stet).
 - **Areas** are whole numbers. Each run adds its overlap to a row of accumulators, with vector instructions that take several runs and pixels at once (coverage.stet, slabs.stet, sweeps.stet).
-- **Photographs** are found once for each page, by looking at small patches for dense transitions that repeat in two directions (screens.stet, photos.stet). Then only the ink that hangs together with a photograph's dots is kept in it (gaps.stet, pieces.stet, survey.stet). Ink is left as text if there are leaders in its lines, unless its own dots are as far apart one way as the other (leaders.stet, tables.stet).
+- **Photographs** are found once for each page, by looking at small patches for dense transitions that repeat in two directions (screens.stet, photos.stet). Then only the ink that hangs together with a photograph's dots is kept in it (gaps.stet, pieces.stet, survey.stet). Ink is left as text if there are leaders in its lines, unless its own dots are as far apart one way as the other (leaders.stet, tables.stet). A table's rules are taken out before it's judged (ruling.stet).
 - **Marks** are kept whole, in an index of rectangles, and are laid over what was found for each row of a view (marks.stet, rect_index.stet, page_map.stet). A spacing is measured by a vote of patches (spacing.stet).
 - **Drawing** mixes lifted text with photographs that are smoothed to suit their dots, in bands on all cores (drawing.stet, shares.stet, smoothing.stet).
 - **Fewer grays** are made from each row as it's drawn. Photographs are dithered with a Bayer matrix of 16 by 16, and the rest is rounded (grays.stet).
@@ -121,6 +143,8 @@ bench/reader.stet is a reader's way through an issue of 12 pages, which take 21 
 | Adding the rows | 17 ms | 32 ms | 18 ms |
 | Finding the photographs | 19 ms | 46 ms | 60 ms |
 | Drawing 201 views | 150 ms | 490 ms | 245 ms |
+
+The times for finding photographs are from before rules and stripes were looked for, which adds about a sixth.
 
 bench/main.stet makes one page that's crammed with fine print and photographs, and takes 38 MB.
 
@@ -194,9 +218,10 @@ Here a *photograph* is whatever `is_photo` says is one, and *print* is everythin
 - Measuring a mark's spacing: that it suits the dots, when no screen can be seen, and that the first mark with none is the one that's blamed.
 - What marks cost. test/marking.sh counts a view's work among 20,000 marks that it can't see, and the work of a large mark and a small one.
 - The rule on leaders. Tables are drawn at random, with any spacing that it covers, alone and beyond a gap from any screen.
-- That the smoothing is wide enough to calm the dots and keep their grays, and that the curve for text is just the one in NOTES.md.
+- The limits on ruled tables, and on stripes and waves. Both are drawn at random within them. In larger trials about one page in 4,000 still had a fault, and so did about one in 100 with stripes in fine dots that were oval or ragged.
+- That the smoothing is wide enough to calm the dots and keep their grays, that it's no wider than they need, and that the curve for text is just the one in NOTES.md.
 - That dithering is fine: any 4 by 4 pixels of one full gray average within a sixteenth of a step of it. What fewer grays cost is only measured, and no test fails if they get slower.
-- The rule on gaps, apart from those two steps: that patches are unpacked from the right pixels, how wide a photograph's gap is, a gap that crosses a single tile, which ink counts as a photograph in its own right, and that a neighbor's wider gap isn't used. Print beyond a gap is tried around photographs that are upright, slanted or round, between two of them, and below two that nearly touch.
+- The rule on gaps, apart from those two steps: that patches are unpacked from the right pixels, how wide a photograph's gap is, a gap that crosses a single tile, which ink counts as a photograph in its own right, and that a neighbor's wider gap isn't used. Print beyond a gap is tried around photographs that are upright, slanted or round, between two of them, and below two that nearly touch. Tables of figures are tried there too, and so are very dark and very pale screens.
 - That a view doesn't pay for what it can't see. test/unseen.sh counts a view's work on pages 500 times as wide and as tall, and test/giant.sh draws the largest page, which couldn't be unpacked.
 - That finding photographs takes work in proportion to the page. test/finishing.sh counts it on pages of shading, and on long tables.
 - That `Scale.near` is within one part in eight million, and keeps a short decimal exactly.

@@ -1,4 +1,5 @@
 # Reviews
+The first review's bugs 1 and 3, and the second's 1, 2 and 4, have been fixed. README.md lists the other findings as limits.
 
 ## 2027-01-09, at f8db668
 Five bugs were found. All are in what counts as a photograph, or in what follows from that. None is in ink areas or panning.
