@@ -25,8 +25,8 @@ pub fn is_coarse(pitch: Pitch) -> Bool { 2 * pitch > widest_gap }
 
 // Returns the paper that a photograph ends at, from a patch of its dots. Its ink may run on into a
 // neighbor's, so there are just two widths: one that suits every screen, and one that suits every
-// coarse screen. A pitch can skip a dot, so the spacing is measured too. If that
-// can't be trusted, it's better to cut off a highlight's dots than to blot out a caption.
+// coarse screen. A pitch can skip a dot, so the spacing is measured too. If that can't be trusted,
+// it's better to cut off a highlight's dots than to blot out a caption.
 pub fn ending_photo(patch: Patch, pitch: Pitch) -> Gap {
   if not is_coarse(pitch) or screens.has_hairlines(patch) { return narrowest_gap }
   is_wide = screens.twice_spacing(patch) is some(twice) and twice >= widest_gap

@@ -36,9 +36,8 @@ fn Survey.has_leaders(self, runs: Runs, spot: Spot, direction: Direction) -> Boo
     along = if i % 2 == 0 { i / 2 } else { -(i + 1) / 2 }  // The nearest are the likeliest.
     for across in -1..=1 {
       (x, y) = direction.move(along, across)
-      count += Int(
-        leaders.are_in(@patch_alone(runs, Spot { x: spot.x + x, y: spot.y + y }), direction)
-      )
+      patch = @patch_alone(runs, Spot { x: spot.x + x, y: spot.y + y })
+      count += Int(leaders.are_in(patch, direction))
       if count == 2 { return true }
     }
   }
