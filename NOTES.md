@@ -1,14 +1,11 @@
 # Notes
 
-## Open questions about the spec
-- **Does rule 5 cover square dots whose hairlines the scan has mostly lost?** In a very dark screen of them, the lines that are left can be a screen of another spacing. The photograph is smoothed to suit those, which can be too widely or too narrowly for its true dots. Its middle tones are measured first, so this mostly happens if it has few or none.
-
 ## Rules that must always hold
 1. Before tone adjustment, each pixel holds exactly the ink area beneath it, at any ratio.
 2. Panning reveals the same pixels as drawing the whole page at that scale.
 3. Whether an area counts as a photograph never depends on the viewport.
 4. Fine print that's dark on light stays legible: outside photographs nothing is smoothed, or comes out fainter than its ink.
-5. The dots of a printed photograph are calmed, no more widely than they need, and its grays are kept, except where its edges fade into what's around it. One that's away from any other, and has one screen with a spacing of 3 or more, is never smoothed more widely than a mark with twice that spacing would smooth it, whatever its tones.
+5. The dots of a printed photograph are calmed, no more widely than they need, and its grays are kept, except where its edges fade into what's around it. One that's away from any other, and has one screen with a spacing of 3 or more, is never smoothed more widely than a mark with twice that spacing would smooth it, whatever its tones. README.md's limits have the exceptions.
 6. The page is never unpacked, and a view doesn't pay for the parts that it can't see.
 7. A row whose lengths don't add up to the page's width is refused, and changes nothing.
 8. Print that a gap parts from a photograph is never taken for part of it. A gap is bare paper that's at least 16 pixels wide, and at least twice the spacing of the photograph's dots. The exception is leaders that are outside rule 9, which may be smoothed, alone or beside a photograph.
@@ -55,9 +52,9 @@
 
 ## Tables
 - A little askew means up to 3 degrees.
-- A line has to be 24 pixels long to be seen as a rule. Figures that fill their cells, and join each rule to the next, make lines that are too close for rule 16, so such a table may still be smoothed.
+- A line has to be 24 pixels long to be seen as a rule.
 - Lines that miss the limit on rules by about a pixel may count as rules too.
-- A screen with rules across it is still a photograph. It may be missed if its dots are 9 or more apart, and so are hard to tell from figures.
+- A screen with rules across it is still a photograph, though it can be missed at any spacing.
 - If a table's first line is nearer to a photograph than a gap, leaders that fit the photograph's screen may be smoothed as far as they run on with no gap between them.
 - Words and figures go with leaders that are in their lines, or the 64 pixels on either side, and within about 500 pixels. Marks that are nearly as far apart as their lines look like a screen, and may be smoothed even there.
 - Leaders have to be most of the ink in two patches of 64 by 64 pixels to be seen. So a few dots between words or column rules may not save a column of like words, and are then smoothed with it.

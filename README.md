@@ -106,6 +106,9 @@ Closer or thicker lines may still be smoothed. That includes the lines that figu
 - **In 4 grays, dust shows**, and so do the stray dots of a highlight with under about 1% ink. 16 grays suit a dirty scan better, and a photograph's mark mends a highlight.
 - **Print is taken to be dark on light.** Small white print on black loses contrast, and can break up in 4 grays. Use 16 grays or a closer view for it, and load a negative scan with its ink and paper swapped.
 - Print on a tint is smoothed, and so are some tables of single figures that are mostly alike. So is a caption, at times, with a rule between it and its photograph. Mark them as text.
+- Very dark square dots whose hairlines the scan has lost may be smoothed too widely or too narrowly. Mark the photograph, and give the spacing.
+- A ruled table whose figures fill their cells may be smoothed. Mark it as text.
+- Thin, dark bars across a photograph, such as railings, can make it be missed at any spacing. Mark it, and give the spacing.
 - A few plain screens are missed, mostly ones that are small and coarse, or very fine and pale. Mark them, and give the spacing.
 - A coarse photograph can blur a fine neighbor, even beyond a gap, or take its smoothing and show dots. Mark each with its own spacing.
 - Photographs are often missed if the scan's pixels aren't square. Resample the scan first, or mark them with the wider spacing.
