@@ -110,6 +110,23 @@ test "a hairline doesn't vanish, though white is nearest" {
   expect whole_view(page, 64, :sixteen).pixels == [255, 238, 255]
 }
 
+test "a last pixel that's only partly on the page is lighter" {
+  (page, scale) = (page_of(5, 5, (_, _) => true), Scale.new(2))
+  expect page.ink_areas(scale, page.bounds(scale)).areas == [4, 4, 2, 4, 4, 2, 2, 2, 1]
+  expect whole_view(page, 2).pixels == [0, 0, 64, 0, 0, 64, 64, 64, 143]
+  expect whole_view(page, 2, :sixteen).pixels == [0, 0, 68, 0, 0, 68, 68, 68, 136]
+  expect whole_view(page, 2, :four).pixels == [0, 0, 85, 0, 0, 85, 85, 85, 170]
+}
+
+test "print is taken to be dark on light, so a white line is fainter than a black one" {
+  (is_swapped, full, in_sixteen, in_four) = each((false, 163, 170, 170), (true, 10, 17, 0))
+  page = page_of(20, 20, (_, y) => (y == 7) != is_swapped)
+  (scale, pixel) = (Scale.new(5), Viewport { x: 0, y: 1, width: 1, height: 1 })
+  expect page.draw(scale, pixel).pixels == [u8(full)]
+  expect page.draw(scale, pixel, :sixteen).pixels == [u8(in_sixteen)]
+  expect page.draw(scale, pixel, :four).pixels == [u8(in_four)]
+}
+
 // Returns a page that has a photograph to be found, above runs and specks, and marks over both.
 fn random_page(seed: u32) -> Page {
   var rng = random.new(seed)

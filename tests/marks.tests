@@ -134,6 +134,15 @@ test "a pixel that's partly marked mixes the treatments by area" {
   for i, expected in [128, 96, 64] { expect (Int(grays[i]) - expected).abs() <= 1 }
 }
 
+test "smoothing takes in the print beside it" {
+  var page = page_of(21, 21, (x, y) => (x, y) == (10, 10))
+  page.set_marks([photo(0, 0, 21, 21, 2)])
+  expect grays_in(page, 7, 10, 7, 1) == [255, 246, 236, 227, 236, 246, 255]
+
+  page.set_marks([photo(0, 0, 21, 21, 2), text(10, 10, 1, 1)])
+  expect grays_in(page, 7, 10, 7, 1) == [255, 246, 236, 0, 236, 246, 255]
+}
+
 test "the last mark wins, and only what's on the page counts" {
   var page = page_of(100, 100, (_, _) => false)
   page.set_marks([photo(10, 10, 50, 50, 8), text(30, 30, 50, 50)])

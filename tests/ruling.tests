@@ -1,5 +1,6 @@
 // Rules don't turn a table into a photograph.
 
+import grayview { Mark, Scale }
 import random { Rng }
 import ../demo/sample { is_in_dot }
 import ./expecting {
@@ -31,6 +32,22 @@ test "a full grid that's askew is text" {
 
 test "a full grid below a photograph is text" {
   expect_text_below_photo(ruled_table(20, has_upright_rules: true))
+}
+
+test "a mark outranks the rule on ruled tables" {
+  var page = ruled_table(20, has_upright_rules: true).page()
+  page.set_marks([Mark { left: 40, top: 40, width: 100, height: 60, kind: :photo(20) }])
+  for y in 0..400 {
+    for x in 0..480 {
+      expect page.is_photo(x, y) == (40 <= x < 140 and 40 <= y < 100)
+    }
+  }
+
+  page.set_marks([])
+  expect not Bitmap.of(480, 400, (x, y) => page.is_photo(x, y)).ink.has(true)
+  pixels = page.draw(Scale.new(1), page.bounds(Scale.new(1)), :four).pixels
+  expect pixels.count(gray => gray == 0) == 45_816
+  expect pixels.count(gray => gray == 255) == 480 * 400 - 45_816
 }
 
 test "a table with rules one way is text" {
