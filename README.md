@@ -131,7 +131,7 @@ A file of marks has one on each line: `text` or `photo`, and then its left, top,
 ## How it works
 - **Runs** of ink take two bytes each, and are kept in blocks of 128 by 128 pixels. An index of about a byte for each row of a block finds them, and blank blocks take no room (runs.stet, loading.stet).
 - **Areas** are whole numbers. Each run adds its overlap to a row of accumulators, with vector instructions that take several runs and pixels at once (coverage.stet, slabs.stet, sweeps.stet).
-- **Photographs** are found once for each page, by looking at small patches for dense transitions that repeat in two directions (screens.stet, photos.stet). Then only the ink that hangs together with a photograph's dots is kept in it (gaps.stet, pieces.stet, survey.stet). Ink is left as text if there are leaders in its lines, unless its own dots are as far apart one way as the other (leaders.stet, tables.stet). A table's rules are taken out before it's judged (ruling.stet).
+- **Photographs** are found once for each page, by looking at small patches for dense transitions that repeat in two directions (screens.stet, photos.stet). Then only the ink that hangs together with a photograph's dots is kept in it (gaps.stet, pieces.stet, survey.stet). Ink is left as text if there are leaders in its lines, unless its own dots are as far apart one way as the other (leaders.stet, leader_tables.stet). A table's rules are taken out before it's judged (ruling.stet).
 - **Marks** are kept whole, in an index of rectangles, and are laid over what was found for each row of a view (marks.stet, rect_index.stet, page_map.stet). A spacing is measured by a vote of patches (spacing.stet).
 - **Drawing** mixes lifted text with photographs that are smoothed to suit their dots, in bands on all cores (drawing.stet, shares.stet, smoothing.stet).
 - **Fewer grays** are made from each row as it's drawn. Photographs are dithered with a Bayer matrix of 16 by 16, and the rest is rounded (grays.stet).
@@ -174,7 +174,7 @@ Measuring takes about four times as long on one core, or with only AVX2.
 bench/grays.stet draws 1920 by 1080 windows in 4 and 16 grays. On its broadsheet they take up to a quarter longer than in full grays. The worst case is a window that's all photograph at 1 to 1, which takes about 1.6 times as long.
 
 ## What's proved
-These hold for every page, ratio and viewport, on every call that returns. The claims are on the calls in grayview.stet, and rules.stet has what follows from them. ink.stet says what they mean by ink and area, and proofs/ has the lemmas.
+These hold for every page, ratio and viewport, on every call that returns. The claims are on the calls in grayview.stet, and theorems.stet has what follows from them. ink.stet says what they mean by ink and area, and proofs/ has the lemmas.
 
 Here a *photograph* is whatever `is_photo` says is one, and *print* is everything else. **Telling them apart correctly is only tested.** A part of a picture that's missed is drawn as print, and words that are taken for a picture are smoothed. A view's pixel is called print, or a photograph, when all that's beneath it is.
 

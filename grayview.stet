@@ -2,7 +2,7 @@
 
 pub module
 
-part rules, proofs/print
+part theorems, proofs/print
 
 must terminate
 

@@ -3,10 +3,10 @@
 // Searching for a screen is slow and checking a known one is quick. So only one patch in four is
 // searched, and each screen that's found is followed outward to its photograph's edges. What
 // it overshoots, beyond a gap of bare paper, is then parted from it (pieces.stet). A table's
-// leaders can fit a screen too, and stay parted (tables.stet). Its rules are left out of
+// leaders can fit a screen too, and stay parted (leader_tables.stet). Its rules are left out of
 // account (ruling.stet).
 
-part pieces, survey, tables, proofs/following, proofs/parting
+part pieces, survey, leader_tables, proofs/following, proofs/parting
 
 import parallel
 import ./gaps { Gap, Outlines }

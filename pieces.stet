@@ -45,7 +45,7 @@ fn Survey.try_piece(edit self, runs: Runs, spot: Spot, is_seed: Bool) {
   is_dotted = screens.has_round_dots(patch)
   if not (is_seed or is_dotted) { return }
 
-  // This is much quicker than `is_table`, and a table has many patches to turn down.
+  // This is much quicker than `is_leader_table`, and a table has many patches to turn down.
   if leaders.are_plainly_in(patch) { return }
   pitch = screens.find_pitch(patch) else return
   gap = gaps.ending_photo(patch, pitch)
@@ -54,7 +54,7 @@ fn Survey.try_piece(edit self, runs: Runs, spot: Spot, is_seed: Bool) {
 
   // Letters and figures don't make whole patches of round, solid dots, but leaders do.
   if is_dotted and screens.has_solid_dots(patch, pitch) {
-    if @is_table(runs, index, start, gap) { return }
+    if @is_leader_table(runs, index, start, gap) { return }
     piece = @join_from(index, start, gap)
     if piece.sum(part => @dots_in(part)) >= fewest_patches * tile_count { return }
     @part_again(piece)
@@ -67,7 +67,7 @@ fn Survey.try_piece(edit self, runs: Runs, spot: Spot, is_seed: Bool) {
   nearby = @join_from(index, start, gap, farthest: fewest_patches - 1)
   @part_again(nearby)
   if @is_found_alone(runs, Screen.of(patch, pitch), spot, @tiles_by_spot(nearby))
-      and not @is_table(runs, index, start, gap) {
+      and not @is_leader_table(runs, index, start, gap) {
     _ = @join_from(index, start, gap)
   }
 }

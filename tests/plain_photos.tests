@@ -1,8 +1,8 @@
-// A plain version of photos.stet, pieces.stet and tables.stet, which say why the rules are as they
-// are. It keeps a record for every tile, and unpacks each patch whenever it's needed.
+// A plain version of photos.stet and its parts, which say why the rules are as they are. It keeps a
+// record for every tile, and unpacks each patch whenever it's needed.
 
 import ./plain { Bitmap }
-import ./plain_rules
+import ./plain_ruling
 import ./plain_screens as screens {
   Gap, Outline, Outlines, Patch, Pitch, Screen, Texture, Tiles, patch_side, tile_side,
   tiles_per_patch,
@@ -39,7 +39,7 @@ pub fn find(page: Bitmap) -> List<Pitch?> {
       spot = Spot { x, y }
       pitch = screens.find_pitch(patch_at(page, spot)) else continue
       if screens.is_plain_leaders(patch_at(page, spot)) { continue }
-      if pitch < 9 or not plain_rules.explains_screen(patch_at(page, spot)) {
+      if pitch < 9 or not plain_ruling.explains_screen(patch_at(page, spot)) {
         seeds.push((spot, pitch))
       }
     }
@@ -83,7 +83,7 @@ fn Textures.patch_alone(self, page: Bitmap, spot: Spot) -> Patch {
     not @tile(Place { x: x / tile_side, y: y / tile_side }).is_joined()
   })
 
-  if patch == Patch.of((_, _) => false) { patch } else { plain_rules.remove(patch) }
+  if patch == Patch.of((_, _) => false) { patch } else { plain_ruling.remove(patch) }
 }
 
 fn follow(
@@ -212,7 +212,7 @@ fn Textures.try_piece(edit self, page: Bitmap, spot: Spot, is_seed: Bool) {
   starts = dots.filter(place => @tile(place).outline is some(ink) and ink.is_whole(gap))
   start = starts.max_by(place => @dots_near(place.x, place.y, 1).0) else return
 
-  if screens.is_plain_leaders(patch) or @is_table(page, spot, start, gap) { return }
+  if screens.is_plain_leaders(patch) or @is_leader_table(page, spot, start, gap) { return }
 
   piece = @join_from(start, gap, none)
   own_dots = piece.count(place => @has_dots(place))
@@ -245,13 +245,13 @@ fn Textures.is_found_alone(self, page: Bitmap, screen: Screen, seed: Spot, piece
     var own_dots = 0
     for i, place in spot.places() { own_dots += Int(places.has(place) and tiles[i] is :dots(_)) }
     if not is_inside_photo(tiles) or own_dots < fewest_dots { continue }
-    patches += Int(screen.pitch < 9 or not plain_rules.explains_screen(patch_at(page, spot)))
+    patches += Int(screen.pitch < 9 or not plain_ruling.explains_screen(patch_at(page, spot)))
   }
 
   patches >= fewest_patches
 }
 
-fn Textures.is_table(edit self, page: Bitmap, spot: Spot, start: Place, gap: Gap) -> Bool {
+fn Textures.is_leader_table(edit self, page: Bitmap, spot: Spot, start: Place, gap: Gap) -> Bool {
   nearby = @join_from(start, gap, (spot, 1))
   for place in nearby { @rows[place.y][place.x].is_parted = true }
   var square = 0, all = 0

@@ -13,7 +13,7 @@ const longest_entry = 8
 const square_by_luck = 3 * 2 * tiles_per_patch
 
 // Says whether the piece that has a tile is part of a table, going by what's around that tile.
-fn Survey.is_table(edit self, runs: Runs, index: Size, start: Tile, gap: Gap) -> Bool {
+fn Survey.is_leader_table(edit self, runs: Runs, index: Size, start: Tile, gap: Gap) -> Bool {
   nearby = @join_from(index, start, gap, farthest: 1)
   @part_again(nearby)
   var square = 0, all = 0
