@@ -1,7 +1,8 @@
 // Works out exactly how much ink is under each pixel of a view, a row of pixels at a time.
 //
-// Lengths here are in a unit that measures both kinds of pixel exactly. At a ratio of 7 to 3, a
-// pixel of the page is 3 units on a side, and a pixel of the view is 7. So nothing is ever rounded.
+// Lengths here are in a unit that measures both kinds of pixel exactly. At a ratio of 7 to 3,
+// `source` is 7 and `output` is 3. So 7 pixels of the page that are 3 units on a side make 3 of the
+// view that are 7 on a side, and nothing is ever rounded.
 //
 // A side is at most 2^24 units, so no sum here passes 2^49.
 //
@@ -18,8 +19,8 @@ import ./slabs { Ruler, SlabMeter }
 // What all the rows of a view share.
 pub type Grid {
   runs: read Runs,
-  pixel_side: Term,
-  source_side: Term,
+  source: Term,  // The scale's term, which is also the side of a pixel of the view.
+  output: Term,  // The other term, which is the side of a pixel of the page.
   pub readonly width: Size,
   start: Int,     // Where the view's left edge is.
   left: Int,      // The first strip that's in view.
@@ -30,12 +31,12 @@ pub type Grid {
   claim if @ruler is some(ruler) {
     ruler.page() == @page() and ruler.x == @x and ruler.padded_width >= @width
   }
-  claim @start == @x * @pixel_side, @left <= @right
-  claim block_side * @left * @source_side <= @start
-  claim @start + @width * @pixel_side <= block_side * @right * @source_side
+  claim @start == @x * @source, @left <= @right
+  claim block_side * @left * @output <= @start
+  claim @start + @width * @source <= block_side * @right * @output
 
 pub spec fn Grid.page(self) -> Reduced {
-  Reduced { rows: @runs.rows, source: @pixel_side, output: @source_side }
+  Reduced { rows: @runs.rows, source: @source, output: @output }
 }
 
 // Lays out `width` pixels, from column x of the reduced page.
@@ -45,8 +46,8 @@ pub fn Grid.new(runs: Runs, scale: Scale, x: Int, width: Size) -> Grid {
   (start, strip_side) = (x * scale.source, block_side * scale.output)
   Grid {
     runs,
-    pixel_side: scale.source,
-    source_side: scale.output,
+    source: scale.source,
+    output: scale.output,
     width,
     start,
     left: start.floor_div(strip_side),
@@ -57,7 +58,7 @@ pub fn Grid.new(runs: Runs, scale: Scale, x: Int, width: Size) -> Grid {
 }
 
 // Returns the area of a whole pixel.
-pub fn Grid.full_area(self) -> Int { @pixel_side * @pixel_side }
+pub fn Grid.full_area(self) -> Int { @source * @source }
 
 // Returns how long a row has to be for a Meter to fill it.
 pub fn Grid.padded_width(self) -> Size { @width.round_up(slabs.lanes) }
@@ -127,20 +128,20 @@ fn Grid.measure_row(self, y: Int, edit areas: [Int]) {
   claim every x, area in areas { area == page.area(@x + x, y) }
 
   areas.fill(0)
-  (top, bottom) = (y * @pixel_side, (y + 1) * @pixel_side)
-  var row = max(top.floor_div(@source_side), 0)
+  (top, bottom) = (y * @source, (y + 1) * @source)
+  var row = max(top.floor_div(@output), 0)
   prove every x in 0..@width { page.area_above(@x + x, y, row) == 0 } by {
     ink.area_is_bounded(page, @x + x, y, row)
   }
 
-  while row < min(bottom.ceil_div(@source_side), @runs.height) {
-    invariant row >= 0, (row + 1) * @source_side > top
+  while row < min(bottom.ceil_div(@output), @runs.height) {
+    invariant row >= 0, (row + 1) * @output > top
     invariant every x, area in areas { area == page.area_above(@x + x, y, row) }
 
     // Rows that are wholly under the pixels are taken together, as far as the end of their tier.
-    height = min((row + 1) * @source_side, bottom) - max(row * @source_side, top)
-    whole = min(bottom / @source_side - row, block_side - row % block_side)
-    count = if height == @source_side { whole } else { 1 }
+    height = min((row + 1) * @output, bottom) - max(row * @output, top)
+    whole = min(bottom / @output - row, block_side - row % block_side)
+    count = if height == @output { whole } else { 1 }
     @add_rows(row, count, height, edit areas)
     prove every x, area in areas { area == page.area_above(@x + x, y, row + count) } by {
       ink.slab_adds_area(page, @x + x, y, row, row + count, height)
@@ -232,41 +233,25 @@ inline fn Grid.add_block(
   }
 
   (starts, lengths) = (tier.starts[first..end], tier.lengths[first..end])
-  origin = block_side * @source_side * block.strip - @start
-  (from, to) = (
-    max(origin.floor_div(@pixel_side), 0),
-    (origin + block_side * @source_side).ceil_div(@pixel_side),
-  )
+  origin = block_side * @output * block.strip - @start
+  (from, to) =
+    (max(origin.floor_div(@source), 0), (origin + block_side * @output).ceil_div(@source))
   prove every x in 0..@width {
     from <= x < to or @length_in(top, top + count, block.strip, x) == 0
   } by {
     pixel_misses_strip(self, top, top + count, block.strip, x, origin)
   }
 
-  var before = @ink_before(from * @pixel_side - origin, starts, lengths)
+  var before = @ink_before(from * @source - origin, starts, lengths)
   for x in from..min(to, @width) {
     invariant before
-      == length_of_runs(starts, lengths, 0, starts.size, @source_side, x * @pixel_side - origin)
+      == length_of_runs(starts, lengths, 0, starts.size, @output, x * @source - origin)
 
-    after = @ink_before((x + 1) * @pixel_side - origin, starts, lengths)
+    after = @ink_before((x + 1) * @source - origin, starts, lengths)
     prove after - before == @length_in(top, top + count, block.strip, x) by {
       pixel_has_runs(self, tier, block, top, count, x)
-      slice_has_length(
-        tier.starts,
-        tier.lengths,
-        first,
-        end,
-        @source_side,
-        x * @pixel_side - origin,
-      )
-      slice_has_length(
-        tier.starts,
-        tier.lengths,
-        first,
-        end,
-        @source_side,
-        (x + 1) * @pixel_side - origin,
-      )
+      slice_has_length(tier.starts, tier.lengths, first, end, @output, x * @source - origin)
+      slice_has_length(tier.starts, tier.lengths, first, end, @output, (x + 1) * @source - origin)
     }
 
     areas[x] += height * (after - before)
@@ -278,10 +263,10 @@ inline fn Grid.add_block(
 inline fn Grid.ink_before(self, position: Int, starts: [u8], lengths: [u8]) -> Int {
   require starts.size == lengths.size, starts.size <= block_side * block_side / 2
   proved require every i, start in starts { start + lengths[i] <= block_side }
-  claim result == length_of_runs(starts, lengths, 0, starts.size, @source_side, position)
+  claim result == length_of_runs(starts, lengths, 0, starts.size, @output, position)
 
   if position <= 0 { return 0 }
-  column = u8(min(position / @source_side, block_side))
+  column = u8(min(position / @output, block_side))
   var before = u32(0), in_column = u32(0)
   for i in 0..starts.size {
     invariant before == overlaps(starts, lengths, 0, i, column)
@@ -292,5 +277,5 @@ inline fn Grid.ink_before(self, position: Int, starts: [u8], lengths: [u8]) -> I
     in_column += u32(column -% starts[i] < lengths[i])
   }
 
-  @source_side * before + position % @source_side * in_column
+  @output * before + position % @output * in_column
 }

@@ -25,8 +25,8 @@ type Offset = u32 where it < max_side
 // What all the rows of a view share.
 pub type Ruler {
   runs: read Runs,
-  pixel_side: Term,
-  source_side: Term,
+  source: Term,  // The scale's term, which is also the side of a pixel of the view.
+  output: Term,  // The other term, which is the side of a pixel of the page.
   pub readonly padded_width: Size,
   pub readonly x: ProofOnly<Int>,
 
@@ -35,13 +35,13 @@ pub type Ruler {
   stops: Stops,
   offsets: List<Offset>,
 }
-  claim @source_side <= @pixel_side <= largest_ratio * @source_side, @padded_width % lanes == 0
+  claim @output <= @source <= largest_ratio * @output, @padded_width % lanes == 0
   claim @stops.are_placed(), @stops.positions.size + overrun == @stops.columns.size
   claim @offsets.size == @padded_width + 1,
     are_edges(@page(), @x, @stops.positions, @offsets, @padded_width + 1)
 
 pub spec fn Ruler.page(self) -> Reduced {
-  Reduced { rows: @runs.rows, source: @pixel_side, output: @source_side }
+  Reduced { rows: @runs.rows, source: @source, output: @output }
 }
 
 // Lays out `width` pixels, from column x of the reduced page, unless the ratio is too large.
@@ -55,24 +55,24 @@ pub fn Ruler.of(runs: Runs, scale: Scale, x: Int, width: Size) -> Ruler? {
 
   if scale.source > largest_ratio * scale.output { return none }
 
-  (pixel_side, source_side) = (scale.source, scale.output)
-  (per_edge, padded_width) = (if source_side == 1 { 1 } else { 2 }, width.round_up(lanes))
-  var column = (x * pixel_side).floor_div(source_side)
-  var offset = (x * pixel_side).floor_mod(source_side)
+  Scale { source, output } = scale
+  (per_edge, padded_width) = (if output == 1 { 1 } else { 2 }, width.round_up(lanes))
+  var column = (x * source).floor_div(output)
+  var offset = (x * source).floor_mod(output)
   left = column.floor_div(block_side)
-  prove -(1 << 57) <= x * pixel_side <= 1 << 57
+  prove -(1 << 57) <= x * source <= 1 << 57
   var firsts: List<Size> = [0]
   var columns = List.filled(per_edge * (padded_width + 1) + overrun, u8(0))
   var offsets = List<Offset>.filled(padded_width + 1, 0)
-  (step, rest) = (pixel_side / source_side, pixel_side % source_side)
+  (step, rest) = (source / output, source % output)
   column -= left * block_side
   spec page = Reduced.of(runs.rows, scale)
   spec var positions: List<Int> = []
   for edge in 0..padded_width + 1 {
     // The edge is `offset` units into a column of the last strip, or of the next.
-    invariant (block_side * (left + firsts.size - 1) + column) * source_side + offset
-      == (x + edge) * pixel_side
-    invariant 0 <= column < 2 * block_side, 0 <= offset < source_side, firsts.size > 0
+    invariant (block_side * (left + firsts.size - 1) + column) * output + offset
+      == (x + edge) * source
+    invariant 0 <= column < 2 * block_side, 0 <= offset < output, firsts.size > 0
     invariant positions.size == per_edge * edge, are_edges(page, x, positions, offsets, edge)
 
     spec (had_firsts, had_columns, had_offsets) = (firsts, columns, offsets)
@@ -85,22 +85,22 @@ pub fn Ruler.of(runs: Runs, scale: Scale, x: Int, width: Size) -> Ruler? {
     columns[per_edge * edge + 1] = u8(column + 1)
     offsets[edge] = u32(offset)
     spec position = block_side * (left + firsts.size - 1) + column
-    spec added: List<Int> = if source_side == 1 { [position] } else { [position, position + 1] }
+    spec added: List<Int> = if output == 1 { [position] } else { [position, position + 1] }
     proof {
       stops_are_placed(left, firsts, had_columns, positions, columns, added)
       edge_is_added(page, x, positions, had_offsets, edge, offsets, added)
     }
 
     spec positions = positions + added
-    carry = Int(offset + rest >= source_side)
-    (column, offset) = (column + step + carry, offset + rest - carry * source_side)
+    carry = Int(offset + rest >= output)
+    (column, offset) = (column + step + carry, offset + rest - carry * output)
   }
 
   firsts.push(per_edge * (padded_width + 1))
   Ruler {
     runs,
-    pixel_side,
-    source_side,
+    source,
+    output,
     padded_width,
     x: proof_only(x),
     stops: Stops { left, firsts, columns, positions: proof_only(positions) },
@@ -111,24 +111,18 @@ pub fn Ruler.of(runs: Runs, scale: Scale, x: Int, width: Size) -> Ruler? {
 // Returns the rows of the page at which to cut it, for a range of the view's rows.
 fn Ruler.cuts(self, top: Int, bottom: Int) -> List<Int> {
   spec page = @page()
-  claim result.size > 0,
-    result[0] == (top * @pixel_side).floor_div(@source_side),
-    are_cuts(page, result)
+  claim result.size > 0, result[0] == (top * @source).floor_div(@output), are_cuts(page, result)
 
-  thickest = 255 / @pixel_side.ceil_div(@source_side)
+  thickest = 255 / @source.ceil_div(@output)
   prove thickest > 0
-  var row = (top * @pixel_side).floor_div(@source_side), cuts: List<Int> = [row]
+  var row = (top * @source).floor_div(@output), cuts: List<Int> = [row]
   for y in top..bottom + 1 {
-    invariant are_cuts(page, cuts),
-      cuts[cuts.size - 1] == row,
-      row * @source_side >= (y - 1) * @pixel_side
+    invariant are_cuts(page, cuts), cuts[cuts.size - 1] == row, row * @output >= (y - 1) * @source
 
-    edge = (y * @pixel_side).floor_div(@source_side)
+    edge = (y * @source).floor_div(@output)
     while row < edge {
       decreases edge - row
-      invariant are_cuts(page, cuts),
-        cuts[cuts.size - 1] == row,
-        row * @source_side >= (y - 1) * @pixel_side
+      invariant are_cuts(page, cuts), cuts[cuts.size - 1] == row, row * @output >= (y - 1) * @source
 
       next = min(min(edge, row + thickest), (row.floor_div(block_side) + 1) * block_side)
       proof thin_slab_will_do(page, row, next, y)
@@ -136,7 +130,7 @@ fn Ruler.cuts(self, top: Int, bottom: Int) -> List<Int> {
       cuts.push(row)
     }
 
-    if row * @source_side < y * @pixel_side {
+    if row * @output < y * @source {
       proof one_row_will_do(page, row)
       row += 1
       cuts.push(row)
@@ -185,10 +179,10 @@ pub type SlabMeter {
 
 // Says whether it has weighed the rows above row y of the view, and any that its top edge falls in.
 pub spec fn SlabMeter.is_ready(self) -> Bool {
-  edge = @y * @ruler.pixel_side
-  row = edge.ceil_div(@ruler.source_side)
+  edge = @y * @ruler.source
+  row = edge.ceil_div(@ruler.output)
   @cuts[@next] == row
-    and (edge.floor_mod(@ruler.source_side) == 0 or @ruler.has_lengths(@lower, row - 1, row))
+    and (edge.floor_mod(@ruler.output) == 0 or @ruler.has_lengths(@lower, row - 1, row))
 }
 
 spec fn Ruler.has_lengths(self, lengths: [u32], top: Int, bottom: Int) -> Bool {
@@ -211,7 +205,7 @@ pub fn SlabMeter.new(ruler: Ruler, top: Int, bottom: Int) -> SlabMeter {
     lower: List.filled(size, u32(0)),
   }
 
-  if (top * ruler.pixel_side).floor_mod(ruler.source_side) != 0 { meter.weigh_lower() }
+  if (top * ruler.source).floor_mod(ruler.output) != 0 { meter.weigh_lower() }
   meter
 }
 
@@ -227,17 +221,17 @@ pub simd fn SlabMeter.measure_row<T: Plain>(edit self, edit out: [T], convert: f
     identical(out[x], convert(u64(page.area(@ruler.x + x, old @y))))
   }
 
-  (pixel_side, source_side) = (@ruler.pixel_side, @ruler.source_side)
-  upper_height = u32((-@y * pixel_side).floor_mod(source_side))
+  (source, output) = (@ruler.source, @ruler.output)
+  upper_height = u32((-@y * source).floor_mod(output))
   proof edge_falls(page, @y)
   @y += 1
   proof edge_falls(page, @y)
-  lower_height = u32((@y * pixel_side).floor_mod(source_side))
-  end = (@y * pixel_side).floor_div(source_side)
+  lower_height = u32((@y * source).floor_mod(output))
+  end = (@y * source).floor_div(output)
 
   spec start = @cuts[@next]
   swap(edit @upper, edit @lower)
-  middle_height = if @weigh_middle(end) { u32(source_side) } else { 0 }
+  middle_height = if @weigh_middle(end) { u32(output) } else { 0 }
   if lower_height > 0 { @weigh_lower() }
 
   size = @ruler.padded_width
@@ -250,7 +244,7 @@ pub simd fn SlabMeter.measure_row<T: Plain>(edit self, edit out: [T], convert: f
   }
 
   edit row = out[..size]
-  if source_side == 1 {
+  if output == 1 {
     prove upper_height == 0 and middle_height == 1 and lower_height == 0
     for x in 0..size {
       invariant every i in 0..x {
@@ -411,7 +405,7 @@ inline fn Ruler.weigh(
   prove every x, length in out { length == page.length(rows.start, rows.bottom, @x + x) } by {
     ink.lengths_add_up(page, rows.start, rows.top, rows.bottom, @x + x)
     ink.length_is_bounded(page, rows.start, rows.bottom, @x + x)
-    mul_monotonic(rows.bottom - rows.start, largest_ratio, @pixel_side)
+    mul_monotonic(rows.bottom - rows.start, largest_ratio, @source)
   }
 }
 
@@ -427,7 +421,7 @@ inline fn Ruler.weigh_onto(
   claim every x, length in out { length == (kept(old out[x]) + @weight(rows, x)) % (1 << 32) }
 
   groups = out.size / 16
-  if @source_side == 1 {
+  if @output == 1 {
     stops = slab[..16 * groups + 1]
     for x in 0..16 * groups {
       proof whole_pixel_is_counted(self, slab, rows, x)
@@ -437,8 +431,7 @@ inline fn Ruler.weigh_onto(
     return
   }
 
-  (stops, offsets, side) =
-    (slab[..32 * groups + 64], @offsets[..16 * groups + 1], u32(@source_side))
+  (stops, offsets, side) = (slab[..32 * groups + 64], @offsets[..16 * groups + 1], u32(@output))
   for group in 0..groups {
     invariant every i, length in out {
       length

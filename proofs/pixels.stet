@@ -47,8 +47,8 @@ spec fn length_until(page: Reduced, top: Int, bottom: Int, position: Int, strip:
 spec fn Grid.length_left_of(self, top: Int, bottom: Int, strip: Int, x: Int) -> Int {
   opaque
 
-  edge = @start + x * @pixel_side
-  length_until(@page(), top, bottom, edge + @pixel_side, strip)
+  edge = @start + x * @source
+  length_until(@page(), top, bottom, edge + @source, strip)
     - length_until(@page(), top, bottom, edge, strip)
 }
 
@@ -155,21 +155,20 @@ proof fn blank_strips_are_added(
   prove every x in 0..grid.width {
     grid.length_left_of(top, bottom, to, x) == grid.length_left_of(top, bottom, from, x)
   } by {
-    edge = grid.start + x * grid.pixel_side
+    edge = grid.start + x * grid.source
     blank_has_no_length(grid.page(), top, bottom, from, to, edge)
-    blank_has_no_length(grid.page(), top, bottom, from, to, edge + grid.pixel_side)
+    blank_has_no_length(grid.page(), top, bottom, from, to, edge + grid.source)
   }
 }
 
 proof fn pixel_misses_strip(grid: Grid, top: Int, bottom: Int, strip: Int, x: Int, origin: Int) {
-  require origin == block_side * grid.source_side * strip - grid.start
-  require x < origin.floor_div(grid.pixel_side)
-    or x >= (origin + block_side * grid.source_side).ceil_div(grid.pixel_side)
+  require origin == block_side * grid.output * strip - grid.start
+  require x < origin.floor_div(grid.source)
+    or x >= (origin + block_side * grid.output).ceil_div(grid.source)
 
   claim grid.length_in(top, bottom, strip, x) == 0
 
-  prove (x + 1) * grid.pixel_side <= origin
-    or x * grid.pixel_side >= origin + block_side * grid.source_side
+  prove (x + 1) * grid.source <= origin or x * grid.source >= origin + block_side * grid.output
 }
 
 // A block's runs have the ink of its strip, up to any position in it.
@@ -223,22 +222,16 @@ proof fn pixel_has_runs(grid: Grid, tier: Tier, block: Block, top: Int, count: I
   spec row = top % block_side
   spec from = block.row_start(row)
   spec to = block.row_start(row + count)
-  spec position = grid.start + x * grid.pixel_side - block_side * grid.source_side * block.strip
+  spec position = grid.start + x * grid.source - block_side * grid.output * block.strip
 
   require 0 <= top,
     0 < count <= block_side - row,
     block.stores(tier.starts, tier.lengths, grid.runs.rows, top - row)
 
   claim grid.length_in(top, top + count, block.strip, x)
-    == length_of_runs(
-      tier.starts,
-      tier.lengths,
-      from,
-      to,
-      grid.source_side,
-      position + grid.pixel_side,
-    ) - length_of_runs(tier.starts, tier.lengths, from, to, grid.source_side, position)
+    == length_of_runs(tier.starts, tier.lengths, from, to, grid.output, position + grid.source)
+      - length_of_runs(tier.starts, tier.lengths, from, to, grid.output, position)
 
   runs_have_length(grid.page(), tier, block, top, count, position)
-  runs_have_length(grid.page(), tier, block, top, count, position + grid.pixel_side)
+  runs_have_length(grid.page(), tier, block, top, count, position + grid.source)
 }

@@ -214,9 +214,7 @@ proof fn stops_are_close(ruler: Ruler, stop: Int) {
 
   require 0 <= stop < positions.size - 1
 
-  claim 0
-    <= positions[stop + 1] - positions[stop]
-    <= Int(ruler.pixel_side).ceil_div(ruler.source_side)
+  claim 0 <= positions[stop + 1] - positions[stop] <= Int(ruler.source).ceil_div(ruler.output)
 
   page = ruler.page()
   edge = if page.output == 1 { stop } else { stop / 2 }
@@ -254,7 +252,7 @@ proof fn slab_is_exact(
     ink.count_is_bounded(ruler.runs.rows, top, bottom, positions[stop], positions[stop + 1])
     mul_monotonic(
       positions[stop + 1] - positions[stop],
-      Int(ruler.pixel_side).ceil_div(ruler.source_side),
+      Int(ruler.source).ceil_div(ruler.output),
       bottom - top,
     )
   }
@@ -289,7 +287,7 @@ spec fn Ruler.weight(self, rows: Weighing, x: Int) -> Int {
 
 proof fn whole_pixel_is_counted(ruler: Ruler, slab: [u8], rows: Weighing, x: Int) {
   require ruler.has_counts(slab, rows.top, rows.bottom),
-    ruler.source_side == 1,
+    ruler.output == 1,
     0 <= x < ruler.padded_width
 
   claim ruler.weight(rows, x) == difference(slab, x)
@@ -308,7 +306,7 @@ proof fn split_pixel_is_counted(
   between: Int,
   right: Int,
 ) {
-  spec side = ruler.source_side
+  spec side = ruler.output
 
   require ruler.has_counts(slab, rows.top, rows.bottom), side > 1, 0 <= x < ruler.padded_width
   require rows.top <= rows.bottom <= rows.top + largest_ratio
