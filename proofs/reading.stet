@@ -180,25 +180,3 @@ pub proof fn blocks_have_all_ink(
 
   claim tier.has_all_ink(blocks, left, right, rows, top)
 }
-
-// Gives what `has_all_ink` says of block i and the strips before it, for some of the tier's rows.
-pub proof fn at_block(
-  tier: Tier,
-  blocks: [Block],
-  left: Int,
-  right: Int,
-  rows: Rows,
-  top: Int,
-  upper: Int,
-  lower: Int,
-  i: Int,
-) {
-  require tier.has_all_ink(blocks, left, right, rows, top), 0 <= i <= blocks.size
-  require top <= upper, lower <= top + block_side
-
-  spec from = blank_from(blocks, i, left)
-  spec to = blank_to(blocks, i, right)
-  claim left <= from <= to <= right,
-    is_blank(rows, upper, lower, block_side * from, block_side * to)
-  claim i == blocks.size or (to < right and blocks[i].stores(tier.starts, tier.lengths, rows, top))
-}
