@@ -64,9 +64,9 @@ test "a level screen isn't a grid of rules" {
 // What's between a table's rules.
 type Filling = nothing | figures | leaders
 
-// Returns any table that the limit on rules covers, first without its rules and then with them.
-fn random_table(side: Int, edit rng: Rng) -> (Bitmap, Bitmap) {
-  table = Table.random(12.0, edit rng)
+// Lays out a table in any way that the limit on rules covers, and returns it without its rules and
+// with them.
+fn lay_out(table: Table, side: Int, edit rng: Rng) -> (Bitmap, Bitmap) {
   filling = [Filling.nothing, :figures, :figures, :figures, :leaders][rng.below(5)]
   (has_level, has_upright) =
     [(true, true), (true, true), (true, false), (false, true)][rng.below(4)]
@@ -100,26 +100,28 @@ fn random_table(side: Int, edit rng: Rng) -> (Bitmap, Bitmap) {
 
 // Figures that fill their cells join each rule to the next. Their sides then make unbroken lines
 // that are too close for the limit, and may be smoothed.
-fn has_full_cells(seed: Int) -> Bool {
+fn has_full_cells(table: Table) -> Bool { table.room + table.figure.height == whole(table.down) }
+
+// Returns a table whose rules would be at least 12 pixels apart, and the random numbers after it.
+fn random_table(seed: Int) -> (Table, Rng) {
   var rng = random.new(seed)
   table = Table.random(12.0, edit rng)
-  table.room + table.figure.height == whole(table.down)
+  (table, rng)
 }
 
-fn expect_table_text(seed: Int) {
-  var rng = random.new(seed)
-  (bare, ruled) = random_table(352, edit rng)
+fn expect_table_text(table: Table, edit rng: Rng) {
+  (bare, ruled) = lay_out(table, 352, edit rng)
   if count_blotted(bare.page(), bare) == 0 { expect_text(ruled.page(), ruled) }
 }
 
 test "any table that's text without its rules is text with them" (seed: u32) {
   set_time_limit(120s)
-  if not has_full_cells(seed) { expect_table_text(seed) }
+  var (table, rng) = random_table(seed)
+  if not has_full_cells(table) { expect_table_text(table, edit rng) }
 }
 
-fn expect_table_text_beyond_gap(seed: Int) {
-  var rng = random.new(seed)
-  (bare, ruled) = random_table(288, edit rng)
+fn expect_table_text_beyond_gap(table: Table, edit rng: Rng) {
+  (bare, ruled) = lay_out(table, 288, edit rng)
   spacing = F64(rng.between(12, 22)) * [1.0, 0.5, 0.7071][rng.below(3)]
   (degrees, darkness) = (45.0 * F64(rng.below(2)), 0.2 + 0.5 * rng.float())
   (height, gap) = (rng.between(240, 304), max(16, whole(2.0 * spacing) + 1))
@@ -140,12 +142,20 @@ fn expect_table_text_beyond_gap(seed: Int) {
 
 test "so it is beyond a gap, and the photograph is found" (seed: u32) {
   set_time_limit(120s)
-  if not has_full_cells(seed) { expect_table_text_beyond_gap(seed) }
+  var (table, rng) = random_table(seed)
+  if not has_full_cells(table) { expect_table_text_beyond_gap(table, edit rng) }
 }
 
-test "two tables whose figures fill their cells are text too" {
-  expect_table_text(3_063_197_844)
-  expect_table_text_beyond_gap(1_619_796_394)
+test "one table whose figures fill their cells is text too" {
+  var (table, rng) = random_table(3_063_197_844)
+  expect has_full_cells(table)
+  expect_table_text(table, edit rng)
+}
+
+test "so is another, beyond a gap" {
+  var (table, rng) = random_table(1_619_796_394)
+  expect has_full_cells(table)
+  expect_table_text_beyond_gap(table, edit rng)
 }
 
 test "any screen that's nearly level is found, where its dots join up into lines" (seed: u32) {
