@@ -12,8 +12,8 @@ import ./tests/plain_marks
 const page_width = 90
 const page_height = 70
 
-// Returns a picture with ink wherever a cell has the value.
-fn runs_of(cells: [Int], width: Int, value: Int) -> Runs {
+// Returns a picture with ink wherever a cell has the value. Its rows are full of runs of length 0.
+fn runs_where(cells: [Int], width: Int, value: Int) -> Runs {
   var picture = Loader.new(width)
   for row in cells.chunks(width) {
     var lengths = List<u32>()
@@ -67,7 +67,7 @@ test "each pixel mixes lifted text and smoothed photographs, by their shares of 
   scale = Scale.new(rng.between(7, 1 << rng.between(3, 8)), 7)
   side = F64(scale.output) / F64(scale.source)
   (width, height) = (scale.reduce(page_width), scale.reduce(page_height))
-  runs = runs_of(ink, page_width, 1)
+  runs = runs_where(ink, page_width, 1)
   photos = PageMap { found: photos_of(tiles, 6, pitches), marks: Marks.none(runs) }
   pixels = draw(runs, photos, scale, Viewport { width, height })
   for _ in 0..20 {
@@ -110,7 +110,7 @@ fn expect_plain_grays(seed: u32, is_marked: Bool) {
   kinds = List.filled_by(across * down, _ => rng.below(4))
   tiles = List.filled_by(across * down, i => kinds[i / across / tall * across + i % across / wide])
   pitches = [rng.between(1, 5), rng.between(6, 9), rng.between(10, 24)]
-  runs = runs_of(ink.ink.map(is_ink => Int(is_ink)), ink.width, 1)
+  runs = runs_where(ink.ink.map(is_ink => Int(is_ink)), ink.width, 1)
   found = photos_of(tiles, across, pitches.map(pitch => u8(pitch)))
   spacings = [pitches[1], pitches[2], rng.between(2, 24)]
   given = if is_marked {

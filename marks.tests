@@ -1,15 +1,10 @@
-import ./demo/netpbm
 import ./demo/sample { is_in_dot }
-import ./runs { Loader }
+import ./tests/scans { runs_of }
 
 // Returns the marks on a page of 200 by 100, with a screen on its left half that wasn't found.
 fn marked(marks: [Mark]) -> Marks {
-  var loader = Loader.new(200)
-  for y in 0..100 {
-    loader.add_row(netpbm.run_lengths(200, x => x < 100 and is_in_dot(x, y, 0.4, 7.3, 45.0)))
-  }
-
-  Marks.new(loader.finish(), PhotoMap.new(), marks)
+  runs = runs_of(200, 100, (x, y) => x < 100 and is_in_dot(x, y, 0.4, 7.3, 45.0))
+  Marks.new(runs, PhotoMap.new(), marks)
 }
 
 fn square_at(left: Coordinate, kind: MarkKind) -> Mark {

@@ -1,19 +1,19 @@
 import random
-import ./runs { Loader }
 import ./tests/plain_marks
+import ./tests/scans { runs_of }
 
 test "each pixel is in the plot that its last mark calls for, or else as it was found" (seed: u32) {
   var rng = random.new(seed)
   (width, height) = (rng.between(1, 70), rng.between(1, 70))
-  var loader = Loader.new(width), found = PhotoMap.new()
-  for _ in 0..height { loader.add_row([u32(width)]) }
+  var found = PhotoMap.new()
   tiles = List.filled_by(5 * 5, _ => [0, 3, 7][rng.below(3)])
   for y in 0..height.ceil_div(16) {
     found.add_row(y, photo_map.spans_in(0, width.ceil_div(16), x => Pitch.of(u8(tiles[5 * y + x]))))
   }
 
   given = plain_marks.random_marks(edit rng, width, height, [2, 7, 24])
-  photos = PageMap { marks: Marks.new(loader.finish(), found, given), found }
+  blank = runs_of(width, height, (_, _) => false)
+  photos = PageMap { marks: Marks.new(blank, found, given), found }
   area = Rect {
     left: rng.below(width),
     top: rng.below(height),

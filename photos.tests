@@ -1,19 +1,13 @@
 // Compares the photographs that are found with those of the plain version.
 
 import random { Rng }
-import ./demo/netpbm
 import ./demo/sample { is_in_dot }
-import ./runs { Loader }
 import ./tests/plain { Bitmap }
 import ./tests/plain_photos
+import ./tests/scans { runs_of }
 
 fn expect_plain_photos(bitmap: Bitmap) {
-  var loader = Loader.new(bitmap.width)
-  for y in 0..bitmap.height {
-    loader.add_row(netpbm.run_lengths(bitmap.width, x => bitmap.is_ink(x, y)))
-  }
-
-  found = find(loader.finish())
+  found = find(runs_of(bitmap.width, bitmap.height, (x, y) => bitmap.is_ink(x, y)))
   across = bitmap.width.ceil_div(tile_side)
   for i, pitch in plain_photos.find(bitmap) {
     (x, y) = (i % across, i / across)

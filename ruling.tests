@@ -1,11 +1,4 @@
-import ./demo/netpbm
-import ./runs { Loader }
-
-fn patch_of(is_ink: fn(Int, Int) -> Bool) -> Patch {
-  var page = Loader.new(128)
-  for y in 0..112 { page.add_row(netpbm.run_lengths(128, x => is_ink(x, y))) }
-  Patch.at(page.finish(), 32, 24)
-}
+import ./tests/scans { patch_of }
 
 test "rules that fit the limit are taken out, and the marks between them stay" {
   (spacing, slant) = (each(12, 13, 16, 20, 24, 33, 60, 128), each(0, 1, 3))

@@ -1,13 +1,6 @@
 import random
-import ./demo/netpbm
 import ./demo/sample { is_in_dot }
-import ./runs { Loader }
-
-fn patch_of(is_ink: fn(Int, Int) -> Bool) -> Patch {
-  var page = Loader.new(128)
-  for y in 0..112 { page.add_row(netpbm.run_lengths(128, x => is_ink(x, y))) }
-  Patch.at(page.finish(), 32, 24)
-}
+import ./tests/scans { patch_of }
 
 test "twice the spacing is never overstated, and reaches well past the next dot" (seed: u32) {
   var rng = random.new(seed)

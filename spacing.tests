@@ -3,13 +3,12 @@ import ./demo/netpbm
 import ./demo/sample { is_in_dot }
 import ./photos
 import ./runs { Loader }
+import ./tests/scans { runs_of }
 
 data Sheet { runs: Runs, found: PhotoMap }
 
 fn Sheet.of(width: Int, height: Int, is_ink: fn(Int, Int) -> Bool) -> Sheet {
-  var loader = Loader.new(width)
-  for y in 0..height { loader.add_row(netpbm.run_lengths(width, x => is_ink(x, y))) }
-  runs = loader.finish()
+  runs = runs_of(width, height, is_ink)
   Sheet { found: photos.find(runs), runs }
 }
 

@@ -21,7 +21,7 @@ fn mapped(rows: Pixels, is_set: fn(Int, Int) -> Bool) -> Pixels {
 fn count(rows: Pixels) -> Int { rows.sum(row => row.count(is_set => is_set)) }
 
 // Returns where each run starts and ends.
-fn runs_of(row: [Bool]) -> List<(Int, Int)> {
+fn runs_in(row: [Bool]) -> List<(Int, Int)> {
   var runs = List<(Int, Int)>(), start = 0
   for x in 0..=row.size {
     if x < row.size and row[x] { continue }
@@ -34,7 +34,7 @@ fn runs_of(row: [Bool]) -> List<(Int, Int)> {
 
 fn only_runs(rows: Pixels, is_kept: fn([(Int, Int)], Int) -> Bool) -> Pixels {
   rows.map(row => {
-    (runs, size) = (runs_of(row), row.size)
+    (runs, size) = (runs_in(row), row.size)
     var kept = List.filled(size, false)
     for i, (start, end) in runs {
       if is_kept(runs, i) { kept[start..end].fill(true) }
