@@ -5,32 +5,25 @@ import parallel
 import random
 import ../demo/sample { is_in_dot }
 import ./plain { Bitmap, page_of }
+import ./views { expect_panning_to_agree, whole_view }
 
-// Expects random viewports, including ones that hang over the page, to be cut from the whole view.
-fn expect_panning_to_agree(page: Page, scale: Scale, seed: Int) {
+// Pans to a few random places, some of which hang over the page.
+fn pan_at_random(page: Page, scale: Scale, seed: Int) {
   var rng = random.new(seed)
-  whole = page.draw(scale, page.bounds(scale))
-  for _ in 0..6 {
-    viewport = Viewport {
-      x: rng.between(-8, whole.width),
-      y: rng.between(-8, whole.height),
-      width: rng.between(1, 70),
-      height: rng.between(1, 70),
-    }
+  bounds = page.bounds(scale)
+  viewports = List.filled_by(6, _ => Viewport {
+    x: rng.between(-8, bounds.width),
+    y: rng.between(-8, bounds.height),
+    width: rng.between(1, 70),
+    height: rng.between(1, 70),
+  })
 
-    expected = List.filled_by(viewport.width * viewport.height, i => {
-      (x, y) = (viewport.x + i % viewport.width, viewport.y + i / viewport.width)
-      is_on_page = 0 <= x < whole.width and 0 <= y < whole.height
-      if is_on_page { whole.pixels[y * whole.width + x] } else { u8(255) }
-    })
-
-    expect page.draw(scale, viewport).pixels == expected
-  }
+  expect_panning_to_agree(page, scale, viewports)
 }
 
 test "panning over a random page reveals the whole page's pixels" (seed: u32, extra: u8) {
   page = Bitmap.random(300, 100, seed).page()
-  expect_panning_to_agree(page, Scale.new(37 + Int(extra), 37), seed)
+  pan_at_random(page, Scale.new(37 + Int(extra), 37), seed)
 }
 
 test "paper is white, ink is black, and a hairline is darker than its share" {
@@ -38,13 +31,13 @@ test "paper is white, ink is black, and a hairline is darker than its share" {
   scale = Scale.new(4)
 
   // A quarter of ink would be 191.
-  expect page.draw(scale, page.bounds(scale)).pixels == [255, 143, 0]
+  expect whole_view(page, scale).pixels == [255, 143, 0]
 }
 
 test "at full size, a page with no photographs is drawn as it is" {
   bitmap = Bitmap.random(200, 70, 1)
   page = bitmap.page()
-  picture = page.draw(Scale.new(1), page.bounds(Scale.new(1)))
+  picture = whole_view(page, Scale.new(1))
   expect picture.pixels == bitmap.ink.map(is_ink => if is_ink { u8(0) } else { 255 })
 }
 
@@ -74,14 +67,14 @@ fn illustrated_page() -> Page {
 test "panning over photographs and their borders reveals the whole page's pixels" {
   page = illustrated_page()
   for i, ratio in [1.0, 1.01, 1.5, 2.0, 3.3, 7.77, 16.0, 41.5, 500.0] {
-    expect_panning_to_agree(page, Scale.near(ratio), i)
+    pan_at_random(page, Scale.near(ratio), i)
   }
 }
 
 test "a viewport of one pixel shows the same gray as the whole page, everywhere" {
   page = illustrated_page()
   scale = Scale.new(17, 3)
-  whole = page.draw(scale, page.bounds(scale))
+  whole = whole_view(page, scale)
   for i, gray in whole.pixels {
     viewport = Viewport { x: i % whole.width, y: i / whole.width, width: 1, height: 1 }
     expect page.draw(scale, viewport).pixels == [gray]
@@ -152,7 +145,7 @@ test "panning agrees on any repeating pattern, whatever is made of it" (seed: u3
     x >= left and y >= top and cell[y % side * side + x % side]
   })
 
-  expect_panning_to_agree(page, Scale.new(rng.between(10, 90), 10), seed)
+  pan_at_random(page, Scale.new(rng.between(10, 90), 10), seed)
 }
 
 // The claims only cover the calls that return, so these two look for one that doesn't.
@@ -184,7 +177,7 @@ test "a view can be drawn at any ratio, from anywhere" (
 test "a viewport may be as wide or as tall as the largest page" {
   page = illustrated_page()
   scale = Scale.new(each(3, 200), 2)
-  whole = page.draw(scale, page.bounds(scale))
+  whole = whole_view(page, scale)
   wide = page.draw(scale, Viewport { x: -5, y: 1, width: max_side, height: 1 }).pixels
   expect wide[5..][..whole.width] == whole.pixels.chunk(1, whole.width)
   tall = page.draw(scale, Viewport { x: 1, y: -5, width: 1, height: max_side }).pixels

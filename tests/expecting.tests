@@ -3,10 +3,11 @@
 import grayview { Page, Scale }
 import ../demo/sample { is_in_dot }
 import ./plain { Bitmap }
+import ./views { whole_view }
 
 // Expects all of some print's ink to be text, on a page that has it from row `top` down.
 pub fn expect_text(page: Page, print: Bitmap, top: Int = 0) {
-  picture = page.draw(Scale.new(1), page.bounds(Scale.new(1)))
+  picture = whole_view(page, Scale.new(1))
   var in_photo = 0, not_black = 0
   for y in 0..print.height {
     for x in 0..print.width {

@@ -1,13 +1,10 @@
 // A photograph is smoothed no more widely than its dots need.
 
-import grayview { Mark, Page, Scale, Viewport }
+import grayview { Mark, Page, Scale }
 import random { Rng }
 import ../demo/sample { is_in_dot }
 import ./plain { page_of }
-
-fn grays_in(page: Page, ratio: Int, x: Int, y: Int, width: Int, height: Int) -> List<Int> {
-  page.draw(Scale.new(ratio), Viewport { x, y, width, height }).pixels.map(gray => Int(gray))
-}
+import ./views { grays_in, whole_view }
 
 test "a dark corner doesn't blur a pole that's far from it" {
   page = page_of(600, 600, (x, y) => {
@@ -15,15 +12,15 @@ test "a dark corner doesn't blur a pole that's far from it" {
     is_in_dot(x, y, if is_dark { 0.9 } else { 0.3 }, 5.5, 15.0)
   })
 
-  expect grays_in(page, 2, 202, 200, 1, 50).sum() <= 55 * 50
-  expect grays_in(page, 2, 80, 80, 100, 200).all(gray => 178 <= gray <= 214)
+  expect grays_in(page, 202, 200, 1, 50, ratio: 2).sum() <= 55 * 50
+  expect grays_in(page, 80, 80, 100, 200, ratio: 2).all(gray => 178 <= gray <= 214)
 }
 
 // Expects each tile of a photograph to be drawn just as a mark would draw it, with a spacing that's
 // wide enough to calm its dots, and at most twice theirs.
 fn expect_in_focus(page: Page, spacing: F64) {
   (scale, width, height) = (Scale.new(1), page.width(), page.height())
-  drawn = page.draw(scale, page.bounds(scale)).pixels
+  drawn = whole_view(page, scale).pixels
   var unmatched = List<Int>(), marked = copy page
   for y in 0..height - 16 by 16 {
     for x in 0..width - 16 by 16 {
@@ -34,7 +31,7 @@ fn expect_in_focus(page: Page, spacing: F64) {
   for given in 2..=24 {
     if unmatched.is_empty() or not 0.7 * spacing <= F64(given) <= 2.0 * spacing { continue }
     marked.set_marks([Mark { left: 0, top: 0, width, height, kind: :photo(given) }])
-    wanted = marked.draw(scale, page.bounds(scale)).pixels
+    wanted = whole_view(marked, scale).pixels
     unmatched.retain(corner => any y in 0..16 {
       drawn[corner + y * width..][..16] != wanted[corner + y * width..][..16]
     })

@@ -5,27 +5,15 @@ import random
 import ../demo/sample { is_in_dot }
 import ./plain { Bitmap, page_of }
 import ./plain_marks
-
-fn whole_view(page: Page, ratio: Int, grays: Grays? = none) -> Picture {
-  scale = Scale.new(ratio)
-  page.draw(scale, page.bounds(scale), grays)
-}
-
-fn grays_in(picture: Picture, left: Int, top: Int, width: Size, height: Size) -> List<Int> {
-  List.filled_by(width * height, i => {
-    Int(picture.pixels[(top + i / width) * picture.width + left + i % width])
-  })
-}
+import ./views { crop, expect_panning_to_agree, whole_view }
 
 fn mean(grays: [Int]) -> F64 { F64(grays.sum()) / F64(grays.size) }
 
 // Expects a rectangle to have only two grays, and every 16 by 16 of it to average within 2 of 191.
 fn expect_mix(picture: Picture, pair: [Int], left: Int, top: Int, width: Size, height: Size) {
-  expect grays_in(picture, left, top, width, height).all(gray => pair.has(gray))
+  expect crop(picture, left, top, width, height).all(gray => pair.has(gray))
   for y in top..=top + height - 16 {
-    for x in left..=left + width - 16 {
-      expect 189.0 <= mean(grays_in(picture, x, y, 16, 16)) <= 193.0
-    }
+    for x in left..=left + width - 16 { expect 189.0 <= mean(crop(picture, x, y, 16, 16)) <= 193.0 }
   }
 }
 
@@ -45,51 +33,52 @@ fn lined_page(side: Size, spacing: Int, more: [Mark]) -> Page {
 
 test "print gets the nearest gray" {
   page = story_page()
-  full = whole_view(page, 2)
+  full = whole_view(page, Scale.new(2))
   fulls: List<u8> = [0, 16, 64, 143, 255]
   expect fulls.map(each => full.pixels.count(gray => gray == each))
     == [7589, 1656, 6286, 1985, 78_484]
 
   (count, expected) = each((16, [0, 17, 68, 136, 255]), (4, [0, 0, 85, 170, 255]))
   pixels = full.pixels.map(gray => u8(expected[fulls.find(gray) else panic("it isn't listed")]))
-  expect whole_view(page, 2, Grays.new(count)) == Picture { width: 400, height: 240, pixels }
+  expect whole_view(page, Scale.new(2), Grays.new(count))
+    == Picture { width: 400, height: 240, pixels }
 }
 
 test "black and white are just as they are in full grays" {
   page = story_page()
-  expect whole_view(page, 1, each(Grays.all)) == whole_view(page, 1)
+  expect whole_view(page, Scale.new(1), each(Grays.all)) == whole_view(page, Scale.new(1))
 }
 
 test "an even photograph mixes the grays on either side of its own" {
   page = lined_page(256, 4, [])
-  expect grays_in(whole_view(page, 4), 8, 8, 48, 48).all(gray => gray == 191)
-  expect_mix(whole_view(page, 4, :four), [170, 255], 8, 8, 48, 48)
-  expect_mix(whole_view(page, 4, :sixteen), [187, 204], 8, 8, 48, 48)
+  expect crop(whole_view(page, Scale.new(4)), 8, 8, 48, 48).all(gray => gray == 191)
+  expect_mix(whole_view(page, Scale.new(4), :four), [170, 255], 8, 8, 48, 48)
+  expect_mix(whole_view(page, Scale.new(4), :sixteen), [187, 204], 8, 8, 48, 48)
 }
 
 test "print beside a photograph isn't mixed" {
   page = lined_page(256, 4, [Mark { left: 128, top: 0, width: 128, height: 256, kind: :text }])
-  expect grays_in(whole_view(page, 4), 32, 0, 32, 64).all(gray => gray == 143)
+  expect crop(whole_view(page, Scale.new(4)), 32, 0, 32, 64).all(gray => gray == 143)
 
   (count, print, pair) = each((4, 170, [170, 255]), (16, 136, [187, 204]))
-  picture = whole_view(page, 4, Grays.new(count))
-  expect grays_in(picture, 32, 0, 32, 64).all(gray => gray == print)
+  picture = whole_view(page, Scale.new(4), Grays.new(count))
+  expect crop(picture, 32, 0, 32, 64).all(gray => gray == print)
   expect_mix(picture, pair, 8, 8, 16, 48)
 }
 
 test "a photograph that was found keeps its gray" {
   page = page_of(600, 600, (x, y) => is_in_dot(x, y, 0.3, 7.3, 45.0))
-  full = grays_in(whole_view(page, 5), 12, 12, 96, 96)
+  full = crop(whole_view(page, Scale.new(5)), 12, 12, 96, 96)
   expect full.min() == 185 and full.max() == 205 and mean(full).to_fixed(1) == "196.3"
 
-  mixed = grays_in(whole_view(page, 5, :four), 12, 12, 96, 96)
+  mixed = crop(whole_view(page, Scale.new(5), :four), 12, 12, 96, 96)
   expect mixed.all(gray => gray == 170 or gray == 255)
   expect 193.0 <= mean(mixed) <= 199.0
 }
 
 test "a photograph's gray that's allowed is kept" {
   grays = each(none, some(Grays.four), some(Grays.sixteen))
-  expect grays_in(whole_view(lined_page(192, 3, []), 3, grays), 8, 8, 48, 48)
+  expect crop(whole_view(lined_page(192, 3, []), Scale.new(3), grays), 8, 8, 48, 48)
     .all(gray => gray == 170)
 }
 
@@ -99,23 +88,23 @@ test "pixels that are shared between two photographs are mixed too" {
     Mark { left: 4 * i, top: 0, width: 2, height: 256, kind: :photo(8) }
   }))
 
-  expect grays_in(whole_view(page, 4), 8, 8, 48, 48).all(gray => gray == 191)
-  expect_mix(whole_view(page, 4, :four), [170, 255], 8, 8, 48, 48)
+  expect crop(whole_view(page, Scale.new(4)), 8, 8, 48, 48).all(gray => gray == 191)
+  expect_mix(whole_view(page, Scale.new(4), :four), [170, 255], 8, 8, 48, 48)
 }
 
 test "a hairline doesn't vanish, though white is nearest" {
   page = page_of(192, 64, (x, _) => x == 100)
-  expect whole_view(page, 64).pixels == [255, 247, 255]
-  expect whole_view(page, 64, :four).pixels == [255, 170, 255]
-  expect whole_view(page, 64, :sixteen).pixels == [255, 238, 255]
+  expect whole_view(page, Scale.new(64)).pixels == [255, 247, 255]
+  expect whole_view(page, Scale.new(64), :four).pixels == [255, 170, 255]
+  expect whole_view(page, Scale.new(64), :sixteen).pixels == [255, 238, 255]
 }
 
 test "a last pixel that's only partly on the page is lighter" {
   (page, scale) = (page_of(5, 5, (_, _) => true), Scale.new(2))
   expect page.ink_areas(scale, page.bounds(scale)).areas == [4, 4, 2, 4, 4, 2, 2, 2, 1]
-  expect whole_view(page, 2).pixels == [0, 0, 64, 0, 0, 64, 64, 64, 143]
-  expect whole_view(page, 2, :sixteen).pixels == [0, 0, 68, 0, 0, 68, 68, 68, 136]
-  expect whole_view(page, 2, :four).pixels == [0, 0, 85, 0, 0, 85, 85, 85, 170]
+  expect whole_view(page, Scale.new(2)).pixels == [0, 0, 64, 0, 0, 64, 64, 64, 143]
+  expect whole_view(page, Scale.new(2), :sixteen).pixels == [0, 0, 68, 0, 0, 68, 68, 68, 136]
+  expect whole_view(page, Scale.new(2), :four).pixels == [0, 0, 85, 0, 0, 85, 85, 85, 170]
 }
 
 test "print is taken to be dark on light, so a white line is fainter than a black one" {
@@ -141,7 +130,7 @@ fn random_page(seed: u32) -> Page {
 }
 
 // Returns the share of the scan's pixels beneath one of a view's that are part of a photograph.
-fn photo_share(page: Page, scale: Scale, x: Int, y: Int) -> F64 {
+fn photo_share_under(page: Page, scale: Scale, x: Int, y: Int) -> F64 {
   var photo = 0, all = 0
   for row in y * scale.source / scale.output..((y + 1) * scale.source).ceil_div(scale.output) {
     for column in x * scale.source / scale.output..((x + 1) * scale.source).ceil_div(scale.output) {
@@ -177,7 +166,7 @@ test "photographs are dithered, and print gets the nearest gray that isn't faint
       expect gray % step == 0 and (Int(gray) - full[i]).abs() < step
 
       (below, above) = (Int(full[i]) / step * step, Int(full[i]).round_up(step))
-      share = photo_share(page, scale, x, y)
+      share = photo_share_under(page, scale, x, y)
       if share == 1.0 {
         is_raised = F64(above - full[i]) / F64(step) < (F64(rank(x, y, 16)) + 0.5) / 256.0
         expect gray == if is_raised { above } else { below }
@@ -192,19 +181,16 @@ test "photographs are dithered, and print gets the nearest gray that isn't faint
 test "panning reveals the whole page's pixels, in any grays" (seed: u32, extra: u8, grays: Grays) {
   set_time_limit(120s)
   (page, scale) = (random_page(seed), Scale.new(37 + Int(extra), 37))
-  whole = page.draw(scale, page.bounds(scale), grays)
+  bounds = page.bounds(scale)
   var rng = random.new(seed)
-  for _ in 0..6 {
-    (left, top) = (rng.between(-20, whole.width), rng.between(-20, whole.height))
-    viewport = Viewport { x: left, y: top, width: rng.below(150), height: rng.below(70) }
-    expected = List.filled_by(viewport.width * viewport.height, i => {
-      (x, y) = (left + i % viewport.width, top + i / viewport.width)
-      is_on_page = 0 <= x < whole.width and 0 <= y < whole.height
-      if is_on_page { whole.pixels[y * whole.width + x] } else { u8(255) }
-    })
+  viewports = List.filled_by(6, _ => Viewport {
+    x: rng.between(-20, bounds.width),
+    y: rng.between(-20, bounds.height),
+    width: rng.below(150),
+    height: rng.below(70),
+  })
 
-    expect page.draw(scale, viewport, grays).pixels == expected
-  }
+  expect_panning_to_agree(page, scale, viewports, grays)
 }
 
 test "a view can have fewer grays at any ratio, from anywhere" (

@@ -1,13 +1,12 @@
 // Marking what's text and what's a photograph.
 
-import grayview {
-  Coordinate, Mark, MarkError, Page, PageBuilder, Picture, Scale, Side, Viewport, max_side,
-}
+import grayview { Coordinate, Mark, MarkError, Page, PageBuilder, Scale, Side, Viewport, max_side }
 import parallel
 import random
 import ../demo/sample { is_in_dot }
 import ./plain { Bitmap, page_of }
 import ./plain_marks
+import ./views { grays_in, whole_view }
 
 fn text(left: Coordinate, top: Coordinate, width: Side, height: Side) -> Mark {
   Mark { left, top, width, height, kind: :text }
@@ -24,13 +23,6 @@ fn photo_pixels(page: Page) -> List<Bool> {
 }
 
 fn photo_count(page: Page) -> Int { photo_pixels(page).count(is_photo => is_photo) }
-
-fn whole_view(page: Page, scale: Scale) -> Picture { page.draw(scale, page.bounds(scale)) }
-
-// Returns the grays of a rectangle at 1 to 1.
-fn grays_in(page: Page, x: Coordinate, y: Coordinate, width: Side, height: Side) -> List<u8> {
-  page.draw(Scale.new(1), Viewport { x, y, width, height }).pixels
-}
 
 // Expects a pixel to have the gray of text, which is within rounding of the curve in NOTES.md.
 fn expect_text(page: Page, scale: Scale, x: Coordinate, y: Coordinate) {
@@ -52,8 +44,7 @@ test "print on a tint can be marked as text, and an empty list gives the page as
   page.set_marks([text(0, 0, 800, 480)])
   expect photo_count(page) == 0
   expect bitmap.ink.count(is_ink => is_ink) == 97_588
-  expect grays_in(page, 0, 0, 800, 480)
-    == bitmap.ink.map(is_ink => if is_ink { u8(0) } else { 255 })
+  expect grays_in(page, 0, 0, 800, 480) == bitmap.ink.map(is_ink => if is_ink { 0 } else { 255 })
 
   page.set_marks([])
   expect photo_pixels(page) == found
@@ -84,8 +75,7 @@ test "a portrait loses its dots and keeps its gray, whatever its spacing" (seed:
   var page = bitmap.page()
   for given in [some(spacing), none] {
     page.set_marks([photo(0, 0, side, side, given)])
-    expect grays_in(page, 32, 32, side - 64, side - 64)
-      .all(gray => (Int(gray) - paper).abs() <= most)
+    expect grays_in(page, 32, 32, side - 64, side - 64).all(gray => (gray - paper).abs() <= most)
   }
 }
 

@@ -8,6 +8,7 @@ import ./expecting {
 }
 import ./figures { Table }
 import ./plain { Bitmap, page_of }
+import ./views { whole_view }
 
 fn ruled_table(cell_width: Int, has_upright_rules: Bool) -> Bitmap {
   Bitmap.of(480, 400, (x, y) => {
@@ -45,7 +46,7 @@ test "a mark outranks the rule on ruled tables" {
 
   page.set_marks([])
   expect not Bitmap.of(480, 400, (x, y) => page.is_photo(x, y)).ink.has(true)
-  pixels = page.draw(Scale.new(1), page.bounds(Scale.new(1)), :four).pixels
+  pixels = whole_view(page, Scale.new(1), :four).pixels
   expect pixels.count(gray => gray == 0) == 45_816
   expect pixels.count(gray => gray == 255) == 480 * 400 - 45_816
 }

@@ -1,18 +1,18 @@
 // Stripes and waves leave no holes in a photograph.
 
-import grayview { Scale, Viewport }
 import math { pi }
 import random
 import ../demo/sample { is_in_dot, lighthouse }
 import ./expecting { expect_found }
 import ./plain { page_of }
+import ./views { grays_in }
 
 fn expect_stripes_calmed(darkness_at: fn(Int, Int) -> F64) {
   page = page_of(600, 600, (x, y) => is_in_dot(x, y, darkness_at(x, y), 6.0, 45.0))
   expect_found(page, 32, 32, 568, 568)
-  grays = page.draw(Scale.new(3), Viewport { x: 60, y: 60, width: 80, height: 80 }).pixels
+  grays = grays_in(page, 60, 60, 80, 80, ratio: 3)
   expect grays.all(gray => 55 <= gray <= 200)
-  expect 122 * grays.size <= grays.sum(gray => Int(gray)) <= 129 * grays.size
+  expect 122 * grays.size <= grays.sum() <= 129 * grays.size
 }
 
 test "a photograph of steps is found, and keeps its grays" {
