@@ -1,9 +1,9 @@
 // A gap of bare paper ends a photograph.
 
-import grayview { Page, Scale }
+import grayview { Page }
 import random { Rng }
 import ../demo/sample { is_in_dot }
-import ./expecting
+import ./expecting { count_blotted, expect_found, expect_text }
 import ./figures { Table }
 import ./plain { Bitmap }
 
@@ -13,10 +13,9 @@ data Area { x: Int, y: Int, width: Int, height: Int }
 fn Area.has(self, x: Int, y: Int) -> Bool { 0 <= x - @x < @width and 0 <= y - @y < @height }
 
 // Expects each pixel that's at least 16 inside an area's edges to count as photograph.
-fn expect_found(page: Page, photo: Area) {
-  for y in photo.y + 16..photo.y + photo.height - 16 {
-    for x in photo.x + 16..photo.x + photo.width - 16 { expect page.is_photo(x, y) }
-  }
+fn expect_inside_found(page: Page, photo: Area) {
+  Area { x, y, width, height } = photo
+  expect_found(page, x + 16, y + 16, x + width - 16, y + height - 16)
 }
 
 // Puts the story's last rows in an area, on a page that just holds that and a photograph.
@@ -24,24 +23,16 @@ fn expect_story_to_be_text(text: Area, photo: Area, spacing: F64) {
   story = sample.story()
   width = max(text.x + text.width, photo.x + photo.width)
   height = max(text.y + text.height, photo.y + photo.height)
-  bitmap = Bitmap.of(width, height, (x, y) => {
-    if photo.has(x, y) { return is_in_dot(x, y, 0.4, spacing, 45.0) }
+  print = Bitmap.of(width, height, (x, y) => {
     text.has(x, y) and story.is_ink(x - text.x, y - text.y + story.height - text.height)
   })
 
-  page = bitmap.page()
-  picture = page.draw(Scale.new(1), page.bounds(Scale.new(1)))
-  var in_photo = 0, not_black = 0
-  for y in text.y..text.y + text.height {
-    for x in text.x..text.x + text.width {
-      if not bitmap.is_ink(x, y) { continue }
-      in_photo += Int(page.is_photo(x, y))
-      not_black += Int(picture.pixels[y * width + x] != 0)
-    }
-  }
+  page = plain.page_of(width, height, (x, y) => {
+    if photo.has(x, y) { is_in_dot(x, y, 0.4, spacing, 45.0) } else { print.is_ink(x, y) }
+  })
 
-  expect (in_photo, not_black) == (0, 0)
-  expect_found(page, photo)
+  expect_text(page, print)
+  expect_inside_found(page, photo)
 }
 
 test "a story above a photograph is text" {
@@ -71,8 +62,8 @@ test "photographs on both sides of a gap are found" {
     (upper.has(x, y) or lower.has(x, y)) and is_in_dot(x, y, 0.4, 7.3, 45.0)
   })
 
-  expect_found(page, upper)
-  expect_found(page, lower)
+  expect_inside_found(page, upper)
+  expect_inside_found(page, lower)
 }
 
 // A halftone screen, with an even tone.
@@ -174,8 +165,8 @@ test "print between two photographs is text, and both are found" (seed: u32) {
 
   // A diagonal screen can leave a tile in a corner with its dots, even on a page of its own.
   for photo in [upper, lower] {
-    expect_found(page, Area { ..photo, x: 16, width: photo.width - 32 })
-    expect_found(page, Area { ..photo, y: photo.y + 16, height: photo.height - 32 })
+    expect_inside_found(page, Area { ..photo, x: 16, width: photo.width - 32 })
+    expect_inside_found(page, Area { ..photo, y: photo.y + 16, height: photo.height - 32 })
   }
 }
 
@@ -186,15 +177,15 @@ test "a narrow photograph beyond a gap is found, even between the patches that a
     (wide.has(x, y) or narrow.has(x, y)) and is_in_dot(x, y, 0.4, 7.3, 45.0)
   })
 
-  expect_found(page, narrow)
+  expect_inside_found(page, narrow)
 }
 
 test "shading with lines is found on both sides of a gap" {
   upper = Area { x: 0, y: 0, width: 256, height: 200 }
   lower = Area { ..upper, y: 216 }
   page = plain.page_of(256, 416, (x, y) => (upper.has(x, y) or lower.has(x, y)) and x % 6 < 3)
-  expect_found(page, upper)
-  expect_found(page, lower)
+  expect_inside_found(page, upper)
+  expect_inside_found(page, lower)
 }
 
 // Returns a row of stems that fit an upright screen of spacing 8, as a run of l's might.
@@ -221,7 +212,7 @@ test "a rule that runs past both a photograph and its caption doesn't join them"
 
 test "the paper between the small dots of a coarse screen isn't a gap" {
   page = plain.page_of(384, 384, (x, y) => is_in_dot(x, y, 0.3 - F64(y) / 1600.0, 22.0, 45.0))
-  expect_found(page, Area { x: 16, y: 16, width: 352, height: 352 })
+  expect_inside_found(page, Area { x: 16, y: 16, width: 352, height: 352 })
 }
 
 test "a photograph with shadows keeps its own gap, when a coarser one is near it" {
@@ -281,7 +272,7 @@ fn expect_kindred_screens_found(seed: Int) {
 
   // A neighbor's screen may still leave a ragged border.
   for photo in photos {
-    expect_found(page, Area { x: photo.x + 32, y: 32, width: photo.width - 64, height: 256 })
+    expect_inside_found(page, Area { x: photo.x + 32, y: 32, width: photo.width - 64, height: 256 })
   }
 }
 
@@ -352,8 +343,8 @@ test "a caption is text below a very dark screen of square dots" {
     }
   })
 
-  expecting.expect_text(page, caption, 280)
-  expect_found(page, Area { x: 16, y: 16, width: 768, height: 232 })
+  expect_text(page, caption, 280)
+  expect_inside_found(page, Area { x: 16, y: 16, width: 768, height: 232 })
 }
 
 // Scraps of the photograph's own screen are the print that's likeliest to fit it. The hard screens
@@ -390,8 +381,8 @@ test "a table of figures is text beyond a gap from a photograph whose screen it 
     if y < 256 { is_in_dot(x, y, 0.4, 8.5, 45.0) } else { y >= 296 and table.is_ink(x, y - 296) }
   })
 
-  expecting.expect_text(page, table, 296)
-  expect_found(page, Area { x: 16, y: 16, width: 768, height: 224 })
+  expect_text(page, table, 296)
+  expect_inside_found(page, Area { x: 16, y: 16, width: 768, height: 224 })
 }
 
 test "any table of figures that's text alone is text beyond a gap" (seed: u32) {
@@ -406,7 +397,7 @@ test "any table of figures that's text alone is text beyond a gap" (seed: u32) {
   top = bottom + tint.gap() + rng.below(2) * rng.below(40)
   print =
     Bitmap.of(384, top + height, (x, y) => y >= top and table.is_in_figure(F64(x), F64(y - top)))
-  if expecting.count_blotted(print.page(), print) > 0 { return }
+  if count_blotted(print.page(), print) > 0 { return }
   page = expect_print_as_alone(print, (x, y) => y < bottom and tint.is_ink(x, y))
-  expect_found(page, Area { x: 32, y: 32, width: 320, height: bottom - 64 })
+  expect_inside_found(page, Area { x: 32, y: 32, width: 320, height: bottom - 64 })
 }

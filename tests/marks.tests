@@ -25,7 +25,7 @@ fn photo_pixels(page: Page) -> List<Bool> {
 fn photo_count(page: Page) -> Int { photo_pixels(page).count(is_photo => is_photo) }
 
 // Expects a pixel to have the gray of text, which is within rounding of the curve in NOTES.md.
-fn expect_text(page: Page, scale: Scale, x: Coordinate, y: Coordinate) {
+fn expect_gray_of_text(page: Page, scale: Scale, x: Coordinate, y: Coordinate) {
   pixel = Viewport { x, y, width: 1, height: 1 }
   ink = page.ink_areas(scale, pixel)
   paper = 1.0 - F64(ink.areas[0]) / F64(ink.full_area)
@@ -109,7 +109,7 @@ test "a mark's edges are exact" {
   for i, gray in whole_view(page, scale).pixels {
     (x, y) = (i % 240, i / 240)
     if not (40 <= x <= 60 and 81 <= y <= 93) { expect gray == reduced[i] }
-    if 41 <= x <= 59 and 82 <= y <= 92 { expect_text(page, scale, x, y) }
+    if 41 <= x <= 59 and 82 <= y <= 92 { expect_gray_of_text(page, scale, x, y) }
   }
 
   for ratio in [Scale.new(1), scale] {
@@ -200,8 +200,8 @@ test "text that's marked right to the page's edge isn't smoothed there" {
   for ratio in [2.0, 3.3, 7.0, 40.0, 1000.0] {
     scale = Scale.near(ratio)
     Viewport { width, height, .. } = page.bounds(scale)
-    for x in 0..width { expect_text(page, scale, x, height - 1) }
-    for y in 0..height { expect_text(page, scale, width - 1, y) }
+    for x in 0..width { expect_gray_of_text(page, scale, x, height - 1) }
+    for y in 0..height { expect_gray_of_text(page, scale, width - 1, y) }
   }
 }
 
@@ -236,7 +236,7 @@ test "marks change only what's over them, and panning still agrees" (seed: u32) 
     }
 
     if not is_marked { expect gray == before.pixels[y * bounds.width + x] }
-    if is_text { expect_text(page, scale, x, y) }
+    if is_text { expect_gray_of_text(page, scale, x, y) }
   }
 }
 
