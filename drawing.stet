@@ -44,7 +44,7 @@ pub spec fn shown_at(photos: PageMap, page: Reduced, grays: Grays?, x: Int, y: I
 
 // Says whether any share of a pixel is over a photograph.
 pub spec fn has_photo(photos: PageMap, page: Reduced, x: Int, y: Int) -> Bool {
-  any pitch in 1..max_shift + 1 { share_at(photos, page, pitch, x, y) > 0 }
+  any spacing in 1..max_shift + 1 { share_at(photos, page, spacing, x, y) > 0 }
 }
 
 // A pixel is lifted as text, and then each photograph's share of it is smoothed instead.
@@ -57,17 +57,17 @@ pub spec fn mixed_at(photos: PageMap, page: Reduced, x: Int, y: Int) -> u8 {
 
 pub spec fn lifted_at(page: Reduced, x: Int, y: Int) -> Int { tone.lift(level_at(page, x, y)) }
 
-// Returns how the photographs up to a pitch change a pixel from text.
-pub spec fn change_at(photos: PageMap, page: Reduced, x: Int, y: Int, pitch: Int) -> Int {
-  if pitch <= 0 { return 0 }
-  change_at(photos, page, x, y, pitch - 1)
-    + share_at(photos, page, pitch, x, y) * effect_at(page, x, y, pitch)
+// Returns how the photographs up to a spacing change a pixel from text.
+pub spec fn change_at(photos: PageMap, page: Reduced, x: Int, y: Int, spacing: Int) -> Int {
+  if spacing <= 0 { return 0 }
+  change_at(photos, page, x, y, spacing - 1)
+    + share_at(photos, page, spacing, x, y) * effect_at(page, x, y, spacing)
 }
 
-pub spec fn effect_at(page: Reduced, x: Int, y: Int, pitch: Int) -> Int {
+pub spec fn effect_at(page: Reduced, x: Int, y: Int, spacing: Int) -> Int {
   opaque
 
-  smoothed_at(page, x, y, radius_at(pitch, page.source, page.output)) - lifted_at(page, x, y)
+  smoothed_at(page, x, y, radius_at(spacing, page.source, page.output)) - lifted_at(page, x, y)
 }
 
 // What all the bands of a view share.
@@ -79,7 +79,7 @@ type View {
   width: Side,
   margin: Size,  // `grid` has this many more pixels than the view on each side.
   grid: Grid,
-  largest: ProofOnly<Int>,  // The pitch that the margin is for.
+  largest: ProofOnly<Int>,  // The spacing that the margin is for.
 }
   claim @grid.page().source == @scale.source, @grid.page().output == @scale.output
   claim @grid.x == @left - @margin, @grid.width == @width + 2 * @margin
@@ -105,7 +105,7 @@ pub fn draw(
   bottom = min(viewport.y + viewport.height, page_height)
   if left < right and top < bottom {
     beneath = Rect.beneath(scale, left, top, right, bottom)
-    largest = photos.largest_pitch_near(beneath)
+    largest = photos.largest_spacing_near(beneath)
     margin = smoothing.radius_for(largest, scale)
     grid = Grid.new(runs, scale, left - margin, right - left + 2 * margin)
     view = View {
@@ -174,8 +174,8 @@ fn View.draw_band(self, top: Int, out_stride: Side, indent: Size, edit out: [u8]
 
   bottom = top + out.size / out_stride
   var shares = Shares.new(@photos, @scale, @left, @width, proof_only(@grid.page()))
-  largest = shares.largest_pitch(top, bottom)
-  reach = largest.map(pitch => smoothing.radius_for(pitch, @scale)) else 0
+  largest = shares.largest_spacing(top, bottom)
+  reach = largest.map(spacing => smoothing.radius_for(spacing, @scale)) else 0
 
   leveler = Leveler.new(@grid.full_area())
   var meter = Meter.new(@grid, top - reach, bottom + reach)
@@ -270,18 +270,18 @@ fn Mixer.draw_row(
     // A pixel that isn't right yet has a portion still to come, or is waiting to be mixed.
     invariant done <= portions.size, row.has_added(portions, done, @changes, grays)
 
-    // Portions that follow on from each other, with one pitch, are smoothed together.
+    // Portions that follow on from each other, with one spacing, are smoothed together.
     first = portions[done]
     var end = done + 1
     while end < portions.size
-        and portions[end].pitch == first.pitch
+        and portions[end].spacing == first.spacing
         and portions[end].from == portions[end - 1].to {
       invariant done < end <= portions.size, follow_on(portions, done, end)
 
       end += 1
     }
 
-    radius = smoothing.radius_for(first.pitch, scale)
+    radius = smoothing.radius_for(first.spacing, scale)
     count = portions[end - 1].to - first.from
     prove window.surrounds(@margin + first.from, y, count, radius)
     @smoother.smooth(window, @margin + first.from, y, count, radius)
@@ -312,7 +312,7 @@ inline fn add_portion(
   row: ProofOnly<Row>,
 ) {
   proved require row.has_levels(levels),
-    every i, level in smoothed { level == row.smoothed(portion.pitch, portion.from + i) }
+    every i, level in smoothed { level == row.smoothed(portion.spacing, portion.from + i) }
   claim row.adds(portion, old changes, old grays, changes, grays)
 
   Portion { from, to, share, .. } = portion
@@ -321,7 +321,7 @@ inline fn add_portion(
   } else {
     add_changes(levels[from..to], smoothed, share, edit changes[from..to])
     prove every x in from..to {
-      changes[x] == old changes[x] + share * row.effect(portion.pitch, x)
+      changes[x] == old changes[x] + share * row.effect(portion.spacing, x)
     }
   }
 }
@@ -401,7 +401,7 @@ simd fn mix(levels: [Level], changes: [i32], edit out: [u8]) {
   }
 
   for x in 0..out.size {
-    // The shares of several pitches are rounded separately, and can add up to a little over a
+    // The shares of several spacings are rounded separately, and can add up to a little over a
     // pixel.
     level = (i32(tone.lift(levels[x])) + changes[x] / solid).clamp(0, solid)
     out[x] = tone.gray(u16(level))

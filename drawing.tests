@@ -4,7 +4,7 @@ import random { Rng }
 import ./marks { Marks }
 import ./photo_map { PhotoMap }
 import ./runs { Loader }
-import ./screens { Pitch }
+import ./screens { Spacing }
 import ./tests/plain { Bitmap }
 import ./tests/plain_drawing
 import ./tests/plain_marks
@@ -27,11 +27,11 @@ fn runs_where(cells: [Int], width: Int, value: Int) -> Runs {
   picture.finish()
 }
 
-// Returns photographs wherever a tile's value is the index of a pitch.
-fn photos_of(tiles: [Int], width: Int, pitches: [Pitch]) -> PhotoMap {
+// Returns photographs wherever a tile's value is the index of a spacing.
+fn photos_of(tiles: [Int], width: Int, spacings: [Spacing]) -> PhotoMap {
   var photos = PhotoMap.new()
   for y, row in tiles.chunks(width) {
-    photos.add_row(y, photo_map.spans_in(0, width, x => pitches.get(row[x])))
+    photos.add_row(y, photo_map.spans_in(0, width, x => spacings.get(row[x])))
   }
 
   photos
@@ -63,19 +63,19 @@ test "each pixel mixes lifted text and smoothed photographs, by their shares of 
   var rng = random.new(seed)
   ink = List.filled_by(page_width * page_height, _ => rng.below(2))
   tiles = List.filled_by(6 * 5, _ => rng.below(3))
-  pitches: List<Pitch> = [3, 7]
+  spacings: List<Spacing> = [3, 7]
   scale = Scale.new(rng.between(7, 1 << rng.between(3, 8)), 7)
   side = F64(scale.output) / F64(scale.source)
   (width, height) = (scale.reduce(page_width), scale.reduce(page_height))
   runs = runs_where(ink, page_width, 1)
-  photos = PageMap { found: photos_of(tiles, 6, pitches), marks: Marks.none(runs) }
+  photos = PageMap { found: photos_of(tiles, 6, spacings), marks: Marks.none(runs) }
   pixels = draw(runs, photos, scale, Viewport { width, height })
   for _ in 0..20 {
     (x, y) = (rng.below(width), rng.below(height))
     as_text = 1.0 - (1.0 - share(ink, page_width, 1, side, x, y)).powi(2)
     var darkness = 0.0, text_share = 1.0
-    for value, pitch in pitches {
-      span = smoothing.radius_for(pitch, scale) + 1
+    for value, spacing in spacings {
+      span = smoothing.radius_for(spacing, scale) + 1
       photo_share = share(tiles, 6, value, 16.0 * side, x, y)
       text_share -= photo_share
       if photo_share == 0.0 { continue }
@@ -109,12 +109,12 @@ fn expect_plain_grays(seed: u32, is_marked: Bool) {
   (wide, tall) = (rng.between(1, 9), rng.between(1, 9))
   kinds = List.filled_by(across * down, _ => rng.below(4))
   tiles = List.filled_by(across * down, i => kinds[i / across / tall * across + i % across / wide])
-  pitches = [rng.between(1, 5), rng.between(6, 9), rng.between(10, 24)]
+  spacings = [rng.between(1, 5), rng.between(6, 9), rng.between(10, 24)]
   runs = runs_where(ink.ink.map(is_ink => Int(is_ink)), ink.width, 1)
-  found = photos_of(tiles, across, pitches.map(pitch => u8(pitch)))
-  spacings = [pitches[1], pitches[2], rng.between(2, 24)]
+  found = photos_of(tiles, across, spacings.map(spacing => u8(spacing)))
+  for_marks = [spacings[1], spacings[2], rng.between(2, 24)]
   given = if is_marked {
-    plain_marks.random_marks(edit rng, ink.width, ink.height, spacings)
+    plain_marks.random_marks(edit rng, ink.width, ink.height, for_marks)
   } else {
     []
   }
@@ -124,17 +124,17 @@ fn expect_plain_grays(seed: u32, is_marked: Bool) {
   // The last tiles overhang the page, where they're text if the nearest pixel on it is marked.
   by_pixel = List.filled_by(256 * across * down, i => {
     (x, y) = (i % (16 * across), i / (16 * across))
-    as_found = pitches.get(tiles[y / 16 * across + x / 16]) else 0
+    as_found = spacings.get(tiles[y / 16 * across + x / 16]) else 0
     (near_x, near_y) = (min(x, ink.width - 1), min(y, ink.height - 1))
     if (x, y) == (near_x, near_y) { return plain_marks.spacing_at(given, x, y, as_found) }
     if plain_marks.last_over(given, near_x, near_y) is none { as_found } else { 0 }
   })
 
-  layers = Set.of([pitches[0], pitches[1], pitches[2], spacings[2]])
+  layers = Set.of([spacings[0], spacings[1], spacings[2], for_marks[2]])
     .keys()
-    .map(pitch => plain_drawing.Layer {
-      pitch,
-      pixels: Bitmap.of(16 * across, 16 * down, (x, y) => by_pixel[y * 16 * across + x] == pitch),
+    .map(spacing => plain_drawing.Layer {
+      spacing,
+      pixels: Bitmap.of(16 * across, 16 * down, (x, y) => by_pixel[y * 16 * across + x] == spacing),
     })
 
   for _ in 0..4 {

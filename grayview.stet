@@ -124,7 +124,7 @@ pub fn Page.is_photo(self, x: Int, y: Int) -> Bool {
 
   if not (0 <= x < @width() and 0 <= y < @height()) { return false }
   proof marks.zones_follow_marks(@photos.marks, x, y)
-  @photos.pitch_at(x, y) is not none
+  @photos.spacing_at(x, y) is not none
 }
 
 // Returns the smallest viewport that shows the whole page at a scale.

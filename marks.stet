@@ -7,7 +7,7 @@ import ./photo_map { PhotoMap }
 import ./rect_index { Entry, RectIndex }
 import ./rects { Rect }
 import ./runs { Runs }
-import ./screens { Pitch }
+import ./screens { Spacing }
 import ./spacing
 import ./tiles { tile_side }
 
@@ -50,11 +50,11 @@ pub spec fn Mark.needs_screen(self, width: Int, height: Int) -> Bool {
     and max(@top, 0) < min(@top + @height, height)
 }
 
-// Says whether a pixel that's smoothed with a pitch, or with none, is treated as a mark says.
-pub spec fn obeys(pitch: Pitch?, mark: Mark) -> Bool {
+// Says whether a pixel that's smoothed with a spacing, or with none, is treated as a mark says.
+pub spec fn obeys(spacing: Spacing?, mark: Mark) -> Bool {
   match mark.kind {
-    :text => pitch is none
-    :photo(spacing) => pitch is some(own) and (spacing else Int(own)) == own
+    :text => spacing is none
+    :photo(given) => spacing is some(own) and (given else Int(own)) == own
   }
 }
 
@@ -66,14 +66,14 @@ fn rect_of(runs: Runs) -> Rect {
   Rect { left: 0, top: 0, right: runs.width, bottom: runs.height }
 }
 
-// What a mark comes to on a page. It has no pitch if it's text.
-pub data Zone { rect: Rect, pitch: Pitch? }
+// What a mark comes to on a page. It has no spacing if it's text.
+pub data Zone { rect: Rect, spacing: Spacing? }
 
 spec fn Zone.is_for(self, mark: Mark, page: Rect) -> Bool {
   (left, top) = (max(mark.left, 0), max(mark.top, 0))
   (right, bottom) = (mark.left + mark.width, mark.top + mark.height)
   if left >= min(right, page.right) or top >= min(bottom, page.bottom) { return @rect.is_empty() }
-  obeys(@pitch, mark)
+  obeys(@spacing, mark)
     and @rect.left == left
     and @rect.top == top
     and @rect.right == (if right < page.right { right } else { page.right + tile_side })
@@ -95,8 +95,8 @@ fn Mark.place(self, runs: Runs, found: PhotoMap) -> Outcome {
     return :refused(:spacing_out_of_range)
   }
 
-  if rect.is_empty() { return :accepted(Zone { rect, pitch: none }) }
-  pitch: Pitch? = match @kind {
+  if rect.is_empty() { return :accepted(Zone { rect, spacing: none }) }
+  spacing: Spacing? = match @kind {
     :text => none
     :photo(some(given)) => u8(given)
     :photo(none) => spacing.measure(runs, found, rect) else return :refused(:no_screen)
@@ -105,7 +105,7 @@ fn Mark.place(self, runs: Runs, found: PhotoMap) -> Outcome {
   // A tile that was found may overhang the page, and mustn't show from behind a mark at the edge.
   if rect.right == page.right { rect.right += tile_side }
   if rect.bottom == page.bottom { rect.bottom += tile_side }
-  :accepted(Zone { rect, pitch })
+  :accepted(Zone { rect, spacing })
 }
 
 // A list of marks that has been accepted.
@@ -113,7 +113,7 @@ pub type Marks {
   pub readonly page: Rect,
   zones: List<Zone>,
   by_order: RectIndex,  // Its values are the zones' positions, from 1.
-  by_pitch: RectIndex,
+  by_spacing: RectIndex,
   pub readonly given: ProofOnly<List<Mark>>,
 }
   claim @page.left == 0, @page.top == 0, are_for(@zones, @given, @page)
@@ -125,10 +125,10 @@ pub type Marks {
   }
   claim every zone in @zones {
     zone.rect.is_empty()
-      or zone.pitch is none
-      or @by_pitch.entries.has(Entry { rect: zone.rect, value: Int(zone.pitch else 0) })
+      or zone.spacing is none
+      or @by_spacing.entries.has(Entry { rect: zone.rect, value: Int(zone.spacing else 0) })
   }
-  claim every entry in @by_pitch.entries { entry.value <= max_shift }
+  claim every entry in @by_spacing.entries { entry.value <= max_shift }
 
 spec fn are_for(zones: [Zone], marks: [Mark], page: Rect) -> Bool {
   zones.size == marks.size and every i, zone in zones { zone.is_for(marks[i], page) }
@@ -204,8 +204,8 @@ fn Marks.of(page: Rect, take zones: List<Zone>, given: ProofOnly<List<Mark>>) ->
   claim result.page == page, result.given == given
 
   by_order = index_by(zones, i => i + 1)
-  by_pitch = index_by(zones, i => Int(zones[i].pitch else 0))
-  Marks { page, zones, by_order, by_pitch, given }
+  by_spacing = index_by(zones, i => Int(zones[i].spacing else 0))
+  Marks { page, zones, by_order, by_spacing, given }
 }
 
 fn index_by(zones: [Zone], value_of: fn(Size) -> Size) -> RectIndex {
@@ -251,7 +251,7 @@ pub proof fn zones_follow_marks(marks: Marks, x: Int, y: Int) {
   require 0 <= x < page.right + tile_side, 0 <= y < page.bottom + tile_side, not page.is_empty()
 
   claim (marks.over(x, y) is none) == (mark is none)
-  claim if marks.over(x, y) is some(zone) and mark is some(last) { obeys(zone.pitch, last) }
+  claim if marks.over(x, y) is some(zone) and mark is some(last) { obeys(zone.spacing, last) }
 }
 
 // Returns the last zone that has some of an area.
@@ -267,18 +267,18 @@ pub fn Marks.last_in(self, area: Rect) -> Zone? {
   if number == 0 { none } else { @zones[number - 1] }
 }
 
-// Returns the largest pitch of the zones that have some of an area, or 0 if they're all text.
-pub fn Marks.largest_pitch_in(self, area: Rect) -> u8 {
+// Returns the largest spacing of the zones that have some of an area, or 0 if they're all text.
+pub fn Marks.largest_spacing_in(self, area: Rect) -> u8 {
   claim result <= max_shift
   claim every x in area.left..area.right {
     every y in area.top..area.bottom {
-      if @over(x, y) is some(zone) { (zone.pitch else 0) <= result }
+      if @over(x, y) is some(zone) { (zone.spacing else 0) <= result }
     }
   }
 
-  u8(@by_pitch.greatest_in(area))
+  u8(@by_spacing.greatest_in(area))
 }
 
 pub fn Marks.stored_bytes(self) -> Int {
-  40 * @zones.size + @by_order.stored_bytes() + @by_pitch.stored_bytes()
+  40 * @zones.size + @by_order.stored_bytes() + @by_spacing.stored_bytes()
 }

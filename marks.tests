@@ -11,11 +11,11 @@ fn square_at(left: Coordinate, kind: MarkKind) -> Mark {
   Mark { left, top: 0, width: 100, height: 100, kind }
 }
 
-test "the last mark in an area is found, and so is the largest pitch" {
+test "the last mark in an area is found, and so is the largest spacing" {
   marks = marked([square_at(0, :photo(9)), square_at(50, :photo(4)), square_at(120, :text)])
   for (x, last, largest) in [(49, 9, 9), (50, 4, 9), (100, 4, 4), (120, 0, 4), (150, 0, 0)] {
-    expect marks.last_in(Rect.of_pixel(x, 5)) is some(zone) and (zone.pitch else 0) == last
-    expect marks.largest_pitch_in(Rect.of_pixel(x, 5)) == largest
+    expect marks.last_in(Rect.of_pixel(x, 5)) is some(zone) and (zone.spacing else 0) == last
+    expect marks.largest_spacing_in(Rect.of_pixel(x, 5)) == largest
   }
 
   expect marks.last_in(Rect.of_pixel(-1, 5)) is none
@@ -23,7 +23,7 @@ test "the last mark in an area is found, and so is the largest pitch" {
 
 test "a spacing is measured, even under a later mark" {
   marks = marked([square_at(0, :photo(none)), square_at(0, :text)])
-  expect marks.largest_pitch_in(Rect.of_pixel(5, 5)) is 6 | 7
+  expect marks.largest_spacing_in(Rect.of_pixel(5, 5)) is 6 | 7
 }
 
 test "a spacing has to be from 2 to 24, even off the page" {

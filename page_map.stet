@@ -9,50 +9,50 @@ import ./marks { Marks }
 import ./patch { max_shift }
 import ./photo_map { PhotoMap, Span }
 import ./rects { Rect }
-import ./screens { Pitch }
+import ./screens { Spacing }
 import ./tiles { tile_side }
 
 pub data PageMap { found: PhotoMap, marks: Marks }
 
-// Returns the pitch that a pixel is smoothed with, or none if it's text.
-pub spec fn PageMap.pitch_of(self, x: Int, y: Int) -> Pitch? {
+// Returns the spacing that a pixel is smoothed with, or none if it's text.
+pub spec fn PageMap.spacing_of(self, x: Int, y: Int) -> Spacing? {
   opaque
 
-  zone = @marks.over(x, y) else return @found.pitch_of(x, y)
-  if @marks.page.has(x, y) { zone.pitch } else { none }
+  zone = @marks.over(x, y) else return @found.spacing_of(x, y)
+  if @marks.page.has(x, y) { zone.spacing } else { none }
 }
 
-pub spec fn PageMap.has(self, pitch: Int, x: Int, y: Int) -> Bool {
-  @pitch_of(x, y) is some(own) and own == pitch
+pub spec fn PageMap.has(self, spacing: Int, x: Int, y: Int) -> Bool {
+  @spacing_of(x, y) is some(own) and own == spacing
 }
 
-// Says whether no pixel in an area has a pitch that's above some limit.
+// Says whether no pixel in an area has a spacing that's above some limit.
 pub spec fn PageMap.is_as_fine_as(self, limit: Int, area: Rect) -> Bool {
   every x in area.left..area.right {
-    every y in area.top..area.bottom { (@pitch_of(x, y) else 0) <= limit }
+    every y in area.top..area.bottom { (@spacing_of(x, y) else 0) <= limit }
   }
 }
 
-pub fn PageMap.pitch_at(self, x: Int, y: Int) -> Pitch? {
-  claim result == @pitch_of(x, y)
+pub fn PageMap.spacing_at(self, x: Int, y: Int) -> Spacing? {
+  claim result == @spacing_of(x, y)
 
   pixel = Rect.of_pixel(x, y)
-  zone = @marks.last_in(pixel) else return @found.pitch_at(x, y)
-  if pixel.meets(@marks.page) { zone.pitch } else { none }
+  zone = @marks.last_in(pixel) else return @found.spacing_at(x, y)
+  if pixel.meets(@marks.page) { zone.spacing } else { none }
 }
 
-// Returns a pitch that no pixel in an area is above. It's 0 only if they're all text.
-pub fn PageMap.largest_pitch_in(self, area: Rect) -> u8 {
+// Returns a spacing that no pixel in an area is above. It's 0 only if they're all text.
+pub fn PageMap.largest_spacing_in(self, area: Rect) -> u8 {
   claim result <= max_shift, @is_as_fine_as(result, area)
 
-  max(@marks.largest_pitch_in(area), largest_found(@found, area))
+  max(@marks.largest_spacing_in(area), largest_found(@found, area))
 }
 
 // Returns a limit that's quicker to find, since it takes in all that was found on the page.
-pub fn PageMap.largest_pitch_near(self, area: Rect) -> Pitch {
+pub fn PageMap.largest_spacing_near(self, area: Rect) -> Spacing {
   claim @is_as_fine_as(result, area)
 
-  max(@marks.largest_pitch_in(area), @found.largest_pitch)
+  max(@marks.largest_spacing_in(area), @found.largest_spacing)
 }
 
 fn largest_found(found: PhotoMap, area: Rect) -> u8 {
@@ -66,21 +66,21 @@ fn largest_found(found: PhotoMap, area: Rect) -> u8 {
     spec had = largest
     spans = found.spans_meeting(row, area)
     for i, span in spans {
-      invariant had <= largest <= max_shift, every each in spans[..i] { each.pitch <= largest }
+      invariant had <= largest <= max_shift, every each in spans[..i] { each.spacing <= largest }
 
-      largest = max(largest, span.pitch)
+      largest = max(largest, span.spacing)
     }
   }
 
   largest
 }
 
-// A rectangle that's all photograph, with one pitch.
-pub data Plot { rect: Rect, pitch: Pitch }
+// A rectangle that's all photograph, with one spacing.
+pub data Plot { rect: Rect, spacing: Spacing }
 
-// Counts the plots of a pitch that have a pixel.
-pub spec fn count_at(plots: [Plot], pitch: Int, x: Int, y: Int) -> Int {
-  plots.sum(plot => Int(plot.pitch == pitch and plot.rect.has(x, y)))
+// Counts the plots of a spacing that have a pixel.
+pub spec fn count_at(plots: [Plot], spacing: Int, x: Int, y: Int) -> Int {
+  plots.sum(plot => Int(plot.spacing == spacing and plot.rect.has(x, y)))
 }
 
 // Says whether each pixel of a photograph in an area is in just one plot, and no other pixel is in
@@ -88,10 +88,10 @@ pub spec fn count_at(plots: [Plot], pitch: Int, x: Int, y: Int) -> Int {
 pub spec fn PageMap.has_plots(self, plots: [Plot], area: Rect) -> Bool {
   opaque
 
-  are_inside(plots, area) and every pitch: Int {
+  are_inside(plots, area) and every spacing: Int {
     every x: Int {
       every y: Int {
-        count_at(plots, pitch, x, y) == Int(area.has(x, y) and @has(pitch, x, y))
+        count_at(plots, spacing, x, y) == Int(area.has(x, y) and @has(spacing, x, y))
       }
     }
   }
@@ -114,7 +114,7 @@ pub fn PageMap.plots_in(self, area: Rect) -> List<Plot> {
     if @marks.last_in(cell) is some(zone) {
       // Nothing is over the last mark, so its part of the cell is settled.
       own = zone.rect.within(cell)
-      if zone.pitch is some(pitch) { add_plot(edit plots, own.within(@marks.page), pitch) }
+      if zone.spacing is some(spacing) { add_plot(edit plots, own.within(@marks.page), spacing) }
       add_rest(edit waiting, cell, own)
       proof zone_is_plotted(self, area, cell, zone, had_plots, others, plots, waiting)
     } else {
@@ -152,16 +152,16 @@ fn add_found(edit plots: List<Plot>, found: PhotoMap, cell: Rect) {
 
       spec before = plots
       rect = span.rect(row)
-      add_plot(edit plots, rect.within(cell), span.pitch)
+      add_plot(edit plots, rect.within(cell), span.spacing)
       proof span_is_plotted(old plots, before, plots, found, cell, row, spans, i, rect)
     }
   }
 }
 
-inline fn add_plot(edit plots: List<Plot>, rect: Rect, pitch: Pitch) {
-  claim plots == with_plot(old plots, rect, pitch)
+inline fn add_plot(edit plots: List<Plot>, rect: Rect, spacing: Spacing) {
+  claim plots == with_plot(old plots, rect, spacing)
 
-  if not rect.is_empty() { plots.push(Plot { rect, pitch }) }
+  if not rect.is_empty() { plots.push(Plot { rect, spacing }) }
 }
 
 pub fn PageMap.stored_bytes(self) -> Int { @found.stored_bytes() + @marks.stored_bytes() }

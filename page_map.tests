@@ -8,7 +8,10 @@ test "each pixel is in the plot that its last mark calls for, or else as it was 
   var found = PhotoMap.new()
   tiles = List.filled_by(5 * 5, _ => [0, 3, 7][rng.below(3)])
   for y in 0..height.ceil_div(16) {
-    found.add_row(y, photo_map.spans_in(0, width.ceil_div(16), x => Pitch.of(u8(tiles[5 * y + x]))))
+    found.add_row(
+      y,
+      photo_map.spans_in(0, width.ceil_div(16), x => Spacing.of(u8(tiles[5 * y + x]))),
+    )
   }
 
   given = plain_marks.random_marks(edit rng, width, height, [2, 7, 24])
@@ -22,14 +25,14 @@ test "each pixel is in the plot that its last mark calls for, or else as it was 
   }
 
   for rect in [area, photos.marks.page] {
-    (plots, largest) = (photos.plots_in(rect), photos.largest_pitch_in(rect))
-    expect plots.all(plot => plot.rect.within(rect) == plot.rect and plot.pitch <= largest)
+    (plots, largest) = (photos.plots_in(rect), photos.largest_spacing_in(rect))
+    expect plots.all(plot => plot.rect.within(rect) == plot.rect and plot.spacing <= largest)
     for y in rect.top..rect.bottom {
       for x in rect.left..rect.right {
         expected = plain_marks.spacing_at(given, x, y, tiles[y / 16 * 5 + x / 16])
         over = plots.filter(plot => plot.rect.meets(Rect.of_pixel(x, y)))
-        expect over.size <= 1 and over.sum(plot => Int(plot.pitch)) == expected
-        expect (photos.pitch_at(x, y) else 0) == expected
+        expect over.size <= 1 and over.sum(plot => Int(plot.spacing)) == expected
+        expect (photos.spacing_at(x, y) else 0) == expected
       }
     }
   }

@@ -1,11 +1,11 @@
 // Where a page's photographs are, as spans of tiles.
 
 import ./rects { Rect }
-import ./screens { Pitch }
+import ./screens { Spacing }
 import ./tiles { tile_side }
 
-// The tiles from `left` up to `right` in a row, which are all photographs with one pitch.
-pub data Span { left: u32, right: u32, pitch: Pitch }
+// The tiles from `left` up to `right` in a row, which are all photographs with one spacing.
+pub data Span { left: u32, right: u32, spacing: Spacing }
 
 // Returns the scan's pixels that a span has, in a row of tiles.
 pub fn Span.rect(self, row: Int) -> Rect {
@@ -22,11 +22,11 @@ pub type PhotoMap {
   top: Int = 0,
   row_starts: List<Size> = [0],  // Where each row's spans start, and then where the last row's end.
   spans: List<Span> = [],
-  pub readonly largest_pitch: Pitch = 1,
+  pub readonly largest_spacing: Spacing = 1,
 }
   claim @row_starts.size > 0, @row_starts[@row_starts.size - 1] == @spans.size
   claim @spans.size > 0 or @row_starts.size == 1,
-    every span in @spans { span.pitch <= @largest_pitch }
+    every span in @spans { span.spacing <= @largest_spacing }
   claim every i in 0..@row_starts.size - 1 {
     @row_starts[i] <= @row_starts[i + 1] <= @spans.size
       and are_in_order(@spans[@row_starts[i]..@row_starts[i + 1]])
@@ -43,7 +43,7 @@ pub spec fn are_in_order(spans: [Span]) -> Bool {
 pub spec fn PhotoMap.row(self, y: Int) -> [Span] {
   opaque
 
-  claim are_in_order(result), every span in result { span.pitch <= @largest_pitch }
+  claim are_in_order(result), every span in result { span.spacing <= @largest_spacing }
   claim result.size == 0 or @top <= y < @bottom()
 
   if not @top <= y < @bottom() { return [] }
@@ -58,21 +58,21 @@ pub spec fn PhotoMap.has(self, x: Int, y: Int) -> Bool {
   any span in @row(y) { span.left <= x < span.right }
 }
 
-// This is what the claims mean by the pitch that was found at a pixel.
-pub spec fn PhotoMap.pitch_of(self, x: Int, y: Int) -> Pitch? {
+// This is what the claims mean by the spacing that was found at a pixel.
+pub spec fn PhotoMap.spacing_of(self, x: Int, y: Int) -> Spacing? {
   opaque
 
   claim (result is not none) == @has(x.floor_div(tile_side), y.floor_div(tile_side))
-  claim (result else 0) <= @largest_pitch
+  claim (result else 0) <= @largest_spacing
 
-  pitch_among(@row(y.floor_div(tile_side)), x)
+  spacing_among(@row(y.floor_div(tile_side)), x)
 }
 
-// Returns the pitch of the span that has a column of the scan.
-pub spec fn pitch_among(spans: [Span], x: Int) -> Pitch? {
+// Returns the spacing of the span that has a column of the scan.
+pub spec fn spacing_among(spans: [Span], x: Int) -> Spacing? {
   spans
     .find_where(span => span.left <= x.floor_div(tile_side) < span.right)
-    .map(i => spans[i].pitch)
+    .map(i => spans[i].spacing)
 }
 
 // Says whether all its tiles are on a page that's so many tiles wide and tall.
@@ -88,22 +88,22 @@ pub fn PhotoMap.new() -> PhotoMap {
   PhotoMap {}
 }
 
-// Returns the spans in a row, from the pitch of each tile in it that's a photograph.
-pub fn spans_in(left: Int, right: Int, pitch_at: fn(Int) -> Pitch?) -> List<Span> {
+// Returns the spans in a row, from the spacing of each tile in it that's a photograph.
+pub fn spans_in(left: Int, right: Int, spacing_at: fn(Int) -> Spacing?) -> List<Span> {
   claim are_in_order(result), every span in result { span.right <= right }
   claim every span in result {
-    every x in span.left..span.right { pitch_at(x) == span.pitch }
+    every x in span.left..span.right { spacing_at(x) == span.spacing }
   }
 
   var spans = List<Span>()
   for x in left..right {
     invariant are_in_order(spans), every span in spans { span.right <= x and span.right <= right }
 
-    pitch = pitch_at(x) else continue
-    if edit spans.last() is some(last) and last.right == x and last.pitch == pitch {
+    spacing = spacing_at(x) else continue
+    if edit spans.last() is some(last) and last.right == x and last.spacing == spacing {
       last.right += 1
     } else {
-      spans.push(Span { left: u32(x), right: u32(x + 1), pitch })
+      spans.push(Span { left: u32(x), right: u32(x + 1), spacing })
     }
   }
 
@@ -123,7 +123,7 @@ pub fn PhotoMap.add_row(edit self, y: Int, spans: [Span]) {
   @row_starts.grow_to(y - @top + 1, @spans.size)
   @spans.extend(spans)
   @row_starts.push(@spans.size)
-  for span in spans { @largest_pitch = max(@largest_pitch, span.pitch) }
+  for span in spans { @largest_spacing = max(@largest_spacing, span.spacing) }
 }
 
 // Returns the part of a range of rows that may have photographs.
@@ -157,18 +157,20 @@ pub fn PhotoMap.rows_meeting(self, area: Rect) -> (Int, Int) {
 pub fn PhotoMap.spans_meeting(self, row: Int, area: Rect) -> [Span] {
   claim are_in_order(result)
   claim every x in area.left..area.right {
-    every y in row * tile_side..(row + 1) * tile_side { @pitch_of(x, y) == pitch_among(result, x) }
+    every y in row * tile_side..(row + 1) * tile_side {
+      @spacing_of(x, y) == spacing_among(result, x)
+    }
   }
 
   @spans_within(row, area.left.floor_div(tile_side), area.right.ceil_div(tile_side))
 }
 
-// Returns the pitch of the photograph that a pixel of the scan is in.
-pub fn PhotoMap.pitch_at(self, x: Int, y: Int) -> Pitch? {
-  claim result == @pitch_of(x, y)
+// Returns the spacing of the photograph that a pixel of the scan is in.
+pub fn PhotoMap.spacing_at(self, x: Int, y: Int) -> Spacing? {
+  claim result == @spacing_of(x, y)
 
   column = x.floor_div(tile_side)
-  @spans_within(y.floor_div(tile_side), column, column + 1).first().map(span => span.pitch)
+  @spans_within(y.floor_div(tile_side), column, column + 1).first().map(span => span.spacing)
 }
 
 pub spec fn are_within(spans: [Span], row: [Span], left: Int, right: Int) -> Bool {

@@ -16,7 +16,7 @@ import ./photo_map { PhotoMap, Span }
 import ./rects { Rect }
 import ./ruling
 import ./runs { Runs, block_side }
-import ./screens { Pitch, Screen, Textures }
+import ./screens { Pitch, Screen, Spacing, Textures }
 import ./tiles { Tile, Tiles, each_of, has, tile_count, tile_side, tiles_per_patch }
 
 // A patch's position, counted in patches.

@@ -9,9 +9,9 @@ import ./tests/scans { runs_of }
 fn expect_plain_photos(bitmap: Bitmap) {
   found = find(runs_of(bitmap.width, bitmap.height, (x, y) => bitmap.is_ink(x, y)))
   across = bitmap.width.ceil_div(tile_side)
-  for i, pitch in plain_photos.find(bitmap) {
+  for i, spacing in plain_photos.find(bitmap) {
     (x, y) = (i % across, i / across)
-    expect found.spans_within(y, x, x + 1).first().map(span => span.pitch) == pitch
+    expect found.spans_within(y, x, x + 1).first().map(span => span.spacing) == spacing
   }
 }
 

@@ -8,12 +8,16 @@
 import ./patch { Patch, Shift, Square, count_differences, max_shift, patch_side }
 import ./tiles { Tiles, count_by_tile, tile_count, tile_side, tiles_where }
 
-// The distance between a screen's dots, in whole pixels.
+// The length of the shortest shift that a screen repeats at, in whole pixels. It's used to find and
+// follow the screen. It may skip a dot, so it can be longer than the spacing.
 pub type Pitch = u8 where 1 <= it <= max_shift
+
+// The distance from one of a photograph's dots to the next, which is what it's smoothed by.
+pub type Spacing = u8 where 1 <= it <= max_shift
 
 pub data Screen {
   pitch: Pitch,
-  spacing: Pitch,  // It's smoothed by this, which is its pitch unless that skipped a dot.
+  spacing: Spacing,
   step: Shift,  // This takes it onto itself, and is longer than small print's strokes are thick.
   next_dot: Shift?,  // This shorter shift is for stripes. Only a screen of solid dots has one.
 }
@@ -203,11 +207,11 @@ fn find_next_dot(patch: Patch, pitch: Pitch) -> Shift? {
 
 // Returns a patch's pitch, or the spacing of its dots if the pitch has clearly skipped some. Tiny
 // dots fall between pixels, so they may only repeat well at a shift of several.
-pub fn spacing_of(patch: Patch, pitch: Pitch) -> Pitch {
+pub fn spacing_of(patch: Patch, pitch: Pitch) -> Spacing {
   spacing_by(find_next_dot(patch, pitch), pitch)
 }
 
-fn spacing_by(next_dot: Shift?, pitch: Pitch) -> Pitch {
+fn spacing_by(next_dot: Shift?, pitch: Pitch) -> Spacing {
   if next_dot is some(next) and 4 * length(next) <= 3 * pitch { u8(length(next)) } else { pitch }
 }
 

@@ -1,4 +1,4 @@
-// Works out what share of each pixel in a row of a view is over photographs of each pitch.
+// Works out what share of each pixel in a row of a view is over photographs of each spacing.
 //
 // A share only changes at the side of a plot, so this never visits the pixels in between.
 // Lengths are in the units of coverage.stet.
@@ -10,25 +10,25 @@ import ./ink { Reduced }
 import ./page_map { PageMap, Plot }
 import ./patch { max_shift }
 import ./rects { Rect }
-import ./screens { Pitch }
+import ./screens { Spacing }
 import ./tiles { tile_side }
 import ./tone { Level, Leveler, level_of }
 
-// Returns the share of pixel (x, y) that's over photographs with a pitch.
-pub spec fn share_at(photos: PageMap, page: Reduced, pitch: Int, x: Int, y: Int) -> Level {
+// Returns the share of pixel (x, y) that's over photographs with a spacing.
+pub spec fn share_at(photos: PageMap, page: Reduced, spacing: Int, x: Int, y: Int) -> Level {
   opaque
 
-  level_of(photo_area(photos, page, pitch, x, y), page.source * page.source)
+  level_of(photo_area(photos, page, spacing, x, y), page.source * page.source)
 }
 
-pub spec fn photo_area(photos: PageMap, page: Reduced, pitch: Int, x: Int, y: Int) -> Int {
+pub spec fn photo_area(photos: PageMap, page: Reduced, spacing: Int, x: Int, y: Int) -> Int {
   opaque
 
   claim 0 <= result <= page.source * page.source by {
-    areas_fit(photos, page, pitch, 0, x, y, end_under(page, y))
+    areas_fit(photos, page, spacing, 0, x, y, end_under(page, y))
   }
 
-  area_above(photos, page, pitch, x, y, end_under(page, y))
+  area_above(photos, page, spacing, x, y, end_under(page, y))
 }
 
 // The page's columns under a column of the view go from its first up to its end. So do the rows.
@@ -44,7 +44,7 @@ pub spec fn end_under(page: Reduced, pixel: Int) -> Int {
 pub spec fn area_above(
   photos: PageMap,
   page: Reduced,
-  pitch: Int,
+  spacing: Int,
   x: Int,
   y: Int,
   row: Int,
@@ -54,8 +54,15 @@ pub spec fn area_above(
   decreases row - first_under(page, y)
 
   if row <= first_under(page, y) { return 0 }
-  area_above(photos, page, pitch, x, y, row - 1)
-    + page.shared(row - 1, y) * length_left_of(photos, page, pitch, x, row - 1, end_under(page, x))
+  area_above(photos, page, spacing, x, y, row - 1)
+    + page.shared(row - 1, y) * length_left_of(
+      photos,
+      page,
+      spacing,
+      x,
+      row - 1,
+      end_under(page, x),
+    )
 }
 
 // Returns the length of a row's photographs that's under column x of the view, and left of a column
@@ -63,7 +70,7 @@ pub spec fn area_above(
 pub spec fn length_left_of(
   photos: PageMap,
   page: Reduced,
-  pitch: Int,
+  spacing: Int,
   x: Int,
   row: Int,
   column: Int,
@@ -73,15 +80,15 @@ pub spec fn length_left_of(
   decreases column - first_under(page, x)
 
   if column <= first_under(page, x) { return 0 }
-  length_left_of(photos, page, pitch, x, row, column - 1)
-    + if photos.has(pitch, column - 1, row) { page.shared(column - 1, x) } else { 0 }
+  length_left_of(photos, page, spacing, x, row, column - 1)
+    + if photos.has(spacing, column - 1, row) { page.shared(column - 1, x) } else { 0 }
 }
 
-// The pixels from `from` up to `to`, which all have the same share of photographs with a pitch.
-pub data Portion { pitch: Pitch, from: Int, to: Int, share: Level }
+// The pixels from `from` up to `to`, which all have the same share of photographs with a spacing.
+pub data Portion { spacing: Spacing, from: Int, to: Int, share: Level }
 
 // One end of a plot. Its height within the row of pixels is negative at a right end.
-data End { pitch: Pitch, position: Int, height: Int }
+data End { spacing: Spacing, position: Int, height: Int }
 
 pub type Shares {
   photos: read PageMap,
@@ -90,7 +97,7 @@ pub type Shares {
   width: Side,
   leveler: Leveler,
   ends: List<End> = [],
-  pub readonly portions: List<Portion> = [],  // In order of pitch, and then from left to right.
+  pub readonly portions: List<Portion> = [],  // In order of spacing, and then from left to right.
   pub readonly view: ProofOnly<Columns>,
 }
   claim identical(@photos, @view.photos), @leveler.full_area == @scale.source * @scale.source
@@ -101,14 +108,14 @@ pub type Shares {
 pub spec data Columns { photos: PageMap, page: Reduced, x: Int, width: Side }
 
 // Returns the share of the view's pixel x, which counts from its left edge.
-pub spec fn Columns.share(self, pitch: Int, x: Int, y: Int) -> Level {
-  if 0 <= x < @width { share_at(@photos, @page, pitch, @x + x, y) } else { 0 }
+pub spec fn Columns.share(self, spacing: Int, x: Int, y: Int) -> Level {
+  if 0 <= x < @width { share_at(@photos, @page, spacing, @x + x, y) } else { 0 }
 }
 
 // Says whether some portions have all the shares of row y, and nothing else.
 pub spec fn Columns.has_portions(self, portions: [Portion], y: Int) -> Bool {
-  @are_true(portions, y) and every pitch in 1..max_shift + 1 {
-    every x in 0..@width { share_in(portions, pitch, x) == @share(pitch, x, y) }
+  @are_true(portions, y) and every spacing in 1..max_shift + 1 {
+    every x in 0..@width { share_in(portions, spacing, x) == @share(spacing, x, y) }
   }
 }
 
@@ -116,22 +123,22 @@ pub spec fn Columns.are_true(self, portions: [Portion], y: Int) -> Bool {
   every portion in portions {
     0 <= portion.from < portion.to <= @width
       and portion.share > 0
-      and every x in portion.from..portion.to { portion.share == @share(portion.pitch, x, y) }
+      and every x in portion.from..portion.to { portion.share == @share(portion.spacing, x, y) }
   }
 }
 
-pub spec fn share_in(portions: [Portion], pitch: Int, x: Int) -> Int {
-  portions.sum(portion => if portion.pitch == pitch and portion.from <= x < portion.to {
+pub spec fn share_in(portions: [Portion], spacing: Int, x: Int) -> Int {
+  portions.sum(portion => if portion.spacing == spacing and portion.from <= x < portion.to {
     portion.share
   } else {
     0
   })
 }
 
-// Says whether a row has no photographs that are coarser than a pitch.
+// Says whether a row has no photographs that are coarser than a spacing.
 pub spec fn Columns.has_none_above(self, largest: Int, y: Int) -> Bool {
-  every pitch in largest + 1..max_shift + 1 {
-    every x in 0..@width { @share(pitch, x, y) == 0 }
+  every spacing in largest + 1..max_shift + 1 {
+    every x in 0..@width { @share(spacing, x, y) == 0 }
   }
 }
 
@@ -163,14 +170,14 @@ fn Shares.beneath(self, top: Int, bottom: Int) -> Rect {
   Rect.beneath(@scale, @left, top, @left + @width, bottom)
 }
 
-// Returns the largest pitch under a range of the view's rows, if there may be a photograph there.
-pub fn Shares.largest_pitch(self, top: Int, bottom: Int) -> Pitch? {
+// Returns the largest spacing under a range of the view's rows, if there may be a photograph there.
+pub fn Shares.largest_spacing(self, top: Int, bottom: Int) -> Spacing? {
   claim every y in top..bottom { @view.has_none_above(result else 0, y) }
 
   area = @beneath(top, bottom)
-  largest = @photos.largest_pitch_in(area)
+  largest = @photos.largest_spacing_in(area)
   proof fine_rows_have_none(@view, largest, area, top, bottom)
-  Pitch.of(largest)
+  Spacing.of(largest)
 }
 
 // Says whether row y is sure to have the shares of the one above it, as both are on one row of
@@ -203,21 +210,21 @@ pub fn Shares.measure(edit self, y: Int) {
     invariant view.are_settled(
       @portions,
       y,
-      if i == 0 { 0 } else { place(ends[i - 1].pitch, pixel) },
+      if i == 0 { 0 } else { place(ends[i - 1].spacing, pixel) },
     )
 
     end = @ends[i]
     spec had_pixel = pixel
     spec had_area = area
-    if i == 0 or end.pitch != @ends[i - 1].pitch or end.position >= (pixel + 1) * side {
+    if i == 0 or end.spacing != @ends[i - 1].spacing or end.position >= (pixel + 1) * side {
       next = end.position / side
       proof pixel_is_over(view, ends, y, i, pixel, height, area, next)
       if i > 0 {
-        @add_portion(@ends[i - 1].pitch, pixel, pixel + 1, area, proof_only(y))
+        @add_portion(@ends[i - 1].spacing, pixel, pixel + 1, area, proof_only(y))
       }
 
       (pixel, area) = (pixel + 1, height * side)
-      if next > pixel { @add_portion(end.pitch, pixel, next, area, proof_only(y)) }
+      if next > pixel { @add_portion(end.spacing, pixel, next, area, proof_only(y)) }
       pixel = next
     }
 
@@ -228,7 +235,7 @@ pub fn Shares.measure(edit self, y: Int) {
 
   proof pixel_is_over(view, ends, y, ends.size, pixel, height, area, 0)
   if @ends.last() is some(end) {
-    @add_portion(end.pitch, pixel, pixel + 1, area, proof_only(y))
+    @add_portion(end.spacing, pixel, pixel + 1, area, proof_only(y))
   }
 
   proof {
@@ -249,10 +256,10 @@ fn Shares.find_ends(edit self, y: Int) {
     // The ends so far give each pixel the area of the plots so far.
     invariant identical(@view, view), view.has_ends_of(@ends, y, plots[..i])
 
-    Plot { rect, pitch } = plot
+    Plot { rect, spacing } = plot
     height = min(rect.bottom * output, (y + 1) * source) - max(rect.top * output, y * source)
-    opening = End { pitch, position: max(rect.left * output - start, 0), height }
-    closing = End { pitch, position: min(rect.right * output - start, length), height: -height }
+    opening = End { spacing, position: max(rect.left * output - start, 0), height }
+    closing = End { spacing, position: min(rect.right * output - start, length), height: -height }
     proof plot_has_ends(view, area, @ends, y, plots[..i], plot, opening, closing)
     @ends.push(opening)
     @ends.push(closing)
@@ -260,27 +267,27 @@ fn Shares.find_ends(edit self, y: Int) {
 
   // A position is under 2^49.
   spec unsorted = @ends
-  @ends.sort_by(each => (Int(each.pitch) << 49) + each.position)
+  @ends.sort_by(each => (Int(each.spacing) << 49) + each.position)
   proof ends_are_sorted(view, area, plots, unsorted, @ends, y)
 }
 
 inline fn Shares.add_portion(
   edit self,
-  pitch: Pitch,
+  spacing: Spacing,
   from: Int,
   to: Int,
   area: Int,
   y: ProofOnly<Int>,
 ) {
   spec view = old @view
-  proved require view.are_settled(@portions, y, place(pitch, from)),
+  proved require view.are_settled(@portions, y, place(spacing, from)),
     0 <= from < to <= view.width + 1
-  proved require every x in from..to { view.area(pitch, x, y) == area }
+  proved require every x in from..to { view.area(spacing, x, y) == area }
   claim identical(@view, view),
     identical(@ends, old @ends),
-    view.are_settled(@portions, y, place(pitch, to))
+    view.are_settled(@portions, y, place(spacing, to))
 
   share = @leveler.level(u64(area))
-  proof portion_is_settled(view, @portions, y, Portion { pitch, from, to, share }, area)
-  if share > 0 { @portions.push(Portion { pitch, from, to, share }) }
+  proof portion_is_settled(view, @portions, y, Portion { spacing, from, to, share }, area)
+  if share > 0 { @portions.push(Portion { spacing, from, to, share }) }
 }

@@ -5,7 +5,7 @@ part proofs/tents
 import ./coverage { Meter }
 import ./geometry { Scale, Term }
 import ./ink { Reduced }
-import ./screens { Pitch }
+import ./screens { Spacing }
 import ./tone { Level, Leveler, level_at, solid }
 
 const max_radius = 29
@@ -51,13 +51,13 @@ pub spec fn tent_across(page: Reduced, x: Int, y: Int, radius: Int, reach: Int) 
 }
 
 // A tent is two averages in a row, each over radius + 1 pixels, and averaging over the distance
-// between the dots cancels them. This goes a quarter further, since a pitch tends to be measured
-// short and a diagonal screen's dots are further apart along a row.
-pub fn radius_for(pitch: Pitch, scale: Scale) -> Radius {
-  claim (result + 1) * scale.source >= Int(pitch) * scale.output
-  claim result == radius_at(pitch, scale.source, scale.output)
+// between the dots cancels them. This goes a quarter further, since a spacing tends to be
+// measured short and a diagonal screen's dots are further apart along a row.
+pub fn radius_for(spacing: Spacing, scale: Scale) -> Radius {
+  claim (result + 1) * scale.source >= Int(spacing) * scale.output
+  claim result == radius_at(spacing, scale.source, scale.output)
 
-  span = (5 * Int(pitch) * scale.output).ceil_div(4 * scale.source)
+  span = (5 * Int(spacing) * scale.output).ceil_div(4 * scale.source)
 
   // Dots that are about a pixel apart beat against the pixels, in a moire that's coarser than they
   // are. Smaller ones leave a faint one.
@@ -65,10 +65,10 @@ pub fn radius_for(pitch: Pitch, scale: Scale) -> Radius {
 }
 
 // This is the radius that the claims on drawing mean.
-pub spec fn radius_at(pitch: Int, source: Term, output: Term) -> Radius {
+pub spec fn radius_at(spacing: Int, source: Term, output: Term) -> Radius {
   opaque
 
-  span = (5 * pitch * output).ceil_div(4 * source)
+  span = (5 * spacing * output).ceil_div(4 * source)
   if span <= 1 { 1 } else { (span - 1).clamp(2, max_radius) }
 }
 

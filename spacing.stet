@@ -1,13 +1,13 @@
 // Measures the screen that covers most of a rectangle.
 //
 // Patches that are spread evenly over it vote, until one screen is clearly ahead. Each is measured
-// afresh, since a photograph that was found may have been given its neighbor's pitch.
+// afresh, since a photograph that was found may have been given its neighbor's spacing.
 
 import ./patch { Patch, max_shift, patch_side }
 import ./photo_map { PhotoMap }
 import ./rects { Rect }
 import ./runs { Runs }
-import ./screens { Pitch, Screen }
+import ./screens { Screen, Spacing }
 import ./tiles { tile_side }
 
 // This many patches tell shares apart to within a few hundredths, however large the rectangle is.
@@ -19,8 +19,8 @@ const clear_lead = 12
 // It also stops after this many patches if they've seen a screen, but most of them have none.
 const patches_if_sparse = 48
 
-// Returns the pitch of the screen that covers most of a rectangle of the page, if any can be seen.
-pub fn measure(runs: Runs, found: PhotoMap, rect: Rect) -> Pitch? {
+// Returns the spacing of the screen that covers most of a rectangle, if any can be seen.
+pub fn measure(runs: Runs, found: PhotoMap, rect: Rect) -> Spacing? {
   tiles = rect.width().ceil_div(tile_side) * rect.height().ceil_div(tile_side)
   var votes = Tally {}
   for i in 0..min(tiles, most_patches) {
@@ -28,12 +28,12 @@ pub fn measure(runs: Runs, found: PhotoMap, rect: Rect) -> Pitch? {
 
     left = patch_start(rect.left, rect.right, halton(i + 1, 2))
     top = patch_start(rect.top, rect.bottom, halton(i + 1, 3))
-    pitch = vote(runs, found, rect, left, top) else continue
-    votes.counts[pitch] += 1
-    if votes.is_settled_for(pitch) { break }
+    spacing = vote(runs, found, rect, left, top) else continue
+    votes.counts[spacing] += 1
+    if votes.is_settled_for(spacing) { break }
   }
 
-  votes.winner() else found_pitch(found, rect)
+  votes.winner() else found_spacing(found, rect)
 }
 
 // Returns the ith number of Halton's sequence, in 65,536ths. Two of them fill a rectangle evenly,
@@ -56,10 +56,10 @@ fn patch_start(from: Int, to: Int, share: Int) -> Int {
   (point - patch_side / 2).clamp(min(from, last), max(from, last))
 }
 
-// Returns the pitch at the middle of a patch.
-fn vote(runs: Runs, found: PhotoMap, rect: Rect, left: Int, top: Int) -> Pitch? {
+// Returns the spacing at the middle of a patch.
+fn vote(runs: Runs, found: PhotoMap, rect: Rect, left: Int, top: Int) -> Spacing? {
   (x, y) = (left + patch_side / 2, top + patch_side / 2)
-  known = if core_of(rect).meets(Rect.of_pixel(x, y)) { found.pitch_at(x, y) } else { none }
+  known = if core_of(rect).meets(Rect.of_pixel(x, y)) { found.spacing_at(x, y) } else { none }
   patch = Patch.at(runs, left, top)
   pitch = screens.find_pitch(patch) else return known
 
@@ -73,7 +73,7 @@ fn vote(runs: Runs, found: PhotoMap, rect: Rect, left: Int, top: Int) -> Pitch? 
   // The middle of the patch may have a clearly finer screen than the whole of it does.
   middle = screens.find_middle_pitch(patch, min(4 * Int(pitch) / 5, Int(pitch) - 2)) else pitch
 
-  // Few pitches skip a dot in middle tones, and those are outvoted.
+  // Few pitches skip a dot in middle tones, and those are outvoted, so a pitch will do there.
   if screens.has_middle_tones(patch) { middle } else { screens.spacing_of(patch, middle) }
 }
 
@@ -81,8 +81,8 @@ fn vote(runs: Runs, found: PhotoMap, rect: Rect, left: Int, top: Int) -> Pitch? 
 // a rectangle. This leaves that out.
 fn core_of(rect: Rect) -> Rect { rect.inset(tile_side) }
 
-// Returns the commonest pitch that was found in a rectangle, for when no patch has voted.
-fn found_pitch(found: PhotoMap, rect: Rect) -> Pitch? {
+// Returns the commonest spacing that was found in a rectangle, for when no patch has voted.
+fn found_spacing(found: PhotoMap, rect: Rect) -> Spacing? {
   areas = found_areas(found, rect)
   if 2 * areas.counts.sum() > rect.width() * rect.height() { return areas.winner() }
   found_areas(found, core_of(rect)).winner()
@@ -94,43 +94,43 @@ fn found_areas(found: PhotoMap, rect: Rect) -> Tally {
   for row in first..end {
     for span in found.spans_meeting(row, rect) {
       part = span.rect(row).within(rect)
-      areas.counts[span.pitch] += part.width() * part.height()
+      areas.counts[span.spacing] += part.width() * part.height()
     }
   }
 
   areas
 }
 
-// How much of a rectangle has each pitch.
+// How much of a rectangle has each spacing.
 type Tally { counts: [Int; max_shift + 1] = [0; max_shift + 1] }
 
-// Says whether two pitches may be one screen's, since its pitch varies a little with its tone.
+// Says whether two spacings may be one screen's, since what's measured varies with its tone.
 fn are_alike(a: Int, b: Int) -> Bool { (a - b).abs() <= 1 or 4 * max(a, b) < 5 * min(a, b) }
 
-// Returns the count for a pitch and those like it, or 0 if one of those is commoner. So a stray
-// pitch that's between two screens' can't join them up.
-fn Tally.support(self, pitch: Int) -> Int {
+// Returns the count for a spacing and those like it, or 0 if one of those is commoner. So a stray
+// spacing that's between two screens' can't join them up.
+fn Tally.support(self, spacing: Int) -> Int {
   var total = 0
   for other, count in @counts {
-    if not are_alike(pitch, other) { continue }
-    if count > @counts[pitch] { return 0 }
+    if not are_alike(spacing, other) { continue }
+    if count > @counts[spacing] { return 0 }
     total += count
   }
 
   total
 }
 
-fn Tally.is_settled_for(self, pitch: Pitch) -> Bool {
-  spare = @support(pitch) - clear_lead
+fn Tally.is_settled_for(self, spacing: Spacing) -> Bool {
+  spare = @support(spacing) - clear_lead
   spare >= 0
-    and every other in 1..=max_shift { are_alike(pitch, other) or @support(other) <= spare }
+    and every other in 1..=max_shift { are_alike(spacing, other) or @support(other) <= spare }
 }
 
-// Returns the commonest pitch of the screen that has the most support.
-fn Tally.winner(self) -> Pitch? {
+// Returns the commonest spacing of the screen that has the most support.
+fn Tally.winner(self) -> Spacing? {
   var best = 1
-  for pitch in 1..=max_shift {
-    if @support(pitch) > @support(best) { best = pitch }
+  for spacing in 1..=max_shift {
+    if @support(spacing) > @support(best) { best = spacing }
   }
 
   if @support(best) > 0 { u8(best) } else { none }

@@ -12,14 +12,15 @@ fn Sheet.of(width: Int, height: Int, is_ink: fn(Int, Int) -> Bool) -> Sheet {
   Sheet { found: photos.find(runs), runs }
 }
 
-fn Sheet.pitch_in(self, left: Int, top: Int, width: Int, height: Int) -> Pitch? {
+fn Sheet.spacing_in(self, left: Int, top: Int, width: Int, height: Int) -> Spacing? {
   measure(@runs, @found, Rect { left, top, right: left + width, bottom: top + height })
 }
 
-// A pitch is in whole pixels and tends to be short. Under 5 pixels apart, it can skip a dot or two.
-fn suits(pitch: Pitch?, spacing: F64) -> Bool {
+// What's measured is in whole pixels, and tends to be short. If the dots are under 5 pixels apart,
+// it can skip one or two.
+fn suits(measured: Spacing?, spacing: F64) -> Bool {
   longest = if spacing < 5.0 { 3.0 * spacing } else { spacing + 1.0 }
-  pitch is some(length) and 0.75 * spacing <= F64(length) <= longest
+  measured is some(length) and 0.75 * spacing <= F64(length) <= longest
 }
 
 fn random_angle(edit rng: Rng) -> F64 { [0.0, 45.0, 90.0 * rng.float()][rng.below(3)] }
@@ -40,7 +41,7 @@ test "a plain screen of 96 pixels and eight spacings is measured, whatever is ar
     [false, true, story.is_ink(x, y), is_in_dot(x, y, 0.4, 3.5, 15.0)][around]
   })
 
-  expect suits(sheet.pitch_in(left, top, side, side), spacing)
+  expect suits(sheet.spacing_in(left, top, side, side), spacing)
 }
 
 test "the screen that covers more of a rectangle wins, even if it was found as the other" (
@@ -58,13 +59,13 @@ test "the screen that covers more of a rectangle wins, even if it was found as t
 
   // Each of these is 55% one screen.
   for (start, spacing) in [(30, spacings[first]), (90, spacings[1 - first])] {
-    pitch = if is_upright {
-      sheet.pitch_in(0, start, 260, 600)
+    measured = if is_upright {
+      sheet.spacing_in(0, start, 260, 600)
     } else {
-      sheet.pitch_in(start, 0, 600, 260)
+      sheet.spacing_in(start, 0, 600, 260)
     }
 
-    expect suits(pitch, spacing)
+    expect suits(measured, spacing)
   }
 }
 
@@ -74,9 +75,9 @@ test "a portrait that wasn't found outvotes the edge of a photograph that was" {
     357 <= x < 453 and 107 <= y < 203 and is_in_dot(x, y, 0.4, 6.0, 45.0)
   })
 
-  expect sheet.found.pitch_at(400, 150) is none
-  expect suits(sheet.pitch_in(240, 107, 213, 96), 6.0)
-  expect suits(sheet.pitch_in(100, 107, 353, 96), 14.0)
+  expect sheet.found.spacing_at(400, 150) is none
+  expect suits(sheet.spacing_in(240, 107, 213, 96), 6.0)
+  expect suits(sheet.spacing_in(100, 107, 353, 96), 14.0)
 }
 
 test "any rectangle that's mostly a photograph that was found is measured" (seed: u32) {
@@ -90,11 +91,11 @@ test "any rectangle that's mostly a photograph that was found is measured" (seed
     (width, height) = (rng.between(1, [9, 90][rng.below(2)]), rng.between(1, [9, 90][rng.below(2)]))
     (left, top) = (rng.between(200, 400 - width), rng.below(200))
     is_found = List.filled_by(width * height, i => {
-      sheet.found.pitch_at(left + i % width, top + i / width) is not none
+      sheet.found.spacing_at(left + i % width, top + i / width) is not none
     })
 
     if 2 * is_found.count(pixel => pixel) > is_found.size {
-      expect sheet.pitch_in(left, top, width, height) is not none
+      expect sheet.spacing_in(left, top, width, height) is not none
     }
   }
 }
@@ -104,8 +105,8 @@ test "a rectangle may be drawn loosely around a portrait, or be a small part of 
     101 <= x < 197 and 307 <= y < 403 and is_in_dot(x, y, 0.4, 7.3, 45.0)
   })
 
-  expect suits(sheet.pitch_in(0, 0, 500, 500), 7.3)
-  expect suits(sheet.pitch_in(140, 345, 20, 20), 7.3)
+  expect suits(sheet.spacing_in(0, 0, 500, 500), 7.3)
+  expect suits(sheet.spacing_in(140, 345, 20, 20), 7.3)
 }
 
 test "a photograph that was found is seen in a rectangle of any size" {
@@ -118,7 +119,7 @@ test "a photograph that was found is seen in a rectangle of any size" {
 
   for _ in 0..100_000 - 256 { loader.add_row([100_000]) }
   runs = loader.finish()
-  expect suits(Sheet { found: photos.find(runs), runs }.pitch_in(0, 0, 100_000, 100_000), 7.3)
+  expect suits(Sheet { found: photos.find(runs), runs }.spacing_in(0, 0, 100_000, 100_000), 7.3)
 }
 
 test "print, leaders, grain and solid ink have no screen" {
@@ -133,15 +134,15 @@ test "print, leaders, grain and solid ink have no screen" {
     else => true
   })
 
-  expect sheet.pitch_in(0, 0, 400, 240) is none
-  for left in 0..300 by 20 { expect sheet.pitch_in(left, 70, 100, 100) is none }
+  expect sheet.spacing_in(0, 0, 400, 240) is none
+  for left in 0..300 by 20 { expect sheet.spacing_in(left, 70, 100, 100) is none }
 }
 
 test "bare paper has no screen, however near it is to a photograph" {
   sheet = Sheet.of(400, 300, (x, y) => x < 300 and is_in_dot(x, y, 0.4, 7.3, 45.0))
-  expect sheet.found.pitch_at(303, 150) is not none
-  expect sheet.pitch_in(300, 0, each(10, 40, 64, 100), 300) is none
-  expect sheet.pitch_in(304, 100, 1, 1) is none
+  expect sheet.found.spacing_at(303, 150) is not none
+  expect sheet.spacing_in(300, 0, each(10, 40, 64, 100), 300) is none
+  expect sheet.spacing_in(304, 100, 1, 1) is none
 }
 
 test "the larger of two portraits that touch gives the spacing" (seed: u32) {
@@ -155,11 +156,11 @@ test "the larger of two portraits that touch gives the spacing" (seed: u32) {
     is_in_dot(x, y, 0.45, spacings[which], angles[which])
   })
 
-  expect suits(sheet.pitch_in(0, 0, 240, 96), spacings[(first + Int(border < 120)) % 2])
+  expect suits(sheet.spacing_in(0, 0, 240, 96), spacings[(first + Int(border < 120)) % 2])
 }
 
-test "a stray pitch between two screens doesn't hand one's votes to the other" {
+test "a stray spacing between two screens doesn't hand one's votes to the other" {
   var votes = Tally {}
-  for (pitch, count) in [(5, 39), (6, 9), (7, 1), (8, 41)] { votes.counts[pitch] = count }
+  for (spacing, count) in [(5, 39), (6, 9), (7, 1), (8, 41)] { votes.counts[spacing] = count }
   expect votes.winner() == 5
 }

@@ -8,7 +8,7 @@ type Findings {
   parted: Tiles,  // They have ink that may not be a photograph's, so they're drawn as text.
   dots: Tiles = 0,
   fitting: Tiles = 0,  // They have dots, or are quiet.
-  pitches: [Pitch; tile_count] = [1; tile_count],
+  spacings: [Spacing; tile_count] = [1; tile_count],
   claimed_by: Pitch? = none,  // The pitch of the photograph that it's inside.
 }
   claim @parted & ~@outlines.inked == 0
@@ -52,9 +52,9 @@ fn Survey.record(edit self, spot: Spot, verdict: Verdict, screen: Screen) {
   // Where two photographs meet, neither's screen undoes what the other's found.
   edit found = @patches[@rows[spot.y][spot.x] - 1]
   if found.dots == 0 {
-    found.pitches = [screen.spacing; tile_count]
+    found.spacings = [screen.spacing; tile_count]
   } else {
-    for tile in each_of(~found.dots) { found.pitches[tile] = screen.spacing }
+    for tile in each_of(~found.dots) { found.spacings[tile] = screen.spacing }
   }
 
   found.dots |= verdict.textures.dots
@@ -90,17 +90,17 @@ fn Survey.fits_screen(self, x: Int, y: Int) -> Bool {
   @at(place.spot()) is some(found) and found.fitting & tiles.only(place.tile()) != 0
 }
 
-// Counts the tiles with dots in the square around a tile, and returns their largest pitch too.
-fn Survey.dots_near(self, place: Place, radius: Int) -> (Int, Pitch) {
+// Counts the tiles with dots in the square around a tile, and returns their largest spacing too.
+fn Survey.dots_near(self, place: Place, radius: Int) -> (Int, Spacing) {
   first = Place { x: place.x - radius, y: place.y - radius }.spot()
   last = Place { x: place.x + radius, y: place.y + radius }.spot()
-  var count = 0, largest: Pitch = 1
+  var count = 0, largest: Spacing = 1
   for y in first.y..=last.y {
     for x in first.x..=last.x {
       found = @at(Spot { x, y }) else continue
       for tile in each_of(found.dots & found.spot.tiles_around(place, radius)) {
         count += 1
-        largest = max(largest, found.pitches[tile])
+        largest = max(largest, found.spacings[tile])
       }
     }
   }
@@ -110,30 +110,30 @@ fn Survey.dots_near(self, place: Place, radius: Int) -> (Int, Pitch) {
 
 // Decides whether a tile is part of a photograph. One tile can mislead, so its neighbors have a
 // say.
-inline fn Survey.photo_pitch(self, place: Place) -> Pitch? {
+inline fn Survey.photo_spacing(self, place: Place) -> Spacing? {
   claim if @has_no_parted_dots() and @is_parted(place) { result is none }
 
   found = try @at(place.spot())
 
   // Most patches in a photograph are all dots, which gives each tile enough neighbors.
   if found.dots == u16.max_value() {
-    found.pitches[place.tile()]
+    found.spacings[place.tile()]
   } else {
-    @pitch_by_neighbors(found, place)
+    @spacing_by_neighbors(found, place)
   }
 }
 
-fn Survey.pitch_by_neighbors(self, found: Findings, place: Place) -> Pitch? {
+fn Survey.spacing_by_neighbors(self, found: Findings, place: Place) -> Spacing? {
   claim if found.parted & tiles.only(place.tile()) != 0 { result is none }
 
   tile = tiles.only(place.tile())
   if found.parted & tile != 0 { return none }
-  (near, near_pitch) = @dots_near(place, 1)
+  (near, near_spacing) = @dots_near(place, 1)
   if found.dots & tile != 0 {
-    if near >= 4 { return found.pitches[place.tile()] }  // A photograph's corner has this many.
-    if near >= 3 { return near_pitch }
+    if near >= 4 { return found.spacings[place.tile()] }  // A photograph's corner has this many.
+    if near >= 3 { return near_spacing }
   } else if found.fitting & tile != 0 and near >= 2 {
-    return near_pitch
+    return near_spacing
   } else if near == 0 {
     return none
   }
@@ -142,12 +142,12 @@ fn Survey.pitch_by_neighbors(self, found: Findings, place: Place) -> Pitch? {
   Place { x, y } = place
   fits_beside = @fits_screen(x - 1, y) or @fits_screen(x + 1, y)
   if near >= 2 and fits_beside and (@fits_screen(x, y - 1) or @fits_screen(x, y + 1)) {
-    return near_pitch
+    return near_spacing
   }
 
   // Fine detail breaks the pattern, but unlike a caption it has dots on most sides.
-  (around, pitch) = @dots_near(place, 2)
-  if around >= 14 { pitch } else { none }
+  (around, spacing) = @dots_near(place, 2)
+  if around >= 14 { spacing } else { none }
 }
 
 // Says whether a tile has ink that wasn't joined to any photograph.
@@ -199,7 +199,7 @@ fn Survey.spans_in_row(self, y: Int, width: Int) -> List<Span> {
 
   row = @rows[y / tiles_per_patch]
   left = (row.find_where(number => number > 0) else row.size) * tiles_per_patch
-  photo_map.spans_in(left, min(row.size * tiles_per_patch, width), x => @photo_pitch(Place {
+  photo_map.spans_in(left, min(row.size * tiles_per_patch, width), x => @photo_spacing(Place {
     x,
     y,
   }))

@@ -63,10 +63,10 @@ pub proof fn print_stays_legible(page: Page, scale: Scale, x: Int, y: Int) {
   claim if area == full_area { darkness == 255 }
 
   reduced = Reduced.of(page.rows(), scale)
-  prove every pitch in 1..patch.max_shift + 1 {
-    shares.share_at(page.photos, reduced, pitch, x, y) == 0
+  prove every spacing in 1..patch.max_shift + 1 {
+    shares.share_at(page.photos, reduced, spacing, x, y) == 0
   } by {
-    text_has_no_share(page, scale, pitch, x, y)
+    text_has_no_share(page, scale, spacing, x, y)
   }
 
   drawing.text_is_lifted(page.photos, reduced, x, y)
@@ -103,7 +103,7 @@ pub proof fn marks_leave_the_rest_alone(
     reduced = Reduced.of(page.rows(), scale)
     prove every row in first_under(reduced, y)..end_under(reduced, y) {
       every column in first_under(reduced, x)..end_under(reduced, x) {
-        page.photos.pitch_of(column, row) == found.photos.pitch_of(column, row)
+        page.photos.spacing_of(column, row) == found.photos.spacing_of(column, row)
       }
     } by {
       unmarked_pixel_is_as_found(page, scale, x, y, column, row)
@@ -111,11 +111,11 @@ pub proof fn marks_leave_the_rest_alone(
     }
 
     // The same pixels beneath it give it the same shares.
-    prove every pitch in 1..patch.max_shift + 1 {
-      shares.share_at(page.photos, reduced, pitch, x, y)
-        == shares.share_at(found.photos, reduced, pitch, x, y)
+    prove every spacing in 1..patch.max_shift + 1 {
+      shares.share_at(page.photos, reduced, spacing, x, y)
+        == shares.share_at(found.photos, reduced, spacing, x, y)
     } by {
-      shares.areas_agree(page.photos, found.photos, reduced, pitch, x, y, end_under(reduced, y))
+      shares.areas_agree(page.photos, found.photos, reduced, spacing, x, y, end_under(reduced, y))
     }
 
     drawing.grays_agree(page.photos, found.photos, reduced, x, y, patch.max_shift)
@@ -182,10 +182,10 @@ pub proof fn print_stays_legible_in_fewer_grays(
   claim (255 - Int(gray) + 1) * full_area > 255 * area
 
   reduced = Reduced.of(page.rows(), scale)
-  prove every pitch in 1..patch.max_shift + 1 {
-    shares.share_at(page.photos, reduced, pitch, x, y) == 0
+  prove every spacing in 1..patch.max_shift + 1 {
+    shares.share_at(page.photos, reduced, spacing, x, y) == 0
   } by {
-    text_has_no_share(page, scale, pitch, x, y)
+    text_has_no_share(page, scale, spacing, x, y)
   }
 
   print_stays_legible(page, scale, x, y)
@@ -211,11 +211,11 @@ pub proof fn photographs_are_dithered(page: Page, scale: Scale, grays: Grays, x:
 
   claim page.shown_at(scale, grays, x, y) == grays.dithered(page.gray_at(scale, x, y), x, y)
 
-  // Each pixel beneath it has a pitch, so some pitch has a share of it.
+  // Each pixel beneath it has a spacing, so some spacing has a share of it.
   reduced = Reduced.of(page.rows(), scale)
   prove every row in first_under(reduced, y)..end_under(reduced, y) {
     every column in first_under(reduced, x)..end_under(reduced, x) {
-      page.photos.pitch_of(column, row) is not none
+      page.photos.spacing_of(column, row) is not none
     }
   } by {
     prove page.is_photo(column, row)

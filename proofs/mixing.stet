@@ -119,16 +119,16 @@ spec fn Row.shown(self, grays: Grays?, x: Int) -> u8 {
   shown_at(@view.photos, @view.page, grays, @view.x + x, @y)
 }
 
-spec fn Row.radius(self, pitch: Int) -> smoothing.Radius {
-  radius_at(pitch, @view.page.source, @view.page.output)
+spec fn Row.radius(self, spacing: Int) -> smoothing.Radius {
+  radius_at(spacing, @view.page.source, @view.page.output)
 }
 
-spec fn Row.smoothed(self, pitch: Int, x: Int) -> Level {
-  smoothed_at(@view.page, @view.x + x, @y, @radius(pitch))
+spec fn Row.smoothed(self, spacing: Int, x: Int) -> Level {
+  smoothed_at(@view.page, @view.x + x, @y, @radius(spacing))
 }
 
-spec fn Row.effect(self, pitch: Int, x: Int) -> Int {
-  effect_at(@view.page, @view.x + x, @y, pitch)
+spec fn Row.effect(self, spacing: Int, x: Int) -> Int {
+  effect_at(@view.page, @view.x + x, @y, spacing)
 }
 
 spec fn Row.has_levels(self, levels: [Level]) -> Bool {
@@ -142,7 +142,7 @@ spec fn Row.is_in(self, window: Window, margin: Int, portions: [Portion]) -> Boo
     and window.x == @view.x - margin
     and window.width == @view.width + 2 * margin
     and window.has_rows(@y - window.reach, @y + window.reach + 1)
-    and every portion in portions { @radius(portion.pitch) <= min(window.reach, margin) }
+    and every portion in portions { @radius(portion.spacing) <= min(window.reach, margin) }
 }
 
 proof fn portions_are_in_reach(view: View, portions: [Portion], y: Int, largest: Int, reach: Int) {
@@ -157,22 +157,22 @@ proof fn portions_are_in_reach(view: View, portions: [Portion], y: Int, largest:
   }
 
   claim view.columns().has_portions(portions, y)
-  claim every portion in portions { row.radius(portion.pitch) <= min(reach, view.margin) }
+  claim every portion in portions { row.radius(portion.spacing) <= min(reach, view.margin) }
 
-  prove every portion in portions { row.radius(portion.pitch) <= min(reach, view.margin) } by {
-    prove view.columns().share(portion.pitch, portion.from, y) > 0
+  prove every portion in portions { row.radius(portion.spacing) <= min(reach, view.margin) } by {
+    prove view.columns().share(portion.spacing, portion.from, y) > 0
     smoothing.coarser_dots_are_smoothed_more(
-      portion.pitch, largest, view.scale.source, view.scale.output,
+      portion.spacing, largest, view.scale.source, view.scale.output,
     )
     smoothing.coarser_dots_are_smoothed_more(
-      portion.pitch, view.largest, view.scale.source, view.scale.output,
+      portion.spacing, view.largest, view.scale.source, view.scale.output,
     )
   }
 }
 
 spec fn follow_on(portions: [Portion], from: Int, to: Int) -> Bool {
   0 <= from < to <= portions.size and every i in from..to {
-    portions[i].pitch == portions[from].pitch
+    portions[i].spacing == portions[from].spacing
       and portions[from].from <= portions[i].from
       and portions[i].to <= portions[to - 1].to
   }
@@ -189,7 +189,7 @@ spec fn is_mixed(portions: [Portion], x: Int) -> Bool {
 // Returns how the portions that are only partly photograph change a pixel.
 spec fn Row.change(self, portions: [Portion], x: Int) -> Int {
   portions.sum(portion => if mixes(portion, x) {
-    portion.share * @effect(portion.pitch, x)
+    portion.share * @effect(portion.spacing, x)
   } else {
     0
   })
@@ -222,59 +222,64 @@ spec fn Row.adds(
     and (every x, change in changes {
       change
         == had_changes[x]
-          + if mixes(portion, x) { portion.share * @effect(portion.pitch, x) } else { 0 }
+          + if mixes(portion, x) { portion.share * @effect(portion.spacing, x) } else { 0 }
     })
     and every x, gray in grays {
       gray
         == if portion.share == solid and portion.from <= x < portion.to {
-          tone.gray(@smoothed(portion.pitch, x))
+          tone.gray(@smoothed(portion.spacing, x))
         } else {
           had_grays[x]
         }
     }
 }
 
-// With at most one pitch under a pixel, that's all that changes it.
-pub proof fn change_has_one_pitch(
+// With at most one spacing under a pixel, that's all that changes it.
+pub proof fn change_has_one_spacing(
   photos: PageMap,
   page: Reduced,
   x: Int,
   y: Int,
   only: Int,
-  pitch: Int,
+  spacing: Int,
 ) {
-  require every other in 1..pitch + 1 { other == only or share_at(photos, page, other, x, y) == 0 }
-  decreases max(pitch, 0)
+  require every other in 1..spacing + 1 {
+    other == only or share_at(photos, page, other, x, y) == 0
+  }
 
-  claim change_at(photos, page, x, y, pitch)
-    == if 1 <= only <= pitch {
+  decreases max(spacing, 0)
+
+  claim change_at(photos, page, x, y, spacing)
+    == if 1 <= only <= spacing {
       share_at(photos, page, only, x, y) * effect_at(page, x, y, only)
     } else {
       0
     }
 
-  if pitch > 0 { change_has_one_pitch(photos, page, x, y, only, pitch - 1) }
+  if spacing > 0 {
+    change_has_one_spacing(photos, page, x, y, only, spacing - 1)
+  }
 }
 
 pub proof fn text_is_lifted(photos: PageMap, page: Reduced, x: Int, y: Int) {
-  require every pitch in 1..max_shift + 1 { share_at(photos, page, pitch, x, y) == 0 }
+  require every spacing in 1..max_shift + 1 { share_at(photos, page, spacing, x, y) == 0 }
 
   claim mixed_at(photos, page, x, y) == tone.gray(tone.lift(level_at(page, x, y)))
 
-  change_has_one_pitch(photos, page, x, y, 0, max_shift)
+  change_has_one_spacing(photos, page, x, y, 0, max_shift)
 }
 
-pub proof fn grays_agree(a: PageMap, b: PageMap, page: Reduced, x: Int, y: Int, pitch: Int) {
-  require every each in 1..pitch + 1 {
+pub proof fn grays_agree(a: PageMap, b: PageMap, page: Reduced, x: Int, y: Int, spacing: Int) {
+  require every each in 1..spacing + 1 {
     share_at(a, page, each, x, y) == share_at(b, page, each, x, y)
   }
 
-  decreases max(pitch, 0)
+  decreases max(spacing, 0)
 
-  claim change_at(a, page, x, y, pitch) == change_at(b, page, x, y, pitch)
-  claim if pitch == max_shift { mixed_at(a, page, x, y) == mixed_at(b, page, x, y) }
+  claim change_at(a, page, x, y, spacing) == change_at(b, page, x, y, spacing)
+  claim if spacing == max_shift { mixed_at(a, page, x, y) == mixed_at(b, page, x, y) }
 
-  if pitch > 0 { grays_agree(a, b, page, x, y, pitch - 1) }
+  if spacing > 0 { grays_agree(a, b, page, x, y, spacing - 1) }
 }
 
 // A share that rounds to a whole pixel leaves too little for any other.
@@ -283,36 +288,36 @@ proof fn whole_share_is_alone(
   page: Reduced,
   x: Int,
   y: Int,
-  pitch: Int,
+  spacing: Int,
   other: Int,
 ) {
-  require share_at(photos, page, pitch, x, y) == solid, other != pitch
+  require share_at(photos, page, spacing, x, y) == solid, other != spacing
 
   claim share_at(photos, page, other, x, y) == 0
 
   (own, rest) =
-    (shares.photo_area(photos, page, pitch, x, y), shares.photo_area(photos, page, other, x, y))
+    (shares.photo_area(photos, page, spacing, x, y), shares.photo_area(photos, page, other, x, y))
   full_area = page.source * page.source
   prove own + rest <= full_area by {
-    shares.areas_fit(photos, page, pitch, other, x, y, shares.end_under(page, y))
+    shares.areas_fit(photos, page, spacing, other, x, y, shares.end_under(page, y))
   }
 
   tone.product_is_near(own + rest, full_area)
 }
 
-pub proof fn photo_is_smoothed(photos: PageMap, page: Reduced, x: Int, y: Int, pitch: Int) {
-  require 1 <= pitch <= max_shift, share_at(photos, page, pitch, x, y) == solid
+pub proof fn photo_is_smoothed(photos: PageMap, page: Reduced, x: Int, y: Int, spacing: Int) {
+  require 1 <= spacing <= max_shift, share_at(photos, page, spacing, x, y) == solid
 
   claim mixed_at(photos, page, x, y)
-    == tone.gray(smoothed_at(page, x, y, radius_at(pitch, page.source, page.output)))
+    == tone.gray(smoothed_at(page, x, y, radius_at(spacing, page.source, page.output)))
 
   prove every other in 1..max_shift + 1 {
-    other == pitch or share_at(photos, page, other, x, y) == 0
+    other == spacing or share_at(photos, page, other, x, y) == 0
   } by {
-    whole_share_is_alone(photos, page, x, y, pitch, other)
+    whole_share_is_alone(photos, page, x, y, spacing, other)
   }
 
-  change_has_one_pitch(photos, page, x, y, pitch, max_shift)
+  change_has_one_spacing(photos, page, x, y, spacing, max_shift)
 }
 
 proof fn text_is_drawn(row: Row, portions: [Portion], levels: [Level], grays: [u8]) {
@@ -350,54 +355,55 @@ proof fn portion_is_added(
   prove every x in portion.from..portion.to {
     grays[x] == row.gray(x) or is_mixed(portions, x)
   } by {
-    photo_is_smoothed(row.view.photos, row.view.page, row.view.x + x, row.y, portion.pitch)
+    photo_is_smoothed(row.view.photos, row.view.page, row.view.x + x, row.y, portion.spacing)
   }
 }
 
-// Returns how the portions up to a pitch change a pixel, taken a pitch at a time.
-spec fn Row.change_by_pitch(self, portions: [Portion], x: Int, pitch: Int) -> Int {
-  if pitch <= 0 { return 0 }
-  @change_by_pitch(portions, x, pitch - 1) + shares.share_in(portions, pitch, x) * @effect(pitch, x)
+// Returns how the portions up to a spacing change a pixel, taken a spacing at a time.
+spec fn Row.change_by_spacing(self, portions: [Portion], x: Int, spacing: Int) -> Int {
+  if spacing <= 0 { return 0 }
+  @change_by_spacing(portions, x, spacing - 1)
+    + shares.share_in(portions, spacing, x) * @effect(spacing, x)
 }
 
-proof fn one_more_portion(row: Row, portions: [Portion], last: Portion, x: Int, pitch: Int) {
-  decreases max(pitch, 0)
+proof fn one_more_portion(row: Row, portions: [Portion], last: Portion, x: Int, spacing: Int) {
+  decreases max(spacing, 0)
 
-  claim row.change_by_pitch([], x, pitch) == 0
-  claim row.change_by_pitch(portions + [last], x, pitch)
-    == row.change_by_pitch(portions, x, pitch)
-      + if last.pitch <= pitch and last.from <= x < last.to {
-        last.share * row.effect(last.pitch, x)
+  claim row.change_by_spacing([], x, spacing) == 0
+  claim row.change_by_spacing(portions + [last], x, spacing)
+    == row.change_by_spacing(portions, x, spacing)
+      + if last.spacing <= spacing and last.from <= x < last.to {
+        last.share * row.effect(last.spacing, x)
       } else {
         0
       }
 
-  if pitch > 0 { one_more_portion(row, portions, last, x, pitch - 1) }
+  if spacing > 0 { one_more_portion(row, portions, last, x, spacing - 1) }
 }
 
-proof fn change_goes_by_pitch(row: Row, portions: [Portion], x: Int) {
+proof fn change_goes_by_spacing(row: Row, portions: [Portion], x: Int) {
   require every portion in portions { portion.share < solid or not portion.from <= x < portion.to }
   decreases portions.size
 
-  claim row.change(portions, x) == row.change_by_pitch(portions, x, max_shift)
+  claim row.change(portions, x) == row.change_by_spacing(portions, x, max_shift)
 
   if portions.size == 0 {} else {
     (rest, last) = (portions[..portions.size - 1], portions[portions.size - 1])
-    change_goes_by_pitch(row, rest, x)
+    change_goes_by_spacing(row, rest, x)
     one_more_portion(row, rest, last, x, max_shift)
   }
 }
 
-proof fn change_is_by_shares(row: Row, portions: [Portion], x: Int, pitch: Int) {
-  require row.view.has_portions(portions, row.y), 0 <= x < row.view.width, 0 <= pitch <= max_shift
-  decreases pitch
+proof fn change_is_by_shares(row: Row, portions: [Portion], x: Int, spacing: Int) {
+  require row.view.has_portions(portions, row.y), 0 <= x < row.view.width, 0 <= spacing <= max_shift
+  decreases spacing
 
-  claim row.change_by_pitch(portions, x, pitch)
-    == change_at(row.view.photos, row.view.page, row.view.x + x, row.y, pitch)
+  claim row.change_by_spacing(portions, x, spacing)
+    == change_at(row.view.photos, row.view.page, row.view.x + x, row.y, spacing)
 
-  if pitch > 0 {
-    change_is_by_shares(row, portions, x, pitch - 1)
-    prove shares.share_in(portions, pitch, x) == row.view.share(pitch, x, row.y)
+  if spacing > 0 {
+    change_is_by_shares(row, portions, x, spacing - 1)
+    prove shares.share_in(portions, spacing, x) == row.view.share(spacing, x, row.y)
   }
 }
 
@@ -419,12 +425,12 @@ proof fn part_is_mixed(row: Row, portions: [Portion], portion: Portion, x: Int) 
       row.view.page,
       row.view.x + x,
       row.y,
-      other.pitch,
-      portion.pitch,
+      other.spacing,
+      portion.spacing,
     )
   }
 
-  change_goes_by_pitch(row, portions, x)
+  change_goes_by_spacing(row, portions, x)
   change_is_by_shares(row, portions, x, max_shift)
 }
 

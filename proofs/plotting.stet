@@ -5,7 +5,7 @@ part of page_map
 // Says whether nothing that was found in an area's rows above `bottom` is coarser than a limit.
 spec fn was_as_fine_as(found: PhotoMap, limit: Int, area: Rect, bottom: Int) -> Bool {
   every x in area.left..area.right {
-    every y in area.top..min(area.bottom, bottom) { (found.pitch_of(x, y) else 0) <= limit }
+    every y in area.top..min(area.bottom, bottom) { (found.spacing_of(x, y) else 0) <= limit }
   }
 }
 
@@ -13,18 +13,18 @@ spec fn cells_at(cells: [Rect], x: Int, y: Int) -> Int { cells.sum(cell => Int(c
 
 // Says whether each pixel of a photograph in an area is in just one plot or waiting cell.
 spec fn PageMap.has_plots_but(self, plots: [Plot], waiting: [Rect], area: Rect) -> Bool {
-  are_inside(plots, area) and (every cell in waiting { area.holds(cell) }) and every pitch: Int {
+  are_inside(plots, area) and (every cell in waiting { area.holds(cell) }) and every spacing: Int {
     every x: Int {
       every y: Int {
-        count_at(plots, pitch, x, y)
-          == if @has(pitch, x, y) { Int(area.has(x, y)) - cells_at(waiting, x, y) } else { 0 }
+        count_at(plots, spacing, x, y)
+          == if @has(spacing, x, y) { Int(area.has(x, y)) - cells_at(waiting, x, y) } else { 0 }
       }
     }
   }
 }
 
-spec fn with_plot(plots: [Plot], rect: Rect, pitch: Pitch) -> [Plot] {
-  if rect.is_empty() { plots } else { plots + [Plot { rect, pitch }] }
+spec fn with_plot(plots: [Plot], rect: Rect, spacing: Spacing) -> [Plot] {
+  if rect.is_empty() { plots } else { plots + [Plot { rect, spacing }] }
 }
 
 spec fn has_rest(others: [Rect], waiting: [Rect], cell: Rect, hole: Rect) -> Bool {
@@ -54,8 +54,8 @@ proof fn zone_is_plotted(
   }
 
   require plots
-    == if zone.pitch is some(pitch) {
-      with_plot(had_plots, own.within(photos.marks.page), pitch)
+    == if zone.spacing is some(spacing) {
+      with_plot(had_plots, own.within(photos.marks.page), spacing)
     } else {
       had_plots
     }
@@ -76,21 +76,23 @@ spec fn adds_found(
   (every plot in plots {
     had_plots.has(plot) or (cell.holds(plot.rect) and not plot.rect.is_empty())
   })
-    and every pitch: Int {
+    and every spacing: Int {
       every x: Int {
         every y: Int {
-          count_at(plots, pitch, x, y)
-            == count_at(had_plots, pitch, x, y) + Int(
-              cell.has(x, y) and pitch_so_far(found, top, spans, x, y) is some(own) and own == pitch
+          count_at(plots, spacing, x, y)
+            == count_at(had_plots, spacing, x, y) + Int(
+              cell.has(x, y)
+                and spacing_so_far(found, top, spans, x, y) is some(own)
+                and own == spacing
             )
         }
       }
     }
 }
 
-spec fn pitch_so_far(found: PhotoMap, top: Int, spans: [Span], x: Int, y: Int) -> Pitch? {
-  if y < top { return found.pitch_of(x, y) }
-  if y < top + tile_side { photo_map.pitch_among(spans, x) } else { none }
+spec fn spacing_so_far(found: PhotoMap, top: Int, spans: [Span], x: Int, y: Int) -> Spacing? {
+  if y < top { return found.spacing_of(x, y) }
+  if y < top + tile_side { photo_map.spacing_among(spans, x) } else { none }
 }
 
 proof fn span_is_plotted(
@@ -108,7 +110,7 @@ proof fn span_is_plotted(
   require rect.left == tile_side * Int(spans[i].left), rect.right == tile_side * Int(spans[i].right)
   require rect.top == tile_side * row, rect.bottom == tile_side * (row + 1)
   require adds_found(had_plots, before, found, cell, row * tile_side, spans[..i])
-  require plots == with_plot(before, rect.within(cell), spans[i].pitch)
+  require plots == with_plot(before, rect.within(cell), spans[i].spacing)
 
   claim adds_found(had_plots, plots, found, cell, row * tile_side, spans[..i + 1])
 }

@@ -3,16 +3,16 @@
 
 part of grayview
 
-proof fn text_has_no_share(page: Page, scale: Scale, pitch: Int, x: Int, y: Int) {
+proof fn text_has_no_share(page: Page, scale: Scale, spacing: Int, x: Int, y: Int) {
   spec reduced = Reduced.of(page.rows(), scale)
 
   require page.shows(scale, x, y), page.is_text_under(scale, x, y)
 
-  claim shares.share_at(page.photos, reduced, pitch, x, y) == 0
+  claim shares.share_at(page.photos, reduced, spacing, x, y) == 0
 
   prove every row in first_under(reduced, y)..end_under(reduced, y) {
     every column in first_under(reduced, x)..end_under(reduced, x) {
-      page.photos.pitch_of(column, row) is none
+      page.photos.spacing_of(column, row) is none
     }
   } by {
     nearest_is_under(reduced, page.width(), x, column)
@@ -22,7 +22,7 @@ proof fn text_has_no_share(page: Page, scale: Scale, pitch: Int, x: Int, y: Int)
     pixel_follows_nearest(page, column, row)
   }
 
-  shares.share_is_even(page.photos, reduced, pitch, x, y, false)
+  shares.share_is_even(page.photos, reduced, spacing, x, y, false)
 }
 
 // A last pixel may be over what's beyond the page, and then it's over the page's edge too.
@@ -38,17 +38,17 @@ proof fn pixel_follows_nearest(page: Page, x: Int, y: Int) {
   spec near_x = min(x, page.width() - 1)
   spec near_y = min(y, page.height() - 1)
   spec mark = marks.last_over(page.marks(), near_x, near_y)
-  spec pitch = page.photos.pitch_of(x, y)
+  spec spacing = page.photos.spacing_of(x, y)
 
   require 0 <= near_x, 0 <= near_y
 
   claim if mark is some(last) {
-    pitch is none or last.kind is :photo(_)
+    spacing is none or last.kind is :photo(_)
   } else {
-    pitch == page.photos.found.pitch_of(x, y)
+    spacing == page.photos.found.spacing_of(x, y)
   }
 
-  claim page.photos.found.pitch_of(x, y) is none or page.was_found(near_x, near_y)
+  claim page.photos.found.spacing_of(x, y) is none or page.was_found(near_x, near_y)
 
   // Zones reach as far past the page as the found tiles can, and no farther.
   if x < page.width() + tile_side and y < page.height() + tile_side {
@@ -70,7 +70,7 @@ proof fn unmarked_pixel_is_as_found(
   require first_under(reduced, x) <= column < end_under(reduced, x)
   require first_under(reduced, y) <= row < end_under(reduced, y)
 
-  claim page.photos.pitch_of(column, row) == page.photos.found.pitch_of(column, row)
+  claim page.photos.spacing_of(column, row) == page.photos.found.spacing_of(column, row)
 
   nearest_is_under(reduced, page.width(), x, column)
   nearest_is_under(reduced, page.height(), y, row)

@@ -4,8 +4,8 @@
 import grayview { Scale }
 import ./plain { Bitmap }
 
-// The photographs that have one pitch, with ink for each of their pixels.
-pub data Layer { pitch: Int, pixels: Bitmap }
+// The photographs that have one spacing, with ink for each of their pixels.
+pub data Layer { spacing: Int, pixels: Bitmap }
 
 // Returns the share of a pixel that's over ink, in 4,096ths.
 fn level(bitmap: Bitmap, scale: Scale, x: Int, y: Int) -> Int {
@@ -25,8 +25,8 @@ fn overlap(a: Int, a_side: Int, b: Int, b_side: Int) -> Int {
   max(min((a + 1) * a_side, (b + 1) * b_side) - max(a * a_side, b * b_side), 0)
 }
 
-fn smoothed(ink: Bitmap, pitch: Int, scale: Scale, x: Int, y: Int) -> Int {
-  dots = (5 * pitch * scale.output).ceil_div(4 * scale.source)
+fn smoothed(ink: Bitmap, spacing: Int, scale: Scale, x: Int, y: Int) -> Int {
+  dots = (5 * spacing * scale.output).ceil_div(4 * scale.source)
   span = if dots == 1 { 2 } else { max(dots, 3) }
   var sum = 0
   for down in 1 - span..span {
@@ -45,7 +45,7 @@ pub fn gray(ink: Bitmap, layers: [Layer], scale: Scale, x: Int, y: Int) -> Int {
   for layer in layers {
     share = level(layer.pixels, scale, x, y)
     if share > 0 {
-      change += share * (smoothed(ink, layer.pitch, scale, x, y) - as_text)
+      change += share * (smoothed(ink, layer.spacing, scale, x, y) - as_text)
     }
   }
 

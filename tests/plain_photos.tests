@@ -4,7 +4,7 @@
 import ./plain { Bitmap }
 import ./plain_ruling
 import ./plain_screens as screens {
-  Gap, Outline, Outlines, Patch, Pitch, Screen, Texture, Tiles, patch_side, tile_side,
+  Gap, Outline, Outlines, Patch, Pitch, Screen, Spacing, Texture, Tiles, patch_side, tile_side,
   tiles_per_patch,
 }
 
@@ -31,8 +31,8 @@ fn Tile.is_joined(self) -> Bool { @outline is not none and not @is_parted }
 
 type Textures { rows: List<List<Tile>> }
 
-// Returns each tile's pitch, if it's part of a photograph, row by row.
-pub fn find(page: Bitmap) -> List<Pitch?> {
+// Returns each tile's spacing, if it's part of a photograph, row by row.
+pub fn find(page: Bitmap) -> List<Spacing?> {
   var seeds = List<(Spot, Pitch)>()
   for y in 0..page.height.ceil_div(patch_side) by 2 {
     for x in 0..page.width.ceil_div(patch_side) by 2 {
@@ -66,7 +66,7 @@ pub fn find(page: Bitmap) -> List<Pitch?> {
   across = page.width.ceil_div(tile_side)
   List.filled_by(
     across * page.height.ceil_div(tile_side),
-    i => textures.photo_pitch(i % across, i / across),
+    i => textures.photo_spacing(i % across, i / across),
   )
 }
 
@@ -147,36 +147,36 @@ fn Textures.fits_screen(self, x: Int, y: Int) -> Bool {
   @tile(Place { x, y }).texture is :dots(_) | :quiet
 }
 
-fn Textures.dots_near(self, x: Int, y: Int, radius: Int) -> (Int, Pitch) {
-  var count = 0, largest: Pitch = 1
+fn Textures.dots_near(self, x: Int, y: Int, radius: Int) -> (Int, Spacing) {
+  var count = 0, largest: Spacing = 1
   for row in @rows[max(y - radius, 0)..min(y + radius + 1, @rows.size)] {
     for column in max(x - radius, 0)..min(x + radius + 1, row.size) {
-      :dots(pitch) = row[column].texture else continue
+      :dots(spacing) = row[column].texture else continue
       count += 1
-      largest = max(largest, pitch)
+      largest = max(largest, spacing)
     }
   }
 
   (count, largest)
 }
 
-fn Textures.photo_pitch(self, x: Int, y: Int) -> Pitch? {
+fn Textures.photo_spacing(self, x: Int, y: Int) -> Spacing? {
   if @tile(Place { x, y }).is_parted { return none }
-  (near, near_pitch) = @dots_near(x, y, 1)
+  (near, near_spacing) = @dots_near(x, y, 1)
   match @rows[y][x].texture {
-    :dots(pitch) if near >= 4 => return pitch
-    :dots(_) if near >= 3 => return near_pitch
-    :quiet if near >= 2 => return near_pitch
+    :dots(spacing) if near >= 4 => return spacing
+    :dots(_) if near >= 3 => return near_spacing
+    :quiet if near >= 2 => return near_spacing
     else => if near == 0 { return none }
   }
 
   fits_beside = @fits_screen(x - 1, y) or @fits_screen(x + 1, y)
   if near >= 2 and fits_beside and (@fits_screen(x, y - 1) or @fits_screen(x, y + 1)) {
-    return near_pitch
+    return near_spacing
   }
 
-  (around, pitch) = @dots_near(x, y, 2)
-  if around >= 14 { pitch } else { none }
+  (around, spacing) = @dots_near(x, y, 2)
+  if around >= 14 { spacing } else { none }
 }
 
 fn Textures.part_at_gaps(edit self, page: Bitmap, seeds: [(Spot, Pitch)], judged: [Spot]) {

@@ -62,9 +62,11 @@ pub const tiles_per_patch = patch_side / tile_side
 
 pub type Pitch = u8 where 1 <= it <= max_shift
 
-pub data Screen { pitch: Pitch, spacing: Pitch, step: Shift, next_dot: Shift? }
+pub type Spacing = u8 where 1 <= it <= max_shift
 
-pub type Texture = other | blank | quiet | dots(Pitch)
+pub data Screen { pitch: Pitch, spacing: Spacing, step: Shift, next_dot: Shift? }
+
+pub type Texture = other | blank | quiet | dots(Spacing)
 
 pub type Tiles = [Texture; tiles_per_patch * tiles_per_patch]
 
