@@ -10,9 +10,9 @@ import ./geometry { Scale, Side, Viewport }
 import ./grays { Grays }
 import ./ink { Reduced }
 import ./page_map { PageMap }
-import ./patch { max_shift }
 import ./rects { Rect }
 import ./runs { Runs }
+import ./screens { max_spacing }
 import ./shares { Columns, Portion, Shares, share_at }
 import ./smoothing { Smoother, Window, radius_at, smoothed_at }
 import ./tone { Level, Leveler, level_at, solid }
@@ -44,14 +44,14 @@ pub spec fn shown_at(photos: PageMap, page: Reduced, grays: Grays?, x: Int, y: I
 
 // Says whether any share of a pixel is over a photograph.
 pub spec fn has_photo(photos: PageMap, page: Reduced, x: Int, y: Int) -> Bool {
-  any spacing in 1..max_shift + 1 { share_at(photos, page, spacing, x, y) > 0 }
+  any spacing in 1..max_spacing + 1 { share_at(photos, page, spacing, x, y) > 0 }
 }
 
 // A pixel is lifted as text, and then each photograph's share of it is smoothed instead.
 pub spec fn mixed_at(photos: PageMap, page: Reduced, x: Int, y: Int) -> u8 {
   opaque
 
-  level = lifted_at(page, x, y) + change_at(photos, page, x, y, max_shift) / solid
+  level = lifted_at(page, x, y) + change_at(photos, page, x, y, max_spacing) / solid
   tone.gray(u16(level.clamp(0, solid)))
 }
 

@@ -5,8 +5,8 @@
 
 part proofs/outlining
 
-import ./patch { Patch, max_shift }
-import ./screens { Pitch }
+import ./patch { Patch }
+import ./screens { Pitch, max_spacing }
 import ./tiles {
   ByTile, Tile, TileRows, Tiles, has, tile_count, tile_side, tiles_per_patch, tiles_where,
 }
@@ -18,7 +18,7 @@ pub const narrowest_gap = 16
 pub type Gap = Int where it >= narrowest_gap
 
 // This reaches from one dot to the next in the coarsest screen.
-const widest_gap = max_shift
+const widest_gap = max_spacing
 
 // Says whether a screen is so coarse that paper narrower than the widest gap isn't a gap for it.
 pub fn is_coarse(pitch: Pitch) -> Bool { 2 * pitch > widest_gap }

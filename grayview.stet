@@ -13,9 +13,9 @@ import ./grays
 import ./ink { Reduced, Rows }
 import ./marks { Marks }
 import ./page_map { PageMap }
-import ./patch
 import ./photos
 import ./runs { Loader, Runs }
+import ./screens { max_spacing }
 import ./shares { end_under, first_under }
 import ./smoothing
 import ./tiles { tile_side }

@@ -2,16 +2,15 @@
 
 import parallel
 import ./geometry { Coordinate, Side }
-import ./patch { max_shift }
 import ./photo_map { PhotoMap }
 import ./rect_index { Entry, RectIndex }
 import ./rects { Rect }
 import ./runs { Runs }
-import ./screens { Spacing }
+import ./screens { Spacing, max_spacing }
 import ./spacing
 import ./tiles { tile_side }
 
-const least_spacing = 2
+const min_spacing = 2
 
 // A photograph's spacing is how many pixels apart its dots are. It's measured if it's left out.
 pub type MarkKind = text | photo(spacing: Int?)
@@ -27,7 +26,7 @@ pub data MarkError { index: Size, problem: MarkProblem }
 MarkError is Shown {
   fn text(self) -> Text {
     reason = match @problem {
-      :spacing_out_of_range => "has a spacing that isn't from {least_spacing} to {max_shift}"
+      :spacing_out_of_range => "has a spacing that isn't from {min_spacing} to {max_spacing}"
       :no_screen => "has no spacing, and no screen can be seen there"
     }
 
@@ -91,7 +90,7 @@ fn Mark.place(self, runs: Runs, found: PhotoMap) -> Outcome {
 
   page = rect_of(runs)
   var rect = @rect().within(page)
-  if @kind is :photo(some(given)) and not least_spacing <= given <= max_shift {
+  if @kind is :photo(some(given)) and not min_spacing <= given <= max_spacing {
     return :refused(:spacing_out_of_range)
   }
 
@@ -128,7 +127,7 @@ pub type Marks {
       or zone.spacing is none
       or @by_spacing.entries.has(Entry { rect: zone.rect, value: Int(zone.spacing else 0) })
   }
-  claim every entry in @by_spacing.entries { entry.value <= max_shift }
+  claim every entry in @by_spacing.entries { entry.value <= max_spacing }
 
 spec fn are_for(zones: [Zone], marks: [Mark], page: Rect) -> Bool {
   zones.size == marks.size and every i, zone in zones { zone.is_for(marks[i], page) }
@@ -269,7 +268,7 @@ pub fn Marks.last_in(self, area: Rect) -> Zone? {
 
 // Returns the largest spacing of the zones that have some of an area, or 0 if they're all text.
 pub fn Marks.largest_spacing_in(self, area: Rect) -> u8 {
-  claim result <= max_shift
+  claim result <= max_spacing
   claim every x in area.left..area.right {
     every y in area.top..area.bottom {
       if @over(x, y) is some(zone) { (zone.spacing else 0) <= result }

@@ -6,10 +6,9 @@
 part proofs/plotting
 
 import ./marks { Marks }
-import ./patch { max_shift }
 import ./photo_map { PhotoMap, Span }
 import ./rects { Rect }
-import ./screens { Spacing }
+import ./screens { Spacing, max_spacing }
 import ./tiles { tile_side }
 
 pub data PageMap { found: PhotoMap, marks: Marks }
@@ -43,7 +42,7 @@ pub fn PageMap.spacing_at(self, x: Int, y: Int) -> Spacing? {
 
 // Returns a spacing that no pixel in an area is above. It's 0 only if they're all text.
 pub fn PageMap.largest_spacing_in(self, area: Rect) -> u8 {
-  claim result <= max_shift, @is_as_fine_as(result, area)
+  claim result <= max_spacing, @is_as_fine_as(result, area)
 
   max(@marks.largest_spacing_in(area), largest_found(@found, area))
 }
@@ -56,17 +55,17 @@ pub fn PageMap.largest_spacing_near(self, area: Rect) -> Spacing {
 }
 
 fn largest_found(found: PhotoMap, area: Rect) -> u8 {
-  claim result <= max_shift, was_as_fine_as(found, result, area, area.bottom)
+  claim result <= max_spacing, was_as_fine_as(found, result, area, area.bottom)
 
   var largest = u8(0)
   (first, end) = found.rows_meeting(area)
   for row in first..end {
-    invariant largest <= max_shift, was_as_fine_as(found, largest, area, row * tile_side)
+    invariant largest <= max_spacing, was_as_fine_as(found, largest, area, row * tile_side)
 
     spec had = largest
     spans = found.spans_meeting(row, area)
     for i, span in spans {
-      invariant had <= largest <= max_shift, every each in spans[..i] { each.spacing <= largest }
+      invariant had <= largest <= max_spacing, every each in spans[..i] { each.spacing <= largest }
 
       largest = max(largest, span.spacing)
     }

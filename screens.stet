@@ -13,7 +13,10 @@ import ./tiles { Tiles, count_by_tile, tile_count, tile_side, tiles_where }
 pub type Pitch = u8 where 1 <= it <= max_shift
 
 // The distance from one of a photograph's dots to the next, which is what it's smoothed by.
-pub type Spacing = u8 where 1 <= it <= max_shift
+pub type Spacing = u8 where 1 <= it <= max_spacing
+
+// Coarser dots couldn't be found, since no shift would reach from one to the next.
+pub const max_spacing = max_shift
 
 pub data Screen {
   pitch: Pitch,

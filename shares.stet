@@ -8,9 +8,8 @@ part proofs/sharing, proofs/summing
 import ./geometry { Scale, Side, Term }
 import ./ink { Reduced }
 import ./page_map { PageMap, Plot }
-import ./patch { max_shift }
 import ./rects { Rect }
-import ./screens { Spacing }
+import ./screens { Spacing, max_spacing }
 import ./tiles { tile_side }
 import ./tone { Level, Leveler, level_of }
 
@@ -114,7 +113,7 @@ pub spec fn Columns.share(self, spacing: Int, x: Int, y: Int) -> Level {
 
 // Says whether some portions have all the shares of row y, and nothing else.
 pub spec fn Columns.has_portions(self, portions: [Portion], y: Int) -> Bool {
-  @are_true(portions, y) and every spacing in 1..max_shift + 1 {
+  @are_true(portions, y) and every spacing in 1..max_spacing + 1 {
     every x in 0..@width { share_in(portions, spacing, x) == @share(spacing, x, y) }
   }
 }
@@ -137,7 +136,7 @@ pub spec fn share_in(portions: [Portion], spacing: Int, x: Int) -> Int {
 
 // Says whether a row has no photographs that are coarser than a spacing.
 pub spec fn Columns.has_none_above(self, largest: Int, y: Int) -> Bool {
-  every spacing in largest + 1..max_shift + 1 {
+  every spacing in largest + 1..max_spacing + 1 {
     every x in 0..@width { @share(spacing, x, y) == 0 }
   }
 }
@@ -239,7 +238,13 @@ pub fn Shares.measure(edit self, y: Int) {
   }
 
   proof {
-    gap_is_settled(view, @portions, y, place_after(ends, ends.size, pixel), place(max_shift + 1, 0))
+    gap_is_settled(
+      view,
+      @portions,
+      y,
+      place_after(ends, ends.size, pixel),
+      place(max_spacing + 1, 0),
+    )
   }
 }
 

@@ -3,11 +3,11 @@
 // Patches that are spread evenly over it vote, until one screen is clearly ahead. Each is measured
 // afresh, since a photograph that was found may have been given its neighbor's spacing.
 
-import ./patch { Patch, max_shift, patch_side }
+import ./patch { Patch, patch_side }
 import ./photo_map { PhotoMap }
 import ./rects { Rect }
 import ./runs { Runs }
-import ./screens { Screen, Spacing }
+import ./screens { Screen, Spacing, max_spacing }
 import ./tiles { tile_side }
 
 // This many patches tell shares apart to within a few hundredths, however large the rectangle is.
@@ -102,7 +102,7 @@ fn found_areas(found: PhotoMap, rect: Rect) -> Tally {
 }
 
 // How much of a rectangle has each spacing.
-type Tally { counts: [Int; max_shift + 1] = [0; max_shift + 1] }
+type Tally { counts: [Int; max_spacing + 1] = [0; max_spacing + 1] }
 
 // Says whether two spacings may be one screen's, since what's measured varies with its tone.
 fn are_alike(a: Int, b: Int) -> Bool { (a - b).abs() <= 1 or 4 * max(a, b) < 5 * min(a, b) }
@@ -123,13 +123,13 @@ fn Tally.support(self, spacing: Int) -> Int {
 fn Tally.is_settled_for(self, spacing: Spacing) -> Bool {
   spare = @support(spacing) - clear_lead
   spare >= 0
-    and every other in 1..=max_shift { are_alike(spacing, other) or @support(other) <= spare }
+    and every other in 1..=max_spacing { are_alike(spacing, other) or @support(other) <= spare }
 }
 
 // Returns the commonest spacing of the screen that has the most support.
 fn Tally.winner(self) -> Spacing? {
   var best = 1
-  for spacing in 1..=max_shift {
+  for spacing in 1..=max_spacing {
     if @support(spacing) > @support(best) { best = spacing }
   }
 

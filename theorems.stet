@@ -63,7 +63,7 @@ pub proof fn print_stays_legible(page: Page, scale: Scale, x: Int, y: Int) {
   claim if area == full_area { darkness == 255 }
 
   reduced = Reduced.of(page.rows(), scale)
-  prove every spacing in 1..patch.max_shift + 1 {
+  prove every spacing in 1..max_spacing + 1 {
     shares.share_at(page.photos, reduced, spacing, x, y) == 0
   } by {
     text_has_no_share(page, scale, spacing, x, y)
@@ -111,14 +111,14 @@ pub proof fn marks_leave_the_rest_alone(
     }
 
     // The same pixels beneath it give it the same shares.
-    prove every spacing in 1..patch.max_shift + 1 {
+    prove every spacing in 1..max_spacing + 1 {
       shares.share_at(page.photos, reduced, spacing, x, y)
         == shares.share_at(found.photos, reduced, spacing, x, y)
     } by {
       shares.areas_agree(page.photos, found.photos, reduced, spacing, x, y, end_under(reduced, y))
     }
 
-    drawing.grays_agree(page.photos, found.photos, reduced, x, y, patch.max_shift)
+    drawing.grays_agree(page.photos, found.photos, reduced, x, y, max_spacing)
   }
 }
 
@@ -182,7 +182,7 @@ pub proof fn print_stays_legible_in_fewer_grays(
   claim (255 - Int(gray) + 1) * full_area > 255 * area
 
   reduced = Reduced.of(page.rows(), scale)
-  prove every spacing in 1..patch.max_shift + 1 {
+  prove every spacing in 1..max_spacing + 1 {
     shares.share_at(page.photos, reduced, spacing, x, y) == 0
   } by {
     text_has_no_share(page, scale, spacing, x, y)

@@ -262,11 +262,11 @@ pub proof fn change_has_one_spacing(
 }
 
 pub proof fn text_is_lifted(photos: PageMap, page: Reduced, x: Int, y: Int) {
-  require every spacing in 1..max_shift + 1 { share_at(photos, page, spacing, x, y) == 0 }
+  require every spacing in 1..max_spacing + 1 { share_at(photos, page, spacing, x, y) == 0 }
 
   claim mixed_at(photos, page, x, y) == tone.gray(tone.lift(level_at(page, x, y)))
 
-  change_has_one_spacing(photos, page, x, y, 0, max_shift)
+  change_has_one_spacing(photos, page, x, y, 0, max_spacing)
 }
 
 pub proof fn grays_agree(a: PageMap, b: PageMap, page: Reduced, x: Int, y: Int, spacing: Int) {
@@ -277,7 +277,7 @@ pub proof fn grays_agree(a: PageMap, b: PageMap, page: Reduced, x: Int, y: Int, 
   decreases max(spacing, 0)
 
   claim change_at(a, page, x, y, spacing) == change_at(b, page, x, y, spacing)
-  claim if spacing == max_shift { mixed_at(a, page, x, y) == mixed_at(b, page, x, y) }
+  claim if spacing == max_spacing { mixed_at(a, page, x, y) == mixed_at(b, page, x, y) }
 
   if spacing > 0 { grays_agree(a, b, page, x, y, spacing - 1) }
 }
@@ -306,18 +306,18 @@ proof fn whole_share_is_alone(
 }
 
 pub proof fn photo_is_smoothed(photos: PageMap, page: Reduced, x: Int, y: Int, spacing: Int) {
-  require 1 <= spacing <= max_shift, share_at(photos, page, spacing, x, y) == solid
+  require 1 <= spacing <= max_spacing, share_at(photos, page, spacing, x, y) == solid
 
   claim mixed_at(photos, page, x, y)
     == tone.gray(smoothed_at(page, x, y, radius_at(spacing, page.source, page.output)))
 
-  prove every other in 1..max_shift + 1 {
+  prove every other in 1..max_spacing + 1 {
     other == spacing or share_at(photos, page, other, x, y) == 0
   } by {
     whole_share_is_alone(photos, page, x, y, spacing, other)
   }
 
-  change_has_one_spacing(photos, page, x, y, spacing, max_shift)
+  change_has_one_spacing(photos, page, x, y, spacing, max_spacing)
 }
 
 proof fn text_is_drawn(row: Row, portions: [Portion], levels: [Level], grays: [u8]) {
@@ -385,17 +385,19 @@ proof fn change_goes_by_spacing(row: Row, portions: [Portion], x: Int) {
   require every portion in portions { portion.share < solid or not portion.from <= x < portion.to }
   decreases portions.size
 
-  claim row.change(portions, x) == row.change_by_spacing(portions, x, max_shift)
+  claim row.change(portions, x) == row.change_by_spacing(portions, x, max_spacing)
 
   if portions.size == 0 {} else {
     (rest, last) = (portions[..portions.size - 1], portions[portions.size - 1])
     change_goes_by_spacing(row, rest, x)
-    one_more_portion(row, rest, last, x, max_shift)
+    one_more_portion(row, rest, last, x, max_spacing)
   }
 }
 
 proof fn change_is_by_shares(row: Row, portions: [Portion], x: Int, spacing: Int) {
-  require row.view.has_portions(portions, row.y), 0 <= x < row.view.width, 0 <= spacing <= max_shift
+  require row.view.has_portions(portions, row.y),
+    0 <= x < row.view.width,
+    0 <= spacing <= max_spacing
   decreases spacing
 
   claim row.change_by_spacing(portions, x, spacing)
@@ -431,7 +433,7 @@ proof fn part_is_mixed(row: Row, portions: [Portion], portion: Portion, x: Int) 
   }
 
   change_goes_by_spacing(row, portions, x)
-  change_is_by_shares(row, portions, x, max_shift)
+  change_is_by_shares(row, portions, x, max_spacing)
 }
 
 spec fn is_covered(portions: [Portion], x: Int) -> Bool {

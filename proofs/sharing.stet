@@ -25,7 +25,7 @@ pub proof fn fine_rows_have_none(view: Columns, largest: Int, area: Rect, top: I
   claim every y in top..bottom { view.has_none_above(largest, y) }
 
   prove every y in top..bottom {
-    every spacing in largest + 1..max_shift + 1 {
+    every spacing in largest + 1..max_spacing + 1 {
       every x in 0..view.width { view.share(spacing, x, y) == 0 }
     }
   } by {
@@ -43,7 +43,7 @@ proof fn rows_are_alike(view: Columns, both: Rect, y: Int) {
     }
   }
 
-  claim every spacing in 1..max_shift + 1 {
+  claim every spacing in 1..max_spacing + 1 {
     every x in 0..view.width { view.share(spacing, x, y) == view.share(spacing, x, y - 1) }
   }
 
@@ -51,7 +51,7 @@ proof fn rows_are_alike(view: Columns, both: Rect, y: Int) {
   pixels_are_in_order(page, y - 1, y, y)
   pixel_is_covered(page, y - 1, end_under(page, y - 1))
   pixel_is_covered(page, y, end_under(page, y))
-  prove every spacing in 1..max_shift + 1 {
+  prove every spacing in 1..max_spacing + 1 {
     every x in 0..view.width { view.share(spacing, x, y) == view.share(spacing, x, y - 1) }
   } by {
     pixels_are_in_order(page, view.x, view.x + x, view.x + view.width - 1)
@@ -97,14 +97,14 @@ spec fn height_of(ends: [End], spacing: Int) -> Int {
 
 spec fn Columns.are_paired(self, ends: [End]) -> Bool {
   (every end in ends { 0 <= end.position <= @width * @page.source })
-    and every spacing in 1..max_shift + 1 { height_of(ends, spacing) == 0 }
+    and every spacing in 1..max_spacing + 1 { height_of(ends, spacing) == 0 }
 }
 
 // Says whether these are the ends of some plots.
 spec fn Columns.has_ends_of(self, ends: [End], y: Int, plots: [Plot]) -> Bool {
   opaque
 
-  @are_paired(ends) and every spacing in 1..max_shift + 1 {
+  @are_paired(ends) and every spacing in 1..max_spacing + 1 {
     every x in 0..@width {
       area_of(ends, @page.source, spacing, x)
         == area_in(plots, @page, spacing, @x + x, y, end_under(@page, y))
@@ -122,7 +122,7 @@ spec fn Columns.has_ends(self, ends: [End], y: Int) -> Bool {
           or (ends[i].spacing == end.spacing and ends[i].position <= end.position)
       }
     })
-    and every spacing in 1..max_shift + 1 {
+    and every spacing in 1..max_spacing + 1 {
       every x in 0..@width {
         area_of(ends, @page.source, spacing, x) == @area(spacing, x, y)
       }
@@ -166,7 +166,7 @@ proof fn plot_has_ends(
   prove height == shared(page, rect.top, rect.bottom, y)
   prove rect.right * page.output > start
     and rect.left * page.output < start + view.width * page.source
-  prove every spacing in 1..max_shift + 1 {
+  prove every spacing in 1..max_spacing + 1 {
     every x in 0..view.width {
       area_of(ends + [opening] + [closing], page.source, spacing, x)
         == area_in(plots + [plot], page, spacing, view.x + x, y, end_under(page, y))
@@ -207,7 +207,7 @@ proof fn ends_are_sorted(
   claim view.has_ends(ends, y)
 
   unfold view.has_ends_of(unsorted, y, plots)
-  prove every spacing in 1..max_shift + 1 {
+  prove every spacing in 1..max_spacing + 1 {
     every x in 0..view.width {
       area_of(ends, view.page.source, spacing, x) == view.area(spacing, x, y)
     }
@@ -228,7 +228,7 @@ spec fn place_after(ends: [End], count: Int, pixel: Int) -> Int {
 spec fn Columns.are_settled(self, portions: [Portion], y: Int, end: Int) -> Bool {
   opaque
 
-  @are_true(portions, y) and every spacing in 1..max_shift + 1 {
+  @are_true(portions, y) and every spacing in 1..max_spacing + 1 {
     every x in 0..@width {
       share_in(portions, spacing, x)
         == if place(spacing, x) < end { @share(spacing, x, y) } else { 0 }
@@ -237,7 +237,7 @@ spec fn Columns.are_settled(self, portions: [Portion], y: Int, end: Int) -> Bool
 }
 
 spec fn Columns.has_no_area(self, y: Int, from: Int, to: Int) -> Bool {
-  from <= to and every spacing in 1..max_shift + 1 {
+  from <= to and every spacing in 1..max_spacing + 1 {
     every x in 0..@width {
       not from <= place(spacing, x) < to or @area(spacing, x, y) == 0
     }
@@ -371,7 +371,7 @@ proof fn pixel_is_over(
   next: Int,
 ) {
   spec side = view.page.source
-  spec spacing = if i < ends.size { Int(ends[i].spacing) } else { max_shift + 1 }
+  spec spacing = if i < ends.size { Int(ends[i].spacing) } else { max_spacing + 1 }
 
   require 0 <= i <= ends.size,
     view.has_ends(ends, y),
@@ -387,7 +387,7 @@ proof fn pixel_is_over(
 
   if i > 0 { area_is_so_far(view, ends, y, i, u8(last), pixel) }
   if i > 0 and last < spacing { heights_cancel(view, ends, y, i, u8(last)) }
-  prove every each in 1..max_shift + 1 {
+  prove every each in 1..max_spacing + 1 {
     every x in 0..view.width {
       not place_after(ends, i, pixel) <= place(each, x) < place(spacing, next)
         or view.area(each, x, y) == height * side

@@ -385,9 +385,9 @@ proof fn row_is_all_photo(photos: PageMap, page: Reduced, x: Int, row: Int, end:
   require every column in first_under(page, x)..end { photos.spacing_of(column, row) is not none }
   decreases max(end - first_under(page, x), 0)
 
-  claim total_length(photos, page, max_shift, x, row, end) == length_before(page, end, x)
+  claim total_length(photos, page, max_spacing, x, row, end) == length_before(page, end, x)
 
-  total_length_grows(photos, page, max_shift, x, row, end)
+  total_length_grows(photos, page, max_spacing, x, row, end)
   if end > first_under(page, x) { row_is_all_photo(photos, page, x, row, end - 1) }
 }
 
@@ -400,10 +400,11 @@ proof fn rows_are_all_photo(photos: PageMap, page: Reduced, x: Int, y: Int, end:
 
   decreases max(end - first_under(page, y), 0)
 
-  claim total_area(photos, page, max_shift, x, y, end) == page.source * length_before(page, end, y)
+  claim total_area(photos, page, max_spacing, x, y, end)
+    == page.source * length_before(page, end, y)
 
   pixel_is_covered(page, y, end)
-  total_area_grows(photos, page, max_shift, x, y, end)
+  total_area_grows(photos, page, max_spacing, x, y, end)
   if end > first_under(page, y) {
     rows_are_all_photo(photos, page, x, y, end - 1)
     row_is_all_photo(photos, page, x, end - 1, end_under(page, x))
@@ -433,8 +434,8 @@ pub proof fn photo_has_a_share(photos: PageMap, page: Reduced, x: Int, y: Int) {
     }
   }
 
-  claim any spacing in 1..max_shift + 1 { share_at(photos, page, spacing, x, y) > 0 }
+  claim any spacing in 1..max_spacing + 1 { share_at(photos, page, spacing, x, y) > 0 }
 
   rows_are_all_photo(photos, page, x, y, end_under(page, y))
-  no_share_is_little_area(photos, page, max_shift, x, y)
+  no_share_is_little_area(photos, page, max_spacing, x, y)
 }
