@@ -4,8 +4,9 @@
 // They can pass for a screen, since a few dots along a row may be as far as the next row is. But a
 // shift of one dot takes them onto themselves along the rows, and onto paper across the rows.
 
-import ./patch { Patch, Shift, max_shift, patch_side }
+import ./patch { Patch, patch_side }
 import ./screens { chance, count_strays }
+import ./shifts { Shift, max_shift }
 
 // Which way a table's rows run. Strays forgive a pixel's drift, which covers a little skew.
 pub type Direction = level | sideways

@@ -3,13 +3,9 @@
 
 import ./rects { Rect }
 import ./runs { Runs, block_side }
+import ./shifts { Shift, max_shift }
 
 pub const patch_side = 64
-pub const max_shift = 24
-
-pub type Offset = Int where -max_shift <= it <= max_shift
-
-pub data Shift { x: Offset, y: Offset }
 
 // How far a patch's rows go to each side of its square.
 pub const margin = 32

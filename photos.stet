@@ -11,12 +11,13 @@ part pieces, survey, leader_tables, proofs/following, proofs/parting
 import parallel
 import ./gaps { Gap, Outlines }
 import ./leaders { Direction }
-import ./patch { Patch, Strip, margin, max_shift, patch_side, row_count }
+import ./patch { Patch, Strip, margin, patch_side, row_count }
 import ./photo_map { PhotoMap, Span }
 import ./rects { Rect }
 import ./ruling
 import ./runs { Runs, block_side }
 import ./screens { Pitch, Screen, Spacing, Textures }
+import ./shifts { max_shift }
 import ./tiles { Tile, Tiles, each_of, has, tile_count, tile_side, tiles_per_patch }
 
 // A patch's position, counted in patches.

@@ -5,7 +5,8 @@
 // right angle, which holds for a screen at any angle. Evenly spaced runs along a row aren't enough:
 // the stems of "minimum" have them, and a screen at 15 degrees doesn't.
 
-import ./patch { Patch, Shift, Square, count_differences, max_shift, patch_side }
+import ./patch { Patch, Square, count_differences, patch_side }
+import ./shifts { Shift, lengths, max_shift, shortest_first }
 import ./tiles { Tiles, count_by_tile, tile_count, tile_side, tiles_where }
 
 // The length of the shortest shift that a screen repeats at, in whole pixels. It's used to find and
@@ -34,36 +35,6 @@ pub data Textures {
 
 const shortest_step = 10
 
-fn length(shift: Shift) -> Int {
-  ((4 * (shift.x * shift.x + shift.y * shift.y)).isqrt() + 1) / 2
-}
-
-fn turned(shift: Shift) -> Shift { Shift { x: -shift.y, y: shift.x } }
-
-fn halved(shift: Shift) -> Shift { Shift { x: shift.x / 2, y: shift.y / 2 } }
-
-// These two take the shift to the next dot, and return one that's between two dots, or four. They
-// round away from zero, so as to get clear of a fine screen's dot.
-fn to_side(shift: Shift) -> Shift { Shift { x: half_up(shift.x), y: half_up(shift.y) } }
-
-fn to_middle(shift: Shift) -> Shift {
-  Shift { x: half_up(shift.x - shift.y), y: half_up(shift.x + shift.y) }
-}
-
-fn half_up(n: Int) -> Int { n - n / 2 }
-
-// One quarter of the directions is enough, since each shift is also tried turned.
-const shortest_first: List<(Shift, Int)> = list_shifts()
-
-fn list_shifts() -> List<(Shift, Int)> {
-  var shifts = List<(Shift, Int)>()
-  for x in 1..=max_shift {
-    for y in 0..=max_shift { shifts.push((Shift { x, y }, length(Shift { x, y }))) }
-  }
-
-  shifts.filter(entry => entry.1 <= max_shift).sorted_by(entry => entry.1)
-}
-
 // Returns how many pixels would be ink, with paper a shift away, if the ink were scattered at
 // random. It's the yardstick for the other counts, which makes them fair to both light and dark
 // areas.
@@ -77,18 +48,6 @@ inline fn count_transitions(patch: Patch) -> Int {
 // Round dots score 11 or more on this scale, and shapes that are larger than the pitch score less.
 fn is_dense(transitions: Int, pitch: Int, by_chance: Int) -> Bool {
   by_chance > 0 and transitions * pitch >= 7 * by_chance
-}
-
-// The length of the shift that's x across and y down.
-const lengths: [[u8; max_shift + 1]; max_shift + 1] = list_lengths()
-
-fn list_lengths() -> [[u8; max_shift + 1]; max_shift + 1] {
-  var all = [[u8(0); max_shift + 1]; max_shift + 1]
-  for x in 0..=max_shift {
-    for y in 0..=max_shift { all[x][y] = u8(length(Shift { x, y })) }
-  }
-
-  all
 }
 
 // Returns the pitch of the screen that a patch is printed with, if there is one. That's the length
@@ -117,7 +76,7 @@ pub simd fn find_pitch(patch: Patch) -> Pitch? {
       limit = if distance <= coarsest_striped { 3 * by_chance / 2 } else { by_chance }
       along = count_differences(square, rows[y..])
       if along >= limit { continue }
-      differences = max(along, count_differences(square, patch.square(turned(Shift { x, y }))))
+      differences = max(along, count_differences(square, patch.square(Shift { x, y }.turned())))
       if differences < by_chance {
         shortest = distance
       } else if differences < limit {
@@ -128,7 +87,7 @@ pub simd fn find_pitch(patch: Patch) -> Pitch? {
 
   if shortest <= max_shift { return u8(shortest) }
   near_misses.retain(shift => repeats_in_stripes(patch, shift, by_chance))
-  pitch: Pitch = u8(try near_misses.map(shift => length(shift)).min())
+  pitch: Pitch = u8(try near_misses.map(shift => shift.length()).min())
   if has_solid_dots(patch, pitch) { pitch } else { none }
 }
 
@@ -138,10 +97,11 @@ const coarsest_striped = 13
 // Says whether a shift goes from dot to dot, though the tone changes. A stripe is several dots
 // wide, so each dot is like the one on one side or the other, and leaves no strays.
 fn repeats_in_stripes(patch: Patch, shift: Shift, by_chance: Int) -> Bool {
-  count_strays(patch, to_middle(shift)) > by_chance and [shift, turned(shift)].all(way => {
-    3 * count_strays(patch, way) < by_chance
-      and 3 * count_strays(patch, to_side(way)) > 2 * by_chance
-  })
+  count_strays(patch, shift.to_middle(:away_from_zero)) > by_chance
+    and [shift, shift.turned()].all(way => {
+      3 * count_strays(patch, way) < by_chance
+        and 3 * count_strays(patch, way.to_side(:away_from_zero)) > 2 * by_chance
+    })
 }
 
 // Returns the pitch of the square in the middle of a patch, if it's within a limit. A patch that's
@@ -154,7 +114,7 @@ pub simd fn find_middle_pitch(patch: Patch, limit: Int) -> Pitch? {
     if distance > limit { break }
     if is_dense(transitions, distance, by_chance)
         and middle_changes(patch, shift) < by_chance
-        and middle_changes(patch, turned(shift)) < by_chance {
+        and middle_changes(patch, shift.turned()) < by_chance {
       return u8(distance)
     }
   }
@@ -174,11 +134,11 @@ inline fn count_middle(square: Square) -> Int {
 inline fn middle_changes(patch: Patch, shift: Shift) -> Int { count_middle(changes(patch, shift)) }
 
 fn mismatch(patch: Patch, shift: Shift) -> Int {
-  patch.differences(shift) + patch.differences(turned(shift))
+  patch.differences(shift) + patch.differences(shift.turned())
 }
 
 fn strays_both_ways(patch: Patch, shift: Shift) -> Int {
-  count_strays(patch, shift) + count_strays(patch, turned(shift))
+  count_strays(patch, shift) + count_strays(patch, shift.turned())
 }
 
 // A shorter shift can't be told from the ragged edge of a dot.
@@ -193,7 +153,9 @@ fn find_next_dot(patch: Patch, pitch: Pitch) -> Shift? {
   shifts = shortest_first.filter(entry => nearest_dots <= entry.1 <= pitch)
   (_, rough) = try shifts.first_where(((shift, _)) => {
     on_dots = strays_both_ways(patch, shift) + slack
-    [to_side(shift), to_middle(shift)].all(off => on_dots < strays_both_ways(patch, off))
+    [shift.to_side(:away_from_zero), shift.to_middle(:away_from_zero)].all(
+      off => on_dots < strays_both_ways(patch, off)
+    )
   })
 
   // That one only just reaches the next dot. A diagonal may match better, but has a dot at its
@@ -202,7 +164,7 @@ fn find_next_dot(patch: Patch, pitch: Pitch) -> Shift? {
   best = try nearby.min_by(((shift, _)) => {
     mismatch(patch, shift)
       + strays_both_ways(patch, shift)
-      - strays_both_ways(patch, to_middle(shift))
+      - strays_both_ways(patch, shift.to_middle(:away_from_zero))
   })
 
   best.0
@@ -215,7 +177,7 @@ pub fn spacing_of(patch: Patch, pitch: Pitch) -> Spacing {
 }
 
 fn spacing_by(next_dot: Shift?, pitch: Pitch) -> Spacing {
-  if next_dot is some(next) and 4 * length(next) <= 3 * pitch { u8(length(next)) } else { pitch }
+  if next_dot is some(next) and 4 * next.length() <= 3 * pitch { u8(next.length()) } else { pitch }
 }
 
 // Says whether at least half of a patch is neither very dark nor very pale.
@@ -229,7 +191,7 @@ pub simd fn has_middle_tones(patch: Patch) -> Bool {
 pub fn twice_spacing(patch: Patch) -> Int? {
   // A shift that takes dots onto dots matches better than half of it does, whatever the tones are.
   (_, rough) = try shortest_first.first_where(((shift, _)) => {
-    4 * mismatch(patch, shift) < 3 * mismatch(patch, halved(shift))
+    4 * mismatch(patch, shift) < 3 * mismatch(patch, shift.to_side(:toward_zero))
   })
 
   // That one only just reaches the nearest dot. The next dot is over a third further away.
@@ -260,8 +222,10 @@ pub fn has_solid_dots(patch: Patch, pitch: Pitch) -> Bool {
 
 fn are_solid(patch: Patch, next: Shift, pitch: Pitch) -> Bool {
   // Stems have a short outline too, but they only come and go in one direction.
-  for way in [next, turned(next)] {
-    if count_strays(patch, way) >= count_strays(patch, to_side(way)) { return false }
+  for way in [next, next.turned()] {
+    if count_strays(patch, way) >= count_strays(patch, way.to_side(:away_from_zero)) {
+      return false
+    }
   }
 
   // The next stroke of a figure can pass for the next dot, but it's nearer than the pitch.
@@ -294,7 +258,7 @@ pub fn is_square(patch: Patch) -> Bool {
   farthest = max(along + max(2, along / 5), finest_square)
   for (shift, distance) in shortest_first {
     if distance > farthest { break }
-    if lands_on_dots(patch, shift) and lands_on_dots(patch, turned(shift)) { return true }
+    if lands_on_dots(patch, shift) and lands_on_dots(patch, shift.turned()) { return true }
   }
 
   false
@@ -304,7 +268,9 @@ pub fn is_square(patch: Patch) -> Bool {
 fn first_repeat(patch: Patch) -> Int {
   for distance in 2..max_shift {
     for shift in [Shift { x: distance, y: 0 }, Shift { x: 0, y: distance }] {
-      if 4 * patch.differences(shift) < 3 * patch.differences(halved(shift)) { return distance }
+      if 4 * patch.differences(shift) < 3 * patch.differences(shift.to_side(:toward_zero)) {
+        return distance
+      }
     }
   }
 
@@ -315,8 +281,8 @@ fn first_repeat(patch: Patch) -> Int {
 // diagonals, so it also has to beat the shift to the middle of four dots.
 fn lands_on_dots(patch: Patch, shift: Shift) -> Bool {
   differences = patch.differences(shift)
-  middle = Shift { x: (shift.x - shift.y) / 2, y: (shift.x + shift.y) / 2 }
-  3 * differences < 2 * patch.differences(halved(shift)) and differences < patch.differences(middle)
+  3 * differences < 2 * patch.differences(shift.to_side(:toward_zero))
+    and differences < patch.differences(shift.to_middle(:toward_zero))
 }
 
 // Measures a screen whose pitch was found in this patch.
@@ -361,7 +327,7 @@ pub simd fn Screen.textures(self, patch: Patch) -> Textures {
   across = count_by_tile(changes(patch, Shift { x: 1, y: 0 }))
   down = count_by_tile(changes(patch, Shift { x: 0, y: 1 }))
   stray = count_by_tile(strays(patch, @step))
-  turned_stray = count_by_tile(strays(patch, turned(@step)))
+  turned_stray = count_by_tile(strays(patch, @step.turned()))
 
   // Text has about as many strays as chance would give it, in at least one direction.
   var other = tiles_where(i => 2 * max(stray[i], turned_stray[i]) > chance(ink[i], tile_side))
@@ -374,8 +340,9 @@ pub simd fn Screen.textures(self, patch: Patch) -> Textures {
 // Returns the doubtful tiles that plainly repeat from one dot to the next. A step can jump a whole
 // stripe, and find another tone on both sides.
 inline fn striped_tiles(patch: Patch, next: Shift, doubtful: Tiles) -> Tiles {
-  (along, across) = (count_by_tile(strays(patch, next)), count_by_tile(strays(patch, turned(next))))
-  between = count_by_tile(strays(patch, to_middle(next)))
+  (along, across) =
+    (count_by_tile(strays(patch, next)), count_by_tile(strays(patch, next.turned())))
+  between = count_by_tile(strays(patch, next.to_middle(:away_from_zero)))
 
   // Print can have few strays a short way off, but then it doesn't have many in between.
   striped = doubtful & tiles_where(i => between[i] >= 4 * max(along[i], across[i]) + tile_side)

@@ -1,8 +1,9 @@
 // Loads made-up scans for the tests of private modules, which need runs or a patch and not a Page.
 
 import ../demo/netpbm
-import ../patch { Patch, margin, max_shift, patch_side, row_count }
+import ../patch { Patch, margin, patch_side, row_count }
 import ../runs { Loader, Runs }
+import ../shifts { max_shift }
 
 pub fn runs_of(width: Int, height: Int, is_ink: fn(Int, Int) -> Bool) -> Runs {
   var loader = Loader.new(width)
