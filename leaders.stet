@@ -4,8 +4,9 @@
 // They can pass for a screen, since a few dots along a row may be as far as the next row is. But a
 // shift of one dot takes them onto themselves along the rows, and onto paper across the rows.
 
+import ./counts { chance, count_strays, count_transitions }
 import ./patch { Patch, patch_side }
-import ./screens { chance, count_strays }
+import ./screens
 import ./shifts { Shift, max_shift }
 
 // Which way a table's rows run. Strays forgive a pixel's drift, which covers a little skew.
@@ -30,7 +31,7 @@ pub fn are_in(patch: Patch, direction: Direction) -> Bool {
   if by_chance == 0 { return false }
 
   // Specks and ragged edges account for this many pixels.
-  slack = (patch.differences(Shift { x: 1, y: 0 }) + patch.differences(Shift { x: 0, y: 1 })) / 16
+  slack = count_transitions(patch) / 16
   for spacing in 2..max_shift {
     // Dots match much better at their spacing than at half of it, and unbroken lines don't.
     limit = 2 * count_strays(patch, direction.shift(spacing, 0)) + slack

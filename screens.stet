@@ -5,6 +5,9 @@
 // right angle, which holds for a screen at any angle. Evenly spaced runs along a row aren't enough:
 // the stems of "minimum" have them, and a screen at 15 degrees doesn't.
 
+import ./counts {
+  chance, changes, count_strays, count_transitions, is_dense, mismatch, strays, strays_both_ways,
+}
 import ./patch { Patch, Square, count_differences, patch_side }
 import ./shifts { Shift, lengths, max_shift, shortest_first }
 import ./tiles { Tiles, count_by_tile, tile_count, tile_side, tiles_where }
@@ -34,21 +37,6 @@ pub data Textures {
 }
 
 const shortest_step = 10
-
-// Returns how many pixels would be ink, with paper a shift away, if the ink were scattered at
-// random. It's the yardstick for the other counts, which makes them fair to both light and dark
-// areas.
-pub fn chance(ink: Int, side: Int) -> Int { ink * (side * side - ink) / (side * side) }
-
-inline fn count_transitions(patch: Patch) -> Int {
-  patch.differences(Shift { x: 1, y: 0 }) + patch.differences(Shift { x: 0, y: 1 })
-}
-
-// Says whether there are enough transitions, across and down, for dots that are `pitch` apart.
-// Round dots score 11 or more on this scale, and shapes that are larger than the pitch score less.
-fn is_dense(transitions: Int, pitch: Int, by_chance: Int) -> Bool {
-  by_chance > 0 and transitions * pitch >= 7 * by_chance
-}
 
 // Returns the pitch of the screen that a patch is printed with, if there is one. That's the length
 // of the shortest shift that it repeats at.
@@ -132,14 +120,6 @@ inline fn count_middle(square: Square) -> Int {
 }
 
 inline fn middle_changes(patch: Patch, shift: Shift) -> Int { count_middle(changes(patch, shift)) }
-
-fn mismatch(patch: Patch, shift: Shift) -> Int {
-  patch.differences(shift) + patch.differences(shift.turned())
-}
-
-fn strays_both_ways(patch: Patch, shift: Shift) -> Int {
-  count_strays(patch, shift) + count_strays(patch, shift.turned())
-}
 
 // A shorter shift can't be told from the ragged edge of a dot.
 const nearest_dots = 3
@@ -300,25 +280,6 @@ pub fn Screen.of(patch: Patch, pitch: Pitch) -> Screen {
   spacing = spacing_by(next_dot, pitch)
   is_solid = next_dot is some(next) and are_solid(patch, next, spacing)
   Screen { pitch, spacing, step, next_dot: if is_solid { next_dot } else { none } }
-}
-
-// Returns the pixels that differ from both the one a shift ahead and the one a shift behind. At a
-// photograph's border, or an outline within it, a pixel still agrees with one of them.
-inline fn strays(patch: Patch, shift: Shift) -> Square {
-  var rows = patch.square()
-  (ahead, behind) = (patch.square(shift), patch.square(Shift { x: -shift.x, y: -shift.y }))
-  for y in 0..patch_side { rows[y] = (rows[y] ^ ahead[y]) & (rows[y] ^ behind[y]) }
-  rows
-}
-
-pub simd fn count_strays(patch: Patch, shift: Shift) -> Int {
-  count_differences(strays(patch, shift), [u64(0); patch_side])
-}
-
-inline fn changes(patch: Patch, shift: Shift) -> Square {
-  var rows = patch.square()
-  for y in 0..patch_side { rows[y] ^= patch.row(y, shift) }
-  rows
 }
 
 // Judges each of a patch's tiles by this screen.
