@@ -5,6 +5,8 @@
 // right angle, which holds for a screen at any angle. Evenly spaced runs along a row aren't enough:
 // the stems of "minimum" have them, and a screen at 15 degrees doesn't.
 
+part stripes
+
 import ./counts {
   chance, changes, count_strays, count_transitions, is_dense, mismatch, strays, strays_both_ways,
 }
@@ -48,22 +50,33 @@ pub simd fn find_pitch(patch: Patch) -> Pitch? {
   transitions = count_transitions(patch)
   if not is_dense(transitions, max_shift, by_chance) { return none }
 
-  // The shifts that go equally far across share their rows.
+  match try_shifts(patch, transitions, by_chance) {
+    :repeats(pitch) => pitch
+    :misses(nearest) => find_striped_pitch(patch, nearest, by_chance)
+  }
+}
+
+// Either the length of the shortest shift that a patch repeats at, or the shifts that came near.
+type Trial = repeats(Pitch) | misses(List<Shift>)
+
+inline fn try_shifts(patch: Patch, transitions: Int, by_chance: Int) -> Trial {
   square = patch.square()
   var shortest = max_shift + 1, rows = [u64(0); patch_side + max_shift], near_misses = List<Shift>()
   for x in 1..=max_shift {
     if x >= shortest { break }
+
+    // The shifts that go equally far across share their rows.
     for y in 0..rows.size { rows[y] = patch.row(y, Shift { x, y: 0 }) }
     for y in 0..=max_shift {
       distance = lengths[x][y]
       if distance >= shortest { break }
       if not is_dense(transitions, distance, by_chance) { continue }
 
-      // Unrelated squares differ in twice `by_chance` pixels, so this asks for half of that.
-      // Stripes can add half as many again.
-      limit = if distance <= coarsest_striped { 3 * by_chance / 2 } else { by_chance }
+      limit = near_miss_limit(distance, by_chance)
       along = count_differences(square, rows[y..])
       if along >= limit { continue }
+
+      // Unrelated squares differ in twice `by_chance` pixels, so a repeat has under half of that.
       differences = max(along, count_differences(square, patch.square(Shift { x, y }.turned())))
       if differences < by_chance {
         shortest = distance
@@ -73,23 +86,7 @@ pub simd fn find_pitch(patch: Patch) -> Pitch? {
     }
   }
 
-  if shortest <= max_shift { return u8(shortest) }
-  near_misses.retain(shift => repeats_in_stripes(patch, shift, by_chance))
-  pitch: Pitch = u8(try near_misses.map(shift => shift.length()).min())
-  if has_solid_dots(patch, pitch) { pitch } else { none }
-}
-
-// Stripes are looked for in screens of up to 12 pixels, which a shift can round up.
-const coarsest_striped = 13
-
-// Says whether a shift goes from dot to dot, though the tone changes. A stripe is several dots
-// wide, so each dot is like the one on one side or the other, and leaves no strays.
-fn repeats_in_stripes(patch: Patch, shift: Shift, by_chance: Int) -> Bool {
-  count_strays(patch, shift.to_middle(:away_from_zero)) > by_chance
-    and [shift, shift.turned()].all(way => {
-      3 * count_strays(patch, way) < by_chance
-        and 3 * count_strays(patch, way.to_side(:away_from_zero)) > 2 * by_chance
-    })
+  if shortest <= max_shift { :repeats(u8(shortest)) } else { :misses(near_misses) }
 }
 
 // Returns the pitch of the square in the middle of a patch, if it's within a limit. A patch that's
@@ -296,20 +293,6 @@ pub simd fn Screen.textures(self, patch: Patch) -> Textures {
   fitting = tiles_where(i => ink[i] > 0) & ~other
   dense = tiles_where(i => is_dense(across[i] + down[i], @pitch, chance(ink[i], tile_side)))
   Textures { dots: fitting & dense, quiet: fitting & ~dense, other }
-}
-
-// Returns the doubtful tiles that plainly repeat from one dot to the next. A step can jump a whole
-// stripe, and find another tone on both sides.
-inline fn striped_tiles(patch: Patch, next: Shift, doubtful: Tiles) -> Tiles {
-  (along, across) =
-    (count_by_tile(strays(patch, next)), count_by_tile(strays(patch, next.turned())))
-  between = count_by_tile(strays(patch, next.to_middle(:away_from_zero)))
-
-  // Print can have few strays a short way off, but then it doesn't have many in between.
-  striped = doubtful & tiles_where(i => between[i] >= 4 * max(along[i], across[i]) + tile_side)
-
-  // A stripe shows in several tiles. One or two are likelier to have a stroke of print in them.
-  if striped.count_ones() >= 3 { striped } else { 0 }
 }
 
 // Says whether all of a patch's tiles have ink that fits this screen.
