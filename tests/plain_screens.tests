@@ -1,5 +1,6 @@
-// A plain version of patch.stet, screens.stet, leaders.stet and gaps.stet, which say why the rules
-// are as they are. It tries one shift or one tile at a time, and shares no code with them.
+// A plain version of patch.stet, screens.stet, leaders.stet, gaps.stet and their helpers, which say
+// why the rules are as they are. It tries one shift or one tile at a time, and shares no code with
+// them.
 
 import ./plain { Bitmap }
 
