@@ -21,7 +21,7 @@ fn Survey.is_leader_table(edit self, runs: Runs, index: Size, start: Tile, gap: 
     found = @at(spot) else panic("a piece is in the survey")
     dots = (found.dots & piece).count_ones()
     all += dots
-    if screens.is_square(@patch_alone(runs, spot)) { square += dots }
+    if screens.is_square(@sifted_patch(runs, spot)) { square += dots }
   }
 
   if 2 * square > all and square > square_by_luck { return false }
@@ -36,7 +36,7 @@ fn Survey.has_leaders(self, runs: Runs, spot: Spot, direction: Direction) -> Boo
     along = if i % 2 == 0 { i / 2 } else { -(i + 1) / 2 }  // The nearest are the likeliest.
     for across in -1..=1 {
       (x, y) = direction.move(along, across)
-      patch = @patch_alone(runs, Spot { x: spot.x + x, y: spot.y + y })
+      patch = @sifted_patch(runs, Spot { x: spot.x + x, y: spot.y + y })
       count += Int(leaders.are_in(patch, direction))
       if count == 2 { return true }
     }

@@ -110,26 +110,27 @@ fn Quad.judge(
   self,
   runs: Runs,
   screen: Screen,
-  view: pure fn(Spot, Patch) -> Patch,
+  prepare: pure fn(Spot, Patch) -> Patch,
 ) -> List<Verdict> {
   top = @tier * block_side - max_shift
   left = Strip<row_count + patch_side>.at(runs, @strip - 1, top)
   right = Strip<row_count + patch_side>.at(runs, @strip, top)
   List.filled_by(4, i => {
     spot = Spot { x: 2 * @strip - 1 + i % 2, y: 2 * @tier + i / 2 }
-    patch = view(spot, Patch.across(left, right, margin + i % 2 * patch_side, i / 2 * patch_side))
+    patch =
+      prepare(spot, Patch.across(left, right, margin + i % 2 * patch_side, i / 2 * patch_side))
     Verdict { textures: screen.textures(patch), outlines: gaps.outlines(patch) }
   })
 }
 
-// Spreads out from `start` through the patches that have a screen's dots, and that it may enter. It
-// judges what `view` makes of each one.
+// Spreads out from `start` through the patches that have a screen's dots, and that it may enter.
+// Each patch goes through `prepare` before it's judged, which can take ink out of it.
 fn follow(
   runs: Runs,
   screen: Screen,
   start: Spot,
   may_enter: fn(Spot) -> Bool,
-  view: pure fn(Spot, Patch) -> Patch,
+  prepare: pure fn(Spot, Patch) -> Patch,
 ) -> Region {
   var region = Region { inside: [], judged: [] }
   var front: List<Spot> = [start], seen = Set.of([start])
@@ -147,7 +148,7 @@ fn follow(
       queue.push((spot, number))
     }
 
-    verdicts.append(parallel.map(unjudged, quad => quad.judge(runs, screen, view)))
+    verdicts.append(parallel.map(unjudged, quad => quad.judge(runs, screen, prepare)))
     front.clear()
     for (spot, number) in queue {
       // Each patch that joins the front was unseen.

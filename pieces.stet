@@ -41,7 +41,7 @@ fn Survey.try_piece(edit self, runs: Runs, spot: Spot, is_seed: Bool) {
   // A patch that a photograph reaches into may owe its screen to that photograph.
   if found.parted != found.outlines.inked or found.dots.count_ones() < fewest_dots { return }
 
-  patch = @patch_alone(runs, spot)
+  patch = @sifted_patch(runs, spot)
   is_dotted = screens.has_round_dots(patch)
   if not (is_seed or is_dotted) { return }
 
@@ -74,7 +74,7 @@ fn Survey.try_piece(edit self, runs: Runs, spot: Spot, is_seed: Bool) {
 
 // Takes rules, and the photographs that have been joined so far, out of a patch. Even in its
 // margin, they can tip the balance for print that's nearly regular.
-fn Survey.as_if_alone(self, spot: Spot, patch: Patch) -> Patch {
+fn Survey.without_photos_or_rules(self, spot: Spot, patch: Patch) -> Patch {
   var rest = patch
   for down in -1..=1 {
     for across in -1..=1 {
@@ -90,8 +90,9 @@ fn Survey.as_if_alone(self, spot: Spot, patch: Patch) -> Patch {
   ruling.remove(rest)
 }
 
-fn Survey.patch_alone(self, runs: Runs, spot: Spot) -> Patch {
-  @as_if_alone(spot, patch_at(runs, spot))
+// Returns the patch that a piece is judged by, which has neither of those.
+fn Survey.sifted_patch(self, runs: Runs, spot: Spot) -> Patch {
+  @without_photos_or_rules(spot, patch_at(runs, spot))
 }
 
 fn Survey.dots_in(self, part: Part) -> Int { (@patches[part.index].dots & part.tiles).count_ones() }
@@ -121,8 +122,13 @@ fn Survey.is_found_alone(
   seed: Spot,
   piece: Map<Spot, Tiles>,
 ) -> Bool {
-  region =
-    follow(runs, screen, seed, spot => piece.has(spot), (spot, patch) => @as_if_alone(spot, patch))
+  region = follow(
+    runs,
+    screen,
+    seed,
+    spot => piece.has(spot),
+    (spot, patch) => @without_photos_or_rules(spot, patch),
+  )
 
   // Where figures touch rules, the scraps that are left between them can fit a screen.
   patches = region.judged.count(((spot, verdict)) => {

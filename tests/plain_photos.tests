@@ -78,7 +78,7 @@ fn patch_at(page: Bitmap, spot: Spot) -> Patch {
   Patch.at(page, spot.x * patch_side, spot.y * patch_side, (_, _) => true)
 }
 
-fn Textures.patch_alone(self, page: Bitmap, spot: Spot) -> Patch {
+fn Textures.sifted_patch(self, page: Bitmap, spot: Spot) -> Patch {
   patch = Patch.at(page, spot.x * patch_side, spot.y * patch_side, (x, y) => {
     not @tile(Place { x: x / tile_side, y: y / tile_side }).is_joined()
   })
@@ -204,7 +204,7 @@ fn Textures.try_piece(edit self, page: Bitmap, spot: Spot, is_seed: Bool) {
   dots = @dots_in(spot)
   if dots.size < fewest_dots { return }
 
-  patch = @patch_alone(page, spot)
+  patch = @sifted_patch(page, spot)
   is_dotted = screens.has_round_dots(patch)
   if not (is_seed or is_dotted) { return }
   pitch = screens.find_pitch(patch) else return
@@ -238,7 +238,7 @@ fn Textures.is_found_alone(self, page: Bitmap, screen: Screen, seed: Spot, piece
     screen,
     seed,
     spot => spot.places().any(place => places.has(place)),
-    spot => @patch_alone(page, spot),
+    spot => @sifted_patch(page, spot),
   )
   var patches = 0
   for (spot, tiles, _) in region.judged {
@@ -259,7 +259,7 @@ fn Textures.is_leader_table(edit self, page: Bitmap, spot: Spot, start: Place, g
     for x in spot.x - 1..=spot.x + 1 {
       dots = @dots_in(Spot { x, y }).count(place => nearby.has(place))
       all += dots
-      if screens.is_square(@patch_alone(page, Spot { x, y })) { square += dots }
+      if screens.is_square(@sifted_patch(page, Spot { x, y })) { square += dots }
     }
   }
 
@@ -267,8 +267,8 @@ fn Textures.is_leader_table(edit self, page: Bitmap, spot: Spot, start: Place, g
   var level = 0, sideways = 0
   for along in -8..=8 {
     for across in -1..=1 {
-      beside = @patch_alone(page, Spot { x: spot.x + along, y: spot.y + across })
-      below = @patch_alone(page, Spot { x: spot.x + across, y: spot.y + along })
+      beside = @sifted_patch(page, Spot { x: spot.x + along, y: spot.y + across })
+      below = @sifted_patch(page, Spot { x: spot.x + across, y: spot.y + along })
       level += Int(screens.has_leaders(beside, is_sideways: false))
       sideways += Int(screens.has_leaders(below, is_sideways: true))
     }
