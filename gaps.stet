@@ -323,6 +323,8 @@ pub fn Outline.is_whole(self, gap: Gap) -> Bool { @split <= gap }
 // Says whether this ink is known to be less than a gap from that of a tile, which is some tiles
 // across and down from it.
 pub fn Outline.is_near(self, other: Outline, across: Int, down: Int, gap: Gap) -> Bool {
+  // A gap is less than a patch wide. Saying so spares each pair of points its tests for overflow.
+  require across.abs() <= tiles_per_patch, down.abs() <= tiles_per_patch
   claim result == any i in 0..4 {
     any j in 0..4 { are_near(@point(i), other.point(j), across, down, gap) }
   }

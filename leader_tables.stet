@@ -12,20 +12,18 @@ const longest_entry = 8
 // A sliver of a table can look square, and may have two rows of tiles in each of three patches.
 const square_by_luck = 3 * 2 * tiles_per_patch
 
-// Says whether the piece that has a tile is part of a table, going by what's around that tile.
-fn Survey.is_leader_table(edit self, runs: Runs, index: Size, start: Tile, gap: Gap) -> Bool {
-  nearby = @join_from(index, start, gap, farthest: 1)
-  @part_again(nearby)
+// Says whether a piece is part of a table, going by what's around its start.
+fn Survey.is_leader_table(self, runs: Runs, start: Start) -> Bool {
   var square = 0, all = 0
-  for spot, piece in @tiles_by_spot(nearby) {
-    found = @at(spot) else panic("a piece is in the survey")
-    dots = (found.dots & piece).count_ones()
+  for index, own in @piece_from(start, farthest: 1) {
+    found = @patches[index]
+    dots = (found.dots & own).count_ones()
     all += dots
-    if screens.is_square(@sifted_patch(runs, spot)) { square += dots }
+    if screens.is_square(@sifted_patch(runs, found.spot)) { square += dots }
   }
 
   if 2 * square > all and square > square_by_luck { return false }
-  Direction.all.any(direction => @has_leaders(runs, @patches[index].spot, direction))
+  Direction.all.any(direction => @has_leaders(runs, @patches[start.index].spot, direction))
 }
 
 // Says whether two patches in line with a spot have leaders. The lines on either side count too,

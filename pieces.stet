@@ -6,8 +6,17 @@
 
 part of photos
 
+// The tiles that a piece has in each of the survey's patches, by the patch's index.
+type Piece = Map<Size, Tiles>
+
 // Some of a piece's tiles, which are in one of the survey's patches.
 data Part { index: Size, tiles: Tiles }
+
+// The tile that a piece is grown from, and the paper that ends it.
+data Start { index: Size, tile: Tile, gap: Gap }
+
+// This many tiles of dots would fill the fewest patches that make a photograph.
+const many_dots = fewest_patches * tile_count
 
 // Joins the pieces that are photographs. Other ink loses its say about its neighbors.
 fn Survey.part_at_gaps(edit self, runs: Runs, seeds: [Seed], judged: [Spot]) {
@@ -50,25 +59,22 @@ fn Survey.try_piece(edit self, runs: Runs, spot: Spot, is_seed: Bool) {
   pitch = screens.find_pitch(patch) else return
   gap = gaps.ending_photo(patch, pitch)
   starts = each_of(found.dots).filter(tile => found.outlines.of(tile).is_whole(gap))
-  start = starts.max_by(tile => @dots_near(spot.place_of(tile), 1).0) else return
+  tile = starts.max_by(each => @dots_near(spot.place_of(each), 1)) else return
+  start = Start { index, tile, gap }
 
   // Letters and figures don't make whole patches of round, solid dots, but leaders do.
   if is_dotted and screens.has_solid_dots(patch, pitch) {
-    if @is_leader_table(runs, index, start, gap) { return }
-    piece = @join_from(index, start, gap)
-    if piece.sum(part => @dots_in(part)) >= fewest_patches * tile_count { return }
-    @part_again(piece)
+    if @is_leader_table(runs, start) { return }
+    if @dots_in(@piece_from(start, enough_dots: many_dots)) >= many_dots {
+      @join_from(start)
+      return
+    }
   }
 
-  // A row of stems can pass for shading, though, so anything else has to be found as it would be on
-  // a page of its own. The nearest patches are enough to tell, and every seed of a huge piece may
-  // be turned down, so the rest waits until it's found.
-  if not is_seed { return }
-  nearby = @join_from(index, start, gap, farthest: fewest_patches - 1)
-  @part_again(nearby)
-  if @is_found_alone(runs, Screen.of(patch, pitch), spot, @tiles_by_spot(nearby))
-      and not @is_leader_table(runs, index, start, gap) {
-    _ = @join_from(index, start, gap)
+  if is_seed
+      and @is_found_alone(runs, Screen.of(patch, pitch), start)
+      and not @is_leader_table(runs, start) {
+    @join_from(start)
   }
 }
 
@@ -95,44 +101,34 @@ fn Survey.sifted_patch(self, runs: Runs, spot: Spot) -> Patch {
   @without_photos_or_rules(spot, patch_at(runs, spot))
 }
 
-fn Survey.dots_in(self, part: Part) -> Int { (@patches[part.index].dots & part.tiles).count_ones() }
-
-fn Survey.part_again(edit self, piece: [Part]) {
-  for part in piece {
-    edit found = @patches[part.index]
-    found.parted |= part.tiles & found.outlines.inked
-  }
+fn Survey.dots_in(self, piece: Piece) -> Int {
+  var count = 0
+  for index, own in piece { count += (@patches[index].dots & own).count_ones() }
+  count
 }
 
-fn Survey.tiles_by_spot(self, piece: [Part]) -> Map<Spot, Tiles> {
-  var by_spot = Map<Spot, Tiles>()
-  for part in piece {
-    by_spot.get_or_insert(@patches[part.index].spot, 0) |= part.tiles
-  }
-
-  by_spot
+fn Survey.tiles_at(self, spot: Spot, piece: Piece) -> Tiles {
+  tiles_in(piece, @index_of(spot) else return 0)
 }
+
+inline fn tiles_in(piece: Piece, index: Size) -> Tiles { piece.get(index) else 0 }
 
 // Says whether a seed's screen can be followed through enough patches of a piece's own dots. It
 // has no survey, since the dots there may have been found by a photograph's screen.
-fn Survey.is_found_alone(
-  self,
-  runs: Runs,
-  screen: Screen,
-  seed: Spot,
-  piece: Map<Spot, Tiles>,
-) -> Bool {
+fn Survey.is_found_alone(self, runs: Runs, screen: Screen, start: Start) -> Bool {
+  // The nearest patches are enough to tell, and every seed of a huge piece may be turned down.
+  nearby = @piece_from(start, farthest: fewest_patches - 1)
   region = follow(
     runs,
     screen,
-    seed,
-    spot => piece.has(spot),
+    @patches[start.index].spot,
+    spot => @tiles_at(spot, nearby) != 0,
     (spot, patch) => @without_photos_or_rules(spot, patch),
   )
 
   // Where figures touch rules, the scraps that are left between them can fit a screen.
   patches = region.judged.count(((spot, verdict)) => {
-    own_dots = verdict.textures.dots & (piece.get(spot) else 0)
+    own_dots = verdict.textures.dots & @tiles_at(spot, nearby)
     verdict.is_inside_photo()
       and own_dots.count_ones() >= fewest_dots
       and not ruling.explains_screen(patch_at(runs, spot), screen.pitch)
@@ -141,66 +137,110 @@ fn Survey.is_found_alone(
   patches >= fewest_patches
 }
 
-// Joins a tile and the rest of its piece, as far as some number of patches away, and returns them.
-fn Survey.join_from(
-  edit self,
-  index: Size,
-  start: Tile,
-  gap: Gap,
-  farthest: Int = Int.max_value(),
-) -> List<Part> {
+// Joins a tile and the rest of its piece, which are then a photograph's.
+fn Survey.join_from(edit self, start: Start) {
   // Take any tiles that a gap parts from all the others. If it starts outside them, none is joined.
   claim every beyond: List<Tiles> {
-    if is_beyond_gap(old @patches, beyond, gap)
-        and starts_outside(old @patches, beyond, index, start) {
+    if is_beyond_gap(old @patches, beyond, start.gap)
+        and starts_outside(old @patches, beyond, start.index, start.tile) {
       stay_parted(old @patches, @patches, beyond)
     }
   }
 
-  // A gap is less than a patch wide, so a tile only reaches into the patches next to its own.
-  (radius, first) = (gap.ceil_div(tile_side), @patches[index].spot)
-  spec origin = Origin { patches: @patches, index, start, gap }
-  var piece: List<Part> = [@join(index, start)], done = 0
-  proof piece_is_started(origin, @patches, piece[0])
-  while done < piece.size {
-    decreases @parted_total() + piece.size - done
-    invariant origin.led_to(@patches, piece)
+  piece = @piece_from(start)
+  for index, own in piece {
+    invariant (old self).has_kept(start, @patches)
 
-    spec most = @parted_total() + piece.size
-    from = Part { ..piece[done], tiles: @leading_on(piece[done]) }
-    prove origin.is_joined_to(from)
+    spec before = @patches
+    @patches[index].parted &= ~own
+    proof part_is_joined(old self, start, before, @patches, Part { index, tiles: own })
+  }
+}
+
+// Returns a tile's piece, among the ink that's still parted. To look at just some of it, say how
+// many patches away it may go, or how many tiles of dots are enough to stop at.
+fn Survey.piece_from(
+  self,
+  start: Start,
+  farthest: Int = Int.max_value(),
+  enough_dots: Int = Int.max_value(),
+) -> Piece {
+  claim @has_no_gap_in(start, result)
+
+  first = @patches[start.index]
+  opening = Part { index: start.index, tiles: first.tied_among(first.parted, start.tile) }
+  proof piece_is_started(self, start, opening)
+  var piece = Piece(), parts: List<Part> = [opening], done = 0, dots = 0
+  piece[opening.index] = opening.tiles
+  while done < parts.size and dots < enough_dots {
+    decreases room_in(piece, @patches.size) + parts.size - done
+    invariant @is_growing(start, piece, parts)
+
+    spec most = room_in(piece, @patches.size) + parts.size
+    part = parts[done]
     done += 1
-    spot = @patches[from.index].spot
-    for down in -1..2 {
-      invariant @parted_total() + piece.size <= most, origin.led_to(@patches, piece)
+    dots += (@patches[part.index].dots & part.tiles).count_ones()
+    (from, spot) = (Part { ..part, tiles: @leading_on(part) }, @patches[part.index].spot)
+    prove @is_on_side_of(start, from)
 
-      for across in -1..2 {
-        invariant @parted_total() + piece.size <= most, origin.led_to(@patches, piece)
+    // A gap is less than a patch wide, so a tile only reaches into the patches next to its own.
+    for y in spot.y - 1..spot.y + 2 {
+      invariant room_in(piece, @patches.size) + parts.size <= most, @is_growing(start, piece, parts)
 
-        next = @index_of(Spot { x: spot.x + across, y: spot.y + down }) else continue
-        if @patches[next].parted == 0 or @patches[next].spot.distance_to(first) > farthest {
-          continue
-        }
+      for x in spot.x - 1..spot.x + 2 {
+        invariant room_in(piece, @patches.size) + parts.size <= most
+        invariant @is_growing(start, piece, parts)
 
-        (left, top) = (-across * tiles_per_patch - radius, -down * tiles_per_patch - radius)
-        side = tiles_per_patch + 2 * radius
-        var untried = tiles.within(left, top, left + side, top + side)
-        while each_of(untried & @patches[next].parted).first() is some(tile) {
-          decreases untried
-          invariant @parted_total() + piece.size <= most, origin.led_to(@patches, piece)
-
-          untried &= ~tiles.only(tile)
-          if not @reaches(from, @patches[next], tile, gap) { continue }
-          spec before = @patches
-          part = @join(next, tile)
-          proof piece_grows(origin, before, @patches, piece, from, tile, part)
-          piece.push(part)
-        }
+        if first.spot.distance_to(Spot { x, y }) > farthest { continue }
+        index = @index_of(Spot { x, y }) else continue
+        own = tiles_in(piece, index)
+        others = Part { index, tiles: @patches[index].parted & ~own }
+        if others.tiles == 0 { continue }
+        more = @reached_among(others, from, start)
+        if more.tiles == 0 { continue }
+        spec before = piece
+        piece[index] = own | more.tiles
+        parts.push(more)
+        proof piece_grows(self, start, before, piece, more)
       }
     }
   }
 
   piece
+}
+
+// Returns those of a patch's tiles that a part of a piece reaches, and any that are tied to them.
+fn Survey.reached_among(self, others: Part, from: Part, start: Start) -> Part {
+  proved require @is_on_side_of(start, from)
+  proved require others.index < @patches.size, others.tiles & ~@patches[others.index].parted == 0
+  claim result.index == others.index, result.tiles & ~others.tiles == 0
+  claim @is_on_side_of(start, result)
+
+  found = @patches[others.index]
+  var untried = others.tiles & found.spot.tiles_in_reach_of(@patches[from.index].spot, start.gap)
+  var reached = u16(0)
+  while each_of(untried).first() is some(tile) {
+    decreases untried
+    invariant (reached | untried) & ~others.tiles == 0
+    invariant @is_on_side_of(start, Part { ..others, tiles: reached })
+
+    if @reaches(from, found, tile, start.gap) {
+      tied = found.tied_among(others.tiles & ~reached, tile)
+      proof reached_tiles_follow(self, start, from, Part { ..others, tiles: reached }, tile, tied)
+      reached |= tied
+    }
+
+    untried &= ~(reached | tiles.only(tile))
+  }
+
+  Part { ..others, tiles: reached }
+}
+
+// Returns the tiles of a patch that may be less than a gap from another patch.
+inline fn Spot.tiles_in_reach_of(self, other: Spot, gap: Gap) -> Tiles {
+  (left, top) = ((other.x - @x) * tiles_per_patch, (other.y - @y) * tiles_per_patch)
+  (radius, side) = (gap.ceil_div(tile_side), tiles_per_patch)
+  tiles.within(left - radius, top - radius, left + side + radius, top + side + radius)
 }
 
 // Says whether a gap parts some tiles from all the others that have ink. `beyond` has those tiles,
@@ -263,7 +303,7 @@ fn Survey.leading_on(self, part: Part) -> Tiles {
   for tile in each_of(part.tiles & ~found.fitting) {
     invariant leading & ~part.tiles == 0, _rest.rest & ~part.tiles == 0
 
-    if @dots_near(found.spot.place_of(tile), 1).0 >= 3 { leading |= tiles.only(tile) }
+    if @dots_near(found.spot.place_of(tile), 1) >= 3 { leading |= tiles.only(tile) }
   }
 
   leading
@@ -288,39 +328,23 @@ fn Survey.reaches(self, from: Part, found: Findings, tile: Tile, gap: Gap) -> Bo
   false
 }
 
-// This falls whenever a tile is joined.
-spec fn Survey.parted_total(self) -> Int { @patches.sum(found => Int(found.parted)) }
+// Returns a tile, and those of some others that are tied to it, directly or through each other.
+inline fn Findings.tied_among(self, others: Tiles, tile: Tile) -> Tiles {
+  proved require others & ~@outlines.inked == 0
+  claim @is_tied(tile, result), result & ~(others | tiles.only(tile)) == 0
 
-// Joins a tile, and those in its patch that are plainly tied to it.
-fn Survey.join(edit self, index: Size, tile: Tile) -> Part {
-  claim result.index == index, is_joined(old @patches, @patches, result, tile)
-  claim if tiles.has(old @patches[index].parted, tile) {
-    @parted_total() < (old self).parted_total()
-  }
-
-  joined = @patches[index].join(tile)
-  Part { index, tiles: joined }
-}
-
-inline fn Findings.join(edit self, tile: Tile) -> Tiles {
-  claim @has_joined(old self, result, tile)
-  claim if tiles.has(old @parted, tile) { @parted < old @parted }
-
-  var joined = u16(0), more = tiles.only(tile)
+  var tied = u16(0), more = tiles.only(tile)
   while more != 0 {
-    decreases @parted | more
-    invariant not tiles.has(old @parted, tile)
-      or @parted < old @parted
-      or (more == tiles.only(tile) and @parted == old @parted)
-    invariant @has_joined(old self, joined, tile), (old self).is_tied(tile, more)
+    decreases ~tied
+    invariant tied & more == 0, (tied | more) & ~(others | tiles.only(tile)) == 0
+    invariant @is_tied(tile, tied), @is_tied(tile, more)
 
-    proof more_are_joined(old self, tile, joined, more)
+    proof more_are_tied(self, tile, tied, more)
     spec had = more
-    joined |= more
-    @parted &= ~more
-    more = @outlines.tied_to(more & @fitting) & @parted
+    tied |= more
+    more = @outlines.tied_to(more & @fitting) & others & ~tied
     proof tied_tiles_follow(
-      old self,
+      self,
       tile,
       had,
       had & @fitting,
@@ -329,5 +353,5 @@ inline fn Findings.join(edit self, tile: Tile) -> Tiles {
     )
   }
 
-  joined
+  tied
 }

@@ -90,22 +90,32 @@ fn Survey.fits_screen(self, x: Int, y: Int) -> Bool {
   @at(place.spot()) is some(found) and found.fitting & tiles.only(place.tile()) != 0
 }
 
-// Counts the tiles with dots in the square around a tile, and returns their largest spacing too.
-fn Survey.dots_near(self, place: Place, radius: Int) -> (Int, Spacing) {
+// Goes through the tiles with dots in the square around a tile, a patch at a time.
+inline fn Survey.visit_dots_near(self, place: Place, radius: Int, visit: fn(Findings, Tiles)) {
   first = Place { x: place.x - radius, y: place.y - radius }.spot()
   last = Place { x: place.x + radius, y: place.y + radius }.spot()
-  var count = 0, largest: Spacing = 1
   for y in first.y..=last.y {
     for x in first.x..=last.x {
       found = @at(Spot { x, y }) else continue
-      for tile in each_of(found.dots & found.spot.tiles_around(place, radius)) {
-        count += 1
-        largest = max(largest, found.spacings[tile])
-      }
+      visit(found, found.dots & found.spot.tiles_around(place, radius))
     }
   }
+}
 
-  (count, largest)
+fn Survey.dots_near(self, place: Place, radius: Int) -> Int {
+  var count = 0
+  @visit_dots_near(place, radius, (_, dots) => count += dots.count_ones())
+  count
+}
+
+// Returns the largest spacing of those tiles.
+fn Survey.spacing_near(self, place: Place, radius: Int) -> Spacing {
+  var largest: Spacing = 1
+  @visit_dots_near(place, radius, (found, dots) => {
+    for tile in each_of(dots) { largest = max(largest, found.spacings[tile]) }
+  })
+
+  largest
 }
 
 // Decides whether a tile is part of a photograph. One tile can mislead, so its neighbors have a
@@ -128,12 +138,12 @@ fn Survey.spacing_by_neighbors(self, found: Findings, place: Place) -> Spacing? 
 
   tile = tiles.only(place.tile())
   if found.parted & tile != 0 { return none }
-  (near, near_spacing) = @dots_near(place, 1)
+  near = @dots_near(place, 1)
   if found.dots & tile != 0 {
     if near >= 4 { return found.spacings[place.tile()] }  // A photograph's corner has this many.
-    if near >= 3 { return near_spacing }
+    if near >= 3 { return @spacing_near(place, 1) }
   } else if found.fitting & tile != 0 and near >= 2 {
-    return near_spacing
+    return @spacing_near(place, 1)
   } else if near == 0 {
     return none
   }
@@ -142,12 +152,11 @@ fn Survey.spacing_by_neighbors(self, found: Findings, place: Place) -> Spacing? 
   Place { x, y } = place
   fits_beside = @fits_screen(x - 1, y) or @fits_screen(x + 1, y)
   if near >= 2 and fits_beside and (@fits_screen(x, y - 1) or @fits_screen(x, y + 1)) {
-    return near_spacing
+    return @spacing_near(place, 1)
   }
 
   // Fine detail breaks the pattern, but unlike a caption it has dots on most sides.
-  (around, spacing) = @dots_near(place, 2)
-  if around >= 14 { spacing } else { none }
+  if @dots_near(place, 2) >= 14 { @spacing_near(place, 2) } else { none }
 }
 
 // Says whether a tile has ink that wasn't joined to any photograph.

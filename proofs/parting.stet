@@ -14,15 +14,7 @@ spec fn Findings.is_tied(self, tile: Int, joined: Tiles) -> Bool {
     })
 }
 
-spec fn Findings.has_joined(self, before: Findings, joined: Tiles, tile: Int) -> Bool {
-  @is_like(before) and @parted == before.parted & ~joined and before.is_tied(tile, joined)
-}
-
-spec fn Findings.is_like(self, other: Findings) -> Bool {
-  @spot == other.spot and identical(@outlines, other.outlines)
-}
-
-proof fn more_are_joined(found: Findings, tile: Tile, joined: Tiles, more: Tiles) {
+proof fn more_are_tied(found: Findings, tile: Tile, joined: Tiles, more: Tiles) {
   require found.is_tied(tile, joined), found.is_tied(tile, more)
 
   claim found.is_tied(tile, joined | more)
@@ -93,124 +85,117 @@ proof fn tied_tiles_follow(
   }
 }
 
-spec fn is_joined(before: [Findings], patches: [Findings], part: Part, tile: Int) -> Bool {
-  patches.size == before.size
-    and part.index < patches.size
-    and patches[part.index].has_joined(before[part.index], part.tiles, tile)
-    and every i, found in patches { i == part.index or identical(found, before[i]) }
+// Says whether a gap parts some tiles from all the others, and a piece starts outside them.
+spec fn Survey.is_parted_from(self, start: Start, beyond: [Tiles]) -> Bool {
+  is_beyond_gap(@patches, beyond, start.gap)
+    and starts_outside(@patches, beyond, start.index, start.tile)
 }
 
-// Where a piece started, and the patches as they were then.
-spec data Origin { patches: List<Findings>, index: Int, start: Int, gap: Gap }
-
-spec fn Origin.is_parted_from(self, beyond: [Tiles]) -> Bool {
-  is_beyond_gap(@patches, beyond, @gap) and starts_outside(@patches, beyond, @index, @start)
-}
-
-spec fn Origin.leaves_out(self, part: Part, beyond: [Tiles]) -> Bool {
+spec fn Survey.leaves_out(self, part: Part, beyond: [Tiles]) -> Bool {
   part.index < min(beyond.size, @patches.size)
     and part.tiles & beyond[part.index] == 0
     and part.tiles & ~@patches[part.index].outlines.inked == 0
 }
 
-spec fn Origin.is_joined_to(self, part: Part) -> Bool {
-  opaque
-
-  every beyond: List<Tiles> { not @is_parted_from(beyond) or @leaves_out(part, beyond) }
-}
-
-spec fn Origin.has_kept(self, patches: [Findings]) -> Bool {
+// Says whether a part is on the same side of every gap as a piece's start.
+spec fn Survey.is_on_side_of(self, start: Start, part: Part) -> Bool {
   opaque
 
   every beyond: List<Tiles> {
-    not @is_parted_from(beyond) or stay_parted(@patches, patches, beyond)
+    not @is_parted_from(start, beyond) or @leaves_out(part, beyond)
   }
 }
 
-spec fn Origin.led_to(self, patches: [Findings], piece: [Part]) -> Bool {
-  patches.size == @patches.size
-    and @has_kept(patches)
-    and (every i, found in patches { found.is_like(@patches[i]) })
-    and every part in piece { @is_joined_to(part) }
+spec fn Survey.has_no_gap_in(self, start: Start, piece: Piece) -> Bool {
+  every index, own in piece { @is_on_side_of(start, Part { index, tiles: own }) }
 }
 
-// Joining a tile that's on the near side of a gap joins none beyond it.
-proof fn join_stays_near(
-  origin: Origin,
-  before: [Findings],
-  patches: [Findings],
-  part: Part,
-  tile: Int,
-  beyond: [Tiles],
-) {
-  require is_beyond_gap(origin.patches, beyond, origin.gap),
-    starts_outside(origin.patches, beyond, part.index, tile)
-  require stay_parted(origin.patches, before, beyond), is_joined(before, patches, part, tile)
-  require before[part.index].is_like(origin.patches[part.index])
+spec fn Survey.is_growing(self, start: Start, piece: Piece, parts: [Part]) -> Bool {
+  @has_no_gap_in(start, piece) and every part in parts { @is_on_side_of(start, part) }
+}
 
-  claim origin.leaves_out(part, beyond), stay_parted(origin.patches, patches, beyond)
+// This falls whenever a piece gains a tile, in one of so many patches.
+spec fn room_in(piece: Piece, count: Size) -> Int {
+  opaque
 
-  (first, found, own) = (origin.patches[part.index], before[part.index], beyond[part.index])
-  prove are_apart(first, ~own, first, own, origin.gap)
+  claim result >= 0
+
+  range_list(0, count).sum(index => room_at(piece, index))
+}
+
+spec fn room_at(piece: Piece, index: Int) -> Int {
+  if 0 <= index <= 1 << 56 { Int(~(piece.get(index) else 0)) } else { 0 }
+}
+
+// The tiles that are tied to one on the near side of a gap are on that side too.
+proof fn tied_tiles_stay_near(survey: Survey, gap: Gap, beyond: [Tiles], part: Part, tile: Int) {
+  require is_beyond_gap(survey.patches, beyond, gap),
+    starts_outside(survey.patches, beyond, part.index, tile)
+  require survey.patches[part.index].is_tied(tile, part.tiles)
+
+  claim survey.leaves_out(part, beyond)
+
+  (found, own) = (survey.patches[part.index], beyond[part.index])
+  prove are_apart(found, ~own, found, own, gap)
 
   prove are_apart(found, ~own, found, own, gaps.narrowest_gap) by {
     prove every a in 0..tile_count {
       every b in 0..tile_count {
-        not found.touches(a, found, b, gaps.narrowest_gap) or first.touches(a, first, b, origin.gap)
+        not found.touches(a, found, b, gaps.narrowest_gap) or found.touches(a, found, b, gap)
       }
     } by {
-      gaps.touching_widens(found.outlines, a, b, origin.gap)
+      gaps.touching_widens(found.outlines, a, b, gap)
     }
   }
 
   has_tile(own, 0, tile)
-  prove patches[part.index].parted & own == found.parted & own
 }
 
-proof fn piece_is_started(origin: Origin, patches: [Findings], part: Part) {
-  require is_joined(origin.patches, patches, part, origin.start), part.index == origin.index
+proof fn piece_is_started(survey: Survey, start: Start, part: Part) {
+  require part.index == start.index, part.index < survey.patches.size
+  require survey.patches[part.index].is_tied(start.tile, part.tiles)
 
-  claim origin.led_to(patches, [part])
+  claim survey.is_on_side_of(start, part)
 
   prove every beyond: List<Tiles> {
-    not origin.is_parted_from(beyond)
-      or (origin.leaves_out(part, beyond) and stay_parted(origin.patches, patches, beyond))
+    not survey.is_parted_from(start, beyond) or survey.leaves_out(part, beyond)
   } by {
-    join_stays_near(origin, origin.patches, patches, part, origin.start, beyond)
+    tied_tiles_stay_near(survey, start.gap, beyond, part, start.tile)
   }
 }
 
-proof fn piece_grows(
-  origin: Origin,
-  before: [Findings],
-  patches: [Findings],
-  piece: [Part],
+// A tile that's touched from the near side of every gap is on that side, with all that's tied to
+// it.
+proof fn reached_tiles_follow(
+  survey: Survey,
+  start: Start,
   from: Part,
-  tile: Int,
   part: Part,
+  tile: Int,
+  tied: Tiles,
 ) {
-  require origin.led_to(before, piece),
-    origin.is_joined_to(from),
-    is_joined(before, patches, part, tile)
-  require from.index < before.size, has(before[part.index].parted, tile)
+  require from.index < survey.patches.size, part.index < survey.patches.size
+
+  spec (own, other) = (survey.patches[from.index], survey.patches[part.index])
+
+  require survey.is_on_side_of(start, from), survey.is_on_side_of(start, part)
+  require has(other.parted, tile), other.is_tied(tile, tied)
   require any source in 0..tile_count {
-    has(from.tiles, source)
-      and before[from.index].touches(source, before[part.index], tile, origin.gap)
+    has(from.tiles, source) and own.touches(source, other, tile, start.gap)
   }
 
-  claim origin.led_to(patches, piece + [part])
+  claim survey.is_on_side_of(start, Part { ..part, tiles: part.tiles | tied })
 
-  (own, other) = (origin.patches[from.index], origin.patches[part.index])
-  has_tile(before[part.index].parted, other.outlines.inked, tile)
+  has_tile(other.parted, other.outlines.inked, tile)
   prove every beyond: List<Tiles> {
-    not origin.is_parted_from(beyond)
-      or (origin.leaves_out(part, beyond) and stay_parted(origin.patches, patches, beyond))
+    not survey.is_parted_from(start, beyond)
+      or survey.leaves_out(Part { ..part, tiles: part.tiles | tied }, beyond)
   } by {
-    prove origin.leaves_out(from, beyond) and stay_parted(origin.patches, before, beyond)
+    prove survey.leaves_out(from, beyond) and survey.leaves_out(part, beyond)
 
     prove every source in 0..tile_count {
       not (has(from.tiles, source)
-        and own.touches(source, other, tile, origin.gap)
+        and own.touches(source, other, tile, start.gap)
         and has(beyond[part.index], tile))
     } by {
       touched_tile_is_outside(
@@ -221,10 +206,63 @@ proof fn piece_grows(
         other,
         beyond[part.index],
         tile,
-        origin.gap,
+        start.gap,
       )
     }
 
-    join_stays_near(origin, before, patches, part, tile, beyond)
+    tied_tiles_stay_near(survey, start.gap, beyond, Part { ..part, tiles: tied }, tile)
+  }
+}
+
+proof fn piece_grows(survey: Survey, start: Start, before: Piece, piece: Piece, more: Part) {
+  spec own = before.get(more.index) else 0
+
+  require survey.has_no_gap_in(start, before), survey.is_on_side_of(start, more)
+  require more.index < survey.patches.size, more.tiles != 0, more.tiles & own == 0
+  require every index: Size {
+    piece.get(index) == if index == more.index { some(own | more.tiles) } else { before.get(index) }
+  }
+
+  claim survey.has_no_gap_in(start, piece)
+  claim room_in(piece, survey.patches.size) < room_in(before, survey.patches.size)
+
+  prove survey.is_on_side_of(start, Part { ..more, tiles: own })
+  prove survey.is_on_side_of(start, Part { ..more, tiles: own | more.tiles })
+  prove ~(own | more.tiles) < ~own by bits
+  prove room_at(piece, more.index) < room_at(before, more.index)
+  all = range_list(0, survey.patches.size)
+  sum_differs_at(all, more.index, index => room_at(piece, index), index => room_at(before, index))
+}
+
+// Says whether the tiles beyond every gap from a piece's start are as parted as they were.
+spec fn Survey.has_kept(self, start: Start, patches: [Findings]) -> Bool {
+  opaque
+
+  every beyond: List<Tiles> {
+    not @is_parted_from(start, beyond) or stay_parted(@patches, patches, beyond)
+  }
+}
+
+proof fn part_is_joined(
+  survey: Survey,
+  start: Start,
+  before: [Findings],
+  patches: [Findings],
+  part: Part,
+) {
+  require survey.has_kept(start, before), survey.is_on_side_of(start, part)
+  require patches.size == before.size
+  require every i, found in patches {
+    found.parted == before[i].parted & ~(if i == part.index { part.tiles } else { 0 })
+  }
+
+  claim survey.has_kept(start, patches)
+
+  prove every beyond: List<Tiles> {
+    not survey.is_parted_from(start, beyond) or stay_parted(survey.patches, patches, beyond)
+  } by {
+    prove survey.leaves_out(part, beyond) and stay_parted(survey.patches, before, beyond)
+    (parted, own) = (before[part.index].parted, beyond[part.index])
+    prove (parted & ~part.tiles) & own == parted & own
   }
 }
