@@ -3,6 +3,11 @@
 // A screen is followed a patch at a time, so it also judges what lies just beyond a gap, where the
 // stems of a few letters can fit it. So all ink starts out parted. A piece is ink that hangs
 // together with no gap, and it's joined only if it's a photograph in its own right.
+//
+// There are two ways to be one. It may have many plain dots, which are round and solid, since
+// letters and figures don't make whole patches of those. Anything else, such as a row of stems that
+// can pass for shading, has to be found as it would be on a page of its own. Leaders can do both,
+// so they're ruled out either way.
 
 part of photos
 
@@ -14,9 +19,6 @@ data Part { index: Size, tiles: Tiles }
 
 // The tile that a piece is grown from, and the paper that ends it.
 data Start { index: Size, tile: Tile, gap: Gap }
-
-// This many tiles of dots would fill the fewest patches that make a photograph.
-const many_dots = fewest_patches * tile_count
 
 // Joins the pieces that are photographs. Other ink loses its say about its neighbors.
 fn Survey.part_at_gaps(edit self, runs: Runs, seeds: [Seed], judged: [Spot]) {
@@ -31,10 +33,14 @@ fn Survey.part_at_gaps(edit self, runs: Runs, seeds: [Seed], judged: [Spot]) {
     (gaps.is_coarse(seed.pitch), -dots, seed.pitch)
   })
 
-  for seed in best_first { @try_piece(runs, seed.spot, is_seed: true) }
+  for seed in best_first {
+    if @photo_at_seed(runs, seed.spot) is some(start) { @join_from(start) }
+  }
 
   // A narrow photograph can lie between the patches that were searched.
-  for spot in judged { @try_piece(runs, spot, is_seed: false) }
+  for spot in judged {
+    if @photo_between_seeds(runs, spot) is some(start) { @join_from(start) }
+  }
 
   for edit found in @patches {
     found.dots &= ~found.parted
@@ -42,40 +48,49 @@ fn Survey.part_at_gaps(edit self, runs: Runs, seeds: [Seed], judged: [Spot]) {
   }
 }
 
-// Joins the piece that has a patch's dots, if it's a photograph.
-fn Survey.try_piece(edit self, runs: Runs, spot: Spot, is_seed: Bool) {
-  index = @index_of(spot) else return
-  found = @patches[index]
-
-  // A patch that a photograph reaches into may owe its screen to that photograph.
-  if found.parted != found.outlines.inked or found.dots.count_ones() < fewest_dots { return }
-
+// Returns where to start, if the piece that has a seed's dots is a photograph.
+fn Survey.photo_at_seed(self, runs: Runs, spot: Spot) -> Start? {
+  index = try @untouched_dots_at(spot)
   patch = @sifted_patch(runs, spot)
-  is_dotted = screens.has_round_dots(patch)
-  if not (is_seed or is_dotted) { return }
+  pitch = try pitch_unless_leaders(patch)
+  start = try @start_in(index, gaps.ending_photo(patch, pitch))
+  has_plain_dots = screens.has_round_dots(patch) and screens.has_solid_dots(patch, pitch)
+  is_screen = (has_plain_dots and @has_many_dots(start))
+    or @is_found_alone(runs, Screen.of(patch, pitch), start)
+  if is_screen and not @is_leader_table(runs, start) { start } else { none }
+}
 
-  // This is much quicker than `is_leader_table`, and a table has many patches to turn down.
-  if leaders.are_plainly_in(patch) { return }
-  pitch = screens.find_pitch(patch) else return
-  gap = gaps.ending_photo(patch, pitch)
-  starts = each_of(found.dots).filter(tile => found.outlines.of(tile).is_whole(gap))
-  tile = starts.max_by(each => @dots_near(spot.place_of(each), 1)) else return
-  start = Start { index, tile, gap }
+// Does the same for any other patch, where only plain dots will do.
+fn Survey.photo_between_seeds(self, runs: Runs, spot: Spot) -> Start? {
+  index = try @untouched_dots_at(spot)
+  patch = @sifted_patch(runs, spot)
+  if not screens.has_round_dots(patch) { return none }
+  pitch = try pitch_unless_leaders(patch)
+  if not screens.has_solid_dots(patch, pitch) { return none }
+  start = try @start_in(index, gaps.ending_photo(patch, pitch))
+  if not @is_leader_table(runs, start) and @has_many_dots(start) { start } else { none }
+}
 
-  // Letters and figures don't make whole patches of round, solid dots, but leaders do.
-  if is_dotted and screens.has_solid_dots(patch, pitch) {
-    if @is_leader_table(runs, start) { return }
-    if @dots_in(@piece_from(start, enough_dots: many_dots)) >= many_dots {
-      @join_from(start)
-      return
-    }
-  }
+// Returns a patch's index, if it has enough dots and no photograph reaches into it. Otherwise it
+// may owe its screen to that photograph.
+fn Survey.untouched_dots_at(self, spot: Spot) -> Size? {
+  index = try @index_of(spot)
+  found = @patches[index]
+  is_untouched = found.parted == found.outlines.inked
+  if is_untouched and found.dots.count_ones() >= fewest_dots { index } else { none }
+}
 
-  if is_seed
-      and @is_found_alone(runs, Screen.of(patch, pitch), start)
-      and not @is_leader_table(runs, start) {
-    @join_from(start)
-  }
+// This is much quicker than `is_leader_table`, and a table has many patches to turn down.
+fn pitch_unless_leaders(patch: Patch) -> Pitch? {
+  if leaders.are_plainly_in(patch) { none } else { screens.find_pitch(patch) }
+}
+
+// Chooses the tile of dots that has the most around it, among those that no gap crosses.
+fn Survey.start_in(self, index: Size, gap: Gap) -> Start? {
+  found = @patches[index]
+  whole = each_of(found.dots).filter(tile => found.outlines.of(tile).is_whole(gap))
+  best = try whole.max_by(tile => @dots_near(found.spot.place_of(tile), 1))
+  Start { index, tile: best, gap }
 }
 
 // Takes rules, and the photographs that have been joined so far, out of a patch. Even in its
@@ -101,10 +116,15 @@ fn Survey.sifted_patch(self, runs: Runs, spot: Spot) -> Patch {
   @without_photos_or_rules(spot, patch_at(runs, spot))
 }
 
-fn Survey.dots_in(self, piece: Piece) -> Int {
+// Says whether a piece has enough tiles of dots to fill the fewest patches that make a photograph.
+fn Survey.has_many_dots(self, start: Start) -> Bool {
+  enough_dots = fewest_patches * tile_count
   var count = 0
-  for index, own in piece { count += (@patches[index].dots & own).count_ones() }
-  count
+  for index, own in @piece_from(start, enough_dots: enough_dots) {
+    count += (@patches[index].dots & own).count_ones()
+  }
+
+  count >= enough_dots
 }
 
 fn Survey.tiles_at(self, spot: Spot, piece: Piece) -> Tiles {
