@@ -242,6 +242,8 @@ fn Survey.reached_among(self, others: Part, from: Part, start: Start) -> Part {
   while each_of(untried).first() is some(tile) {
     decreases untried
     invariant (reached | untried) & ~others.tiles == 0
+
+    // No gap comes between the start and what's been reached so far.
     invariant @is_on_side_of(start, Part { ..others, tiles: reached })
 
     if @reaches(from, found, tile, start.gap) {
@@ -357,9 +359,10 @@ inline fn Findings.tied_among(self, others: Tiles, tile: Tile) -> Tiles {
   while more != 0 {
     decreases ~tied
     invariant tied & more == 0, (tied | more) & ~(others | tiles.only(tile)) == 0
+
+    // No gap comes between the first tile and any that's been found so far.
     invariant @is_tied(tile, tied), @is_tied(tile, more)
 
-    proof more_are_tied(self, tile, tied, more)
     spec had = more
     tied |= more
     more = @outlines.tied_to(more & @fitting) & others & ~tied

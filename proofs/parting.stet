@@ -14,12 +14,6 @@ spec fn Findings.is_tied(self, tile: Int, joined: Tiles) -> Bool {
     })
 }
 
-proof fn more_are_tied(found: Findings, tile: Tile, joined: Tiles, more: Tiles) {
-  require found.is_tied(tile, joined), found.is_tied(tile, more)
-
-  claim found.is_tied(tile, joined | more)
-}
-
 proof fn has_tile(a: Tiles, b: Tiles, tile: Int) {
   claim has(a & b, tile) == (has(a, tile) and has(b, tile))
   claim has(~a, tile) == (0 <= tile < tile_count and not has(a, tile))
@@ -71,16 +65,8 @@ proof fn tied_tiles_follow(
         or more & beyond == 0
     } by {
       first = (more & beyond).trailing_zeros()
-      prove has(more, first) and has(beyond, first)
       has_tile(more, tied, first)
       has_tile(more, found.outlines.inked, first)
-      prove every source in 0..tile_count {
-        not has(from, source) or not found.touches(source, found, first, gaps.narrowest_gap)
-      } by {
-        touched_tile_is_outside(
-          found, beyond, from, source, found, beyond, first, gaps.narrowest_gap,
-        )
-      }
     }
   }
 }
@@ -147,8 +133,6 @@ proof fn tied_tiles_stay_near(survey: Survey, gap: Gap, beyond: [Tiles], part: P
       gaps.touching_widens(found.outlines, a, b, gap)
     }
   }
-
-  has_tile(own, 0, tile)
 }
 
 proof fn piece_is_started(survey: Survey, start: Start, part: Part) {
@@ -164,8 +148,7 @@ proof fn piece_is_started(survey: Survey, start: Start, part: Part) {
   }
 }
 
-// A tile that's touched from the near side of every gap is on that side, with all that's tied to
-// it.
+// A tile that's touched from the near side of a gap is on that side, with all that's tied to it.
 proof fn reached_tiles_follow(
   survey: Survey,
   start: Start,
@@ -186,13 +169,10 @@ proof fn reached_tiles_follow(
 
   claim survey.is_on_side_of(start, Part { ..part, tiles: part.tiles | tied })
 
-  has_tile(other.parted, other.outlines.inked, tile)
   prove every beyond: List<Tiles> {
     not survey.is_parted_from(start, beyond)
       or survey.leaves_out(Part { ..part, tiles: part.tiles | tied }, beyond)
   } by {
-    prove survey.leaves_out(from, beyond) and survey.leaves_out(part, beyond)
-
     prove every source in 0..tile_count {
       not (has(from.tiles, source)
         and own.touches(source, other, tile, start.gap)
@@ -229,7 +209,6 @@ proof fn piece_grows(survey: Survey, start: Start, before: Piece, piece: Piece, 
   prove survey.is_on_side_of(start, Part { ..more, tiles: own })
   prove survey.is_on_side_of(start, Part { ..more, tiles: own | more.tiles })
   prove ~(own | more.tiles) < ~own by bits
-  prove room_at(piece, more.index) < room_at(before, more.index)
   all = range_list(0, survey.patches.size)
   sum_differs_at(all, more.index, index => room_at(piece, index), index => room_at(before, index))
 }
@@ -261,7 +240,6 @@ proof fn part_is_joined(
   prove every beyond: List<Tiles> {
     not survey.is_parted_from(start, beyond) or stay_parted(survey.patches, patches, beyond)
   } by {
-    prove survey.leaves_out(part, beyond) and stay_parted(survey.patches, before, beyond)
     (parted, own) = (before[part.index].parted, beyond[part.index])
     prove (parted & ~part.tiles) & own == parted & own
   }
